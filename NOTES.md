@@ -1,0 +1,16 @@
+# Notes
+
+## Open questions
+SPEC.md leaves these open. Each has the answer that the package gives today.
+
+- **Which members "prevent a fit"?** Often no member is full, and their holes just don't line up. A refusal names the fewest members without which the rest would fit, and the offset where the rest would. If several sets are that small, it's the one at the lowest offset.
+- **What is "space that teams could share"?** A byte that's free on every member of a team of two or more. A private block looks from the top down for a place with no such byte for any of its node's teams. Failing that it takes the highest place that's free, since teams fill from the bottom.
+
+## Rules that must always hold
+1. My team's block is at the same offset on every member, or else no member has changed.
+2. My team gets the lowest aligned offset that's free on all its members, and is refused only if there is none.
+3. A node outside my team gives up no space for my team's block.
+4. No byte of a node is in two blocks at once, and a write to my block changes no other.
+5. Freeing a block gives back exactly its bytes, and only once.
+6. When my team is refused, the members that are named really are in the way, and the others would fit without them.
+7. Steering never costs me a private block: I get one whenever my node has room for it.
