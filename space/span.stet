@@ -1,0 +1,41 @@
+// Stretches of a region, and the arithmetic of fitting an aligned block into one.
+
+// The bytes from `start` up to, but not including, `end`.
+pub data Span { start: Size, end: Size }
+
+pub fn Span.size(self) -> Int { @end - @start }
+
+// What a block needs from a hole.
+pub data Request { size: Size, alignment: Size } where size > 0 and alignment.is_power_of_two()
+
+// Returns the lowest offset, at or above `from`, where the block fits in this span.
+pub fn Span.lowest_fit(self, request: Request, from: Size) -> Size? {
+  claim if result is some(offset) { offset >= from and @fits(request, offset) }
+  claim every other: Size {
+    if other >= from and @fits(request, other) { result is some(offset) and offset <= other }
+  }
+
+  mask = request.alignment - 1
+  offset = (max(@start, from) + mask) & ~mask
+  if offset + request.size <= @end { offset } else { none }
+}
+
+// Returns the highest offset where the block fits in this span and ends at or below `ceiling`.
+pub fn Span.highest_fit(self, request: Request, ceiling: Size) -> Size? {
+  claim if result is some(offset) { offset + request.size <= ceiling and @fits(request, offset) }
+  claim every other: Size {
+    if other + request.size <= ceiling and @fits(request, other) {
+      result is some(offset) and offset >= other
+    }
+  }
+
+  unaligned = min(@end, ceiling) - request.size
+  if unaligned < @start { return none }
+  offset = unaligned & ~(request.alignment - 1)
+  if offset >= @start { offset } else { none }
+}
+
+// Whether a block at this offset would be aligned, and wholly inside the span.
+pub spec fn Span.fits(self, request: Request, offset: Int) -> Bool {
+  offset % request.alignment == 0 and @start <= offset and offset + request.size <= @end
+}
