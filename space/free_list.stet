@@ -1,0 +1,260 @@
+// One node's holes, in order of offset. Two holes never touch, since freeing joins them.
+//
+// They are kept in a B+ tree. Each branch has a summary of each child, so a search can pass over a
+// whole subtree whose holes are all too short, or have no offset with the alignment that it needs.
+
+import ./span { Request, Span }
+
+// How many holes a leaf has, or how many children a branch has. Only the root may have fewer.
+const min_width = 8
+const max_width = 32
+
+pub type FreeList { root: Tree }
+
+type Tree = leaf(List<Span>) | branch(List<Child>)
+type Child { summary: Summary, tree: Tree }
+
+// The greatest end, size and alignment of any hole in a subtree. Each may be a different hole's.
+// An alignment is kept as its width in bits.
+type Summary { end: Size = 0, size: Int = 0, alignment_bits: Int = 0 }
+
+// Returns the free list of an unused region.
+pub fn FreeList.new(size: Size) -> FreeList {
+  FreeList { root: :leaf(if size == 0 { [] } else { [Span { start: 0, end: size }] }) }
+}
+
+// Returns the lowest hole where the block fits at or above `from`.
+pub fn FreeList.first_hole(self, request: Request, from: Size) -> Span? {
+  @root.first_hole(request, from)
+}
+
+pub fn FreeList.holes(self) -> List<Span> {
+  var holes = List<Span>()
+  @root.collect(edit holes)
+  holes
+}
+
+// Marks a span as used. It has to be free.
+pub fn FreeList.remove(edit self, span: Span) {
+  require span.size() > 0
+
+  _ = @root.remove(span)
+  @rebalance_root()
+}
+
+// Marks a span as free. It has to be in use.
+pub fn FreeList.add(edit self, span: Span) {
+  require span.size() > 0
+
+  added = @root.add(span)
+  @rebalance_root()
+
+  // A leaf can't join its last hole to the first of the next leaf, so that hole is moved over.
+  if added.is_last_in_leaf
+      and @first_hole(Request { size: 1, alignment: 1 }, span.end) is some(next)
+      and next.start == added.hole.end {
+    @remove(next)
+    _ = @root.add(next)
+    @rebalance_root()
+  }
+}
+
+fn FreeList.rebalance_root(edit self) {
+  if @root.width() > max_width {
+    upper = @root.split()
+    lower = replace(edit @root, :leaf([]))
+    @root = :branch([Child(lower), Child(upper)])
+  } else if edit @root is :branch(children) and children.size == 1 {
+    only = children.remove(0)
+    @root = take only.tree
+  }
+}
+
+fn Tree.first_hole(self, request: Request, from: Size) -> Span? {
+  least_end = from + request.size
+  match self {
+    :leaf(holes) => for at in holes.partition_point(hole => hole.end < least_end)..holes.size {
+      if holes[at].lowest_fit(request, from) is not none { return holes[at] }
+    }
+    :branch(children) => for at in first_reaching(children, least_end)..children.size {
+      child = children[at]
+      if child.summary.may_fit(request) and child.tree.first_hole(request, from) is some(hole) {
+        return hole
+      }
+    }
+  }
+
+  none
+}
+
+fn Tree.collect(self, edit all: List<Span>) {
+  match self {
+    :leaf(holes) => all.extend(holes)
+    :branch(children) => for child in children { child.tree.collect(edit all) }
+  }
+}
+
+// Returns the hole that the span was cut from.
+fn Tree.remove(edit self, span: Span) -> Span {
+  match edit self {
+    :leaf(holes) => cut_out(edit holes, span)
+    :branch(children) => {
+      at = first_reaching(children, span.end)
+      edit child = children[at]
+      hole = child.tree.remove(span)
+      if child.summary.depends_on(hole) { child.summary = child.tree.summarize() }
+      rebalance(edit children, at)
+      hole
+    }
+  }
+}
+
+fn cut_out(edit holes: List<Span>, span: Span) -> Span {
+  at = holes.partition_point(hole => hole.end < span.end)
+  hole = holes[at]
+  if hole.start > span.start { panic("a span that's removed is free") }
+
+  if hole == span {
+    holes.remove(at)
+  } else if hole.start == span.start {
+    holes[at].start = span.end
+  } else {
+    holes[at].end = span.start
+    if span.end < hole.end {
+      holes.insert(at + 1, Span { start: span.end, end: hole.end })
+    }
+  }
+
+  hole
+}
+
+// The hole that a freed span has become part of.
+type Added { hole: Span, is_last_in_leaf: Bool }
+
+fn Tree.add(edit self, span: Span) -> Added {
+  match edit self {
+    :leaf(holes) => join_in(edit holes, span)
+    :branch(children) => {
+      at = min(first_reaching(children, span.start), children.size - 1)
+      edit child = children[at]
+      added = child.tree.add(span)
+      child.summary.include(Summary.of(added.hole))
+      rebalance(edit children, at)
+      added
+    }
+  }
+}
+
+fn join_in(edit holes: List<Span>, span: Span) -> Added {
+  above = holes.partition_point(hole => hole.end <= span.start)
+  if above < holes.size and holes[above].start < span.end { panic("a span that's added is in use") }
+
+  joins_below = above > 0 and holes[above - 1].end == span.start
+  joins_above = above < holes.size and holes[above].start == span.end
+  at = if joins_below { above - 1 } else { above }
+  if joins_below and joins_above {
+    joined = holes.remove(above)
+    holes[at].end = joined.end
+  } else if joins_below {
+    holes[at].end = span.end
+  } else if joins_above {
+    holes[at].start = span.start
+  } else {
+    holes.insert(at, span)
+  }
+
+  Added { hole: holes[at], is_last_in_leaf: at == holes.size - 1 }
+}
+
+// Returns the position of the first child with a hole that ends at or above `offset`.
+fn first_reaching(children: [Child], offset: Int) -> Int {
+  children.partition_point(child => child.summary.end < offset)
+}
+
+// Brings a child that has just been edited back within the limits on width.
+inline fn rebalance(edit children: List<Child>, at: Int) {
+  width = children[at].tree.width()
+  if width > max_width {
+    split_child(edit children, at)
+  } else if width < min_width {
+    merge_children(edit children, max(at - 1, 0))
+  }
+}
+
+fn split_child(edit children: List<Child>, at: Int) {
+  upper = children[at].tree.split()
+  children[at].summary = children[at].tree.summarize()
+  children.insert(at + 1, Child(upper))
+}
+
+// Merges a child with the next one, and splits them evenly if that's too wide.
+fn merge_children(edit children: List<Child>, at: Int) {
+  upper = children.remove(at + 1)
+  children[at].summary.include(upper.summary)
+  children[at].tree.append(take upper.tree)
+  if children[at].tree.width() > max_width { split_child(edit children, at) }
+}
+
+fn Tree.width(self) -> Int {
+  match self {
+    :leaf(holes) => holes.size
+    :branch(children) => children.size
+  }
+}
+
+// Removes the upper half, and returns it.
+fn Tree.split(edit self) -> Tree {
+  match edit self {
+    :leaf(holes) => :leaf(holes.split_off(holes.size / 2))
+    :branch(children) => :branch(children.split_off(children.size / 2))
+  }
+}
+
+fn Tree.append(edit self, take upper: Tree) {
+  match edit self {
+    :leaf(holes) => {
+      :leaf(more) = take upper else panic("all leaves are at one depth")
+      holes.append(more)
+    }
+    :branch(children) => {
+      :branch(more) = take upper else panic("all leaves are at one depth")
+      children.append(more)
+    }
+  }
+}
+
+fn Child.new(take tree: Tree) -> Child { Child { summary: tree.summarize(), tree } }
+
+fn Tree.summarize(self) -> Summary {
+  var summary = Summary {}
+  match self {
+    :leaf(holes) => for hole in holes { summary.include(Summary.of(hole)) }
+    :branch(children) => for child in children { summary.include(child.summary) }
+  }
+
+  summary
+}
+
+// A hole has a multiple of 2^k exactly if its last offset and the one before its first differ in
+// bit k or a higher one. Before 0 comes -1, which differs in the top bit, as 0 suits any alignment.
+fn Summary.of(hole: Span) -> Summary {
+  differing = u64.wrap(hole.start - 1) ^ u64.wrap(hole.end - 1)
+  Summary { end: hole.end, size: hole.size(), alignment_bits: differing.bit_width() }
+}
+
+fn Summary.include(edit self, other: Summary) {
+  @end = max(@end, other.end)
+  @size = max(@size, other.size)
+  @alignment_bits = max(@alignment_bits, other.alignment_bits)
+}
+
+// Whether the summary might shrink without this hole.
+fn Summary.depends_on(self, hole: Span) -> Bool {
+  own = Summary.of(hole)
+  own.end == @end or own.size == @size or own.alignment_bits == @alignment_bits
+}
+
+// If this is false, no hole in the subtree fits. If it's true, one may.
+fn Summary.may_fit(self, request: Request) -> Bool {
+  @size >= request.size and @alignment_bits >= u64(request.alignment).bit_width()
+}
