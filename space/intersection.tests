@@ -1,0 +1,36 @@
+import random
+import ./plain
+
+fn fit(pictures: [Str], size: Size, alignment: Size) -> Size? {
+  lists = pictures.map(picture => plain.list_of(picture))
+  members = List.filled_by(lists.size, node => Size(node))
+  lowest_common_fit(lists, members, Request { size, alignment }, Span { start: 0, end: 99 })
+}
+
+test fit {
+  ["..##....", "#....#.."], 1, 1 => 1
+  ["..##....", "#....#.."], 2, 1 => 6
+  ["..##....", "#....#.."], 1, 4 => 4
+  ["..##....", "#....#.."], 3, 1 => none
+  [".#.#.#.#", "#.#.#.#."], 1, 1 => none
+  ["####....", "...."], 1, 1     => none
+}
+
+test "it agrees with trying every offset in turn" (seed: u32) {
+  var rng = random.new(seed)
+  for _ in 0..20 {
+    pictures = plain.random_pictures(edit rng)
+    lists = pictures.map(picture => plain.list_of(picture))
+    members = List.filled_by(lists.size, node => Size(node)).filter(_ => rng.chance(0.8))
+    size = 1 + rng.below(5)
+    alignment = 1 << rng.below(4)
+    bounds = Span { start: rng.below(20), end: 20 + rng.below(plain.longest_picture) }
+    expected = List.filled_by(bounds.end - size + 1, offset => Size(offset)).first_where(offset => {
+      offset >= bounds.start
+        and offset % alignment == 0
+        and members.all(node => plain.has_room(pictures[node], offset, size))
+    })
+
+    expect lowest_common_fit(lists, members, Request { size, alignment }, bounds) == expected
+  }
+}
