@@ -9,7 +9,7 @@ pub fn Span.size(self) -> Int { @end - @start }
 pub data Request { size: Size, alignment: Size } where size > 0 and alignment.is_power_of_two()
 
 // Returns the lowest offset, at or above `from`, where the block fits in this span.
-pub fn Span.lowest_fit(self, request: Request, from: Size) -> Size? {
+internal fn Span.lowest_fit(self, request: Request, from: Size) -> Size? {
   claim if result is some(offset) { offset >= from and @fits(request, offset) }
   claim every other: Size {
     if other >= from and @fits(request, other) { result is some(offset) and offset <= other }
@@ -21,7 +21,7 @@ pub fn Span.lowest_fit(self, request: Request, from: Size) -> Size? {
 }
 
 // Returns the highest offset where the block fits in this span and ends at or below `ceiling`.
-pub fn Span.highest_fit(self, request: Request, ceiling: Size) -> Size? {
+internal fn Span.highest_fit(self, request: Request, ceiling: Size) -> Size? {
   claim if result is some(offset) { offset + request.size <= ceiling and @fits(request, offset) }
   claim every other: Size {
     if other + request.size <= ceiling and @fits(request, other) {
@@ -36,6 +36,6 @@ pub fn Span.highest_fit(self, request: Request, ceiling: Size) -> Size? {
 }
 
 // Whether a block at this offset would be aligned, and wholly inside the span.
-pub spec fn Span.fits(self, request: Request, offset: Int) -> Bool {
+internal spec fn Span.fits(self, request: Request, offset: Int) -> Bool {
   offset % request.alignment == 0 and @start <= offset and offset + request.size <= @end
 }

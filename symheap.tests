@@ -1,0 +1,69 @@
+fn hole(start: Size, end: Size) -> Span { Span { start, end } }
+
+test "overlapping teams each get the lowest offset that's free on their own members" {
+  var heap = SymmetricHeap([100, 100, 100, 100])
+  expect heap.allocate(heap.add_team([0, 1]), 20).offset == 0
+  expect heap.allocate(heap.add_team([2, 1]), 30).offset == 24
+  expect heap.allocate(heap.add_team([2, 3]), 24).offset == 0
+  expect heap.holes(0) == [hole(20, 100)]
+  expect heap.holes(1) == [hole(20, 24), hole(54, 100)]
+  expect heap.holes(2) == [hole(54, 100)]
+  expect heap.holes(3) == [hole(24, 100)]
+}
+
+test "a block that doesn't fit on one member is taken from none" {
+  var heap = SymmetricHeap([100, 100, 40])
+  team = heap.add_team([0, 1, 2])
+  before = heap
+  expect heap.allocate(team, 41) fails NoCommonHole { .. }
+  expect heap == before
+  expect heap.allocate(team, 40).offset == 0
+}
+
+test "freeing a block twice doesn't free the one that took its place" {
+  var heap = SymmetricHeap([64, 64])
+  team = heap.add_team([0, 1])
+  first = heap.allocate(team, 16)
+  heap.free(first)
+  second = heap.allocate(team, 16)
+  expect second.offset == first.offset
+  expect heap.free(first) fails :unknown_block
+  expect heap.holes(1) == [hole(16, 64)]
+}
+
+test "a team needs members that exist, once each" {
+  var heap = SymmetricHeap([64, 64])
+  expect heap.add_team([]) fails :empty_team
+  expect heap.add_team([0, 2]) fails :unknown_node(2)
+  expect heap.add_team([-1]) fails :unknown_node(-1)
+  expect heap.add_team([1, 0, 1]) fails :repeated_member(1)
+  team = heap.add_team([1, 0])
+  expect heap.members(team) == [0, 1]
+
+  var other = SymmetricHeap([64, 64])
+  expect other.allocate(team, 8) fails Misuse.unknown_team
+  expect other.members(team) fails :unknown_team
+  expect other.free(heap.allocate(team, 8)) fails :unknown_block
+}
+
+test "a size or an alignment that's out of range is refused" {
+  var heap = SymmetricHeap([64])
+  team = heap.add_team([0])
+  for size in [0, -1, (1 << 56) + 1, Int.min_value(), Int.max_value()] {
+    expect heap.allocate(team, size) fails Misuse.bad_size(size)
+  }
+
+  for alignment in [0, -8, 24, 1 << 57, Int.min_value()] {
+    expect heap.allocate(team, 8, alignment) fails Misuse.bad_alignment(alignment)
+  }
+}
+
+test "the largest regions can be used to their last byte" {
+  var heap = SymmetricHeap([1 << 56, 1 << 56])
+  team = heap.add_team([0, 1])
+  heap.free(heap.allocate(team, 1 << 56, 1 << 56))
+  _ = heap.allocate(team, (1 << 56) - 1)
+  expect heap.allocate(team, 1, 2) fails NoCommonHole { .. }
+  expect heap.allocate(team, 1, 1).offset == (1 << 56) - 1
+  expect heap.holes(0).is_empty()
+}
