@@ -5,6 +5,7 @@
 
 pub module
 
+import ./space/blockers
 import ./space/free_list { FreeList }
 import ./space/intersection
 import ./space/span { Request }
@@ -30,8 +31,19 @@ pub type Block { pub readonly offset: Size, pub readonly size: Size, team: Team,
 pub Team is Equal
 pub Block is Equal
 
-// A team's members have no hole in common that the block fits in.
-pub data NoCommonHole {}
+// There's no room for a block. `blockers` are the fewest members without which the rest would fit,
+// in ascending order, and `offset` is the lowest place where that many are in the way.
+pub data NoRoom { blockers: List<Size>, offset: Size }
+
+pub NoRoom is Shown {
+  fn text(self) -> Text {
+    if @blockers is [node] {
+      return "no room: node {node} is in the way at offset {@offset}"
+    }
+
+    "no room: nodes {@blockers.map(node => "{node}").join(", ")} are in the way at offset {@offset}"
+  }
+}
 
 // A call that would be wrong however much space was free.
 pub type Misuse =
@@ -86,12 +98,11 @@ pub fn SymmetricHeap.allocate(
   team: Team,
   size: Int,
   alignment: Int = default_alignment,
-) -> Block fails NoCommonHole | Misuse {
+) -> Block fails NoRoom | Misuse {
   request = checked_request(size, alignment)
   members = @teams.get(team.index) else fail Misuse.unknown_team
-  everywhere = Span { start: 0, end: Size.largest() }
-  offset = intersection.lowest_common_fit(@free_lists, members, request, everywhere)
-    else fail NoCommonHole {}
+  offset = intersection.lowest_common_fit(@free_lists, members, request, span.everywhere)
+    else fail @no_room(members, request)
 
   block = Block { offset, size: request.size, team, serial: @next_serial }
   for node in members { @free_lists[node].remove(block.span()) }
@@ -112,6 +123,11 @@ pub fn SymmetricHeap.holes(self, node: Int) -> List<Span> fails Misuse {
 }
 
 pub fn Block.span(self) -> Span { Span { start: @offset, end: @offset + @size } }
+
+fn SymmetricHeap.no_room(self, members: [Size], request: Request) -> NoRoom {
+  nearest = blockers.nearest_fit(@free_lists, members, request)
+  NoRoom { blockers: nearest.blockers, offset: nearest.offset }
+}
 
 fn SymmetricHeap.known_node(self, node: Int) -> Size {
   if not 0 <= node < @free_lists.size { fail Misuse.unknown_node(node) }

@@ -15,9 +15,25 @@ test "a block that doesn't fit on one member is taken from none" {
   var heap = SymmetricHeap([100, 100, 40])
   team = heap.add_team([0, 1, 2])
   before = heap
-  expect heap.allocate(team, 41) fails NoCommonHole { .. }
+  expect heap.allocate(team, 41) fails NoRoom { blockers: [2], offset: 0 }
   expect heap == before
   expect heap.allocate(team, 40).offset == 0
+}
+
+test "clearing the place that a refusal names lets the block in" {
+  var heap = SymmetricHeap([64, 64, 64])
+  team = heap.add_team([0, 1, 2])
+  low = heap.allocate(heap.add_team([0, 1]), 32)
+  _ = heap.allocate(heap.add_team([0, 2]), 32)
+  expect heap.allocate(team, 32) fails NoRoom { blockers: [0, 1], offset: 0 }
+  heap.free(low)
+  expect heap.allocate(team, 32).offset == 0
+}
+
+test "a refusal reads as a sentence" {
+  expect "{NoRoom { blockers: [3], offset: 64 }}" == "no room: node 3 is in the way at offset 64"
+  expect "{NoRoom { blockers: [1, 4], offset: 0 }}"
+    == "no room: nodes 1, 4 are in the way at offset 0"
 }
 
 test "freeing a block twice doesn't free the one that took its place" {
@@ -63,7 +79,7 @@ test "the largest regions can be used to their last byte" {
   team = heap.add_team([0, 1])
   heap.free(heap.allocate(team, 1 << 56, 1 << 56))
   _ = heap.allocate(team, (1 << 56) - 1)
-  expect heap.allocate(team, 1, 2) fails NoCommonHole { .. }
+  expect heap.allocate(team, 1, 2) fails NoRoom { blockers: [0, 1], offset: 0 }
   expect heap.allocate(team, 1, 1).offset == (1 << 56) - 1
   expect heap.holes(0).is_empty()
 }

@@ -28,6 +28,11 @@ pub fn FreeList.first_hole(self, request: Request, from: Size) -> Span? {
   @root.first_hole(request, from)
 }
 
+pub fn FreeList.is_free(self, span: Span) -> Bool {
+  @first_hole(Request { size: span.size(), alignment: 1 }, span.start) is some(hole)
+    and hole.start <= span.start
+}
+
 pub fn FreeList.holes(self) -> List<Span> {
   var holes = List<Span>()
   @root.collect(edit holes)

@@ -5,6 +5,9 @@ pub data Span { start: Size, end: Size }
 
 pub fn Span.size(self) -> Int { @end - @start }
 
+// This includes every region.
+pub const everywhere = Span { start: 0, end: 1 << 56 }
+
 // What a block needs from a hole.
 pub data Request { size: Size, alignment: Size } where size > 0 and alignment.is_power_of_two()
 

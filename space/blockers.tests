@@ -1,0 +1,40 @@
+import random
+import ./plain
+
+fn nearest(pictures: [Str], size: Size) -> NearestFit {
+  members = List.filled_by(pictures.size, node => Size(node))
+  nearest_fit(pictures.map(picture => plain.list_of(picture)), members, Request {
+    size,
+    alignment: 1,
+  })
+}
+
+test "every member that's full, or whose region is too small, is named" {
+  expect nearest(["#.#.", "#...", ".", "...."], 2) == NearestFit { offset: 1, blockers: [0, 2] }
+  expect nearest(["####", ""], 1) == NearestFit { offset: 0, blockers: [0, 1] }
+}
+
+test "the odd one out is named, and not all those who agree with each other" {
+  expect nearest(["..####", "####..", "####.."], 2) == NearestFit { offset: 4, blockers: [0] }
+}
+
+test "a tie goes to the lowest offset" {
+  expect nearest(["##..", "..##"], 2) == NearestFit { offset: 0, blockers: [0] }
+}
+
+test "it agrees with counting the blockers at every offset" (seed: u32) {
+  var rng = random.new(seed)
+  for _ in 0..20 {
+    pictures = plain.random_pictures(edit rng)
+    members = List.filled_by(pictures.size, node => Size(node)).filter(_ => rng.chance(0.9))
+    request = Request { size: 1 + rng.below(12), alignment: 1 << rng.below(4) }
+    var expected = NearestFit { offset: 0, blockers: members }
+    for offset in 0..plain.longest_picture by request.alignment {
+      blockers = members.filter(node => not plain.has_room(pictures[node], offset, request.size))
+      if blockers.size < expected.blockers.size { expected = NearestFit { offset, blockers } }
+    }
+
+    lists = pictures.map(picture => plain.list_of(picture))
+    expect nearest_fit(lists, members, request) == expected
+  }
+}
