@@ -3,7 +3,7 @@
 // They are kept in a B+ tree. Each branch has a summary of each child, so a search can pass over a
 // whole subtree whose holes are all too short, or have no offset with the alignment that it needs.
 
-import ./span { Request, Span }
+import ./span { Request, Span, one_byte }
 
 // How many holes a leaf has, or how many children a branch has. Only the root may have fewer.
 const min_width = 8
@@ -26,6 +26,11 @@ pub fn FreeList.new(size: Size) -> FreeList {
 // Returns the lowest hole where the block fits at or above `from`.
 pub fn FreeList.first_hole(self, request: Request, from: Size) -> Span? {
   @root.first_hole(request, from)
+}
+
+// Returns the highest offset where the block fits and ends at or below `ceiling`.
+pub fn FreeList.highest_fit(self, request: Request, ceiling: Size) -> Size? {
+  @root.highest_fit(request, ceiling)
 }
 
 pub fn FreeList.is_free(self, span: Span) -> Bool {
@@ -56,7 +61,7 @@ pub fn FreeList.add(edit self, span: Span) {
 
   // A leaf can't join its last hole to the first of the next leaf, so that hole is moved over.
   if added.is_last_in_leaf
-      and @first_hole(Request { size: 1, alignment: 1 }, span.end) is some(next)
+      and @first_hole(one_byte, span.end) is some(next)
       and next.start == added.hole.end {
     @remove(next)
     _ = @root.add(next)
@@ -85,6 +90,26 @@ fn Tree.first_hole(self, request: Request, from: Size) -> Span? {
       child = children[at]
       if child.summary.may_fit(request) and child.tree.first_hole(request, from) is some(hole) {
         return hole
+      }
+    }
+  }
+
+  none
+}
+
+fn Tree.highest_fit(self, request: Request, ceiling: Size) -> Size? {
+  match self {
+    :leaf(holes) => for hole in reverse holes[
+      ..holes.partition_point(hole => hole.start < ceiling)
+    ] {
+      if hole.highest_fit(request, ceiling) is some(offset) { return offset }
+    }
+    :branch(children) => for child in reverse children.first_items(
+      first_reaching(children, ceiling) + 1
+    ) {
+      if child.summary.may_fit(request)
+          and child.tree.highest_fit(request, ceiling) is some(offset) {
+        return offset
       }
     }
   }

@@ -42,6 +42,8 @@ fn expect_agreement(list: FreeList, is_free: [Bool], edit rng: random.Rng) {
     limit = rng.below(is_free.size + 2)
     expect list.first_hole(request, limit)
       == holes.first_where(hole => has_room(hole, request, limit))
+    expect list.highest_fit(request, limit)
+      == holes.filter_map(hole => hole.highest_fit(request, limit)).last()
   }
 }
 

@@ -11,6 +11,8 @@ pub const everywhere = Span { start: 0, end: 1 << 56 }
 // What a block needs from a hole.
 pub data Request { size: Size, alignment: Size } where size > 0 and alignment.is_power_of_two()
 
+pub const one_byte = Request { size: 1, alignment: 1 }
+
 // Returns the lowest offset, at or above `from`, where the block fits in this span.
 internal fn Span.lowest_fit(self, request: Request, from: Size) -> Size? {
   claim if result is some(offset) { offset >= from and @fits(request, offset) }
