@@ -9,24 +9,36 @@ import ./space/blockers
 import ./space/free_list { FreeList }
 import ./space/intersection
 import ./space/span { Request }
+import ./space/steering
 
 pub type Span = span.Span
 
 // This suits an array of F64s.
 pub const default_alignment = 8
 
+pub const default_max_detours = 8
+
 pub type SymmetricHeap {
   free_lists: List<FreeList>,    // One for each node.
   teams: List<List<Size>> = [],  // Each team's members, in ascending order.
-  blocks: Set<Block> = Set(),    // Those that haven't been freed.
+  teams_of: List<List<Size>>,    // For each node, the teams that it shares with another.
+  max_detours: Size,
+  blocks: Set<Block> = Set(),  // Those that haven't been freed.
   next_serial: Int = 0,
 }
 
 // Nothing ties a Team or a Block to one heap, so use it only with the heap that it came from.
 pub type Team { index: Size }
 
+pub type Owner = team(Team) | node(Size)
+
 // The serial number tells a block from a later one in the same place.
-pub type Block { pub readonly offset: Size, pub readonly size: Size, team: Team, serial: Int }
+pub type Block {
+  pub readonly offset: Size,
+  pub readonly size: Size,
+  pub readonly owner: Owner,
+  serial: Int,
+}
 
 pub Team is Equal
 pub Block is Equal
@@ -71,8 +83,18 @@ pub Misuse is Shown {
 }
 
 // Makes a node for each size, with a region of that many bytes.
-pub fn SymmetricHeap.new(region_sizes: [Size]) -> SymmetricHeap {
-  SymmetricHeap { free_lists: region_sizes.map(size => FreeList(size)) }
+//
+// `max_detours` is how many shareable stretches `allocate_private` will step past, as it looks for
+// space that no team could use. It trades time for better placement, and never causes a refusal.
+pub fn SymmetricHeap.new(
+  region_sizes: [Size],
+  max_detours: Size = default_max_detours,
+) -> SymmetricHeap {
+  SymmetricHeap {
+    free_lists: region_sizes.map(size => FreeList(size)),
+    teams_of: List.filled(region_sizes.size, []),
+    max_detours,
+  }
 }
 
 // A team can be added at any time, and a node can be in any number of them.
@@ -81,6 +103,10 @@ pub fn SymmetricHeap.add_team(edit self, nodes: [Int]) -> Team fails Misuse {
   members = nodes.map(node => @known_node(node)).sorted()
   for at in 1..members.size {
     if members[at] == members[at - 1] { fail :repeated_member(members[at]) }
+  }
+
+  if members.size > 1 {
+    for node in members { @teams_of[node].push(@teams.size) }
   }
 
   @teams.push(members)
@@ -104,17 +130,34 @@ pub fn SymmetricHeap.allocate(
   offset = intersection.lowest_common_fit(@free_lists, members, request, span.everywhere)
     else fail @no_room(members, request)
 
-  block = Block { offset, size: request.size, team, serial: @next_serial }
-  for node in members { @free_lists[node].remove(block.span()) }
-  @blocks.add(block)
-  @next_serial += 1
-  block
+  for node in members { @free_lists[node].remove(request.at(offset)) }
+  @record(:team(team), offset, request.size)
+}
+
+// Allocates a block on one node, out of the way of its teams. It fails for lack of room only if the
+// node has no hole that the block fits in.
+pub fn SymmetricHeap.allocate_private(
+  edit self,
+  node: Int,
+  size: Int,
+  alignment: Int = default_alignment,
+) -> Block fails NoRoom | Misuse {
+  request = checked_request(size, alignment)
+  owner = @known_node(node)
+  offset = steering.private_fit(@free_lists, owner, @teams, @teams_of[owner], request, @max_detours)
+    else fail NoRoom { blockers: [owner], offset: 0 }
+
+  @free_lists[owner].remove(request.at(offset))
+  @record(:node(owner), offset, request.size)
 }
 
 // Gives a block's bytes back, on every node that has it.
 pub fn SymmetricHeap.free(edit self, block: Block) fails Misuse {
   if not @blocks.swap_remove(block) { fail :unknown_block }
-  for node in @teams[block.team.index] { @free_lists[node].add(block.span()) }
+  match block.owner {
+    :team(team) => for node in @teams[team.index] { @free_lists[node].add(block.span()) }
+    :node(node) => @free_lists[node].add(block.span())
+  }
 }
 
 // Returns a node's free stretches, lowest first. No two of them touch.
@@ -123,6 +166,13 @@ pub fn SymmetricHeap.holes(self, node: Int) -> List<Span> fails Misuse {
 }
 
 pub fn Block.span(self) -> Span { Span { start: @offset, end: @offset + @size } }
+
+fn SymmetricHeap.record(edit self, owner: Owner, offset: Size, size: Size) -> Block {
+  block = Block { offset, size, owner, serial: @next_serial }
+  @blocks.add(block)
+  @next_serial += 1
+  block
+}
 
 fn SymmetricHeap.no_room(self, members: [Size], request: Request) -> NoRoom {
   nearest = blockers.nearest_fit(@free_lists, members, request)

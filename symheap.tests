@@ -36,6 +36,32 @@ test "a refusal reads as a sentence" {
     == "no room: nodes 1, 4 are in the way at offset 0"
 }
 
+test "a private block leaves alone the only space that its node's team could share" {
+  var heap = SymmetricHeap([200, 200, 200])
+  left = heap.add_team([0, 1])
+  _ = heap.allocate(heap.add_team([1, 2]), 104)
+  expect heap.allocate_private(0, 96).offset == 8
+  expect heap.allocate(left, 96).offset == 104
+}
+
+test "a team of one has nobody to share with, so it doesn't steer private blocks" {
+  var heap = SymmetricHeap([200, 104])
+  _ = heap.add_team([1])
+  _ = heap.allocate(heap.add_team([0]), 8)
+  _ = heap.add_team([0, 1])
+  expect heap.allocate_private(1, 8).offset == 0
+}
+
+test "a private block is refused only when its node has no room" {
+  var heap = SymmetricHeap([100, 100])
+  _ = heap.add_team([0, 1])
+  heap.free(heap.allocate_private(0, 100))
+  expect heap.allocate_private(0, 61, 1).offset == 39
+  expect heap.allocate_private(0, 40) fails NoRoom { blockers: [0], offset: 0 }
+  expect heap.allocate_private(2, 8) fails Misuse.unknown_node(2)
+  expect heap.allocate_private(0, 0) fails Misuse.bad_size(0)
+}
+
 test "freeing a block twice doesn't free the one that took its place" {
   var heap = SymmetricHeap([64, 64])
   team = heap.add_team([0, 1])

@@ -13,6 +13,9 @@ pub data Request { size: Size, alignment: Size } where size > 0 and alignment.is
 
 pub const one_byte = Request { size: 1, alignment: 1 }
 
+// Returns the bytes that the block would take at this offset.
+pub fn Request.at(self, offset: Size) -> Span { Span { start: offset, end: offset + @size } }
+
 // Returns the lowest offset, at or above `from`, where the block fits in this span.
 internal fn Span.lowest_fit(self, request: Request, from: Size) -> Size? {
   claim if result is some(offset) { offset >= from and @fits(request, offset) }

@@ -22,7 +22,7 @@ pub fn private_fit(
   highest = try lists[node].highest_fit(request, span.everywhere.end)
   var offset = highest
   for _ in 0..=max_detours {
-    place = Span { start: offset, end: offset + request.size }
+    place = request.at(offset)
     ceiling = shareable_start(lists, teams, own_teams, place) else return offset
     offset = lists[node].highest_fit(request, ceiling) else break
   }
