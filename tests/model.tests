@@ -1,0 +1,138 @@
+// Runs the package beside a model that's written from SPEC.md, with a flag for each byte.
+
+import symheap { Block, NoRoom, Span, SymmetricHeap, Team }
+
+const node_count = 4
+const largest_region = 64
+
+type Node = Int where 0 <= it < node_count
+type RegionSize = Size where 48 <= it <= largest_region
+type BlockSize = Int where 1 <= it <= 24
+type Shift = Int where 0 <= it <= 4
+
+// A team is given by a bit for each member.
+type Members = Int where 0 < it < 1 << node_count
+
+type Step = allocate(Members, BlockSize, Shift) | private(Node, BlockSize, Shift) | free(u8)
+
+type Model { is_used: List<List<Bool>> }
+
+fn Model.has_room(self, node: Int, offset: Int, size: Int) -> Bool {
+  offset + size <= @is_used[node].size and not @is_used[node][offset..offset + size].has(true)
+}
+
+fn Model.blockers(self, nodes: [Int], offset: Int, size: Int) -> List<Int> {
+  nodes.filter(node => not @has_room(node, offset, size))
+}
+
+fn Model.is_stranded(self, teams: [List<Int>], node: Int, offset: Int, size: Int) -> Bool {
+  every byte in offset..offset + size {
+    not teams.any(team => team.size > 1 and team.has(node) and @blockers(team, byte, 1).is_empty())
+  }
+}
+
+fn Model.mark(edit self, nodes: [Int], block: Block, is_used: Bool) {
+  for node in nodes {
+    @is_used[node][block.offset..block.offset + block.size].fill(is_used)
+  }
+}
+
+fn Model.holes(self, node: Int) -> List<Span> {
+  var holes = List<Span>()
+  for at, is_used in @is_used[node] {
+    if is_used { continue }
+    if edit holes.last() is some(hole) and hole.end == at {
+      hole.end += 1
+    } else {
+      holes.push(Span { start: at, end: at + 1 })
+    }
+  }
+
+  holes
+}
+
+fn multiples(alignment: Int) -> List<Int> {
+  List.filled_by(largest_region / alignment, n => n * alignment)
+}
+
+type Issued { block: Block, nodes: List<Int>, is_live: Bool = true }
+
+type Trial {
+  heap: SymmetricHeap,
+  model: Model,
+  teams: Map<List<Int>, Team> = Map(),
+  issued: List<Issued> = [],
+}
+
+fn Trial.allocate(edit self, nodes: List<Int>, size: Int, alignment: Int) {
+  if not @teams.has(nodes) { @teams[nodes] = @heap.add_team(nodes) }
+  offset = multiples(alignment).min_by(at => (@model.blockers(nodes, at, size).size, at))
+    else panic("0 is a multiple")
+  blockers = @model.blockers(nodes, offset, size)
+  if not blockers.is_empty() {
+    _ = @heap.allocate(@teams[nodes], size, alignment) catch NoRoom(refusal) {
+      expect refusal == NoRoom { blockers: blockers.map(node => Size(node)), offset }
+      return
+    }
+
+    panic("the team got a block that the model has no room for")
+  }
+
+  block = @heap.allocate(@teams[nodes], size, alignment)
+  expect block.offset == offset and block.size == size and block.owner == :team(@teams[nodes])
+  @model.mark(nodes, block, true)
+  @issued.push(Issued { block, nodes })
+}
+
+fn Trial.allocate_private(edit self, node: Node, size: Int, alignment: Int) {
+  offsets = multiples(alignment).filter(at => @model.has_room(node, at, size))
+  highest = offsets.last() else {
+    expect @heap.allocate_private(node, size, alignment) fails NoRoom { .. }
+    return
+  }
+
+  stranded = offsets.last_where(at => @model.is_stranded(@teams.keys(), node, at, size))
+  block = @heap.allocate_private(node, size, alignment)
+  expect block.offset == (stranded else highest) and block.size == size
+  expect block.owner == :node(node)
+  @model.mark([node], block, true)
+  @issued.push(Issued { block, nodes: [node] })
+}
+
+// This picks any block that was ever issued, so it also tries those that have been freed.
+fn Trial.free(edit self, pick: Int) {
+  if @issued.is_empty() { return }
+  edit chosen = @issued[pick % @issued.size]
+  if not chosen.is_live {
+    expect @heap.free(chosen.block) fails :unknown_block
+    return
+  }
+
+  @heap.free(chosen.block)
+  @model.mark(chosen.nodes, chosen.block, false)
+  chosen.is_live = false
+}
+
+test "the heap agrees with a flag for each byte" (
+  sizes: [RegionSize; node_count],
+  steps: List<Step>,
+) {
+  region_sizes = sizes.map(size => Size(size))
+  var trial = Trial {
+    heap: SymmetricHeap(region_sizes, max_detours: Size.largest()),
+    model: Model { is_used: sizes.map(size => List.filled(size, false)) },
+  }
+
+  for step in steps {
+    match step {
+      :allocate(bits, size, shift) => {
+        nodes = List.filled_by(node_count, node => node).filter(node => ((bits >> node) & 1) == 1)
+        trial.allocate(nodes, size, 1 << shift)
+      }
+      :private(node, size, shift) => trial.allocate_private(node, size, 1 << shift)
+      :free(pick) => trial.free(pick)
+    }
+
+    for node in 0..node_count { expect trial.heap.holes(node) == trial.model.holes(node) }
+  }
+}
