@@ -5,6 +5,7 @@
 
 pub module
 
+import ./region { Region }
 import ./space/blockers
 import ./space/free_list { FreeList }
 import ./space/intersection
@@ -20,6 +21,7 @@ pub const default_max_detours = 8
 
 pub type SymmetricHeap {
   free_lists: List<FreeList>,    // One for each node.
+  regions: List<Region>,         // One for each node.
   teams: List<List<Size>> = [],  // Each team's members, in ascending order.
   teams_of: List<List<Size>>,    // For each node, the teams that it shares with another.
   max_detours: Size,
@@ -66,6 +68,8 @@ pub type Misuse =
   | empty_team
   | unknown_team
   | unknown_block
+  | not_on_node(Int)
+  | outside_block
 
 pub Misuse is Shown {
   fn text(self) -> Text {
@@ -78,6 +82,8 @@ pub Misuse is Shown {
       :empty_team => "a team needs at least one member"
       :unknown_team => "the team is from another heap"
       :unknown_block => "the block has been freed, or is from another heap"
+      :not_on_node(node) => "the block isn't on node {node}"
+      :outside_block => "the bytes aren't all inside the block"
     }
   }
 }
@@ -92,6 +98,7 @@ pub fn SymmetricHeap.new(
 ) -> SymmetricHeap {
   SymmetricHeap {
     free_lists: region_sizes.map(size => FreeList(size)),
+    regions: region_sizes.map(_ => Region()),
     teams_of: List.filled(region_sizes.size, []),
     max_detours,
   }
@@ -160,6 +167,19 @@ pub fn SymmetricHeap.free(edit self, block: Block) fails Misuse {
   }
 }
 
+// Writes into one node's copy of a block, starting `at` bytes into the block.
+pub fn SymmetricHeap.put(edit self, block: Block, node: Int, at: Int, bytes: [u8]) fails Misuse {
+  offset = @checked_offset(block, node, at, bytes.size)
+  @regions[node].put(offset, bytes)
+}
+
+// Fills `into` from one node's copy of a block, starting `at` bytes into the block. As with malloc,
+// a new block holds whatever was last written there.
+pub fn SymmetricHeap.get(self, block: Block, node: Int, at: Int, edit into: [u8]) fails Misuse {
+  offset = @checked_offset(block, node, at, into.size)
+  @regions[node].get(offset, edit into)
+}
+
 // Returns a node's free stretches, lowest first. No two of them touch.
 pub fn SymmetricHeap.holes(self, node: Int) -> List<Span> fails Misuse {
   @free_lists[@known_node(node)].holes()
@@ -177,6 +197,24 @@ fn SymmetricHeap.record(edit self, owner: Owner, offset: Size, size: Size) -> Bl
 fn SymmetricHeap.no_room(self, members: [Size], request: Request) -> NoRoom {
   nearest = blockers.nearest_fit(@free_lists, members, request)
   NoRoom { blockers: nearest.blockers, offset: nearest.offset }
+}
+
+// Returns where a transfer starts in the node's region, if it stays inside a block that's there.
+fn SymmetricHeap.checked_offset(self, block: Block, node: Int, at: Int, size: Size) -> Size {
+  if not @blocks.has(block) { fail Misuse.unknown_block }
+  if not @is_owner(block.owner, @known_node(node)) { fail Misuse.not_on_node(node) }
+  if not 0 <= at <= block.size - size { fail Misuse.outside_block }
+  block.offset + at
+}
+
+fn SymmetricHeap.is_owner(self, owner: Owner, node: Size) -> Bool {
+  match owner {
+    :team(team) => {
+      members = @teams[team.index]
+      members.get(members.partition_point(member => member < node)) == node
+    }
+    :node(only) => only == node
+  }
 }
 
 fn SymmetricHeap.known_node(self, node: Int) -> Size {

@@ -109,3 +109,39 @@ test "the largest regions can be used to their last byte" {
   expect heap.allocate(team, 1, 1).offset == (1 << 56) - 1
   expect heap.holes(0).is_empty()
 }
+
+fn text_in(heap: SymmetricHeap, block: Block, node: Int) -> Text {
+  var bytes = List.filled(block.size, u8(0))
+  heap.get(block, node, 0, edit bytes)
+  bytes.utf8_lossy()
+}
+
+test "each member has its own copy of a block" {
+  var heap = SymmetricHeap([64, 64, 64])
+  block = heap.allocate(heap.add_team([0, 2]), 4)
+  heap.put(block, 0, 0, "rain")
+  heap.put(block, 2, 0, "snow")
+  heap.put(block, 2, 1, "l")
+  expect text_in(heap, block, 0) == "rain" and text_in(heap, block, 2) == "slow"
+}
+
+test "a transfer has to stay inside a block that's on that node" {
+  var heap = SymmetricHeap([64, 64, 64, 64]), two = [u8(7); 2]
+  block = heap.allocate(heap.add_team([0, 2]), 4)
+  own = heap.allocate_private(1, 4)
+  before = heap
+  for at in [-1, 3, Int.min_value(), Int.max_value()] {
+    expect heap.put(block, 0, at, "ab") fails :outside_block
+    expect heap.get(block, 0, at, edit two) fails :outside_block
+  }
+
+  expect heap.put(block, 1, 0, "ab") fails :not_on_node(1)
+  expect heap.put(block, 3, 0, "ab") fails :not_on_node(3)
+  expect heap.put(own, 0, 0, "ab") fails :not_on_node(0)
+  expect heap.put(block, 4, 0, "ab") fails :unknown_node(4)
+  expect heap.put(block, 0, 4, "") succeeds
+  expect heap == before and two == [7, 7]
+  heap.free(block)
+  expect heap.put(block, 0, 0, "ab") fails :unknown_block
+  expect heap.get(block, 0, 0, edit two) fails :unknown_block
+}

@@ -80,8 +80,7 @@ fn Trial.allocate(edit self, nodes: List<Int>, size: Int, alignment: Int) {
 
   block = @heap.allocate(@teams[nodes], size, alignment)
   expect block.offset == offset and block.size == size and block.owner == :team(@teams[nodes])
-  @model.mark(nodes, block, true)
-  @issued.push(Issued { block, nodes })
+  @keep(block, nodes)
 }
 
 fn Trial.allocate_private(edit self, node: Node, size: Int, alignment: Int) {
@@ -95,8 +94,32 @@ fn Trial.allocate_private(edit self, node: Node, size: Int, alignment: Int) {
   block = @heap.allocate_private(node, size, alignment)
   expect block.offset == (stranded else highest) and block.size == size
   expect block.owner == :node(node)
-  @model.mark([node], block, true)
-  @issued.push(Issued { block, nodes: [node] })
+  @keep(block, [node])
+}
+
+fn Trial.keep(edit self, block: Block, nodes: List<Int>) {
+  @model.mark(nodes, block, true)
+  for node in nodes {
+    @heap.put(block, node, 0, stamp(@issued.size, node, block.size))
+  }
+
+  @issued.push(Issued { block, nodes })
+}
+
+// Each copy of each block is filled with its own bytes, which nothing else should disturb.
+fn stamp(number: Int, node: Int, size: Int) -> List<u8> {
+  List.filled_by(size, at => u8.wrap(number * node_count + node + at * 101))
+}
+
+fn Trial.expect_stamps(self) {
+  for number, issued in @issued {
+    if not issued.is_live { continue }
+    for node in issued.nodes {
+      var seen = List.filled(issued.block.size, u8(0))
+      @heap.get(issued.block, node, 0, edit seen)
+      expect seen == stamp(number, node, seen.size)
+    }
+  }
 }
 
 // This picks any block that was ever issued, so it also tries those that have been freed.
@@ -134,5 +157,6 @@ test "the heap agrees with a flag for each byte" (
     }
 
     for node in 0..node_count { expect trial.heap.holes(node) == trial.model.holes(node) }
+    trial.expect_stamps()
   }
 }
