@@ -28,10 +28,12 @@ fn most_popular_offset(lists: [FreeList], members: [Size], request: Request) -> 
   var firsts = List<Size>(), lasts = List<Size>()
   for node in members {
     var from: Size = 0
-    while lists[node].first_hole(request, from) is some(hole) {
-      firsts.push(hole.lowest_fit(request, 0) else panic("the hole has room"))
-      lasts.push(hole.highest_fit(request, hole.end) else panic("the hole has room"))
-      from = hole.end
+    while lists[node].leaf_from(request, from) is some(holes) {
+      for hole in holes {
+        from = hole.end
+        firsts.push(hole.lowest_fit(request, 0) else continue)
+        lasts.push(hole.highest_fit(request, hole.end) else panic("the hole has room"))
+      }
     }
   }
 

@@ -22,19 +22,24 @@ test "a tie goes to the lowest offset" {
   expect nearest(["##..", "..##"], 2) == NearestFit { offset: 0, blockers: [0] }
 }
 
+fn expect_plain_answer(pictures: [Text], edit rng: random.Rng) {
+  members = List.filled_by(pictures.size, node => Size(node)).filter(_ => rng.chance(0.9))
+  request = Request { size: 1 + rng.below(12), alignment: 1 << rng.below(4) }
+  var expected = NearestFit { offset: 0, blockers: members }
+  for offset in 0..(pictures.map(picture => picture.size).max() else 0) by request.alignment {
+    blockers = members.filter(node => not plain.has_room(pictures[node], offset, request.size))
+    if blockers.size < expected.blockers.size { expected = NearestFit { offset, blockers } }
+  }
+
+  lists = pictures.map(picture => plain.list_of(picture))
+  expect nearest_fit(lists, members, request) == expected
+}
+
 test "it agrees with counting the blockers at every offset" (seed: u32) {
   var rng = random.new(seed)
   for _ in 0..20 {
-    pictures = plain.random_pictures(edit rng)
-    members = List.filled_by(pictures.size, node => Size(node)).filter(_ => rng.chance(0.9))
-    request = Request { size: 1 + rng.below(12), alignment: 1 << rng.below(4) }
-    var expected = NearestFit { offset: 0, blockers: members }
-    for offset in 0..plain.longest_picture by request.alignment {
-      blockers = members.filter(node => not plain.has_room(pictures[node], offset, request.size))
-      if blockers.size < expected.blockers.size { expected = NearestFit { offset, blockers } }
-    }
-
-    lists = pictures.map(picture => plain.list_of(picture))
-    expect nearest_fit(lists, members, request) == expected
+    expect_plain_answer(plain.random_pictures(edit rng), edit rng)
   }
+
+  expect_plain_answer(plain.long_pictures(edit rng, 1200), edit rng)
 }

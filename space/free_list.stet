@@ -25,7 +25,13 @@ pub fn FreeList.new(size: Size) -> FreeList {
 
 // Returns the lowest hole where the block fits at or above `from`.
 pub fn FreeList.first_hole(self, request: Request, from: Size) -> Span? {
-  @root.first_hole(request, from)
+  (try @leaf_from(request, from))[0]
+}
+
+// Returns that hole and the rest of its leaf. A search that moves on by a short way can carry on
+// there, with `skip_to_fit`, and needn't start from the root.
+pub fn FreeList.leaf_from(self, request: Request, from: Size) -> [Span]? {
+  @root.leaf_from(request, from)
 }
 
 // Returns the highest offset where the block fits and ends at or below `ceiling`.
@@ -80,18 +86,24 @@ fn FreeList.rebalance_root(edit self) {
   }
 }
 
-fn Tree.first_hole(self, request: Request, from: Size) -> Span? {
+fn Tree.leaf_from(self, request: Request, from: Size) -> [Span]? {
   least_end = from + request.size
   match self {
-    :leaf(holes) => for at in first_hole_reaching(holes, least_end)..holes.size {
-      if holes[at].lowest_fit(request, from) is not none { return holes[at] }
-    }
-    :branch(children) => for at in first_child_reaching(children, least_end)..children.size {
-      child = children[at]
-      if child.summary.may_fit(request) and child.tree.first_hole(request, from) is some(hole) {
-        return hole
+    :leaf(holes) => return skip_to_fit(holes, request, from)
+    :branch(children) => for child in children[first_child_reaching(children, least_end)..] {
+      if child.summary.may_fit(request) and child.tree.leaf_from(request, from) is some(holes) {
+        return holes
       }
     }
+  }
+
+  none
+}
+
+// Drops the holes before the first where the block fits at or above `from`.
+pub fn skip_to_fit(holes: [Span], request: Request, from: Size) -> [Span]? {
+  for at in first_hole_reaching(holes, from + request.size)..holes.size {
+    if holes[at].lowest_fit(request, from) is not none { return holes[at..] }
   }
 
   none

@@ -8,7 +8,7 @@ import ./free_list { FreeList }
 import ./span { Request, Span }
 
 // The last hole that a member offered. The member isn't asked again until the candidate leaves it.
-type Offer { node: Size, hole: Span }
+type Offer { node: Size, hole: Span, later: [Span] }
 
 // Returns the lowest offset in `bounds` where the block fits on all the members.
 pub fn lowest_common_fit(
@@ -18,7 +18,7 @@ pub fn lowest_common_fit(
   bounds: Span,
 ) -> Size? {
   var offset: Size = try bounds.lowest_fit(request, 0)
-  var offers = members.map(node => Offer { node, hole: Span { start: 0, end: 0 } })
+  var offers = members.map(node => Offer { node, hole: Span { start: 0, end: 0 }, later: [] })
   loop {
     // Everyone is asked in each round, since any member might rule out a long stretch.
     var objectors = 0
@@ -47,7 +47,12 @@ pub fn lowest_common_fit(
 
 // Returns the lowest offset, at or above the candidate, where this member has room.
 fn Offer.next_fit(edit self, lists: [FreeList], request: Request, candidate: Size) -> Size? {
+  from lists
+
   if @hole.start <= candidate and candidate + request.size <= @hole.end { return candidate }
-  @hole = try lists[@node].first_hole(request, candidate)
+  holes = free_list.skip_to_fit(@later, request, candidate)
+    else try lists[@node].leaf_from(request, candidate)
+  @hole = holes[0]
+  @later = holes[1..]
   @hole.lowest_fit(request, candidate)
 }

@@ -34,3 +34,19 @@ test "it agrees with trying every offset in turn" (seed: u32) {
     expect lowest_common_fit(lists, members, Request { size, alignment }, bounds) == expected
   }
 }
+
+test "it finds every common fit in turn, across many leaves" (seed: u32) {
+  var rng = random.new(seed)
+  pictures = plain.long_pictures(edit rng, 1200)
+  lists = pictures.map(picture => plain.list_of(picture))
+  members = List.filled_by(lists.size, node => Size(node))
+  request = Request { size: 1 + rng.below(3), alignment: 1 << rng.below(3) }
+  var bounds = Span { start: 0, end: 1300 }
+  for offset in 0..bounds.end by request.alignment {
+    if not pictures.all(picture => plain.has_room(picture, offset, request.size)) { continue }
+    expect lowest_common_fit(lists, members, request, bounds) == offset
+    bounds.start = offset + 1
+  }
+
+  expect lowest_common_fit(lists, members, request, bounds) is none
+}

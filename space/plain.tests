@@ -36,3 +36,16 @@ pub fn random_pictures(edit rng: random.Rng) -> List<Text> {
 
   pictures
 }
+
+// Returns regions with so many holes that their trees have several leaves, and so crowded that they
+// have little in common.
+pub fn long_pictures(edit rng: random.Rng, size: Size) -> List<Text> {
+  List.filled_by(2 + rng.below(4), _ => {
+    var picture = ""
+    while picture.size < size {
+      picture.add("#".repeat(1 + rng.below(9)) + ".".repeat(1 + rng.below(6)))
+    }
+
+    picture
+  })
+}
