@@ -11,6 +11,7 @@ import ./space/free_list { FreeList }
 import ./space/intersection
 import ./space/span { Request }
 import ./space/steering
+import ./space/teams { Teams }
 
 pub type Span = span.Span
 
@@ -20,10 +21,9 @@ pub const default_alignment = 8
 pub const default_max_detours = 8
 
 pub type SymmetricHeap {
-  free_lists: List<FreeList>,    // One for each node.
-  regions: List<Region>,         // One for each node.
-  teams: List<List<Size>> = [],  // Each team's members, in ascending order.
-  teams_of: List<List<Size>>,    // For each node, the teams that it shares with another.
+  free_lists: List<FreeList>,  // One for each node.
+  regions: List<Region>,       // One for each node.
+  teams: Teams,
   max_detours: Size,
   blocks: Set<Block> = Set(),  // Those that haven't been freed.
   next_serial: Int = 0,
@@ -99,7 +99,7 @@ pub fn SymmetricHeap.new(
   SymmetricHeap {
     free_lists: region_sizes.map(size => FreeList(size)),
     regions: region_sizes.map(_ => Region()),
-    teams_of: List.filled(region_sizes.size, []),
+    teams: Teams(region_sizes.size),
     max_detours,
   }
 }
@@ -112,17 +112,12 @@ pub fn SymmetricHeap.add_team(edit self, nodes: [Int]) -> Team fails Misuse {
     if members[at] == members[at - 1] { fail :repeated_member(members[at]) }
   }
 
-  if members.size > 1 {
-    for node in members { @teams_of[node].push(@teams.size) }
-  }
-
-  @teams.push(members)
-  Team { index: @teams.size - 1 }
+  Team { index: @teams.add(members) }
 }
 
 // Returns a team's nodes, in ascending order.
 pub fn SymmetricHeap.members(self, team: Team) -> [Size] fails Misuse {
-  @teams.get(team.index) else fail :unknown_team
+  @teams.members.get(team.index) else fail :unknown_team
 }
 
 // Allocates a block on every member of the team, at the lowest aligned offset that's free on all.
@@ -133,7 +128,7 @@ pub fn SymmetricHeap.allocate(
   alignment: Int = default_alignment,
 ) -> Block fails NoRoom | Misuse {
   request = checked_request(size, alignment)
-  members = @teams.get(team.index) else fail Misuse.unknown_team
+  members = @teams.members.get(team.index) else fail Misuse.unknown_team
   offset = intersection.lowest_common_fit(@free_lists, members, request, span.everywhere)
     else fail @no_room(members, request)
 
@@ -151,7 +146,7 @@ pub fn SymmetricHeap.allocate_private(
 ) -> Block fails NoRoom | Misuse {
   request = checked_request(size, alignment)
   owner = @known_node(node)
-  offset = steering.private_fit(@free_lists, owner, @teams, @teams_of[owner], request, @max_detours)
+  offset = steering.private_fit(@free_lists, owner, @teams, request, @max_detours)
     else fail NoRoom { blockers: [owner], offset: 0 }
 
   @free_lists[owner].remove(request.at(offset))
@@ -162,7 +157,7 @@ pub fn SymmetricHeap.allocate_private(
 pub fn SymmetricHeap.free(edit self, block: Block) fails Misuse {
   if not @blocks.swap_remove(block) { fail :unknown_block }
   match block.owner {
-    :team(team) => for node in @teams[team.index] { @free_lists[node].add(block.span()) }
+    :team(team) => for node in @teams.members[team.index] { @free_lists[node].add(block.span()) }
     :node(node) => @free_lists[node].add(block.span())
   }
 }
@@ -209,10 +204,7 @@ fn SymmetricHeap.checked_offset(self, block: Block, node: Int, at: Int, size: Si
 
 fn SymmetricHeap.is_owner(self, owner: Owner, node: Size) -> Bool {
   match owner {
-    :team(team) => {
-      members = @teams[team.index]
-      members.get(members.partition_point(member => member < node)) == node
-    }
+    :team(team) => @teams.has_member(team.index, node)
     :node(only) => only == node
   }
 }

@@ -7,15 +7,15 @@
 import ./free_list { FreeList }
 import ./intersection
 import ./span { Request, Span }
+import ./teams { Teams }
 
 // Returns the highest stranded place on the node, unless reaching it means stepping past more than
 // `max_detours` shareable stretches. Otherwise it returns the highest place of all, as that's the
-// last that teams would want. `own_teams` are positions in `teams`.
+// last that teams would want.
 pub fn private_fit(
   lists: [FreeList],
   node: Size,
-  teams: [List<Size>],
-  own_teams: [Size],
+  teams: Teams,
   request: Request,
   max_detours: Size,
 ) -> Size? {
@@ -23,24 +23,20 @@ pub fn private_fit(
   var offset = highest
   for _ in 0..=max_detours {
     place = request.at(offset)
-    ceiling = shareable_start(lists, teams, own_teams, place) else return offset
+    ceiling = shareable_start(lists, node, teams, place) else return offset
     offset = lists[node].highest_fit(request, ceiling) else break
   }
 
   highest
 }
 
-// If one of the teams could share a byte of `place`, returns where that team's common hole starts.
-fn shareable_start(
-  lists: [FreeList],
-  teams: [List<Size>],
-  own_teams: [Size],
-  place: Span,
-) -> Size? {
-  for team in own_teams {
-    at = intersection.lowest_common_fit(lists, teams[team], span.one_byte, place) else continue
+// If one of the node's teams could share a byte of `place`, returns where its common hole starts.
+fn shareable_start(lists: [FreeList], node: Size, teams: Teams, place: Span) -> Size? {
+  for team in teams.innermost[node] {
+    members = teams.members[team]
+    at = intersection.lowest_common_fit(lists, members, span.one_byte, place) else continue
     var start: Size = 0
-    for member in teams[team] {
+    for member in members {
       hole =
         lists[member].first_hole(span.one_byte, at) else panic("the byte is free on every member")
       start = max(start, hole.start)

@@ -4,7 +4,9 @@ import ./plain
 // Places a block on node 0, which is in all the teams.
 fn placed(pictures: [Text], teams: [List<Size>], request: Request, max_detours: Size) -> Size? {
   lists = pictures.map(picture => plain.list_of(picture))
-  private_fit(lists, 0, teams, List.filled_by(teams.size, team => Size(team)), request, max_detours)
+  var all_teams = Teams(lists.size)
+  for nodes in teams { _ = all_teams.add(nodes) }
+  private_fit(lists, 0, all_teams, request, max_detours)
 }
 
 const two_bytes = Request { size: 2, alignment: 1 }
@@ -39,7 +41,9 @@ test "it agrees with trying every offset from the top" (seed: u32) {
       if not plain.has_room(pictures[0], offset, request.size) { continue }
       highest = offset
       is_stranded = every byte in offset..offset + request.size {
-        teams.all(team => team.any(node => not plain.has_room(pictures[node], byte, 1)))
+        teams.all(
+          team => team.size == 1 or team.any(node => not plain.has_room(pictures[node], byte, 1))
+        )
       }
 
       if is_stranded { highest_stranded = offset }

@@ -1,0 +1,45 @@
+// Who is in which team.
+
+pub type Teams {
+  // Each team's members, in ascending order.
+  pub readonly members: List<List<Size>>,
+
+  // For each node, those of its teams of two or more that contain no other. What a team could
+  // share, any part of it could too, so steering has to ask only these. That usually saves it from
+  // asking the team of all nodes.
+  pub readonly innermost: List<List<Size>>,
+}
+
+pub fn Teams.new(node_count: Size) -> Teams {
+  Teams { members: [], innermost: List.filled(node_count, []) }
+}
+
+// Returns the new team's number. Its nodes have to be in ascending order.
+pub fn Teams.add(edit self, nodes: [Size]) -> Size {
+  team = @members.size
+  @members.push(copy nodes)
+  if nodes.size == 1 { return team }
+
+  // Many of the nodes have the same other teams, and each of those is compared only once.
+  var is_inside = Map<Size, Bool>(), is_outside = Map<Size, Bool>()
+  for node in nodes {
+    edit own = @innermost[node]
+    has_inner_team =
+      own.any(other => is_inside.get_or_insert_by(other, () => contains(nodes, @members[other])))
+    if has_inner_team { continue }
+    own.retain(
+      other => not is_outside.get_or_insert_by(other, () => contains(@members[other], nodes))
+    )
+    own.push(team)
+  }
+
+  team
+}
+
+pub fn Teams.has_member(self, team: Size, node: Size) -> Bool { contains(@members[team], [node]) }
+
+// The whole has to be in ascending order.
+fn contains(whole: [Size], part: [Size]) -> Bool {
+  part.size <= whole.size
+    and part.all(node => whole.get(whole.partition_point(other => other < node)) == node)
+}
