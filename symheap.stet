@@ -25,7 +25,8 @@ pub type SymmetricHeap {
   regions: List<Region>,       // One for each node.
   teams: Teams,
   max_detours: Size,
-  blocks: Set<Block> = Set(),  // Those that haven't been freed.
+  slots: List<Block?> = [],  // The blocks that haven't been freed.
+  vacant_slots: List<Size> = [],
   next_serial: Int = 0,
 }
 
@@ -34,11 +35,12 @@ pub type Team { index: Size }
 
 pub type Owner = team(Team) | node(Size)
 
-// The serial number tells a block from a later one in the same place.
+// The serial number tells a block from a later one in the same place and slot.
 pub type Block {
   pub readonly offset: Size,
   pub readonly size: Size,
   pub readonly owner: Owner,
+  slot: Size,
   serial: Int,
 }
 
@@ -155,7 +157,9 @@ pub fn SymmetricHeap.allocate_private(
 
 // Gives a block's bytes back, on every node that has it.
 pub fn SymmetricHeap.free(edit self, block: Block) fails Misuse {
-  if not @blocks.swap_remove(block) { fail :unknown_block }
+  if not @is_live(block) { fail :unknown_block }
+  @slots[block.slot] = none
+  @vacant_slots.push(block.slot)
   match block.owner {
     :team(team) => for node in @teams.members[team.index] { @free_lists[node].add(block.span()) }
     :node(node) => @free_lists[node].add(block.span())
@@ -175,6 +179,11 @@ pub fn SymmetricHeap.get(self, block: Block, node: Int, at: Int, edit into: [u8]
   @regions[node].get(offset, edit into)
 }
 
+// Whether the block is from this heap, and hasn't been freed.
+pub fn SymmetricHeap.is_live(self, block: Block) -> Bool {
+  block.slot < @slots.size and @slots[block.slot] == block
+}
+
 // Returns a node's free stretches, lowest first. No two of them touch.
 pub fn SymmetricHeap.holes(self, node: Int) -> List<Span> fails Misuse {
   @free_lists[@known_node(node)].holes()
@@ -183,8 +192,10 @@ pub fn SymmetricHeap.holes(self, node: Int) -> List<Span> fails Misuse {
 pub fn Block.span(self) -> Span { Span { start: @offset, end: @offset + @size } }
 
 fn SymmetricHeap.record(edit self, owner: Owner, offset: Size, size: Size) -> Block {
-  block = Block { offset, size, owner, serial: @next_serial }
-  @blocks.add(block)
+  slot = @vacant_slots.pop() else @slots.size
+  if slot == @slots.size { @slots.push(none) }
+  block = Block { offset, size, owner, slot, serial: @next_serial }
+  @slots[slot] = block
   @next_serial += 1
   block
 }
@@ -196,7 +207,7 @@ fn SymmetricHeap.no_room(self, members: [Size], request: Request) -> NoRoom {
 
 // Returns where a transfer starts in the node's region, if it stays inside a block that's there.
 fn SymmetricHeap.checked_offset(self, block: Block, node: Int, at: Int, size: Size) -> Size {
-  if not @blocks.has(block) { fail Misuse.unknown_block }
+  if not @is_live(block) { fail Misuse.unknown_block }
   if not @is_owner(block.owner, @known_node(node)) { fail Misuse.not_on_node(node) }
   if not 0 <= at <= block.size - size { fail Misuse.outside_block }
   block.offset + at

@@ -68,7 +68,7 @@ test "freeing a block twice doesn't free the one that took its place" {
   first = heap.allocate(team, 16)
   heap.free(first)
   second = heap.allocate(team, 16)
-  expect second.offset == first.offset
+  expect second.offset == first.offset and heap.is_live(second) and not heap.is_live(first)
   expect heap.free(first) fails :unknown_block
   expect heap.holes(1) == [hole(16, 64)]
 }
