@@ -108,6 +108,11 @@ pub fn SymmetricHeap.new(
 
 // A team can be added at any time, and a node can be in any number of them.
 pub fn SymmetricHeap.add_team(edit self, nodes: [Int]) -> Team fails Misuse {
+  claim if fails { identical(self, old self) }
+  claim if succeeds {
+    every node: Size { @teams.members[result.index].has(node) == nodes.has(node) }
+  }
+
   if nodes.is_empty() { fail :empty_team }
   members = nodes.map(node => @known_node(node)).sorted()
   for at in 1..members.size {
@@ -129,6 +134,24 @@ pub fn SymmetricHeap.allocate(
   size: Int,
   alignment: Int = default_alignment,
 ) -> Block fails NoRoom | Misuse {
+  claim if fails { identical(self, old self) }
+  claim if succeeds {
+    result.size == size and result.offset % alignment == 0 and result.owner == :team(team)
+  }
+
+  // Every member had the block's bytes free and gives up that span, and no other node is touched.
+  claim if succeeds {
+    every node, before in old @free_lists {
+      if @teams.members[team.index].has(node) {
+        before.covers(result.span()) and identical(@free_lists[node], before.without(result.span()))
+      } else {
+        identical(@free_lists[node], before)
+      }
+    }
+  }
+
+  claim identical(@regions, old @regions)
+
   request = checked_request(size, alignment)
   members = @teams.members.get(team.index) else fail Misuse.unknown_team
   offset = intersection.lowest_common_fit(@free_lists, members, request, span.everywhere)
@@ -146,6 +169,13 @@ pub fn SymmetricHeap.allocate_private(
   size: Int,
   alignment: Int = default_alignment,
 ) -> Block fails NoRoom | Misuse {
+  claim if fails { identical(self, old self) }
+  claim every other, before in old @free_lists {
+    other == node or identical(@free_lists[other], before)
+  }
+
+  claim identical(@regions, old @regions)
+
   request = checked_request(size, alignment)
   owner = @known_node(node)
   offset = steering.private_fit(@free_lists, owner, @teams, request, @max_detours)
@@ -157,6 +187,12 @@ pub fn SymmetricHeap.allocate_private(
 
 // Gives a block's bytes back, on every node that has it.
 pub fn SymmetricHeap.free(edit self, block: Block) fails Misuse {
+  claim fails == not (old self).is_live(block)
+  claim if fails { identical(self, old self) } else { not @is_live(block) }
+  claim every other: Block {
+    other == block or @is_live(other) == (old self).is_live(other)
+  }
+
   if not @is_live(block) { fail :unknown_block }
   @slots[block.slot] = none
   @vacant_slots.push(block.slot)
@@ -168,6 +204,13 @@ pub fn SymmetricHeap.free(edit self, block: Block) fails Misuse {
 
 // Writes into one node's copy of a block, starting `at` bytes into the block.
 pub fn SymmetricHeap.put(edit self, block: Block, node: Int, at: Int, bytes: [u8]) fails Misuse {
+  claim if fails { identical(self, old self) }
+  claim if succeeds {
+    @is_live(block) and 0 <= at and at + bytes.size <= block.size
+  }
+
+  claim every other, before in old @regions { other == node or identical(@regions[other], before) }
+
   offset = @checked_offset(block, node, at, bytes.size)
   @regions[node].put(offset, bytes)
 }

@@ -31,6 +31,10 @@ pub fn FreeList.first_hole(self, request: Request, from: Size) -> Span? {
 // Returns that hole and the rest of its leaf. A search that moves on by a short way can carry on
 // there, with `skip_to_fit`, and needn't start from the root.
 pub fn FreeList.leaf_from(self, request: Request, from: Size) -> [Span]? {
+  claim if result is some(holes) {
+    every hole in holes { @has_hole(hole) }
+  }
+
   @root.leaf_from(request, from)
 }
 
@@ -87,6 +91,10 @@ fn FreeList.rebalance_root(edit self) {
 }
 
 fn Tree.leaf_from(self, request: Request, from: Size) -> [Span]? {
+  claim if result is some(holes) {
+    every hole in holes { @has_hole(hole) }
+  }
+
   least_end = from + request.size
   match self {
     :leaf(holes) => return skip_to_fit(holes, request, from)
@@ -102,6 +110,10 @@ fn Tree.leaf_from(self, request: Request, from: Size) -> [Span]? {
 
 // Drops the holes before the first where the block fits at or above `from`.
 pub fn skip_to_fit(holes: [Span], request: Request, from: Size) -> [Span]? {
+  claim if result is some(rest) {
+    every hole in rest { holes.has(hole) }
+  }
+
   for at in first_hole_reaching(holes, from + request.size)..holes.size {
     if holes[at].lowest_fit(request, from) is not none { return holes[at..] }
   }
@@ -305,4 +317,28 @@ fn Summary.depends_on(self, hole: Span) -> Bool {
 // If this is false, no hole in the subtree fits. If it's true, one may.
 fn Summary.may_fit(self, request: Request) -> Bool {
   @size >= request.size and @alignment_bits >= u64(request.alignment).bit_width()
+}
+
+// The rest is only for claims.
+
+pub spec fn FreeList.has_hole(self, hole: Span) -> Bool { @root.has_hole(hole) }
+
+spec fn Tree.has_hole(self, hole: Span) -> Bool {
+  match self {
+    :leaf(holes) => holes.has(hole)
+    :branch(children) => any child in children { child.tree.has_hole(hole) }
+  }
+}
+
+// Whether a span lies inside one of the holes.
+pub spec fn FreeList.covers(self, span: Span) -> Bool {
+  any hole: Span {
+    @has_hole(hole) and hole.start <= span.start and span.end <= hole.end
+  }
+}
+
+pub fn FreeList.without(self, span: Span) -> FreeList {
+  var list = self
+  list.remove(span)
+  list
 }

@@ -17,12 +17,22 @@ pub fn lowest_common_fit(
   request: Request,
   bounds: Span,
 ) -> Size? {
+  claim if result is some(found) {
+    bounds.fits(request, found) and every node in members { lists[node].covers(request.at(found)) }
+  }
+
   var offset: Size = try bounds.lowest_fit(request, 0)
   var offers = members.map(node => Offer { node, hole: Span { start: 0, end: 0 }, later: [] })
   loop {
+    invariant bounds.fits(request, offset) and are_real(offers, lists, members)
+
     // Everyone is asked in each round, since any member might rule out a long stretch.
     var objectors = 0
     for at in 0..offers.size {
+      invariant bounds.fits(request, offset) and are_real(offers, lists, members)
+      invariant 0 <= objectors <= at
+      invariant objectors > 0 or every i in 0..at { offers[i].hole.fits(request, offset) }
+
       next = try offers[at].next_fit(lists, request, offset)
       if next == offset { continue }
       if next + request.size > bounds.end { return none }
@@ -37,8 +47,17 @@ pub fn lowest_common_fit(
     // again among themselves, so that the rest of a large team isn't asked about each of those
     // holes.
     for _ in 0..offers.size / objectors {
+      invariant bounds.fits(request, offset) and are_real(offers, lists, members)
+
       before = offset
-      for at in 0..objectors { offset = try offers[at].next_fit(lists, request, offset) }
+      for at in 0..objectors {
+        invariant offset >= before
+          and offset % request.alignment == 0
+          and are_real(offers, lists, members)
+
+        offset = try offers[at].next_fit(lists, request, offset)
+      }
+
       if offset + request.size > bounds.end { return none }
       if offset == before { break }
     }
@@ -48,6 +67,9 @@ pub fn lowest_common_fit(
 // Returns the lowest offset, at or above the candidate, where this member has room.
 fn Offer.next_fit(edit self, lists: [FreeList], request: Request, candidate: Size) -> Size? {
   from lists
+  proved require candidate % request.alignment == 0 and @is_real(lists)
+  claim @node == old @node and @is_real(lists)
+  claim if result is some(next) { next >= candidate and @hole.fits(request, next) }
 
   if @hole.start <= candidate and candidate + request.size <= @hole.end { return candidate }
   holes = free_list.skip_to_fit(@later, request, candidate)
@@ -55,4 +77,16 @@ fn Offer.next_fit(edit self, lists: [FreeList], request: Request, candidate: Siz
   @hole = holes[0]
   @later = holes[1..]
   @hole.lowest_fit(request, candidate)
+}
+
+// The offer is of holes that its member has, apart from the empty one that it starts with.
+spec fn Offer.is_real(self, lists: [FreeList]) -> Bool {
+  (@hole.end == 0 or (@node < lists.size and lists[@node].has_hole(@hole)))
+    and every hole in @later { @node < lists.size and lists[@node].has_hole(hole) }
+}
+
+spec fn are_real(offers: [Offer], lists: [FreeList], members: [Size]) -> Bool {
+  (every offer in offers { offer.is_real(lists) }) and every node in members {
+    any offer in offers { offer.node == node }
+  }
 }

@@ -9,13 +9,23 @@ pub type Teams {
   // asking the team of all nodes.
   pub readonly innermost: List<List<Size>>,
 }
+  claim every team in @members { is_ascending(team) }
+
+spec fn is_ascending(nodes: [Size]) -> Bool {
+  every j in 0..nodes.size {
+    every i in 0..j { nodes[i] < nodes[j] }
+  }
+}
 
 pub fn Teams.new(node_count: Size) -> Teams {
   Teams { members: [], innermost: List.filled(node_count, []) }
 }
 
-// Returns the new team's number. Its nodes have to be in ascending order.
+// Returns the new team's number.
 pub fn Teams.add(edit self, nodes: [Size]) -> Size {
+  proved require is_ascending(nodes)
+  claim result == old @members.size and @members == old @members + [nodes]
+
   team = @members.size
   @members.push(copy nodes)
   if nodes.size == 1 { return team }
