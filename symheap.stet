@@ -152,6 +152,18 @@ pub fn SymmetricHeap.allocate(
 
   claim identical(@regions, old @regions)
 
+  // If a well-formed request could go somewhere, it goes there or lower.
+  claim if intersection.are_valid(old @free_lists) and team.index < @teams.members.size {
+    every wanted: Request, offset: Size {
+      if wanted.size == size
+          and wanted.alignment == alignment
+          and intersection.fit_all(old @free_lists, @teams.members[team.index], wanted, offset)
+          and offset + size <= Size.largest() {
+        succeeds and result.offset <= offset
+      }
+    }
+  }
+
   request = checked_request(size, alignment)
   members = @teams.members.get(team.index) else fail Misuse.unknown_team
   offset = intersection.lowest_common_fit(@free_lists, members, request, span.everywhere)
@@ -269,6 +281,10 @@ fn SymmetricHeap.known_node(self, node: Int) -> Size {
 }
 
 fn checked_request(size: Int, alignment: Int) -> Request {
+  claim every wanted: Request {
+    if wanted.size == size and wanted.alignment == alignment { succeeds and result == wanted }
+  }
+
   if not 1 <= size <= Size.largest() { fail Misuse.bad_size(size) }
   if alignment > Size.largest() or not alignment.is_power_of_two() {
     fail Misuse.bad_alignment(alignment)

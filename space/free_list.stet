@@ -35,6 +35,15 @@ pub fn FreeList.leaf_from(self, request: Request, from: Size) -> [Span]? {
     every hole in holes { @has_hole(hole) }
   }
 
+  claim if result is some(holes) { starts_with_fit(holes, request, from) }
+  claim if @is_valid() {
+    (if result is some(holes) { in_order(holes) }) and every hole: Span, offset: Size {
+      if @has_hole(hole) and offset >= from and hole.fits(request, offset) {
+        result is some(holes) and is_not_skipped(holes, hole)
+      }
+    }
+  }
+
   @root.leaf_from(request, from)
 }
 
@@ -95,10 +104,30 @@ fn Tree.leaf_from(self, request: Request, from: Size) -> [Span]? {
     every hole in holes { @has_hole(hole) }
   }
 
+  claim if result is some(holes) { starts_with_fit(holes, request, from) }
+  claim if @is_valid() {
+    (if result is some(holes) { in_order(holes) }) and every hole: Span, offset: Size {
+      if @has_hole(hole) and offset >= from and hole.fits(request, offset) {
+        result is some(holes) and is_not_skipped(holes, hole)
+      }
+    }
+  }
+
   least_end = from + request.size
   match self {
     :leaf(holes) => return skip_to_fit(holes, request, from)
-    :branch(children) => for child in children[first_child_reaching(children, least_end)..] {
+    :branch(children) => for at in first_child_reaching(children, least_end)..children.size {
+      invariant if @is_valid() {
+        every passed in 0..at {
+          every hole: Span, offset: Size {
+            not (children[passed].tree.has_hole(hole)
+              and offset >= from
+              and hole.fits(request, offset))
+          }
+        }
+      }
+
+      child = children[at]
       if child.summary.may_fit(request) and child.tree.leaf_from(request, from) is some(holes) {
         return holes
       }
@@ -112,6 +141,14 @@ fn Tree.leaf_from(self, request: Request, from: Size) -> [Span]? {
 pub fn skip_to_fit(holes: [Span], request: Request, from: Size) -> [Span]? {
   claim if result is some(rest) {
     every hole in rest { holes.has(hole) }
+  }
+
+  claim if result is some(rest) { starts_with_fit(rest, request, from) }
+  claim if result is some(rest) and in_order(holes) { in_order(rest) }
+  claim every hole in holes {
+    every offset: Size {
+      if offset >= from and hole.fits(request, offset) { result is some(rest) and rest.has(hole) }
+    }
   }
 
   for at in first_hole_reaching(holes, from + request.size)..holes.size {
@@ -316,6 +353,12 @@ fn Summary.depends_on(self, hole: Span) -> Bool {
 
 // If this is false, no hole in the subtree fits. If it's true, one may.
 fn Summary.may_fit(self, request: Request) -> Bool {
+  claim every hole: Span, offset: Size {
+    if @allows(hole) and hole.fits(request, offset) { result }
+  } by {
+    if hole.fits(request, offset) { alignment_shows(hole, offset, request.alignment) }
+  }
+
   @size >= request.size and @alignment_bits >= u64(request.alignment).bit_width()
 }
 
@@ -328,6 +371,53 @@ spec fn Tree.has_hole(self, hole: Span) -> Bool {
     :leaf(holes) => holes.has(hole)
     :branch(children) => any child in children { child.tree.has_hole(hole) }
   }
+}
+
+// The holes are in order, and no summary understates one of its subtree's holes.
+pub spec fn FreeList.is_valid(self) -> Bool { @root.is_valid() }
+
+spec fn Tree.is_valid(self) -> Bool {
+  match self {
+    :leaf(holes) => in_order(holes)
+    :branch(children) => every at, child in children {
+      child.tree.is_valid() and every hole: Span {
+        if child.tree.has_hole(hole) {
+          child.summary.allows(hole)
+            and every before in 0..at { children[before].summary.end < hole.start }
+        }
+      }
+    }
+  }
+}
+
+spec fn Summary.allows(self, hole: Span) -> Bool {
+  hole.end <= @end and hole.size() <= @size and Summary.of(hole).alignment_bits <= @alignment_bits
+}
+
+proof fn alignment_shows(hole: Span, offset: Size, alignment: Size) {
+  require alignment.is_power_of_two(),
+    hole.start <= offset < hole.end,
+    (offset & (alignment - 1)) == 0
+  claim Summary.of(hole).alignment_bits >= u64(alignment).bit_width() by bits
+}
+
+pub spec fn in_order(holes: [Span]) -> Bool {
+  every j in 0..holes.size {
+    every i in 0..j { holes[i].end < holes[j].start }
+  }
+}
+
+pub spec fn starts_with_fit(holes: [Span], request: Request, from: Size) -> Bool {
+  holes.size > 0 and holes[0].lowest_fit(request, from) is not none
+}
+
+// The hole is in this run of holes, or comes after it.
+pub spec fn is_not_skipped(run: [Span], hole: Span) -> Bool {
+  run.has(hole) or every other in run { other.end < hole.start }
+}
+
+pub spec fn FreeList.has_room(self, request: Request, offset: Int) -> Bool {
+  any hole: Span { @has_hole(hole) and hole.fits(request, offset) }
 }
 
 // Whether a span lies inside one of the holes.

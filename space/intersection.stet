@@ -21,14 +21,30 @@ pub fn lowest_common_fit(
     bounds.fits(request, found) and every node in members { lists[node].covers(request.at(found)) }
   }
 
+  claim if are_valid(lists) {
+    every other: Size {
+      if bounds.fits(request, other) and fit_all(lists, members, request, other) {
+        result is some(found) and found <= other
+      }
+    }
+  }
+
   var offset: Size = try bounds.lowest_fit(request, 0)
   var offers = members.map(node => Offer { node, hole: Span { start: 0, end: 0 }, later: [] })
   loop {
+    invariant if are_valid(lists) {
+      nothing_missed(offers, lists, members, request, bounds, offset)
+    }
+
     invariant bounds.fits(request, offset) and are_real(offers, lists, members)
 
     // Everyone is asked in each round, since any member might rule out a long stretch.
     var objectors = 0
     for at in 0..offers.size {
+      invariant if are_valid(lists) {
+        nothing_missed(offers, lists, members, request, bounds, offset)
+      }
+
       invariant bounds.fits(request, offset) and are_real(offers, lists, members)
       invariant 0 <= objectors <= at
       invariant objectors > 0 or every i in 0..at { offers[i].hole.fits(request, offset) }
@@ -47,10 +63,18 @@ pub fn lowest_common_fit(
     // again among themselves, so that the rest of a large team isn't asked about each of those
     // holes.
     for _ in 0..offers.size / objectors {
+      invariant if are_valid(lists) {
+        nothing_missed(offers, lists, members, request, bounds, offset)
+      }
+
       invariant bounds.fits(request, offset) and are_real(offers, lists, members)
 
       before = offset
       for at in 0..objectors {
+        invariant if are_valid(lists) {
+          nothing_missed(offers, lists, members, request, bounds, offset)
+        }
+
         invariant offset >= before
           and offset % request.alignment == 0
           and are_real(offers, lists, members)
@@ -70,6 +94,13 @@ fn Offer.next_fit(edit self, lists: [FreeList], request: Request, candidate: Siz
   proved require candidate % request.alignment == 0 and @is_real(lists)
   claim @node == old @node and @is_real(lists)
   claim if result is some(next) { next >= candidate and @hole.fits(request, next) }
+  claim if are_valid(lists) and (old self).is_current(lists, request, candidate) {
+    (if result is some(next) { @is_current(lists, request, next) }) and every other: Size {
+      if other >= candidate and @node < lists.size and lists[@node].has_room(request, other) {
+        result is some(next) and next <= other
+      }
+    }
+  }
 
   if @hole.start <= candidate and candidate + request.size <= @hole.end { return candidate }
   holes = free_list.skip_to_fit(@later, request, candidate)
@@ -86,7 +117,43 @@ spec fn Offer.is_real(self, lists: [FreeList]) -> Bool {
 }
 
 spec fn are_real(offers: [Offer], lists: [FreeList], members: [Size]) -> Bool {
-  (every offer in offers { offer.is_real(lists) }) and every node in members {
-    any offer in offers { offer.node == node }
+  (every offer in offers { offer.is_real(lists) and members.has(offer.node) })
+    and every node in members {
+      any offer in offers { offer.node == node }
+    }
+}
+
+pub spec fn are_valid(lists: [FreeList]) -> Bool {
+  every list in lists { list.is_valid() }
+}
+
+pub spec fn fit_all(lists: [FreeList], members: [Size], request: Request, offset: Size) -> Bool {
+  every node in members { node < lists.size and lists[node].has_room(request, offset) }
+}
+
+// The offer hasn't passed over a hole with room at or above the candidate.
+spec fn Offer.is_current(self, lists: [FreeList], request: Request, candidate: Size) -> Bool {
+  @hole.start <= candidate and free_list.in_order(@later) and every hole: Span, offset: Size {
+    if @node < lists.size
+        and lists[@node].has_hole(hole)
+        and offset >= candidate
+        and hole.fits(request, offset) {
+      hole == @hole or free_list.is_not_skipped(@later, hole)
+    }
+  }
+}
+
+spec fn nothing_missed(
+  offers: [Offer],
+  lists: [FreeList],
+  members: [Size],
+  request: Request,
+  bounds: Span,
+  candidate: Size,
+) -> Bool {
+  (every offer in offers { offer.is_current(lists, request, candidate) }) and every other: Size {
+    if bounds.fits(request, other) and fit_all(lists, members, request, other) {
+      candidate <= other
+    }
   }
 }
