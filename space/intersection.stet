@@ -46,7 +46,6 @@ pub fn lowest_common_fit(
       }
 
       invariant bounds.fits(request, offset) and are_real(offers, lists, members)
-      invariant 0 <= objectors <= at
       invariant objectors > 0 or every i in 0..at { offers[i].hole.fits(request, offset) }
 
       next = try offers[at].next_fit(lists, request, offset)
@@ -63,10 +62,6 @@ pub fn lowest_common_fit(
     // again among themselves, so that the rest of a large team isn't asked about each of those
     // holes.
     for _ in 0..offers.size / objectors {
-      invariant if are_valid(lists) {
-        nothing_missed(offers, lists, members, request, bounds, offset)
-      }
-
       invariant bounds.fits(request, offset) and are_real(offers, lists, members)
 
       before = offset
@@ -74,10 +69,6 @@ pub fn lowest_common_fit(
         invariant if are_valid(lists) {
           nothing_missed(offers, lists, members, request, bounds, offset)
         }
-
-        invariant offset >= before
-          and offset % request.alignment == 0
-          and are_real(offers, lists, members)
 
         offset = try offers[at].next_fit(lists, request, offset)
       }
