@@ -18,6 +18,7 @@ pub type Span = span.Span
 // This suits an array of F64s.
 pub const default_alignment = 8
 
+// More than this gains little in bench/steering.
 pub const default_max_detours = 8
 
 pub type SymmetricHeap {
@@ -93,7 +94,7 @@ pub Misuse is Shown {
 // Makes a node for each size, with a region of that many bytes.
 //
 // `max_detours` is how many shareable stretches `allocate_private` will step past, as it looks for
-// space that no team could use. It trades time for better placement, and never causes a refusal.
+// space that no team could use. With 0, a private block always takes the highest place.
 pub fn SymmetricHeap.new(
   region_sizes: [Size],
   max_detours: Size = default_max_detours,
@@ -158,6 +159,7 @@ pub fn SymmetricHeap.allocate(
       if wanted.size == size
           and wanted.alignment == alignment
           and intersection.fit_all(old @free_lists, @teams.members[team.index], wanted, offset)
+          and offset % wanted.alignment == 0
           and offset + size <= Size.largest() {
         succeeds and result.offset <= offset
       }

@@ -20,6 +20,8 @@ type Summary { end: Size = 0, size: Int = 0, alignment_bits: Int = 0 }
 
 // Returns the free list of an unused region.
 pub fn FreeList.new(size: Size) -> FreeList {
+  claim result.is_valid()
+
   FreeList { root: :leaf(if size == 0 { [] } else { [Span { start: 0, end: size }] }) }
 }
 

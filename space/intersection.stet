@@ -7,7 +7,8 @@
 import ./free_list { FreeList }
 import ./span { Request, Span }
 
-// The last hole that a member offered. The member isn't asked again until the candidate leaves it.
+// The last hole that a member offered, and the later ones in the same leaf of its tree. The tree
+// isn't searched again until the candidate has left them all.
 type Offer { node: Size, hole: Span, later: [Span] }
 
 // Returns the lowest offset in `bounds` where the block fits on all the members.
@@ -100,6 +101,8 @@ fn Offer.next_fit(edit self, lists: [FreeList], request: Request, candidate: Siz
   @later = holes[1..]
   @hole.lowest_fit(request, candidate)
 }
+
+// The rest is only for claims.
 
 // The offer is of holes that its member has, apart from the empty one that it starts with.
 spec fn Offer.is_real(self, lists: [FreeList]) -> Bool {
