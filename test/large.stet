@@ -1,0 +1,104 @@
+// Runs the package at sizes that the other tests don't reach.
+
+import random
+import symheap { Block, NoRoom, Span, SymmetricHeap }
+
+fn ensure(holds: Bool, rule: Str) {
+  if not holds { panic("broken: {rule}") }
+}
+
+// Each block leaves a hole that's long enough for the next, but misaligned. A search that tried
+// those one by one would look at 10^11 of them in all.
+fn padded_blocks() {
+  var heap = SymmetricHeap([1 << 40, 1 << 40])
+  team = heap.add_team([0, 1])
+  for n in 0..500_000 {
+    ensure(heap.allocate(team, 100, 4096).offset == n * 4096, "a block takes the lowest offset")
+  }
+}
+
+// Node 0 is full, node 1 has room only where most have none, and the rest agree with each other.
+fn huge_team() {
+  count = 65_536
+  var heap = SymmetricHeap(List.filled(count, Size(16)))
+  world = heap.add_team(List.filled_by(count, node => node))
+  _ = heap.allocate(heap.add_team(List.filled_by(count - 2, node => node + 2)), 8)
+  _ = heap.allocate_private(0, 16)
+  _ = heap.allocate_private(1, 8)
+  _ = heap.allocate(world, 8) catch NoRoom(refusal) {
+    ensure(refusal == NoRoom { blockers: [0, 1], offset: 8 }, "the fewest members are named")
+    return
+  }
+
+  panic("a team with a full member got a block")
+}
+
+// On each node, the live blocks and the holes have to tile the region, with no gap or overlap.
+fn ensure_tiling(heap: SymmetricHeap, live: [Block], node_count: Size, region_size: Size) {
+  var spans = List.filled_by(node_count, node => heap.holes(node))
+  for block in live {
+    match block.owner {
+      :team(team) => for node in heap.members(team) { spans[node].push(block.span()) }
+      :node(node) => spans[node].push(block.span())
+    }
+  }
+
+  for edit tiles in spans {
+    tiles.sort_by_int(tile => tile.start)
+    var end = 0
+    for tile in tiles {
+      ensure(tile.start == end, "each byte is in one block or one hole")
+      end = tile.end
+    }
+
+    ensure(end == region_size, "no space is lost")
+  }
+}
+
+// Rows and columns of 1,024 nodes allocate until they're full, and carry on around the refusals.
+fn busy_grid() {
+  side = 32
+  node_count = side * side
+  region_size = 1 << 22
+  var heap = SymmetricHeap(List.filled(node_count, Size(region_size)))
+  rows = List.filled_by(side, row => heap.add_team(List.filled_by(side, at => row * side + at)))
+  columns =
+    List.filled_by(side, column => heap.add_team(List.filled_by(side, at => at * side + column)))
+  teams = rows + columns
+
+  var rng = random.new(1), live = List<Block>(), refusals = 0
+  for _ in 0..300_000 {
+    if rng.below(3) == 0 and not live.is_empty() {
+      heap.free(live.swap_remove(rng.below(live.size)))
+      continue
+    }
+
+    size = 1 + rng.below(16 << rng.below(12))
+    alignment = 1 << rng.below(9)
+    block = {
+      if rng.chance(0.5) {
+        heap.allocate(teams[rng.below(teams.size)], size, alignment)
+      } else {
+        heap.allocate_private(rng.below(node_count), size, alignment)
+      }
+    } catch NoRoom(_) {
+      refusals += 1
+      continue
+    }
+
+    live.push(block)
+  }
+
+  ensure(refusals > 0, "the test fills the heap")
+  ensure_tiling(heap, live, node_count, region_size)
+  for block in live { heap.free(block) }
+  for node in 0..node_count {
+    ensure(heap.holes(node) == [Span { start: 0, end: region_size }], "freed blocks join up again")
+  }
+}
+
+fn main() {
+  padded_blocks()
+  huge_team()
+  busy_grid()
+}
