@@ -5,6 +5,7 @@ SPEC.md leaves these open. Each has the answer that the package gives today.
 
 - **Which members "prevent a fit"?** Often no member is full, and their holes just don't line up. A refusal names the fewest members without which the rest would fit, and the offset where the rest would. If several sets are that small, it's the one at the lowest offset.
 - **What is "space that teams could share"?** A byte that's free on every member of a team of two or more. A private block looks from the top down for a place with no such byte for any of its node's teams. Failing that it takes the highest place that's free, since teams fill from the bottom.
+- **Should steering count space that a team could share later?** It goes by what's free now. That packs an uneven load better than staying at the top does, but leaves smaller common holes once team blocks are freed (README.md has the figures). If real models free their team blocks between phases, the default for `max_detours` should be 0.
 
 ## Rules that must always hold
 1. My team's block is at the same offset on every member, or else no member has changed.
@@ -14,3 +15,10 @@ SPEC.md leaves these open. Each has the answer that the package gives today.
 5. Freeing a block gives back exactly its bytes, and only once.
 6. When my team is refused, the members that are named really are in the way, and the others would fit without them.
 7. Steering never costs me a private block: I get one whenever my node has room for it.
+
+## Other rules
+- A block has at least one byte. A region may have none.
+- A team needs at least one member, and listing a node twice is refused. Two teams may have the same members, and a team is never removed.
+- Regions may differ in size. A member whose region ends too soon counts as being in the way.
+- If no member has room anywhere, a refusal names them all, at offset 0. A private block's refusal names its node, at offset 0.
+- Bytes that were never written read as zero. Freeing doesn't clear a block, so a new one holds whatever was last written there.
