@@ -7,11 +7,9 @@ pub module
 
 import ./region { Region }
 import ./space/blockers
-import ./space/free_list { FreeList }
-import ./space/intersection
+import ./space/ledger { Ledger }
 import ./space/span { Request }
 import ./space/steering
-import ./space/teams { Teams }
 
 pub type Span = span.Span
 
@@ -22,9 +20,8 @@ pub const default_alignment = 8
 pub const default_max_detours = 8
 
 pub type SymmetricHeap {
-  free_lists: List<FreeList>,  // One for each node.
-  regions: List<Region>,       // One for each node.
-  teams: Teams,
+  ledger: Ledger,
+  regions: List<Region>,  // One for each node.
   max_detours: Size,
   slots: List<Block?> = [],  // The blocks that haven't been freed.
   vacant_slots: List<Size> = [],
@@ -100,9 +97,8 @@ pub fn SymmetricHeap.new(
   max_detours: Size = default_max_detours,
 ) -> SymmetricHeap {
   SymmetricHeap {
-    free_lists: region_sizes.map(size => FreeList(size)),
+    ledger: Ledger(region_sizes),
     regions: region_sizes.map(_ => Region()),
-    teams: Teams(region_sizes.size),
     max_detours,
   }
 }
@@ -111,7 +107,9 @@ pub fn SymmetricHeap.new(
 pub fn SymmetricHeap.add_team(edit self, nodes: [Int]) -> Team fails Misuse {
   claim if fails { identical(self, old self) }
   claim if succeeds {
-    every node: Size { @teams.members[result.index].has(node) == nodes.has(node) }
+    every node: Size {
+      @ledger.teams.members[result.index].has(node) == nodes.has(node)
+    }
   }
 
   if nodes.is_empty() { fail :empty_team }
@@ -120,12 +118,12 @@ pub fn SymmetricHeap.add_team(edit self, nodes: [Int]) -> Team fails Misuse {
     if members[at] == members[at - 1] { fail :repeated_member(members[at]) }
   }
 
-  Team { index: @teams.add(members) }
+  Team { index: @ledger.add_team(members) }
 }
 
 // Returns a team's nodes, in ascending order.
 pub fn SymmetricHeap.members(self, team: Team) -> [Size] fails Misuse {
-  @teams.members.get(team.index) else fail :unknown_team
+  @ledger.teams.members.get(team.index) else fail :unknown_team
 }
 
 // Allocates a block on every member of the team, at the lowest aligned offset that's free on all.
@@ -140,38 +138,13 @@ pub fn SymmetricHeap.allocate(
     result.size == size and result.offset % alignment == 0 and result.owner == :team(team)
   }
 
-  // Every member had the block's bytes free and gives up that span, and no other node is touched.
-  claim if succeeds {
-    every node, before in old @free_lists {
-      if @teams.members[team.index].has(node) {
-        before.covers(result.span()) and identical(@free_lists[node], before.without(result.span()))
-      } else {
-        identical(@free_lists[node], before)
-      }
-    }
-  }
-
   claim identical(@regions, old @regions)
 
-  // If a well-formed request could go somewhere, it goes there or lower.
-  claim if intersection.are_valid(old @free_lists) and team.index < @teams.members.size {
-    every wanted: Request, offset: Size {
-      if wanted.size == size
-          and wanted.alignment == alignment
-          and intersection.fit_all(old @free_lists, @teams.members[team.index], wanted, offset)
-          and offset % wanted.alignment == 0
-          and offset + size <= Size.largest() {
-        succeeds and result.offset <= offset
-      }
-    }
-  }
-
   request = checked_request(size, alignment)
-  members = @teams.members.get(team.index) else fail Misuse.unknown_team
-  offset = intersection.lowest_common_fit(@free_lists, members, request, span.everywhere)
-    else fail @no_room(members, request)
+  members = @ledger.teams.members.get(team.index) else fail Misuse.unknown_team
+  offset = @ledger.lowest_fit(team.index, request) else fail @no_room(members, request)
 
-  for node in members { @free_lists[node].remove(request.at(offset)) }
+  @ledger.take_for_team(team.index, request.at(offset))
   @record(:team(team), offset, request.size)
 }
 
@@ -184,18 +157,14 @@ pub fn SymmetricHeap.allocate_private(
   alignment: Int = default_alignment,
 ) -> Block fails NoRoom | Misuse {
   claim if fails { identical(self, old self) }
-  claim every other, before in old @free_lists {
-    other == node or identical(@free_lists[other], before)
-  }
-
   claim identical(@regions, old @regions)
 
   request = checked_request(size, alignment)
   owner = @known_node(node)
-  offset = steering.private_fit(@free_lists, owner, @teams, request, @max_detours)
+  offset = steering.private_fit(@ledger, owner, request, @max_detours)
     else fail NoRoom { blockers: [owner], offset: 0 }
 
-  @free_lists[owner].remove(request.at(offset))
+  @ledger.take_for_node(owner, request.at(offset))
   @record(:node(owner), offset, request.size)
 }
 
@@ -211,8 +180,8 @@ pub fn SymmetricHeap.free(edit self, block: Block) fails Misuse {
   @slots[block.slot] = none
   @vacant_slots.push(block.slot)
   match block.owner {
-    :team(team) => for node in @teams.members[team.index] { @free_lists[node].add(block.span()) }
-    :node(node) => @free_lists[node].add(block.span())
+    :team(team) => @ledger.free_for_team(team.index, block.span())
+    :node(node) => @ledger.free_for_node(node, block.span())
   }
 }
 
@@ -243,7 +212,7 @@ pub fn SymmetricHeap.is_live(self, block: Block) -> Bool {
 
 // Returns a node's free stretches, lowest first. No two of them touch.
 pub fn SymmetricHeap.holes(self, node: Int) -> List<Span> fails Misuse {
-  @free_lists[@known_node(node)].holes()
+  @ledger.holes(@known_node(node))
 }
 
 pub fn Block.span(self) -> Span { Span { start: @offset, end: @offset + @size } }
@@ -258,7 +227,7 @@ fn SymmetricHeap.record(edit self, owner: Owner, offset: Size, size: Size) -> Bl
 }
 
 fn SymmetricHeap.no_room(self, members: [Size], request: Request) -> NoRoom {
-  nearest = blockers.nearest_fit(@free_lists, members, request)
+  nearest = blockers.nearest_fit(@ledger, members, request)
   NoRoom { blockers: nearest.blockers, offset: nearest.offset }
 }
 
@@ -272,13 +241,13 @@ fn SymmetricHeap.checked_offset(self, block: Block, node: Int, at: Int, size: Si
 
 fn SymmetricHeap.is_owner(self, owner: Owner, node: Size) -> Bool {
   match owner {
-    :team(team) => @teams.has_member(team.index, node)
+    :team(team) => @ledger.has_member(team.index, node)
     :node(only) => only == node
   }
 }
 
 fn SymmetricHeap.known_node(self, node: Int) -> Size {
-  if not 0 <= node < @free_lists.size { fail Misuse.unknown_node(node) }
+  if not 0 <= node < @ledger.node_count() { fail Misuse.unknown_node(node) }
   node
 }
 

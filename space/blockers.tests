@@ -1,12 +1,9 @@
 import random
 import ./plain
 
-fn nearest(pictures: [Str], size: Size) -> NearestFit {
+fn nearest(pictures: [Text], size: Size) -> NearestFit {
   members = List.filled_by(pictures.size, node => Size(node))
-  nearest_fit(pictures.map(picture => plain.list_of(picture)), members, Request {
-    size,
-    alignment: 1,
-  })
+  nearest_fit(plain.ledger_of(pictures), members, Request { size, alignment: 1 })
 }
 
 test "every member that's full, or whose region is too small, is named" {
@@ -31,8 +28,7 @@ fn expect_plain_answer(pictures: [Text], edit rng: random.Rng) {
     if blockers.size < expected.blockers.size { expected = NearestFit { offset, blockers } }
   }
 
-  lists = pictures.map(picture => plain.list_of(picture))
-  expect nearest_fit(lists, members, request) == expected
+  expect nearest_fit(plain.ledger_of(pictures), members, request) == expected
 }
 
 test "it agrees with counting the blockers at every offset" (seed: u32) {

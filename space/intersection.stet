@@ -102,6 +102,36 @@ fn Offer.next_fit(edit self, lists: [FreeList], request: Request, candidate: Siz
   @hole.lowest_fit(request, candidate)
 }
 
+// Returns the lowest hole that the members have in common, and that has a byte of `place`.
+pub fn common_hole_in(lists: [FreeList], members: [Size], place: Span) -> Span? {
+  at = try lowest_common_fit(lists, members, span.one_byte, place)
+  var common = span.everywhere
+  for member in members {
+    hole =
+      lists[member].first_hole(span.one_byte, at) else panic("the byte is free on every member")
+    common = common.overlap(hole)
+  }
+
+  common
+}
+
+// Returns all the holes that the members have in common, lowest first.
+pub fn common_holes(lists: [FreeList], members: [Size]) -> List<Span> {
+  require members.size > 0
+
+  if members is [only] { return lists[only].holes() }
+  left = common_holes(lists, members[..members.size / 2])
+  right = common_holes(lists, members[members.size / 2..])
+  var common = List<Span>(), i = 0, j = 0
+  while i < left.size and j < right.size {
+    both = left[i].overlap(right[j])
+    if both.size() > 0 { common.push(both) }
+    if left[i].end < right[j].end { i += 1 } else { j += 1 }
+  }
+
+  common
+}
+
 // The rest is only for claims.
 
 // The offer is of holes that its member has, apart from the empty one that it starts with.

@@ -2,6 +2,7 @@
 
 import random
 import ./free_list { FreeList }
+import ./ledger { Ledger }
 import ./span { Span }
 
 // A picture has a character for each byte of a region: '.' if it's free, and '#' if it's in use.
@@ -12,6 +13,18 @@ pub fn list_of(picture: Str) -> FreeList {
   }
 
   list
+}
+
+// Each picture is a node's, and its bytes are used privately.
+pub fn ledger_of(pictures: [Text]) -> Ledger {
+  var ledger = Ledger(pictures.map(picture => Size(picture.size)))
+  for node, picture in pictures {
+    for at, byte in picture.bytes {
+      if byte == '#' { ledger.take_for_node(node, Span { start: at, end: at + 1 }) }
+    }
+  }
+
+  ledger
 }
 
 pub fn has_room(picture: Str, offset: Int, size: Int) -> Bool {

@@ -5,6 +5,11 @@ pub data Span { start: Size, end: Size }
 
 pub fn Span.size(self) -> Int { @end - @start }
 
+// Returns the bytes that are in both spans. If there are none, its size is zero or less.
+internal fn Span.overlap(self, other: Span) -> Span {
+  Span { start: max(@start, other.start), end: min(@end, other.end) }
+}
+
 // This includes every region.
 pub const everywhere = Span { start: 0, end: 1 << 56 }
 

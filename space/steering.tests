@@ -3,10 +3,9 @@ import ./plain
 
 // Places a block on node 0, which is in all the teams.
 fn placed(pictures: [Text], teams: [List<Size>], request: Request, max_detours: Size) -> Size? {
-  lists = pictures.map(picture => plain.list_of(picture))
-  var all_teams = Teams(lists.size)
-  for nodes in teams { _ = all_teams.add(nodes) }
-  private_fit(lists, 0, all_teams, request, max_detours)
+  var ledger = plain.ledger_of(pictures)
+  for nodes in teams { _ = ledger.add_team(nodes) }
+  private_fit(ledger, 0, request, max_detours)
 }
 
 const two_bytes = Request { size: 2, alignment: 1 }

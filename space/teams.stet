@@ -11,7 +11,7 @@ pub type Teams {
 }
   claim every team in @members { is_ascending(team) }
 
-spec fn is_ascending(nodes: [Size]) -> Bool {
+pub spec fn is_ascending(nodes: [Size]) -> Bool {
   every j in 0..nodes.size {
     every i in 0..j { nodes[i] < nodes[j] }
   }
