@@ -54,9 +54,12 @@ pub fn FreeList.highest_fit(self, request: Request, ceiling: Size) -> Size? {
   @root.highest_fit(request, ceiling)
 }
 
+// Returns the lowest hole that ends above `offset`, or else `span.beyond`.
+pub fn FreeList.hole_after(self, offset: Size) -> Span { @root.hole_after(offset) }
+
 pub fn FreeList.is_free(self, span: Span) -> Bool {
-  @first_hole(Request { size: span.size(), alignment: 1 }, span.start) is some(hole)
-    and hole.start <= span.start
+  hole = @hole_after(span.start)
+  hole.start <= span.start and span.end <= hole.end
 }
 
 pub fn FreeList.holes(self) -> List<Span> {
@@ -71,6 +74,19 @@ pub fn FreeList.remove(edit self, span: Span) {
 
   _ = @root.remove(span)
   @rebalance_root()
+}
+
+// Marks whatever is free in a span as used, and returns whether any of it was free.
+pub fn FreeList.exclude(edit self, span: Span) -> Bool {
+  var at = span.start
+  while at < span.end {
+    free = @hole_after(at).overlap(span)
+    if free.size() <= 0 { break }
+    @remove(free)
+    at = free.end
+  }
+
+  at > span.start
 }
 
 // Marks a span as free. It has to be in use.
@@ -158,6 +174,16 @@ pub fn skip_to_fit(holes: [Span], request: Request, from: Size) -> [Span]? {
   }
 
   none
+}
+
+fn Tree.hole_after(self, offset: Size) -> Span {
+  match self {
+    :leaf(holes) => holes.get(first_hole_reaching(holes, offset + 1)) else span.beyond
+    :branch(children) => {
+      child = children.get(first_child_reaching(children, offset + 1)) else return span.beyond
+      child.tree.hole_after(offset)
+    }
+  }
 }
 
 fn Tree.highest_fit(self, request: Request, ceiling: Size) -> Size? {

@@ -4,6 +4,8 @@
 // other block is recorded in the list of each node that has it. So a byte is free on a node if it's
 // free in the node's list and in the pools of all its teams.
 
+part common
+
 import ./free_list { FreeList }
 import ./intersection
 import ./pool_set { PoolNumber, PoolSet }
@@ -18,7 +20,22 @@ pub type Ledger {
   pub readonly lists: List<FreeList>,  // One for each node, and then one for each pool.
   pub readonly pools_of_node: List<PoolSet>,
   pool_of_team: List<PoolNumber?> = [],
+  pools: List<Pool> = [],
+  all_pools: PoolSet = PoolSet(),
   largest_region: Size,
+  floors: List<Size>,       // For each node, how far its list is free from offset 0.
+  pools_ceiling: Size = 0,  // The highest of the pools' ceilings.
+}
+
+// Each of the three sets includes the pool itself.
+type Pool {
+  team: Size,
+  common: FreeList,                // What's free on all its members.
+  neighbors: PoolSet = PoolSet(),  // The pools that share a node with it.
+  inner: PoolSet = PoolSet(),      // Those that have no other nodes.
+  outer: PoolSet = PoolSet(),      // Those that have all its nodes.
+  floor: Size,                     // The lowest of its members' floors.
+  ceiling: Size = 0,               // Where its highest block ends.
 }
 
 pub fn Ledger.new(region_sizes: [Size]) -> Ledger {
@@ -27,6 +44,7 @@ pub fn Ledger.new(region_sizes: [Size]) -> Ledger {
     lists: region_sizes.map(size => FreeList(size)),
     pools_of_node: List.filled(region_sizes.size, PoolSet()),
     largest_region: region_sizes.max() else 0,
+    floors: copy region_sizes,
   }
 }
 
@@ -39,15 +57,44 @@ pub fn Ledger.list_of(self, pool: PoolNumber) -> Size { @node_count() + pool }
 pub fn Ledger.add_team(edit self, members: [Size]) -> Size {
   proved require teams.is_ascending(members)
 
-  next_pool = PoolNumber.of(@lists.size - @node_count())
-  pool = if members.size >= min_pooled_members { next_pool } else { none }
-  if pool is some(number) {
-    @lists.push(FreeList(@largest_region))
-    for node in members { @pools_of_node[node].add(number) }
+  team = @teams.add(members)
+  pool = if members.size >= min_pooled_members { PoolNumber.of(@pools.size) } else { none }
+  @pool_of_team.push(pool)
+  if pool is some(number) { @add_pool(number, team, members) }
+  team
+}
+
+fn Ledger.add_pool(edit self, pool: PoolNumber, team: Size, members: [Size]) {
+  var common = FreeList(0)
+  for hole in intersection.common_holes(@lists, @lists_for(members)) { common.add(hole) }
+  @pools.push(Pool { team, common, floor: @lowest_floor(members) })
+  @lists.push(FreeList(@largest_region))
+  @all_pools.add(pool)
+
+  var shared_nodes = List.filled(@pools.size, 0)
+  for node in members {
+    @pools_of_node[node].add(pool)
+    for other in @pools_of_node[node].iter() { shared_nodes[other] += 1 }
   }
 
-  @pool_of_team.push(pool)
-  @teams.add(members)
+  for other, count in shared_nodes {
+    if count == 0 { continue }
+    @pools[pool].neighbors.add(other)
+    @pools[other].neighbors.add(pool)
+    if count == members.size { @nest(pool, other) }
+    if count == @teams.members[@pools[other].team].size { @nest(other, pool) }
+  }
+}
+
+fn Ledger.nest(edit self, inner: PoolNumber, outer: PoolNumber) {
+  @pools[inner].outer.add(outer)
+  @pools[outer].inner.add(inner)
+}
+
+fn Ledger.lowest_floor(self, nodes: [Size]) -> Size {
+  var lowest = Size.largest()
+  for node in nodes { lowest = min(lowest, @floors[node]) }
+  lowest
 }
 
 pub fn Ledger.has_member(self, team: Size, node: Size) -> Bool {
@@ -65,6 +112,10 @@ pub fn Ledger.lists_for(self, nodes: [Size]) -> List<Size> {
 
 // Returns the lowest offset where the block fits on every member of the team.
 pub fn Ledger.lowest_fit(self, team: Size, request: Request) -> Size? {
+  if @pool_of_team[team] is some(pool) {
+    return (try @pools[pool].common.first_hole(request, 0)).lowest_fit(request, 0)
+  }
+
   intersection.lowest_common_fit(@lists, @lists_for(@teams.members[team]), request, span.everywhere)
 }
 
@@ -73,6 +124,7 @@ pub fn Ledger.highest_fit(self, node: Size, request: Request, ceiling: Size) -> 
   var end = ceiling
   loop {
     proposed = try @lists[node].highest_fit(request, end)
+    if proposed >= @pools_ceiling { return proposed }
     end = proposed + request.size
     for pool in @pools_of_node[node].iter() {
       end = (try @lists[@list_of(pool)].highest_fit(request, end)) + request.size
@@ -84,6 +136,11 @@ pub fn Ledger.highest_fit(self, node: Size, request: Request, ceiling: Size) -> 
 
 // Returns the team's lowest common hole that has a byte of `place`.
 pub fn Ledger.common_hole_in(self, team: Size, place: Span) -> Span? {
+  if @pool_of_team[team] is some(pool) {
+    hole = @pools[pool].common.hole_after(place.start)
+    return if hole.start < place.end { hole } else { none }
+  }
+
   intersection.common_hole_in(@lists, @lists_for(@teams.members[team]), place)
 }
 
@@ -93,22 +150,57 @@ pub fn Ledger.holes(self, node: Size) -> List<Span> {
 
 // The span has to be free on every member.
 pub fn Ledger.take_for_team(edit self, team: Size, span: Span) {
-  if @pool_of_team[team] is some(pool) {
-    @lists[@list_of(pool)].remove(span)
-  } else {
-    for node in @teams.members[team] { @lists[node].remove(span) }
+  pool = @pool_of_team[team] else {
+    for at in 0..@teams.members[team].size { @take_for_node(@teams.members[team][at], span) }
+    return
   }
+
+  @lists[@list_of(pool)].remove(span)
+  @pools[pool].ceiling = max(@pools[pool].ceiling, span.end)
+  @pools_ceiling = max(@pools_ceiling, span.end)
+  @follow_pool(pool, span, :taken)
 }
 
 // The team has to have taken the span.
 pub fn Ledger.free_for_team(edit self, team: Size, span: Span) {
-  if @pool_of_team[team] is some(pool) {
-    @lists[@list_of(pool)].add(span)
-  } else {
-    for node in @teams.members[team] { @lists[node].add(span) }
+  pool = @pool_of_team[team] else {
+    for at in 0..@teams.members[team].size { @free_for_node(@teams.members[team][at], span) }
+    return
   }
+
+  @lists[@list_of(pool)].add(span)
+  if span.end == @pools[pool].ceiling {
+    @pools[pool].ceiling = @lists[@list_of(pool)].hole_after(span.start).start
+    if span.end == @pools_ceiling {
+      @pools_ceiling = 0
+      for other in @pools { @pools_ceiling = max(@pools_ceiling, other.ceiling) }
+    }
+  }
+
+  @follow_pool(pool, span, :freed)
 }
 
-pub fn Ledger.take_for_node(edit self, node: Size, span: Span) { @lists[node].remove(span) }
+// The span has to be free on the node.
+pub fn Ledger.take_for_node(edit self, node: Size, span: Span) {
+  @lists[node].remove(span)
+  if span.start < @floors[node] { @move_floor(node, span.start) }
+  @follow_node(node, span, :taken)
+}
 
-pub fn Ledger.free_for_node(edit self, node: Size, span: Span) { @lists[node].add(span) }
+// The node has to have taken the span.
+pub fn Ledger.free_for_node(edit self, node: Size, span: Span) {
+  @lists[node].add(span)
+  if span.start == @floors[node] { @move_floor(node, @lists[node].hole_after(0).end) }
+  @follow_node(node, span, :freed)
+}
+
+fn Ledger.move_floor(edit self, node: Size, floor: Size) {
+  before = replace(edit @floors[node], floor)
+  for pool in @pools_of_node[node].iter() {
+    if floor < @pools[pool].floor {
+      @pools[pool].floor = floor
+    } else if before == @pools[pool].floor {
+      @pools[pool].floor = @lowest_floor(@teams.members[@pools[pool].team])
+    }
+  }
+}

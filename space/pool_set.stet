@@ -19,6 +19,22 @@ pub inline fn PoolSet.add(edit self, pool: PoolNumber) {
 
 pub inline fn PoolSet.union(self, other: PoolSet) -> PoolSet { @combined(other, (a, b) => a | b) }
 
+pub inline fn PoolSet.intersection(self, other: PoolSet) -> PoolSet {
+  @combined(other, (a, b) => a & b)
+}
+
+pub inline fn PoolSet.without(self, other: PoolSet) -> PoolSet {
+  @combined(other, (a, b) => a & ~b)
+}
+
+pub inline fn PoolSet.is_empty(self) -> Bool {
+  var bits: u64 = 0
+  for word in @words { bits |= word }
+  bits == 0
+}
+
+pub inline fn PoolSet.meets(self, other: PoolSet) -> Bool { not @intersection(other).is_empty() }
+
 inline fn PoolSet.combined(self, other: PoolSet, combine: fn(u64, u64) -> u64) -> PoolSet {
   var words = [u64(0); word_count]
   for at in 0..word_count { words[at] = combine(@words[at], other.words[at]) }

@@ -12,4 +12,7 @@ test "a set agrees with a plain list" (a: List<PoolNumber>, b: List<PoolNumber>)
   expect set_of(a).iter().list() == pools_where(pool => a.has(pool))
   expect set_of(a).iter().list() == pools_where(pool => set_of(a).has(pool))
   expect set_of(a).union(set_of(b)) == set_of(a + b)
+  expect set_of(a).intersection(set_of(b)) == set_of(a.filter(pool => b.has(pool)))
+  expect set_of(a).without(set_of(b)) == set_of(a.filter(pool => not b.has(pool)))
+  expect set_of(a).meets(set_of(b)) == a.any(pool => b.has(pool))
 }

@@ -13,6 +13,9 @@ internal fn Span.overlap(self, other: Span) -> Span {
 // This includes every region.
 pub const everywhere = Span { start: 0, end: 1 << 56 }
 
+// An empty span, at or past the end of every region.
+pub const beyond = Span { start: 1 << 56, end: 1 << 56 }
+
 // What a block needs from a hole.
 pub data Request { size: Size, alignment: Size } where size > 0 and alignment.is_power_of_two()
 
