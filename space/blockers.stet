@@ -1,149 +1,186 @@
 // Explains why a team has no common hole, by finding the offset where the fewest are in the way.
+//
+// The search goes up through stretches of offsets in which the same pools are in the way. Most are
+// ruled out by those pools alone, without a look at any node's list.
 
-import bitset { BitSet }
 import ./free_list { FreeList }
-import ./intersection
+import ./intersection { Offer }
 import ./ledger { Ledger }
-import ./span { Request }
+import ./span { Request, Span }
 
 // The block would fit at `offset` on every member but these.
 pub data NearestFit { offset: Size, blockers: List<Size> }
 
-// The members that one pool's blocks are on, by their positions in the team.
-type Share { list: Size, positions: BitSet }
+// The members that one pool's blocks are on, with a bit for each position in the team.
+type Share { offer: Offer, positions: List<u64>, count: Int }
+
+type Search {
+  lists: [FreeList],
+  request: Request,
+  shares: List<Share>,  // The largest comes first.
+  offers: List<Offer>,  // One for each member.
+  by_pools: List<u64>,  // A bit for each member that has a pool's block in the way.
+  best_offset: Size = 0,
+  fewest: Int,
+  is_finished: Bool = false,
+}
 
 // Of the offsets with the fewest blockers, this returns the lowest.
 pub fn nearest_fit(ledger: Ledger, members: [Size], request: Request) -> NearestFit {
-  shares = shares_of(ledger, members)
-  offset = quick_answer(ledger, members, request)
-    else least_blocked_offset(ledger.lists, members, shares, request)
-
-  place = request.at(offset)
-  var by_pools = BitSet()
-  for share in shares {
-    if not ledger.lists[share.list].is_free(place) { by_pools.add_all(share.positions) }
+  var search = Search {
+    lists: ledger.lists,
+    request,
+    shares: shares_of(ledger, members),
+    offers: members.map(node => Offer.below(node, ledger.floors[node], request)),
+    by_pools: no_positions(members),
+    fewest: members.size,
   }
 
-  var blockers = List<Size>()
+  var offset: Size = 0
+  while offset < span.beyond.start and not search.is_finished {
+    offset = search.try_stretch(offset)
+  }
+
+  place = request.at(search.best_offset)
+  var by_pools = no_positions(members), blockers = List<Size>()
+  for share in search.shares {
+    if not ledger.lists[share.offer.list].is_free(place) {
+      _ = add_all(edit by_pools, share.positions)
+    }
+  }
+
   for position, node in members {
-    if by_pools.has(position) or not ledger.lists[node].is_free(place) { blockers.push(node) }
+    if has(by_pools, position)
+        or (ledger.floors[node] < place.end and not ledger.lists[node].is_free(place)) {
+      blockers.push(node)
+    }
   }
 
-  NearestFit { offset, blockers }
+  NearestFit { offset: place.start, blockers }
 }
 
 fn shares_of(ledger: Ledger, members: [Size]) -> List<Share> {
-  var shares = List<Share>()
+  var shares = List.filled_by(ledger.pool_count(), pool => Share {
+    offer: Offer(ledger.list_of(pool)),
+    positions: [],
+    count: 0,
+  })
+
   for position, node in members {
     for pool in ledger.pools_of_node[node].iter() {
-      while shares.size <= pool {
-        shares.push(Share { list: ledger.list_of(shares.size), positions: BitSet() })
-      }
-
-      shares[pool].positions.add(position)
+      edit share = shares[pool]
+      if share.count == 0 { share.positions = no_positions(members) }
+      share.positions[position / 64] |= u64(1) << (position % 64)
+      share.count += 1
     }
   }
 
-  shares.into_filtered(share => not share.positions.is_empty())
+  shares.retain(share => share.count > 0)
+  shares.sorted_by(share => -share.count)
 }
 
-// A member with no room anywhere is in the way at every offset. Usually the rest do have a common
-// hole, and then there's no need to go through all of theirs.
-fn quick_answer(ledger: Ledger, members: [Size], request: Request) -> Size? {
-  with_room = members.filter(node => ledger.lists[node].first_hole(request, 0) is not none)
-  if with_room.size == members.size { return none }
-  intersection.lowest_common_fit(
-    ledger.lists,
-    ledger.lists_for(with_room),
-    request,
-    span.everywhere,
-  )
+// Looks for a better offset from `start` up to where other pools are in the way, which it returns.
+simd fn Search.try_stretch(edit self, start: Size) -> Size {
+  var count = 0, blocked_until = span.beyond.start, clear_until = span.beyond.start
+  @by_pools.fill(0)
+  for edit share in @shares {
+    next = share.offer.next_fit(@lists, @request, start)
+    if next == start {
+      clear_until = min(clear_until, share.offer.last + @request.alignment)
+      continue
+    }
+
+    if share.count >= @fewest { return next }
+    blocked_until = min(blocked_until, next)
+    count = add_all(edit @by_pools, share.positions)
+    if count >= @fewest { return blocked_until }
+  }
+
+  end = min(blocked_until, clear_until)
+  @try_members(Span { start, end }, count)
+  end
 }
 
-// One end of a range of offsets where a list has room. The members' lists are numbered first, and
-// then the shares'.
-type Edge { offset: Size, source: Size }
+// Finds the best of these offsets for the members that no pool's block is in the way of.
+fn Search.try_members(edit self, offsets: Span, blocked_by_pools: Int) {
+  var blocked = blocked_by_pools, exhausted = 0, undecided = List<Offer>()
+  for position, edit offer in @offers {
+    if has(@by_pools, position) { continue }
+    next = offer.next_fit(@lists, @request, offsets.start)
+    if next >= offsets.end {
+      blocked += 1
+      exhausted += Int(next == span.beyond.start)
+      if blocked >= @fewest {
+        @is_finished = exhausted >= @fewest
+        return
+      }
+    } else if next > offsets.start or offer.last + @request.alignment < offsets.end {
+      undecided.push(offer)
+    }
+  }
 
-// Goes up through the ranges, and counts the members that are in the way where each one starts.
-fn least_blocked_offset(
+  // If the rest have a common hole, there's no need to go through all of theirs.
+  (offset, fitting) = if intersection.lowest_agreed(@lists, undecided, @request, offsets)
+      is some(at) {
+    (at, undecided.size)
+  } else {
+    most_popular_offset(@lists, undecided, @request, offsets)
+  }
+
+  count = blocked + undecided.size - fitting
+  if count < @fewest { (@best_offset, @fewest) = (offset, count) }
+}
+
+// Each hole with room offers a range of offsets. This returns the lowest offset that's in the most
+// ranges, and how many it's in.
+fn most_popular_offset(
   lists: [FreeList],
-  members: [Size],
-  shares: [Share],
+  offers: [Offer],
   request: Request,
-) -> Size {
-  var firsts = List<Edge>(), lasts = List<Edge>()
-  for source, list in members + shares.map(share => share.list) {
-    var from: Size = 0
-    while lists[list].leaf_from(request, from) is some(holes) {
-      for hole in holes {
-        from = hole.end
-        firsts.push(Edge { offset: hole.lowest_fit(request, 0) else continue, source })
-        last = hole.highest_fit(request, hole.end) else panic("the hole has room")
-        lasts.push(Edge { offset: last, source })
-      }
+  offsets: Span,
+) -> (Size, Int) {
+  var firsts = List<Int>(), lasts = List<Int>(), open = 0
+  for first_offer in offers {
+    var offer = first_offer, from = offsets.start
+    while from < offsets.end {
+      first = offer.next_fit(lists, request, from)
+      if first >= offsets.end { break }
+      if first == offsets.start { open += 1 } else { firsts.push(first) }
+      lasts.push(offer.last)
+      from = offer.last + request.alignment
     }
   }
 
-  firsts.sort_by_int(edge => edge.offset)
-  lasts.sort_by_int(edge => edge.offset)
+  firsts.sort_by_int(offset => offset)
+  highest_first = firsts.last() else return (offsets.start, open)
+  lasts.retain(offset => offset < highest_first)
+  lasts.sort_by_int(offset => offset)
 
-  var tally = Tally(members.size, shares.size), best: Size = 0, fewest = members.size, closed = 0
-  for first in firsts {
-    while lasts[closed].offset < first.offset {
-      tally.block(lasts[closed].source)
-      closed += 1
-    }
-
-    tally.unblock(first.source)
-    if tally.count_below(fewest, shares) is some(count) { (best, fewest) = (first.offset, count) }
+  var best = offsets.start, most_open = open, closed = 0
+  for offset in firsts {
+    while closed < lasts.size and lasts[closed] < offset { closed += 1 }
+    open += 1
+    if open - closed > most_open { (best, most_open) = (offset, open - closed) }
   }
 
-  best
+  (best, most_open)
 }
 
-// Which lists have no room at the current offset.
-type Tally {
-  team_size: Size,
-  members: BitSet = BitSet(),
-  member_count: Int = 0,
-  shares: BitSet = BitSet(),
-  scratch: BitSet = BitSet(),
+fn no_positions(members: [Size]) -> List<u64> { List.filled(members.size.ceil_div(64), u64(0)) }
+
+fn has(positions: [u64], position: Size) -> Bool {
+  ((positions[position / 64] >> (position % 64)) & 1) == 1
 }
 
-fn Tally.new(team_size: Size, share_count: Size) -> Tally {
-  var tally = Tally { team_size }
-  for source in 0..team_size + share_count { tally.block(source) }
-  tally
-}
+// Returns how many positions there are afterward.
+inline fn add_all(edit positions: [u64], more: [u64]) -> Int {
+  require positions.size == more.size
 
-fn Tally.block(edit self, source: Size) {
-  if source < @team_size {
-    @members.add(source)
-    @member_count += 1
-  } else {
-    @shares.add(source - @team_size)
-  }
-}
-
-fn Tally.unblock(edit self, source: Size) {
-  if source < @team_size {
-    @members.remove(source)
-    @member_count -= 1
-  } else {
-    @shares.remove(source - @team_size)
-  }
-}
-
-// Returns how many members are in the way, if that's below the limit.
-fn Tally.count_below(edit self, limit: Int, shares: [Share]) -> Int? {
-  if @member_count >= limit { return none }
-  if @shares.is_empty() { return @member_count }
-  @scratch.clear()
-  @scratch.add_all(@members)
-  for share in @shares.iter() {
-    @scratch.add_all(shares[share].positions)
-    if @scratch.count() >= limit { return none }
+  var count = 0
+  for at in 0..positions.size {
+    positions[at] |= more[at]
+    count += positions[at].count_ones()
   }
 
-  @scratch.count()
+  count
 }

@@ -23,8 +23,8 @@ pub type Ledger {
   pools: List<Pool> = [],
   all_pools: PoolSet = PoolSet(),
   largest_region: Size,
-  floors: List<Size>,       // For each node, how far its list is free from offset 0.
-  pools_ceiling: Size = 0,  // The highest of the pools' ceilings.
+  pub readonly floors: List<Size>,  // For each node, how far its list is free from offset 0.
+  pools_ceiling: Size = 0,          // The highest of the pools' ceilings.
 }
 
 // Each of the three sets includes the pool itself.
@@ -50,6 +50,8 @@ pub fn Ledger.new(region_sizes: [Size]) -> Ledger {
 
 pub fn Ledger.node_count(self) -> Size { @pools_of_node.size }
 
+pub fn Ledger.pool_count(self) -> Size { @pools.size }
+
 // Returns where a pool's list is in `lists`.
 pub fn Ledger.list_of(self, pool: PoolNumber) -> Size { @node_count() + pool }
 
@@ -65,7 +67,7 @@ pub fn Ledger.add_team(edit self, members: [Size]) -> Size {
 }
 
 fn Ledger.add_pool(edit self, pool: PoolNumber, team: Size, members: [Size]) {
-  var common = FreeList(0)
+  var common = FreeList.full(@largest_region)
   for hole in intersection.common_holes(@lists, @lists_for(members)) { common.add(hole) }
   @pools.push(Pool { team, common, floor: @lowest_floor(members) })
   @lists.push(FreeList(@largest_region))
