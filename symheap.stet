@@ -5,7 +5,7 @@
 
 pub module
 
-import ./region { Region }
+import ./region { Regions }
 import ./space/blockers
 import ./space/ledger { Ledger }
 import ./space/span { Request }
@@ -21,7 +21,7 @@ pub const default_max_detours = 8
 
 pub type SymmetricHeap {
   ledger: Ledger,
-  regions: List<Region>,  // One for each node.
+  regions: Regions,
   max_detours: Size,
   slots: List<Block?> = [],  // The blocks that haven't been freed.
   vacant_slots: List<Size> = [],
@@ -96,11 +96,7 @@ pub fn SymmetricHeap.new(
   region_sizes: [Size],
   max_detours: Size = default_max_detours,
 ) -> SymmetricHeap {
-  SymmetricHeap {
-    ledger: Ledger(region_sizes),
-    regions: region_sizes.map(_ => Region()),
-    max_detours,
-  }
+  SymmetricHeap { ledger: Ledger(region_sizes), regions: Regions(region_sizes.size), max_detours }
 }
 
 // A team can be added at any time, and a node can be in any number of them.
@@ -192,17 +188,15 @@ pub fn SymmetricHeap.put(edit self, block: Block, node: Int, at: Int, bytes: [u8
     @is_live(block) and 0 <= at and at + bytes.size <= block.size
   }
 
-  claim every other, before in old @regions { other == node or identical(@regions[other], before) }
-
   offset = @checked_offset(block, node, at, bytes.size)
-  @regions[node].put(offset, bytes)
+  @regions.put(node, offset, bytes)
 }
 
 // Fills `into` from one node's copy of a block, starting `at` bytes into the block. As with malloc,
 // a new block holds whatever was last written there.
 pub fn SymmetricHeap.get(self, block: Block, node: Int, at: Int, edit into: [u8]) fails Misuse {
   offset = @checked_offset(block, node, at, into.size)
-  @regions[node].get(offset, edit into)
+  @regions.get(node, offset, edit into)
 }
 
 // Whether the block is from this heap, and hasn't been freed.
@@ -232,7 +226,7 @@ fn SymmetricHeap.no_room(self, members: [Size], request: Request) -> NoRoom {
 }
 
 // Returns where a transfer starts in the node's region, if it stays inside a block that's there.
-fn SymmetricHeap.checked_offset(self, block: Block, node: Int, at: Int, size: Size) -> Size {
+inline fn SymmetricHeap.checked_offset(self, block: Block, node: Int, at: Int, size: Size) -> Size {
   if not @is_live(block) { fail Misuse.unknown_block }
   if not @is_owner(block.owner, @known_node(node)) { fail Misuse.not_on_node(node) }
   if not 0 <= at <= block.size - size { fail Misuse.outside_block }
