@@ -138,8 +138,11 @@ pub fn SymmetricHeap.allocate(
 
   request = checked_request(size, alignment)
   members = @ledger.teams.members.get(team.index) else fail Misuse.unknown_team
-  offset = @ledger.lowest_fit(team.index, request) else fail @no_room(members, request)
+  var lookups = 0
+  offset =
+    @ledger.lowest_fit(team.index, request, edit lookups) else fail @no_room(members, request)
 
+  @ledger.charge(lookups)
   @ledger.take_for_team(team.index, request.at(offset))
   @record(:team(team), offset, request.size)
 }
@@ -157,9 +160,11 @@ pub fn SymmetricHeap.allocate_private(
 
   request = checked_request(size, alignment)
   owner = @known_node(node)
-  offset = steering.private_fit(@ledger, owner, request, @max_detours)
+  var lookups = 0
+  offset = steering.private_fit(@ledger, owner, request, @max_detours, edit lookups)
     else fail NoRoom { blockers: [owner], offset: 0 }
 
+  @ledger.charge(lookups)
   @ledger.take_for_node(owner, request.at(offset))
   @record(:node(owner), offset, request.size)
 }

@@ -120,7 +120,8 @@ fn Search.try_members(edit self, offsets: Span, blocked_by_pools: Int) {
   }
 
   // If the rest have a common hole, there's no need to go through all of theirs.
-  (offset, fitting) = if intersection.lowest_agreed(@lists, undecided, @request, offsets)
+  var trial = copy undecided
+  (offset, fitting) = if intersection.lowest_agreed(@lists, edit trial, @request, offsets)
       is some(at) {
     (at, undecided.size)
   } else {

@@ -14,6 +14,7 @@ fn Ledger.follow_pool(edit self, owner: PoolNumber, span: Span, change: Change) 
   // Nothing else can be at these offsets on the owner's nodes.
   inner = @pools[owner].inner
   for pool in inner.iter() {
+    @credit -= 1
     match change {
       :taken => @pools[pool].common.remove(span)
       :freed => @pools[pool].common.add(span)
@@ -22,16 +23,22 @@ fn Ledger.follow_pool(edit self, owner: PoolNumber, span: Span, change: Change) 
 
   neighbors = @pools[owner].neighbors
   @follow(neighbors.without(inner), @all_pools.without(neighbors), span, change)
+  @earn(@teams.members[@pools[owner].team].size)
+  @settle()
 }
 
 // Follows a change to a node's list.
 fn Ledger.follow_node(edit self, node: Size, span: Span, change: Change) {
   own = @pools_of_node[node]
+  if own.is_empty() { return }
   if change is :taken or span.start >= @pools_ceiling {
     @update_all(own, span, change)
   } else {
     @follow(own, @all_pools.without(own), span, change)
   }
+
+  @earn(1)
+  @settle()
 }
 
 // The pools that have had no other pool's block in their way since `start`.
@@ -63,11 +70,17 @@ fn Ledger.follow(edit self, affected: PoolSet, others: PoolSet, span: Span, chan
 
 // Returns those of the `affected` pools that none of the `others` is in the way of at the span's
 // start, and an offset in the span up to which that stays the same.
-fn Ledger.clear_pools(self, affected: PoolSet, others: PoolSet, span: Span) -> (PoolSet, Size) {
+simd fn Ledger.clear_pools(
+  edit self,
+  affected: PoolSet,
+  others: PoolSet,
+  span: Span,
+) -> (PoolSet, Size) {
   var clear = affected, used_until = span.end, free_until = span.end
   for other in others.iter() {
     pool = @pools[other]
     if pool.ceiling <= span.start or not clear.meets(pool.neighbors) { continue }
+    @credit -= 1
     hole = @lists[@list_of(other)].hole_after(span.start)
     if hole.start <= span.start {
       free_until = min(free_until, hole.end)
@@ -86,6 +99,7 @@ fn Ledger.update_all(edit self, pools: PoolSet, span: Span, change: Change) {
   var unchanged = PoolSet()
   for pool in pools.iter() {
     if unchanged.has(pool) { continue }
+    @credit -= 1
     has_changed = match change {
       :taken => @pools[pool].common.exclude(span)
       :freed => @regain(pool, span)
@@ -97,7 +111,7 @@ fn Ledger.update_all(edit self, pools: PoolSet, span: Span, change: Change) {
 
 // Adds to a pool's common holes the parts of a span that are free in all its members' lists.
 // Returns whether there were any.
-fn Ledger.regain(edit self, pool: PoolNumber, span: Span) -> Bool {
+simd fn Ledger.regain(edit self, pool: PoolNumber, span: Span) -> Bool {
   if span.end <= @pools[pool].floor {
     @pools[pool].common.add(span)
     return true
@@ -106,6 +120,7 @@ fn Ledger.regain(edit self, pool: PoolNumber, span: Span) -> Bool {
   members = @teams.members[@pools[pool].team]
   var common = span, agreed = 0, turn = 0, has_regained = false
   while common.start < span.end {
+    @credit -= 1
     node = members[turn]
     turn = if turn + 1 == members.size { 0 } else { turn + 1 }
     if @floors[node] < common.end {

@@ -9,7 +9,12 @@ import ./span { Request, Span }
 
 // The range of aligned offsets, from `first` to `last`, where a list last said that it had room. It
 // isn't searched again until the candidate has passed them.
-pub type Offer { pub readonly list: Size, first: Size = 0, pub readonly last: Int = -1 }
+pub type Offer {
+  pub readonly list: Size,
+  first: Size = 0,
+  pub readonly last: Int = -1,
+  pub readonly lookups: Int = 0,
+}
 
 pub fn Offer.new(list: Size) -> Offer { Offer { list } }
 
@@ -27,6 +32,7 @@ pub inline fn Offer.next_fit(
   candidate: Size,
 ) -> Size {
   if @last < candidate {
+    @lookups += 1
     if lists[@list].first_hole(request, candidate) is some(hole) {
       mask = request.alignment - 1
       (@first, @last) = ((hole.start + mask) & ~mask, (hole.end - request.size) & ~mask)
@@ -47,13 +53,14 @@ pub fn lowest_common_fit(
 ) -> Size? {
   start = try bounds.lowest_fit(request, 0)
   offsets = Span { start, end: bounds.end - request.size + 1 }
-  lowest_agreed(lists, members.map(list => Offer(list)), request, offsets)
+  var offers = members.map(list => Offer(list))
+  lowest_agreed(lists, edit offers, request, offsets)
 }
 
 // Returns the lowest of these offsets where all the lists have room. The first has to be aligned.
 pub simd fn lowest_agreed(
   lists: [FreeList],
-  take offers: List<Offer>,
+  edit offers: [Offer],
   request: Request,
   offsets: Span,
 ) -> Size? {

@@ -4,7 +4,7 @@
 // other block is recorded in the list of each node that has it. So a byte is free on a node if it's
 // free in the node's list and in the pools of all its teams.
 
-part common
+part common, fallback
 
 import ./free_list { FreeList }
 import ./intersection
@@ -25,6 +25,7 @@ pub type Ledger {
   largest_region: Size,
   pub readonly floors: List<Size>,  // For each node, how far its list is free from offset 0.
   pools_ceiling: Size = 0,          // The highest of the pools' ceilings.
+  credit: Int = opening_credit,
 }
 
 // Each of the three sets includes the pool itself.
@@ -112,23 +113,37 @@ pub fn Ledger.lists_for(self, nodes: [Size]) -> List<Size> {
   found + nodes
 }
 
-// Returns the lowest offset where the block fits on every member of the team.
-pub fn Ledger.lowest_fit(self, team: Size, request: Request) -> Size? {
+// Returns the lowest offset where the block fits on every member of the team. It adds to `lookups`
+// what the caller should `charge`, if it takes the place.
+pub fn Ledger.lowest_fit(self, team: Size, request: Request, edit lookups: Int) -> Size? {
   if @pool_of_team[team] is some(pool) {
     return (try @pools[pool].common.first_hole(request, 0)).lowest_fit(request, 0)
   }
 
-  intersection.lowest_common_fit(@lists, @lists_for(@teams.members[team]), request, span.everywhere)
+  var offers = @lists_for(@teams.members[team]).map(list => intersection.Offer(list))
+  found = intersection.lowest_agreed(@lists, edit offers, request, span.everywhere)
+  for offer in offers {
+    if offer.list >= @node_count() { lookups += offer.lookups }
+  }
+
+  found
 }
 
 // Returns the highest offset where the block fits on the node, and ends at or below `ceiling`.
-pub fn Ledger.highest_fit(self, node: Size, request: Request, ceiling: Size) -> Size? {
+pub fn Ledger.highest_fit(
+  self,
+  node: Size,
+  request: Request,
+  ceiling: Size,
+  edit lookups: Int,
+) -> Size? {
   var end = ceiling
   loop {
     proposed = try @lists[node].highest_fit(request, end)
     if proposed >= @pools_ceiling { return proposed }
     end = proposed + request.size
     for pool in @pools_of_node[node].iter() {
+      lookups += 1
       end = (try @lists[@list_of(pool)].highest_fit(request, end)) + request.size
     }
 
@@ -153,7 +168,7 @@ pub fn Ledger.holes(self, node: Size) -> List<Span> {
 // The span has to be free on every member.
 pub fn Ledger.take_for_team(edit self, team: Size, span: Span) {
   pool = @pool_of_team[team] else {
-    for at in 0..@teams.members[team].size { @take_for_node(@teams.members[team][at], span) }
+    for at in 0..@teams.members[team].size { @remove_from_node(@teams.members[team][at], span) }
     return
   }
 
@@ -184,6 +199,12 @@ pub fn Ledger.free_for_team(edit self, team: Size, span: Span) {
 
 // The span has to be free on the node.
 pub fn Ledger.take_for_node(edit self, node: Size, span: Span) {
+  // With no pools, steering would have asked the members of at least this team.
+  if @teams.innermost[node].first() is some(team) { @earn(@teams.members[team].size) }
+  @remove_from_node(node, span)
+}
+
+fn Ledger.remove_from_node(edit self, node: Size, span: Span) {
   @lists[node].remove(span)
   if span.start < @floors[node] { @move_floor(node, span.start) }
   @follow_node(node, span, :taken)

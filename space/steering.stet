@@ -10,13 +10,19 @@ import ./span { Request, Span }
 // Returns the highest stranded place on the node, unless reaching it means stepping past more than
 // `max_detours` shareable stretches. Otherwise it returns the highest place of all, as that's the
 // last that teams would want.
-pub fn private_fit(ledger: Ledger, node: Size, request: Request, max_detours: Size) -> Size? {
-  highest = try ledger.highest_fit(node, request, span.everywhere.end)
+pub fn private_fit(
+  ledger: Ledger,
+  node: Size,
+  request: Request,
+  max_detours: Size,
+  edit lookups: Int,
+) -> Size? {
+  highest = try ledger.highest_fit(node, request, span.everywhere.end, edit lookups)
   var offset = highest
   for _ in 0..=max_detours {
     place = request.at(offset)
     ceiling = shareable_start(ledger, node, place) else return offset
-    offset = ledger.highest_fit(node, request, ceiling) else break
+    offset = ledger.highest_fit(node, request, ceiling, edit lookups) else break
   }
 
   highest

@@ -17,6 +17,16 @@ fn padded_blocks() {
   }
 }
 
+// A pair's blocks alternate with a large team's. A search that kept stepping from one kind to the
+// other would take 10^11 steps in all.
+fn alternating_blocks() {
+  var heap = SymmetricHeap(List.filled(16, Size(1 << 30)))
+  teams = [heap.add_team(List.filled_by(16, node => node)), heap.add_team([0, 1])]
+  for n in 0..500_000 {
+    ensure(heap.allocate(teams[n % 2], 64).offset == n * 64, "a block takes the lowest offset")
+  }
+}
+
 // Node 0 is full, node 1 has room only where most have none, and the rest agree with each other.
 fn huge_team() {
   count = 65_536
@@ -99,6 +109,7 @@ fn busy_grid() {
 
 fn main() {
   padded_blocks()
+  alternating_blocks()
   huge_team()
   busy_grid()
 }

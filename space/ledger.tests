@@ -1,0 +1,90 @@
+import random
+import ./pool_set { max_pools }
+
+const region_size: Size = 400
+
+fn run_of_nodes(first: Int, count: Int) -> List<Size> {
+  List.filled_by(count, at => Size(first + at))
+}
+
+fn Ledger.allocate(edit self, team: Size, size: Size) -> Span? {
+  request = Request { size, alignment: 1 }
+  var lookups = 0
+  place = request.at(try @lowest_fit(team, request, edit lookups))
+  @charge(lookups)
+  @take_for_team(team, place)
+  place
+}
+
+// Works out again everything that the ledger keeps only for speed.
+fn Ledger.expect_exact(self) {
+  for node, floor in @floors {
+    expect floor == (@lists[node].holes().first_where(hole => hole.start == 0)?.end else 0)
+  }
+
+  for number, pool in @pools {
+    members = @teams.members[pool.team]
+    expect pool.common.holes() == intersection.common_holes(@lists, @lists_for(members))
+    expect pool.floor == members.map(node => @floors[node]).min()
+    holes = @lists[@list_of(number)].holes()
+    expect pool.ceiling
+      == (holes.first_where(hole => hole.end == @largest_region)?.start else @largest_region)
+  }
+
+  expect @pools_ceiling == (@pools.map(pool => pool.ceiling).max() else 0)
+}
+
+fn Ledger.all_holes(self) -> List<List<Span>> {
+  List.filled_by(@node_count(), node => @holes(node))
+}
+
+fn churn(edit ledger: Ledger, edit live: List<(Size, Span)>, edit rng: random.Rng) {
+  for step in 0..150 {
+    if rng.chance(0.35) and not live.is_empty() {
+      (team, place) = live.swap_remove(rng.below(live.size))
+      ledger.free_for_team(team, place)
+    } else {
+      team = rng.below(ledger.teams.members.size)
+      if ledger.allocate(team, 1 + rng.below(30)) is some(place) { live.push((team, place)) }
+    }
+
+    if step % 50 == 49 { ledger.expect_exact() }
+  }
+}
+
+test "common holes stay exact, and giving up the pools changes no node's holes" (seed: u32) {
+  var rng = random.new(seed), live = List<(Size, Span)>()
+  var ledger = Ledger(List.filled_by(40, _ => Size(region_size - rng.below(50))))
+  for _ in 0..2 {
+    for _ in 0..8 {
+      _ = ledger.add_team(run_of_nodes(rng.below(25), 1 + rng.below(16)))
+    }
+
+    churn(edit ledger, edit live, edit rng)
+    before = ledger.all_holes()
+    ledger.dissolve_pools()
+    ledger.expect_exact()
+    expect ledger.all_holes() == before
+  }
+}
+
+test "large teams still get blocks once there are no more pools" {
+  var rng = random.new(1), live = List<(Size, Span)>()
+  var ledger = Ledger(List.filled(400, region_size))
+  for first in 0..max_pools + 100 { _ = ledger.add_team(run_of_nodes(first, min_pooled_members)) }
+  churn(edit ledger, edit live, edit rng)
+  expect ledger.pool_count() == max_pools and live.any(((team, _)) => team >= max_pools)
+}
+
+test "the pools are given up if a small team keeps having to step between their blocks" {
+  var ledger = Ledger(List.filled(min_pooled_members, region_size))
+  everyone = ledger.add_team(run_of_nodes(0, min_pooled_members))
+  pair = ledger.add_team([0, 1])
+  ledger.credit = 0
+  for at in 0..region_size by 2 {
+    expect ledger.allocate(everyone, 1)?.start == at and ledger.allocate(pair, 1)?.start == at + 1
+    if at == 20 { expect ledger.pool_count() == 1 }
+  }
+
+  expect ledger.pool_count() == 0
+}
