@@ -1,7 +1,7 @@
 // A region's holes, in order of offset. Two holes never touch, since freeing joins them.
 
 import ./span { Request, Span }
-import ./tree { Tree }
+import ./tree { Run, Tree }
 
 // A region of under 4 GiB has 32-bit offsets, which take half the cache and half the comparisons.
 pub type FreeList = narrow(Tree<u32>) | wide(Box<Tree<Int>>)
@@ -20,9 +20,33 @@ pub fn FreeList.full(size: Size) -> FreeList {
 
 // Returns the lowest hole where the block fits at or above `from`.
 pub inline fn FreeList.first_hole(self, request: Request, from: Size) -> Span? {
+  (try @cursor_from(request, from)).hole()
+}
+
+// A hole, and its place in a leaf. A search that moves on by a short way can carry on there, and
+// needn't start from the root.
+pub type Cursor = narrow(Run<u32>) | wide(Run<Int>)
+
+// Returns a cursor at the hole that `first_hole` finds.
+pub inline fn FreeList.cursor_from(self, request: Request, from: Size) -> Cursor? {
   match self {
-    :narrow(root) => root.first_hole(request, from)
-    :wide(root) => root.first_hole(request, from)
+    :narrow(root) => :narrow(try root.run_from(request, from))
+    :wide(root) => :wide(try root.run_from(request, from))
+  }
+}
+
+pub inline fn Cursor.hole(self) -> Span {
+  match self {
+    :narrow(run) => run.first()
+    :wide(run) => run.first()
+  }
+}
+
+// Moves on to the leaf's first hole where the same block fits at or above `from`, and returns it.
+pub inline fn Cursor.skip_to_fit(edit self, request: Request, from: Size) -> Span? {
+  match edit self {
+    :narrow(run) => run.skip_to_fit(request, from)
+    :wide(run) => run.skip_to_fit(request, from)
   }
 }
 

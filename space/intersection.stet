@@ -4,7 +4,7 @@
 // straight to the next offset where that member does have room, so whatever the others have in
 // between is never looked at.
 
-import ./free_list { FreeList }
+import ./free_list { Cursor, FreeList }
 import ./span { Request, Span }
 
 // The range of aligned offsets, from `first` to `last`, where a list last said that it had room. It
@@ -13,6 +13,7 @@ pub type Offer {
   pub readonly list: Size,
   first: Size = 0,
   pub readonly last: Int = -1,
+  cursor: Cursor? = none,
   pub readonly lookups: Int = 0,
 }
 
@@ -31,9 +32,11 @@ pub inline fn Offer.next_fit(
   request: Request,
   candidate: Size,
 ) -> Size {
+  from lists
+
   if @last < candidate {
     @lookups += 1
-    if lists[@list].first_hole(request, candidate) is some(hole) {
+    if @next_hole(lists[@list], request, candidate) is some(hole) {
       mask = request.alignment - 1
       (@first, @last) = ((hole.start + mask) & ~mask, (hole.end - request.size) & ~mask)
     } else {
@@ -42,6 +45,18 @@ pub inline fn Offer.next_fit(
   }
 
   max(@first, candidate)
+}
+
+inline fn Offer.next_hole(edit self, list: FreeList, request: Request, candidate: Size) -> Span? {
+  from list
+
+  if edit @cursor is some(cursor) and cursor.skip_to_fit(request, candidate) is some(hole) {
+    return hole
+  }
+
+  found = try list.cursor_from(request, candidate)
+  @cursor = found
+  found.hole()
 }
 
 // Returns the lowest offset in `bounds` where the block fits on all the members.
@@ -64,6 +79,8 @@ pub simd fn lowest_agreed(
   request: Request,
   offsets: Span,
 ) -> Size? {
+  from lists
+
   var offset = offsets.start
   loop {
     // Everyone is asked in each round, since any member might rule out a long stretch.

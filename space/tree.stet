@@ -47,8 +47,24 @@ simd fn Tree.deep_hole_reaching(self, least_end: W) -> Span {
   }
 }
 
-// Returns the lowest hole where the block fits at or above `from`.
-pub simd fn Tree.first_hole(self, request: Request, from: Size) -> Span? {
+// Some of a leaf's holes, with a bit for each.
+pub type Run<W: Word + Number> { leaf: read Row<W>, holes: u64 }
+
+// Drops the holes before the first where the block fits at or above `from`, and returns that one.
+pub inline fn Run.skip_to_fit(edit self, request: Request, from: Size) -> Span? {
+  while @holes != 0 {
+    if @first().lowest_fit(request, from) is not none { return @first() }
+    @holes = masks.clear_first_set_bit(@holes)
+  }
+
+  none
+}
+
+pub inline fn Run.first(self) -> Span { @leaf.hole(masks.first_set_bit(@holes)) }
+
+// Returns the lowest hole where the block fits at or above `from`, and the later ones in its leaf
+// that are long enough.
+pub simd fn Tree.run_from(self, request: Request, from: Size) -> Run<W>? {
   if from + request.size >= marker<W>() { return none }
   size = W.of_size(request.size)
   least_end = W.of_size(from + request.size)
@@ -59,14 +75,10 @@ pub simd fn Tree.first_hole(self, request: Request, from: Size) -> Span? {
     if not @may_align(at, request) { continue }
     match @children {
       :leaves(leaves) => {
-        var holes = upward(leaves[at], size, least_end)
-        while holes != 0 {
-          hole = leaves[at].hole(masks.first_set_bit(holes))
-          if hole.lowest_fit(request, from) is not none { return hole }
-          holes = masks.clear_first_set_bit(holes)
-        }
+        var run = Run { leaf: leaves[at], holes: upward(leaves[at], size, least_end) }
+        if run.skip_to_fit(request, from) is not none { return run }
       }
-      :branches(branches) => if branches[at].first_hole(request, from) is some(hole) { return hole }
+      :branches(branches) => if branches[at].run_from(request, from) is some(run) { return run }
     }
   }
 

@@ -60,7 +60,7 @@ fn expect_agreement<W: Word + Number>(tree: Tree<W>, is_free: [Bool], edit rng: 
   for _ in 0..20 {
     request = Request { size: 1 + rng.below(1 << rng.below(6)), alignment: 1 << rng.below(12) }
     limit = rng.below(is_free.size + 2)
-    expect tree.first_hole(request, limit)
+    expect tree.run_from(request, limit).map(run => run.first())
       == holes.first_where(hole => has_room(hole, request, limit))
     expect tree.hole_after(limit) == (holes.first_where(hole => hole.end > limit) else span.beyond)
     expect tree.highest_fit(request, limit)
