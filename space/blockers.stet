@@ -14,11 +14,16 @@ pub data NearestFit { offset: Size, blockers: List<Size> }
 // The members that one pool's blocks are on, with a bit for each position in the team.
 type Share { offer: Offer, positions: List<u64>, count: Int }
 
+type Member { position: Size, offer: Offer }
+
 type Search {
   lists: [FreeList],
+  members: [Size],
   request: Request,
   shares: List<Share>,  // The largest comes first.
-  offers: List<Offer>,  // One for each member.
+  limits: List<Int>,  // For each member, the first offset where the block would pass its floor.
+  reached: List<Member> = [],  // The members whose limits are below `next_limit`.
+  next_limit: Int = Int.min_value(),
   by_pools: List<u64>,  // A bit for each member that has a pool's block in the way.
   best_offset: Size = 0,
   fewest: Int,
@@ -31,7 +36,8 @@ pub fn nearest_fit(ledger: Ledger, members: [Size], request: Request) -> Nearest
     lists: ledger.lists,
     request,
     shares: shares_of(ledger, members),
-    offers: members.map(node => Offer.below(node, ledger.floors[node], request)),
+    members,
+    limits: members.map(node => ledger.floors[node] - request.size + 1),
     by_pools: no_positions(members),
     fewest: members.size,
   }
@@ -97,15 +103,31 @@ simd fn Search.try_stretch(edit self, start: Size) -> Size {
   }
 
   end = min(blocked_until, clear_until)
+  if end > @next_limit { @reach(end) }
   @try_members(Span { start, end }, count)
   end
+}
+
+// Starts to follow the members whose own lists could be in the way of an offset below `end`.
+fn Search.reach(edit self, end: Size) {
+  var next_limit = Int.max_value()
+  for position, limit in @limits {
+    if limit >= end {
+      next_limit = min(next_limit, limit)
+    } else if limit >= @next_limit {
+      @reached.push(Member { position, offer: Offer.below(@members[position], limit, @request) })
+    }
+  }
+
+  @next_limit = next_limit
 }
 
 // Finds the best of these offsets for the members that no pool's block is in the way of.
 fn Search.try_members(edit self, offsets: Span, blocked_by_pools: Int) {
   var blocked = blocked_by_pools, exhausted = 0, undecided = List<Offer>()
-  for position, edit offer in @offers {
-    if has(@by_pools, position) { continue }
+  for edit member in @reached {
+    if has(@by_pools, member.position) { continue }
+    edit offer = member.offer
     next = offer.next_fit(@lists, @request, offsets.start)
     if next >= offsets.end {
       blocked += 1
@@ -119,15 +141,17 @@ fn Search.try_members(edit self, offsets: Span, blocked_by_pools: Int) {
     }
   }
 
-  // If the rest have a common hole, there's no need to go through all of theirs.
-  var trial = copy undecided
-  (offset, fitting) = if intersection.lowest_agreed(@lists, edit trial, @request, offsets)
-      is some(at) {
-    (at, undecided.size)
-  } else {
-    most_popular_offset(@lists, undecided, @request, offsets)
+  // If some have no room at all, the rest often have a common hole. Then there's no need to go
+  // through all of theirs.
+  if exhausted > 0 {
+    var rest = copy undecided
+    if intersection.lowest_agreed(@lists, edit rest, @request, offsets) is some(agreed) {
+      (@best_offset, @fewest) = (agreed, blocked)
+      return
+    }
   }
 
+  (offset, fitting) = most_popular_offset(@lists, undecided, @request, offsets)
   count = blocked + undecided.size - fitting
   if count < @fewest { (@best_offset, @fewest) = (offset, count) }
 }

@@ -19,9 +19,9 @@ pub type Offer {
 
 pub fn Offer.new(list: Size) -> Offer { Offer { list } }
 
-// Returns the offer of a list whose lowest used byte is at `floor`.
-pub fn Offer.below(list: Size, floor: Size, request: Request) -> Offer {
-  Offer { list, last: (floor - request.size) & ~(request.alignment - 1) }
+// Returns the offer of a list that has room at every offset below `limit`, and not at that one.
+pub fn Offer.below(list: Size, limit: Int, request: Request) -> Offer {
+  Offer { list, last: (limit - 1) & ~(request.alignment - 1) }
 }
 
 // Returns the lowest offset at or above the candidate where the list has room, or else the start of
