@@ -23,7 +23,7 @@ pub type SymmetricHeap {
   ledger: Ledger,
   regions: Regions,
   max_detours: Size,
-  slots: List<Block?> = [],  // The blocks that haven't been freed.
+  slots: List<Slot> = [],  // The blocks that haven't been freed.
   vacant_slots: List<Size> = [],
   next_serial: Int = 0,
 }
@@ -40,6 +40,18 @@ pub type Block {
   pub readonly owner: Owner,
   slot: Size,
   serial: Int,
+}
+
+// What the heap keeps of a Block, in half a cache line. A vacant slot has a size of 0.
+type Slot { offset: Size = 0, size: Size = 0, owner_code: Int = 0, serial: Int = 0 }
+
+inline fn Slot.of(block: Block) -> Slot {
+  owner_code = match block.owner {
+    :team(team) => -1 - team.index
+    :node(node) => node
+  }
+
+  Slot { offset: block.offset, size: block.size, owner_code, serial: block.serial }
 }
 
 pub Team is Equal
@@ -160,6 +172,7 @@ pub fn SymmetricHeap.allocate_private(
 
   request = checked_request(size, alignment)
   owner = @known_node(node)
+  @ledger.prefetch(owner)
   var lookups = 0
   offset = steering.private_fit(@ledger, owner, request, @max_detours, edit lookups)
     else fail NoRoom { blockers: [owner], offset: 0 }
@@ -177,8 +190,9 @@ pub fn SymmetricHeap.free(edit self, block: Block) fails Misuse {
     other == block or @is_live(other) == (old self).is_live(other)
   }
 
+  if block.owner is :node(node) { @ledger.prefetch(node) }
   if not @is_live(block) { fail :unknown_block }
-  @slots[block.slot] = none
+  @slots[block.slot] = Slot {}
   @vacant_slots.push(block.slot)
   match block.owner {
     :team(team) => @ledger.free_for_team(team.index, block.span())
@@ -206,7 +220,7 @@ pub fn SymmetricHeap.get(self, block: Block, node: Int, at: Int, edit into: [u8]
 
 // Whether the block is from this heap, and hasn't been freed.
 pub fn SymmetricHeap.is_live(self, block: Block) -> Bool {
-  block.slot < @slots.size and @slots[block.slot] == block
+  block.size > 0 and block.slot < @slots.size and @slots[block.slot] == Slot.of(block)
 }
 
 // Returns a node's free stretches, lowest first. No two of them touch.
@@ -218,9 +232,9 @@ pub fn Block.span(self) -> Span { Span { start: @offset, end: @offset + @size } 
 
 fn SymmetricHeap.record(edit self, owner: Owner, offset: Size, size: Size) -> Block {
   slot = @vacant_slots.pop() else @slots.size
-  if slot == @slots.size { @slots.push(none) }
+  if slot == @slots.size { @slots.push(Slot {}) }
   block = Block { offset, size, owner, slot, serial: @next_serial }
-  @slots[slot] = block
+  @slots[slot] = Slot.of(block)
   @next_serial += 1
   block
 }

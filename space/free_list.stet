@@ -66,6 +66,13 @@ pub inline fn FreeList.hole_after(self, offset: Size) -> Span {
   }
 }
 
+pub inline fn FreeList.prefetch(self) {
+  match self {
+    :narrow(root) => root.prefetch()
+    :wide(root) => root.prefetch()
+  }
+}
+
 pub fn FreeList.is_free(self, span: Span) -> Bool {
   hole = @hole_after(span.start)
   hole.start <= span.start and span.end <= hole.end

@@ -100,6 +100,13 @@ fn Ledger.lowest_floor(self, nodes: [Size]) -> Size {
   lowest
 }
 
+// Starts to load a node's list into the cache, if there is such a node.
+pub inline fn Ledger.prefetch(self, node: Size) {
+  if @lists.get(node) is some(list) { list.prefetch() }
+  @pools_of_node.prefetch(node)
+  @teams.innermost.prefetch(node)
+}
+
 pub fn Ledger.has_member(self, team: Size, node: Size) -> Bool {
   pool = @pool_of_team[team] else return @teams.has_member(team, node)
   @pools_of_node[node].has(pool)

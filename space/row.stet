@@ -51,8 +51,19 @@ pub inline fn Row.is_full(self) -> Bool { @has_entry(width - 1) }
 
 pub inline fn Row.count(self) -> Int { @first_reaching(W.unused()) }
 
+// Starts to load the whole row, so that its cache lines don't each wait for the one before.
+pub inline fn Row.prefetch(self) {
+  for at in [0, width / 2, width - 1] {
+    @ends.prefetch(at)
+    @sizes.prefetch(at)
+  }
+}
+
 // Returns the position of the first entry that ends at or above `offset`.
 pub inline fn Row.first_reaching(self, offset: W) -> Int {
+  // The caller is about to read that entry's size.
+  @sizes.prefetch(width / 2)
+  @sizes.prefetch(width - 1)
   masks.bitmask_x32(at => @ends[at] < offset).count_ones()
 }
 
@@ -73,15 +84,32 @@ pub inline fn Row.set(edit self, at: Position, end: Int, size: Int) {
 pub inline fn Row.insert(edit self, at: Position, end: Int, size: Int) {
   require not @is_full()
 
-  @ends.copy_items(at, at + 1, width - 1 - at)
-  @sizes.copy_items(at, at + 1, width - 1 - at)
+  shift_up(edit @ends, at)
+  shift_up(edit @sizes, at)
   @set(at, end, size)
 }
 
 pub inline fn Row.remove(edit self, at: Position) {
-  @ends.copy_items(at + 1, at, width - 1 - at)
-  @sizes.copy_items(at + 1, at, width - 1 - at)
+  shift_down(edit @ends, at)
+  shift_down(edit @sizes, at)
   @set(width - 1, W.unused().value(), 0)
+}
+
+// These two are written as a rotation and a blend, which take no branch, unlike `copy_items`.
+inline fn shift_up<W: Word + Number>(edit words: [W; width], from: Position) {
+  var below = copy words
+  for at in 0..width { below[at] = words[(at + width - 1) % width] }
+  for at in 0..width {
+    words[at] = if W.of_size(at) > W.of_size(from) { below[at] } else { words[at] }
+  }
+}
+
+inline fn shift_down<W: Word + Number>(edit words: [W; width], to: Position) {
+  var above = copy words
+  for at in 0..width { above[at] = words[(at + 1) % width] }
+  for at in 0..width {
+    words[at] = if W.of_size(at) >= W.of_size(to) { above[at] } else { words[at] }
+  }
 }
 
 // Moves entries to or from the next row, so that this one has `count` of them.

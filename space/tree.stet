@@ -25,6 +25,11 @@ pub fn Tree.new() -> Tree<W> {
   Tree { summary: leaf, alignments: [0; width], children: :leaves([leaf]) }
 }
 
+pub inline fn Tree.prefetch(self) {
+  @summary.prefetch()
+  @alignments.prefetch(0)
+}
+
 // Every hole has to end below this.
 pub inline fn marker<W: Word + Number>() -> Int { W.unused().value() - 1 }
 
