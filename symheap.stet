@@ -146,7 +146,31 @@ pub fn SymmetricHeap.allocate(
     result.size == size and result.offset % alignment == 0 and result.owner == :team(team)
   }
 
+  // Every member had the block's bytes free and gives up that span, and no other node gives up any.
+  tested claim if succeeds and (old @ledger).is_valid() {
+    every node in 0..@ledger.node_count() {
+      if @ledger.teams.members[team.index].has(node) {
+        covers((old @ledger).holes(node), result.offset, size)
+          and @ledger.holes(node) == without((old @ledger).holes(node), result.span())
+      } else {
+        @ledger.holes(node) == (old @ledger).holes(node)
+      }
+    }
+  }
+
   claim identical(@regions, old @regions)
+
+  // If a well-formed request could go somewhere, it goes there or lower. The lowest such place is
+  // always the first aligned offset of some member's hole.
+  tested claim if (succeeds or fails NoRoom(_)) and (old @ledger).is_valid() {
+    every node in @ledger.teams.members[team.index] {
+      every hole in (old @ledger).holes(node) {
+        if fits_all(old @ledger, team, hole.start.round_up(alignment), size) {
+          succeeds and result.offset <= hole.start.round_up(alignment)
+        }
+      }
+    }
+  }
 
   request = checked_request(size, alignment)
   members = @ledger.teams.members.get(team.index) else fail Misuse.unknown_team
@@ -168,6 +192,12 @@ pub fn SymmetricHeap.allocate_private(
   alignment: Int = default_alignment,
 ) -> Block fails NoRoom | Misuse {
   claim if fails { identical(self, old self) }
+  tested claim if (old @ledger).is_valid() {
+    every other in 0..@ledger.node_count() {
+      other == node or @ledger.holes(other) == (old @ledger).holes(other)
+    }
+  }
+
   claim identical(@regions, old @regions)
 
   request = checked_request(size, alignment)
@@ -275,4 +305,20 @@ fn checked_request(size: Int, alignment: Int) -> Request {
   }
 
   Request { size, alignment }
+}
+
+// The rest is only for claims.
+
+spec fn covers(holes: [Span], offset: Int, size: Int) -> Bool {
+  any hole in holes { hole.start <= offset and offset + size <= hole.end }
+}
+
+spec fn fits_all(ledger: Ledger, team: Team, offset: Int, size: Int) -> Bool {
+  every node in ledger.teams.members[team.index] { covers(ledger.holes(node), offset, size) }
+}
+
+fn without(holes: [Span], taken: Span) -> List<Span> {
+  below = holes.map(hole => Span { ..hole, end: min(hole.end, taken.start) })
+  above = holes.map(hole => Span { ..hole, start: max(hole.start, taken.end) })
+  (below + above).filter(hole => hole.start < hole.end)
 }

@@ -120,3 +120,10 @@ pub simd fn FreeList.add(edit self, span: Span) {
     :wide(root) => root.add(span)
   }
 }
+
+pub spec fn FreeList.is_valid(self) -> Bool {
+  match self {
+    :narrow(root) => root.is_valid()
+    :wide(root) => root.is_valid()
+  }
+}

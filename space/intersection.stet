@@ -33,6 +33,8 @@ pub inline fn Offer.next_fit(
   candidate: Size,
 ) -> Size {
   from lists
+  claim if (old @first) % request.alignment == 0 { @first % request.alignment == 0 }
+  claim result == max(@first, candidate)
 
   if @last < candidate {
     @lookups += 1
@@ -81,11 +83,22 @@ pub simd fn lowest_agreed(
 ) -> Size? {
   from lists
 
+  spec starts_aligned = offsets.start % request.alignment == 0 and are_aligned(old offers, request)
+  claim if starts_aligned and result is some(found) { found % request.alignment == 0 }
+
   var offset = offsets.start
   loop {
+    invariant if starts_aligned {
+      offset % request.alignment == 0 and are_aligned(offers, request)
+    }
+
     // Everyone is asked in each round, since any member might rule out a long stretch.
     var objectors = 0
     for at in 0..offers.size {
+      invariant if starts_aligned {
+        offset % request.alignment == 0 and are_aligned(offers, request)
+      }
+
       next = offers[at].next_fit(lists, request, offset)
       if next == offset { continue }
       if next >= offsets.end { return none }
@@ -100,8 +113,19 @@ pub simd fn lowest_agreed(
     // again among themselves, so that the rest of a large team isn't asked about each of those
     // holes.
     for _ in 0..offers.size / objectors {
+      invariant if starts_aligned {
+        offset % request.alignment == 0 and are_aligned(offers, request)
+      }
+
       before = offset
-      for at in 0..objectors { offset = offers[at].next_fit(lists, request, offset) }
+      for at in 0..objectors {
+        invariant if starts_aligned {
+          offset % request.alignment == 0 and are_aligned(offers, request)
+        }
+
+        offset = offers[at].next_fit(lists, request, offset)
+      }
+
       if offset >= offsets.end { return none }
       if offset == before { break }
     }
@@ -131,4 +155,8 @@ pub fn common_holes(lists: [FreeList], members: [Size]) -> List<Span> {
   }
 
   common
+}
+
+pub spec fn are_aligned(offers: [Offer], request: Request) -> Bool {
+  every offer in offers { offer.first % request.alignment == 0 }
 }

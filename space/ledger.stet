@@ -123,6 +123,8 @@ pub fn Ledger.lists_for(self, nodes: [Size]) -> List<Size> {
 // Returns the lowest offset where the block fits on every member of the team. It adds to `lookups`
 // what the caller should `charge`, if it takes the place.
 pub fn Ledger.lowest_fit(self, team: Size, request: Request, edit lookups: Int) -> Size? {
+  claim if result is some(offset) { offset % request.alignment == 0 }
+
   if @pool_of_team[team] is some(pool) {
     return (try @pools[pool].common.first_hole(request, 0)).lowest_fit(request, 0)
   }
@@ -233,4 +235,17 @@ fn Ledger.move_floor(edit self, node: Size, floor: Size) {
       @pools[pool].floor = @lowest_floor(@teams.members[@pools[pool].team])
     }
   }
+}
+
+// The trees are sound, and each pool knows what its members have in common. This is only for
+// claims.
+pub spec fn Ledger.is_valid(self) -> Bool {
+  @lists.size == @node_count() + @pools.size
+    and (every list in @lists { list.is_valid() })
+    and every pool in @pools {
+      pool.common.is_valid()
+        and pool.team < @teams.members.size
+        and pool.common.holes()
+          == intersection.common_holes(@lists, @lists_for(@teams.members[pool.team]))
+    }
 }

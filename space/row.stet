@@ -70,6 +70,8 @@ pub inline fn Row.first_reaching(self, offset: W) -> Int {
 // Returns a bit for each entry that has at least this size.
 pub inline fn Row.long_enough(self, size: W) -> u64 { masks.bitmask_x32(at => @sizes[at] >= size) }
 
+pub inline fn Row.last_end(self) -> Int { @end(@count() - 1) }
+
 pub inline fn Row.largest_size(self) -> Int {
   var largest: W = 0
   for at in 0..width { largest = max(largest, @sizes[at]) }
@@ -127,3 +129,6 @@ pub fn Row.share(edit self, edit next: Row<W>, count: Size) {
   next.ends.copy_from(ends[count..count + width])
   next.sizes.copy_from(sizes[count..count + width])
 }
+
+// The row has an entry, and room for another, and its ends rise. This is only for claims.
+pub fn Row.is_in_order(self) -> Bool { @has_entry(0) and not @is_full() and @ends.is_sorted() }

@@ -184,7 +184,7 @@ simd fn Tree.remove_below(edit self, span: Span) -> Span {
 
   child = @children.row(at)
   if span.end == @summary.end(at) or hole.size() == @summary.size(at) {
-    @summary.set(at, child.end(child.count() - 1), child.largest_size())
+    @summary.set(at, child.last_end(), child.largest_size())
   }
 
   if alignment_bits(span) == @alignments[at] { @alignments[at] = @children.alignment(at) }
@@ -310,7 +310,7 @@ fn with_no_children<W: Word + Number>(take children: Children<W>) -> Tree<W> {
 
 simd fn Tree.summarize(edit self, at: Position) {
   child = @children.row(at)
-  @summary.set(at, child.end(child.count() - 1), child.largest_size())
+  @summary.set(at, child.last_end(), child.largest_size())
   @alignments[at] = @children.alignment(at)
 }
 
@@ -388,5 +388,20 @@ fn Children.remove(edit self, at: Position) {
   match edit self {
     :leaves(leaves) => leaves.remove_range(at, at + 1)
     :branches(branches) => branches.remove_range(at, at + 1)
+  }
+}
+
+// The entries are in order, and the summaries' ends and sizes are right. This is only for claims.
+pub fn Tree.is_valid(self) -> Bool {
+  if not @summary.is_in_order() { return false }
+  count = @summary.count()
+  has_valid_children = match @children {
+    :leaves(leaves) => leaves.size == count and leaves.all(leaf => leaf.is_in_order())
+    :branches(branches) => branches.size == count and branches.all(branch => branch.is_valid())
+  }
+
+  has_valid_children and every at in 0..count {
+    @summary.end(at) == @children.row(at).last_end()
+      and @summary.size(at) == @children.row(at).largest_size()
   }
 }
