@@ -108,7 +108,7 @@ pub fn SymmetricHeap.new(
   region_sizes: [Size],
   max_detours: Size = default_max_detours,
 ) -> SymmetricHeap {
-  SymmetricHeap { ledger: Ledger(region_sizes), regions: Regions(region_sizes.size), max_detours }
+  SymmetricHeap { ledger: Ledger(region_sizes), regions: Regions(), max_detours }
 }
 
 // A team can be added at any time, and a node can be in any number of them.

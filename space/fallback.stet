@@ -7,8 +7,6 @@
 
 part of ledger
 
-import hint
-
 // This is some tens of milliseconds, so that a short bad patch doesn't lose the pools for good.
 const opening_credit = 1 << 20
 
@@ -26,7 +24,6 @@ inline fn Ledger.settle(edit self) {
 
 // Moves every pool's blocks into its members' lists.
 fn Ledger.dissolve_pools(edit self) {
-  hint.no_inline()
   for number, pool in @pools {
     var used = FreeList(@largest_region)
     for hole in @lists[@list_of(number)].holes() { used.remove(hole) }

@@ -4,7 +4,6 @@
 // The last entry is a marker with no bytes, above every offset, so a search by offset always finds
 // an entry.
 
-import hint
 import masks
 import ./row { Position, Row, Word, width }
 import ./span { Request, Span }
@@ -259,7 +258,6 @@ inline fn Tree.rebalance(edit self, at: Position) {
 }
 
 fn Tree.split_child(edit self, at: Position) {
-  hint.no_inline()
   @children.insert_empty(at + 1)
   @summary.insert(at + 1, 0, 0)
   @alignments.copy_items(at, at + 1, width - 1 - at)
@@ -270,7 +268,6 @@ fn Tree.split_child(edit self, at: Position) {
 
 // Merges a child with the next one, or evens them out if together they'd be nearly full.
 fn Tree.merge_children(edit self, at: Position) {
-  hint.no_inline()
   count = @children.row(at).count() + @children.row(at + 1).count()
   if count > width - min_width {
     @children.share(at, count / 2)
@@ -292,7 +289,6 @@ inline fn Tree.rebalance_root(edit self) {
 }
 
 fn Tree.change_height(edit self) {
-  hint.no_inline()
   if @summary.is_full() {
     only = replace(edit self, with_no_children(:branches([])))
     @children = :branches([only])
