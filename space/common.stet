@@ -118,12 +118,13 @@ simd fn Ledger.regain(edit self, pool: PoolNumber, span: Span) -> Bool {
   }
 
   members = @teams.members[@pools[pool].team]
-  var common = span, agreed = 0, turn = 0, has_regained = false
+  var common = span, agreed = 0, turn = 0, asked = 0, has_regained = false
   while common.start < span.end {
-    @credit -= 1
+    asked += 1
     node = members[turn]
     turn = if turn + 1 == members.size { 0 } else { turn + 1 }
     if @floors[node] < common.end {
+      @credit -= 1
       hole = @lists[node].hole_after(common.start)
       if hole.start > common.start { (common, agreed) = (Span { ..span, start: hole.start }, 0) }
       common.end = min(common.end, hole.end)
@@ -136,5 +137,6 @@ simd fn Ledger.regain(edit self, pool: PoolNumber, span: Span) -> Bool {
     }
   }
 
+  @credit -= asked / floors_per_lookup
   has_regained
 }

@@ -13,6 +13,9 @@ const opening_credit = 1 << 20
 // What a call earns for each node's list that it would have had to search or edit.
 const credit_per_node = 4
 
+// About this many nodes' floors can be read in the time of one lookup.
+const floors_per_lookup = 8
+
 fn Ledger.earn(edit self, node_count: Size) { @credit += credit_per_node * node_count }
 
 // Charges for the lookups in pools that it took to place a block.

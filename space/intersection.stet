@@ -143,6 +143,7 @@ pub fn common_hole_in(lists: [FreeList], members: [Size], place: Span) -> Span? 
 // Returns all the holes that the members have in common, lowest first.
 pub fn common_holes(lists: [FreeList], members: [Size]) -> List<Span> {
   require members.size > 0
+  decreases members.size
 
   if members is [only] { return lists[only].holes() }
   left = common_holes(lists, members[..members.size / 2])
