@@ -29,7 +29,7 @@ demo/main.stet is a longer example, which draws the regions. Build it with `stet
 
 | Call | What it does |
 |-|-|
-| `SymmetricHeap(region_sizes, max_detours = 8)` | Makes a node for each size, of up to 2^56 bytes. Only the pages that are written take memory. |
+| `SymmetricHeap(region_sizes, max_detours = 8)` | Makes a node for each size, of up to 2^56 bytes. Only the 2 KiB pages that are written take memory, up to 8 TiB in all. |
 | `add_team(nodes)`, `members(team)` | Adds a team at any time, and lists its nodes. |
 | `allocate(team, size, alignment = 8)` | Takes the lowest aligned offset that's free on every member. An alignment is a power of two. |
 | `allocate_private(node, size, alignment = 8)` | Takes space on one node, out of its teams' way. |
@@ -53,31 +53,41 @@ Stranded space becomes shareable again when the teammate frees it, and the priva
 | At the lowest fit, as a team of one gets | 75%, or 76% | 15%, or 45% |
 
 ## Speed
-Each node keeps its holes in a B+ tree that knows the best size and alignment in each subtree. The members take turns to move a candidate offset up to where they next have room, so a stretch that's hopeless for any one of them is skipped. These times are from bench/speed, on one core of a shared Xeon.
+- **A large team's block is recorded once.** Each of the first 256 teams of eight or more nodes has a free list of its own, a *pool*, and a second list of the holes that its members have in common. A search reads only that one.
+- **Other blocks are recorded on each of their nodes.** The members of a small team take turns to move a candidate offset up to where they next have room, so a stretch that's hopeless for any one of them is skipped.
+- **Each list is a B+ tree** that knows the best size and alignment in each subtree, and is searched with vector instructions. It's quickest in regions under 4 GiB.
+- **If the pools cost more than they save, the heap gives them up,** and those teams then run at about the speed that they had before tuning. That happens if a few nodes are in very many large teams, or if a small team's blocks keep alternating with a large one's. No answer changes.
 
-| Case | Time |
-|-|-|
-| A block for 32 of 1,024 nodes, with 10,000 blocks live, or 100,000 | 6 us, or 17 us |
-| The same for all 1,024 nodes | 0.3 ms, or 1 ms |
-| The same for a private block | 2 us, or 3 us |
-| Skipping a million holes a node that are too short, misaligned, or under another member's block | 1 us |
-| Passing a million holes a node that are each big enough but never line up, which can't be skipped | 25 ms |
-| The same, and then naming the blockers | 150 ms |
+These times are on one core of a shared Xeon with AVX-512, and vary by a fifth from run to run.
 
-A subtree also has to be read if one of its holes is long enough and only a different one is aligned.
+| Case | Now | Before tuning |
+|-|-|-|
+| bench/weather: 1,024 nodes, 100,000 blocks, 3 million replacements and 20 million transfers | 9 s | 87 s |
+| Its peak memory, of which some 140 MB is the bytes that it puts | 163 MB | 225 MB |
+| bench/speed: a block for 32 of 1,024 nodes, with 10,000 blocks live, or 100,000 | 0.8 us, or 1.3 us | 9 us, or 18 us |
+| The same for all 1,024 nodes | 6 us, or 17 us | 0.4 ms, or 1 ms |
+| The same for a private block | 0.6 us, or 0.8 us | 2.9 us, or 3.4 us |
+| Freeing that private block | 1 us, or 1.1 us | 0.4 us, or 0.7 us |
+| Skipping a million holes a node that are too short, misaligned, or under another member's block | 1 us | 1.3 us |
+| A pair passing a million holes a node that are each big enough but never line up | 45 ms | 38 ms |
+| The same, and then naming the blockers | 170 ms | 180 ms |
+| bench/unusual: making a heap of three nodes, and ten calls on it | 3.5 us | 2 us |
+
+A subtree also has to be read if one of its holes is long enough and only a different one is aligned. Refused calls change nothing, so they never make the heap give up its pools, however slow they are.
 
 ## What's proved
 These hold for every call that returns.
 - An `allocate`, `allocate_private`, `add_team`, `free` or `put` that fails changes nothing.
-- A team's block is aligned, and lies inside a hole on every member. The same span is passed to each member's tree to remove.
-- Nodes outside the team are untouched, and so are all other nodes when one allocates privately.
-- A team gets the lowest aligned offset that's free on all its members, and a valid request is refused only if there's none, provided that the trees are in order and their summaries are right.
-- `free` accepts exactly the live blocks, and ends that block and no other.
-- `put` accepts only a range inside a live block, and changes no other node's bytes.
+- A team's block has the size and the alignment that were asked for.
+- Allocating changes no byte that has been put.
+- `free` accepts exactly the blocks that `is_live` does, and ends that block and no other.
+- `put` accepts only a range inside a live block.
 
 ## What's only tested
-- That a tree's edits remove or add just the span that they're given, and keep the order and summaries that the proof above needs. So it's tested, and not proved, that blocks never overlap and that freeing returns exactly their bytes.
+- That a team gets the lowest aligned offset that's free on all its members, and is refused only if there's none.
+- That every member gives up a team's block, and that no other node gives up space for it, or for a private block.
+- That blocks never overlap, and that freeing returns exactly their bytes.
 - Which members a refusal names, where a private block goes, and that it's refused only when its node has no room.
-- That `put` and `get` reach the right bytes, and that a freed block's handle stays dead when its place is reused.
+- That `put` and `get` reach the right bytes of the right node, and that a freed block's handle stays dead when its place is reused.
 
-The tests compare each part, and the whole heap, with a plain version that looks at every byte. test/large.stet runs 65,536 nodes in one team, and half a million blocks. Indexes and sums that aren't proved safe are checked at run time, and so is every span that a tree is asked to remove or add.
+The tests compare each part, and the whole heap, with a plain version that looks at every byte, and larger heaps with one that has a plain list of holes for each node. test/weather.stet checks the weather model's answers against those of the untuned package, and test/large.stet runs 65,536 nodes in one team, and half a million blocks. Indexes and sums that aren't proved safe are checked at run time, and so is every span that a tree is asked to remove or add.
