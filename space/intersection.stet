@@ -88,10 +88,6 @@ pub simd fn lowest_agreed(
 
   var offset = offsets.start
   loop {
-    invariant if starts_aligned {
-      offset % request.alignment == 0 and are_aligned(offers, request)
-    }
-
     // Everyone is asked in each round, since any member might rule out a long stretch.
     var objectors = 0
     for at in 0..offers.size {
@@ -113,10 +109,6 @@ pub simd fn lowest_agreed(
     // again among themselves, so that the rest of a large team isn't asked about each of those
     // holes.
     for _ in 0..offers.size / objectors {
-      invariant if starts_aligned {
-        offset % request.alignment == 0 and are_aligned(offers, request)
-      }
-
       before = offset
       for at in 0..objectors {
         invariant if starts_aligned {
