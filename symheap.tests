@@ -30,6 +30,16 @@ test "clearing the place that a refusal names lets the block in" {
   expect heap.allocate(team, 32).offset == 0
 }
 
+test "a refusal names members past the 64th, and not those 64 places before them" {
+  var heap = SymmetricHeap(List.filled(140, Size(8)))
+  world = heap.add_team(List.filled_by(140, node => node))
+  _ = heap.allocate(heap.add_team([3, 70, 71, 72, 73, 74, 75, 139]), 8)
+  expect heap.allocate(world, 8) fails NoRoom {
+    blockers: [3, 70, 71, 72, 73, 74, 75, 139],
+    offset: 0,
+  }
+}
+
 test "a refusal reads as a sentence" {
   expect "{NoRoom { blockers: [3], offset: 64 }}" == "no room: node 3 is in the way at offset 64"
   expect "{NoRoom { blockers: [1, 4], offset: 0 }}"
@@ -144,4 +154,18 @@ test "a transfer has to stay inside a block that's on that node" {
   heap.free(block)
   expect heap.put(block, 0, 0, "ab") fails :unknown_block
   expect heap.get(block, 0, 0, edit two) fails :unknown_block
+}
+
+test "a large team's block can't be reached on a node outside the team" {
+  var heap = SymmetricHeap(List.filled(9, Size(4)))
+  block = heap.allocate(heap.add_team([0, 1, 2, 3, 4, 5, 6, 7]), 4)
+  own = heap.allocate_private(8, 4)
+  expect heap.ledger.pool_count() == 1 and own.offset == block.offset
+  heap.put(own, 8, 0, "mine")
+  heap.put(block, 7, 0, "ours")
+
+  var two = [u8(7); 2]
+  expect heap.put(block, 8, 0, "ab") fails :not_on_node(8)
+  expect heap.get(block, 8, 0, edit two) fails :not_on_node(8)
+  expect two == [7, 7] and text_in(heap, own, 8) == "mine" and text_in(heap, block, 7) == "ours"
 }

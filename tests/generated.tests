@@ -1,7 +1,7 @@
 // Runs the package beside the plain heap, on generated teams and requests.
 
 import random
-import symheap { Block, NoRoom, SymmetricHeap, Team }
+import symheap { Block, Misuse, NoRoom, SymmetricHeap, Team }
 import ./plain_heap { PlainHeap }
 
 type Trial {
@@ -11,16 +11,19 @@ type Trial {
   unit: Int,  // Most sizes are a small multiple of this.
   teams: List<Team> = [],
   live: List<Block> = [],
+  puts: List<Transfer> = [],
 }
+
+type Transfer { block: Block, node: Int, at: Int, size: Size }
 
 type Answer = placed(Int) | refused(NoRoom)
 
-fn Trial.new(seed: Int) -> Trial {
+fn Trial.new(seed: Int, fewest_nodes: Int, most_nodes: Int) -> Trial {
   var rng = random.new(seed)
   unit = 1 << [0, 0, 10, 22, 23, 46][rng.below(6)]
   is_uneven = rng.chance(0.3)
   sizes = List.filled_by(
-    2 + rng.below(30),
+    fewest_nodes + rng.below(most_nodes - fewest_nodes + 1),
     _ => Size(unit * (512 - if is_uneven { rng.below(100) } else { 0 }) - rng.below(2)),
   )
   max_detours = [0, 1, 2, 8][rng.below(4)]
@@ -35,6 +38,10 @@ fn Trial.add_team(edit self) {
   var nodes = List.filled_by(1 + @rng.below(node_count), at => (first + at * stride) % node_count)
   nodes.sort()
   nodes.dedup()
+  @add_team_of(nodes)
+}
+
+fn Trial.add_team_of(edit self, nodes: [Int]) {
   @teams.push(@heap.add_team(nodes))
   @plain.add_team(nodes)
 }
@@ -51,8 +58,9 @@ fn Trial.keep(edit self, block: Block) -> Int {
   block.offset
 }
 
-fn Trial.allocate(edit self, owner: symheap.Owner) {
-  size = @unit * (1 + @rng.below(1 << @rng.below(8))) + @rng.below(2)
+fn Trial.any_size(edit self) -> Int { @unit * (1 + @rng.below(1 << @rng.below(8))) + @rng.below(2) }
+
+fn Trial.allocate(edit self, owner: symheap.Owner, size: Int) {
   alignment = (if @rng.chance(0.5) { @unit } else { 1 }) << @rng.below(5)
   expected = Answer.placed(match owner {
     :team(_) => @plain.allocate(@nodes_of(owner), size, alignment)
@@ -71,11 +79,43 @@ fn Trial.allocate(edit self, owner: symheap.Owner) {
   expect answer == expected
 }
 
+// This picks any node, so it also tries those that the block isn't on.
+fn Trial.put(edit self) {
+  block = @rng.choice(@live) else return
+  node = @rng.below(@plain.holes.size)
+  bytes = @rng.bytes(1 + @rng.below(min(block.size, 16)))
+  at = @rng.below(block.size - bytes.size + 1)
+  if not @nodes_of(block.owner).has(node) {
+    var into = copy bytes
+    expect @heap.put(block, node, at, bytes) fails Misuse.not_on_node(node)
+    expect @heap.get(block, node, at, edit into) fails Misuse.not_on_node(node)
+    expect into == bytes
+    return
+  }
+
+  @heap.put(block, node, at, bytes)
+  @plain.put(node, block.offset + at, bytes)
+  @puts.push(Transfer { block, node, at, size: bytes.size })
+}
+
+// Reads wherever a live block has been written, and the same place in another node's copy.
+fn Trial.expect_bytes(edit self) {
+  for put in @puts.filter(put => @live.has(put.block)) {
+    nodes = @nodes_of(put.block.owner)
+    for node in [put.node, nodes[@rng.below(nodes.size)]] {
+      var seen = List.filled(put.size, u8(255))
+      @heap.get(put.block, node, put.at, edit seen)
+      expect seen == @plain.get(node, put.block.offset + put.at, put.size)
+    }
+  }
+}
+
 fn Trial.step(edit self) {
+  @put()
   match @rng.below(40) {
     0 => @add_team()
-    1..=14 => @allocate(:team(@teams[@rng.below(@teams.size)]))
-    15..=28 => @allocate(:node(@rng.below(@plain.holes.size)))
+    1..=14 => @allocate(:team(@teams[@rng.below(@teams.size)]), @any_size())
+    15..=28 => @allocate(:node(@rng.below(@plain.holes.size)), @any_size())
     else => if not @live.is_empty() {
       block = @live.swap_remove(@rng.below(@live.size))
       @heap.free(block)
@@ -84,12 +124,36 @@ fn Trial.step(edit self) {
   }
 }
 
-test "every offset, refusal and hole is the plain heap's" (seed: u32) {
+fn Trial.run(edit self, steps: Int) {
+  for _ in 0..steps { @step() }
+  for node, holes in @plain.holes { expect @heap.holes(node) == holes }
+  @expect_bytes()
+}
+
+test "every offset, refusal, hole and byte is the plain heap's" (seed: u32) {
   set_time_limit(120s)
-  var trial = Trial(seed)
+  var trial = Trial(seed, 2, 31)
   for _ in 0..3 { trial.add_team() }
-  for _ in 0..8 {
-    for _ in 0..50 { trial.step() }
-    for node, holes in trial.plain.holes { expect trial.heap.holes(node) == holes }
+  for _ in 0..8 { trial.run(50) }
+}
+
+// A refusal's search has a bit for each member, in words of 64.
+test "the same holds for teams of more than 64 nodes" (seed: u32) {
+  set_time_limit(120s)
+  var trial = Trial(seed, 100, 200)
+  for _ in 0..8 { trial.add_team() }
+  trial.run(60)
+  for team in copy trial.teams { trial.allocate(:team(team), trial.unit * 400) }
+}
+
+// A set of pools has a bit for each of the first 256 large teams, in words of 64.
+test "the same holds with more large teams than pools" (seed: u32) {
+  set_time_limit(120s)
+  var trial = Trial(seed, 100, 200)
+  for _ in 0..300 {
+    first = trial.rng.below(trial.plain.holes.size - 10)
+    trial.add_team_of(List.filled_by(8 + trial.rng.below(3), at => first + at))
   }
+
+  trial.run(100)
 }

@@ -7,6 +7,7 @@ pub type PlainHeap {
   pub readonly holes: List<List<Span>>,
   teams: List<List<Int>> = [],
   max_detours: Size,
+  written: Map<(Int, Int), u8> = Map(),  // By node and offset.
 }
 
 pub fn PlainHeap.new(region_sizes: [Size], max_detours: Size) -> PlainHeap {
@@ -111,4 +112,12 @@ pub fn PlainHeap.free(edit self, nodes: [Int], span: Span) {
     holes.retain(hole => hole.end < start or end < hole.start)
     holes.insert(holes.count(hole => hole.end < start), Span { start, end })
   }
+}
+
+pub fn PlainHeap.put(edit self, node: Int, offset: Int, bytes: [u8]) {
+  for at, byte in bytes { @written[(node, offset + at)] = byte }
+}
+
+pub fn PlainHeap.get(self, node: Int, offset: Int, size: Size) -> List<u8> {
+  List.filled_by(size, at => @written.get((node, offset + at)) else 0)
 }
