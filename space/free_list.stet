@@ -1,13 +1,20 @@
 // A region's holes, in order of offset. Two holes never touch, since freeing joins them.
 
-import ./span { Request, Span }
+import ./row { Entry }
+import ./span { Request, Span, are_apart, covers }
 import ./tree { Run, Tree }
 
+pub type FreeList { root: Root }
+  claim @root.is_valid()
+
 // A region of under 4 GiB has 32-bit offsets, which take half the cache and half the comparisons.
-pub type FreeList = narrow(Tree<u32>) | wide(Box<Tree<Int>>)
+type Root = narrow(Tree<u32>) | wide(Box<Tree<Int>>)
 
 // Returns the free list of an unused region.
 pub fn FreeList.new(size: Size) -> FreeList {
+  claim size <= result.limit()
+  claim every byte: Size { result.has(byte) == (byte < size) }
+
   var list = FreeList.full(size)
   if size > 0 { list.add(Span { start: 0, end: size }) }
   list
@@ -15,12 +22,23 @@ pub fn FreeList.new(size: Size) -> FreeList {
 
 // Returns the free list of a region with no holes.
 pub fn FreeList.full(size: Size) -> FreeList {
-  if size < tree.marker<u32>() { :narrow(Tree()) } else { :wide(Box.of(Tree())) }
+  claim size <= result.limit()
+  claim every byte: Size { not result.has(byte) }
+
+  FreeList { root: if size < tree.marker<u32>() { :narrow(Tree()) } else { :wide(Box.of(Tree())) } }
 }
 
 // Returns the lowest hole where the block fits at or above `from`.
 pub inline fn FreeList.first_hole(self, request: Request, from: Size) -> Span? {
-  (try @cursor_from(request, from)).hole()
+  claim if result is some(hole) {
+    @is_first_fit(hole, request, from)
+  } else {
+    @is_full_from(request, from)
+  }
+
+  cursor = try @cursor_from(request, from)
+  proof cursor_has_first_fit(self, cursor, cursor.hole(), request, from)
+  cursor.hole()
 }
 
 // A hole, and its place in a leaf. A search that moves on by a short way can carry on there, and
@@ -29,7 +47,14 @@ pub type Cursor = narrow(Run<u32>) | wide(Run<Int>)
 
 // Returns a cursor at the hole that `first_hole` finds.
 pub inline fn FreeList.cursor_from(self, request: Request, from: Size) -> Cursor? {
-  match self {
+  claim if result is some(cursor) {
+    @is_followed_by(cursor, request, from) and cursor.starts_with(cursor.hole(), request, from)
+  } else {
+    @is_full_from(request, from)
+  }
+
+  proof room_is_in_one_hole(self, request)
+  match @root {
     :narrow(root) => :narrow(try root.run_from(request, from))
     :wide(root) => :wide(try root.run_from(request, from))
   }
@@ -44,6 +69,9 @@ pub inline fn Cursor.hole(self) -> Span {
 
 // Moves on to the leaf's first hole where the same block fits at or above `from`, and returns it.
 pub inline fn Cursor.skip_to_fit(edit self, request: Request, from: Size) -> Span? {
+  claim if result is some(hole) { @starts_with(hole, request, from) }
+  claim @is_rest_of(old self, request, from)
+
   match edit self {
     :narrow(run) => run.skip_to_fit(request, from)
     :wide(run) => run.skip_to_fit(request, from)
@@ -52,7 +80,18 @@ pub inline fn Cursor.skip_to_fit(edit self, request: Request, from: Size) -> Spa
 
 // Returns the highest offset where the block fits and ends at or below `ceiling`.
 pub inline fn FreeList.highest_fit(self, request: Request, ceiling: Size) -> Size? {
-  match self {
+  claim if result is some(offset) {
+    offset + request.size <= ceiling and @has_room(request, offset)
+  }
+
+  claim every other: Size {
+    if other + request.size <= ceiling and @has_room(request, other) {
+      result is some(offset) and offset >= other
+    }
+  }
+
+  proof room_is_in_one_hole(self, request)
+  match @root {
     :narrow(root) => root.highest_fit(request, ceiling)
     :wide(root) => root.highest_fit(request, ceiling)
   }
@@ -60,29 +99,47 @@ pub inline fn FreeList.highest_fit(self, request: Request, ceiling: Size) -> Siz
 
 // Returns the lowest hole that ends above `offset`, or else `span.beyond`.
 pub inline fn FreeList.hole_after(self, offset: Size) -> Span {
-  match self {
+  claim result == span.beyond or (result.start < result.end and offset < result.end)
+  claim @has_all(result) and not @has(result.end)
+  claim every byte in offset..result.start { not @has(byte) }
+
+  proof holes_are_bounded(self)
+  match @root {
     :narrow(root) => root.hole_after(offset)
     :wide(root) => root.hole_after(offset)
   }
 }
 
 pub inline fn FreeList.prefetch(self) {
-  match self {
+  match @root {
     :narrow(root) => root.prefetch()
     :wide(root) => root.prefetch()
   }
 }
 
 pub fn FreeList.is_free(self, span: Span) -> Bool {
+  claim if span.start < span.end { result == @has_all(span) }
+
   hole = @hole_after(span.start)
   hole.start <= span.start and span.end <= hole.end
 }
 
 pub fn FreeList.holes(self) -> List<Span> {
+  claim are_apart(result)
+  claim every byte: Size { covers(result, byte) == @has(byte) }
+
+  proof holes_are_bounded(self)
   var holes = List<Span>()
-  match self {
+  match @root {
     :narrow(root) => root.collect(edit holes)
     :wide(root) => root.collect(edit holes)
+  }
+
+  prove every hole in holes { @has_entry(tree.entry_of(hole)) }
+  prove every entry: Entry {
+    if @has_entry(entry) and entry.start < entry.end {
+      holes.has(Span { start: entry.start, end: entry.end })
+    }
   }
 
   holes
@@ -91,8 +148,10 @@ pub fn FreeList.holes(self) -> List<Span> {
 // Marks a span as used. It has to be free.
 pub simd fn FreeList.remove(edit self, span: Span) {
   require span.size() > 0
+  claim @limit() == (old self).limit() and (old self).has_all(span)
+  claim every byte: Size { @has(byte) == ((old self).has(byte) and not span.has(byte)) }
 
-  match edit self {
+  match edit @root {
     :narrow(root) => root.remove(span)
     :wide(root) => root.remove(span)
   }
@@ -100,8 +159,18 @@ pub simd fn FreeList.remove(edit self, span: Span) {
 
 // Marks whatever is free in a span as used, and returns whether any of it was free.
 pub simd fn FreeList.exclude(edit self, span: Span) -> Bool {
+  claim @limit() == (old self).limit()
+  claim every byte: Size { @has(byte) == ((old self).has(byte) and not span.has(byte)) }
+  claim result or every byte in span.start..span.end { not (old self).has(byte) }
+
   var at = span.start
   while at < span.end {
+    invariant @limit() == (old self).limit() and span.start <= at
+    invariant at <= span.end or at == span.start
+    invariant every byte: Size {
+      @has(byte) == ((old self).has(byte) and not span.start <= byte < at)
+    }
+
     free = @hole_after(at).overlap(span)
     if free.size() <= 0 { break }
     @remove(free)
@@ -114,16 +183,154 @@ pub simd fn FreeList.exclude(edit self, span: Span) -> Bool {
 // Marks a span as free. It has to be in use.
 pub simd fn FreeList.add(edit self, span: Span) {
   require span.size() > 0
+  proved require span.end <= @limit()
+  proved require every byte in span.start..span.end { not @has(byte) }
+  claim @limit() == (old self).limit()
+  claim every byte: Size { @has(byte) == ((old self).has(byte) or span.has(byte)) }
 
-  match edit self {
+  match edit @root {
     :narrow(root) => root.add(span)
     :wide(root) => root.add(span)
   }
 }
 
-pub spec fn FreeList.is_valid(self) -> Bool {
+// The rest is only for proofs. Outside this module, a list stands for the set of its free bytes.
+
+spec fn Root.is_valid(self) -> Bool {
+  opaque
+
   match self {
-    :narrow(root) => root.is_valid()
-    :wide(root) => root.is_valid()
+    :narrow(root) => root.is_valid() and root.is_joined()
+    :wide(root) => root.is_valid() and root.is_joined()
   }
+}
+
+// Whether a byte is free.
+pub spec fn FreeList.has(self, byte: Int) -> Bool {
+  opaque
+
+  match @root {
+    :narrow(root) => root.is_free(byte)
+    :wide(root) => root.is_free(byte)
+  }
+}
+
+pub spec fn FreeList.has_all(self, span: Span) -> Bool {
+  every byte in span.start..span.end { @has(byte) }
+}
+
+pub spec fn FreeList.has_room(self, request: Request, offset: Int) -> Bool {
+  offset % request.alignment == 0 and every byte in offset..offset + request.size { @has(byte) }
+}
+
+// No hole can end above this.
+pub spec fn FreeList.limit(self) -> Int {
+  if @root is :narrow(_) { tree.marker<u32>() - 1 } else { Size.largest() }
+}
+
+pub spec fn FreeList.is_full_from(self, request: Request, from: Int) -> Bool {
+  every offset: Size { offset < from or not @has_room(request, offset) }
+}
+
+// Whether this is the lowest hole where the block fits at or above `from`.
+pub spec fn FreeList.is_first_fit(self, hole: Span, request: Request, from: Size) -> Bool {
+  @has_all(hole) and hole.lowest_fit(request, from) is not none and every offset: Size {
+    if from <= offset < hole.end and @has_room(request, offset) { hole.fits(request, offset) }
+  }
+}
+
+spec fn FreeList.has_entry(self, entry: Entry) -> Bool {
+  match @root {
+    :narrow(root) => root.has(entry)
+    :wide(root) => root.has(entry)
+  }
+}
+
+spec fn FreeList.has_hole_for(self, request: Request, offset: Int) -> Bool {
+  match @root {
+    :narrow(root) => root.has_room(request, offset)
+    :wide(root) => root.has_room(request, offset)
+  }
+}
+
+// The cursor's holes are the list's, and it skips no place for the block at or above `from`.
+pub spec fn FreeList.is_followed_by(self, cursor: Cursor, request: Request, from: Int) -> Bool {
+  opaque
+
+  match @root {
+    :narrow(root) => cursor is :narrow(run) and root.is_followed_by(run, request, from)
+    :wide(root) => cursor is :wide(run) and root.is_followed_by(run, request, from)
+  }
+}
+
+pub spec fn Cursor.starts_with(self, hole: Span, request: Request, from: Size) -> Bool {
+  match self {
+    :narrow(run) => run.starts_with(hole, request, from)
+    :wide(run) => run.starts_with(hole, request, from)
+  }
+}
+
+pub spec fn Cursor.is_rest_of(self, earlier: Cursor, request: Request, from: Int) -> Bool {
+  match self {
+    :narrow(run) => earlier is :narrow(whole) and run.is_rest_of(whole, request, from)
+    :wide(run) => earlier is :wide(whole) and run.is_rest_of(whole, request, from)
+  }
+}
+
+pub proof fn cursor_moves_on(
+  list: FreeList,
+  cursor: Cursor,
+  earlier: Cursor,
+  request: Request,
+  earlier_from: Int,
+  from: Int,
+) {
+  require list.is_followed_by(earlier, request, earlier_from), earlier_from <= from
+  require cursor.is_rest_of(earlier, request, from)
+  claim list.is_followed_by(cursor, request, from)
+}
+
+pub proof fn cursor_has_first_fit(
+  list: FreeList,
+  cursor: Cursor,
+  hole: Span,
+  request: Request,
+  from: Size,
+) {
+  require list.is_followed_by(cursor, request, from), cursor.starts_with(hole, request, from)
+  claim list.is_first_fit(hole, request, from)
+
+  room_is_in_one_hole(list, request)
+  prove list.has_entry(tree.entry_of(hole))
+  prove every offset: Size {
+    if from <= offset < hole.end and list.has_hole_for(request, offset) {
+      hole.fits(request, offset)
+    }
+  }
+}
+
+// Holes don't touch, so a block whose bytes are all free is inside one of them.
+proof fn room_is_in_one_hole(list: FreeList, request: Request) {
+  claim every offset: Size {
+    list.has_room(request, offset) == list.has_hole_for(request, offset)
+  }
+
+  holes_are_bounded(list)
+  prove every offset: Size {
+    not list.has_room(request, offset) or list.has_hole_for(request, offset)
+  } by {
+    prove list.has(offset)
+  }
+}
+
+pub proof fn holes_are_bounded(list: FreeList) {
+  claim every byte: Int { not list.has(byte) or 0 <= byte < list.limit() }
+  claim every entry: Entry {
+    if list.has_entry(entry) and entry.start < entry.end {
+      0 <= entry.start and entry.end <= list.limit() and not list.has(entry.end)
+    }
+  }
+
+  if list.root is :narrow(root) { tree.entries_are_apart(root) }
+  if list.root is :wide(root) { tree.entries_are_apart(root) }
 }

@@ -237,15 +237,12 @@ fn Ledger.move_floor(edit self, node: Size, floor: Size) {
   }
 }
 
-// The trees are sound, and each pool knows what its members have in common. This is only for
+// Each pool knows what its members have in common. This is only for
 // claims.
 pub spec fn Ledger.is_valid(self) -> Bool {
-  @lists.size == @node_count() + @pools.size
-    and (every list in @lists { list.is_valid() })
-    and every pool in @pools {
-      pool.common.is_valid()
-        and pool.team < @teams.members.size
-        and pool.common.holes()
-          == intersection.common_holes(@lists, @lists_for(@teams.members[pool.team]))
-    }
+  @lists.size == @node_count() + @pools.size and every pool in @pools {
+    pool.team < @teams.members.size
+      and pool.common.holes()
+        == intersection.common_holes(@lists, @lists_for(@teams.members[pool.team]))
+  }
 }

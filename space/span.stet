@@ -55,3 +55,23 @@ internal fn Span.highest_fit(self, request: Request, ceiling: Size) -> Size? {
 internal spec fn Span.fits(self, request: Request, offset: Int) -> Bool {
   offset % request.alignment == 0 and @start <= offset and offset + request.size <= @end
 }
+
+pub spec fn Span.has(self, byte: Int) -> Bool { @start <= byte < @end }
+
+// Each span has a byte, and lies below the later ones.
+pub spec fn is_in_order(spans: [Span]) -> Bool {
+  every j in 0..spans.size {
+    spans[j].start < spans[j].end and every i in 0..j { spans[i].end <= spans[j].start }
+  }
+}
+
+// The spans are in order, and no two touch.
+pub spec fn are_apart(spans: [Span]) -> Bool {
+  every j in 0..spans.size {
+    spans[j].start < spans[j].end and every i in 0..j { spans[i].end < spans[j].start }
+  }
+}
+
+pub spec fn covers(spans: [Span], byte: Int) -> Bool {
+  any span in spans { span.has(byte) }
+}
