@@ -46,10 +46,22 @@ pub fn Teams.add(edit self, nodes: [Size]) -> Size {
   team
 }
 
-pub fn Teams.has_member(self, team: Size, node: Size) -> Bool { contains(@members[team], [node]) }
+pub fn Teams.has_member(self, team: Size, node: Size) -> Bool {
+  claim result == @members[team].has(node)
+
+  contains(@members[team], [node])
+}
 
 // The whole has to be in ascending order.
 fn contains(whole: [Size], part: [Size]) -> Bool {
+  claim if is_ascending(whole) {
+    result or part.size > whole.size or any node in part { not whole.has(node) }
+  }
+
+  claim if result {
+    every node in part { whole.has(node) }
+  }
+
   part.size <= whole.size
     and part.all(node => whole.get(whole.partition_point(other => other < node)) == node)
 }
