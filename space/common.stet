@@ -16,8 +16,8 @@ fn Ledger.follow_pool(edit self, owner: PoolNumber, span: Span, change: Change) 
   for pool in inner.iter() {
     @credit -= 1
     match change {
-      :taken => @pools[pool].common.remove(span)
-      :freed => @pools[pool].common.add(span)
+      :taken => @commons[pool].remove(span)
+      :freed => @commons[pool].add(span)
     }
   }
 
@@ -79,7 +79,7 @@ simd fn Ledger.clear_pools(
   var clear = affected, used_until = span.end, free_until = span.end
   for other in others.iter() {
     pool = @pools[other]
-    if pool.ceiling <= span.start or not clear.meets(pool.neighbors) { continue }
+    if @ceilings[other] <= span.start or not clear.meets(pool.neighbors) { continue }
     @credit -= 1
     hole = @lists[@list_of(other)].hole_after(span.start)
     if hole.start <= span.start {
@@ -101,7 +101,7 @@ fn Ledger.update_all(edit self, pools: PoolSet, span: Span, change: Change) {
     if unchanged.has(pool) { continue }
     @credit -= 1
     has_changed = match change {
-      :taken => @pools[pool].common.exclude(span)
+      :taken => @commons[pool].exclude(span)
       :freed => @regain(pool, span)
     }
 
@@ -112,8 +112,8 @@ fn Ledger.update_all(edit self, pools: PoolSet, span: Span, change: Change) {
 // Adds to a pool's common holes the parts of a span that are free in all its members' lists.
 // Returns whether there were any.
 simd fn Ledger.regain(edit self, pool: PoolNumber, span: Span) -> Bool {
-  if span.end <= @pools[pool].floor {
-    @pools[pool].common.add(span)
+  if span.end <= @pool_floors[pool] {
+    @commons[pool].add(span)
     return true
   }
 
@@ -132,7 +132,7 @@ simd fn Ledger.regain(edit self, pool: PoolNumber, span: Span) -> Bool {
 
     agreed += 1
     if agreed == members.size {
-      @pools[pool].common.add(common)
+      @commons[pool].add(common)
       (common, agreed, has_regained) = (Span { ..span, start: common.end }, 0, true)
     }
   }

@@ -41,6 +41,9 @@ fn Ledger.dissolve_pools(edit self) {
 
   @lists.truncate(@node_count())
   @pools.clear()
+  @commons.clear()
+  @pool_floors.clear()
+  @ceilings.clear()
   @pool_of_team.fill(none)
   @pools_of_node.fill(PoolSet())
   (@all_pools, @pools_ceiling, @credit) = (PoolSet(), 0, opening_credit)

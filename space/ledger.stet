@@ -21,9 +21,12 @@ pub type Ledger {
   pub readonly pools_of_node: List<PoolSet>,
   pool_of_team: List<PoolNumber?> = [],
   pools: List<Pool> = [],
+  commons: List<FreeList> = [],  // For each pool, what's free on all its members.
   all_pools: PoolSet = PoolSet(),
   largest_region: Size,
   pub readonly floors: List<Size>,  // For each node, how far its list is free from offset 0.
+  pool_floors: List<Size> = [],     // For each pool, the lowest of its members' floors.
+  ceilings: List<Size> = [],        // For each pool, where its highest block ends.
   pools_ceiling: Size = 0,          // The highest of the pools' ceilings.
   credit: Int = opening_credit,
 }
@@ -31,12 +34,9 @@ pub type Ledger {
 // Each of the three sets includes the pool itself.
 type Pool {
   team: Size,
-  common: FreeList,                // What's free on all its members.
   neighbors: PoolSet = PoolSet(),  // The pools that share a node with it.
   inner: PoolSet = PoolSet(),      // Those that have no other nodes.
   outer: PoolSet = PoolSet(),      // Those that have all its nodes.
-  floor: Size,                     // The lowest of its members' floors.
-  ceiling: Size = 0,               // Where its highest block ends.
 }
 
 pub fn Ledger.new(region_sizes: [Size]) -> Ledger {
@@ -70,7 +70,10 @@ pub fn Ledger.add_team(edit self, members: [Size]) -> Size {
 fn Ledger.add_pool(edit self, pool: PoolNumber, team: Size, members: [Size]) {
   var common = FreeList.full(@largest_region)
   for hole in intersection.common_holes(@lists, @lists_for(members)) { common.add(hole) }
-  @pools.push(Pool { team, common, floor: @lowest_floor(members) })
+  @pools.push(Pool { team })
+  @commons.push(common)
+  @pool_floors.push(@lowest_floor(members))
+  @ceilings.push(0)
   @lists.push(FreeList(@largest_region))
   @all_pools.add(pool)
 
@@ -126,7 +129,7 @@ pub fn Ledger.lowest_fit(self, team: Size, request: Request, edit lookups: Int) 
   claim if result is some(offset) { offset % request.alignment == 0 }
 
   if @pool_of_team[team] is some(pool) {
-    return (try @pools[pool].common.first_hole(request, 0)).lowest_fit(request, 0)
+    return (try @commons[pool].first_hole(request, 0)).lowest_fit(request, 0)
   }
 
   var offers = @lists_for(@teams.members[team]).map(list => intersection.Offer(list))
@@ -163,7 +166,7 @@ pub fn Ledger.highest_fit(
 // Returns the team's lowest common hole that has a byte of `place`.
 pub fn Ledger.common_hole_in(self, team: Size, place: Span) -> Span? {
   if @pool_of_team[team] is some(pool) {
-    hole = @pools[pool].common.hole_after(place.start)
+    hole = @commons[pool].hole_after(place.start)
     return if hole.start < place.end { hole } else { none }
   }
 
@@ -182,7 +185,7 @@ pub fn Ledger.take_for_team(edit self, team: Size, span: Span) {
   }
 
   @lists[@list_of(pool)].remove(span)
-  @pools[pool].ceiling = max(@pools[pool].ceiling, span.end)
+  @ceilings[pool] = max(@ceilings[pool], span.end)
   @pools_ceiling = max(@pools_ceiling, span.end)
   @follow_pool(pool, span, :taken)
 }
@@ -195,11 +198,11 @@ pub fn Ledger.free_for_team(edit self, team: Size, span: Span) {
   }
 
   @lists[@list_of(pool)].add(span)
-  if span.end == @pools[pool].ceiling {
-    @pools[pool].ceiling = @lists[@list_of(pool)].hole_after(span.start).start
+  if span.end == @ceilings[pool] {
+    @ceilings[pool] = @lists[@list_of(pool)].hole_after(span.start).start
     if span.end == @pools_ceiling {
       @pools_ceiling = 0
-      for other in @pools { @pools_ceiling = max(@pools_ceiling, other.ceiling) }
+      for ceiling in @ceilings { @pools_ceiling = max(@pools_ceiling, ceiling) }
     }
   }
 
@@ -229,10 +232,10 @@ pub fn Ledger.free_for_node(edit self, node: Size, span: Span) {
 fn Ledger.move_floor(edit self, node: Size, floor: Size) {
   before = replace(edit @floors[node], floor)
   for pool in @pools_of_node[node].iter() {
-    if floor < @pools[pool].floor {
-      @pools[pool].floor = floor
-    } else if before == @pools[pool].floor {
-      @pools[pool].floor = @lowest_floor(@teams.members[@pools[pool].team])
+    if floor < @pool_floors[pool] {
+      @pool_floors[pool] = floor
+    } else if before == @pool_floors[pool] {
+      @pool_floors[pool] = @lowest_floor(@teams.members[@pools[pool].team])
     }
   }
 }
@@ -240,9 +243,10 @@ fn Ledger.move_floor(edit self, node: Size, floor: Size) {
 // Each pool knows what its members have in common. This is only for
 // claims.
 pub spec fn Ledger.is_valid(self) -> Bool {
-  @lists.size == @node_count() + @pools.size and every pool in @pools {
+  @lists.size == @node_count() + @pools.size and every number, pool in @pools {
     pool.team < @teams.members.size
-      and pool.common.holes()
+      and number < @commons.size
+      and @commons[number].holes()
         == intersection.common_holes(@lists, @lists_for(@teams.members[pool.team]))
   }
 }

@@ -24,14 +24,14 @@ fn Ledger.expect_exact(self) {
 
   for number, pool in @pools {
     members = @teams.members[pool.team]
-    expect pool.common.holes() == intersection.common_holes(@lists, @lists_for(members))
-    expect pool.floor == members.map(node => @floors[node]).min()
+    expect @commons[number].holes() == intersection.common_holes(@lists, @lists_for(members))
+    expect @pool_floors[number] == members.map(node => @floors[node]).min()
     holes = @lists[@list_of(number)].holes()
-    expect pool.ceiling
+    expect @ceilings[number]
       == (holes.first_where(hole => hole.end == @largest_region)?.start else @largest_region)
   }
 
-  expect @pools_ceiling == (@pools.map(pool => pool.ceiling).max() else 0)
+  expect @pools_ceiling == (@ceilings.max() else 0)
 }
 
 fn Ledger.all_holes(self) -> List<List<Span>> {
