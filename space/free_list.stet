@@ -209,6 +209,10 @@ spec fn Root.is_valid(self) -> Bool {
 pub spec fn FreeList.has(self, byte: Int) -> Bool {
   opaque
 
+  claim if result { 0 <= byte < @limit() }
+
+  if @root is :narrow(root) { proof tree.entries_are_apart(root) }
+  if @root is :wide(root) { proof tree.entries_are_apart(root) }
   match @root {
     :narrow(root) => root.is_free(byte)
     :wide(root) => root.is_free(byte)
@@ -323,8 +327,7 @@ proof fn room_is_in_one_hole(list: FreeList, request: Request) {
   }
 }
 
-pub proof fn holes_are_bounded(list: FreeList) {
-  claim every byte: Int { not list.has(byte) or 0 <= byte < list.limit() }
+proof fn holes_are_bounded(list: FreeList) {
   claim every entry: Entry {
     if list.has_entry(entry) and entry.start < entry.end {
       0 <= entry.start and entry.end <= list.limit() and not list.has(entry.end)

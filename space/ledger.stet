@@ -4,12 +4,12 @@
 // other block is recorded in the list of each node that has it. So a byte is free on a node if it's
 // free in the node's list and in the pools of all its teams.
 
-part common, fallback
+part common, fallback, proofs/ledger
 
 import ./free_list { FreeList }
-import ./intersection
+import ./intersection { all_have }
 import ./pool_set { PoolNumber, PoolSet }
-import ./span { Request, Span }
+import ./span { Request, Span, are_apart, covers }
 import ./teams { Teams }
 
 // For a smaller team, it's as quick to edit each member's list.
@@ -40,6 +40,13 @@ type Pool {
 }
 
 pub fn Ledger.new(region_sizes: [Size]) -> Ledger {
+  claim result.is_valid()
+    and result.node_count() == region_sizes.size
+    and result.teams.members.is_empty()
+  claim every node in 0..region_sizes.size {
+    every byte: Size { result.is_free(node, byte) == (byte < region_sizes[node]) }
+  }
+
   Ledger {
     teams: Teams(region_sizes.size),
     lists: region_sizes.map(size => FreeList(size)),
@@ -58,38 +65,151 @@ pub fn Ledger.list_of(self, pool: PoolNumber) -> Size { @node_count() + pool }
 
 // Returns the new team's number.
 pub fn Ledger.add_team(edit self, members: [Size]) -> Size {
-  proved require teams.is_ascending(members)
+  proved require @is_valid() and teams.is_ascending(members) and @are_nodes(members)
+  claim @is_valid() and @node_count() == (old self).node_count()
+  claim result == old @teams.members.size and @teams.members == old @teams.members + [members]
+  claim @has_same_free_bytes(old self) and @keeps_records(old self)
 
   team = @teams.add(members)
-  pool = if members.size >= min_pooled_members { PoolNumber.of(@pools.size) } else { none }
-  @pool_of_team.push(pool)
-  if pool is some(number) { @add_pool(number, team, members) }
+  @pool_of_team.push(none)
+  prove @is_laid_out()
+  prove @is_valid()
+  prove @has_same_free_bytes(old self) and @keeps_records(old self)
+  if members.size >= min_pooled_members and PoolNumber.of(@pools.size) is some(pool) {
+    @add_pool(pool, team, members)
+  }
+
   team
 }
 
 fn Ledger.add_pool(edit self, pool: PoolNumber, team: Size, members: [Size]) {
-  var common = FreeList.full(@largest_region)
-  for hole in intersection.common_holes(@lists, @lists_for(members)) { common.add(hole) }
-  @pools.push(Pool { team })
-  @commons.push(common)
+  proved require @is_valid() and pool == @pools.size
+  proved require team < @teams.members.size and members == @teams.members[team]
+  claim @is_valid() and @node_count() == (old self).node_count() and identical(@teams, old @teams)
+  claim @has_same_free_bytes(old self)
+  claim every node: Size {
+    every byte: Size {
+      @has_own(node, byte) == (old self).has_own(node, byte) and every other: Size {
+        other == team or @has_for(other, node, byte) == (old self).has_for(other, node, byte)
+      }
+    }
+  }
+
+  @commons.push(@common_list(members))
   @pool_floors.push(@lowest_floor(members))
   @ceilings.push(0)
   @lists.push(FreeList(@largest_region))
+  @pools.push(Pool { team })
+  @pool_of_team[team] = pool
   @all_pools.add(pool)
-
-  var shared_nodes = List.filled(@pools.size, 0)
-  for node in members {
-    @pools_of_node[node].add(pool)
-    for other in @pools_of_node[node].iter() { shared_nodes[other] += 1 }
+  shared_nodes = @enroll(pool, members)
+  prove @is_laid_out()
+  prove every node in 0..@node_count() {
+    every byte: Size { @is_free(node, byte) == (old self).is_free(node, byte) }
   }
 
+  spec enrolled = self
   for other, count in shared_nodes {
+    invariant identical(self, Ledger { ..enrolled, pools: @pools }) and @pools.size == pool + 1
+    invariant every p in 0..=pool { @pools[p].team == enrolled.pools[p].team }
+    invariant @has_true_nests()
+    invariant every p in 0..=pool {
+      every q: Int {
+        @pools[p].neighbors.contains(q)
+          == (enrolled.meet(p, q) and (max(p, q) < pool or min(p, q) < other))
+      }
+    }
+
+    proof count_shared_nodes(enrolled, pool, other)
     if count == 0 { continue }
     @pools[pool].neighbors.add(other)
     @pools[other].neighbors.add(pool)
     if count == members.size { @nest(pool, other) }
     if count == @teams.members[@pools[other].team].size { @nest(other, pool) }
   }
+
+  prove @is_laid_out()
+  prove @has_true_neighbors()
+  prove @is_in_bounds() and @is_disjoint()
+  prove @has_true_floors() and @has_true_ceilings()
+  prove every byte: Size {
+    @is_common(pool, byte) == (old self).is_free_on_all(members, byte)
+  }
+
+  prove every p in 0..pool {
+    every byte: Size { @is_common(p, byte) == (old self).is_common(p, byte) }
+  }
+
+  prove @has_true_commons()
+}
+
+// Returns a list of what's free on all these nodes.
+fn Ledger.common_list(self, nodes: [Size]) -> FreeList {
+  proved require @is_valid() and @are_nodes(nodes)
+  claim result.limit() >= @largest_region
+  claim every byte: Size { result.has(byte) == @is_free_on_all(nodes, byte) }
+
+  var common = FreeList.full(@largest_region)
+  lists = @lists_for(nodes)
+  proof lists_say_what_is_free(self, nodes, lists)
+  holes = intersection.common_holes(@lists, lists)
+  for at, hole in holes {
+    invariant common.limit() >= @largest_region
+    invariant every byte: Size { common.has(byte) == covers(holes[..at], byte) }
+
+    prove covers(holes, hole.end - 1)
+    common.add(hole)
+  }
+
+  common
+}
+
+// Puts the members in a new pool, and returns how many of them each pool has.
+fn Ledger.enroll(edit self, pool: PoolNumber, members: [Size]) -> List<Int> {
+  proved require teams.is_ascending(members) and @are_nodes(members)
+  claim identical(self, Ledger { ..old self, pools_of_node: @pools_of_node })
+  claim @node_count() == (old self).node_count() and result.size == pool + 1
+  claim every node: Size {
+    every other: Int {
+      @is_in(node, other)
+        == ((old self).is_in(node, other) or (other == pool and members.has(node)))
+    }
+  }
+
+  claim every other in 0..=pool { result[other] == members.count(node => @is_in(node, other)) }
+
+  for at, node in members {
+    invariant @node_count() == (old self).node_count()
+    invariant every any_node: Size {
+      every other: Int {
+        @is_in(any_node, other)
+          == ((old self).is_in(any_node, other) or (other == pool and members[..at].has(any_node)))
+      }
+    }
+
+    @pools_of_node[node].add(pool)
+  }
+
+  var shared_nodes = List.filled(pool + 1, 0)
+  for at, node in members {
+    invariant shared_nodes.size == pool + 1
+    invariant every other in 0..=pool {
+      shared_nodes[other] == members[..at].count(done => @is_in(done, other))
+    }
+
+    spec before = shared_nodes
+    for other in @pools_of_node[node].iter() {
+      invariant shared_nodes.size == pool + 1
+      invariant every p: Int { @is_in(node, p) or not _rest.contains(p) }
+      invariant every p in 0..=pool {
+        shared_nodes[p] == before[p] + Int(@is_in(node, p) and not _rest.contains(p))
+      }
+
+      shared_nodes[other] += 1
+    }
+  }
+
+  shared_nodes
 }
 
 fn Ledger.nest(edit self, inner: PoolNumber, outer: PoolNumber) {
@@ -98,8 +218,15 @@ fn Ledger.nest(edit self, inner: PoolNumber, outer: PoolNumber) {
 }
 
 fn Ledger.lowest_floor(self, nodes: [Size]) -> Size {
+  claim every node in nodes { node < @floors.size and result <= @floors[node] }
+
   var lowest = Size.largest()
-  for node in nodes { lowest = min(lowest, @floors[node]) }
+  for at, node in nodes {
+    invariant every done in nodes[..at] { done < @floors.size and lowest <= @floors[done] }
+
+    lowest = min(lowest, @floors[node])
+  }
+
   lowest
 }
 
@@ -111,29 +238,78 @@ pub inline fn Ledger.prefetch(self, node: Size) {
 }
 
 pub fn Ledger.has_member(self, team: Size, node: Size) -> Bool {
+  proved require @is_valid()
+  claim result == @is_member(team, node)
+
   pool = @pool_of_team[team] else return @teams.has_member(team, node)
   @pools_of_node[node].has(pool)
 }
 
 // Returns the positions of all the lists that record these nodes' blocks.
 pub fn Ledger.lists_for(self, nodes: [Size]) -> List<Size> {
+  claim every list: Size {
+    result.has(list)
+      == (nodes.has(list) or any node in nodes { @is_in(node, list - @node_count()) })
+  }
+
   var pools = PoolSet(), found = List<Size>()
-  for node in nodes { pools = pools.union(@pools_of_node[node]) }
-  for pool in pools.iter() { found.push(@list_of(pool)) }
+  for at, node in nodes {
+    invariant every pool: Int {
+      pools.contains(pool) == any done in nodes[..at] { @is_in(done, pool) }
+    }
+
+    pools = pools.union(@pools_of_node[node])
+  }
+
+  for pool in pools.iter() {
+    invariant every p: Int { pools.contains(p) or not _rest.contains(p) }
+    invariant every list: Size {
+      found.has(list)
+        == (pools.contains(list - @node_count()) and not _rest.contains(list - @node_count()))
+    }
+
+    found.push(@list_of(pool))
+  }
+
   found + nodes
 }
 
 // Returns the lowest offset where the block fits on every member of the team. It adds to `lookups`
 // what the caller should `charge`, if it takes the place.
 pub fn Ledger.lowest_fit(self, team: Size, request: Request, edit lookups: Int) -> Size? {
-  claim if result is some(offset) { offset % request.alignment == 0 }
+  proved require @is_valid() and team < @teams.members.size
+  spec members = @teams.members[team]
+  claim if result is some(offset) { @has_room_on_all(members, request, offset) }
+  claim every other: Size {
+    if @has_room_on_all(members, request, other) { result is some(offset) and offset <= other }
+  }
 
   if @pool_of_team[team] is some(pool) {
+    prove every byte: Size { @commons[pool].has(byte) == @is_free_on_all(members, byte) }
+    prove every offset: Size {
+      @commons[pool].has_room(request, offset) == @has_room_on_all(members, request, offset)
+    }
+
     return (try @commons[pool].first_hole(request, 0)).lowest_fit(request, 0)
   }
 
-  var offers = @lists_for(@teams.members[team]).map(list => intersection.Offer(list))
+  lists = @lists_for(@teams.members[team])
+  proof lists_say_what_is_free(self, members, lists)
+  var offers = lists.map(list => intersection.Offer(list))
+  prove every offset: Size {
+    intersection.all_offer(offers, @lists, request, offset)
+      == @has_room_on_all(members, request, offset)
+  } by {
+    prove intersection.all_offer(offers, @lists, request, offset)
+      == every list in lists { @lists[list].has_room(request, offset) }
+    prove lists.has(members[0])
+    prove if @has_room_on_all(members, request, offset) {
+      every byte in offset..offset + request.size { all_have(@lists, lists, byte) }
+    }
+  }
+
   found = intersection.lowest_agreed(@lists, edit offers, request, span.everywhere)
+  prove not @is_free(members[0], span.everywhere.end)
   for offer in offers {
     if offer.list >= @node_count() { lookups += offer.lookups }
   }
@@ -149,12 +325,35 @@ pub fn Ledger.highest_fit(
   ceiling: Size,
   edit lookups: Int,
 ) -> Size? {
+  proved require @is_valid() and node < @node_count()
+  claim if result is some(offset) { @has_room(node, request, offset) }
+  claim result is not none or every offset: Size {
+    offset + request.size > ceiling or not @has_room(node, request, offset)
+  }
+
   var end = ceiling
+  proof room_is_in_each_list(self, node, request)
   loop {
+    invariant every offset: Size {
+      not (end < offset + request.size <= ceiling and @has_room(node, request, offset))
+    }
+
     proposed = try @lists[node].highest_fit(request, end)
     if proposed >= @pools_ceiling { return proposed }
     end = proposed + request.size
     for pool in @pools_of_node[node].iter() {
+      invariant every offset: Size {
+        not (end < offset + request.size <= ceiling and @has_room(node, request, offset))
+      }
+
+      invariant end <= proposed + request.size
+        and every p: Int { @is_in(node, p) or not _rest.contains(p) }
+      invariant end < proposed + request.size or every p in 0..@pools.size {
+        if @is_in(node, p) and not _rest.contains(p) {
+          @lists[@node_count() + p].has_room(request, proposed)
+        }
+      }
+
       lookups += 1
       end = (try @lists[@list_of(pool)].highest_fit(request, end)) + request.size
     }
@@ -174,7 +373,13 @@ pub fn Ledger.common_hole_in(self, team: Size, place: Span) -> Span? {
 }
 
 pub fn Ledger.holes(self, node: Size) -> List<Span> {
-  intersection.common_holes(@lists, @lists_for([node]))
+  claim if @is_valid() and node < @node_count() {
+    are_apart(result) and every byte: Size { covers(result, byte) == @is_free(node, byte) }
+  }
+
+  lists = @lists_for([node])
+  proof if @is_valid() and node < @node_count() { lists_say_what_is_free(self, [node], lists) }
+  intersection.common_holes(@lists, lists)
 }
 
 // The span has to be free on every member.
@@ -237,16 +442,5 @@ fn Ledger.move_floor(edit self, node: Size, floor: Size) {
     } else if before == @pool_floors[pool] {
       @pool_floors[pool] = @lowest_floor(@teams.members[@pools[pool].team])
     }
-  }
-}
-
-// Each pool knows what its members have in common. This is only for
-// claims.
-pub spec fn Ledger.is_valid(self) -> Bool {
-  @lists.size == @node_count() + @pools.size and every number, pool in @pools {
-    pool.team < @teams.members.size
-      and number < @commons.size
-      and @commons[number].holes()
-        == intersection.common_holes(@lists, @lists_for(@teams.members[pool.team]))
   }
 }
