@@ -11,9 +11,33 @@ type Change = taken | freed
 
 // Follows a change to a pool's own list.
 fn Ledger.follow_pool(edit self, owner: PoolNumber, span: Span, change: Change) {
+  proved require @is_sound() and owner < @pools.size and span.start < span.end
+  proved require @lags_behind(@node_count() + owner, @pools[owner].neighbors, span, change)
+  proved require every node in 0..@node_count() {
+    every byte in span.start..span.end {
+      not @is_in(node, owner) or @is_free_but_for(@node_count() + owner, node, byte)
+    }
+  }
+
+  claim @is_valid() and @has_same_teams(old self)
+  claim @has_same_free_bytes(old self) and @keeps_records(old self)
+
   // Nothing else can be at these offsets on the owner's nodes.
   inner = @pools[owner].inner
+  proof inner_pools_follow(self, owner, span, change)
   for pool in inner.iter() {
+    invariant @differs_only_in_commons(old self)
+    invariant every p: Int { inner.contains(p) or not _rest.contains(p) }
+    invariant every p in 0..@pools.size {
+      every byte: Size {
+        @common_has(p, byte) == (old self).updated(
+          p,
+          byte,
+          inner.contains(p) and not _rest.contains(p) and span.has(byte),
+        )
+      }
+    }
+
     @credit -= 1
     match change {
       :taken => @commons[pool].remove(span)
@@ -22,20 +46,46 @@ fn Ledger.follow_pool(edit self, owner: PoolNumber, span: Span, change: Change) 
   }
 
   neighbors = @pools[owner].neighbors
-  @follow(neighbors.without(inner), @all_pools.without(neighbors), span, change)
+  (affected, others) = (neighbors.without(inner), @all_pools.without(neighbors))
+  proof only_others_can_block(
+    old self,
+    @node_count() + owner,
+    neighbors,
+    affected,
+    others,
+    span,
+    change,
+  )
+  spec before = self
+  proof same_truth(self, old self)
+  @follow(affected, others, span, change)
+  proof same_truth(self, before)
+  prove @is_valid()
   @earn(@teams.members[@pools[owner].team].size)
   @settle()
 }
 
 // Follows a change to a node's list.
 fn Ledger.follow_node(edit self, node: Size, span: Span, change: Change) {
+  proved require @is_sound() and node < @node_count() and span.start < span.end
+  proved require @lags_behind(node, @pools_of_node[node], span, change)
+  proved require every byte in span.start..span.end { @is_free_but_for(node, node, byte) }
+  claim @is_valid() and @has_same_teams(old self)
+  claim @has_same_free_bytes(old self) and @keeps_records(old self)
+
   own = @pools_of_node[node]
   if own.is_empty() { return }
   if change is :taken or span.start >= @pools_ceiling {
+    proof nothing_else_blocks(self, node, span, change)
     @update_all(own, span, change)
   } else {
-    @follow(own, @all_pools.without(own), span, change)
+    others = @all_pools.without(own)
+    proof only_others_can_block(self, node, own, own, others, span, change)
+    @follow(own, others, span, change)
   }
+
+  proof same_truth(self, old self)
+  prove @is_valid()
 
   @earn(1)
   @settle()
@@ -46,25 +96,137 @@ type Run { start: Size, pools: PoolSet }
 
 // Updates the `affected` pools, apart from where a block of one of the `others` is in their way.
 fn Ledger.follow(edit self, affected: PoolSet, others: PoolSet, span: Span, change: Change) {
+  proved require @is_sound() and @can_follow(affected, others, span, change)
+  claim @differs_only_in_commons(old self) and @is_updated(old self, affected, span)
+
   var at = span.start, running = PoolSet(), runs = List<Run>()
   while at < span.end {
+    invariant @differs_only_in_commons(old self) and span.start <= at <= span.end
+    invariant are_separate(runs)
+      and every pool: Int { running.contains(pool) == is_running(runs, pool, at) }
+    invariant every run in runs { (old self).is_clear(run, affected, others, span.start, at) }
+    invariant every pool in 0..@pools.size {
+      every byte: Size {
+        @common_has(pool, byte) == (old self).updated(
+          pool,
+          byte,
+          affected.contains(pool) and span.start <= byte < at and not is_running(runs, pool, byte),
+        )
+      }
+    }
+
+    proof same_truth(self, old self)
     (clear, end) = @clear_pools(affected, others, Span { start: at, end: span.end })
+    prove every pool: Int {
+      every byte in at..end {
+        clear.contains(pool)
+          == (affected.contains(pool) and not (old self).is_blocked(pool, others, byte))
+      }
+    }
+
+    spec earlier = runs
     if clear != running {
-      for edit run in runs {
-        @update_all(run.pools.without(clear), Span { start: run.start, end: at }, change)
-        run.pools = run.pools.intersection(clear)
+      spec before = self
+      proof runs_can_end(self, old self, runs, affected, others, span, at, change)
+      @end_runs(edit runs, clear, at, change)
+      proof same_truth(before, old self)
+      spec kept = runs
+      runs.push(Run { start: at, pools: clear.without(running) })
+      spec all = runs
+      prove are_separate(all)
+      prove every pool: Int {
+        every byte: Int {
+          is_running(all, pool, byte)
+            == (is_running(kept, pool, byte)
+              or (all[kept.size].pools.contains(pool) and at <= byte))
+        }
       }
 
-      runs.push(Run { start: at, pools: clear.without(running) })
       runs.retain(run => not run.pools.is_empty())
+      prove every pool: Int {
+        every byte: Int { is_running(runs, pool, byte) == is_running(all, pool, byte) }
+      }
+
       running = clear
+    }
+
+    prove every pool: Int {
+      every byte: Int {
+        is_running(runs, pool, byte)
+          == (clear.contains(pool) and (at <= byte or is_running(earlier, pool, byte)))
+      }
     }
 
     at = end
   }
 
-  for run in runs {
-    @update_all(run.pools, Span { start: run.start, end: span.end }, change)
+  spec last = self
+  proof runs_can_end(self, old self, runs, affected, others, span, span.end, change)
+  @end_runs(edit runs, PoolSet(), at, change)
+  proof same_truth(last, old self)
+}
+
+// Updates each running pool that's no longer `clear`, from the start of its run up to `end`.
+inline fn Ledger.end_runs(edit self, edit runs: [Run], clear: PoolSet, end: Size, change: Change) {
+  proved require @is_sound() and are_separate(runs)
+  proved require every run in runs {
+    @can_update(run.pools, Span { start: run.start, end }, change)
+  }
+
+  claim @differs_only_in_commons(old self) and are_separate(runs)
+  claim every at in 0..runs.size { is_narrowed(runs[at], (old runs)[at], clear) }
+  claim every pool: Int {
+    every byte: Int {
+      is_running(runs, pool, byte) == (clear.contains(pool) and is_running(old runs, pool, byte))
+    }
+  }
+
+  claim every pool in 0..@pools.size {
+    every byte: Size {
+      @common_has(pool, byte) == (old self).updated(
+        pool,
+        byte,
+        byte < end and not clear.contains(pool) and is_running(old runs, pool, byte),
+      )
+    }
+  }
+
+  for at in 0..runs.size {
+    invariant @differs_only_in_commons(old self)
+    invariant every i in 0..at { is_narrowed(runs[i], (old runs)[i], clear) }
+    invariant every i in at..runs.size { runs[i] == (old runs)[i] }
+    invariant every pool in 0..@pools.size {
+      every byte: Size {
+        @common_has(pool, byte) == (old self).updated(
+          pool,
+          byte,
+          byte < end and not clear.contains(pool) and is_running((old runs)[..at], pool, byte),
+        )
+      }
+    }
+
+    run = runs[at]
+    proof same_truth(self, old self)
+    prove every pool: Int {
+      every byte: Int {
+        is_running((old runs)[..at + 1], pool, byte)
+          == if run.pools.contains(pool) {
+            run.start <= byte
+          } else {
+            is_running((old runs)[..at], pool, byte)
+          }
+      }
+    }
+
+    prove every pool in 0..@pools.size {
+      every byte: Size {
+        not run.pools.contains(pool) or @common_has(pool, byte) == (old self).common_has(pool, byte)
+      }
+    }
+
+    prove (old self).can_update(run.pools, Span { start: run.start, end }, change)
+    @update_all(run.pools.without(clear), Span { start: run.start, end }, change)
+    runs[at].pools = run.pools.intersection(clear)
   }
 }
 
@@ -76,8 +238,42 @@ simd fn Ledger.clear_pools(
   others: PoolSet,
   span: Span,
 ) -> (PoolSet, Size) {
+  proved require @is_sound() and span.start < span.end <= @largest_region
+  claim identical(self, Ledger { ..old self, credit: @credit })
+    and span.start < result.1 <= span.end
+  claim every pool: Int {
+    every byte in span.start..result.1 {
+      result.0.contains(pool)
+        == (affected.contains(pool) and not (old self).is_blocked(pool, others, byte))
+    }
+  }
+
   var clear = affected, used_until = span.end, free_until = span.end
   for other in others.iter() {
+    invariant identical(self, Ledger { ..old self, credit: @credit })
+    invariant span.start < min(used_until, free_until) and max(used_until, free_until) <= span.end
+    invariant every p: Int {
+      (others.contains(p) or not _rest.contains(p))
+        and (affected.contains(p) or not clear.contains(p))
+    }
+
+    invariant every p: Int {
+      every byte in span.start..used_until {
+        clear.contains(p) or not affected.contains(p) or (old self).is_blocked(p, others, byte)
+      }
+    }
+
+    invariant every p: Int {
+      every q in 0..@pools.size {
+        if clear.contains(p)
+            and others.contains(q)
+            and not _rest.contains(q)
+            and @pools[q].neighbors.contains(p) {
+          every byte in span.start..free_until { @pool_has(q, byte) }
+        }
+      }
+    }
+
     pool = @pools[other]
     if @ceilings[other] <= span.start or not clear.meets(pool.neighbors) { continue }
     @credit -= 1
@@ -96,13 +292,46 @@ simd fn Ledger.clear_pools(
 
 // If a pool's common holes don't change, then nor do those of a pool that has all its members.
 fn Ledger.update_all(edit self, pools: PoolSet, span: Span, change: Change) {
+  proved require @is_sound() and @can_update(pools, span, change)
+  claim @differs_only_in_commons(old self) and @is_updated(old self, pools, span)
+
   var unchanged = PoolSet()
   for pool in pools.iter() {
+    invariant @differs_only_in_commons(old self)
+      and every p: Int { pools.contains(p) or not _rest.contains(p) }
+    invariant every p in 0..@pools.size {
+      every byte: Size {
+        @common_has(p, byte) == (old self).updated(
+          p,
+          byte,
+          pools.contains(p) and not _rest.contains(p) and span.has(byte),
+        )
+      }
+    }
+
+    invariant every p in 0..@pools.size {
+      every byte in span.start..span.end {
+        if pools.contains(p) and unchanged.contains(p) {
+          not (old self).common_has(p, byte) and not (old self).is_common(p, byte)
+        }
+      }
+    }
+
     if unchanged.has(pool) { continue }
     @credit -= 1
+    proof same_truth(self, old self)
+    proof common_if_clear(old self, pool, span)
     has_changed = match change {
       :taken => @commons[pool].exclude(span)
       :freed => @regain(pool, span)
+    }
+
+    prove every byte: Size {
+      @common_has(pool, byte) == (old self).updated(pool, byte, span.has(byte))
+    }
+
+    prove has_changed or every byte in span.start..span.end {
+      not (old self).common_has(pool, byte) and not (old self).is_common(pool, byte)
     }
 
     if not has_changed { unchanged = unchanged.union(@pools[pool].outer) }
@@ -112,6 +341,19 @@ fn Ledger.update_all(edit self, pools: PoolSet, span: Span, change: Change) {
 // Adds to a pool's common holes the parts of a span that are free in all its members' lists.
 // Returns whether there were any.
 simd fn Ledger.regain(edit self, pool: PoolNumber, span: Span) -> Bool {
+  proved require @is_sound() and pool < @pools.size and span.end <= @largest_region
+  proved require every byte in span.start..span.end { not @common_has(pool, byte) }
+  claim @differs_only_in_commons(old self)
+  claim every p in 0..@pools.size {
+    every byte: Size {
+      @common_has(p, byte)
+        == ((old self).common_has(p, byte)
+          or (p == pool and span.has(byte) and (old self).members_have(pool, byte)))
+    }
+  }
+
+  claim result or every byte in span.start..span.end { not (old self).members_have(pool, byte) }
+
   if span.end <= @pool_floors[pool] {
     @commons[pool].add(span)
     return true
@@ -120,8 +362,35 @@ simd fn Ledger.regain(edit self, pool: PoolNumber, span: Span) -> Bool {
   members = @teams.members[@pools[pool].team]
   var common = span, agreed = 0, turn = 0, asked = 0, has_regained = false
   while common.start < span.end {
+    invariant @differs_only_in_commons(old self)
+    invariant span.start <= common.start
+      and common.end <= span.end
+      and (common.start < common.end or common.start >= span.end)
+    invariant 0 <= turn < members.size and 0 <= agreed < members.size
+    invariant every i in 0..members.size {
+      if turn - agreed <= i < turn or i >= turn - agreed + members.size {
+        @lists[members[i]].has_all(common)
+      }
+    }
+
+    invariant every p in 0..@pools.size {
+      every byte: Size {
+        @common_has(p, byte)
+          == ((old self).common_has(p, byte)
+            or (p == pool
+              and span.has(byte)
+              and byte < common.start
+              and (old self).members_have(pool, byte)))
+      }
+    }
+
+    invariant has_regained or every byte in span.start..min(common.start, span.end) {
+      not (old self).members_have(pool, byte)
+    }
+
     asked += 1
     node = members[turn]
+    prove @is_in(node, pool)
     turn = if turn + 1 == members.size { 0 } else { turn + 1 }
     if @floors[node] < common.end {
       @credit -= 1
@@ -132,6 +401,7 @@ simd fn Ledger.regain(edit self, pool: PoolNumber, span: Span) -> Bool {
 
     agreed += 1
     if agreed == members.size {
+      prove every byte in common.start..common.end { (old self).members_have(pool, byte) }
       @commons[pool].add(common)
       (common, agreed, has_regained) = (Span { ..span, start: common.end }, 0, true)
     }

@@ -22,21 +22,50 @@ fn Ledger.earn(edit self, node_count: Size) { @credit += credit_per_node * node_
 pub fn Ledger.charge(edit self, lookups: Int) { @credit -= lookups }
 
 inline fn Ledger.settle(edit self) {
+  proved require @is_valid()
+  claim @is_valid() and @has_same_teams(old self)
+  claim @has_same_free_bytes(old self) and @keeps_records(old self)
+
   if @credit < 0 { @dissolve_pools() }
 }
 
 // Moves every pool's blocks into its members' lists.
 fn Ledger.dissolve_pools(edit self) {
-  for number, pool in @pools {
-    var used = FreeList(@largest_region)
-    for hole in @lists[@list_of(number)].holes() { used.remove(hole) }
-    stretches = used.holes()
-    for node in @teams.members[pool.team] {
-      for stretch in stretches {
-        @lists[node].remove(stretch)
-        @floors[node] = min(@floors[node], stretch.start)
+  proved require @is_valid()
+  claim @is_valid() and @has_same_teams(old self)
+  claim @has_same_free_bytes(old self) and @keeps_records(old self)
+
+  for number in 0..@pools.size {
+    invariant @differs_only_in_nodes(old self)
+    invariant every node in 0..@node_count() {
+      every byte: Size {
+        @list_has(node, byte)
+          == ((old self).list_has(node, byte) and every pool in 0..number {
+            not @is_in(node, pool) or (old self).pool_has(pool, byte)
+          })
       }
     }
+
+    stretches = used_stretches(@lists[@list_of(number)], @largest_region)
+    team = @pools[number].team
+    spec before = self
+    for at in 0..@teams.members[team].size {
+      invariant @differs_only_in_nodes(old self)
+      invariant every node in 0..@node_count() {
+        every byte: Size {
+          @list_has(node, byte)
+            == (before.list_has(node, byte)
+              and not (@teams.members[team][..at].has(node) and covers(stretches, byte)))
+        }
+      }
+
+      member = @teams.members[team][at]
+      remove_all(edit @lists[member], edit @floors[member], stretches)
+    }
+  }
+
+  prove every node in 0..@node_count() {
+    every byte: Size { @list_has(node, byte) == (old self).is_free(node, byte) }
   }
 
   @lists.truncate(@node_count())
@@ -47,4 +76,40 @@ fn Ledger.dissolve_pools(edit self) {
   @pool_of_team.fill(none)
   @pools_of_node.fill(PoolSet())
   (@all_pools, @pools_ceiling, @credit) = (PoolSet(), 0, opening_credit)
+}
+
+// Returns the stretches below `end` that aren't free in the list.
+fn used_stretches(list: FreeList, end: Size) -> List<Span> {
+  claim every byte: Size { covers(result, byte) == (byte < end and not list.has(byte)) }
+
+  var used = FreeList(end)
+  holes = list.holes()
+  for at, hole in holes {
+    invariant every byte: Size {
+      used.has(byte) == (byte < end and not covers(holes[..at], byte))
+    }
+
+    used.remove(hole)
+  }
+
+  used.holes()
+}
+
+// Takes these stretches from a node's list, and keeps its floor below them.
+fn remove_all(edit list: FreeList, edit floor: Size, stretches: [Span]) {
+  proved require every byte in 0..floor { list.has(byte) }
+  claim list.limit() == (old list).limit() and every byte in 0..floor { list.has(byte) }
+  claim every byte: Size {
+    list.has(byte) == ((old list).has(byte) and not covers(stretches, byte))
+  }
+
+  for at, stretch in stretches {
+    invariant list.limit() == (old list).limit() and every byte in 0..floor { list.has(byte) }
+    invariant every byte: Size {
+      list.has(byte) == ((old list).has(byte) and not covers(stretches[..at], byte))
+    }
+
+    list.remove(stretch)
+    floor = min(floor, stretch.start)
+  }
 }

@@ -4,7 +4,7 @@
 // other block is recorded in the list of each node that has it. So a byte is free on a node if it's
 // free in the node's list and in the pools of all its teams.
 
-part common, fallback, proofs/ledger
+part common, fallback, proofs/ledger, proofs/common
 
 import ./free_list { FreeList }
 import ./intersection { all_have }
@@ -384,59 +384,139 @@ pub fn Ledger.holes(self, node: Size) -> List<Span> {
 
 // The span has to be free on every member.
 pub fn Ledger.take_for_team(edit self, team: Size, span: Span) {
+  spec members = old @teams.members[team]
+  proved require @is_valid() and team < @teams.members.size
+  proved require every byte in span.start..span.end { @is_free_on_all(members, byte) }
+  claim @is_valid() and @has_same_teams(old self) and @has_taken(old self, members, span)
+  claim every node in members {
+    every byte in span.start..span.end { @has_for(team, node, byte) }
+  }
+
   pool = @pool_of_team[team] else {
-    for at in 0..@teams.members[team].size { @remove_from_node(@teams.members[team][at], span) }
+    for at in 0..@teams.members[team].size {
+      invariant @is_valid()
+        and @has_same_teams(old self)
+        and @has_taken(old self, members[..at], span)
+      invariant @pool_of_team[team] is none and every node in members[..at] {
+        every byte in span.start..span.end { @has_own(node, byte) }
+      }
+
+      @remove_from_node(@teams.members[team][at], span)
+    }
+
     return
   }
 
   @lists[@list_of(pool)].remove(span)
   @ceilings[pool] = max(@ceilings[pool], span.end)
   @pools_ceiling = max(@pools_ceiling, span.end)
+  proof pool_list_changed(self, old self, pool, span, :taken)
+  prove @has_taken(old self, members, span)
+  prove every node in members {
+    every byte in span.start..span.end { @has_for(team, node, byte) }
+  }
+
   @follow_pool(pool, span, :taken)
 }
 
 // The team has to have taken the span.
 pub fn Ledger.free_for_team(edit self, team: Size, span: Span) {
+  spec members = old @teams.members[team]
+  proved require @is_valid() and team < @teams.members.size and span.start < span.end
+  proved require every node in members {
+    every byte in span.start..span.end { @has_for(team, node, byte) }
+  }
+
+  claim @is_valid() and @has_same_teams(old self) and @has_freed(old self, members, span)
+
   pool = @pool_of_team[team] else {
-    for at in 0..@teams.members[team].size { @free_for_node(@teams.members[team][at], span) }
+    for at in 0..@teams.members[team].size {
+      invariant @is_valid()
+        and @has_same_teams(old self)
+        and @has_freed(old self, members[..at], span)
+
+      prove every byte in span.start..span.end {
+        (old self).has_own(members[at], byte) and @keeps_record(old self, members[at], byte)
+      }
+
+      @free_for_node(@teams.members[team][at], span)
+    }
+
     return
   }
 
+  prove @has_for(team, members[0], span.end - 1)
   @lists[@list_of(pool)].add(span)
   if span.end == @ceilings[pool] {
     @ceilings[pool] = @lists[@list_of(pool)].hole_after(span.start).start
-    if span.end == @pools_ceiling {
-      @pools_ceiling = 0
-      for ceiling in @ceilings { @pools_ceiling = max(@pools_ceiling, ceiling) }
-    }
+    if span.end == @pools_ceiling { @pools_ceiling = @ceilings.max() else 0 }
   }
 
+  proof pool_list_changed(self, old self, pool, span, :freed)
+  prove @has_freed(old self, members, span)
   @follow_pool(pool, span, :freed)
 }
 
 // The span has to be free on the node.
 pub fn Ledger.take_for_node(edit self, node: Size, span: Span) {
+  proved require @is_valid() and node < @node_count()
+  proved require every byte in span.start..span.end { @is_free(node, byte) }
+  claim @is_valid() and @has_same_teams(old self) and @has_taken(old self, [node], span)
+  claim every byte in span.start..span.end { @has_own(node, byte) }
+
   // With no pools, steering would have asked the members of at least this team.
   if @teams.innermost[node].first() is some(team) { @earn(@teams.members[team].size) }
   @remove_from_node(node, span)
 }
 
 fn Ledger.remove_from_node(edit self, node: Size, span: Span) {
+  proved require @is_valid() and node < @node_count()
+  proved require every byte in span.start..span.end { @is_free(node, byte) }
+  claim @is_valid() and @has_same_teams(old self) and @has_taken(old self, [node], span)
+  claim every byte in span.start..span.end { @has_own(node, byte) }
+
   @lists[node].remove(span)
   if span.start < @floors[node] { @move_floor(node, span.start) }
+  proof node_list_changed(self, old self, node, span, :taken)
+  prove @has_taken(old self, [node], span)
+  prove every byte in span.start..span.end { @has_own(node, byte) }
   @follow_node(node, span, :taken)
 }
 
 // The node has to have taken the span.
 pub fn Ledger.free_for_node(edit self, node: Size, span: Span) {
+  proved require @is_valid() and node < @node_count() and span.start < span.end
+  proved require every byte in span.start..span.end { @has_own(node, byte) }
+  claim @is_valid() and @has_same_teams(old self) and @has_freed(old self, [node], span)
+
+  prove @has_own(node, span.end - 1)
   @lists[node].add(span)
+  prove span.start != @floors[node] or @lists[node].has(0)
   if span.start == @floors[node] { @move_floor(node, @lists[node].hole_after(0).end) }
+  proof node_list_changed(self, old self, node, span, :freed)
+  prove @has_freed(old self, [node], span)
   @follow_node(node, span, :freed)
 }
 
 fn Ledger.move_floor(edit self, node: Size, floor: Size) {
+  proved require @is_laid_out() and @has_true_pool_floors()
+  claim identical(self, Ledger { ..old self, floors: @floors, pool_floors: @pool_floors })
+  claim @floors == (old @floors).with_item_at(node, floor)
+    and @pool_floors.size == old @pool_floors.size
+  claim @has_true_pool_floors()
+
   before = replace(edit @floors[node], floor)
   for pool in @pools_of_node[node].iter() {
+    invariant @pool_floors.size == @pools.size
+      and every p: Int { @is_in(node, p) or not _rest.contains(p) }
+    invariant every p in 0..@pools.size {
+      every other in 0..@floors.size {
+        not @is_in(other, p)
+          or (other == node and _rest.contains(p))
+          or @pool_floors[p] <= @floors[other]
+      }
+    }
+
     if floor < @pool_floors[pool] {
       @pool_floors[pool] = floor
     } else if before == @pool_floors[pool] {

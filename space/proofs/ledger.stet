@@ -64,6 +64,39 @@ pub spec fn Ledger.has_same_free_bytes(self, before: Ledger) -> Bool {
   }
 }
 
+// Whether just these nodes have given up just this span, and no earlier block has lost a byte.
+pub spec fn Ledger.has_taken(self, before: Ledger, nodes: [Size], span: Span) -> Bool {
+  @keeps_records(before) and every node: Size {
+    every byte: Size {
+      @is_free(node, byte)
+        == (before.is_free(node, byte) and not (nodes.has(node) and span.has(byte)))
+    }
+  }
+}
+
+// Whether just these nodes have got back just this span, and no other byte has changed hands.
+pub spec fn Ledger.has_freed(self, before: Ledger, nodes: [Size], span: Span) -> Bool {
+  every node: Size {
+    every byte: Size {
+      if nodes.has(node) and span.has(byte) {
+        @is_free(node, byte)
+      } else {
+        @is_free(node, byte) == before.is_free(node, byte) and @keeps_record(before, node, byte)
+      }
+    }
+  }
+}
+
+// A team may have lost its pool, but none has gained one.
+pub spec fn Ledger.has_same_teams(self, before: Ledger) -> Bool {
+  identical(@teams, before.teams)
+    and @node_count() == before.node_count()
+    and @pool_of_team.size == before.pool_of_team.size
+    and every team in 0..@pool_of_team.size {
+      @pool_of_team[team] is none or before.pool_of_team[team] is not none
+    }
+}
+
 pub spec fn Ledger.are_nodes(self, nodes: [Size]) -> Bool {
   nodes.size > 0 and every node in nodes { node < @node_count() }
 }
@@ -79,6 +112,7 @@ spec fn Ledger.is_sound(self) -> Bool {
     and @is_in_bounds()
     and @is_disjoint()
     and @has_true_floors()
+    and @has_true_pool_floors()
     and @has_true_ceilings()
 }
 
@@ -178,14 +212,17 @@ spec fn Ledger.is_free_but_for(self, list: Int, node: Int, byte: Int) -> Bool {
 
 // A floor that's too low or a ceiling that's too high costs only time, so these allow that.
 pub spec fn Ledger.has_true_floors(self) -> Bool {
-  (every node in 0..@floors.size {
+  every node in 0..@floors.size {
     every byte in 0..@floors[node] { @list_has(node, byte) }
-  })
-    and every pool in 0..@pool_floors.size {
-      every node in 0..@floors.size {
-        not @is_in(node, pool) or @pool_floors[pool] <= @floors[node]
-      }
+  }
+}
+
+spec fn Ledger.has_true_pool_floors(self) -> Bool {
+  every pool in 0..@pool_floors.size {
+    every node in 0..@floors.size {
+      not @is_in(node, pool) or @pool_floors[pool] <= @floors[node]
     }
+  }
 }
 
 spec fn Ledger.has_true_ceilings(self) -> Bool {
