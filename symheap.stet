@@ -5,10 +5,12 @@
 
 pub module
 
+part blocks, proofs/symheap
+
 import ./region { Regions }
 import ./space/blockers
 import ./space/ledger { Ledger }
-import ./space/span { Request }
+import ./space/span { Request, are_apart, covers }
 import ./space/steering
 
 pub type Span = span.Span
@@ -23,10 +25,39 @@ pub type SymmetricHeap {
   ledger: Ledger,
   regions: Regions,
   max_detours: Size,
-  slots: List<Slot> = [],  // The blocks that haven't been freed.
-  vacant_slots: List<Size> = [],
-  next_serial: Int = 0,
+  blocks: Blocks = Blocks {},
+  region_sizes: ProofOnly<List<Size>>,
 }
+  // No byte of a node is in two blocks at once.
+  claim every a: Block {
+    every b: Block {
+      if @blocks.has(a) and @blocks.has(b) and a != b { not overlap(@ledger, a, b) }
+    }
+  }
+
+  // Each byte of a region is either free or in a live block, and no byte past its end is either.
+  claim @region_sizes.size == @ledger.node_count() and every node in 0..@ledger.node_count() {
+    every byte: Size {
+      if byte < @region_sizes[node] {
+        @ledger.is_free(node, byte) != is_used(@ledger, @blocks, node, byte)
+      } else {
+        not @ledger.is_free(node, byte) and not is_used(@ledger, @blocks, node, byte)
+      }
+    }
+  }
+
+  claim @ledger.is_valid()
+  claim every block: Block { not @blocks.has(block) or is_recorded(@ledger, block) }
+
+  // A block that has been freed stays dead, whatever takes its place.
+  claim every pub method {
+    every block: Block { @was_freed(block) or not (old self).was_freed(block) }
+  }
+
+  // Only `put` changes what a node holds, and only `add_team` changes the teams.
+  claim every pub method except [put] { identical(@regions, old @regions) }
+  claim every pub method except [add_team] { @ledger.teams.members == old @ledger.teams.members }
+  claim every pub method { @region_sizes == old @region_sizes }
 
 // Nothing ties a Team or a Block to one heap, so use it only with the heap that it came from.
 pub type Team { index: Size }
@@ -40,18 +71,6 @@ pub type Block {
   pub readonly owner: Owner,
   slot: Size,
   serial: Int,
-}
-
-// What the heap keeps of a Block, in half a cache line. A vacant slot has a size of 0.
-type Slot { offset: Size = 0, size: Size = 0, owner_code: Int = 0, serial: Int = 0 }
-
-inline fn Slot.of(block: Block) -> Slot {
-  owner_code = match block.owner {
-    :team(team) => -1 - team.index
-    :node(node) => node
-  }
-
-  Slot { offset: block.offset, size: block.size, owner_code, serial: block.serial }
 }
 
 pub Team is Equal
@@ -108,17 +127,35 @@ pub fn SymmetricHeap.new(
   region_sizes: [Size],
   max_detours: Size = default_max_detours,
 ) -> SymmetricHeap {
-  SymmetricHeap { ledger: Ledger(region_sizes), regions: Regions(), max_detours }
+  claim result.region_sizes == region_sizes and every block: Block { not result.is_live(block) }
+
+  SymmetricHeap {
+    ledger: Ledger(region_sizes),
+    regions: Regions(),
+    max_detours,
+    region_sizes: proof_only(region_sizes),
+  }
 }
 
 // A team can be added at any time, and a node can be in any number of them.
 pub fn SymmetricHeap.add_team(edit self, nodes: [Int]) -> Team fails Misuse {
   claim if fails { identical(self, old self) }
+  claim succeeds
+    == (nodes.size > 0
+      and nodes.all_distinct(node => node)
+      and every node in nodes { @has_node(node) })
   claim if succeeds {
-    every node: Size {
-      @ledger.teams.members[result.index].has(node) == nodes.has(node)
-    }
+    not (old self).has_team(result)
+      and @has_team(result)
+      and every node: Size { @is_member(result, node) == nodes.has(node) }
   }
+
+  claim every team: Team {
+    not (old self).has_team(team)
+      or (@has_team(team) and @nodes_of(team) == (old self).nodes_of(team))
+  }
+
+  claim @has_same_space(old self)
 
   if nodes.is_empty() { fail :empty_team }
   members = nodes.map(node => @known_node(node)).sorted()
@@ -126,11 +163,16 @@ pub fn SymmetricHeap.add_team(edit self, nodes: [Int]) -> Team fails Misuse {
     if members[at] == members[at - 1] { fail :repeated_member(members[at]) }
   }
 
-  Team { index: @ledger.add_team(members) }
+  index = @ledger.add_team(members)
+  proof team_was_added(@ledger, old @ledger, @blocks)
+  Team { index }
 }
 
 // Returns a team's nodes, in ascending order.
 pub fn SymmetricHeap.members(self, team: Team) -> [Size] fails Misuse {
+  claim succeeds == @has_team(team)
+  claim if succeeds { result == @nodes_of(team) }
+
   @ledger.teams.members.get(team.index) else fail :unknown_team
 }
 
@@ -142,32 +184,19 @@ pub fn SymmetricHeap.allocate(
   alignment: Int = default_alignment,
 ) -> Block fails NoRoom | Misuse {
   claim if fails { identical(self, old self) }
+  claim (fails Misuse(_)) == not (is_request(size, alignment) and @has_team(team))
   claim if succeeds {
     result.size == size and result.offset % alignment == 0 and result.owner == :team(team)
   }
 
   // Every member had the block's bytes free and gives up that span, and no other node gives up any.
-  tested claim if succeeds and (old @ledger).is_valid() {
-    every node in 0..@ledger.node_count() {
-      if @ledger.teams.members[team.index].has(node) {
-        covers((old @ledger).holes(node), result.offset, size)
-          and @ledger.holes(node) == without((old @ledger).holes(node), result.span())
-      } else {
-        @ledger.holes(node) == (old @ledger).holes(node)
-      }
-    }
-  }
+  claim if succeeds { @has_taken(old self, result) }
 
-  claim identical(@regions, old @regions)
-
-  // If a well-formed request could go somewhere, it goes there or lower. The lowest such place is
-  // always the first aligned offset of some member's hole.
-  tested claim if (succeeds or fails NoRoom(_)) and (old @ledger).is_valid() {
-    every node in @ledger.teams.members[team.index] {
-      every hole in (old @ledger).holes(node) {
-        if fits_all(old @ledger, team, hole.start.round_up(alignment), size) {
-          succeeds and result.offset <= hole.start.round_up(alignment)
-        }
+  // If a well-formed request could go somewhere, it goes there or lower.
+  claim if is_request(size, alignment) and @has_team(team) {
+    every offset: Size {
+      if every node in @nodes_of(team) { (old self).has_room(node, offset, size, alignment) } {
+        succeeds and result.offset <= offset
       }
     }
   }
@@ -180,7 +209,9 @@ pub fn SymmetricHeap.allocate(
 
   @ledger.charge(lookups)
   @ledger.take_for_team(team.index, request.at(offset))
-  @record(:team(team), offset, request.size)
+  block = @blocks.add(:team(team), offset, request.size)
+  proof block_was_added(@ledger, @blocks, old @ledger, old @blocks, block)
+  block
 }
 
 // Allocates a block on one node, out of the way of its teams. It fails for lack of room only if the
@@ -192,13 +223,25 @@ pub fn SymmetricHeap.allocate_private(
   alignment: Int = default_alignment,
 ) -> Block fails NoRoom | Misuse {
   claim if fails { identical(self, old self) }
-  tested claim if (old @ledger).is_valid() {
-    every other in 0..@ledger.node_count() {
-      other == node or @ledger.holes(other) == (old @ledger).holes(other)
+  claim (fails Misuse(_)) == not (is_request(size, alignment) and @has_node(node))
+  claim if succeeds {
+    result.size == size
+      and result.offset % alignment == 0
+      and result.owner is :node(owner)
+      and owner == node
+  }
+
+  // The node had the block's bytes free and gives up that span, and no other node gives up any.
+  claim if succeeds { @has_taken(old self, result) }
+
+  // Steering never costs the node a block that it has room for.
+  claim if is_request(size, alignment) {
+    every offset: Size {
+      succeeds or not (old self).has_room(node, offset, size, alignment)
     }
   }
 
-  claim identical(@regions, old @regions)
+  claim if fails NoRoom(refusal) { refusal.blockers == [node] and refusal.offset == 0 }
 
   request = checked_request(size, alignment)
   owner = @known_node(node)
@@ -209,25 +252,38 @@ pub fn SymmetricHeap.allocate_private(
 
   @ledger.charge(lookups)
   @ledger.take_for_node(owner, request.at(offset))
-  @record(:node(owner), offset, request.size)
+  block = @blocks.add(:node(owner), offset, request.size)
+  proof block_was_added(@ledger, @blocks, old @ledger, old @blocks, block)
+  block
 }
 
 // Gives a block's bytes back, on every node that has it.
 pub fn SymmetricHeap.free(edit self, block: Block) fails Misuse {
   claim fails == not (old self).is_live(block)
-  claim if fails { identical(self, old self) } else { not @is_live(block) }
+  claim if fails { identical(self, old self) } else { not @is_live(block) and @was_freed(block) }
   claim every other: Block {
     other == block or @is_live(other) == (old self).is_live(other)
   }
 
+  // Each node that had the block gets back just its bytes, and no other node gets any.
+  claim if succeeds {
+    every node: Size {
+      every byte: Size {
+        @is_free(node, byte) == ((old self).is_free(node, byte) or @is_in(block, node, byte))
+      }
+    }
+  }
+
   if block.owner is :node(node) { @ledger.prefetch(node) }
   if not @is_live(block) { fail :unknown_block }
-  @slots[block.slot] = Slot {}
-  @vacant_slots.push(block.slot)
+  proof live_block_is_in_bounds(@ledger, block)
+  @blocks.remove(block)
   match block.owner {
     :team(team) => @ledger.free_for_team(team.index, block.span())
     :node(node) => @ledger.free_for_node(node, block.span())
   }
+
+  proof block_was_removed(@ledger, @blocks, old @ledger, old @blocks, block)
 }
 
 // Writes into one node's copy of a block, starting `at` bytes into the block.
@@ -249,25 +305,19 @@ pub fn SymmetricHeap.get(self, block: Block, node: Int, at: Int, edit into: [u8]
 }
 
 // Whether the block is from this heap, and hasn't been freed.
-pub fn SymmetricHeap.is_live(self, block: Block) -> Bool {
-  block.size > 0 and block.slot < @slots.size and @slots[block.slot] == Slot.of(block)
-}
+pub fn SymmetricHeap.is_live(self, block: Block) -> Bool { @blocks.has(block) }
 
 // Returns a node's free stretches, lowest first. No two of them touch.
 pub fn SymmetricHeap.holes(self, node: Int) -> List<Span> fails Misuse {
+  claim succeeds == @has_node(node)
+  claim if succeeds {
+    are_apart(result) and every byte: Size { covers(result, byte) == @is_free(node, byte) }
+  }
+
   @ledger.holes(@known_node(node))
 }
 
 pub fn Block.span(self) -> Span { Span { start: @offset, end: @offset + @size } }
-
-fn SymmetricHeap.record(edit self, owner: Owner, offset: Size, size: Size) -> Block {
-  slot = @vacant_slots.pop() else @slots.size
-  if slot == @slots.size { @slots.push(Slot {}) }
-  block = Block { offset, size, owner, slot, serial: @next_serial }
-  @slots[slot] = Slot.of(block)
-  @next_serial += 1
-  block
-}
 
 fn SymmetricHeap.no_room(self, members: [Size], request: Request) -> NoRoom {
   nearest = blockers.nearest_fit(@ledger, members, request)
@@ -283,6 +333,8 @@ inline fn SymmetricHeap.checked_offset(self, block: Block, node: Int, at: Int, s
 }
 
 fn SymmetricHeap.is_owner(self, owner: Owner, node: Size) -> Bool {
+  claim result == nodes_of(@ledger, owner).has(node)
+
   match owner {
     :team(team) => @ledger.has_member(team.index, node)
     :node(only) => only == node
@@ -295,9 +347,8 @@ fn SymmetricHeap.known_node(self, node: Int) -> Size {
 }
 
 fn checked_request(size: Int, alignment: Int) -> Request {
-  claim every wanted: Request {
-    if wanted.size == size and wanted.alignment == alignment { succeeds and result == wanted }
-  }
+  claim succeeds == is_request(size, alignment)
+  claim if succeeds { result.size == size and result.alignment == alignment }
 
   if not 1 <= size <= Size.largest() { fail Misuse.bad_size(size) }
   if alignment > Size.largest() or not alignment.is_power_of_two() {
@@ -309,16 +360,75 @@ fn checked_request(size: Int, alignment: Int) -> Request {
 
 // The rest is only for claims.
 
-spec fn covers(holes: [Span], offset: Int, size: Int) -> Bool {
-  any hole in holes { hole.start <= offset and offset + size <= hole.end }
+spec fn is_request(size: Int, alignment: Int) -> Bool {
+  1 <= size <= 1 << 56 and 1 <= alignment <= 1 << 56 and alignment.is_power_of_two()
 }
 
-spec fn fits_all(ledger: Ledger, team: Team, offset: Int, size: Int) -> Bool {
-  every node in ledger.teams.members[team.index] { covers(ledger.holes(node), offset, size) }
+spec fn SymmetricHeap.has_node(self, node: Int) -> Bool { 0 <= node < @region_sizes.size }
+
+spec fn SymmetricHeap.has_team(self, team: Team) -> Bool { team.index < @ledger.teams.members.size }
+
+spec fn SymmetricHeap.nodes_of(self, team: Team) -> [Size] { nodes_of(@ledger, :team(team)) }
+
+spec fn SymmetricHeap.is_member(self, team: Team, node: Int) -> Bool { @nodes_of(team).has(node) }
+
+// Whether the block covers this byte of this node.
+spec fn SymmetricHeap.is_in(self, block: Block, node: Int, byte: Int) -> Bool {
+  is_in(@ledger, block, node, byte)
 }
 
-fn without(holes: [Span], taken: Span) -> List<Span> {
-  below = holes.map(hole => Span { ..hole, end: min(hole.end, taken.start) })
-  above = holes.map(hole => Span { ..hole, start: max(hole.start, taken.end) })
-  (below + above).filter(hole => hole.start < hole.end)
+// The type's claims say which bytes these are, and `holes` lists them.
+spec fn SymmetricHeap.is_free(self, node: Int, byte: Int) -> Bool { @ledger.is_free(node, byte) }
+
+spec fn SymmetricHeap.has_room(self, node: Int, offset: Int, size: Int, alignment: Int) -> Bool {
+  alignment > 0
+    and offset % alignment == 0
+    and every byte in offset..offset + size { @is_free(node, byte) }
+}
+
+spec fn SymmetricHeap.was_freed(self, block: Block) -> Bool {
+  block.serial < @blocks.next_serial and not @is_live(block)
+}
+
+spec fn SymmetricHeap.has_same_space(self, before: SymmetricHeap) -> Bool {
+  identical(@blocks, before.blocks) and @ledger.has_same_free_bytes(before.ledger)
+}
+
+// Whether this block is the only one that's new, and its bytes were free and are the only ones that
+// no longer are.
+spec fn SymmetricHeap.has_taken(self, before: SymmetricHeap, block: Block) -> Bool {
+  not before.is_live(block)
+    and (every other: Block { @is_live(other) == (other == block or before.is_live(other)) })
+    and every node: Size {
+      every byte: Size {
+        if @is_in(block, node, byte) {
+          before.is_free(node, byte) and not @is_free(node, byte)
+        } else {
+          @is_free(node, byte) == before.is_free(node, byte)
+        }
+      }
+    }
+}
+
+spec fn nodes_of(ledger: Ledger, owner: Owner) -> [Size] {
+  match owner {
+    :team(team) => ledger.teams.members.get(team.index) else []
+    :node(node) => [node]
+  }
+}
+
+spec fn is_in(ledger: Ledger, block: Block, node: Int, byte: Int) -> Bool {
+  nodes_of(ledger, block.owner).has(node) and block.offset <= byte < block.offset + block.size
+}
+
+spec fn is_used(ledger: Ledger, blocks: Blocks, node: Int, byte: Int) -> Bool {
+  any block: Block { blocks.has(block) and is_in(ledger, block, node, byte) }
+}
+
+spec fn overlap(ledger: Ledger, a: Block, b: Block) -> Bool {
+  any node: Size {
+    any byte: Size {
+      is_in(ledger, a, node, byte) and is_in(ledger, b, node, byte)
+    }
+  }
 }

@@ -1,5 +1,10 @@
 fn hole(start: Size, end: Size) -> Span { Span { start, end } }
 
+// A heap has no `==`, since one of its fields is only for proofs. This compares all the others.
+fn is_same(a: SymmetricHeap, b: SymmetricHeap) -> Bool {
+  (a.ledger, a.regions, a.max_detours, a.blocks) == (b.ledger, b.regions, b.max_detours, b.blocks)
+}
+
 test "overlapping teams each get the lowest offset that's free on their own members" {
   var heap = SymmetricHeap([100, 100, 100, 100])
   expect heap.allocate(heap.add_team([0, 1]), 20).offset == 0
@@ -16,7 +21,7 @@ test "a block that doesn't fit on one member is taken from none" {
   team = heap.add_team([0, 1, 2])
   before = heap
   expect heap.allocate(team, 41) fails NoRoom { blockers: [2], offset: 0 }
-  expect heap == before
+  expect is_same(heap, before)
   expect heap.allocate(team, 40).offset == 0
 }
 
@@ -150,7 +155,7 @@ test "a transfer has to stay inside a block that's on that node" {
   expect heap.put(own, 0, 0, "ab") fails :not_on_node(0)
   expect heap.put(block, 4, 0, "ab") fails :unknown_node(4)
   expect heap.put(block, 0, 4, "") succeeds
-  expect heap == before and two == [7, 7]
+  expect is_same(heap, before) and two == [7, 7]
   heap.free(block)
   expect heap.put(block, 0, 0, "ab") fails :unknown_block
   expect heap.get(block, 0, 0, edit two) fails :unknown_block

@@ -17,9 +17,16 @@ pub fn private_fit(
   max_detours: Size,
   edit lookups: Int,
 ) -> Size? {
+  proved require ledger.is_valid() and node < ledger.node_count()
+  claim if result is some(offset) { ledger.has_room(node, request, offset) }
+  claim result is not none or every offset: Size { not ledger.has_room(node, request, offset) }
+
+  prove not ledger.is_free(node, span.everywhere.end)
   highest = try ledger.highest_fit(node, request, span.everywhere.end, edit lookups)
   var offset = highest
   for _ in 0..=max_detours {
+    invariant ledger.has_room(node, request, offset)
+
     place = request.at(offset)
     ceiling = shareable_start(ledger, node, place) else return offset
     offset = ledger.highest_fit(node, request, ceiling, edit lookups) else break

@@ -1,0 +1,52 @@
+// Which blocks are live.
+
+part of symheap
+
+type Blocks { slots: List<Slot> = [], vacant_slots: List<Size> = [], next_serial: Int = 0 }
+  claim every slot in @slots { slot.size == 0 or slot.serial < @next_serial }
+  claim every at in 0..@vacant_slots.size {
+    @vacant_slots[at] < @slots.size
+      and @slots[@vacant_slots[at]].size == 0
+      and every before in 0..at { @vacant_slots[before] != @vacant_slots[at] }
+  }
+
+// What the heap keeps of a Block, in half a cache line. A vacant slot has a size of 0.
+type Slot { offset: Size = 0, size: Size = 0, owner_code: Int = 0, serial: Int = 0 }
+
+inline fn Slot.of(block: Block) -> Slot {
+  owner_code = match block.owner {
+    :team(team) => -1 - team.index
+    :node(node) => node
+  }
+
+  Slot { offset: block.offset, size: block.size, owner_code, serial: block.serial }
+}
+
+inline fn Blocks.has(self, block: Block) -> Bool {
+  block.size > 0 and block.slot < @slots.size and @slots[block.slot] == Slot.of(block)
+}
+
+fn Blocks.add(edit self, owner: Owner, offset: Size, size: Size) -> Block {
+  proved require size > 0
+  claim result.owner == owner and result.offset == offset and result.size == size
+  claim result.serial == old @next_serial
+    and @next_serial > result.serial
+    and not (old self).has(result)
+  claim every other: Block { @has(other) == (other == result or (old self).has(other)) }
+
+  slot = @vacant_slots.pop() else @slots.size
+  if slot == @slots.size { @slots.push(Slot {}) }
+  block = Block { offset, size, owner, slot, serial: @next_serial }
+  @slots[slot] = Slot.of(block)
+  @next_serial += 1
+  block
+}
+
+inline fn Blocks.remove(edit self, block: Block) {
+  proved require @has(block)
+  claim block.serial < @next_serial == old @next_serial
+  claim every other: Block { @has(other) == (other != block and (old self).has(other)) }
+
+  @slots[block.slot] = Slot {}
+  @vacant_slots.push(block.slot)
+}

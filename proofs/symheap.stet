@@ -1,0 +1,117 @@
+// The lemmas that tie the live blocks to the ledger. None of this runs.
+
+part of symheap
+
+// Whether the ledger has the block's bytes in the lists where `free` will look for them.
+spec fn is_recorded(ledger: Ledger, block: Block) -> Bool {
+  match block.owner {
+    :team(team) => team.index < ledger.teams.members.size
+      and every node in ledger.teams.members[team.index] {
+        every byte in block.offset..block.offset + block.size {
+          ledger.has_for(team.index, node, byte)
+        }
+      }
+    :node(node) => every byte in block.offset..block.offset + block.size {
+      ledger.has_own(node, byte)
+    }
+  }
+}
+
+spec fn agree(ledger: Ledger, blocks: Blocks) -> Bool {
+  (every block: Block { not blocks.has(block) or is_recorded(ledger, block) }) and every a: Block {
+    every b: Block {
+      if blocks.has(a) and blocks.has(b) and a != b { not overlap(ledger, a, b) }
+    }
+  }
+}
+
+proof fn live_block_is_in_bounds(ledger: Ledger, block: Block) {
+  require ledger.is_valid(), block.size > 0, is_recorded(ledger, block)
+  claim block.offset + block.size <= Size.largest()
+  claim if block.owner is :node(node) { node < ledger.node_count() }
+
+  last = block.offset + block.size - 1
+  if block.owner is :node(node) { prove ledger.has_own(node, last) }
+  if block.owner is :team(team) {
+    prove ledger.has_for(team.index, ledger.teams.members[team.index][0], last)
+  }
+}
+
+proof fn team_was_added(ledger: Ledger, before: Ledger, blocks: Blocks) {
+  require agree(before, blocks), ledger.keeps_records(before)
+  require before.teams.members.is_prefix_of(ledger.teams.members)
+  claim agree(ledger, blocks)
+  claim every node: Size {
+    every byte: Size {
+      is_used(ledger, blocks, node, byte) == is_used(before, blocks, node, byte)
+    }
+  }
+
+  prove every block: Block {
+    not blocks.has(block) or nodes_of(ledger, block.owner) == nodes_of(before, block.owner)
+  }
+}
+
+proof fn block_was_added(
+  ledger: Ledger,
+  blocks: Blocks,
+  old_ledger: Ledger,
+  old_blocks: Blocks,
+  block: Block,
+) {
+  require agree(old_ledger, old_blocks),
+    ledger.keeps_records(old_ledger),
+    is_recorded(ledger, block)
+  require ledger.teams.members == old_ledger.teams.members
+  require every other: Block {
+    blocks.has(other) == (other == block or old_blocks.has(other))
+  }
+
+  require every node: Size {
+    every byte: Size {
+      not (is_in(ledger, block, node, byte) and is_used(old_ledger, old_blocks, node, byte))
+    }
+  }
+
+  claim agree(ledger, blocks)
+  claim every node: Size {
+    every byte: Size {
+      is_used(ledger, blocks, node, byte)
+        == (is_used(old_ledger, old_blocks, node, byte) or is_in(ledger, block, node, byte))
+    }
+  }
+
+  prove blocks.has(block)
+}
+
+proof fn block_was_removed(
+  ledger: Ledger,
+  blocks: Blocks,
+  old_ledger: Ledger,
+  old_blocks: Blocks,
+  block: Block,
+) {
+  require agree(old_ledger, old_blocks), old_blocks.has(block)
+  require ledger.teams.members == old_ledger.teams.members
+  require every other: Block {
+    blocks.has(other) == (other != block and old_blocks.has(other))
+  }
+
+  require every node: Size {
+    every byte: Size {
+      is_in(ledger, block, node, byte) or ledger.keeps_record(old_ledger, node, byte)
+    }
+  }
+
+  claim agree(ledger, blocks)
+  claim every node: Size {
+    every byte: Size {
+      is_used(ledger, blocks, node, byte)
+        == (is_used(old_ledger, old_blocks, node, byte) and not is_in(ledger, block, node, byte))
+    }
+  }
+
+  prove every other: Block {
+    not blocks.has(other) or not overlap(old_ledger, block, other)
+  }
+}
