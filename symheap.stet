@@ -201,6 +201,15 @@ pub fn SymmetricHeap.allocate(
     }
   }
 
+  // A refusal names just the members that have no room at its offset, so the others would fit
+  // there.
+  claim if fails NoRoom(refusal) {
+    refusal.offset % alignment == 0
+      and not refusal.blockers.is_empty()
+      and refusal.blockers
+        == @nodes_of(team).filter(node => not @has_room(node, refusal.offset, size, alignment))
+  }
+
   request = checked_request(size, alignment)
   members = @ledger.teams.members.get(team.index) else fail Misuse.unknown_team
   var lookups = 0
@@ -320,6 +329,11 @@ pub fn SymmetricHeap.holes(self, node: Int) -> List<Span> fails Misuse {
 pub fn Block.span(self) -> Span { Span { start: @offset, end: @offset + @size } }
 
 fn SymmetricHeap.no_room(self, members: [Size], request: Request) -> NoRoom {
+  proved require @ledger.are_nodes(members)
+  claim result.offset % request.alignment == 0
+  claim result.blockers
+    == members.filter(node => not @has_room(node, result.offset, request.size, request.alignment))
+
   nearest = blockers.nearest_fit(@ledger, members, request)
   NoRoom { blockers: nearest.blockers, offset: nearest.offset }
 }

@@ -4,8 +4,8 @@
 // ruled out by those pools alone, without a look at any node's list.
 
 import ./free_list { FreeList }
-import ./intersection { Offer }
-import ./ledger { Ledger }
+import ./intersection { Offer, are_aligned }
+import ./ledger { Ledger, room_is_in_each_list }
 import ./span { Request, Span }
 
 // The block would fit at `offset` on every member but these.
@@ -30,8 +30,12 @@ type Search {
   is_finished: Bool = false,
 }
 
-// Of the offsets with the fewest blockers, this returns the lowest.
+// Of the offsets with the fewest blockers, this returns the lowest. That's only tested.
 pub fn nearest_fit(ledger: Ledger, members: [Size], request: Request) -> NearestFit {
+  proved require ledger.is_valid() and ledger.are_nodes(members)
+  claim result.offset % request.alignment == 0
+  claim result.blockers == members.filter(node => not ledger.has_room(node, request, result.offset))
+
   var search = Search {
     lists: ledger.lists,
     request,
@@ -42,30 +46,72 @@ pub fn nearest_fit(ledger: Ledger, members: [Size], request: Request) -> Nearest
     fewest: members.size,
   }
 
+  spec shares = search.shares
   var offset: Size = 0
   while offset < span.beyond.start and not search.is_finished {
+    invariant search.request == request and search.is_aligned() and offset % request.alignment == 0
+    invariant have_same_members(search.shares, shares)
+
     offset = search.try_stretch(offset)
   }
 
-  place = request.at(search.best_offset)
+  prove every at in 0..shares.size { search.shares[at].offer.list == shares[at].offer.list }
+  offset = search.best_offset
+  NearestFit { offset, blockers: blockers_at(ledger, members, search.shares, request, offset) }
+}
+
+// Returns the members that have no room at this offset.
+fn blockers_at(
+  ledger: Ledger,
+  members: [Size],
+  shares: [Share],
+  request: Request,
+  offset: Size,
+) -> List<Size> {
+  proved require ledger.is_valid()
+    and ledger.are_nodes(members)
+    and are_shares_of(shares, ledger, members)
+  proved require offset % request.alignment == 0
+  claim result == members.filter(node => not ledger.has_room(node, request, offset))
+
+  place = request.at(offset)
   var by_pools = no_positions(members), blockers = List<Size>()
-  for share in search.shares {
+  for at, share in shares {
+    invariant by_pools.size == members.size.ceil_div(64)
+    invariant every position in 0..members.size {
+      is_set(by_pools, position) == any done in shares[..at] {
+        is_set(done.positions, position)
+          and not ledger.lists[done.offer.list].has_room(request, offset)
+      }
+    }
+
     if not ledger.lists[share.offer.list].is_free(place) {
       _ = add_all(edit by_pools, share.positions)
     }
   }
 
   for position, node in members {
+    invariant blockers
+      == members[..position].filter(done => not ledger.has_room(done, request, offset))
+
+    proof room_is_in_each_list(ledger, node, request)
+    prove ledger.has_room(node, request, offset)
+      == (not is_set(by_pools, position) and ledger.lists[node].has_room(request, offset))
+    prove ledger.floors[node] < place.end or ledger.lists[node].has_room(request, offset)
     if has(by_pools, position)
         or (ledger.floors[node] < place.end and not ledger.lists[node].is_free(place)) {
       blockers.push(node)
     }
   }
 
-  NearestFit { offset: place.start, blockers }
+  blockers
 }
 
 fn shares_of(ledger: Ledger, members: [Size]) -> List<Share> {
+  proved require ledger.is_valid()
+  claim are_shares_of(result, ledger, members)
+    and every share in result { share.offer.is_unasked() }
+
   var shares = List.filled_by(ledger.pool_count(), pool => Share {
     offer: Offer(ledger.list_of(pool)),
     positions: [],
@@ -73,23 +119,52 @@ fn shares_of(ledger: Ledger, members: [Size]) -> List<Share> {
   })
 
   for position, node in members {
+    invariant shares.size == ledger.pool_count()
+    invariant every p in 0..shares.size { shares[p].is_counted(ledger, members, p, position) }
+
     for pool in ledger.pools_of_node[node].iter() {
+      invariant shares.size == ledger.pool_count()
+        and every p: Int { ledger.is_in(node, p) or not _rest.contains(p) }
+      invariant every p in 0..shares.size {
+        shares[p].is_counted(
+          ledger,
+          members,
+          p,
+          if _rest.contains(p) { position } else { position + 1 },
+        )
+      }
+
       edit share = shares[pool]
       if share.count == 0 { share.positions = no_positions(members) }
-      share.positions[position / 64] |= u64(1) << (position % 64)
+      add(edit share.positions, position)
       share.count += 1
     }
   }
 
+  spec all = shares
   shares.retain(share => share.count > 0)
+  prove every share in shares {
+    share.is_counted(ledger, members, share.offer.list - ledger.node_count(), members.size)
+  }
+
+  prove every pool in 0..all.size { all[pool].count == 0 or shares.has(all[pool]) }
+  prove are_shares_of(shares, ledger, members)
   shares.sorted_by(share => -share.count)
 }
 
 // Looks for a better offset from `start` up to where other pools are in the way, which it returns.
 simd fn Search.try_stretch(edit self, start: Size) -> Size {
+  proved require @is_aligned() and start % @request.alignment == 0
+  claim @request == old @request and @is_aligned() and result % @request.alignment == 0
+  claim have_same_members(@shares, old @shares)
+
   var count = 0, blocked_until = span.beyond.start, clear_until = span.beyond.start
   @by_pools.fill(0)
+  prove span.beyond.start % @request.alignment == 0
   for edit share in @shares {
+    invariant @is_aligned() and have_same_members(@shares, old @shares)
+    invariant blocked_until % @request.alignment == 0 and clear_until % @request.alignment == 0
+
     next = share.offer.next_fit(@lists, @request, start)
     if next == start {
       clear_until = min(clear_until, share.offer.last + @request.alignment)
@@ -110,8 +185,13 @@ simd fn Search.try_stretch(edit self, start: Size) -> Size {
 
 // Starts to follow the members whose own lists could be in the way of an offset below `end`.
 fn Search.reach(edit self, end: Size) {
+  proved require @is_aligned()
+  claim @request == old @request and @is_aligned() and identical(@shares, old @shares)
+
   var next_limit = Int.max_value()
   for position, limit in @limits {
+    invariant @is_aligned()
+
     if limit >= end {
       next_limit = min(next_limit, limit)
     } else if limit >= @next_limit {
@@ -124,8 +204,13 @@ fn Search.reach(edit self, end: Size) {
 
 // Finds the best of these offsets for the members that no pool's block is in the way of.
 fn Search.try_members(edit self, offsets: Span, blocked_by_pools: Int) {
+  proved require @is_aligned() and offsets.start % @request.alignment == 0
+  claim @request == old @request and @is_aligned() and identical(@shares, old @shares)
+
   var blocked = blocked_by_pools, exhausted = 0, undecided = List<Offer>()
   for edit member in @reached {
+    invariant @is_aligned() and are_aligned(undecided, @request)
+
     if has(@by_pools, member.position) { continue }
     edit offer = member.offer
     next = offer.next_fit(@lists, @request, offsets.start)
@@ -164,10 +249,18 @@ fn most_popular_offset(
   request: Request,
   offsets: Span,
 ) -> (Size, Int) {
+  proved require are_aligned(offers, request) and offsets.start % request.alignment == 0
+  claim result.0 % request.alignment == 0
+
   var firsts = List<Int>(), lasts = List<Int>(), open = 0
   for first_offer in offers {
+    invariant every start in firsts { start % request.alignment == 0 }
+
     var offer = first_offer, from = offsets.start
     while from < offsets.end {
+      invariant every start in firsts { start % request.alignment == 0 }
+      invariant offer.is_aligned(request) and from % request.alignment == 0
+
       first = offer.next_fit(lists, request, from)
       if first >= offsets.end { break }
       if first == offsets.start { open += 1 } else { firsts.push(first) }
@@ -183,6 +276,8 @@ fn most_popular_offset(
 
   var best = offsets.start, most_open = open, closed = 0
   for offset in firsts {
+    invariant best % request.alignment == 0
+
     while closed < lasts.size and lasts[closed] < offset { closed += 1 }
     open += 1
     if open - closed > most_open { (best, most_open) = (offset, open - closed) }
@@ -191,15 +286,33 @@ fn most_popular_offset(
   (best, most_open)
 }
 
-fn no_positions(members: [Size]) -> List<u64> { List.filled(members.size.ceil_div(64), u64(0)) }
+fn no_positions(members: [Size]) -> List<u64> {
+  claim result.size == members.size.ceil_div(64)
+    and every position: Size { not is_set(result, position) }
+
+  List.filled(members.size.ceil_div(64), u64(0))
+}
 
 fn has(positions: [u64], position: Size) -> Bool {
+  claim result == is_set(positions, position)
+
   ((positions[position / 64] >> (position % 64)) & 1) == 1
+}
+
+inline fn add(edit positions: [u64], position: Size) {
+  claim every other: Size {
+    is_set(positions, other) == (other == position or is_set(old positions, other))
+  }
+
+  positions[position / 64] |= u64(1) << (position % 64)
 }
 
 // Returns how many positions there are afterward.
 inline fn add_all(edit positions: [u64], more: [u64]) -> Int {
   require positions.size == more.size
+  claim every position: Size {
+    is_set(positions, position) == (is_set(old positions, position) or is_set(more, position))
+  }
 
   var count = 0
   for at in 0..positions.size {
@@ -208,4 +321,53 @@ inline fn add_all(edit positions: [u64], more: [u64]) -> Int {
   }
 
   count
+}
+
+// The rest is only for proofs.
+
+spec fn is_set(positions: [u64], position: Size) -> Bool {
+  opaque
+
+  position / 64 < positions.size and has_bit(positions[position / 64], position % 64)
+}
+
+// Whether there's a share for each pool that has one of the members, and it has just those.
+spec fn are_shares_of(shares: [Share], ledger: Ledger, members: [Size]) -> Bool {
+  (every share in shares {
+    ledger.node_count() <= share.offer.list < ledger.lists.size
+      and every position in 0..members.size {
+        is_set(share.positions, position)
+          == ledger.is_in(members[position], share.offer.list - ledger.node_count())
+      }
+  })
+    and every position in 0..members.size {
+      every pool in 0..ledger.pool_count() {
+        not ledger.is_in(members[position], pool)
+          or any share in shares { share.offer.list == ledger.node_count() + pool }
+      }
+    }
+}
+
+// Whether the share has those of the first `done` members that are in the pool.
+spec fn Share.is_counted(self, ledger: Ledger, members: [Size], pool: Int, done: Int) -> Bool {
+  0 <= pool < ledger.pool_count()
+    and @offer.list == ledger.node_count() + pool
+    and @offer.is_unasked()
+    and @count >= 0
+    and (@count > 0 or @positions.is_empty())
+    and every position in 0..members.size {
+      is_set(@positions, position) == (position < done and ledger.is_in(members[position], pool))
+    }
+}
+
+spec fn have_same_members(shares: [Share], others: [Share]) -> Bool {
+  shares.size == others.size and every at in 0..shares.size {
+    shares[at].offer.list == others[at].offer.list and shares[at].positions == others[at].positions
+  }
+}
+
+spec fn Search.is_aligned(self) -> Bool {
+  @best_offset % @request.alignment == 0
+    and (every share in @shares { share.offer.is_aligned(@request) })
+    and every member in @reached { member.offer.is_aligned(@request) }
 }

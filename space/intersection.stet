@@ -22,6 +22,8 @@ pub fn Offer.new(list: Size) -> Offer { Offer { list } }
 
 // Returns the offer of a list that has room at every offset below `limit`, and not at that one.
 pub fn Offer.below(list: Size, limit: Int, request: Request) -> Offer {
+  claim result.is_aligned(request)
+
   Offer { list, last: (limit - 1) & ~(request.alignment - 1) }
 }
 
@@ -276,6 +278,8 @@ inline fn overlaps(left: [Span], right: [Span]) -> List<Span> {
 pub spec fn all_have(lists: [FreeList], members: [Size], byte: Int) -> Bool {
   every member in members { member < lists.size and lists[member].has(byte) }
 }
+
+pub spec fn Offer.is_unasked(self) -> Bool { @first == 0 and @last == -1 }
 
 pub spec fn Offer.is_aligned(self, request: Request) -> Bool {
   @first % request.alignment == 0 and (@last < 0 or @last % request.alignment == 0)
