@@ -128,6 +128,9 @@ pub fn SymmetricHeap.new(
   max_detours: Size = default_max_detours,
 ) -> SymmetricHeap {
   claim result.region_sizes == region_sizes and every block: Block { not result.is_live(block) }
+  claim every node: Size {
+    every byte: Size { result.byte_at(node, byte) == 0 }
+  }
 
   SymmetricHeap {
     ledger: Ledger(region_sizes),
@@ -298,8 +301,27 @@ pub fn SymmetricHeap.free(edit self, block: Block) fails Misuse {
 // Writes into one node's copy of a block, starting `at` bytes into the block.
 pub fn SymmetricHeap.put(edit self, block: Block, node: Int, at: Int, bytes: [u8]) fails Misuse {
   claim if fails { identical(self, old self) }
+  claim succeeds == @can_reach(block, node, at, bytes.size)
+  claim @has_same_space(old self)
+
+  // Just those bytes of that node change.
   claim if succeeds {
-    @is_live(block) and 0 <= at and at + bytes.size <= block.size
+    @regions.is_written(old @regions, node, block.offset + at, bytes)
+  }
+
+  // No other node's bytes change, and nor do another block's.
+  claim every other: Size {
+    every byte: Size {
+      other == node or @byte_at(other, byte) == (old self).byte_at(other, byte)
+    }
+  }
+
+  claim every other: Block {
+    every byte: Size {
+      if other != block and @is_live(other) and @is_in(other, node, byte) {
+        @byte_at(node, byte) == (old self).byte_at(node, byte)
+      }
+    }
   }
 
   offset = @checked_offset(block, node, at, bytes.size)
@@ -309,6 +331,13 @@ pub fn SymmetricHeap.put(edit self, block: Block, node: Int, at: Int, bytes: [u8
 // Fills `into` from one node's copy of a block, starting `at` bytes into the block. As with malloc,
 // a new block holds whatever was last written there.
 pub fn SymmetricHeap.get(self, block: Block, node: Int, at: Int, edit into: [u8]) fails Misuse {
+  claim succeeds == @can_reach(block, node, at, into.size)
+  claim if fails {
+    into == old into
+  } else {
+    every i in 0..into.size { into[i] == @byte_at(node, block.offset + at + i) }
+  }
+
   offset = @checked_offset(block, node, at, into.size)
   @regions.get(node, offset, edit into)
 }
@@ -340,7 +369,11 @@ fn SymmetricHeap.no_room(self, members: [Size], request: Request) -> NoRoom {
 
 // Returns where a transfer starts in the node's region, if it stays inside a block that's there.
 inline fn SymmetricHeap.checked_offset(self, block: Block, node: Int, at: Int, size: Size) -> Size {
+  claim succeeds == @can_reach(block, node, at, size)
+  claim if succeeds { result == block.offset + at }
+
   if not @is_live(block) { fail Misuse.unknown_block }
+  proof live_block_is_in_bounds(@ledger, block)
   if not @is_owner(block.owner, @known_node(node)) { fail Misuse.not_on_node(node) }
   if not 0 <= at <= block.size - size { fail Misuse.outside_block }
   block.offset + at
@@ -400,6 +433,15 @@ spec fn SymmetricHeap.has_room(self, node: Int, offset: Int, size: Int, alignmen
     and every byte in offset..offset + size { @is_free(node, byte) }
 }
 
+spec fn SymmetricHeap.byte_at(self, node: Int, offset: Int) -> Int {
+  if 0 <= node <= Size.largest() { @regions.byte_at(node, offset) } else { 0 }
+}
+
+// Whether this many bytes, starting `at` bytes into the block, are in a live block on that node.
+spec fn SymmetricHeap.can_reach(self, block: Block, node: Int, at: Int, size: Int) -> Bool {
+  @is_live(block) and is_on(@ledger, block, node) and 0 <= at and at + size <= block.size
+}
+
 spec fn SymmetricHeap.was_freed(self, block: Block) -> Bool {
   block.serial < @blocks.next_serial and not @is_live(block)
 }
@@ -431,8 +473,12 @@ spec fn nodes_of(ledger: Ledger, owner: Owner) -> [Size] {
   }
 }
 
+spec fn is_on(ledger: Ledger, block: Block, node: Int) -> Bool {
+  0 <= node <= Size.largest() and nodes_of(ledger, block.owner).has(node)
+}
+
 spec fn is_in(ledger: Ledger, block: Block, node: Int, byte: Int) -> Bool {
-  nodes_of(ledger, block.owner).has(node) and block.offset <= byte < block.offset + block.size
+  is_on(ledger, block, node) and block.offset <= byte < block.offset + block.size
 }
 
 spec fn is_used(ledger: Ledger, blocks: Blocks, node: Int, byte: Int) -> Bool {
