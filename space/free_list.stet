@@ -48,7 +48,8 @@ pub type Cursor = narrow(Run<u32>) | wide(Run<Int>)
 // Returns a cursor at the hole that `first_hole` finds.
 pub inline fn FreeList.cursor_from(self, request: Request, from: Size) -> Cursor? {
   claim if result is some(cursor) {
-    @is_followed_by(cursor, request, from) and cursor.starts_with(cursor.hole(), request, from)
+    @is_followed_by(cursor, request, from)
+      and any hole: Span { cursor.starts_with(hole, request, from) }
   } else {
     @is_full_from(request, from)
   }

@@ -117,7 +117,7 @@ pub inline fn Run.first(self) -> Span { @leaf.hole(masks.first_set_bit(@holes)) 
 pub simd fn Tree.run_from(self, request: Request, from: Size) -> Run<W>? {
   proved require @is_valid()
   claim if result is some(run) {
-    @is_followed_by(run, request, from) and run.starts_with(run.first(), request, from)
+    @is_followed_by(run, request, from) and any hole: Span { run.starts_with(hole, request, from) }
   } else {
     every offset: Size { offset < from or not @has_room(request, offset) }
   }
