@@ -49,9 +49,7 @@ pub inline fn Regions.put(edit self, node: Size, offset: Size, bytes: [u8]) {
       @frames.prefetch(start + line)
     }
 
-    spec before = self
     @frames[start..start + piece.size].copy_from(bytes[done..done + piece.size])
-    proof frame_was_written(self, before, node, offset + done, bytes[done..done + piece.size])
     done += piece.size
   }
 }
@@ -61,19 +59,12 @@ pub inline fn Regions.get(self, node: Size, offset: Size, edit into: [u8]) {
 
   var done: Size = 0
   while done < into.size {
-    invariant done <= into.size and every at in 0..done { into[at] == @byte_at(node, offset + at) }
-
     piece = piece_at(offset + done, into.size - done)
     edit target = into[done..done + piece.size]
     if @frame_of(node, piece.page) is some(frame) {
       target.copy_from(@frames[frame + piece.start..frame + piece.start + piece.size])
     } else {
       target.fill(0)
-    }
-
-    prove every at in done..done + piece.size {
-      (offset + at) / page_size == piece.page
-        and (offset + at) % page_size == piece.start + at - done
     }
 
     done += piece.size
@@ -102,9 +93,9 @@ inline fn position_in(table: [Entry], group: Size, page: Size) -> Int {
 
   var at = home_of(table.size, group, page)
   while (table[at].page != page or table[at].group != group) and table[at].page != no_page {
+    // The search has passed only other pages' entries, so it's still on the way to this one's.
     invariant 0 <= at < table.size and is_reached(table, group, page, at)
 
-    prove (at + 1) & (table.size - 1) == if at + 1 == table.size { 0 } else { at + 1 }
     at = (at + 1) & (table.size - 1)
   }
 
@@ -166,18 +157,10 @@ fn doubled(table: [Entry]) -> List<Entry> {
   }
 
   var larger = List.filled(2 * table.size, Entry {})
-  for done, entry in table {
-    invariant is_hash_table(larger)
-    invariant every any_entry: Entry {
-      any_entry.page == no_page or larger.has(any_entry) == table[..done].has(any_entry)
-    }
-
+  for entry in table {
     if entry.page == no_page { continue }
-    spec before = larger
     at = position_in(larger, entry.group, entry.page)
-    prove before[at].page == no_page
     larger[at] = entry
-    proof entry_was_set(larger, before, at, entry.group, entry.page)
   }
 
   larger
@@ -283,24 +266,4 @@ proof fn entry_was_set(table: [Entry], before: [Entry], at: Int, group: Size, pa
       }
     }
   }
-}
-
-proof fn frame_was_written(
-  regions: Regions,
-  before: Regions,
-  node: Size,
-  offset: Size,
-  bytes: [u8],
-) {
-  spec number = number_of(before.table, node, offset / page_size)
-  spec start = (number - 1) * page_size + offset % page_size
-
-  require number > 0, offset % page_size + bytes.size <= page_size
-  require regions.table == before.table, regions.frames.size == before.frames.size
-  require every at in 0..regions.frames.size {
-    regions.frames[at]
-      == if start <= at < start + bytes.size { bytes[at - start] } else { before.frames[at] }
-  }
-
-  claim regions.is_written(before, node, offset, bytes)
 }

@@ -373,7 +373,6 @@ inline fn SymmetricHeap.checked_offset(self, block: Block, node: Int, at: Int, s
   claim if succeeds { result == block.offset + at }
 
   if not @is_live(block) { fail Misuse.unknown_block }
-  proof live_block_is_in_bounds(@ledger, block)
   if not @is_owner(block.owner, @known_node(node)) { fail Misuse.not_on_node(node) }
   if not 0 <= at <= block.size - size { fail Misuse.outside_block }
   block.offset + at

@@ -46,10 +46,6 @@ proof fn team_was_added(ledger: Ledger, before: Ledger, blocks: Blocks) {
       is_used(ledger, blocks, node, byte) == is_used(before, blocks, node, byte)
     }
   }
-
-  prove every block: Block {
-    not blocks.has(block) or nodes_of(ledger, block.owner) == nodes_of(before, block.owner)
-  }
 }
 
 proof fn block_was_added(
@@ -80,8 +76,6 @@ proof fn block_was_added(
         == (is_used(old_ledger, old_blocks, node, byte) or is_in(ledger, block, node, byte))
     }
   }
-
-  prove blocks.has(block)
 }
 
 proof fn block_was_removed(

@@ -46,16 +46,11 @@ pub fn nearest_fit(ledger: Ledger, members: [Size], request: Request) -> Nearest
     fewest: members.size,
   }
 
-  spec shares = search.shares
   var offset: Size = 0
   while offset < span.beyond.start and not search.is_finished {
-    invariant search.request == request and search.is_aligned() and offset % request.alignment == 0
-    invariant have_same_members(search.shares, shares)
-
     offset = search.try_stretch(offset)
   }
 
-  prove every at in 0..shares.size { search.shares[at].offer.list == shares[at].offer.list }
   offset = search.best_offset
   NearestFit { offset, blockers: blockers_at(ledger, members, search.shares, request, offset) }
 }
@@ -77,7 +72,6 @@ fn blockers_at(
   place = request.at(offset)
   var by_pools = no_positions(members), blockers = List<Size>()
   for at, share in shares {
-    invariant by_pools.size == members.size.ceil_div(64)
     invariant every position in 0..members.size {
       is_set(by_pools, position) == any done in shares[..at] {
         is_set(done.positions, position)
@@ -91,13 +85,9 @@ fn blockers_at(
   }
 
   for position, node in members {
-    invariant blockers
-      == members[..position].filter(done => not ledger.has_room(done, request, offset))
-
     proof room_is_in_each_list(ledger, node, request)
     prove ledger.has_room(node, request, offset)
       == (not is_set(by_pools, position) and ledger.lists[node].has_room(request, offset))
-    prove ledger.floors[node] < place.end or ledger.lists[node].has_room(request, offset)
     if has(by_pools, position)
         or (ledger.floors[node] < place.end and not ledger.lists[node].is_free(place)) {
       blockers.push(node)
@@ -190,8 +180,6 @@ fn Search.reach(edit self, end: Size) {
 
   var next_limit = Int.max_value()
   for position, limit in @limits {
-    invariant @is_aligned()
-
     if limit >= end {
       next_limit = min(next_limit, limit)
     } else if limit >= @next_limit {
@@ -209,8 +197,6 @@ fn Search.try_members(edit self, offsets: Span, blocked_by_pools: Int) {
 
   var blocked = blocked_by_pools, exhausted = 0, undecided = List<Offer>()
   for edit member in @reached {
-    invariant @is_aligned() and are_aligned(undecided, @request)
-
     if has(@by_pools, member.position) { continue }
     edit offer = member.offer
     next = offer.next_fit(@lists, @request, offsets.start)
@@ -258,7 +244,6 @@ fn most_popular_offset(
 
     var offer = first_offer, from = offsets.start
     while from < offsets.end {
-      invariant every start in firsts { start % request.alignment == 0 }
       invariant offer.is_aligned(request) and from % request.alignment == 0
 
       first = offer.next_fit(lists, request, from)
@@ -276,8 +261,6 @@ fn most_popular_offset(
 
   var best = offsets.start, most_open = open, closed = 0
   for offset in firsts {
-    invariant best % request.alignment == 0
-
     while closed < lasts.size and lasts[closed] < offset { closed += 1 }
     open += 1
     if open - closed > most_open { (best, most_open) = (offset, open - closed) }

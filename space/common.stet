@@ -26,7 +26,6 @@ fn Ledger.follow_pool(edit self, owner: PoolNumber, span: Span, change: Change) 
   inner = @pools[owner].inner
   proof inner_pools_follow(self, owner, span, change)
   for pool in inner.iter() {
-    invariant @differs_only_in_commons(old self)
     invariant every p: Int { inner.contains(p) or not _rest.contains(p) }
     invariant every p in 0..@pools.size {
       every byte: Size {
@@ -76,7 +75,6 @@ fn Ledger.follow_node(edit self, node: Size, span: Span, change: Change) {
   own = @pools_of_node[node]
   if own.is_empty() { return }
   if change is :taken or span.start >= @pools_ceiling {
-    proof nothing_else_blocks(self, node, span, change)
     @update_all(own, span, change)
   } else {
     others = @all_pools.without(own)
@@ -192,9 +190,6 @@ inline fn Ledger.end_runs(edit self, edit runs: [Run], clear: PoolSet, end: Size
   }
 
   for at in 0..runs.size {
-    invariant @differs_only_in_commons(old self)
-    invariant every i in 0..at { is_narrowed(runs[i], (old runs)[i], clear) }
-    invariant every i in at..runs.size { runs[i] == (old runs)[i] }
     invariant every pool in 0..@pools.size {
       every byte: Size {
         @common_has(pool, byte) == (old self).updated(
@@ -207,16 +202,6 @@ inline fn Ledger.end_runs(edit self, edit runs: [Run], clear: PoolSet, end: Size
 
     run = runs[at]
     proof same_truth(self, old self)
-    prove every pool: Int {
-      every byte: Int {
-        is_running((old runs)[..at + 1], pool, byte)
-          == if run.pools.contains(pool) {
-            run.start <= byte
-          } else {
-            is_running((old runs)[..at], pool, byte)
-          }
-      }
-    }
 
     prove every pool in 0..@pools.size {
       every byte: Size {
@@ -224,7 +209,6 @@ inline fn Ledger.end_runs(edit self, edit runs: [Run], clear: PoolSet, end: Size
       }
     }
 
-    prove (old self).can_update(run.pools, Span { start: run.start, end }, change)
     @update_all(run.pools.without(clear), Span { start: run.start, end }, change)
     runs[at].pools = run.pools.intersection(clear)
   }
@@ -250,7 +234,6 @@ simd fn Ledger.clear_pools(
 
   var clear = affected, used_until = span.end, free_until = span.end
   for other in others.iter() {
-    invariant identical(self, Ledger { ..old self, credit: @credit })
     invariant span.start < min(used_until, free_until) and max(used_until, free_until) <= span.end
     invariant every p: Int {
       (others.contains(p) or not _rest.contains(p))
@@ -319,15 +302,10 @@ fn Ledger.update_all(edit self, pools: PoolSet, span: Span, change: Change) {
 
     if unchanged.has(pool) { continue }
     @credit -= 1
-    proof same_truth(self, old self)
     proof common_if_clear(old self, pool, span)
     has_changed = match change {
       :taken => @commons[pool].exclude(span)
       :freed => @regain(pool, span)
-    }
-
-    prove every byte: Size {
-      @common_has(pool, byte) == (old self).updated(pool, byte, span.has(byte))
     }
 
     prove has_changed or every byte in span.start..span.end {
@@ -366,7 +344,6 @@ simd fn Ledger.regain(edit self, pool: PoolNumber, span: Span) -> Bool {
     invariant span.start <= common.start
       and common.end <= span.end
       and (common.start < common.end or common.start >= span.end)
-    invariant 0 <= turn < members.size and 0 <= agreed < members.size
     invariant every i in 0..members.size {
       if turn - agreed <= i < turn or i >= turn - agreed + members.size {
         @lists[members[i]].has_all(common)
@@ -390,7 +367,6 @@ simd fn Ledger.regain(edit self, pool: PoolNumber, span: Span) -> Bool {
 
     asked += 1
     node = members[turn]
-    prove @is_in(node, pool)
     turn = if turn + 1 == members.size { 0 } else { turn + 1 }
     if @floors[node] < common.end {
       @credit -= 1

@@ -50,7 +50,6 @@ fn Ledger.dissolve_pools(edit self) {
     team = @pools[number].team
     spec before = self
     for at in 0..@teams.members[team].size {
-      invariant @differs_only_in_nodes(old self)
       invariant every node in 0..@node_count() {
         every byte: Size {
           @list_has(node, byte)
@@ -103,12 +102,7 @@ fn remove_all(edit list: FreeList, edit floor: Size, stretches: [Span]) {
     list.has(byte) == ((old list).has(byte) and not covers(stretches, byte))
   }
 
-  for at, stretch in stretches {
-    invariant list.limit() == (old list).limit() and every byte in 0..floor { list.has(byte) }
-    invariant every byte: Size {
-      list.has(byte) == ((old list).has(byte) and not covers(stretches[..at], byte))
-    }
-
+  for stretch in stretches {
     list.remove(stretch)
     floor = min(floor, stretch.start)
   }

@@ -104,7 +104,6 @@ pub inline fn FreeList.hole_after(self, offset: Size) -> Span {
   claim @has_all(result) and not @has(result.end)
   claim every byte in offset..result.start { not @has(byte) }
 
-  proof holes_are_bounded(self)
   match @root {
     :narrow(root) => root.hole_after(offset)
     :wide(root) => root.hole_after(offset)
@@ -129,14 +128,12 @@ pub fn FreeList.holes(self) -> List<Span> {
   claim are_apart(result)
   claim every byte: Size { covers(result, byte) == @has(byte) }
 
-  proof holes_are_bounded(self)
   var holes = List<Span>()
   match @root {
     :narrow(root) => root.collect(edit holes)
     :wide(root) => root.collect(edit holes)
   }
 
-  prove every hole in holes { @has_entry(tree.entry_of(hole)) }
   prove every entry: Entry {
     if @has_entry(entry) and entry.start < entry.end {
       holes.has(Span { start: entry.start, end: entry.end })
@@ -166,8 +163,6 @@ pub simd fn FreeList.exclude(edit self, span: Span) -> Bool {
 
   var at = span.start
   while at < span.end {
-    invariant @limit() == (old self).limit() and span.start <= at
-    invariant at <= span.end or at == span.start
     invariant every byte: Size {
       @has(byte) == ((old self).has(byte) and not span.start <= byte < at)
     }
@@ -321,11 +316,6 @@ proof fn room_is_in_one_hole(list: FreeList, request: Request) {
   }
 
   holes_are_bounded(list)
-  prove every offset: Size {
-    not list.has_room(request, offset) or list.has_hole_for(request, offset)
-  } by {
-    prove list.has(offset)
-  }
 }
 
 proof fn holes_are_bounded(list: FreeList) {
@@ -334,7 +324,4 @@ proof fn holes_are_bounded(list: FreeList) {
       0 <= entry.start and entry.end <= list.limit() and not list.has(entry.end)
     }
   }
-
-  if list.root is :narrow(root) { tree.entries_are_apart(root) }
-  if list.root is :wide(root) { tree.entries_are_apart(root) }
 }

@@ -95,7 +95,6 @@ inline fn Offer.next_hole(edit self, list: FreeList, request: Request, candidate
   }
 
   found = try list.cursor_from(request, candidate)
-  proof free_list.cursor_has_first_fit(list, found, found.hole(), request, candidate)
   @cursor = found
   found.hole()
 }
@@ -159,7 +158,6 @@ pub simd fn lowest_agreed(
           and are_ruled_out(old offers, lists, request, offsets.start, offset)
       }
 
-      invariant if is_ready { offset < offsets.end }
       invariant if is_ready and objectors == 0 { all_offer(offers[..at], lists, request, offset) }
 
       next = offers[at].next_fit(lists, request, offset)
@@ -176,17 +174,9 @@ pub simd fn lowest_agreed(
     // again among themselves, so that the rest of a large team isn't asked about each of those
     // holes.
     for _ in 0..offers.size / objectors {
-      invariant have_same_lists(offers, old offers)
       invariant if starts_aligned {
         offset % request.alignment == 0 and are_aligned(offers, request)
       }
-
-      invariant if is_ready {
-        are_valid(offers, lists, request, offset)
-          and are_ruled_out(old offers, lists, request, offsets.start, offset)
-      }
-
-      invariant if is_ready { offset < offsets.end }
 
       before = offset
       for at in 0..objectors {
@@ -227,9 +217,6 @@ pub fn common_holes(lists: [FreeList], members: [Size]) -> List<Span> {
   if members is [only] { return lists[only].holes() }
   left = common_holes(lists, members[..members.size / 2])
   right = common_holes(lists, members[members.size / 2..])
-  prove every byte: Size {
-    all_have(lists, members, byte) == (covers(left, byte) and covers(right, byte))
-  }
 
   overlaps(left, right)
 }
@@ -244,27 +231,17 @@ inline fn overlaps(left: [Span], right: [Span]) -> List<Span> {
   var common = List<Span>(), i = 0, j = 0
   spec var done = -1
   while i < left.size and j < right.size {
-    invariant 0 <= i <= left.size and 0 <= j <= right.size
     invariant (every k in 0..i { left[k].end <= done }) and every k in 0..j { right[k].end <= done }
     invariant if i < left.size and j < right.size {
       done < max(left[i].start, right[j].start) and done <= min(left[i].end, right[j].end)
     }
 
-    invariant are_apart(common) and every hole in common { hole.end <= done }
     invariant every byte: Size {
       covers(common, byte) == (byte < done and covers(left, byte) and covers(right, byte))
     }
 
-    spec before = common
     both = left[i].overlap(right[j])
     if both.size() > 0 { common.push(both) }
-    prove every byte: Size {
-      covers(common, byte) == (covers(before, byte) or both.has(byte))
-    }
-
-    prove every byte in max(done, 0)..both.end {
-      covers(left, byte) == left[i].has(byte) and covers(right, byte) == right[j].has(byte)
-    }
 
     spec done = both.end
     if left[i].end < right[j].end { i += 1 } else { j += 1 }

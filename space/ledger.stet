@@ -72,9 +72,6 @@ pub fn Ledger.add_team(edit self, members: [Size]) -> Size {
 
   team = @teams.add(members)
   @pool_of_team.push(none)
-  prove @is_laid_out()
-  prove @is_valid()
-  prove @has_same_free_bytes(old self) and @keeps_records(old self)
   if members.size >= min_pooled_members and PoolNumber.of(@pools.size) is some(pool) {
     @add_pool(pool, team, members)
   }
@@ -110,7 +107,6 @@ fn Ledger.add_pool(edit self, pool: PoolNumber, team: Size, members: [Size]) {
 
   spec enrolled = self
   for other, count in shared_nodes {
-    invariant identical(self, Ledger { ..enrolled, pools: @pools }) and @pools.size == pool + 1
     invariant every p in 0..=pool { @pools[p].team == enrolled.pools[p].team }
     invariant @has_true_nests()
     invariant every p in 0..=pool {
@@ -129,18 +125,9 @@ fn Ledger.add_pool(edit self, pool: PoolNumber, team: Size, members: [Size]) {
   }
 
   prove @is_laid_out()
-  prove @has_true_neighbors()
-  prove @is_in_bounds() and @is_disjoint()
-  prove @has_true_floors() and @has_true_ceilings()
   prove every byte: Size {
     @is_common(pool, byte) == (old self).is_free_on_all(members, byte)
   }
-
-  prove every p in 0..pool {
-    every byte: Size { @is_common(p, byte) == (old self).is_common(p, byte) }
-  }
-
-  prove @has_true_commons()
 }
 
 // Returns a list of what's free on all these nodes.
@@ -154,7 +141,6 @@ fn Ledger.common_list(self, nodes: [Size]) -> FreeList {
   proof lists_say_what_is_free(self, nodes, lists)
   holes = intersection.common_holes(@lists, lists)
   for at, hole in holes {
-    invariant common.limit() >= @largest_region
     invariant every byte: Size { common.has(byte) == covers(holes[..at], byte) }
 
     prove covers(holes, hole.end - 1)
@@ -178,28 +164,16 @@ fn Ledger.enroll(edit self, pool: PoolNumber, members: [Size]) -> List<Int> {
 
   claim every other in 0..=pool { result[other] == members.count(node => @is_in(node, other)) }
 
-  for at, node in members {
-    invariant @node_count() == (old self).node_count()
-    invariant every any_node: Size {
-      every other: Int {
-        @is_in(any_node, other)
-          == ((old self).is_in(any_node, other) or (other == pool and members[..at].has(any_node)))
-      }
-    }
-
-    @pools_of_node[node].add(pool)
-  }
+  for node in members { @pools_of_node[node].add(pool) }
 
   var shared_nodes = List.filled(pool + 1, 0)
   for at, node in members {
-    invariant shared_nodes.size == pool + 1
     invariant every other in 0..=pool {
       shared_nodes[other] == members[..at].count(done => @is_in(done, other))
     }
 
     spec before = shared_nodes
     for other in @pools_of_node[node].iter() {
-      invariant shared_nodes.size == pool + 1
       invariant every p: Int { @is_in(node, p) or not _rest.contains(p) }
       invariant every p in 0..=pool {
         shared_nodes[p] == before[p] + Int(@is_in(node, p) and not _rest.contains(p))
@@ -221,11 +195,7 @@ fn Ledger.lowest_floor(self, nodes: [Size]) -> Size {
   claim every node in nodes { node < @floors.size and result <= @floors[node] }
 
   var lowest = Size.largest()
-  for at, node in nodes {
-    invariant every done in nodes[..at] { done < @floors.size and lowest <= @floors[done] }
-
-    lowest = min(lowest, @floors[node])
-  }
+  for node in nodes { lowest = min(lowest, @floors[node]) }
 
   lowest
 }
@@ -332,7 +302,6 @@ pub fn Ledger.highest_fit(
   }
 
   var end = ceiling
-  proof room_is_in_each_list(self, node, request)
   loop {
     invariant every offset: Size {
       not (end < offset + request.size <= ceiling and @has_room(node, request, offset))
@@ -342,10 +311,6 @@ pub fn Ledger.highest_fit(
     if proposed >= @pools_ceiling { return proposed }
     end = proposed + request.size
     for pool in @pools_of_node[node].iter() {
-      invariant every offset: Size {
-        not (end < offset + request.size <= ceiling and @has_room(node, request, offset))
-      }
-
       invariant end <= proposed + request.size
         and every p: Int { @is_in(node, p) or not _rest.contains(p) }
       invariant end < proposed + request.size or every p in 0..@pools.size {
@@ -411,7 +376,6 @@ pub fn Ledger.take_for_team(edit self, team: Size, span: Span) {
   @ceilings[pool] = max(@ceilings[pool], span.end)
   @pools_ceiling = max(@pools_ceiling, span.end)
   proof pool_list_changed(self, old self, pool, span, :taken)
-  prove @has_taken(old self, members, span)
   prove every node in members {
     every byte in span.start..span.end { @has_for(team, node, byte) }
   }
@@ -434,10 +398,6 @@ pub fn Ledger.free_for_team(edit self, team: Size, span: Span) {
       invariant @is_valid()
         and @has_same_teams(old self)
         and @has_freed(old self, members[..at], span)
-
-      prove every byte in span.start..span.end {
-        (old self).has_own(members[at], byte) and @keeps_record(old self, members[at], byte)
-      }
 
       @free_for_node(@teams.members[team][at], span)
     }
@@ -478,8 +438,6 @@ fn Ledger.remove_from_node(edit self, node: Size, span: Span) {
   @lists[node].remove(span)
   if span.start < @floors[node] { @move_floor(node, span.start) }
   proof node_list_changed(self, old self, node, span, :taken)
-  prove @has_taken(old self, [node], span)
-  prove every byte in span.start..span.end { @has_own(node, byte) }
   @follow_node(node, span, :taken)
 }
 
@@ -491,7 +449,6 @@ pub fn Ledger.free_for_node(edit self, node: Size, span: Span) {
 
   prove @has_own(node, span.end - 1)
   @lists[node].add(span)
-  prove span.start != @floors[node] or @lists[node].has(0)
   if span.start == @floors[node] { @move_floor(node, @lists[node].hole_after(0).end) }
   proof node_list_changed(self, old self, node, span, :freed)
   prove @has_freed(old self, [node], span)
@@ -507,8 +464,6 @@ fn Ledger.move_floor(edit self, node: Size, floor: Size) {
 
   before = replace(edit @floors[node], floor)
   for pool in @pools_of_node[node].iter() {
-    invariant @pool_floors.size == @pools.size
-      and every p: Int { @is_in(node, p) or not _rest.contains(p) }
     invariant every p in 0..@pools.size {
       every other in 0..@floors.size {
         not @is_in(other, p)

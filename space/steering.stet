@@ -25,6 +25,7 @@ pub fn private_fit(
   highest = try ledger.highest_fit(node, request, span.everywhere.end, edit lookups)
   var offset = highest
   for _ in 0..=max_detours {
+    // Each detour leads to another place that's free, so whichever one is returned is safe to take.
     invariant ledger.has_room(node, request, offset)
 
     place = request.at(offset)

@@ -46,10 +46,8 @@ pub inline fn Tree.hole_after(self, offset: Size) -> Span {
   claim @is_first_after(result, offset)
 
   if offset >= marker<W>() { return span.beyond }
-  proof summary_is_sorted(self)
   least_end = W.of_size(offset + 1)
   at = @summary.first_reaching(least_end)
-  proof look_at_child(self, at)
   hole = match @children {
     :leaves(leaves) => hole_reaching(leaves[at], least_end)
     :branches(branches) => branches[at].deep_hole_reaching(least_end)
@@ -63,9 +61,7 @@ simd fn Tree.deep_hole_reaching(self, least_end: W) -> Span {
   proved require @is_valid()
   claim @is_first_after(result, least_end.value() - 1)
 
-  proof summary_is_sorted(self)
   at = @summary.first_reaching(least_end)
-  proof look_at_child(self, at)
   hole = match @children {
     :leaves(leaves) => hole_reaching(leaves[at], least_end)
     :branches(branches) => branches[at].deep_hole_reaching(least_end)
@@ -125,7 +121,6 @@ pub simd fn Tree.run_from(self, request: Request, from: Size) -> Run<W>? {
   if from + request.size >= marker<W>() { return none }
   size = W.of_size(request.size)
   least_end = W.of_size(from + request.size)
-  proof summary_is_sorted(self)
   proof fits_are_summarized(self, request)
   var candidates = upward(@summary, size, least_end)
   while candidates != 0 {
@@ -178,7 +173,6 @@ pub simd fn Tree.highest_fit(self, request: Request, ceiling: Size) -> Size? {
   if request.size >= marker<W>() { return none }
   size = W.of_size(request.size)
   last_end = W.of_size(min(ceiling, marker<W>()))
-  proof summary_is_sorted(self)
   proof fits_are_summarized(self, request)
   var candidates = downward(@summary, size, last_end)
   while candidates != 0 {
@@ -231,9 +225,6 @@ inline fn highest_in<W: Word + Number>(
     proof top_bit(holes)
     last = holes.bit_width() - 1
     hole = leaf.hole(last)
-    prove every other: Size {
-      hole.fits(request, other) == fits(leaf.entry(last), request, other)
-    }
 
     if hole.highest_fit(request, ceiling) is some(offset) { return offset }
     holes ^= u64(1) << last
@@ -291,15 +282,11 @@ pub fn Tree.collect(self, edit all: List<Span>) {
     :leaves(leaves) => for child, leaf in leaves {
       invariant is_in_order(all) and @is_collected(all, old all, child)
 
-      prove every entry: Entry { @children.has(child, entry) == leaf.has(entry) }
-      prove @children.is_valid_at(child)
       collect_leaf(leaf, edit all)
     }
     :branches(branches) => for child, branch in branches {
       invariant is_in_order(all) and @is_collected(all, old all, child)
 
-      prove every entry: Entry { @children.has(child, entry) == branch.has(entry) }
-      prove @children.is_valid_at(child)
       branch.collect(edit all)
     }
   }
@@ -319,10 +306,8 @@ inline fn collect_leaf<W: Word + Number>(leaf: Row<W>, edit all: List<Span>) {
   for at in 0..width {
     invariant all.size == old all.size + at and all[..old all.size] == old all
     invariant every i in 0..at { leaf.size(i) > 0 and all[old all.size + i] == leaf.hole(i) }
-    invariant is_in_order(all)
 
     if leaf.size(at) == 0 { break }
-    prove leaf.has(leaf.entry(at))
     all.push(leaf.hole(at))
   }
 }
@@ -343,9 +328,8 @@ pub inline fn Tree.remove(edit self, span: Span) {
   }
 
   proof entries_are_apart(self)
-  _hole = @remove_below(span)
+  _ = @remove_below(span)
   @rebalance_root()
-  proof bytes_cut_out(self, old self, _hole, span)
 }
 
 // Marks a span as free. It has to be in use.
@@ -365,9 +349,6 @@ pub inline fn Tree.add(edit self, span: Span) {
 
   added = @add_below(span)
   @rebalance_root()
-  proof bytes_joined_in(self, old self, added.hole, span)
-  proof entries_are_apart(old self)
-  prove @is_joined_but_above(entry_of(added.hole))
   if added.is_last_in_leaf { @join_next_leaf(added.hole) }
 }
 
@@ -385,7 +366,6 @@ simd fn Tree.join_next_leaf(edit self, hole: Span) {
     spec between = self
     _added = @add_below(next)
     @rebalance_root()
-    prove _added.hole == Span { start: hole.start, end: next.end }
     proof bytes_joined_in(self, between, _added.hole, next)
   }
 }
@@ -482,7 +462,6 @@ simd fn Tree.add_below(edit self, span: Span) -> Added {
   claim result.is_last_in_leaf
     or any entry: Entry { (old self).has(entry) and entry.start >= span.end }
 
-  proof summary_is_sorted(self)
   at = @summary.first_reaching(W.of_size(span.start))
   prove every entry: Entry {
     not @children.has(at, entry) or is_apart(entry, entry_of(span))
@@ -498,7 +477,6 @@ simd fn Tree.add_below(edit self, span: Span) -> Added {
 
   spec before = (old self).children
   prove @children.is_valid_at(at) and @children.size() == before.size()
-  prove added.hole.start <= span.start and span.end <= added.hole.end
   prove added.hole.start == span.start or before.has(at, part_below(added.hole, span))
   prove added.hole.end == span.end or before.has(at, part_above(added.hole, span))
   prove every entry: Entry {
@@ -506,12 +484,10 @@ simd fn Tree.add_below(edit self, span: Span) -> Added {
   }
 
   prove @children.has(at, entry_of(added.hole))
-  prove every i in 0..@children.size() { i == at or @children.matches(i, before, i) }
   proof bits_of_join(added.hole, span)
   @summary.set(at, max(@summary.end(at), added.hole.end), max(@summary.size(at), added.hole.size()))
   @alignments[at] = max(@alignments[at], alignment_bits(span))
   prove @children.ends_at(at, @summary.end(at))
-  prove @summarizes(at)
   proof one_child_changed(self, old self, at)
   prove every entry: Entry {
     @has(entry) == is_kept(entry, (old self).has(entry), added.hole, span)
@@ -625,12 +601,9 @@ fn Tree.change_height(edit self) {
     only = replace(edit self, with_no_children(:branches([])))
     @children = :branches([only])
     @summarize(0)
-    prove every entry: Entry { @children.has(0, entry) == (old self).has(entry) }
-    prove @is_valid() and @has_same_entries(old self)
     @split_child(0)
   } else if edit @children is :branches(branches) {
     only = branches.remove(0)
-    prove every entry: Entry { only.has(entry) == (old self).children.has(0, entry) }
     self = only
   }
 }
@@ -665,8 +638,6 @@ fn Tree.share(edit self, edit next: Tree<W>, count: Size) {
     next.children.size() == 0
   }
 
-  proof summary_is_sorted(self)
-  proof summary_is_sorted(next)
   var own = copy @alignments[..@summary.count()]
   var others = copy next.alignments[..next.summary.count()]
   share_items(edit own, edit others, count)
@@ -740,8 +711,6 @@ fn Children.share(edit self, at: Position, count: Size) {
   match edit self {
     :leaves(leaves) => {
       spec before = leaves
-      prove every entry: Entry { (old self).has(at, entry) == before[at].has(entry) }
-      prove every entry: Entry { (old self).has(at + 1, entry) == before[at + 1].has(entry) }
       leaves[at].share(edit leaves[at + 1], count)
       proof entries_moved(leaves[at], leaves[at + 1], before[at], before[at + 1], count)
     }

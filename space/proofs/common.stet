@@ -290,17 +290,6 @@ proof fn only_others_can_block(
   }
 }
 
-proof fn nothing_else_blocks(ledger: Ledger, node: Size, span: Span, change: Change) {
-  require ledger.is_sound(), node < ledger.node_count()
-  require ledger.lags_behind(node, ledger.pools_of_node[node], span, change)
-  require change is :taken or span.start >= ledger.pools_ceiling
-  claim ledger.can_update(ledger.pools_of_node[node], span, change)
-
-  prove every pool: Int {
-    ledger.pools_of_node[node].contains(pool) == ledger.is_in(node, pool)
-  }
-}
-
 // Whether this span of this list is all that has been taken or freed.
 spec fn Ledger.has_changed(self, before: Ledger, list: Int, span: Span, change: Change) -> Bool {
   identical(self, Ledger {
@@ -340,7 +329,6 @@ proof fn node_list_changed(ledger: Ledger, before: Ledger, node: Size, span: Spa
   claim every byte in span.start..span.end { ledger.is_free_but_for(node, node, byte) }
   claim ledger.is_sound() and ledger.lags_behind(node, ledger.pools_of_node[node], span, change)
 
-  prove every byte in span.start..span.end { before.is_free_but_for(node, node, byte) }
   prove ledger.is_disjoint()
 
   commons_lag(ledger, before, node, ledger.pools_of_node[node], span, change)

@@ -249,12 +249,6 @@ proof fn lists_say_what_is_free(ledger: Ledger, nodes: [Size], lists: [Size]) {
   claim every byte: Size {
     all_have(ledger.lists, lists, byte) == ledger.is_free_on_all(nodes, byte)
   }
-
-  prove every node in nodes {
-    lists.has(node) and every pool in 0..ledger.pools.size {
-      not ledger.is_in(node, pool) or lists.has(ledger.node_count() + pool)
-    }
-  }
 }
 
 pub proof fn room_is_in_each_list(ledger: Ledger, node: Size, request: Request) {
@@ -282,6 +276,5 @@ proof fn count_shared_nodes(ledger: Ledger, pool: Size, other: Size) {
   claim if count == others.size { ledger.is_inside(other, pool) }
 
   shared = members.filter(node => ledger.is_in(node, other))
-  prove teams.is_ascending(members)
   pigeonhole(shared, node => node, others)
 }

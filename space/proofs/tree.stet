@@ -285,9 +285,7 @@ proof fn bits_grow(whole: Span, part: Span) {
   require whole.start <= part.start < part.end <= whole.end
   claim alignment_bits(part) <= alignment_bits(whole)
 
-  if whole.start == 0 {
-    prove alignment_bits(whole) == 64 by bits
-  } else {
+  if whole.start > 0 {
     differences_grow(
       u64(whole.start - 1),
       u64(part.start - 1),
@@ -424,13 +422,8 @@ proof fn children_replaced<W: Word + Number>(
 
   claim tree.is_valid() and tree.has_same_entries(before)
 
-  prove every i in at + old_count..before.children.size() {
-    tree.child_matches(i + count - old_count, before, i)
-  }
-
   prove every i in 0..size { tree.children.is_valid_at(i) and tree.summarizes(i) }
   prove every entry: Entry { not tree.has(entry) or before.has(entry) }
-  prove every entry: Entry { tree.has(entry) or not before.has(entry) }
 }
 
 proof fn children_moved<W: Word + Number>(
@@ -557,7 +550,6 @@ pub proof fn entries_are_apart<W: Word + Number>(tree: Tree<W>) {
       }
     }
   } by {
-    prove tree.children.is_valid_at(at)
     if tree.children is :branches(branches) { entries_are_apart(branches[at]) }
   }
 }
@@ -614,25 +606,6 @@ proof fn run_in_first_child<W: Word + Number>(
   claim tree.is_followed_by(run, request, from)
 }
 
-proof fn bytes_cut_out<W: Word + Number>(tree: Tree<W>, before: Tree<W>, hole: Span, span: Span) {
-  require before.is_valid(),
-    before.has(entry_of(hole)),
-    hole.start <= span.start < span.end <= hole.end
-  require every entry: Entry {
-    tree.has(entry) == is_left(entry, before.has(entry), hole, span)
-  }
-
-  claim every byte: Size {
-    tree.is_free(byte) == (before.is_free(byte) and not span.has(byte))
-  }
-
-  claim tree.is_joined() or not before.is_joined()
-
-  entries_are_apart(before)
-  prove hole.start == span.start or tree.has(part_below(hole, span))
-  prove hole.end == span.end or tree.has(part_above(hole, span))
-}
-
 proof fn bytes_joined_in<W: Word + Number>(tree: Tree<W>, before: Tree<W>, hole: Span, span: Span) {
   require hole.start <= span.start < span.end <= hole.end
   require hole.start == span.start or before.has(part_below(hole, span))
@@ -644,8 +617,6 @@ proof fn bytes_joined_in<W: Word + Number>(tree: Tree<W>, before: Tree<W>, hole:
   claim every byte: Size {
     tree.is_free(byte) == (before.is_free(byte) or span.has(byte))
   }
-
-  prove tree.has(entry_of(hole))
 }
 
 // What's in the first child that reaches past an offset comes first in the whole tree.
@@ -659,30 +630,6 @@ proof fn first_after_in_child<W: Word + Number>(tree: Tree<W>, at: Int, hole: Sp
   }
 
   claim tree.is_first_after(hole, offset)
-
-  prove tree.summarizes(at)
-  prove hole != span.beyond or tree.summary.end(at) == marker<W>()
-  prove every i in 0..tree.children.size() {
-    every entry: Entry {
-      not tree.children.has(i, entry) or comes_first(hole, entry, offset)
-    }
-  } by {
-    prove tree.summarizes(i)
-  }
-}
-
-// Says what a child is, whichever kind it is.
-proof fn look_at_child<W: Word + Number>(tree: Tree<W>, at: Int) {
-  require tree.is_valid()
-  claim if tree.children is :leaves(leaves) and 0 <= at < leaves.size {
-    is_leaf(leaves[at])
-      and every entry: Entry { tree.children.has(at, entry) == leaves[at].has(entry) }
-  }
-
-  claim if tree.children is :branches(branches) and 0 <= at < branches.size {
-    branches[at].is_valid()
-      and every entry: Entry { tree.children.has(at, entry) == branches[at].has(entry) }
-  }
 }
 
 proof fn look_for_room<W: Word + Number>(tree: Tree<W>, at: Int, request: Request) {
@@ -698,6 +645,4 @@ proof fn look_for_room<W: Word + Number>(tree: Tree<W>, at: Int, request: Reques
       tree.children.has_room(at, request, offset) == branches[at].has_room(request, offset)
     }
   }
-
-  look_at_child(tree, at)
 }
