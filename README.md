@@ -76,18 +76,28 @@ These times are on one core of a shared Xeon with AVX-512, and vary by a fifth f
 A subtree also has to be read if one of its holes is long enough and only a different one is aligned. Refused calls change nothing, so they never make the heap give up its pools, however slow they are.
 
 ## What's proved
-These hold for every call that returns.
-- An `allocate`, `allocate_private`, `add_team`, `free` or `put` that fails changes nothing.
-- A team's block has the size and the alignment that were asked for.
-- Allocating changes no byte that has been put.
-- `free` accepts exactly the blocks that `is_live` does, and ends that block and no other.
-- `put` accepts only a range inside a live block.
+These hold for any regions and teams, after any series of calls, for the tuned code that ships. The claims are in symheap.stet.
+- **A team gets the lowest aligned offset that's free on all its members,** with the size that it asked for. A well-formed request is refused only if there's no such offset.
+- **Every member had those bytes free and gives them up, and no other node gives up any.** The same goes for a private block and its one node.
+- **A call that fails changes nothing.** A call is a `Misuse` exactly when one of its arguments is wrong.
+- **No byte of a node is in two blocks.** Each byte of a region is either free or in a live block, so no space is lost, and no block passes its region's end. `holes` lists exactly the free bytes, in order, with no two holes touching.
+- **A private block is aligned, and is refused only if its node has no room for it,** whatever `max_detours` is.
+- **`free` gives back exactly the block's bytes, on just the nodes that had it.** It accepts exactly the live blocks and ends no other. A freed block stays dead when its place is reused.
+- **A refusal names exactly the members that have no room at its offset.** There's at least one, and the offset is aligned, so the others would fit there.
+- **`put` changes just the bytes that it's given, on that node.** So it changes no other node, and no other block. No other call changes any bytes. `get` returns what was last put there, or else zeros. Both accept exactly the ranges that are inside a live block on that node.
+- **A team has exactly the nodes that it was given,** and keeps them.
+
+They rest on `Ledger.is_valid`, in space/proofs/ledger.stet, which a new heap is proved to have and every call to keep. It covers the pools' common holes and sets, the floors and the ceilings. Each free list's type claims that its tree is sound, which covers the summaries' ends, sizes and alignments.
+
+### Where the proofs stop
+- **They're about calls that return.** It isn't proved that a call never panics, or that it ends. Indexes and sums that aren't proved safe are checked at run time, and so is every span that a tree is asked to remove or add. Writing more than 8 TiB panics.
+- **They say nothing of time or memory.** A tree that's out of balance, or a floor that's too low, would still give the right answers.
+- **They don't tie a Block or a Team to its heap.** One from another heap is taken as this heap's own if it happens to match one.
 
 ## What's only tested
-- That a team gets the lowest aligned offset that's free on all its members, and is refused only if there's none.
-- That every member gives up a team's block, and that no other node gives up space for it, or for a private block.
-- That blocks never overlap, and that freeing returns exactly their bytes.
-- Which members a refusal names, where a private block goes, and that it's refused only when its node has no room.
-- That `put` and `get` reach the right bytes of the right node, and that a freed block's handle stays dead when its place is reused.
+- That a team's refusal names the *fewest* members, at the lowest such offset.
+- Which of its node's free places a private block gets.
+- Which kind of `Misuse` a wrong call gets.
+- That calls end without a panic, that the trees stay balanced, and that the floors and ceilings are exact.
 
-The tests compare each part, and the whole heap, with a plain version that looks at every byte, and larger heaps with one that has a plain list of holes for each node. test/weather.stet checks the weather model's answers against those of the untuned package, and test/large.stet runs 65,536 nodes in one team, and half a million blocks. Indexes and sums that aren't proved safe are checked at run time, and so is every span that a tree is asked to remove or add.
+The tests compare each part, and the whole heap, with a plain version that looks at every byte. They compare larger heaps' offsets, refusals, holes and bytes with one that has a plain list of holes for each node, on up to 200 nodes and with more large teams than there are pools. test/weather.stet checks the weather model's answers against those of the untuned package, and test/large.stet runs 65,536 nodes in one team, and half a million blocks.
