@@ -43,6 +43,18 @@ fn huge_team() {
   panic("a team with a full member got a block")
 }
 
+// Node 0 is paired with every other, as a node that writes the output is. This takes well under a
+// second, unless each new pair is compared with all the earlier ones.
+fn paired_with_all() {
+  count = 65_536
+  var heap = SymmetricHeap(List.filled(count, Size(16)))
+  deadline = Clock.monotonic() + 10s
+  for node in 1..count {
+    _ = heap.add_team([0, node])
+    ensure(Clock.monotonic() < deadline, "a node's earlier teams don't slow the adding of another")
+  }
+}
+
 // On each node, the live blocks and the holes have to tile the region, with no gap or overlap.
 fn ensure_tiling(heap: SymmetricHeap, live: [Block], node_count: Size, region_size: Size) {
   var spans = List.filled_by(node_count, node => heap.holes(node))
@@ -111,5 +123,6 @@ fn main() {
   padded_blocks()
   alternating_blocks()
   huge_team()
+  paired_with_all()
   busy_grid()
 }
