@@ -55,6 +55,36 @@ fn paired_with_all() {
   }
 }
 
+// A pair replaces its block, beside a team of all nodes that has none. This takes well under a
+// second, unless each `free` keeps looking at every node.
+fn pair_in_huge_team() {
+  count = 65_536
+  var heap = SymmetricHeap(List.filled(count, Size(64)))
+  _ = heap.add_team(List.filled_by(count, node => node))
+  pair = heap.add_team([0, 1])
+  deadline = Clock.monotonic() + 10s
+  for _ in 0..1_000_000 {
+    heap.free(heap.allocate(pair, 64))
+    ensure(Clock.monotonic() < deadline, "a large team doesn't keep slowing a pair")
+  }
+}
+
+// Two large teams fill node 7 by turns, and its partner replaces a long private block. This takes
+// well under a second, unless steering keeps stepping through node 7's blocks.
+fn private_beside_full_node() {
+  block_count = 200_000
+  var heap = SymmetricHeap(List.filled(16, Size(block_count * 64)))
+  teams = [0, 7].map(first => heap.add_team(List.filled_by(8, at => first + at)))
+  _ = heap.add_team([7, 15])
+  for n in 0..block_count { _ = heap.allocate(teams[n % 2], 64) }
+
+  deadline = Clock.monotonic() + 10s
+  for _ in 0..100_000 {
+    heap.free(heap.allocate_private(15, block_count * 32))
+    ensure(Clock.monotonic() < deadline, "a teammate's blocks don't keep slowing a private one")
+  }
+}
+
 // On each node, the live blocks and the holes have to tile the region, with no gap or overlap.
 fn ensure_tiling(heap: SymmetricHeap, live: [Block], node_count: Size, region_size: Size) {
   var spans = List.filled_by(node_count, node => heap.holes(node))
@@ -124,5 +154,7 @@ fn main() {
   alternating_blocks()
   huge_team()
   paired_with_all()
+  pair_in_huge_team()
+  private_beside_full_node()
   busy_grid()
 }
