@@ -1,0 +1,91 @@
+// Runs each of many loads on a heap with pools, and on one without. Whatever work the pools cause,
+// the heap has to give them up before they make a load much slower.
+
+import symheap { NoRoom, SymmetricHeap }
+import /space/pool_set { max_pools }
+
+const block_size = 64
+const block_count = 20_000
+const region_size = 2 * block_count * block_size
+
+// A cost that the pools aren't charged for makes a load hundreds of times slower, so there's plenty
+// of room for a noisy machine.
+const sample_time = 40ms
+const allowed_factor = 10
+const allowed_extra = 2s
+
+// Node 0 is in no large team. Those start at node 1, and `turns` of them fill the lower half of the
+// region by turns, from which every `freed_step`th block is then freed.
+table Layout     | team_size: Size | turns: Size | freed_step: Size {
+  huge_and_empty | 65_536          | 0           | 0
+  one_team       | 64              | 1           | 0
+  one_with_holes | 64              | 1           | 2
+  two_by_turns   | 8               | 2           | 0
+  two_with_holes | 8               | 2           | 3
+}
+
+// Who keeps replacing a block.
+type Actor = inside_node | outside_node | inside_pair | straddling_pair | large_team
+
+type Load { layout: Layout, actor: Actor, size: Int }
+
+fn heap_for(layout: Layout, has_pools: Bool) -> SymmetricHeap {
+  spare_nodes = List.filled_by(8, at => 1 + layout.team_size + at)
+  var heap = SymmetricHeap(List.filled(1 + layout.team_size + spare_nodes.size, Size(region_size)))
+  if not has_pools {
+    for _ in 0..max_pools { _ = heap.add_team(spare_nodes) }
+  }
+
+  heap
+}
+
+// Sets up a load, and then returns how many replacements there were time for, up to `most`.
+fn run(load: Load, has_pools: Bool, most: Int, time_limit: Duration) -> Int {
+  var heap = heap_for(load.layout, has_pools)
+  members = List.filled_by(load.layout.team_size, at => 1 + at)
+  large = [heap.add_team(members), heap.add_team(members)]
+  (inside, straddling) = (heap.add_team([1, 2]), heap.add_team([0, 1]))
+  if load.layout.turns > 0 {
+    blocks =
+      List.filled_by(block_count, n => heap.allocate(large[n % load.layout.turns], block_size))
+    for n, block in blocks {
+      if load.layout.freed_step > 0 and n % load.layout.freed_step == 0 { heap.free(block) }
+    }
+  }
+
+  deadline = Clock.monotonic() + time_limit
+  for done in 0..most {
+    if Clock.monotonic() > deadline { return done }
+    heap.free(match load.actor {
+      :inside_node => heap.allocate_private(1, load.size)
+      :outside_node => heap.allocate_private(0, load.size)
+      :inside_pair => heap.allocate(inside, load.size)
+      :straddling_pair => heap.allocate(straddling, load.size)
+      :large_team => heap.allocate(large[0], load.size)
+    })
+  }
+
+  most
+}
+
+fn main() -> u8 {
+  var slow_loads = 0
+  for layout in Layout.all {
+    for actor in Actor.all {
+      for size in [block_size, 2 * block_size, region_size] {
+        load = Load { layout, actor, size }
+
+        // A refused call changes nothing, so it can't be charged. NOTES.md asks the owner about
+        // that.
+        count = run(load, false, Int.max_value(), sample_time) catch NoRoom(_) { continue }
+        done = run(load, true, count, sample_time * allowed_factor + allowed_extra)
+        if done < count {
+          Console.print("{layout.name}, {actor.name}, {size} bytes: only {done} of {count} in time")
+          slow_loads += 1
+        }
+      }
+    }
+  }
+
+  if slow_loads > 0 { 1 } else { 0 }
+}
