@@ -73,7 +73,11 @@ fn Ledger.follow_node(edit self, node: Size, span: Span, change: Change) {
   claim @has_same_free_bytes(old self) and @keeps_records(old self)
 
   own = @pools_of_node[node]
-  if own.is_empty() { return }
+  if own.is_empty() {
+    @settle()  // Steering may have been charged for a teammate's pools.
+    return
+  }
+
   if change is :taken or span.start >= @pools_ceiling {
     @update_all(own, span, change)
   } else {

@@ -99,16 +99,17 @@ inline fn Offer.next_hole(edit self, list: FreeList, request: Request, candidate
   found.hole()
 }
 
-// Returns the lowest offset in `bounds` where the block fits on all the members.
+// Returns the lowest offset in `bounds` where the block fits in all the offers' lists.
 pub fn lowest_common_fit(
   lists: [FreeList],
-  members: [Size],
+  edit offers: [Offer],
   request: Request,
   bounds: Span,
 ) -> Size? {
+  from lists
+
   start = try bounds.lowest_fit(request, 0)
   offsets = Span { start, end: bounds.end - request.size + 1 }
-  var offers = members.map(list => Offer(list))
   lowest_agreed(lists, edit offers, request, offsets)
 }
 
@@ -199,11 +200,13 @@ pub simd fn lowest_agreed(
   }
 }
 
-// Returns the lowest hole that the members have in common, and that has a byte of `place`.
-pub fn common_hole_in(lists: [FreeList], members: [Size], place: Span) -> Span? {
-  at = try lowest_common_fit(lists, members, span.one_byte, place)
+// Returns the lowest hole that the offers' lists have in common, and that has a byte of `place`.
+pub fn common_hole_in(lists: [FreeList], edit offers: [Offer], place: Span) -> Span? {
+  from lists
+
+  at = try lowest_common_fit(lists, edit offers, span.one_byte, place)
   var common = span.everywhere
-  for member in members { common = common.overlap(lists[member].hole_after(at)) }
+  for offer in offers { common = common.overlap(lists[offer.list].hole_after(at)) }
   common
 }
 

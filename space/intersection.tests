@@ -1,10 +1,15 @@
 import random
 import ./plain
 
+fn common_fit(lists: [FreeList], members: [Size], request: Request, bounds: Span) -> Size? {
+  var offers = members.map(list => Offer(list))
+  lowest_common_fit(lists, edit offers, request, bounds)
+}
+
 fn fit(pictures: [Str], size: Size, alignment: Size) -> Size? {
   lists = pictures.map(picture => plain.list_of(picture))
   members = List.filled_by(lists.size, node => Size(node))
-  lowest_common_fit(lists, members, Request { size, alignment }, Span { start: 0, end: 99 })
+  common_fit(lists, members, Request { size, alignment }, Span { start: 0, end: 99 })
 }
 
 test fit {
@@ -31,7 +36,7 @@ test "it agrees with trying every offset in turn" (seed: u32) {
         and members.all(node => plain.has_room(pictures[node], offset, size))
     })
 
-    expect lowest_common_fit(lists, members, Request { size, alignment }, bounds) == expected
+    expect common_fit(lists, members, Request { size, alignment }, bounds) == expected
   }
 }
 
@@ -44,9 +49,9 @@ test "it finds every common fit in turn, across many leaves" (seed: u32) {
   var bounds = Span { start: 0, end: 1300 }
   for offset in 0..bounds.end by request.alignment {
     if not pictures.all(picture => plain.has_room(picture, offset, request.size)) { continue }
-    expect lowest_common_fit(lists, members, request, bounds) == offset
+    expect common_fit(lists, members, request, bounds) == offset
     bounds.start = offset + 1
   }
 
-  expect lowest_common_fit(lists, members, request, bounds) is none
+  expect common_fit(lists, members, request, bounds) is none
 }

@@ -328,13 +328,22 @@ pub fn Ledger.highest_fit(
 }
 
 // Returns the team's lowest common hole that has a byte of `place`.
-pub fn Ledger.common_hole_in(self, team: Size, place: Span) -> Span? {
+pub fn Ledger.common_hole_in(self, team: Size, place: Span, edit lookups: Int) -> Span? {
   if @pool_of_team[team] is some(pool) {
     hole = @commons[pool].hole_after(place.start)
     return if hole.start < place.end { hole } else { none }
   }
 
-  intersection.common_hole_in(@lists, @lists_for(@teams.members[team]), place)
+  var offers = @lists_for(@teams.members[team]).map(list => intersection.Offer(list))
+  found = intersection.common_hole_in(@lists, edit offers, place)
+
+  // The first look at each pool is free. Steering asks many times for each block, and charging for
+  // those looks would lose a grid its pools as soon as its neighbors were paired.
+  for offer in offers {
+    if offer.list >= @node_count() and offer.lookups > 1 { lookups += offer.lookups - 1 }
+  }
+
+  found
 }
 
 pub fn Ledger.holes(self, node: Size) -> List<Span> {
@@ -457,7 +466,13 @@ pub fn Ledger.free_for_node(edit self, node: Size, span: Span) {
 
 fn Ledger.move_floor(edit self, node: Size, floor: Size) {
   proved require @is_laid_out() and @has_true_pool_floors()
-  claim identical(self, Ledger { ..old self, floors: @floors, pool_floors: @pool_floors })
+  claim identical(self, Ledger {
+    ..old self,
+    floors: @floors,
+    pool_floors: @pool_floors,
+    credit: @credit,
+  })
+
   claim @floors == (old @floors).with_item_at(node, floor)
     and @pool_floors.size == old @pool_floors.size
   claim @has_true_pool_floors()
@@ -475,7 +490,9 @@ fn Ledger.move_floor(edit self, node: Size, floor: Size) {
     if floor < @pool_floors[pool] {
       @pool_floors[pool] = floor
     } else if before == @pool_floors[pool] {
-      @pool_floors[pool] = @lowest_floor(@teams.members[@pools[pool].team])
+      members = @teams.members[@pools[pool].team]
+      @pool_floors[pool] = @lowest_floor(members)
+      @credit -= members.size / floors_per_lookup
     }
   }
 }

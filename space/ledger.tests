@@ -88,3 +88,19 @@ test "the pools are given up if a small team keeps having to step between their 
 
   expect ledger.pool_count() == 0
 }
+
+test "steering isn't charged for one look at a teammate's pool, but is for stepping through it" {
+  var ledger = Ledger(List.filled(1 + min_pooled_members, region_size)), lookups = 0
+  large = ledger.add_team(run_of_nodes(1, min_pooled_members))
+  (alone, pair) = (ledger.add_team([1]), ledger.add_team([0, 1]))
+  everything = Span { start: 0, end: region_size }
+  expect ledger.common_hole_in(pair, everything, edit lookups) == everything and lookups == 0
+
+  for _ in 0..region_size by 2 {
+    _ = ledger.allocate(large, 1)
+    _ = ledger.allocate(alone, 1)
+  }
+
+  expect ledger.common_hole_in(pair, everything, edit lookups) is none
+  expect lookups == region_size / 2 - 1
+}

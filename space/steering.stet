@@ -29,7 +29,7 @@ pub fn private_fit(
     invariant ledger.has_room(node, request, offset)
 
     place = request.at(offset)
-    ceiling = shareable_start(ledger, node, place) else return offset
+    ceiling = shareable_start(ledger, node, place, edit lookups) else return offset
     offset = ledger.highest_fit(node, request, ceiling, edit lookups) else break
   }
 
@@ -37,9 +37,9 @@ pub fn private_fit(
 }
 
 // If one of the node's teams could share a byte of `place`, returns where its common hole starts.
-fn shareable_start(ledger: Ledger, node: Size, place: Span) -> Size? {
+fn shareable_start(ledger: Ledger, node: Size, place: Span, edit lookups: Int) -> Size? {
   for team in ledger.teams.innermost[node] {
-    if ledger.common_hole_in(team, place) is some(hole) { return hole.start }
+    if ledger.common_hole_in(team, place, edit lookups) is some(hole) { return hole.start }
   }
 
   none

@@ -299,6 +299,7 @@ spec fn Ledger.has_changed(self, before: Ledger, list: Int, span: Span, change: 
     pool_floors: @pool_floors,
     ceilings: @ceilings,
     pools_ceiling: @pools_ceiling,
+    credit: @credit,
   })
     and @lists.size == before.lists.size
     and @floors.size == before.floors.size
