@@ -73,7 +73,18 @@ These times are on one core of a shared Xeon with AVX-512, and vary by a fifth f
 | The same, and then naming the blockers | 170 ms | 180 ms |
 | bench/unusual: making a heap of three nodes, and ten calls on it | 3.5 us | 2 us |
 
-A subtree also has to be read if one of its holes is long enough and only a different one is aligned. Refused calls change nothing, so they never make the heap give up its pools, however slow they are.
+### Loads that are slow
+In these, a call's time grows with the number of blocks or nodes, so the whole load's grows faster than its size.
+
+| Load | Example |
+|-|-|
+| A small team's members have many holes that never line up. Every search passes them all again. | Three nodes in three pairs, which take 64-byte blocks by turns: 12 s for 60,000 blocks |
+| Many holes are long enough for a block, but not once it's aligned. | 200,000 aligned 4 KiB pages, after every other one of 200,000 blocks of 5,000 bytes is freed: 38 s |
+| Calls are refused on a node that two large teams have filled by turns. A refusal changes nothing, so it never makes the heap give up its pools. | 3 to 11 ms for each refusal, with 200,000 blocks on the node |
+| The pools stop paying after a long run in which they did. They're kept until they've cost all that they saved. | 200,000 blocks for a pair and a team of eight by turns: 0.1 s on a new heap, but 113 s after a million blocks for all 1,024 nodes |
+| The pools are given up, so each block is recorded on every member. | 100,000 blocks for a pair and all 1,024 nodes by turns: 10 s and 900 MB |
+| Each node of a huge team frees a private block in turn. | 5 s for 65,536 nodes |
+| Every node is in very many teams. | Adding all 523,776 pairs of 1,024 nodes: 19 s |
 
 ## What's proved
 These hold for any regions and teams, after any series of calls, for the tuned code that ships. The claims are in symheap.stet.
@@ -83,7 +94,7 @@ These hold for any regions and teams, after any series of calls, for the tuned c
 - **No byte of a node is in two blocks.** Each byte of a region is either free or in a live block, so no space is lost, and no block passes its region's end. `holes` lists exactly the free bytes, in order, with no two holes touching.
 - **A private block is aligned, and is refused only if its node has no room for it,** whatever `max_detours` is.
 - **`free` gives back exactly the block's bytes, on just the nodes that had it.** It accepts exactly the live blocks and ends no other. A freed block stays dead when its place is reused.
-- **A refusal names exactly the members that have no room at its offset.** There's at least one, and the offset is aligned, so the others would fit there.
+- **A refusal names exactly the members that have no room at its offset.** There's at least one, and any others would fit there. That it's the best offset is only tested, so the proof alone would allow one where every member is in the way.
 - **`put` changes just the bytes that it's given, on that node.** So it changes no other node, and no other block. No other call changes any bytes. `get` returns what was last put there, or else zeros. Both accept exactly the ranges that are inside a live block on that node.
 - **A team has exactly the nodes that it was given,** and keeps them.
 
@@ -92,12 +103,13 @@ They rest on `Ledger.is_valid`, in space/proofs/ledger.stet, which a new heap is
 ### Where the proofs stop
 - **They're about calls that return.** It isn't proved that a call never panics, or that it ends. Indexes and sums that aren't proved safe are checked at run time, and so is every span that a tree is asked to remove or add. Writing more than 8 TiB panics.
 - **They say nothing of time or memory.** A tree that's out of balance, or a floor that's too low, would still give the right answers.
-- **They don't tie a Block or a Team to its heap.** One from another heap is taken as this heap's own if it happens to match one.
+- **They don't tie a Block or a Team to its heap.** Another heap's first team is taken as this heap's first, whatever its members, and so on. If two heaps have had the same calls, `free` or `put` with one's block acts on the other's, and gives no `Misuse`.
 
 ## What's only tested
 - That a team's refusal names the *fewest* members, at the lowest such offset.
 - Which of its node's free places a private block gets.
 - Which kind of `Misuse` a wrong call gets.
 - That calls end without a panic, that the trees stay balanced, and that the floors and ceilings are exact.
+- That pools which cost more than they save are given up.
 
-The tests compare each part, and the whole heap, with a plain version that looks at every byte. They compare larger heaps' offsets, refusals, holes and bytes with one that has a plain list of holes for each node, on up to 200 nodes and with more large teams than there are pools. test/weather.stet checks the weather model's answers against those of the untuned package, and test/large.stet runs 65,536 nodes in one team, and half a million blocks.
+The tests compare each part, and the whole heap, with a plain version that looks at every byte. They compare larger heaps' offsets, refusals, holes and bytes with one that has a plain list of holes for each node, on up to 200 nodes and with more large teams than there are pools. test/weather.stet checks the weather model's answers against those of the untuned package, and test/large.stet runs 65,536 nodes in one team, and half a million blocks. test/many_teams.stet times adding teams around a few busy nodes, and test/pools_pay.stet times loads with and without pools.

@@ -342,7 +342,7 @@ pub fn SymmetricHeap.get(self, block: Block, node: Int, at: Int, edit into: [u8]
   @regions.get(node, offset, edit into)
 }
 
-// Whether the block is from this heap, and hasn't been freed.
+// Whether the block hasn't been freed. One from another heap may pass for one of this heap's.
 pub fn SymmetricHeap.is_live(self, block: Block) -> Bool { @blocks.has(block) }
 
 // Returns a node's free stretches, lowest first. No two of them touch.
