@@ -3,9 +3,6 @@
 ## Open questions
 SPEC.md leaves these open. Each has the answer that the package gives today.
 
-- **Which members "prevent a fit"?** Often no member is full, and their holes just don't line up. A refusal names the fewest members without which the rest would fit, and the offset where the rest would. If several sets are that small, it's the one at the lowest offset.
-- **What is "space that teams could share"?** A byte that's free on every member of a team of two or more. A private block looks from the top down for a place with no such byte for any of its node's teams. Failing that it takes the highest place that's free, since teams fill from the bottom.
-- **Should steering count space that a team could share later?** It goes by what's free now. That packs an uneven load better than staying at the top does, but leaves smaller common holes once team blocks are freed (README.md has the figures). If real models free their team blocks between phases, the default for `max_detours` should be 0.
 - **Must a Team or a Block from another heap be refused?** It's refused only if it matches nothing in this heap. So a program with several heaps that mixes them up can silently take space on the wrong nodes, or free the wrong block. To refuse it, each heap would need an id, which the caller would have to pass in or let it draw at random.
 - **Which "hopeless stretches" have to be skipped quickly?** Those where one member's holes are all too short or have no aligned offset. Holes that never line up, or are too short once aligned, are passed one by one in every search, which takes minutes at a few hundred thousand blocks (README.md lists the slow loads). Keeping small teams' common holes, and each subtree's best size for each alignment, would cure those, but slow every other call.
 - **May a refused call rearrange the heap's records?** Today it changes nothing at all, so refusals on a node that large teams have filled stay slow, at milliseconds each. If it had only to leave every node's space and bytes alone, it could give up the pools, but that one call might then take seconds and much memory.
@@ -24,5 +21,7 @@ SPEC.md leaves these open. Each has the answer that the package gives today.
 - A block has at least one byte. A region may have none.
 - A team needs at least one member, and listing a node twice is refused. Two teams may have the same members, and a team is never removed.
 - Regions may differ in size. A member whose region ends too soon counts as being in the way.
+- A refusal names the fewest members without which the rest would fit. If several sets are that small, it names the one at the lowest offset.
+- Steering counts a byte as shareable if it's free on every member of one of the node's teams of two or more.
 - If no member has room anywhere, a refusal names them all, at offset 0. A private block's refusal names its node, at offset 0.
 - Bytes that were never written read as zero. Freeing doesn't clear a block, so a new one holds whatever was last written there.

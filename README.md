@@ -13,7 +13,7 @@ fn main() {
 
   wind = heap.allocate(west, 1000)                 // At 0 on nodes 0 and 1.
   rain = heap.allocate(east, 1000, alignment: 64)  // At 1024 on nodes 1 and 2.
-  scratch = heap.allocate_private(2, 800)          // At 200, where `east` has no room anyway.
+  scratch = heap.allocate_private(2, 800)          // At 3296, the top of node 2.
   Console.print("{wind.offset} {rain.offset} {scratch.offset}")
 
   heap.put(rain, 2, 0, "drizzle")  // This goes to the start of node 2's copy.
@@ -29,7 +29,7 @@ demo/main.stet is a longer example, which draws the regions. Build it with `stet
 
 | Call | What it does |
 |-|-|
-| `SymmetricHeap(region_sizes, max_detours = 8)` | Makes a node for each size, of up to 2^56 bytes. Only the 2 KiB pages that are written take memory, up to 8 TiB in all. |
+| `SymmetricHeap(region_sizes, max_detours = 0)` | Makes a node for each size, of up to 2^56 bytes. Only the 2 KiB pages that are written take memory, up to 8 TiB in all. |
 | `add_team(nodes)`, `members(team)` | Adds a team at any time, and lists its nodes. |
 | `allocate(team, size, alignment = 8)` | Takes the lowest aligned offset that's free on every member. An alignment is a power of two. |
 | `allocate_private(node, size, alignment = 8)` | Takes space on one node, out of its teams' way. |
@@ -42,14 +42,14 @@ A Block has an `offset`, a `size` and an `owner`. Use a Block or a Team only wit
 A call that fails changes nothing. `NoRoom` has the `blockers`, which are the fewest members without which the rest would fit, and the `offset` where the rest would. `Misuse` is for a wrong argument, such as a block that was already freed.
 
 ## Where private blocks go
-Teams fill from the bottom, and private blocks from the top. But a private block first looks for *stranded* space, which none of its node's teams could use because some teammate has already taken it. It steps down past at most `max_detours` shareable stretches, and otherwise takes the highest place.
+Teams fill from the bottom, and private blocks from the top. By default a private block takes the highest place that's free, which leaves the most for teams to share once they free their blocks.
 
-Stranded space becomes shareable again when the teammate frees it, and the private block is then in the way. **If your team blocks come and go while private ones stay, pass `max_detours: 0`,** which keeps private blocks at the top. bench/steering measures both sides, on 16 nodes in overlapping pairs:
+**If your team blocks stay, you can pass `max_detours: 8`,** which packs an uneven load better. A private block then first looks for *stranded* space, which none of its node's teams could use because some teammate has already taken it. It steps down past at most `max_detours` shareable stretches, and otherwise takes the highest place. But stranded space becomes shareable again when the teammate frees it, and the private block is then in the way. bench/steering measures both sides, on 16 nodes in overlapping pairs:
 
 | Private blocks | Memory in use at the first refusal | Largest common hole once team blocks are freed |
 |-|-|-|
-| Steered | 71%, or 53% on an uneven load | 22% of a region, or 43% |
-| At the top | 71%, or 47% | 70%, or 68% |
+| Steered, with 8 detours | 71%, or 53% on an uneven load | 22% of a region, or 43% |
+| At the top, as by default | 71%, or 47% | 70%, or 68% |
 | At the lowest fit, as a team of one gets | 75%, or 76% | 15%, or 45% |
 
 ## Speed

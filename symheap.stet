@@ -18,8 +18,8 @@ pub type Span = span.Span
 // This suits an array of F64s.
 pub const default_alignment = 8
 
-// More than this gains little in bench/steering.
-pub const default_max_detours = 8
+// Models free their team blocks between phases, and a steered private block is then in the way.
+pub const default_max_detours = 0
 
 pub type SymmetricHeap {
   ledger: Ledger,

@@ -52,15 +52,37 @@ test "a refusal reads as a sentence" {
 }
 
 test "a private block leaves alone the only space that its node's team could share" {
-  var heap = SymmetricHeap([200, 200, 200])
+  var heap = SymmetricHeap([200, 200, 200], max_detours: 8)
   left = heap.add_team([0, 1])
   _ = heap.allocate(heap.add_team([1, 2]), 104)
   expect heap.allocate_private(0, 96).offset == 8
   expect heap.allocate(left, 96).offset == 104
 }
 
+// Places a private block during a pair's phase, and returns its offset and the team of all nodes.
+fn run_phase(edit heap: SymmetricHeap) -> (Size, Team) {
+  teams = [heap.add_team([0, 1]), heap.add_team([0, 1, 2]), heap.add_team([1, 2])]
+  shared = heap.allocate(teams[0], 2000)
+  own = heap.allocate_private(2, 100)
+  heap.free(shared)
+  (own.offset, teams[1])
+}
+
+test "by default a private block stays at the top, out of the way of a later phase" {
+  var heap = SymmetricHeap([4096, 4096, 4096])
+  (offset, world) = run_phase(edit heap)
+  expect offset == 3992 and heap.allocate(world, 3000).offset == 0
+}
+
+test "a steered private block can be in the way of a later phase" {
+  var heap = SymmetricHeap([4096, 4096, 4096], max_detours: 8)
+  (offset, world) = run_phase(edit heap)
+  expect offset == 1896
+  expect heap.allocate(world, 3000) fails NoRoom { blockers: [2], offset: 0 }
+}
+
 test "a team of one has nobody to share with, so it doesn't steer private blocks" {
-  var heap = SymmetricHeap([200, 104])
+  var heap = SymmetricHeap([200, 104], max_detours: 8)
   _ = heap.add_team([1])
   _ = heap.allocate(heap.add_team([0]), 8)
   _ = heap.add_team([0, 1])
@@ -68,7 +90,7 @@ test "a team of one has nobody to share with, so it doesn't steer private blocks
 }
 
 test "a private block is refused only when its node has no room" {
-  var heap = SymmetricHeap([100, 100])
+  var heap = SymmetricHeap([100, 100], max_detours: 8)
   _ = heap.add_team([0, 1])
   heap.free(heap.allocate_private(0, 100))
   expect heap.allocate_private(0, 61, 1).offset == 39
@@ -141,7 +163,7 @@ test "each member has its own copy of a block" {
 }
 
 test "a transfer has to stay inside a block that's on that node" {
-  var heap = SymmetricHeap([64, 64, 64, 64]), two = [u8(7); 2]
+  var heap = SymmetricHeap([64, 64, 64, 64], max_detours: 8), two = [u8(7); 2]
   block = heap.allocate(heap.add_team([0, 2]), 4)
   own = heap.allocate_private(1, 4)
   before = heap
@@ -162,7 +184,7 @@ test "a transfer has to stay inside a block that's on that node" {
 }
 
 test "a large team's block can't be reached on a node outside the team" {
-  var heap = SymmetricHeap(List.filled(9, Size(4)))
+  var heap = SymmetricHeap(List.filled(9, Size(4)), max_detours: 8)
   block = heap.allocate(heap.add_team([0, 1, 2, 3, 4, 5, 6, 7]), 4)
   own = heap.allocate_private(8, 4)
   expect heap.ledger.pool_count() == 1 and own.offset == block.offset

@@ -29,7 +29,7 @@ fn draw(heap: SymmetricHeap, blocks: [(Char, Block)]) {
 }
 
 fn main() {
-  var heap = SymmetricHeap(List.filled(node_count, region_size))
+  var heap = SymmetricHeap(List.filled(node_count, region_size), max_detours: 8)
   atmosphere = heap.add_team([0, 1])
   coupler = heap.add_team([1, 2])
   ocean = heap.add_team([2, 3])

@@ -23,6 +23,8 @@ pub fn private_fit(
 
   prove not ledger.is_free(node, span.everywhere.end)
   highest = try ledger.highest_fit(node, request, span.everywhere.end, edit lookups)
+  if max_detours == 0 { return highest }
+
   var offset = highest
   for _ in 0..=max_detours {
     // Each detour leads to another place that's free, so whichever one is returned is safe to take.

@@ -30,7 +30,7 @@ fn alternating_blocks() {
 // Node 0 is full, node 1 has room only where most have none, and the rest agree with each other.
 fn huge_team() {
   count = 65_536
-  var heap = SymmetricHeap(List.filled(count, Size(16)))
+  var heap = SymmetricHeap(List.filled(count, Size(16)), max_detours: 8)
   world = heap.add_team(List.filled_by(count, node => node))
   _ = heap.allocate(heap.add_team(List.filled_by(count - 2, node => node + 2)), 8)
   _ = heap.allocate_private(0, 16)
@@ -73,7 +73,7 @@ fn pair_in_huge_team() {
 // well under a second, unless steering keeps stepping through node 7's blocks.
 fn private_beside_full_node() {
   block_count = 200_000
-  var heap = SymmetricHeap(List.filled(16, Size(block_count * 64)))
+  var heap = SymmetricHeap(List.filled(16, Size(block_count * 64)), max_detours: 8)
   teams = [0, 7].map(first => heap.add_team(List.filled_by(8, at => first + at)))
   _ = heap.add_team([7, 15])
   for n in 0..block_count { _ = heap.allocate(teams[n % 2], 64) }
@@ -112,7 +112,7 @@ fn busy_grid() {
   side = 32
   node_count = side * side
   region_size = 1 << 22
-  var heap = SymmetricHeap(List.filled(node_count, Size(region_size)))
+  var heap = SymmetricHeap(List.filled(node_count, Size(region_size)), max_detours: 8)
   rows = List.filled_by(side, row => heap.add_team(List.filled_by(side, at => row * side + at)))
   columns =
     List.filled_by(side, column => heap.add_team(List.filled_by(side, at => at * side + column)))

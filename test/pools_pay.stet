@@ -31,7 +31,8 @@ type Load { layout: Layout, actor: Actor, size: Int }
 
 fn heap_for(layout: Layout, has_pools: Bool) -> SymmetricHeap {
   spare_nodes = List.filled_by(8, at => 1 + layout.team_size + at)
-  var heap = SymmetricHeap(List.filled(1 + layout.team_size + spare_nodes.size, Size(region_size)))
+  sizes = List.filled(1 + layout.team_size + spare_nodes.size, Size(region_size))
+  var heap = SymmetricHeap(sizes, max_detours: 8)
   if not has_pools {
     for _ in 0..max_pools { _ = heap.add_team(spare_nodes) }
   }

@@ -9,7 +9,8 @@ type Kind = private | line | world
 type Grid { heap: SymmetricHeap, node_count: Size, lines: List<Team>, world: Team }
 
 fn Grid.new(side: Size, region_size: Size) -> Grid {
-  var heap = SymmetricHeap(List.filled(side * side, region_size)), lines = List<Team>()
+  var heap = SymmetricHeap(List.filled(side * side, region_size), max_detours: 8)
+  var lines = List<Team>()
   world = heap.add_team(List.filled_by(side * side, node => node))
   for line in 0..side {
     lines.push(heap.add_team(List.filled_by(side, at => line * side + at)))
@@ -105,7 +106,7 @@ fn time_search(title: Str, edit heap: SymmetricHeap, nodes: [Int], size: Int, al
 
 fn fragmented() {
   count = 1_000_000
-  var heap = SymmetricHeap(List.filled(1024, Size(count * 128 + 4096)))
+  var heap = SymmetricHeap(List.filled(1024, Size(count * 128 + 4096)), max_detours: 8)
   perforate(edit heap, 0, count, 1, 63)
   perforate(edit heap, 1, count, 65, 63)
   _ = heap.allocate(heap.add_team([2]), count * 128)

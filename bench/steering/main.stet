@@ -11,7 +11,7 @@ const run_count = 50
 table Policy | title: Str    | max_detours: Size {
   lowest     | "lowest fit"  | 0
   highest    | "highest fit" | 0
-  steered    | "steered"     | symheap.default_max_detours
+  steered    | "steered"     | 8
 }
 
 // In an uneven load, every third node allocates privately, and the pairs between them do most of

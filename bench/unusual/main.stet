@@ -16,7 +16,7 @@ table Load | nodes: Size | teams: Size | members: Size | region_bits: Size | ste
 }
 
 fn run(load: Load, edit rng: random.Rng) -> Int {
-  var heap = SymmetricHeap(List.filled(load.nodes, Size(1 << load.region_bits)))
+  var heap = SymmetricHeap(List.filled(load.nodes, Size(1 << load.region_bits)), max_detours: 8)
   nodes = List.filled_by(load.nodes, node => node)
   teams = List.filled_by(load.teams, _ => heap.add_team(rng.sample(nodes, load.members)))
   var live = List<Block>(), sum = 0

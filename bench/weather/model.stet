@@ -38,7 +38,8 @@ type Model {
 }
 
 fn Model.new(region_size: Size) -> Model {
-  var heap = SymmetricHeap(List.filled(node_count, region_size)), lines = List<Team>()
+  var heap = SymmetricHeap(List.filled(node_count, region_size), max_detours: 8)
+  var lines = List<Team>()
   for line in 0..side {
     lines.push(heap.add_team(List.filled_by(side, at => line * side + at)))
     lines.push(heap.add_team(List.filled_by(side, at => at * side + line)))
