@@ -2,7 +2,12 @@
 
 part of symheap
 
-type Blocks { slots: List<Slot> = [], vacant_slots: List<Size> = [], next_serial: Int = 0 }
+type Blocks {
+  heap_id: Int,
+  slots: List<Slot> = [],
+  vacant_slots: List<Size> = [],
+  next_serial: Int = 0,
+}
   claim every slot in @slots { slot.size == 0 or slot.serial < @next_serial }
   claim every at in 0..@vacant_slots.size {
     @vacant_slots[at] < @slots.size

@@ -25,7 +25,7 @@ pub type SymmetricHeap {
   ledger: Ledger,
   regions: Regions,
   max_detours: Size,
-  blocks: Blocks = Blocks {},
+  blocks: Blocks,
   region_sizes: ProofOnly<List<Size>>,
 }
   // No byte of a node is in two blocks at once.
@@ -123,9 +123,13 @@ pub Misuse is Shown {
 //
 // `max_detours` is how many shareable stretches `allocate_private` will step past, as it looks for
 // space that no team could use. With 0, a private block always takes the highest place.
+//
+// If a program has several heaps, give each its own `id`, so that it refuses the others' teams and
+// blocks.
 pub fn SymmetricHeap.new(
   region_sizes: [Size],
   max_detours: Size = default_max_detours,
+  id: Int = 0,
 ) -> SymmetricHeap {
   claim result.region_sizes == region_sizes and every block: Block { not result.is_live(block) }
   claim every node: Size {
@@ -136,6 +140,7 @@ pub fn SymmetricHeap.new(
     ledger: Ledger(region_sizes),
     regions: Regions(),
     max_detours,
+    blocks: Blocks { heap_id: id },
     region_sizes: proof_only(region_sizes),
   }
 }

@@ -196,3 +196,30 @@ test "a large team's block can't be reached on a node outside the team" {
   expect heap.get(block, 8, 0, edit two) fails :not_on_node(8)
   expect two == [7, 7] and text_in(heap, own, 8) == "mine" and text_in(heap, block, 7) == "ours"
 }
+
+test "a heap refuses the teams and blocks of one with another id, though they had like calls" {
+  var a = SymmetricHeap([4096, 4096, 4096], id: 1), b = SymmetricHeap([4096, 4096, 4096], id: 2)
+  a_team = a.add_team([0, 1])
+  x = a.allocate(a_team, 1000)
+  y = b.allocate(b.add_team([1, 2]), 1000)
+  expect x.offset == 0 and y.offset == 0
+  b.put(y, 2, 0, "rain")
+
+  var four = [u8(7); 4]
+  expect not b.is_live(x)
+  expect b.put(x, 2, 0, "snow") fails :unknown_block
+  expect b.get(x, 2, 0, edit four) fails :unknown_block
+  expect b.free(x) fails :unknown_block
+  expect b.allocate(a_team, 8) fails Misuse.unknown_team
+  expect b.members(a_team) fails :unknown_team
+  expect b.is_live(y) and text_in(b, y, 2).starts_with("rain") and four == [7; 4]
+  expect b.holes(2) == [hole(1000, 4096)] and a.is_live(x)
+
+  :team(owner) = x.owner else panic("x is a team's")
+  expect a.allocate(owner, 8).offset == 1000
+  expect b.allocate(owner, 8) fails Misuse.unknown_team
+
+  var twin = copy a
+  expect twin.free(x) succeeds
+  expect a.is_live(x) and not twin.is_live(x)
+}
