@@ -32,7 +32,7 @@ inline fn Blocks.has(self, block: Block) -> Bool {
 }
 
 fn Blocks.add(edit self, owner: Owner, offset: Size, size: Size) -> Block {
-  proved require size > 0
+  proved require size > 0 and (owner is not :team(team) or team.heap_id == @heap_id)
   claim result.owner == owner and result.offset == offset and result.size == size
   claim result.serial == old @next_serial
     and @next_serial > result.serial
@@ -41,7 +41,7 @@ fn Blocks.add(edit self, owner: Owner, offset: Size, size: Size) -> Block {
 
   slot = @vacant_slots.pop() else @slots.size
   if slot == @slots.size { @slots.push(Slot {}) }
-  block = Block { offset, size, owner, slot, serial: @next_serial }
+  block = Block { offset, size, owner, slot, serial: @next_serial, heap_id: @heap_id }
   @slots[slot] = Slot.of(block)
   @next_serial += 1
   block

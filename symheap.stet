@@ -49,6 +49,9 @@ pub type SymmetricHeap {
   claim @ledger.is_valid()
   claim every block: Block { not @blocks.has(block) or is_recorded(@ledger, block) }
 
+  // No block from a heap with another id is live here, so `free`, `put` and `get` refuse it.
+  claim every block: Block { block.heap_id == @blocks.heap_id or not @blocks.has(block) }
+
   // A block that has been freed stays dead, whatever takes its place.
   claim every pub method {
     every block: Block { @was_freed(block) or not (old self).was_freed(block) }
@@ -57,10 +60,12 @@ pub type SymmetricHeap {
   // Only `put` changes what a node holds, and only `add_team` changes the teams.
   claim every pub method except [put] { identical(@regions, old @regions) }
   claim every pub method except [add_team] { @ledger.teams.members == old @ledger.teams.members }
-  claim every pub method { @region_sizes == old @region_sizes }
+  claim every pub method {
+    @region_sizes == old @region_sizes and @blocks.heap_id == old @blocks.heap_id
+  }
 
-// Nothing ties a Team or a Block to one heap, so use it only with the heap that it came from.
-pub type Team { index: Size }
+// A Team or a Block has the id of the heap that it came from.
+pub type Team { index: Size, heap_id: Int }
 
 pub type Owner = team(Team) | node(Size)
 
@@ -71,7 +76,8 @@ pub type Block {
   pub readonly owner: Owner,
   slot: Size,
   serial: Int,
-}
+  heap_id: Int,
+} where owner is not :team(team) or team.heap_id == heap_id
 
 pub Team is Equal
 pub Block is Equal
@@ -131,6 +137,7 @@ pub fn SymmetricHeap.new(
   max_detours: Size = default_max_detours,
   id: Int = 0,
 ) -> SymmetricHeap {
+  claim result.blocks.heap_id == id
   claim result.region_sizes == region_sizes and every block: Block { not result.is_live(block) }
   claim every node: Size {
     every byte: Size { result.byte_at(node, byte) == 0 }
@@ -173,7 +180,7 @@ pub fn SymmetricHeap.add_team(edit self, nodes: [Int]) -> Team fails Misuse {
 
   index = @ledger.add_team(members)
   proof team_was_added(@ledger, old @ledger, @blocks)
-  Team { index }
+  Team { index, heap_id: @blocks.heap_id }
 }
 
 // Returns a team's nodes, in ascending order.
@@ -417,7 +424,9 @@ spec fn is_request(size: Int, alignment: Int) -> Bool {
 
 spec fn SymmetricHeap.has_node(self, node: Int) -> Bool { 0 <= node < @region_sizes.size }
 
-spec fn SymmetricHeap.has_team(self, team: Team) -> Bool { team.index < @ledger.teams.members.size }
+spec fn SymmetricHeap.has_team(self, team: Team) -> Bool {
+  team.heap_id == @blocks.heap_id and team.index < @ledger.teams.members.size
+}
 
 spec fn SymmetricHeap.nodes_of(self, team: Team) -> [Size] { nodes_of(@ledger, :team(team)) }
 
