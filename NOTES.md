@@ -3,7 +3,6 @@
 ## Open questions
 SPEC.md leaves these open. Each has the answer that the package gives today.
 
-- **Must a Team or a Block from another heap be refused?** It's refused only if it matches nothing in this heap. So a program with several heaps that mixes them up can silently take space on the wrong nodes, or free the wrong block. To refuse it, each heap would need an id, which the caller would have to pass in or let it draw at random.
 - **Which "hopeless stretches" have to be skipped quickly?** Those where one member's holes are all too short or have no aligned offset. Holes that never line up, or are too short once aligned, are passed one by one in every search, which takes minutes at a few hundred thousand blocks (README.md lists the slow loads). Keeping small teams' common holes, and each subtree's best size for each alignment, would cure those, but slow every other call.
 - **May a refused call rearrange the heap's records?** Today it changes nothing at all, so refusals on a node that large teams have filled stay slow, at milliseconds each. If it had only to leave every node's space and bytes alone, it could give up the pools, but that one call might then take seconds and much memory.
 - **How long should the heap keep pools that have stopped paying?** Until they've cost all that they saved, which can be minutes. A limit would end that sooner, but pools that are given up never come back, so a short bad phase could then slow the rest of a run.
@@ -16,6 +15,7 @@ SPEC.md leaves these open. Each has the answer that the package gives today.
 5. Freeing a block gives back exactly its bytes, and only once.
 6. When my team is refused, the members that are named really are in the way, and the others would fit without them.
 7. Steering never costs me a private block: I get one whenever my node has room for it.
+8. A Team or a Block from a heap with another id never reads, writes, takes or frees anything in mine.
 
 ## Other rules
 - A block has at least one byte. A region may have none.

@@ -29,7 +29,7 @@ demo/main.stet is a longer example, which draws the regions. Build it with `stet
 
 | Call | What it does |
 |-|-|
-| `SymmetricHeap(region_sizes, max_detours = 0)` | Makes a node for each size, of up to 2^56 bytes. Only the 2 KiB pages that are written take memory, up to 8 TiB in all. |
+| `SymmetricHeap(region_sizes, max_detours = 0, id = 0)` | Makes a node for each size, of up to 2^56 bytes. Only the 2 KiB pages that are written take memory, up to 8 TiB in all. |
 | `add_team(nodes)`, `members(team)` | Adds a team at any time, and lists its nodes. |
 | `allocate(team, size, alignment = 8)` | Takes the lowest aligned offset that's free on every member. An alignment is a power of two. |
 | `allocate_private(node, size, alignment = 8)` | Takes space on one node, out of its teams' way. |
@@ -37,7 +37,9 @@ demo/main.stet is a longer example, which draws the regions. Build it with `stet
 | `put(block, node, at, bytes)`, `get(block, node, at, edit into)` | Writes or reads one node's copy, from `at` bytes into the block. |
 | `holes(node)` | Lists a node's free stretches. |
 
-A Block has an `offset`, a `size` and an `owner`. Use a Block or a Team only with the heap that it came from.
+A Block has an `offset`, a `size` and an `owner`.
+
+**If you have several heaps, give each its own `id`,** which can be any Int. A heap refuses a Team or a Block from a heap with another id, as `:unknown_team` or `:unknown_block`, and `is_live` says false. **Heaps with the same id aren't told apart,** and that includes copies, and heaps that were left with the default of 0. If two of those have had like calls, one's Team or Block is taken for the other's, so `free` or `put` can act on the wrong block.
 
 A call that fails changes nothing. `NoRoom` has the `blockers`, which are the fewest members without which the rest would fit, and the `offset` where the rest would. `Misuse` is for a wrong argument, such as a block that was already freed.
 
@@ -96,6 +98,7 @@ These hold for any regions and teams, after any series of calls, for the tuned c
 - **`free` gives back exactly the block's bytes, on just the nodes that had it.** It accepts exactly the live blocks and ends no other. A freed block stays dead when its place is reused.
 - **A refusal names exactly the members that have no room at its offset.** There's at least one, and any others would fit there. That it's the best offset is only tested, so the proof alone would allow one where every member is in the way.
 - **`put` changes just the bytes that it's given, on that node.** So it changes no other node, and no other block. No other call changes any bytes. `get` returns what was last put there, or else zeros. Both accept exactly the ranges that are inside a live block on that node.
+- **A Team or a Block from a heap with another id is refused** as a `Misuse` by every call that takes one, and is never live. So it reads, writes, takes and frees nothing.
 - **A team has exactly the nodes that it was given,** and keeps them.
 
 They rest on `Ledger.is_valid`, in space/proofs/ledger.stet, which a new heap is proved to have and every call to keep. It covers the pools' common holes and sets, the floors and the ceilings. Each free list's type claims that its tree is sound, which covers the summaries' ends, sizes and alignments.
@@ -103,7 +106,7 @@ They rest on `Ledger.is_valid`, in space/proofs/ledger.stet, which a new heap is
 ### Where the proofs stop
 - **They're about calls that return.** It isn't proved that a call never panics, or that it ends. Indexes and sums that aren't proved safe are checked at run time, and so is every span that a tree is asked to remove or add. Writing more than 8 TiB panics.
 - **They say nothing of time or memory.** A tree that's out of balance, or a floor that's too low, would still give the right answers.
-- **They don't tie a Block or a Team to its heap.** Another heap's first team is taken as this heap's first, whatever its members, and so on. If two heaps have had the same calls, `free` or `put` with one's block acts on the other's, and gives no `Misuse`.
+- **They don't tell apart heaps that have the same id.**
 
 ## What's only tested
 - That a team's refusal names the *fewest* members, at the lowest such offset.

@@ -28,7 +28,10 @@ inline fn Slot.of(block: Block) -> Slot {
 }
 
 inline fn Blocks.has(self, block: Block) -> Bool {
-  block.size > 0 and block.slot < @slots.size and @slots[block.slot] == Slot.of(block)
+  block.heap_id == @heap_id
+    and block.size > 0
+    and block.slot < @slots.size
+    and @slots[block.slot] == Slot.of(block)
 }
 
 fn Blocks.add(edit self, owner: Owner, offset: Size, size: Size) -> Block {

@@ -188,6 +188,7 @@ pub fn SymmetricHeap.members(self, team: Team) -> [Size] fails Misuse {
   claim succeeds == @has_team(team)
   claim if succeeds { result == @nodes_of(team) }
 
+  if team.heap_id != @blocks.heap_id { fail :unknown_team }
   @ledger.teams.members.get(team.index) else fail :unknown_team
 }
 
@@ -226,7 +227,7 @@ pub fn SymmetricHeap.allocate(
   }
 
   request = checked_request(size, alignment)
-  members = @ledger.teams.members.get(team.index) else fail Misuse.unknown_team
+  members = @members(team)
   var lookups = 0
   offset =
     @ledger.lowest_fit(team.index, request, edit lookups) else fail @no_room(members, request)
@@ -354,7 +355,7 @@ pub fn SymmetricHeap.get(self, block: Block, node: Int, at: Int, edit into: [u8]
   @regions.get(node, offset, edit into)
 }
 
-// Whether the block hasn't been freed. One from another heap may pass for one of this heap's.
+// Whether the block is from a heap with this one's id, and hasn't been freed.
 pub fn SymmetricHeap.is_live(self, block: Block) -> Bool { @blocks.has(block) }
 
 // Returns a node's free stretches, lowest first. No two of them touch.

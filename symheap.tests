@@ -223,3 +223,9 @@ test "a heap refuses the teams and blocks of one with another id, though they ha
   expect twin.free(x) succeeds
   expect a.is_live(x) and not twin.is_live(x)
 }
+
+test "any two ids that differ keep private blocks apart too, and the default is 0" (id: Int) {
+  var plain = SymmetricHeap([64]), other = SymmetricHeap([64], id: id)
+  (own, theirs) = (plain.allocate_private(0, 8), other.allocate_private(0, 8))
+  expect plain.is_live(theirs) == (id == 0) and other.is_live(own) == (id == 0)
+}
