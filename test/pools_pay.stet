@@ -1,5 +1,5 @@
 // Runs each of many loads on a heap with pools, and on one without. Whatever work the pools cause,
-// the heap has to give them up before they make a load much slower.
+// the heap has to give them up before they make a load much slower, however much they've saved.
 
 import symheap { NoRoom, SymmetricHeap }
 import /space/pool_set { max_pools }
@@ -29,20 +29,29 @@ type Actor = inside_node | outside_node | inside_pair | straddling_pair | large_
 
 type Load { layout: Layout, actor: Actor, size: Int }
 
-fn heap_for(layout: Layout, has_pools: Bool) -> SymmetricHeap {
-  spare_nodes = List.filled_by(8, at => 1 + layout.team_size + at)
+// What has become of the pools before a load starts.
+type Past = used_up | new | well_paid
+
+// The past happens on spare nodes, which the load doesn't use.
+fn heap_for(layout: Layout, past: Past) -> SymmetricHeap {
+  spare_nodes = List.filled_by(4096, at => 1 + layout.team_size + at)
   sizes = List.filled(1 + layout.team_size + spare_nodes.size, Size(region_size))
   var heap = SymmetricHeap(sizes, max_detours: 8)
-  if not has_pools {
-    for _ in 0..max_pools { _ = heap.add_team(spare_nodes) }
+  match past {
+    :used_up => for _ in 0..max_pools { _ = heap.add_team(spare_nodes[..8]) }
+    :new => {}
+    :well_paid => {
+      team = heap.add_team(spare_nodes)
+      for _ in 0..100_000 { heap.free(heap.allocate(team, block_size)) }
+    }
   }
 
   heap
 }
 
 // Sets up a load, and then returns how many replacements there were time for, up to `most`.
-fn run(load: Load, has_pools: Bool, most: Int, time_limit: Duration) -> Int {
-  var heap = heap_for(load.layout, has_pools)
+fn run(load: Load, past: Past, most: Int, time_limit: Duration) -> Int {
+  var heap = heap_for(load.layout, past)
   members = List.filled_by(load.layout.team_size, at => 1 + at)
   large = [heap.add_team(members), heap.add_team(members)]
   (inside, straddling) = (heap.add_team([1, 2]), heap.add_team([0, 1]))
@@ -78,10 +87,12 @@ fn main() -> u8 {
 
         // A refused call changes nothing, so it can't be charged. NOTES.md asks the owner about
         // that.
-        count = run(load, false, Int.max_value(), sample_time) catch NoRoom(_) { continue }
-        done = run(load, true, count, sample_time * allowed_factor + allowed_extra)
-        if done < count {
-          Console.print("{layout.name}, {actor.name}, {size} bytes: only {done} of {count} in time")
+        count = run(load, :used_up, Int.max_value(), sample_time) catch NoRoom(_) { continue }
+        for past in [Past.new, Past.well_paid] {
+          done = run(load, past, count, sample_time * allowed_factor + allowed_extra)
+          if done == count { continue }
+          name = "{past.name}, {layout.name}, {actor.name}, {size} bytes"
+          Console.print("{name}: only {done} of {count} in time")
           slow_loads += 1
         }
       }
