@@ -5,7 +5,6 @@ SPEC.md leaves these open. Each has the answer that the package gives today.
 
 - **Which "hopeless stretches" have to be skipped quickly?** Those where one member's holes are all too short or have no aligned offset. Holes that never line up, or are too short once aligned, are passed one by one in every search, which takes minutes at a few hundred thousand blocks (README.md lists the slow loads). Keeping small teams' common holes, and each subtree's best size for each alignment, would cure those, but slow every other call.
 - **May a refused call rearrange the heap's records?** Today it changes nothing at all, so refusals on a node that large teams have filled stay slow, at milliseconds each. If it had only to leave every node's space and bytes alone, it could give up the pools, but that one call might then take seconds and much memory.
-- **How long should the heap keep pools that have stopped paying?** Until they've cost all that they saved, which can be minutes. A limit would end that sooner, but pools that are given up never come back, so a short bad phase could then slow the rest of a run.
 
 ## Rules that must always hold
 1. My team's block is at the same offset on every member, or else no member has changed.

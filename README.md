@@ -59,6 +59,7 @@ Teams fill from the bottom, and private blocks from the top. By default a privat
 - **Other blocks are recorded on each of their nodes.** The members of a small team take turns to move a candidate offset up to where they next have room, so a stretch that's hopeless for any one of them is skipped.
 - **Each list is a B+ tree** that knows the best size and alignment in each subtree, and is searched with vector instructions. It's quickest in regions under 4 GiB.
 - **If the pools cost more than they save, the heap gives them up,** and those teams then run at about the speed that they had before tuning. That happens if a few nodes are in very many large teams, or if a small team's blocks keep alternating with a large one's. No answer changes.
+- **Pools never come back, and what they saved earlier keeps them for only a few tenths of a second.** So a load like that makes large teams slower for the rest of the heap's life, even after a long good run. The call that gives them up copies each large team's blocks to all its members, which can take seconds and much memory.
 
 These times are on one core of a shared Xeon with AVX-512, and vary by a fifth from run to run.
 
@@ -83,7 +84,6 @@ In these, a call's time grows with the number of blocks or nodes, so the whole l
 | A small team's members have many holes that never line up. Every search passes them all again. | Three nodes in three pairs, which take 64-byte blocks by turns: 12 s for 60,000 blocks |
 | Many holes are long enough for a block, but not once it's aligned. | 200,000 aligned 4 KiB pages, after every other one of 200,000 blocks of 5,000 bytes is freed: 38 s |
 | Calls are refused on a node that two large teams have filled by turns. A refusal changes nothing, so it never makes the heap give up its pools. | 3 to 11 ms for each refusal, with 200,000 blocks on the node |
-| The pools stop paying after a long run in which they did. They're kept until they've cost all that they saved. | 200,000 blocks for a pair and a team of eight by turns: 0.1 s on a new heap, but 113 s after a million blocks for all 1,024 nodes |
 | The pools are given up, so each block is recorded on every member. | 100,000 blocks for a pair and all 1,024 nodes by turns: 10 s and 900 MB |
 | Each node of a huge team frees a private block in turn. | 5 s for 65,536 nodes |
 | Every node is in very many teams. | Adding all 523,776 pairs of 1,024 nodes: 19 s |

@@ -10,13 +10,18 @@ part of ledger
 // This is some tens of milliseconds, so that a short bad patch doesn't lose the pools for good.
 const opening_credit = 1 << 20
 
+// However much the pools have saved, a later load has to wait for only this much before they go.
+const max_credit = 1 << 22
+
 // What a call earns for each node's list that it would have had to search or edit.
 const credit_per_node = 4
 
 // About this many nodes' floors can be read in the time of one lookup.
 const floors_per_lookup = 8
 
-fn Ledger.earn(edit self, node_count: Size) { @credit += credit_per_node * node_count }
+fn Ledger.earn(edit self, node_count: Size) {
+  @credit = min(@credit + credit_per_node * node_count, max_credit)
+}
 
 // Charges for the lookups in pools that it took to place a block.
 pub fn Ledger.charge(edit self, lookups: Int) { @credit -= lookups }
