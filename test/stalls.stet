@@ -1,7 +1,7 @@
 // Loads that once took from 20 s to over a minute. Each timed part now takes a fraction of a
 // second.
 
-import symheap { SymmetricHeap }
+import symheap { NoRoom, SymmetricHeap }
 
 const time_limit = 2s
 
@@ -10,6 +10,44 @@ fn ensure(holds: Bool, rule: Str) {
 }
 
 fn first_nodes(count: Size) -> List<Int> { List.filled_by(count, node => node) }
+
+fn refusal_of(request: fn() -> symheap.Block fails NoRoom | symheap.Misuse) -> NoRoom? {
+  _ = request() catch NoRoom(refusal) { return refusal }
+  none
+}
+
+fn refusals_on_a_full_node() {
+  var heap = SymmetricHeap(List.filled(16, Size(6_400_000)))
+  large = [heap.add_team(first_nodes(16)), heap.add_team(first_nodes(8))]
+  pair = heap.add_team([0, 1])
+  blocks = List.filled_by(200_000, n => heap.allocate(large[n % 2], 32))
+  for n, block in blocks { heap.put(block, n % 8, 0, u64(n).le_bytes()) }
+  holes = first_nodes(16).map(node => heap.holes(node))
+
+  deadline = Clock.monotonic() + time_limit
+  for _ in 0..1000 {
+    refusals = [
+      refusal_of(() => heap.allocate_private(0, 32)),
+      refusal_of(() => heap.allocate(pair, 32)),
+      refusal_of(() => heap.allocate(large[0], 32)),
+    ]
+
+    ensure(refusals[0] == NoRoom { blockers: [0], offset: 0 }, "a full node is named")
+    ensure(refusals[1] == NoRoom { blockers: [0, 1], offset: 0 }, "a full pair is named")
+    ensure(
+      refusals[2] == NoRoom { blockers: [0, 1, 2, 3, 4, 5, 6, 7], offset: 32 },
+      "the fewest members are named",
+    )
+    ensure(Clock.monotonic() < deadline, "refusals on a full node are quick")
+  }
+
+  ensure(first_nodes(16).map(node => heap.holes(node)) == holes, "a refusal changes no hole")
+  var seen = [u8(0); 8]
+  for n, block in blocks {
+    heap.get(block, n % 8, 0, edit seen)
+    ensure(heap.is_live(block) and seen == u64(n).le_bytes(), "a refusal changes no block")
+  }
+}
 
 fn after_a_good_run() {
   var heap = SymmetricHeap(List.filled(1024, Size(1 << 30)))
@@ -24,4 +62,7 @@ fn after_a_good_run() {
   }
 }
 
-fn main() { after_a_good_run() }
+fn main() {
+  refusals_on_a_full_node()
+  after_a_good_run()
+}
