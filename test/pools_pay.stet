@@ -14,17 +14,19 @@ const sample_time = 40ms
 const allowed_factor = 10
 const allowed_extra = 2s
 
-// Node 0 is in no large team. Those start at node 1, and `turns` of them fill the lower half of the
-// region by turns, from which every `freed_step`th block is then freed.
-table Layout     | team_size: Size | turns: Size | freed_step: Size {
-  huge_and_empty | 65_536          | 0           | 0
-  one_team       | 64              | 1           | 0
-  one_with_holes | 64              | 1           | 2
-  two_by_turns   | 8               | 2           | 0
-  two_with_holes | 8               | 2           | 3
+// Node 0 is in no large team. Those start at node 1, and `turns` of them fill one or both `halves`
+// of the region by turns, from which every `freed_step`th block is then freed.
+table Layout      | team_size: Size | turns: Size | halves: Size | freed_step: Size {
+  huge_and_empty  | 65_536          | 0           | 0            | 0
+  one_team        | 64              | 1           | 1            | 0
+  one_with_holes  | 64              | 1           | 1            | 2
+  two_by_turns    | 8               | 2           | 1            | 0
+  two_with_holes  | 8               | 2           | 1            | 3
+  full            | 8               | 2           | 2            | 0
+  full_with_holes | 64              | 3           | 2            | 5
 }
 
-// Who keeps replacing a block.
+// Who keeps asking for a block, and frees it unless it was refused.
 type Actor = inside_node | outside_node | inside_pair | straddling_pair | large_team
 
 type Load { layout: Layout, actor: Actor, size: Int }
@@ -49,15 +51,15 @@ fn heap_for(layout: Layout, past: Past) -> SymmetricHeap {
   heap
 }
 
-// Sets up a load, and then returns how many replacements there were time for, up to `most`.
+// Sets up a load, and then returns how many requests there were time for, up to `most`.
 fn run(load: Load, past: Past, most: Int, time_limit: Duration) -> Int {
   var heap = heap_for(load.layout, past)
   members = List.filled_by(load.layout.team_size, at => 1 + at)
-  large = [heap.add_team(members), heap.add_team(members)]
+  large = List.filled_by(max(2, load.layout.turns), _ => heap.add_team(members))
   (inside, straddling) = (heap.add_team([1, 2]), heap.add_team([0, 1]))
   if load.layout.turns > 0 {
-    blocks =
-      List.filled_by(block_count, n => heap.allocate(large[n % load.layout.turns], block_size))
+    count = load.layout.halves * block_count
+    blocks = List.filled_by(count, n => heap.allocate(large[n % load.layout.turns], block_size))
     for n, block in blocks {
       if load.layout.freed_step > 0 and n % load.layout.freed_step == 0 { heap.free(block) }
     }
@@ -72,7 +74,7 @@ fn run(load: Load, past: Past, most: Int, time_limit: Duration) -> Int {
       :inside_pair => heap.allocate(inside, load.size)
       :straddling_pair => heap.allocate(straddling, load.size)
       :large_team => heap.allocate(large[0], load.size)
-    })
+    }) catch NoRoom(_) {}
   }
 
   most
@@ -84,10 +86,7 @@ fn main() -> u8 {
     for actor in Actor.all {
       for size in [block_size, 2 * block_size, region_size] {
         load = Load { layout, actor, size }
-
-        // A refused call changes nothing, so it can't be charged. NOTES.md asks the owner about
-        // that.
-        count = run(load, :used_up, Int.max_value(), sample_time) catch NoRoom(_) { continue }
+        count = run(load, :used_up, Int.max_value(), sample_time)
         for past in [Past.new, Past.well_paid] {
           done = run(load, past, count, sample_time * allowed_factor + allowed_extra)
           if done == count { continue }
