@@ -4,7 +4,6 @@
 SPEC.md leaves these open. Each has the answer that the package gives today.
 
 - **Which "hopeless stretches" have to be skipped quickly?** Those where one member's holes are all too short or have no aligned offset. Holes that never line up, or are too short once aligned, are passed one by one in every search, which takes minutes at a few hundred thousand blocks (README.md lists the slow loads). Keeping small teams' common holes, and each subtree's best size for each alignment, would cure those, but slow every other call.
-- **May a refused call rearrange the heap's records?** Today it changes nothing at all, so refusals on a node that large teams have filled stay slow, at milliseconds each. If it had only to leave every node's space and bytes alone, it could give up the pools, but that one call might then take seconds and much memory.
 
 ## Rules that must always hold
 1. My team's block is at the same offset on every member, or else no member has changed.
@@ -15,6 +14,7 @@ SPEC.md leaves these open. Each has the answer that the package gives today.
 6. When my team is refused, the members that are named really are in the way, and the others would fit without them.
 7. Steering never costs me a private block: I get one whenever my node has room for it.
 8. A Team or a Block from a heap with another id never reads, writes, takes or frees anything in mine.
+9. A call that fails changes nothing that I can see, then or later.
 
 ## Other rules
 - A block has at least one byte. A region may have none.

@@ -41,7 +41,7 @@ A Block has an `offset`, a `size` and an `owner`.
 
 **If you have several heaps, give each its own `id`,** which can be any Int. A heap refuses a Team or a Block from a heap with another id, as `:unknown_team` or `:unknown_block`, and `is_live` says false. **Heaps with the same id aren't told apart,** and that includes copies, and heaps that were left with the default of 0. If two of those have had like calls, one's Team or Block is taken for the other's, so `free` or `put` can act on the wrong block.
 
-A call that fails changes nothing. `NoRoom` has the `blockers`, which are the fewest members without which the rest would fit, and the `offset` where the rest would. `Misuse` is for a wrong argument, such as a block that was already freed.
+A call that fails changes nothing that you can see, then or later. `NoRoom` has the `blockers`, which are the fewest members without which the rest would fit, and the `offset` where the rest would. `Misuse` is for a wrong argument, such as a block that was already freed.
 
 ## Where private blocks go
 Teams fill from the bottom, and private blocks from the top. By default a private block takes the highest place that's free, which leaves the most for teams to share once they free their blocks.
@@ -58,7 +58,7 @@ Teams fill from the bottom, and private blocks from the top. By default a privat
 - **A large team's block is recorded once.** Each of the first 256 teams of eight or more nodes has a free list of its own, a *pool*, and a second list of the holes that its members have in common. A search reads only that one.
 - **Other blocks are recorded on each of their nodes.** The members of a small team take turns to move a candidate offset up to where they next have room, so a stretch that's hopeless for any one of them is skipped.
 - **Each list is a B+ tree** that knows the best size and alignment in each subtree, and is searched with vector instructions. It's quickest in regions under 4 GiB.
-- **If the pools cost more than they save, the heap gives them up,** and those teams then run at about the speed that they had before tuning. That happens if a few nodes are in very many large teams, or if a small team's blocks keep alternating with a large one's. No answer changes.
+- **If the pools cost more than they save, the heap gives them up,** and those teams then run at about the speed that they had before tuning. That happens if a few nodes are in very many large teams, if a small team's blocks keep alternating with a large one's, or if calls keep being refused on a node that large teams have filled. No answer changes.
 - **Pools never come back, and what they saved earlier keeps them for only a few tenths of a second.** So a load like that makes large teams slower for the rest of the heap's life, even after a long good run. The call that gives them up copies each large team's blocks to all its members, which can take seconds and much memory.
 
 These times are on one core of a shared Xeon with AVX-512, and vary by a fifth from run to run.
@@ -83,7 +83,6 @@ In these, a call's time grows with the number of blocks or nodes, so the whole l
 |-|-|
 | A small team's members have many holes that never line up. Every search passes them all again. | Three nodes in three pairs, which take 64-byte blocks by turns: 12 s for 60,000 blocks |
 | Many holes are long enough for a block, but not once it's aligned. | 200,000 aligned 4 KiB pages, after every other one of 200,000 blocks of 5,000 bytes is freed: 38 s |
-| Calls are refused on a node that two large teams have filled by turns. A refusal changes nothing, so it never makes the heap give up its pools. | 3 to 11 ms for each refusal, with 200,000 blocks on the node |
 | The pools are given up, so each block is recorded on every member. | 100,000 blocks for a pair and all 1,024 nodes by turns: 10 s and 900 MB |
 | Each node of a huge team frees a private block in turn. | 5 s for 65,536 nodes |
 | Every node is in very many teams. | Adding all 523,776 pairs of 1,024 nodes: 19 s |
@@ -92,7 +91,7 @@ In these, a call's time grows with the number of blocks or nodes, so the whole l
 These hold for any regions and teams, after any series of calls, for the tuned code that ships. The claims are in symheap.stet.
 - **A team gets the lowest aligned offset that's free on all its members,** with the size that it asked for. A well-formed request is refused only if there's no such offset.
 - **Every member had those bytes free and gives them up, and no other node gives up any.** The same goes for a private block and its one node.
-- **A call that fails changes nothing.** A call is a `Misuse` exactly when one of its arguments is wrong.
+- **A call that fails leaves the holes, the live blocks, the teams and the bytes as they were.** A `NoRoom` may rearrange the heap's records of them, and a `Misuse` changes nothing at all. A call is a `Misuse` exactly when one of its arguments is wrong.
 - **No byte of a node is in two blocks.** Each byte of a region is either free or in a live block, so no space is lost, and no block passes its region's end. `holes` lists exactly the free bytes, in order, with no two holes touching.
 - **A private block is aligned, and is refused only if its node has no room for it,** whatever `max_detours` is.
 - **`free` gives back exactly the block's bytes, on just the nodes that had it.** It accepts exactly the live blocks and ends no other. A freed block stays dead when its place is reused.
@@ -111,6 +110,7 @@ They rest on `Ledger.is_valid`, in space/proofs/ledger.stet, which a new heap is
 ## What's only tested
 - That a team's refusal names the *fewest* members, at the lowest such offset.
 - Which of its node's free places a private block gets.
+- That those two answers don't depend on how the records are arranged, and so aren't changed by an earlier refusal.
 - Which kind of `Misuse` a wrong call gets.
 - That calls end without a panic, that the trees stay balanced, and that the floors and ceilings are exact.
 - That pools which cost more than they save are given up.

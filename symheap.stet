@@ -1,7 +1,7 @@
 // A symmetric heap, which gives a block the same offset on every member of a team, even when teams
 // overlap and their members also allocate privately.
 //
-// Nodes are numbered from 0. A call that fails changes nothing.
+// Nodes are numbered from 0. A call that fails changes nothing that a caller can see.
 
 pub module
 
@@ -48,9 +48,6 @@ pub type SymmetricHeap {
 
   claim @ledger.is_valid()
   claim every block: Block { not @blocks.has(block) or is_recorded(@ledger, block) }
-
-  // No block from a heap with another id is live here, so `free`, `put` and `get` refuse it.
-  claim every block: Block { block.heap_id == @blocks.heap_id or not @blocks.has(block) }
 
   // A block that has been freed stays dead, whatever takes its place.
   claim every pub method {
@@ -179,7 +176,7 @@ pub fn SymmetricHeap.add_team(edit self, nodes: [Int]) -> Team fails Misuse {
   }
 
   index = @ledger.add_team(members)
-  proof team_was_added(@ledger, old @ledger, @blocks)
+  proof nothing_was_moved(@ledger, old @ledger, @blocks)
   Team { index, heap_id: @blocks.heap_id }
 }
 
@@ -199,7 +196,8 @@ pub fn SymmetricHeap.allocate(
   size: Int,
   alignment: Int = default_alignment,
 ) -> Block fails NoRoom | Misuse {
-  claim if fails { identical(self, old self) }
+  claim if fails Misuse(_) { identical(self, old self) }
+  claim if fails { @is_only_rearranged(old self) }
   claim (fails Misuse(_)) == not (is_request(size, alignment) and @has_team(team))
   claim if succeeds {
     result.size == size and result.offset % alignment == 0 and result.owner == :team(team)
@@ -229,8 +227,8 @@ pub fn SymmetricHeap.allocate(
   request = checked_request(size, alignment)
   members = @members(team)
   var lookups = 0
-  offset =
-    @ledger.lowest_fit(team.index, request, edit lookups) else fail @no_room(members, request)
+  offset = @ledger.lowest_fit(team.index, request, edit lookups)
+    else fail @no_room(copy members, request, edit lookups)
 
   @ledger.charge(lookups)
   @ledger.take_for_team(team.index, request.at(offset))
@@ -247,7 +245,8 @@ pub fn SymmetricHeap.allocate_private(
   size: Int,
   alignment: Int = default_alignment,
 ) -> Block fails NoRoom | Misuse {
-  claim if fails { identical(self, old self) }
+  claim if fails Misuse(_) { identical(self, old self) }
+  claim if fails { @is_only_rearranged(old self) }
   claim (fails Misuse(_)) == not (is_request(size, alignment) and @has_node(node))
   claim if succeeds {
     result.size == size
@@ -272,8 +271,10 @@ pub fn SymmetricHeap.allocate_private(
   owner = @known_node(node)
   @ledger.prefetch(owner)
   var lookups = 0
-  offset = steering.private_fit(@ledger, owner, request, @max_detours, edit lookups)
-    else fail NoRoom { blockers: [owner], offset: 0 }
+  offset = steering.private_fit(@ledger, owner, request, @max_detours, edit lookups) else {
+    @charge_refusal([owner], [owner], request, lookups)
+    fail NoRoom { blockers: [owner], offset: 0 }
+  }
 
   @ledger.charge(lookups)
   @ledger.take_for_node(owner, request.at(offset))
@@ -356,7 +357,12 @@ pub fn SymmetricHeap.get(self, block: Block, node: Int, at: Int, edit into: [u8]
 }
 
 // Whether the block is from a heap with this one's id, and hasn't been freed.
-pub fn SymmetricHeap.is_live(self, block: Block) -> Bool { @blocks.has(block) }
+pub fn SymmetricHeap.is_live(self, block: Block) -> Bool {
+  // So `free`, `put` and `get` refuse a block with another id.
+  claim if result { block.heap_id == @blocks.heap_id }
+
+  @blocks.has(block)
+}
 
 // Returns a node's free stretches, lowest first. No two of them touch.
 pub fn SymmetricHeap.holes(self, node: Int) -> List<Span> fails Misuse {
@@ -370,14 +376,38 @@ pub fn SymmetricHeap.holes(self, node: Int) -> List<Span> fails Misuse {
 
 pub fn Block.span(self) -> Span { Span { start: @offset, end: @offset + @size } }
 
-fn SymmetricHeap.no_room(self, members: [Size], request: Request) -> NoRoom {
+fn SymmetricHeap.no_room(
+  edit self,
+  members: [Size],
+  request: Request,
+  edit lookups: Int,
+) -> NoRoom {
   proved require @ledger.are_nodes(members)
-  claim result.offset % request.alignment == 0
+  claim @is_only_rearranged(old self) and result.offset % request.alignment == 0
   claim result.blockers
     == members.filter(node => not @has_room(node, result.offset, request.size, request.alignment))
 
-  nearest = blockers.nearest_fit(@ledger, members, request)
+  nearest = blockers.nearest_fit(@ledger, members, request, edit lookups)
+  @charge_refusal(members, nearest.blockers, request, lookups)
+  prove every node: Size {
+    @has_room(node, nearest.offset, request.size, request.alignment)
+      == (old @ledger).has_room(node, request, nearest.offset)
+  }
+
   NoRoom { blockers: nearest.blockers, offset: nearest.offset }
+}
+
+fn SymmetricHeap.charge_refusal(
+  edit self,
+  nodes: [Size],
+  in_the_way: [Size],
+  request: Request,
+  lookups: Int,
+) {
+  claim @is_only_rearranged(old self)
+
+  @ledger.charge_refusal(nodes, in_the_way, request, lookups)
+  proof nothing_was_moved(@ledger, old @ledger, @blocks)
 }
 
 // Returns where a transfer starts in the node's region, if it stays inside a block that's there.
@@ -462,6 +492,15 @@ spec fn SymmetricHeap.was_freed(self, block: Block) -> Bool {
 
 spec fn SymmetricHeap.has_same_space(self, before: SymmetricHeap) -> Bool {
   identical(@blocks, before.blocks) and @ledger.has_same_free_bytes(before.ledger)
+}
+
+// Whether all that differs is how the same teams' and the same free bytes' records are kept.
+spec fn SymmetricHeap.is_only_rearranged(self, before: SymmetricHeap) -> Bool {
+  @has_same_space(before)
+    and identical(@ledger.teams, before.ledger.teams)
+    and identical(@regions, before.regions)
+    and @region_sizes == before.region_sizes
+    and @max_detours == before.max_detours
 }
 
 // Whether this block is the only one that's new, and its bytes were free and are the only ones that

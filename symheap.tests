@@ -1,3 +1,5 @@
+import random
+
 fn hole(start: Size, end: Size) -> Span { Span { start, end } }
 
 // A heap has no `==`, since one of its fields is only for proofs. This compares all the others.
@@ -23,6 +25,49 @@ test "a block that doesn't fit on one member is taken from none" {
   expect heap.allocate(team, 41) fails NoRoom { blockers: [2], offset: 0 }
   expect is_same(heap, before)
   expect heap.allocate(team, 40).offset == 0
+}
+
+// Asks for a block, or frees one, and returns the answer.
+fn random_call(edit heap: SymmetricHeap, teams: [Team], edit live: List<Block>, seed: Int) -> Text {
+  var rng = random.new(seed)
+  if rng.chance(0.5) {
+    heap.free(live.swap_remove(rng.below(live.size)))
+    return ""
+  }
+
+  size = 1 + rng.below(16)
+  block = {
+    if rng.chance(0.5) {
+      heap.allocate(teams[rng.below(teams.size)], size)
+    } else {
+      heap.allocate_private(rng.below(16), size)
+    }
+  } catch NoRoom(refusal) {
+    return "{refusal}"
+  }
+
+  live.push(block)
+  "{block.offset}"
+}
+
+test "refusals that cost a heap its pools change no later answer" {
+  var heap = SymmetricHeap(List.filled(16, Size(8000)), max_detours: each(0, 8))
+  teams = [16, 8, 2].map(count => heap.add_team(List.filled_by(count, node => node)))
+  var live = List.filled_by(1000, n => heap.allocate(teams[n % 2], 8))
+  var twin = copy heap, twin_live = copy live
+  while heap.ledger.pool_count() > 0 {
+    expect heap.allocate(teams[1], 8) fails NoRoom { .. }
+    expect heap.allocate(teams[2], 8) fails NoRoom { .. }
+    expect heap.allocate_private(0, 8) fails NoRoom { .. }
+  }
+
+  for seed in 0..1000 {
+    expect random_call(edit heap, teams, edit live, seed)
+      == random_call(edit twin, teams, edit twin_live, seed)
+  }
+
+  expect live == twin_live and twin.ledger.pool_count() == 2
+  for node in 0..16 { expect heap.holes(node) == twin.holes(node) }
 }
 
 test "clearing the place that a refusal names lets the block in" {

@@ -37,7 +37,7 @@ proof fn live_block_is_in_bounds(ledger: Ledger, block: Block) {
   }
 }
 
-proof fn team_was_added(ledger: Ledger, before: Ledger, blocks: Blocks) {
+proof fn nothing_was_moved(ledger: Ledger, before: Ledger, blocks: Blocks) {
   require agree(before, blocks), ledger.keeps_records(before)
   require before.teams.members.is_prefix_of(ledger.teams.members)
   claim agree(ledger, blocks)

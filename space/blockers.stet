@@ -30,8 +30,14 @@ type Search {
   is_finished: Bool = false,
 }
 
-// Of the offsets with the fewest blockers, this returns the lowest. That's only tested.
-pub fn nearest_fit(ledger: Ledger, members: [Size], request: Request) -> NearestFit {
+// Of the offsets with the fewest blockers, this returns the lowest. That's only tested. It adds to
+// `lookups` those that it made in pools.
+pub fn nearest_fit(
+  ledger: Ledger,
+  members: [Size],
+  request: Request,
+  edit lookups: Int,
+) -> NearestFit {
   proved require ledger.is_valid() and ledger.are_nodes(members)
   claim result.offset % request.alignment == 0
   claim result.blockers == members.filter(node => not ledger.has_room(node, request, result.offset))
@@ -51,6 +57,7 @@ pub fn nearest_fit(ledger: Ledger, members: [Size], request: Request) -> Nearest
     offset = search.try_stretch(offset)
   }
 
+  lookups += search.shares.sum(share => share.offer.lookups)
   offset = search.best_offset
   NearestFit { offset, blockers: blockers_at(ledger, members, search.shares, request, offset) }
 }

@@ -3,7 +3,8 @@ import ./plain
 
 fn nearest(pictures: [Text], size: Size) -> NearestFit {
   members = List.filled_by(pictures.size, node => Size(node))
-  nearest_fit(plain.ledger_of(pictures), members, Request { size, alignment: 1 })
+  var lookups = 0
+  nearest_fit(plain.ledger_of(pictures), members, Request { size, alignment: 1 }, edit lookups)
 }
 
 test "every member that's full, or whose region is too small, is named" {
@@ -28,7 +29,8 @@ fn expect_plain_answer(pictures: [Text], edit rng: random.Rng) {
     if blockers.size < expected.blockers.size { expected = NearestFit { offset, blockers } }
   }
 
-  expect nearest_fit(plain.ledger_of(pictures), members, request) == expected
+  var lookups = 0
+  expect nearest_fit(plain.ledger_of(pictures), members, request, edit lookups) == expected
 }
 
 test "it agrees with counting the blockers at every offset" (seed: u32) {

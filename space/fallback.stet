@@ -19,12 +19,46 @@ const credit_per_node = 4
 // About this many nodes' floors can be read in the time of one lookup.
 const floors_per_lookup = 8
 
+// Judging a refusal means listing two nodes' holes, so it's done once for this many lookups.
+const lookups_per_audit = 1 << 18
+
 fn Ledger.earn(edit self, node_count: Size) {
   @credit = min(@credit + credit_per_node * node_count, max_credit)
 }
 
 // Charges for the lookups in pools that it took to place a block.
 pub fn Ledger.charge(edit self, lookups: Int) { @credit -= lookups }
+
+// Charges for the lookups in pools that it took to refuse these nodes a block, and name `blockers`.
+//
+// Many refusals would take far longer with no pools. So now and then one is judged, and if the
+// pools are to blame for it, they're charged for all those since the last.
+pub fn Ledger.charge_refusal(
+  edit self,
+  nodes: [Size],
+  blockers: [Size],
+  request: Request,
+  lookups: Int,
+) {
+  proved require @is_valid()
+  claim @is_valid() and @has_same_teams(old self)
+  claim @has_same_free_bytes(old self) and @keeps_records(old self)
+
+  @unaudited += max(lookups - credit_per_node * nodes.size, 0)
+  if @unaudited < lookups_per_audit { return }
+
+  // With no pools, a search goes through all the nodes' holes, unless the blockers have none.
+  is_to_blame = @typical_hole_count(blockers, request) == 0
+    or nodes.size * @typical_hole_count(nodes, request) < lookups
+  if is_to_blame { @charge(@unaudited) }
+  @unaudited = 0
+  @settle()
+}
+
+// Returns how many holes have room for the block, on the middle one of these nodes.
+fn Ledger.typical_hole_count(self, nodes: [Size], request: Request) -> Int {
+  @holes(nodes[nodes.size / 2]).count(hole => hole.lowest_fit(request, 0) is not none)
+}
 
 inline fn Ledger.settle(edit self) {
   proved require @is_valid()

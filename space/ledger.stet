@@ -29,6 +29,7 @@ pub type Ledger {
   ceilings: List<Size> = [],        // For each pool, where its highest block ends.
   pools_ceiling: Size = 0,          // The highest of the pools' ceilings.
   credit: Int = opening_credit,
+  unaudited: Int = 0,  // The lookups of the refusals that haven't been judged yet.
 }
 
 // Each of the three sets includes the pool itself.
@@ -245,7 +246,7 @@ pub fn Ledger.lists_for(self, nodes: [Size]) -> List<Size> {
 }
 
 // Returns the lowest offset where the block fits on every member of the team. It adds to `lookups`
-// what the caller should `charge`, if it takes the place.
+// what the caller should charge.
 pub fn Ledger.lowest_fit(self, team: Size, request: Request, edit lookups: Int) -> Size? {
   proved require @is_valid() and team < @teams.members.size
   spec members = @teams.members[team]

@@ -104,3 +104,32 @@ test "steering isn't charged for one look at a teammate's pool, but is for stepp
   expect ledger.common_hole_in(pair, everything, edit lookups) is none
   expect lookups == region_size / 2 - 1
 }
+
+// Two large teams fill the first eight nodes by turns, and one's blocks are on eight more.
+fn filled_by_turns() -> Ledger {
+  var ledger = Ledger(List.filled(16, region_size))
+  teams = [ledger.add_team(run_of_nodes(0, 16)), ledger.add_team(run_of_nodes(0, 8))]
+  for at in 0..region_size { _ = ledger.allocate(teams[at % 2], 1) }
+  ledger.credit = 0
+  ledger
+}
+
+fn Ledger.refuse_often(edit self) {
+  for _ in 0..lookups_per_audit / 100 {
+    @charge_refusal(run_of_nodes(0, 16), run_of_nodes(0, 8), span.one_byte, region_size)
+  }
+}
+
+test "the pools are given up if refusals keep stepping through a full node's blocks" {
+  var ledger = filled_by_turns()
+  before = ledger.all_holes()
+  ledger.refuse_often()
+  expect ledger.pool_count() == 0 and ledger.all_holes() == before
+}
+
+test "the pools are kept if those refusals would go through every member's holes without them" {
+  var ledger = filled_by_turns()
+  ledger.free_for_team(1, Span { start: 1, end: 2 })
+  ledger.refuse_often()
+  expect ledger.pool_count() == 2
+}
