@@ -11,6 +11,24 @@ fn ensure(holds: Bool, rule: Str) {
 
 fn first_nodes(count: Size) -> List<Int> { List.filled_by(count, node => node) }
 
+fn holes_too_short_once_aligned() {
+  var heap = SymmetricHeap([1 << 32, 1 << 32])
+  team = heap.add_team([0, 1])
+  blocks = List.filled_by(200_000, _ => heap.allocate(team, 5000))
+  for n in 0..blocks.size by 2 { heap.free(blocks[n]) }
+
+  deadline = Clock.monotonic() + time_limit
+  offsets = List.filled_by(200_000, _ => {
+    ensure(Clock.monotonic() < deadline, "holes that are too short once aligned are skipped")
+    heap.allocate(team, 4096, 4096).offset
+  })
+
+  ensure(
+    offsets[..5] == [0, 20_480, 90_112, 110_592, 180_224] and offsets.last() == 1_727_995_904,
+    "a page takes the lowest offset",
+  )
+}
+
 fn refusal_of(request: fn() -> symheap.Block fails NoRoom | symheap.Misuse) -> NoRoom? {
   _ = request() catch NoRoom(refusal) { return refusal }
   none
@@ -63,6 +81,7 @@ fn after_a_good_run() {
 }
 
 fn main() {
+  holes_too_short_once_aligned()
   refusals_on_a_full_node()
   after_a_good_run()
 }
