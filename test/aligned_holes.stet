@@ -1,0 +1,76 @@
+// Draws loads that leave many holes which are long enough for a block, but mostly not once it's
+// aligned. Whoever asks should get the right places, and then be refused, without trying them all
+// each time.
+
+import random
+import symheap { Block, NoRoom, SymmetricHeap, Team }
+
+const hole_count = 100_000
+const refusal_count = 30_000
+
+// Each load takes a fraction of a second. Trying every hole each time takes ten seconds or more.
+const time_limit = 2s
+
+table Asker  | node_count: Size {
+  private    | 1
+  pair       | 2
+  small_team | 5
+  large_team | 16
+}
+
+type Load { asker: Asker, size: Int, alignment: Int, hole_size: Int }
+
+// Alignments run from 32 bytes to 32 GiB, so regions need both narrow and wide offsets.
+fn drawn_load(asker: Asker, edit rng: random.Rng) -> Load {
+  alignment = 32 << rng.below([8, 31][rng.below(2)])
+  size = alignment * (2 + rng.below(5)) / 2
+  Load { asker, size, alignment, hole_size: (size + alignment / 4 + rng.below(alignment / 4)) | 1 }
+}
+
+fn Load.request(self, edit heap: SymmetricHeap, team: Team) -> Block {
+  if @asker is :private { return heap.allocate_private(0, @size, @alignment) }
+  heap.allocate(team, @size, @alignment)
+}
+
+// Returns whether the load was done in time.
+fn Load.run(self) -> Bool {
+  var heap = SymmetricHeap(List.filled(@asker.node_count, Size(2 * hole_count * @hole_size)))
+  team = heap.add_team(List.filled_by(@asker.node_count, node => node))
+  blocks = List.filled_by(2 * hole_count, _ => heap.allocate(team, @hole_size, 1))
+  for n in 0..blocks.size by 2 { heap.free(blocks[n]) }
+
+  // No hole has room for two blocks, or for one in two places.
+  var places = heap.holes(0).filter_map(hole => {
+    offset = hole.start.round_up(@alignment)
+    if offset + @size <= hole.end { offset } else { none }
+  })
+
+  if @asker is :private { places.reverse() }
+  deadline = Clock.monotonic() + time_limit
+  for offset in places {
+    if @request(edit heap, team).offset != offset { panic("a block isn't in the first place") }
+    if Clock.monotonic() > deadline { return false }
+  }
+
+  for _ in 0..refusal_count {
+    if Clock.monotonic() > deadline { return false }
+    _ = @request(edit heap, team) catch NoRoom(_) { continue }
+    panic("a block was placed where there's no room")
+  }
+
+  true
+}
+
+fn main() -> u8 {
+  var rng = random.new(1), slow_loads = 0
+  for asker in Asker.all {
+    for _ in 0..5 {
+      load = drawn_load(asker, edit rng)
+      if load.run() { continue }
+      Console.print("{asker.name}, {load.size} bytes aligned to {load.alignment}: out of time")
+      slow_loads += 1
+    }
+  }
+
+  if slow_loads > 0 { 1 } else { 0 }
+}
