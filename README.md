@@ -58,6 +58,7 @@ Teams fill from the bottom, and private blocks from the top. By default a privat
 - **A large team's block is recorded once.** Each of the first 256 teams of eight or more nodes has a free list of its own, a *pool*, and a second list of the holes that its members have in common. A search reads only that one.
 - **Other blocks are recorded on each of their nodes.** The members of a small team take turns to move a candidate offset up to where they next have room, so a stretch that's hopeless for any one of them is skipped.
 - **Each list is a B+ tree** that knows the best size and alignment in each subtree, and is searched with vector instructions. It's quickest in regions under 4 GiB.
+- **A list that has many holes which are too short once aligned gets a second tree for that alignment,** with each hole trimmed to its first aligned offset. One search tries those holes, and later ones skip them. The list keeps that tree, and edits it too.
 - **If the pools cost more than they save, the heap gives them up,** and those teams then run at about the speed that they had before tuning. That happens if a few nodes are in very many large teams, if a small team's blocks keep alternating with a large one's, or if calls keep being refused on a node that large teams have filled. No answer changes.
 - **Pools never come back, and what they saved earlier keeps them for only a few tenths of a second.** So a load like that makes large teams slower for the rest of the heap's life, even after a long good run. The call that gives them up copies each large team's blocks to all its members, which can take seconds and much memory.
 
@@ -82,7 +83,6 @@ In these, a call's time grows with the number of blocks or nodes, so the whole l
 | Load | Example |
 |-|-|
 | A small team's members have many holes that never line up. Every search passes them all again. | Three nodes in three pairs, which take 64-byte blocks by turns: 12 s for 60,000 blocks |
-| Many holes are long enough for a block, but not once it's aligned. | 200,000 aligned 4 KiB pages, after every other one of 200,000 blocks of 5,000 bytes is freed: 38 s |
 | The pools are given up, so each block is recorded on every member. | 100,000 blocks for a pair and all 1,024 nodes by turns: 10 s and 900 MB |
 | Each node of a huge team frees a private block in turn. | 5 s for 65,536 nodes |
 | Every node is in very many teams. | Adding all 523,776 pairs of 1,024 nodes: 19 s |
@@ -100,7 +100,7 @@ These hold for any regions and teams, after any series of calls, for the tuned c
 - **A Team or a Block from a heap with another id is refused** as a `Misuse` by every call that takes one, and is never live. So it reads, writes, takes and frees nothing.
 - **A team has exactly the nodes that it was given,** and keeps them.
 
-They rest on `Ledger.is_valid`, in space/proofs/ledger.stet, which a new heap is proved to have and every call to keep. It covers the pools' common holes and sets, the floors and the ceilings. Each free list's type claims that its tree is sound, which covers the summaries' ends, sizes and alignments.
+They rest on `Ledger.is_valid`, in space/proofs/ledger.stet, which a new heap is proved to have and every call to keep. It covers the pools' common holes and sets, the floors and the ceilings. Each free list's type claims that its tree is sound, which covers the summaries' ends, sizes and alignments, and that its trimmed trees have every aligned place that's free and no byte that isn't.
 
 ### Where the proofs stop
 - **They're about calls that return.** It isn't proved that a call never panics, or that it ends. Indexes and sums that aren't proved safe are checked at run time, and so is every span that a tree is asked to remove or add. Writing more than 8 TiB panics.

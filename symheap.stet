@@ -9,6 +9,7 @@ part blocks, proofs/symheap
 
 import ./region { Regions }
 import ./space/blockers
+import ./space/effort { Effort }
 import ./space/ledger { Ledger }
 import ./space/span { Request, are_apart, covers }
 import ./space/steering
@@ -226,11 +227,12 @@ pub fn SymmetricHeap.allocate(
 
   request = checked_request(size, alignment)
   members = @members(team)
-  var lookups = 0
-  offset = @ledger.lowest_fit(team.index, request, edit lookups)
-    else fail @no_room(copy members, request, edit lookups)
+  var effort = Effort {}
+  offset = @ledger.lowest_fit(team.index, request, edit effort)
+    else fail @no_room(copy members, request, edit effort)
 
-  @ledger.charge(lookups)
+  if effort.was_misled { @ledger.trim(copy members, request) }
+  @ledger.charge(effort.pool_lookups)
   @ledger.take_for_team(team.index, request.at(offset))
   block = @blocks.add(:team(team), offset, request.size)
   proof block_was_added(@ledger, @blocks, old @ledger, old @blocks, block)
@@ -270,13 +272,14 @@ pub fn SymmetricHeap.allocate_private(
   request = checked_request(size, alignment)
   owner = @known_node(node)
   @ledger.prefetch(owner)
-  var lookups = 0
-  offset = steering.private_fit(@ledger, owner, request, @max_detours, edit lookups) else {
-    @charge_refusal([owner], [owner], request, lookups)
+  var effort = Effort {}
+  offset = steering.private_fit(@ledger, owner, request, @max_detours, edit effort) else {
+    @charge_refusal([owner], [owner], request, effort)
     fail NoRoom { blockers: [owner], offset: 0 }
   }
 
-  @ledger.charge(lookups)
+  if effort.was_misled { @ledger.trim([owner], request) }
+  @ledger.charge(effort.pool_lookups)
   @ledger.take_for_node(owner, request.at(offset))
   block = @blocks.add(:node(owner), offset, request.size)
   proof block_was_added(@ledger, @blocks, old @ledger, old @blocks, block)
@@ -380,15 +383,15 @@ fn SymmetricHeap.no_room(
   edit self,
   members: [Size],
   request: Request,
-  edit lookups: Int,
+  edit effort: Effort,
 ) -> NoRoom {
   proved require @ledger.are_nodes(members)
   claim @is_only_rearranged(old self) and result.offset % request.alignment == 0
   claim result.blockers
     == members.filter(node => not @has_room(node, result.offset, request.size, request.alignment))
 
-  nearest = blockers.nearest_fit(@ledger, members, request, edit lookups)
-  @charge_refusal(members, nearest.blockers, request, lookups)
+  nearest = blockers.nearest_fit(@ledger, members, request, edit effort)
+  @charge_refusal(members, nearest.blockers, request, effort)
   prove every node: Size {
     @has_room(node, nearest.offset, request.size, request.alignment)
       == (old @ledger).has_room(node, request, nearest.offset)
@@ -402,11 +405,12 @@ fn SymmetricHeap.charge_refusal(
   nodes: [Size],
   in_the_way: [Size],
   request: Request,
-  lookups: Int,
+  effort: Effort,
 ) {
   claim @is_only_rearranged(old self)
 
-  @ledger.charge_refusal(nodes, in_the_way, request, lookups)
+  @ledger.charge_refusal(nodes, in_the_way, request, effort.pool_lookups)
+  if effort.was_misled { @ledger.trim(nodes, request) }
   proof nothing_was_moved(@ledger, old @ledger, @blocks)
 }
 

@@ -3,6 +3,7 @@
 // The search goes up through stretches of offsets in which the same pools are in the way. Most are
 // ruled out by those pools alone, without a look at any node's list.
 
+import ./effort { Effort }
 import ./free_list { FreeList }
 import ./intersection { Offer, are_aligned }
 import ./ledger { Ledger, room_is_in_each_list }
@@ -28,15 +29,15 @@ type Search {
   best_offset: Size = 0,
   fewest: Int,
   is_finished: Bool = false,
+  was_misled: Bool = false,  // Whether a copy of one of its offers was.
 }
 
-// Of the offsets with the fewest blockers, this returns the lowest. That's only tested. It adds to
-// `lookups` those that it made in pools.
+// Of the offsets with the fewest blockers, this returns the lowest. That's only tested.
 pub fn nearest_fit(
   ledger: Ledger,
   members: [Size],
   request: Request,
-  edit lookups: Int,
+  edit effort: Effort,
 ) -> NearestFit {
   proved require ledger.is_valid() and ledger.are_nodes(members)
   claim result.offset % request.alignment == 0
@@ -57,7 +58,12 @@ pub fn nearest_fit(
     offset = search.try_stretch(offset)
   }
 
-  lookups += search.shares.sum(share => share.offer.lookups)
+  effort.pool_lookups += search.shares.sum(share => share.offer.lookups)
+  effort.was_misled = effort.was_misled
+    or search.was_misled
+    or search.shares.any(share => share.offer.was_misled)
+    or search.reached.any(member => member.offer.was_misled)
+
   offset = search.best_offset
   NearestFit { offset, blockers: blockers_at(ledger, members, search.shares, request, offset) }
 }
@@ -223,13 +229,15 @@ fn Search.try_members(edit self, offsets: Span, blocked_by_pools: Int) {
   // through all of theirs.
   if exhausted > 0 {
     var rest = copy undecided
-    if intersection.lowest_agreed(@lists, edit rest, @request, offsets) is some(agreed) {
+    found = intersection.lowest_agreed(@lists, edit rest, @request, offsets)
+    if rest.any(offer => offer.was_misled) { @was_misled = true }
+    if found is some(agreed) {
       (@best_offset, @fewest) = (agreed, blocked)
       return
     }
   }
 
-  (offset, fitting) = most_popular_offset(@lists, undecided, @request, offsets)
+  (offset, fitting) = most_popular_offset(@lists, undecided, @request, offsets, edit @was_misled)
   count = blocked + undecided.size - fitting
   if count < @fewest { (@best_offset, @fewest) = (offset, count) }
 }
@@ -241,6 +249,7 @@ fn most_popular_offset(
   offers: [Offer],
   request: Request,
   offsets: Span,
+  edit was_misled: Bool,
 ) -> (Size, Int) {
   proved require are_aligned(offers, request) and offsets.start % request.alignment == 0
   claim result.0 % request.alignment == 0
@@ -259,6 +268,8 @@ fn most_popular_offset(
       lasts.push(offer.last)
       from = offer.last + request.alignment
     }
+
+    if offer.was_misled { was_misled = true }
   }
 
   firsts.sort_by_int(offset => offset)

@@ -3,8 +3,8 @@ import ./plain
 
 fn nearest(pictures: [Text], size: Size) -> NearestFit {
   members = List.filled_by(pictures.size, node => Size(node))
-  var lookups = 0
-  nearest_fit(plain.ledger_of(pictures), members, Request { size, alignment: 1 }, edit lookups)
+  var effort = Effort {}
+  nearest_fit(plain.ledger_of(pictures), members, Request { size, alignment: 1 }, edit effort)
 }
 
 test "every member that's full, or whose region is too small, is named" {
@@ -29,8 +29,8 @@ fn expect_plain_answer(pictures: [Text], edit rng: random.Rng) {
     if blockers.size < expected.blockers.size { expected = NearestFit { offset, blockers } }
   }
 
-  var lookups = 0
-  expect nearest_fit(plain.ledger_of(pictures), members, request, edit lookups) == expected
+  var effort = Effort {}
+  expect nearest_fit(plain.ledger_of(pictures), members, request, edit effort) == expected
 }
 
 test "it agrees with counting the blockers at every offset" (seed: u32) {

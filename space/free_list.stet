@@ -1,11 +1,14 @@
 // A region's holes, in order of offset. Two holes never touch, since freeing joins them.
 
+part trimmed
+
 import ./row { Entry }
 import ./span { Request, Span, are_apart, covers }
 import ./tree { Run, Tree }
 
-pub type FreeList { root: Root }
+pub type FreeList { root: Root, trimmed: List<Trimmed> = [] }
   claim @root.is_valid()
+  claim every trimmed in @trimmed { trimmed.is_true_to(@root) }
 
 // A region of under 4 GiB has 32-bit offsets, which take half the cache and half the comparisons.
 type Root = narrow(Tree<u32>) | wide(Box<Tree<Int>>)
@@ -25,18 +28,34 @@ pub fn FreeList.full(size: Size) -> FreeList {
   claim size <= result.limit()
   claim every byte: Size { not result.has(byte) }
 
-  FreeList { root: if size < tree.marker<u32>() { :narrow(Tree()) } else { :wide(Box.of(Tree())) } }
+  FreeList { root: Root.empty(is_narrow: size < tree.marker<u32>()) }
 }
 
-// Returns the lowest hole where the block fits at or above `from`.
-pub inline fn FreeList.first_hole(self, request: Request, from: Size) -> Span? {
+fn Root.empty(is_narrow: Bool) -> Root {
+  claim result.is_valid() and (result is :narrow(_)) == is_narrow
+  claim every byte: Size { not result.has(byte) }
+
+  if is_narrow { :narrow(Tree()) } else { :wide(Box.of(Tree())) }
+}
+
+// Returns the lowest hole where the block fits at or above `from`. Its start may be trimmed to the
+// block's alignment.
+//
+// Each search sets `was_misled` if it tried many holes that were too short once aligned. The caller
+// should then `trim` the list.
+pub inline fn FreeList.first_hole(
+  self,
+  request: Request,
+  from: Size,
+  edit was_misled: Bool,
+) -> Span? {
   claim if result is some(hole) {
     @is_first_fit(hole, request, from)
   } else {
     @is_full_from(request, from)
   }
 
-  cursor = try @cursor_from(request, from)
+  cursor = try @cursor_from(request, from, edit was_misled)
   proof cursor_has_first_fit(self, cursor, cursor.hole(), request, from)
   cursor.hole()
 }
@@ -46,7 +65,12 @@ pub inline fn FreeList.first_hole(self, request: Request, from: Size) -> Span? {
 pub type Cursor = narrow(Run<u32>) | wide(Run<Int>)
 
 // Returns a cursor at the hole that `first_hole` finds.
-pub inline fn FreeList.cursor_from(self, request: Request, from: Size) -> Cursor? {
+pub inline fn FreeList.cursor_from(
+  self,
+  request: Request,
+  from: Size,
+  edit was_misled: Bool,
+) -> Cursor? {
   claim if result is some(cursor) {
     @is_followed_by(cursor, request, from)
       and any hole: Span { cursor.starts_with(hole, request, from) }
@@ -55,10 +79,14 @@ pub inline fn FreeList.cursor_from(self, request: Request, from: Size) -> Cursor
   }
 
   proof room_is_in_one_hole(self, request)
-  match @root {
-    :narrow(root) => :narrow(try root.run_from(request, from))
-    :wide(root) => :wide(try root.run_from(request, from))
+  var misses = 0
+  found = match @root_for(request) {
+    :narrow(root) => root.run_from(request, from, edit misses).map(run => Cursor.narrow(run))
+    :wide(root) => root.run_from(request, from, edit misses).map(run => Cursor.wide(run))
   }
+
+  if misses > max_misses { was_misled = true }
+  found
 }
 
 pub inline fn Cursor.hole(self) -> Span {
@@ -80,7 +108,12 @@ pub inline fn Cursor.skip_to_fit(edit self, request: Request, from: Size) -> Spa
 }
 
 // Returns the highest offset where the block fits and ends at or below `ceiling`.
-pub inline fn FreeList.highest_fit(self, request: Request, ceiling: Size) -> Size? {
+pub inline fn FreeList.highest_fit(
+  self,
+  request: Request,
+  ceiling: Size,
+  edit was_misled: Bool,
+) -> Size? {
   claim if result is some(offset) {
     offset + request.size <= ceiling and @has_room(request, offset)
   }
@@ -92,10 +125,14 @@ pub inline fn FreeList.highest_fit(self, request: Request, ceiling: Size) -> Siz
   }
 
   proof room_is_in_one_hole(self, request)
-  match @root {
-    :narrow(root) => root.highest_fit(request, ceiling)
-    :wide(root) => root.highest_fit(request, ceiling)
+  var misses = 0
+  found = match @root_for(request) {
+    :narrow(root) => root.highest_fit(request, ceiling, edit misses)
+    :wide(root) => root.highest_fit(request, ceiling, edit misses)
   }
+
+  if misses > max_misses { was_misled = true }
+  found
 }
 
 // Returns the lowest hole that ends above `offset`, or else `span.beyond`.
@@ -104,7 +141,15 @@ pub inline fn FreeList.hole_after(self, offset: Size) -> Span {
   claim @has_all(result) and not @has(result.end)
   claim every byte in offset..result.start { not @has(byte) }
 
-  match @root {
+  @root.hole_after(offset)
+}
+
+inline fn Root.hole_after(self, offset: Size) -> Span {
+  proved require @is_valid()
+  claim result == span.beyond or (offset < result.end and @is_hole(result))
+  claim every byte in offset..result.start { not @has(byte) }
+
+  match self {
     :narrow(root) => root.hole_after(offset)
     :wide(root) => root.hole_after(offset)
   }
@@ -135,7 +180,7 @@ pub fn FreeList.holes(self) -> List<Span> {
   }
 
   prove every entry: Entry {
-    if @has_entry(entry) and entry.start < entry.end {
+    if @root.has_entry(entry) and entry.start < entry.end {
       holes.has(Span { start: entry.start, end: entry.end })
     }
   }
@@ -144,25 +189,55 @@ pub fn FreeList.holes(self) -> List<Span> {
 }
 
 // Marks a span as used. It has to be free.
-pub simd fn FreeList.remove(edit self, span: Span) {
+pub inline fn FreeList.remove(edit self, span: Span) {
   require span.size() > 0
   claim @limit() == (old self).limit() and (old self).has_all(span)
   claim every byte: Size { @has(byte) == ((old self).has(byte) and not span.has(byte)) }
 
-  match edit @root {
+  @root.remove(span)
+  if not @trimmed.is_empty() {
+    follow_removal(edit @trimmed, proof_only(@root), proof_only(old @root), span)
+  }
+}
+
+simd fn Root.remove(edit self, span: Span) {
+  proved require @is_valid() and span.start < span.end
+  claim @is_valid() and @limit() == (old self).limit() and (old self).has_all(span)
+  claim every byte: Size { @has(byte) == ((old self).has(byte) and not span.has(byte)) }
+
+  match edit self {
     :narrow(root) => root.remove(span)
     :wide(root) => root.remove(span)
   }
 }
 
 // Marks whatever is free in a span as used, and returns whether any of it was free.
-pub simd fn FreeList.exclude(edit self, span: Span) -> Bool {
+pub inline fn FreeList.exclude(edit self, span: Span) -> Bool {
   claim @limit() == (old self).limit()
   claim every byte: Size { @has(byte) == ((old self).has(byte) and not span.has(byte)) }
   claim result or every byte in span.start..span.end { not (old self).has(byte) }
 
+  has_changed = @root.exclude(span)
+  if has_changed and not @trimmed.is_empty() {
+    follow_removal(edit @trimmed, proof_only(@root), proof_only(old @root), span)
+  }
+
+  has_changed
+}
+
+simd fn Root.exclude(edit self, span: Span) -> Bool {
+  proved require @is_valid()
+  claim @is_valid() and @limit() == (old self).limit()
+  claim every byte: Size { @has(byte) == ((old self).has(byte) and not span.has(byte)) }
+  claim if result {
+    span.start < span.end
+  } else {
+    every byte in span.start..span.end { not (old self).has(byte) }
+  }
+
   var at = span.start
   while at < span.end {
+    invariant @is_valid() and @limit() == (old self).limit()
     invariant every byte: Size {
       @has(byte) == ((old self).has(byte) and not span.start <= byte < at)
     }
@@ -177,16 +252,47 @@ pub simd fn FreeList.exclude(edit self, span: Span) -> Bool {
 }
 
 // Marks a span as free. It has to be in use.
-pub simd fn FreeList.add(edit self, span: Span) {
+pub inline fn FreeList.add(edit self, span: Span) {
   require span.size() > 0
   proved require span.end <= @limit()
   proved require every byte in span.start..span.end { not @has(byte) }
   claim @limit() == (old self).limit()
   claim every byte: Size { @has(byte) == ((old self).has(byte) or span.has(byte)) }
 
-  match edit @root {
+  @root.add(span)
+  if not @trimmed.is_empty() {
+    follow_addition(edit @trimmed, @root, proof_only(old @root), span)
+  }
+}
+
+simd fn Root.add(edit self, span: Span) {
+  proved require @is_valid() and span.start < span.end <= @limit()
+  proved require every byte in span.start..span.end { not @has(byte) }
+  claim @is_valid() and @limit() == (old self).limit()
+  claim every byte: Size { @has(byte) == ((old self).has(byte) or span.has(byte)) }
+
+  match edit self {
     :narrow(root) => root.add(span)
     :wide(root) => root.add(span)
+  }
+}
+
+// Marks whatever is in use in a span as free.
+simd fn Root.include(edit self, span: Span) {
+  proved require @is_valid() and span.end <= @limit()
+  claim @is_valid() and @limit() == (old self).limit()
+  claim every byte: Size { @has(byte) == ((old self).has(byte) or span.has(byte)) }
+
+  var at = span.start
+  while at < span.end {
+    invariant @is_valid() and @limit() == (old self).limit() and at >= span.start
+    invariant every byte: Size {
+      @has(byte) == ((old self).has(byte) or (span.has(byte) and byte < at))
+    }
+
+    next = @hole_after(at)
+    if at < next.start { @add(Span { start: at, end: min(next.start, span.end) }) }
+    at = next.end
   }
 }
 
@@ -201,18 +307,38 @@ spec fn Root.is_valid(self) -> Bool {
   }
 }
 
+spec fn Root.has(self, byte: Int) -> Bool {
+  opaque
+
+  claim if result and @is_valid() { 0 <= byte < @limit() }
+
+  if @is_valid() and self is :narrow(root) { proof tree.entries_are_apart(root) }
+  if @is_valid() and self is :wide(root) { proof tree.entries_are_apart(root) }
+  match self {
+    :narrow(root) => root.is_free(byte)
+    :wide(root) => root.is_free(byte)
+  }
+}
+
+spec fn Root.has_all(self, span: Span) -> Bool {
+  every byte in span.start..span.end { @has(byte) }
+}
+
+spec fn Root.is_hole(self, span: Span) -> Bool {
+  span.start < span.end and @has_all(span) and not @has(span.start - 1) and not @has(span.end)
+}
+
+spec fn Root.limit(self) -> Int {
+  if self is :narrow(_) { tree.marker<u32>() - 1 } else { Size.largest() }
+}
+
 // Whether a byte is free.
 pub spec fn FreeList.has(self, byte: Int) -> Bool {
   opaque
 
   claim if result { 0 <= byte < @limit() }
 
-  if @root is :narrow(root) { proof tree.entries_are_apart(root) }
-  if @root is :wide(root) { proof tree.entries_are_apart(root) }
-  match @root {
-    :narrow(root) => root.is_free(byte)
-    :wide(root) => root.is_free(byte)
-  }
+  @root.has(byte)
 }
 
 pub spec fn FreeList.has_all(self, span: Span) -> Bool {
@@ -224,9 +350,7 @@ pub spec fn FreeList.has_room(self, request: Request, offset: Int) -> Bool {
 }
 
 // No hole can end above this.
-pub spec fn FreeList.limit(self) -> Int {
-  if @root is :narrow(_) { tree.marker<u32>() - 1 } else { Size.largest() }
-}
+pub spec fn FreeList.limit(self) -> Int { @root.limit() }
 
 pub spec fn FreeList.is_full_from(self, request: Request, from: Int) -> Bool {
   every offset: Size { offset < from or not @has_room(request, offset) }
@@ -239,15 +363,15 @@ pub spec fn FreeList.is_first_fit(self, hole: Span, request: Request, from: Size
   }
 }
 
-spec fn FreeList.has_entry(self, entry: Entry) -> Bool {
-  match @root {
+spec fn Root.has_entry(self, entry: Entry) -> Bool {
+  match self {
     :narrow(root) => root.has(entry)
     :wide(root) => root.has(entry)
   }
 }
 
-spec fn FreeList.has_hole_for(self, request: Request, offset: Int) -> Bool {
-  match @root {
+spec fn Root.has_hole_for(self, request: Request, offset: Int) -> Bool {
+  match self {
     :narrow(root) => root.has_room(request, offset)
     :wide(root) => root.has_room(request, offset)
   }
@@ -257,7 +381,7 @@ spec fn FreeList.has_hole_for(self, request: Request, offset: Int) -> Bool {
 pub spec fn FreeList.is_followed_by(self, cursor: Cursor, request: Request, from: Int) -> Bool {
   opaque
 
-  match @root {
+  match @root_for(request) {
     :narrow(root) => cursor is :narrow(run) and root.is_followed_by(run, request, from)
     :wide(root) => cursor is :wide(run) and root.is_followed_by(run, request, from)
   }
@@ -301,9 +425,10 @@ pub proof fn cursor_has_first_fit(
   claim list.is_first_fit(hole, request, from)
 
   room_is_in_one_hole(list, request)
-  prove list.has_entry(tree.entry_of(hole))
+  root = list.root_for(request)
+  prove root.has_entry(tree.entry_of(hole)) and root.has_all(hole)
   prove every offset: Size {
-    if from <= offset < hole.end and list.has_hole_for(request, offset) {
+    if from <= offset < hole.end and root.has_hole_for(request, offset) {
       hole.fits(request, offset)
     }
   }
@@ -311,17 +436,20 @@ pub proof fn cursor_has_first_fit(
 
 // Holes don't touch, so a block whose bytes are all free is inside one of them.
 proof fn room_is_in_one_hole(list: FreeList, request: Request) {
+  spec root = list.root_for(request)
   claim every offset: Size {
-    list.has_room(request, offset) == list.has_hole_for(request, offset)
+    list.has_room(request, offset) == root.has_hole_for(request, offset)
   }
 
-  holes_are_bounded(list)
+  trimming_loses_no_room(list, request)
+  holes_are_bounded(root)
 }
 
-proof fn holes_are_bounded(list: FreeList) {
+proof fn holes_are_bounded(root: Root) {
+  require root.is_valid()
   claim every entry: Entry {
-    if list.has_entry(entry) and entry.start < entry.end {
-      0 <= entry.start and entry.end <= list.limit() and not list.has(entry.end)
+    if root.has_entry(entry) and entry.start < entry.end {
+      0 <= entry.start and entry.end <= root.limit() and not root.has(entry.end)
     }
   }
 }

@@ -15,6 +15,7 @@ pub type Offer {
   pub readonly last: Int = -1,
   cursor: Cursor? = none,
   pub readonly lookups: Int = 0,
+  pub readonly was_misled: Bool = false,
   candidate: ProofOnly<Size> = proof_only(0),  // The latest that it was asked about.
 }
 
@@ -94,7 +95,7 @@ inline fn Offer.next_hole(edit self, list: FreeList, request: Request, candidate
     }
   }
 
-  found = try list.cursor_from(request, candidate)
+  found = try list.cursor_from(request, candidate, edit @was_misled)
   @cursor = found
   found.hole()
 }

@@ -6,6 +6,7 @@
 
 part common, fallback, proofs/ledger, proofs/common
 
+import ./effort { Effort }
 import ./free_list { FreeList }
 import ./intersection { all_have }
 import ./pool_set { PoolNumber, PoolSet }
@@ -245,9 +246,8 @@ pub fn Ledger.lists_for(self, nodes: [Size]) -> List<Size> {
   found + nodes
 }
 
-// Returns the lowest offset where the block fits on every member of the team. It adds to `lookups`
-// what the caller should charge.
-pub fn Ledger.lowest_fit(self, team: Size, request: Request, edit lookups: Int) -> Size? {
+// Returns the lowest offset where the block fits on every member of the team.
+pub fn Ledger.lowest_fit(self, team: Size, request: Request, edit effort: Effort) -> Size? {
   proved require @is_valid() and team < @teams.members.size
   spec members = @teams.members[team]
   claim if result is some(offset) { @has_room_on_all(members, request, offset) }
@@ -261,7 +261,8 @@ pub fn Ledger.lowest_fit(self, team: Size, request: Request, edit lookups: Int) 
       @commons[pool].has_room(request, offset) == @has_room_on_all(members, request, offset)
     }
 
-    return (try @commons[pool].first_hole(request, 0)).lowest_fit(request, 0)
+    hole = try @commons[pool].first_hole(request, 0, edit effort.was_misled)
+    return hole.lowest_fit(request, 0)
   }
 
   lists = @lists_for(@teams.members[team])
@@ -282,7 +283,8 @@ pub fn Ledger.lowest_fit(self, team: Size, request: Request, edit lookups: Int) 
   found = intersection.lowest_agreed(@lists, edit offers, request, span.everywhere)
   prove not @is_free(members[0], span.everywhere.end)
   for offer in offers {
-    if offer.list >= @node_count() { lookups += offer.lookups }
+    if offer.list >= @node_count() { effort.pool_lookups += offer.lookups }
+    if offer.was_misled { effort.was_misled = true }
   }
 
   found
@@ -294,7 +296,7 @@ pub fn Ledger.highest_fit(
   node: Size,
   request: Request,
   ceiling: Size,
-  edit lookups: Int,
+  edit effort: Effort,
 ) -> Size? {
   proved require @is_valid() and node < @node_count()
   claim if result is some(offset) { @has_room(node, request, offset) }
@@ -308,7 +310,7 @@ pub fn Ledger.highest_fit(
       not (end < offset + request.size <= ceiling and @has_room(node, request, offset))
     }
 
-    proposed = try @lists[node].highest_fit(request, end)
+    proposed = try @lists[node].highest_fit(request, end, edit effort.was_misled)
     if proposed >= @pools_ceiling { return proposed }
     end = proposed + request.size
     for pool in @pools_of_node[node].iter() {
@@ -320,8 +322,9 @@ pub fn Ledger.highest_fit(
         }
       }
 
-      lookups += 1
-      end = (try @lists[@list_of(pool)].highest_fit(request, end)) + request.size
+      effort.pool_lookups += 1
+      end = (try @lists[@list_of(pool)].highest_fit(request, end, edit effort.was_misled))
+        + request.size
     }
 
     if end == proposed + request.size { return proposed }
@@ -329,7 +332,7 @@ pub fn Ledger.highest_fit(
 }
 
 // Returns the team's lowest common hole that has a byte of `place`.
-pub fn Ledger.common_hole_in(self, team: Size, place: Span, edit lookups: Int) -> Span? {
+pub fn Ledger.common_hole_in(self, team: Size, place: Span, edit effort: Effort) -> Span? {
   if @pool_of_team[team] is some(pool) {
     hole = @commons[pool].hole_after(place.start)
     return if hole.start < place.end { hole } else { none }
@@ -341,10 +344,29 @@ pub fn Ledger.common_hole_in(self, team: Size, place: Span, edit lookups: Int) -
   // The first look at each pool is free. Steering asks many times for each block, and charging for
   // those looks would lose a grid its pools as soon as its neighbors were paired.
   for offer in offers {
-    if offer.list >= @node_count() and offer.lookups > 1 { lookups += offer.lookups - 1 }
+    if offer.list >= @node_count() and offer.lookups > 1 {
+      effort.pool_lookups += offer.lookups - 1
+    }
   }
 
   found
+}
+
+// Trims the lists that a search for these nodes reads, so that they don't mislead it again.
+pub fn Ledger.trim(edit self, nodes: [Size], request: Request) {
+  proved require @is_valid()
+  claim @is_valid() and @has_same_teams(old self)
+  claim @has_same_free_bytes(old self) and @keeps_records(old self)
+
+  for list in @lists_for(nodes) {
+    invariant @has_same_holes(old self)
+
+    @lists[list].trim(request)
+    pool = list - @node_count()
+    if pool >= 0 and @teams.members[@pools[pool].team] == nodes { @commons[pool].trim(request) }
+  }
+
+  proof same_holes_mean_the_same(self, old self)
 }
 
 pub fn Ledger.holes(self, node: Size) -> List<Span> {

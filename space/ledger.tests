@@ -9,9 +9,9 @@ fn run_of_nodes(first: Int, count: Int) -> List<Size> {
 
 fn Ledger.allocate(edit self, team: Size, size: Size) -> Span? {
   request = Request { size, alignment: 1 }
-  var lookups = 0
-  place = request.at(try @lowest_fit(team, request, edit lookups))
-  @charge(lookups)
+  var effort = Effort {}
+  place = request.at(try @lowest_fit(team, request, edit effort))
+  @charge(effort.pool_lookups)
   @take_for_team(team, place)
   place
 }
@@ -90,19 +90,20 @@ test "the pools are given up if a small team keeps having to step between their 
 }
 
 test "steering isn't charged for one look at a teammate's pool, but is for stepping through it" {
-  var ledger = Ledger(List.filled(1 + min_pooled_members, region_size)), lookups = 0
+  var ledger = Ledger(List.filled(1 + min_pooled_members, region_size)), effort = Effort {}
   large = ledger.add_team(run_of_nodes(1, min_pooled_members))
   (alone, pair) = (ledger.add_team([1]), ledger.add_team([0, 1]))
   everything = Span { start: 0, end: region_size }
-  expect ledger.common_hole_in(pair, everything, edit lookups) == everything and lookups == 0
+  expect ledger.common_hole_in(pair, everything, edit effort) == everything
+    and effort.pool_lookups == 0
 
   for _ in 0..region_size by 2 {
     _ = ledger.allocate(large, 1)
     _ = ledger.allocate(alone, 1)
   }
 
-  expect ledger.common_hole_in(pair, everything, edit lookups) is none
-  expect lookups == region_size / 2 - 1
+  expect ledger.common_hole_in(pair, everything, edit effort) is none
+  expect effort.pool_lookups == region_size / 2 - 1
 }
 
 // Two large teams fill the first eight nodes by turns, and one's blocks are on eight more.

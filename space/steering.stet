@@ -4,6 +4,7 @@
 // are stranded: each of the node's teams has some member that already uses them. So a private block
 // in stranded bytes takes nothing from any team.
 
+import ./effort { Effort }
 import ./ledger { Ledger }
 import ./span { Request, Span }
 
@@ -15,14 +16,14 @@ pub fn private_fit(
   node: Size,
   request: Request,
   max_detours: Size,
-  edit lookups: Int,
+  edit effort: Effort,
 ) -> Size? {
   proved require ledger.is_valid() and node < ledger.node_count()
   claim if result is some(offset) { ledger.has_room(node, request, offset) }
   claim result is not none or every offset: Size { not ledger.has_room(node, request, offset) }
 
   prove not ledger.is_free(node, span.everywhere.end)
-  highest = try ledger.highest_fit(node, request, span.everywhere.end, edit lookups)
+  highest = try ledger.highest_fit(node, request, span.everywhere.end, edit effort)
   if max_detours == 0 { return highest }
 
   var offset = highest
@@ -31,17 +32,17 @@ pub fn private_fit(
     invariant ledger.has_room(node, request, offset)
 
     place = request.at(offset)
-    ceiling = shareable_start(ledger, node, place, edit lookups) else return offset
-    offset = ledger.highest_fit(node, request, ceiling, edit lookups) else break
+    ceiling = shareable_start(ledger, node, place, edit effort) else return offset
+    offset = ledger.highest_fit(node, request, ceiling, edit effort) else break
   }
 
   highest
 }
 
 // If one of the node's teams could share a byte of `place`, returns where its common hole starts.
-fn shareable_start(ledger: Ledger, node: Size, place: Span, edit lookups: Int) -> Size? {
+fn shareable_start(ledger: Ledger, node: Size, place: Span, edit effort: Effort) -> Size? {
   for team in ledger.teams.innermost[node] {
-    if ledger.common_hole_in(team, place, edit lookups) is some(hole) { return hole.start }
+    if ledger.common_hole_in(team, place, edit effort) is some(hole) { return hole.start }
   }
 
   none

@@ -37,6 +37,8 @@ pub inline fn Tree.prefetch(self) {
   @alignments.prefetch(0)
 }
 
+pub fn Tree.has_one_level(self) -> Bool { @children is :leaves(_) }
+
 // Every hole has to end below this.
 pub inline fn marker<W: Word + Number>() -> Int { W.unused().value() - 1 }
 
@@ -109,8 +111,8 @@ pub inline fn Run.skip_to_fit(edit self, request: Request, from: Size) -> Span? 
 pub inline fn Run.first(self) -> Span { @leaf.hole(masks.first_set_bit(@holes)) }
 
 // Returns the lowest hole where the block fits at or above `from`, and the later ones in its leaf
-// that are long enough.
-pub simd fn Tree.run_from(self, request: Request, from: Size) -> Run<W>? {
+// that are long enough. It adds to `misses` the leaves that it tried in vain.
+pub simd fn Tree.run_from(self, request: Request, from: Size, edit misses: Int) -> Run<W>? {
   proved require @is_valid()
   claim if result is some(run) {
     @is_followed_by(run, request, from) and any hole: Span { run.starts_with(hole, request, from) }
@@ -144,9 +146,11 @@ pub simd fn Tree.run_from(self, request: Request, from: Size) -> Run<W>? {
           proof run_in_first_child(self, at, run, request, from)
           return run
         }
+
+        misses += 1
       }
       :branches(branches) => {
-        if branches[at].run_from(request, from) is some(run) {
+        if branches[at].run_from(request, from, edit misses) is some(run) {
           proof run_in_first_child(self, at, run, request, from)
           return run
         }
@@ -157,8 +161,9 @@ pub simd fn Tree.run_from(self, request: Request, from: Size) -> Run<W>? {
   none
 }
 
-// Returns the highest offset where the block fits and ends at or below `ceiling`.
-pub simd fn Tree.highest_fit(self, request: Request, ceiling: Size) -> Size? {
+// Returns the highest offset where the block fits and ends at or below `ceiling`. It adds to
+// `misses` the children that it tried in vain.
+pub simd fn Tree.highest_fit(self, request: Request, ceiling: Size, edit misses: Int) -> Size? {
   proved require @is_valid()
   claim if result is some(offset) {
     offset + request.size <= ceiling and @has_room(request, offset)
@@ -190,11 +195,12 @@ pub simd fn Tree.highest_fit(self, request: Request, ceiling: Size) -> Size? {
     found = match @children {
       :leaves(leaves) =>
         highest_in(leaves[at], downward(leaves[at], size, last_end), request, ceiling)
-      :branches(branches) => branches[at].highest_fit(request, ceiling)
+      :branches(branches) => branches[at].highest_fit(request, ceiling, edit misses)
     }
 
     prove if found is some(offset) { @children.has_room(at, request, offset) }
     if found is not none { return found }
+    misses += 1
   }
 
   none

@@ -57,13 +57,14 @@ fn has_room(hole: Span, request: Request, from: Int) -> Bool {
 fn expect_agreement<W: Word + Number>(tree: Tree<W>, is_free: [Bool], edit rng: random.Rng) {
   holes = runs_of_free(is_free)
   expect holes_of(tree) == holes
+  var misses = 0
   for _ in 0..20 {
     request = Request { size: 1 + rng.below(1 << rng.below(6)), alignment: 1 << rng.below(12) }
     limit = rng.below(is_free.size + 2)
-    expect tree.run_from(request, limit).map(run => run.first())
+    expect tree.run_from(request, limit, edit misses).map(run => run.first())
       == holes.first_where(hole => has_room(hole, request, limit))
     expect tree.hole_after(limit) == (holes.first_where(hole => hole.end > limit) else span.beyond)
-    expect tree.highest_fit(request, limit)
+    expect tree.highest_fit(request, limit, edit misses)
       == holes.filter_map(hole => hole.highest_fit(request, limit)).last()
   }
 }

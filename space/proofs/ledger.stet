@@ -238,6 +238,29 @@ spec fn Ledger.has_true_commons(self) -> Bool {
   }
 }
 
+// Whether all that differs is how the lists keep their holes.
+spec fn Ledger.has_same_holes(self, before: Ledger) -> Bool {
+  identical(self, Ledger { ..before, lists: @lists, commons: @commons })
+    and are_alike(@lists, before.lists)
+    and are_alike(@commons, before.commons)
+}
+
+spec fn are_alike(lists: [FreeList], others: [FreeList]) -> Bool {
+  lists.size == others.size and every at in 0..lists.size {
+    lists[at].limit() == others[at].limit()
+      and every byte: Int { lists[at].has(byte) == others[at].has(byte) }
+  }
+}
+
+proof fn same_holes_mean_the_same(ledger: Ledger, before: Ledger) {
+  require before.is_valid(), ledger.has_same_holes(before)
+  claim ledger.is_valid() and ledger.has_same_free_bytes(before) and ledger.keeps_records(before)
+
+  prove every list: Int {
+    every byte: Int { ledger.list_has(list, byte) == before.list_has(list, byte) }
+  }
+}
+
 proof fn lists_say_what_is_free(ledger: Ledger, nodes: [Size], lists: [Size]) {
   require ledger.is_laid_out(), ledger.are_nodes(nodes)
   require every list: Size {

@@ -1,0 +1,6 @@
+// What a search cost, so that the heap can make later ones cheaper. No answer depends on it.
+
+pub data Effort {
+  pool_lookups: Int = 0,
+  was_misled: Bool = false,  // Whether it tried many holes that were too short once aligned.
+}
