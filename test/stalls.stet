@@ -1,5 +1,4 @@
-// Loads that once took from 20 s to over a minute. Each timed part now takes a fraction of a
-// second.
+// Loads that once took from 20 s to over a minute. Each timed part has to take under 2 s.
 
 import symheap { NoRoom, SymmetricHeap }
 
@@ -10,6 +9,29 @@ fn ensure(holds: Bool, rule: Str) {
 }
 
 fn first_nodes(count: Size) -> List<Int> { List.filled_by(count, node => node) }
+
+fn holes_that_never_line_up() {
+  var heap = SymmetricHeap(List.filled(3, Size(1 << 30)))
+  teams = [heap.add_team([0, 1]), heap.add_team([1, 2]), heap.add_team([0, 2])]
+
+  deadline = Clock.monotonic() + time_limit
+  var blocks = List.filled_by(60_000, n => {
+    ensure(Clock.monotonic() < deadline, "holes that never line up aren't passed again")
+    heap.allocate(teams[n % 3], 64)
+  })
+
+  for n, block in blocks {
+    ensure(block.offset == 64 * n, "a block takes the lowest offset")
+  }
+
+  for k in 0..20_000 {
+    n = 7919 * k % blocks.size
+    heap.free(blocks[n])
+    blocks[n] = heap.allocate(teams[n % 3], 64)
+    ensure(blocks[n].offset == 64 * n, "a block takes the offset that was just freed")
+    ensure(Clock.monotonic() < deadline, "nor are they passed again as blocks are replaced")
+  }
+}
 
 fn holes_too_short_once_aligned() {
   var heap = SymmetricHeap([1 << 32, 1 << 32])
@@ -81,6 +103,7 @@ fn after_a_good_run() {
 }
 
 fn main() {
+  holes_that_never_line_up()
   holes_too_short_once_aligned()
   refusals_on_a_full_node()
   after_a_good_run()
