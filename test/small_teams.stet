@@ -1,0 +1,94 @@
+// Has small teams that overlap take blocks, and then replace them, in many layouts. Their members'
+// holes seldom line up, and no search should keep passing those that an earlier one passed.
+
+import random
+import symheap { Block, SymmetricHeap, Team }
+
+const block_count = 60_000
+const replacement_count = 20_000
+
+// Each load takes a fraction of a second. Passing every hole each time takes ten seconds or more.
+const time_limit = 2s
+
+// Each team is a run of `team_size` nodes on a ring, and one starts at every `stride`th node.
+table Layout        | node_count: Size | team_size: Size | stride: Size | has_world: Bool {
+  three_pairs       | 3                | 2               | 1            | false
+  ring_of_pairs     | 5                | 2               | 1            | false
+  triples           | 5                | 3               | 1            | false
+  sevens            | 12               | 7               | 4            | false
+  beside_large_team | 9                | 6               | 3            | true
+}
+
+// How the blocks' sizes and alignments vary.
+type Shapes = all_alike | by_team | mixed
+
+type Load { layout: Layout, shapes: Shapes, batch_size: Size, size: Int, alignment: Int }
+
+type Run { load: Load, heap: SymmetricHeap, teams: List<Team>, rng: random.Rng }
+
+fn Run.new(load: Load, seed: Int) -> Run {
+  count = load.layout.node_count
+  var heap = SymmetricHeap(List.filled(count, Size(1 << [31, 40][seed % 2]))), teams = List<Team>()
+  for first in 0..count by load.layout.stride {
+    teams.push(heap.add_team(List.filled_by(load.layout.team_size, at => (first + at) % count)))
+  }
+
+  if load.layout.has_world {
+    teams.push(heap.add_team(List.filled_by(count, node => node)))
+  }
+
+  Run { load, heap, teams, rng: random.new(seed) }
+}
+
+// The teams take turns, so block `n` always belongs to the same one.
+fn Run.allocate(edit self, n: Int) -> Block {
+  turn = n % @teams.size
+  (size, alignment) = match @load.shapes {
+    :all_alike => (@load.size, @load.alignment)
+    :by_team => (@load.size + 8 * turn, max(@load.alignment >> turn, 1))
+    :mixed => (1 + @rng.below(2 * @load.size), 1 << @rng.below(@load.alignment.bit_width()))
+  }
+
+  @heap.allocate(@teams[turn], size, alignment)
+}
+
+// Returns whether the load was done in time.
+fn Run.finish(edit self) -> Bool {
+  deadline = Clock.monotonic() + time_limit
+  var blocks = List<Block>()
+  for n in 0..block_count {
+    blocks.push(@allocate(n))
+    if Clock.monotonic() > deadline { return false }
+  }
+
+  for first in 0..replacement_count by @load.batch_size {
+    batch = List.filled_by(@load.batch_size, at => 7919 * (first + at) % block_count)
+    for n in batch { @heap.free(blocks[n]) }
+    for n in batch { blocks[n] = @allocate(n) }
+
+    // A new block can't go where one was just freed, so its search has the furthest to go.
+    @heap.free(@allocate(first))
+    if Clock.monotonic() > deadline { return false }
+  }
+
+  true
+}
+
+fn main() -> u8 {
+  var rng = random.new(1), slow_loads = 0
+  for layout in Layout.all {
+    for shapes in Shapes.all {
+      for batch_size in [1, 500] {
+        (size, alignment) = (1 + rng.below(16 << rng.below(8)), 1 << rng.below(9))
+        var run = Run(Load { layout, shapes, batch_size, size, alignment }, rng.below(1000))
+        if run.finish() { continue }
+        Console.print(
+          "{layout.name}, {shapes.name}, {size} by {alignment}, batches of {batch_size}"
+        )
+        slow_loads += 1
+      }
+    }
+  }
+
+  if slow_loads > 0 { 1 } else { 0 }
+}
