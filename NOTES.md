@@ -1,9 +1,7 @@
 # Notes
 
 ## Open questions
-SPEC.md leaves these open. Each has the answer that the package gives today.
-
-- **Which "hopeless stretches" have to be skipped quickly?** Those where one member's holes are all too short or have no aligned offset. Holes that never line up, or are too short once aligned, are passed one by one in every search, which takes minutes at a few hundred thousand blocks (README.md lists the slow loads). Keeping small teams' common holes, and each subtree's best size for each alignment, would cure those, but slow every other call.
+- **Which teams are "small" enough that their searches must never stall?** Those of up to seven nodes. A larger one is quick while it has a pool, and README.md lists what's slow without one.
 
 ## Rules that must always hold
 1. My team's block is at the same offset on every member, or else no member has changed.

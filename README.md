@@ -57,6 +57,7 @@ Teams fill from the bottom, and private blocks from the top. By default a privat
 ## Speed
 - **A large team's block is recorded once.** Each of the first 256 teams of eight or more nodes has a free list of its own, a *pool*, and a second list of the holes that its members have in common. A search reads only that one.
 - **Other blocks are recorded on each of their nodes.** The members of a small team take turns to move a candidate offset up to where they next have room, so a stretch that's hopeless for any one of them is skipped.
+- **A team of up to seven nodes gets a *guide* once one of its searches has been long.** That's a list of the places that could still be common to its members. Searches strike out what they find in use, and `free` puts it back, so holes that never line up are passed just once. A guide that goes unused is dropped.
 - **Each list is a B+ tree** that knows the best size and alignment in each subtree, and is searched with vector instructions. It's quickest in regions under 4 GiB.
 - **A list that has many holes which are too short once aligned gets a second tree for that alignment,** with each hole trimmed to its first aligned offset. One search tries those holes, and later ones skip them. The list keeps that tree, and edits it too.
 - **If the pools cost more than they save, the heap gives them up,** and those teams then run at about the speed that they had before tuning. That happens if a few nodes are in very many large teams, if a small team's blocks keep alternating with a large one's, or if calls keep being refused on a node that large teams have filled. No answer changes.
@@ -73,8 +74,8 @@ These times are on one core of a shared Xeon with AVX-512, and vary by a fifth f
 | The same for a private block | 0.6 us, or 0.8 us | 2.9 us, or 3.4 us |
 | Freeing that private block | 1 us, or 1.1 us | 0.4 us, or 0.7 us |
 | Skipping a million holes a node that are too short, misaligned, or under another member's block | 1 us | 1.3 us |
-| A pair passing a million holes a node that are each big enough but never line up | 45 ms | 38 ms |
-| The same, and then naming the blockers | 170 ms | 180 ms |
+| A pair passing a million holes a node that are each big enough but never line up | About 0.1 s once, and then 1 us | 38 ms each time |
+| The same, and then naming the blockers | 230 ms the first time | 180 ms |
 | bench/unusual: making a heap of three nodes, and ten calls on it | 3.5 us | 2 us |
 
 ### Loads that are slow
@@ -82,8 +83,13 @@ In these, a call's time grows with the number of blocks or nodes, so the whole l
 
 | Load | Example |
 |-|-|
-| A small team's members have many holes that never line up. Every search passes them all again. | Three nodes in three pairs, which take 64-byte blocks by turns: 12 s for 60,000 blocks |
-| The pools are given up, so each block is recorded on every member. | 100,000 blocks for a pair and all 1,024 nodes by turns: 10 s and 900 MB |
+| A refusal names the blockers among many holes that never line up. | 0.1 to 0.2 s for each, with a million holes a node |
+| A block that spans many such holes on two members keeps being replaced on a third. Its team passes them again after each `free`. | 1 ms each time, for a block that spans 40,000 holes |
+| Hundreds of small teams share the same few nodes, whose holes never line up. Each team has to follow the others' blocks. | 60,000 blocks by turns take 0.2 s for 90 teams. For 900 they take 3 s, and then 1 ms to replace each |
+| Teams of eight or more have no pools, and their holes never line up. Every search passes them all again. | 20,000 blocks for three such teams by turns: 4 s |
+| A long private block is steered, and two teammates' holes beside it never line up. | 0.7 ms for each, with 40,000 holes |
+| The pools are given up, so each block is recorded on every member. | 3,000 refusals on a node that's been filled by 100,000 blocks for eight nodes and all 1,024 by turns: 6 s and 900 MB, nearly all in one call |
+| A private block comes and goes on a node of a huge team. | 50 us each time for 65,536 nodes |
 | Each node of a huge team frees a private block in turn. | 5 s for 65,536 nodes |
 | Every node is in very many teams. | Adding all 523,776 pairs of 1,024 nodes: 19 s |
 
@@ -100,7 +106,7 @@ These hold for any regions and teams, after any series of calls, for the tuned c
 - **A Team or a Block from a heap with another id is refused** as a `Misuse` by every call that takes one, and is never live. So it reads, writes, takes and frees nothing.
 - **A team has exactly the nodes that it was given,** and keeps them.
 
-They rest on `Ledger.is_valid`, in space/proofs/ledger.stet, which a new heap is proved to have and every call to keep. It covers the pools' common holes and sets, the floors and the ceilings. Each free list's type claims that its tree is sound, which covers the summaries' ends, sizes and alignments, and that its trimmed trees have every aligned place that's free and no byte that isn't.
+They rest on `Ledger.is_valid`, in space/proofs/ledger.stet, which a new heap is proved to have and every call to keep. It covers the pools' common holes and sets, the floors and the ceilings. The heap also claims that each guide has all its team's common holes. Each free list's type claims that its tree is sound, which covers the summaries' ends, sizes and alignments, and that its trimmed trees have every aligned place that's free and no byte that isn't.
 
 ### Where the proofs stop
 - **They're about calls that return.** It isn't proved that a call never panics, or that it ends. Indexes and sums that aren't proved safe are checked at run time, and so is every span that a tree is asked to remove or add. Writing more than 8 TiB panics.
@@ -113,6 +119,6 @@ They rest on `Ledger.is_valid`, in space/proofs/ledger.stet, which a new heap is
 - That those two answers don't depend on how the records are arranged, and so aren't changed by an earlier refusal.
 - Which kind of `Misuse` a wrong call gets.
 - That calls end without a panic, that the trees stay balanced, and that the floors and ceilings are exact.
-- That pools which cost more than they save are given up.
+- That pools which cost more than they save are given up, and that guides and trimmed trees are made when they're needed.
 
-The tests compare each part, and the whole heap, with a plain version that looks at every byte. They compare larger heaps' offsets, refusals, holes and bytes with one that has a plain list of holes for each node, on up to 200 nodes and with more large teams than there are pools. test/weather.stet checks the weather model's answers against those of the untuned package, and test/large.stet runs 65,536 nodes in one team, and half a million blocks. test/many_teams.stet times adding teams around a few busy nodes, and test/pools_pay.stet times loads with and without pools.
+The tests compare each part, and the whole heap, with a plain version that looks at every byte. They compare larger heaps' offsets, refusals, holes and bytes with one that has a plain list of holes for each node, on up to 200 nodes and with more large teams than there are pools. test/weather.stet checks the weather model's answers against those of the untuned package, and test/large.stet runs 65,536 nodes in one team, and half a million blocks. test/many_teams.stet times adding teams around a few busy nodes, and test/pools_pay.stet times loads with and without pools. test/stalls.stet times four loads that once stalled, and test/small_teams.stet and test/aligned_holes.stet draw more like them.

@@ -10,6 +10,7 @@ part blocks, proofs/symheap
 import ./region { Regions }
 import ./space/blockers
 import ./space/effort { Effort }
+import ./space/guides { Guides }
 import ./space/ledger { Ledger }
 import ./space/span { Request, are_apart, covers }
 import ./space/steering
@@ -24,6 +25,7 @@ pub const default_max_detours = 0
 
 pub type SymmetricHeap {
   ledger: Ledger,
+  guides: Guides = Guides(),
   regions: Regions,
   max_detours: Size,
   blocks: Blocks,
@@ -47,7 +49,7 @@ pub type SymmetricHeap {
     }
   }
 
-  claim @ledger.is_valid()
+  claim @ledger.is_valid() and @guides.are_true_to(@ledger)
   claim every block: Block { not @blocks.has(block) or is_recorded(@ledger, block) }
 
   // A block that has been freed stays dead, whatever takes its place.
@@ -178,6 +180,7 @@ pub fn SymmetricHeap.add_team(edit self, nodes: [Int]) -> Team fails Misuse {
 
   index = @ledger.add_team(members)
   proof nothing_was_moved(@ledger, old @ledger, @blocks)
+  proof guides.nothing_was_freed(@guides, @ledger, old @ledger)
   Team { index, heap_id: @blocks.heap_id }
 }
 
@@ -186,8 +189,7 @@ pub fn SymmetricHeap.members(self, team: Team) -> [Size] fails Misuse {
   claim succeeds == @has_team(team)
   claim if succeeds { result == @nodes_of(team) }
 
-  if team.heap_id != @blocks.heap_id { fail :unknown_team }
-  @ledger.teams.members.get(team.index) else fail :unknown_team
+  @ledger.teams.members[@known_team(team)]
 }
 
 // Allocates a block on every member of the team, at the lowest aligned offset that's free on all.
@@ -226,16 +228,19 @@ pub fn SymmetricHeap.allocate(
   }
 
   request = checked_request(size, alignment)
-  members = @members(team)
+  index = @known_team(team)
   var effort = Effort {}
-  offset = @ledger.lowest_fit(team.index, request, edit effort)
-    else fail @no_room(copy members, request, edit effort)
+  found = @guides.lowest_fit(@ledger, index, request, edit effort)
+  if effort.was_misled { @ledger.trim_for_team(index, request) }
+  proof nothing_was_moved(@ledger, old @ledger, @blocks)
+  proof guides.nothing_was_freed(@guides, @ledger, old @ledger)
+  offset = found else fail @no_room(copy @ledger.teams.members[index], request, edit effort)
 
-  if effort.was_misled { @ledger.trim(copy members, request) }
   @ledger.charge(effort.pool_lookups)
-  @ledger.take_for_team(team.index, request.at(offset))
+  @ledger.take_for_team(index, request.at(offset))
   block = @blocks.add(:team(team), offset, request.size)
   proof block_was_added(@ledger, @blocks, old @ledger, old @blocks, block)
+  proof guides.nothing_was_freed(@guides, @ledger, old @ledger)
   block
 }
 
@@ -283,6 +288,7 @@ pub fn SymmetricHeap.allocate_private(
   @ledger.take_for_node(owner, request.at(offset))
   block = @blocks.add(:node(owner), offset, request.size)
   proof block_was_added(@ledger, @blocks, old @ledger, old @blocks, block)
+  proof guides.nothing_was_freed(@guides, @ledger, old @ledger)
   block
 }
 
@@ -308,8 +314,17 @@ pub fn SymmetricHeap.free(edit self, block: Block) fails Misuse {
   proof live_block_is_in_bounds(@ledger, block)
   @blocks.remove(block)
   match block.owner {
-    :team(team) => @ledger.free_for_team(team.index, block.span())
-    :node(node) => @ledger.free_for_node(node, block.span())
+    :team(team) => {
+      @ledger.free_for_team(team.index, block.span())
+      nodes = @ledger.teams.members[team.index]
+      proof guides.span_was_freed(@guides, @ledger, old @ledger, nodes, block.span())
+      @guides.reopen(@ledger, nodes, block.span())
+    }
+    :node(node) => {
+      @ledger.free_for_node(node, block.span())
+      proof guides.span_was_freed(@guides, @ledger, old @ledger, [node], block.span())
+      @guides.reopen(@ledger, [node], block.span())
+    }
   }
 
   proof block_was_removed(@ledger, @blocks, old @ledger, old @blocks, block)
@@ -412,6 +427,7 @@ fn SymmetricHeap.charge_refusal(
   @ledger.charge_refusal(nodes, in_the_way, request, effort.pool_lookups)
   if effort.was_misled { @ledger.trim(nodes, request) }
   proof nothing_was_moved(@ledger, old @ledger, @blocks)
+  proof guides.nothing_was_freed(@guides, @ledger, old @ledger)
 }
 
 // Returns where a transfer starts in the node's region, if it stays inside a block that's there.
@@ -437,6 +453,14 @@ fn SymmetricHeap.is_owner(self, owner: Owner, node: Size) -> Bool {
 fn SymmetricHeap.known_node(self, node: Int) -> Size {
   if not 0 <= node < @ledger.node_count() { fail Misuse.unknown_node(node) }
   node
+}
+
+fn SymmetricHeap.known_team(self, team: Team) -> Size {
+  if team.heap_id != @blocks.heap_id or team.index >= @ledger.teams.members.size {
+    fail Misuse.unknown_team
+  }
+
+  team.index
 }
 
 fn checked_request(size: Int, alignment: Int) -> Request {

@@ -4,7 +4,8 @@ fn hole(start: Size, end: Size) -> Span { Span { start, end } }
 
 // A heap has no `==`, since one of its fields is only for proofs. This compares all the others.
 fn is_same(a: SymmetricHeap, b: SymmetricHeap) -> Bool {
-  (a.ledger, a.regions, a.max_detours, a.blocks) == (b.ledger, b.regions, b.max_detours, b.blocks)
+  (a.ledger, a.guides, a.regions, a.max_detours, a.blocks)
+    == (b.ledger, b.guides, b.regions, b.max_detours, b.blocks)
 }
 
 test "overlapping teams each get the lowest offset that's free on their own members" {

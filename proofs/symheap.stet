@@ -27,7 +27,7 @@ spec fn agree(ledger: Ledger, blocks: Blocks) -> Bool {
 
 proof fn live_block_is_in_bounds(ledger: Ledger, block: Block) {
   require ledger.is_valid(), block.size > 0, is_recorded(ledger, block)
-  claim block.offset + block.size <= Size.largest()
+  claim block.offset + block.size <= ledger.largest_region
   claim if block.owner is :node(node) { node < ledger.node_count() }
 
   last = block.offset + block.size - 1

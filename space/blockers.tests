@@ -41,3 +41,16 @@ test "it agrees with counting the blockers at every offset" (seed: u32) {
 
   expect_plain_answer(plain.long_pictures(edit rng, 1200), edit rng)
 }
+
+test "trimmed holes change no refusal" (seed: u16) {
+  var rng = random.new(seed), effort = Effort {}
+  pictures = plain.long_pictures(edit rng, 5000)
+  members = List.filled_by(pictures.size, node => Size(node))
+  request = Request { size: 2 + rng.below(5), alignment: 2 << rng.below(4) }
+  ledger = plain.ledger_of(pictures)
+  var trimmed = copy ledger
+  trimmed.trim(members, request)
+  expect trimmed != ledger
+  expect nearest_fit(trimmed, members, request, edit effort)
+    == nearest_fit(ledger, members, request, edit effort)
+}

@@ -60,6 +60,21 @@ pub inline fn FreeList.first_hole(
   cursor.hole()
 }
 
+// Returns the lowest offset, at or above `from`, where the block fits.
+pub inline fn FreeList.lowest_fit(
+  self,
+  request: Request,
+  from: Size,
+  edit was_misled: Bool,
+) -> Size? {
+  claim if result is some(offset) { offset >= from and @has_room(request, offset) }
+  claim every other: Size {
+    if other >= from and @has_room(request, other) { result is some(offset) and offset <= other }
+  }
+
+  (try @first_hole(request, from, edit was_misled)).lowest_fit(request, from)
+}
+
 // A hole, and its place in a leaf. A search that moves on by a short way can carry on there, and
 // needn't start from the root.
 pub type Cursor = narrow(Run<u32>) | wide(Run<Int>)
@@ -85,7 +100,7 @@ pub inline fn FreeList.cursor_from(
     :wide(root) => root.run_from(request, from, edit misses).map(run => Cursor.wide(run))
   }
 
-  if misses > max_misses { was_misled = true }
+  if misses > @max_misses() { was_misled = true }
   found
 }
 
@@ -131,7 +146,7 @@ pub inline fn FreeList.highest_fit(
     :wide(root) => root.highest_fit(request, ceiling, edit misses)
   }
 
-  if misses > max_misses { was_misled = true }
+  if misses > @max_misses() { was_misled = true }
   found
 }
 
@@ -167,6 +182,20 @@ pub fn FreeList.is_free(self, span: Span) -> Bool {
 
   hole = @hole_after(span.start)
   hole.start <= span.start and span.end <= hole.end
+}
+
+// Returns the first stretch that's in use, from the start of the place up to the next hole, unless
+// the place is all free.
+pub fn FreeList.first_used(self, place: Span) -> Span? {
+  claim if place.start < place.end { (result is none) == @has_all(place) }
+  claim if result is some(used) {
+    every byte in used.start..used.end { not @has(byte) }
+  }
+
+  hole = @hole_after(place.start)
+  if hole.start > place.start { return Span { start: place.start, end: hole.start } }
+  if hole.end >= place.end { return none }
+  Span { start: hole.end, end: @hole_after(hole.end).start }
 }
 
 pub fn FreeList.holes(self) -> List<Span> {
@@ -278,6 +307,18 @@ simd fn Root.add(edit self, span: Span) {
 }
 
 // Marks whatever is in use in a span as free.
+pub fn FreeList.include(edit self, span: Span) {
+  require span.size() > 0
+  proved require span.end <= @limit()
+  claim @limit() == (old self).limit()
+  claim every byte: Size { @has(byte) == ((old self).has(byte) or span.has(byte)) }
+
+  @root.include(span)
+  if not @trimmed.is_empty() {
+    follow_addition(edit @trimmed, @root, proof_only(old @root), span)
+  }
+}
+
 simd fn Root.include(edit self, span: Span) {
   proved require @is_valid() and span.end <= @limit()
   claim @is_valid() and @limit() == (old self).limit()

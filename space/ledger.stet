@@ -24,7 +24,7 @@ pub type Ledger {
   pools: List<Pool> = [],
   commons: List<FreeList> = [],  // For each pool, what's free on all its members.
   all_pools: PoolSet = PoolSet(),
-  largest_region: Size,
+  pub readonly largest_region: Size,
   pub readonly floors: List<Size>,  // For each node, how far its list is free from offset 0.
   pool_floors: List<Size> = [],     // For each pool, the lowest of its members' floors.
   ceilings: List<Size> = [],        // For each pool, where its highest block ends.
@@ -261,8 +261,27 @@ pub fn Ledger.lowest_fit(self, team: Size, request: Request, edit effort: Effort
       @commons[pool].has_room(request, offset) == @has_room_on_all(members, request, offset)
     }
 
-    hole = try @commons[pool].first_hole(request, 0, edit effort.was_misled)
-    return hole.lowest_fit(request, 0)
+    return @commons[pool].lowest_fit(request, 0, edit effort.was_misled)
+  }
+
+  prove not @is_free(members[0], span.everywhere.end)
+  @lowest_fit_in(span.everywhere, team, request, edit effort)
+}
+
+// Returns the lowest of these offsets where the block fits on every member, by asking their lists.
+pub fn Ledger.lowest_fit_in(
+  self,
+  offsets: Span,
+  team: Size,
+  request: Request,
+  edit effort: Effort,
+) -> Size? {
+  proved require @is_valid() and team < @teams.members.size
+  proved require offsets.start < offsets.end and offsets.start % request.alignment == 0
+  spec members = @teams.members[team]
+  claim if result is some(offset) { @has_room_on_all(members, request, offset) }
+  claim every other in offsets.start..offsets.end {
+    if @has_room_on_all(members, request, other) { result is some(offset) and offset <= other }
   }
 
   lists = @lists_for(@teams.members[team])
@@ -280,9 +299,9 @@ pub fn Ledger.lowest_fit(self, team: Size, request: Request, edit effort: Effort
     }
   }
 
-  found = intersection.lowest_agreed(@lists, edit offers, request, span.everywhere)
-  prove not @is_free(members[0], span.everywhere.end)
+  found = intersection.lowest_agreed(@lists, edit offers, request, offsets)
   for offer in offers {
+    effort.lookups += offer.lookups
     if offer.list >= @node_count() { effort.pool_lookups += offer.lookups }
     if offer.was_misled { effort.was_misled = true }
   }
@@ -352,7 +371,7 @@ pub fn Ledger.common_hole_in(self, team: Size, place: Span, edit effort: Effort)
   found
 }
 
-// Trims the lists that a search for these nodes reads, so that they don't mislead it again.
+// Trims the lists that record these nodes' blocks, so that they don't mislead a search again.
 pub fn Ledger.trim(edit self, nodes: [Size], request: Request) {
   proved require @is_valid()
   claim @is_valid() and @has_same_teams(old self)
@@ -362,10 +381,19 @@ pub fn Ledger.trim(edit self, nodes: [Size], request: Request) {
     invariant @has_same_holes(old self)
 
     @lists[list].trim(request)
-    pool = list - @node_count()
-    if pool >= 0 and @teams.members[@pools[pool].team] == nodes { @commons[pool].trim(request) }
   }
 
+  proof same_holes_mean_the_same(self, old self)
+}
+
+// Trims the lists that `lowest_fit` reads for this team.
+pub fn Ledger.trim_for_team(edit self, team: Size, request: Request) {
+  proved require @is_valid()
+  claim @is_valid() and @has_same_teams(old self)
+  claim @has_same_free_bytes(old self) and @keeps_records(old self)
+
+  pool = @pool_of_team[team] else return @trim(copy @teams.members[team], request)
+  @commons[pool].trim(request)
   proof same_holes_mean_the_same(self, old self)
 }
 

@@ -79,6 +79,15 @@ pub fn Teams.has_member(self, team: Size, node: Size) -> Bool {
   contains(@members[team], [node])
 }
 
+// Whether the team has one of these nodes, which have to be in ascending order.
+pub fn Teams.has_any(self, team: Size, nodes: [Size]) -> Bool {
+  claim if is_ascending(nodes) {
+    result == any node in @members[team] { nodes.has(node) }
+  }
+
+  @members[team].any(node => contains(nodes, [node]))
+}
+
 // The whole has to be in ascending order.
 fn contains(whole: [Size], part: [Size]) -> Bool {
   claim if is_ascending(whole) {

@@ -6,11 +6,11 @@
 
 part of free_list
 
-// A search that tries this many leaves in vain takes a few microseconds. A tree with one level of
-// them has fewer.
-const max_misses = row.width
-
 type Trimmed { alignment: Size, root: Root } where alignment.is_power_of_two()
+
+// A search that tries a branch's worth of leaves in vain takes a few microseconds. Each trimmed
+// tree slows every edit, so a list that has some already puts up with more.
+inline fn FreeList.max_misses(self) -> Int { row.width * (1 + @trimmed.size) }
 
 // Returns the tree to search for this block.
 inline fn FreeList.root_for(self, request: Request) -> read Root {

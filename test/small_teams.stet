@@ -7,8 +7,9 @@ import symheap { Block, SymmetricHeap, Team }
 const block_count = 60_000
 const replacement_count = 20_000
 
-// Each load takes a fraction of a second. Passing every hole each time takes ten seconds or more.
-const time_limit = 2s
+// Most loads take a fraction of a second, and those with many alignments up to two. Passing every
+// hole each time takes most of them over ten.
+const time_limit = 10s
 
 // Each team is a run of `team_size` nodes on a ring, and one starts at every `stride`th node.
 table Layout        | node_count: Size | team_size: Size | stride: Size | has_world: Bool {

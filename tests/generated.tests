@@ -157,3 +157,12 @@ test "the same holds with more large teams than pools" (seed: u32) {
 
   trial.run(100)
 }
+
+// Pairs that take turns leave holes that never line up, so their searches are soon guided.
+test "the same holds for small teams with many blocks" (seed: u32) {
+  set_time_limit(120s)
+  var trial = Trial(seed, 3, 3)
+  for pair in [[0, 1], [1, 2], [0, 2]] { trial.add_team_of(pair) }
+  for n in 0..150 { trial.allocate(:team(trial.teams[n % 3]), trial.unit) }
+  trial.run(150)
+}

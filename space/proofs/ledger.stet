@@ -261,7 +261,7 @@ proof fn same_holes_mean_the_same(ledger: Ledger, before: Ledger) {
   }
 }
 
-proof fn lists_say_what_is_free(ledger: Ledger, nodes: [Size], lists: [Size]) {
+pub proof fn lists_say_what_is_free(ledger: Ledger, nodes: [Size], lists: [Size]) {
   require ledger.is_laid_out(), ledger.are_nodes(nodes)
   require every list: Size {
     lists.has(list)

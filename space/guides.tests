@@ -1,0 +1,81 @@
+import random
+
+const region_size: Size = 600
+
+type Trial { ledger: Ledger, guides: Guides = Guides(), live: List<(Size, Span)> = [] }
+
+// Returns how many lookups it took, once it has checked the answer against a plain search's.
+fn Trial.allocate(edit self, team: Size, request: Request) -> Int {
+  var effort = Effort {}, plain_effort = Effort {}
+  found = @guides.lowest_fit(@ledger, team, request, edit effort)
+  expect found == @ledger.lowest_fit(team, request, edit plain_effort)
+  if found is some(offset) {
+    @ledger.take_for_team(team, request.at(offset))
+    @live.push((team, request.at(offset)))
+  }
+
+  effort.lookups
+}
+
+fn Trial.free(edit self, at: Size) {
+  (team, place) = @live.swap_remove(at)
+  @ledger.free_for_team(team, place)
+  @guides.reopen(@ledger, @ledger.teams.members[team], place)
+}
+
+// Each node lists just the guided teams that it's in, once each.
+fn Trial.expect_listed(self) {
+  for node in 0..@ledger.node_count() {
+    expected = @guides.by_team.keys().filter(team => @ledger.teams.has_member(team, node))
+    expect (@guides.teams_by_node.get(node)?.sorted() else []) == expected.sorted()
+  }
+}
+
+test "a guided search gives a plain one's answers, as teams and pools are added" (seed: u32) {
+  var rng = random.new(seed)
+  var trial = Trial { ledger: Ledger(List.filled_by(10, _ => Size(region_size - rng.below(50)))) }
+  nodes = List.filled_by(10, node => Size(node))
+  for step in 0..400 {
+    if step % 50 == 0 {
+      _ = trial.ledger.add_team(rng.sample(nodes, 1 + rng.below(10)).sorted())
+    }
+
+    team = rng.below(trial.ledger.teams.members.size)
+    if rng.chance(0.35) and not trial.live.is_empty() {
+      trial.free(rng.below(trial.live.size))
+    } else {
+      if not trial.guides.by_team.has(team) { trial.guides.add(trial.ledger, team) }
+      _ = trial.allocate(team, Request { size: 1 + rng.below(12), alignment: 1 << rng.below(5) })
+    }
+  }
+
+  trial.expect_listed()
+}
+
+// Three pairs take a byte each by turns, so that their holes never line up.
+fn three_pairs() -> Trial {
+  var trial = Trial { ledger: Ledger(List.filled(3, region_size)) }
+  for pair in [[0, 1], [1, 2], [0, 2]] { _ = trial.ledger.add_team([pair[0], pair[1]]) }
+  for n in 0..region_size - 100 { _ = trial.allocate(n % 3, span.one_byte) }
+  trial
+}
+
+test "a team doesn't pass its members' holes again, even once a block below them is replaced" {
+  var trial = three_pairs()
+  trial.free(0)
+
+  // Each stretch that was taken since the team's last search costs two lookups, as does the answer.
+  expect [0, 0, 1, 2].map(team => trial.allocate(team, span.one_byte)) == [2, 6, 6, 12]
+}
+
+test "a guide that's no longer used is dropped, and comes back in one search" {
+  var trial = three_pairs()
+  for _ in 0..region_size {
+    _ = trial.allocate(0, span.one_byte)
+    trial.free(trial.live.size - 1)
+  }
+
+  expect trial.guides.by_team.keys() == [0]
+  trial.expect_listed()
+  expect trial.allocate(1, span.one_byte) > 100 and trial.allocate(1, span.one_byte) == 4
+}
