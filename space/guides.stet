@@ -150,8 +150,9 @@ fn Guide.lowest_fit(
     // an aligned one would save few steps, and have it keep trimmed holes.
     from = offset
     for at, list in lists {
-      invariant @is_true_to(ledger, members) and from >= offset
+      // No member moves the search past a place where they all have room.
       invariant every other in 0..from { not ledger.has_room_on_all(members, request, other) }
+      invariant @is_true_to(ledger, members) and from >= offset
       invariant from > offset
         or every done in lists[..at] { ledger.lists[done].has_room(request, offset) }
 
@@ -230,11 +231,7 @@ fn Guides.teams_with(self, ledger: Ledger, nodes: [Size]) -> List<Size> {
   }
 
   var teams = List<Size>()
-  for at, node in nodes {
-    invariant every done in nodes[..at] {
-      every team: Size { teams.has(team) or not @is_listed(team, done) }
-    }
-
+  for node in nodes {
     if @teams_by_node.get(node) is some(listed) { teams.extend(listed) }
   }
 

@@ -264,7 +264,6 @@ pub fn Ledger.lowest_fit(self, team: Size, request: Request, edit effort: Effort
     return @commons[pool].lowest_fit(request, 0, edit effort.was_misled)
   }
 
-  prove not @is_free(members[0], span.everywhere.end)
   @lowest_fit_in(span.everywhere, team, request, edit effort)
 }
 
@@ -377,11 +376,7 @@ pub fn Ledger.trim(edit self, nodes: [Size], request: Request) {
   claim @is_valid() and @has_same_teams(old self)
   claim @has_same_free_bytes(old self) and @keeps_records(old self)
 
-  for list in @lists_for(nodes) {
-    invariant @has_same_holes(old self)
-
-    @lists[list].trim(request)
-  }
+  for list in @lists_for(nodes) { @lists[list].trim(request) }
 
   proof same_holes_mean_the_same(self, old self)
 }
@@ -394,7 +389,6 @@ pub fn Ledger.trim_for_team(edit self, team: Size, request: Request) {
 
   pool = @pool_of_team[team] else return @trim(copy @teams.members[team], request)
   @commons[pool].trim(request)
-  proof same_holes_mean_the_same(self, old self)
 }
 
 pub fn Ledger.holes(self, node: Size) -> List<Span> {

@@ -152,13 +152,7 @@ proof fn removal_was_followed(
 
   claim trimmed.is_true_to(whole)
 
-  prove every place: Span { trimmed.keeps(whole, place) } by {
-    if place.start < place.end and place.start % trimmed.alignment == 0 and whole.has_all(place) {
-      prove earlier.keeps(before, place) and before.has_all(place)
-      prove not whole.has(max(place.start, span.start)) or place.start >= span.end
-      prove place.end <= span.start or place.start >= useless.end
-    }
-  }
+  prove every place: Span { trimmed.keeps(whole, place) }
 }
 
 proof fn trimming_loses_no_room(list: FreeList, request: Request) {
