@@ -99,7 +99,7 @@ These hold for any regions and teams, after any series of calls, for the tuned c
 - **Every member had those bytes free and gives them up, and no other node gives up any.** The same goes for a private block and its one node.
 - **A call that fails leaves the holes, the live blocks, the teams and the bytes as they were.** A `NoRoom` may rearrange the heap's records of them, and a `Misuse` changes nothing at all. A call is a `Misuse` exactly when one of its arguments is wrong.
 - **No byte of a node is in two blocks.** Each byte of a region is either free or in a live block, so no space is lost, and no block passes its region's end. `holes` lists exactly the free bytes, in order, with no two holes touching.
-- **A private block is aligned, and is refused only if its node has no room for it,** whatever `max_detours` is.
+- **A private block is aligned, and is refused only if its node has no room for it,** whatever `max_detours` is. With 0, it takes the highest place.
 - **`free` gives back exactly the block's bytes, on just the nodes that had it.** It accepts exactly the live blocks and ends no other. A freed block stays dead when its place is reused.
 - **A refusal names exactly the members that have no room at its offset.** There's at least one, and any others would fit there. That it's the best offset is only tested, so the proof alone would allow one where every member is in the way.
 - **`put` changes just the bytes that it's given, on that node.** So it changes no other node, and no other block. No other call changes any bytes. `get` returns what was last put there, or else zeros. Both accept exactly the ranges that are inside a live block on that node.
@@ -115,7 +115,7 @@ They rest on `Ledger.is_valid`, in space/proofs/ledger.stet, which a new heap is
 
 ## What's only tested
 - That a team's refusal names the *fewest* members, at the lowest such offset.
-- Which of its node's free places a private block gets.
+- Which of its node's free places a steered private block gets.
 - That those two answers don't depend on how the records are arranged, and so aren't changed by an earlier refusal.
 - Which kind of `Misuse` a wrong call gets.
 - That calls end without a panic, that the trees stay balanced, and that the floors and ceilings are exact.

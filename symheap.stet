@@ -61,7 +61,9 @@ pub type SymmetricHeap {
   claim every pub method except [put] { identical(@regions, old @regions) }
   claim every pub method except [add_team] { @ledger.teams.members == old @ledger.teams.members }
   claim every pub method {
-    @region_sizes == old @region_sizes and @blocks.heap_id == old @blocks.heap_id
+    @region_sizes == old @region_sizes
+      and @max_detours == old @max_detours
+      and @blocks.heap_id == old @blocks.heap_id
   }
 
 // A Team or a Block has the id of the heap that it came from.
@@ -137,7 +139,7 @@ pub fn SymmetricHeap.new(
   max_detours: Size = default_max_detours,
   id: Int = 0,
 ) -> SymmetricHeap {
-  claim result.blocks.heap_id == id
+  claim result.blocks.heap_id == id and result.max_detours == max_detours
   claim result.region_sizes == region_sizes and every block: Block { not result.is_live(block) }
   claim every node: Size {
     every byte: Size { result.byte_at(node, byte) == 0 }
@@ -269,6 +271,13 @@ pub fn SymmetricHeap.allocate_private(
   claim if is_request(size, alignment) {
     every offset: Size {
       succeeds or not (old self).has_room(node, offset, size, alignment)
+    }
+  }
+
+  // With no detours, it takes the highest place.
+  claim if succeeds and @max_detours == 0 {
+    every offset: Size {
+      offset <= result.offset or not (old self).has_room(node, offset, size, alignment)
     }
   }
 

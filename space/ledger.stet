@@ -318,8 +318,10 @@ pub fn Ledger.highest_fit(
 ) -> Size? {
   proved require @is_valid() and node < @node_count()
   claim if result is some(offset) { @has_room(node, request, offset) }
-  claim result is not none or every offset: Size {
-    offset + request.size > ceiling or not @has_room(node, request, offset)
+  claim every other: Size {
+    if other + request.size <= ceiling and @has_room(node, request, other) {
+      result is some(offset) and offset >= other
+    }
   }
 
   var end = ceiling

@@ -21,6 +21,9 @@ pub fn private_fit(
   proved require ledger.is_valid() and node < ledger.node_count()
   claim if result is some(offset) { ledger.has_room(node, request, offset) }
   claim result is not none or every offset: Size { not ledger.has_room(node, request, offset) }
+  claim if max_detours == 0 and result is some(offset) {
+    every other: Size { other <= offset or not ledger.has_room(node, request, other) }
+  }
 
   prove not ledger.is_free(node, span.everywhere.end)
   highest = try ledger.highest_fit(node, request, span.everywhere.end, edit effort)
