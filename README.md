@@ -57,10 +57,10 @@ Teams fill from the bottom, and private blocks from the top. By default a privat
 ## Speed
 - **A large team's block is recorded once.** Each of the first 256 teams of eight or more nodes has a free list of its own, a *pool*, and a second list of the holes that its members have in common. A search reads only that one.
 - **Other blocks are recorded on each of their nodes.** The members of a small team take turns to move a candidate offset up to where they next have room, so a stretch that's hopeless for any one of them is skipped.
-- **A team of up to seven nodes gets a *guide* once one of its searches has been long.** That's a list of the places that could still be common to its members. Searches strike out what they find in use, and `free` puts it back, so holes that never line up are passed just once. A guide that goes unused is dropped.
+- **A team of up to seven nodes gets a *guide* once one of its searches has been long.** That's a list of the places that could still be common to its members. Searches strike out what they find in use, and `free` puts it back, so later searches skip the holes that never line up. A guide that goes unused is dropped.
 - **Each list is a B+ tree** that knows the best size and alignment in each subtree, and is searched with vector instructions. It's quickest in regions under 4 GiB.
-- **A list that has many holes which are too short once aligned gets a second tree for that alignment,** with each hole trimmed to its first aligned offset. One search tries those holes, and later ones skip them. The list keeps that tree, and edits it too.
-- **If the pools cost more than they save, the heap gives them up,** and those teams then run at about the speed that they had before tuning. That happens if a few nodes are in very many large teams, if a small team's blocks keep alternating with a large one's, or if calls keep being refused on a node that large teams have filled. No answer changes.
+- **A list that has many holes which are too short once aligned gets a second tree for that alignment,** with each hole trimmed to its first aligned offset. One search tries those holes, and later ones skip them. The list keeps that tree and edits it too, so a load that mixes a dozen such alignments is about ten times slower than one with a single alignment.
+- **If the pools cost more than they save, the heap gives them up,** and those teams then run at about the speed that they had before tuning. That happens if a few nodes are in very many large teams, if private blocks' searches keep stepping between large teams' blocks, or if calls keep being refused on a node that large teams have filled. No answer changes.
 - **Pools never come back, and what they saved earlier keeps them for only a few tenths of a second.** So a load like that makes large teams slower for the rest of the heap's life, even after a long good run. The call that gives them up copies each large team's blocks to all its members, which can take seconds and much memory.
 
 These times are on one core of a shared Xeon with AVX-512, and vary by a fifth from run to run.
@@ -75,11 +75,11 @@ These times are on one core of a shared Xeon with AVX-512, and vary by a fifth f
 | Freeing that private block | 1 us, or 1.1 us | 0.4 us, or 0.7 us |
 | Skipping a million holes a node that are too short, misaligned, or under another member's block | 1 us | 1.3 us |
 | A pair passing a million holes a node that are each big enough but never line up | About 0.1 s once, and then 1 us | 38 ms each time |
-| The same, and then naming the blockers | 230 ms the first time | 180 ms |
+| The same, and then naming the blockers | 230 ms the first time, and less after that | 180 ms |
 | bench/unusual: making a heap of three nodes, and ten calls on it | 3.5 us | 2 us |
 
 ### Loads that are slow
-In these, a call's time grows with the number of blocks or nodes, so the whole load's grows faster than its size.
+In these, a call's time grows with the number of blocks, nodes or teams, so the whole load's grows faster than its size.
 
 | Load | Example |
 |-|-|

@@ -424,6 +424,7 @@ fn SymmetricHeap.no_room(
   NoRoom { blockers: nearest.blockers, offset: nearest.offset }
 }
 
+// Rearranges the ledger, if that would make such a refusal quicker.
 fn SymmetricHeap.charge_refusal(
   edit self,
   nodes: [Size],

@@ -28,13 +28,9 @@ pub type Guides { by_team: Map<Size, Guide> = Map(), teams_by_node: Map<Size, Li
 // since it's then cheaper to make it again.
 type Guide { places: FreeList, longest_search: Int = 0, idle_frees: Int = 0 }
 
-pub fn Guides.new() -> Guides {
-  claim result.is_empty()
+pub fn Guides.new() -> Guides { Guides {} }
 
-  Guides {}
-}
-
-pub inline fn Guides.is_empty(self) -> Bool { @by_team.size == 0 }
+inline fn Guides.is_empty(self) -> Bool { @by_team.size == 0 }
 
 // Returns the lowest offset where the block fits on every member of the team.
 pub fn Guides.lowest_fit(
@@ -67,9 +63,9 @@ pub fn Guides.lowest_fit(
 }
 
 inline fn Guides.would_pay(self, members: [Size], lookups: Int) -> Bool {
-  steps = lookups / lookups_per_guide
-  members.size <= min(steps, max_members)
-    and members.sum(node => 1 + (@teams_by_node.get(node)?.size else 0)) <= steps
+  affordable = lookups / lookups_per_guide
+  members.size <= min(affordable, max_members)
+    and members.sum(node => 1 + (@teams_by_node.get(node)?.size else 0)) <= affordable
 }
 
 fn Guides.add(edit self, ledger: Ledger, team: Size) {
@@ -214,6 +210,8 @@ fn Guide.reopen(edit self, ledger: Ledger, members: [Size], span: Span) {
   claim @is_true_to(ledger, members)
 
   @idle_frees += 1
+
+  // A member that's using the whole span will put it back when it's done.
   is_still_used = members.any(node => ledger.lists[node].hole_after(span.start).start >= span.end)
   if not is_still_used { @places.include(span) }
 }

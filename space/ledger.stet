@@ -480,7 +480,8 @@ pub fn Ledger.take_for_node(edit self, node: Size, span: Span) {
   claim @is_valid() and @has_same_teams(old self) and @has_taken(old self, [node], span)
   claim every byte in span.start..span.end { @has_own(node, byte) }
 
-  // With no pools, steering would have asked the members of at least this team.
+  // With no pools, steering would have asked the members of at least this team. A block that isn't
+  // steered earns as much, so that private blocks don't cost the large teams their pools.
   if @teams.innermost[node].first() is some(team) { @earn(@teams.members[team].size) }
   @remove_from_node(node, span)
 }
