@@ -121,4 +121,4 @@ They rest on `Ledger.is_valid`, in space/proofs/ledger.stet, which a new heap is
 - That calls end without a panic, that the trees stay balanced, and that the floors and ceilings are exact.
 - That pools which cost more than they save are given up, and that guides and trimmed trees are made when they're needed.
 
-The tests compare each part, and the whole heap, with a plain version that looks at every byte. They compare larger heaps' offsets, refusals, holes and bytes with one that has a plain list of holes for each node, on up to 200 nodes and with more large teams than there are pools. test/weather.stet checks the weather model's answers against those of the untuned package, and test/large.stet runs 65,536 nodes in one team, and half a million blocks. test/many_teams.stet times adding teams around a few busy nodes, and test/pools_pay.stet times loads with and without pools. test/stalls.stet times four loads that once stalled, and test/small_teams.stet and test/aligned_holes.stet draw more like them.
+The tests compare each part, and the whole heap, with a plain version that looks at every byte. They compare larger heaps' offsets, refusals, holes and bytes with one that has a plain list of holes for each node, on up to 200 nodes and with more large teams than there are pools. test/weather.stet checks the weather model's answers against those of the untuned package, and test/large.stet runs 65,536 nodes in one team, and half a million blocks. test/many_teams.stet times adding teams around a few busy nodes, and timed/pools_pay.stet times loads with and without pools. timed/stalls.stet times four loads that once stalled, and timed/small_teams.stet and timed/aligned_holes.stet draw more like them. The shell scripts in test/ run those four as optimized builds.
