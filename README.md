@@ -68,7 +68,7 @@ These times are on one core of a shared Xeon with AVX-512, and vary by a fifth f
 | Case | Now | Before tuning |
 |-|-|-|
 | bench/weather: 1,024 nodes, 100,000 blocks, 3 million replacements and 20 million transfers | 9 s | 87 s |
-| Its peak memory, of which some 140 MB is the bytes that it puts | 163 MB | 225 MB |
+| Its peak memory, of which some 140 MB is the bytes that it puts | 165 MB | 225 MB |
 | bench/speed: a block for 32 of 1,024 nodes, with 10,000 blocks live, or 100,000 | 0.8 us, or 1.3 us | 9 us, or 18 us |
 | The same for all 1,024 nodes | 6 us, or 17 us | 0.4 ms, or 1 ms |
 | The same for a private block | 0.6 us, or 0.8 us | 2.9 us, or 3.4 us |
