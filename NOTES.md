@@ -1,11 +1,11 @@
 # Notes
 
 ## Open questions
-- **Which teams are "small" enough that their searches must never stall?** Those of up to seven nodes. A larger one is quick while it has a pool, and README.md lists what's slow without one.
+None.
 
 ## Rules that must always hold
 1. My team's block is at the same offset on every member, or else no member has changed.
-2. My team gets the lowest aligned offset that's free on all its members, and is refused only if there is none.
+2. My team's new block gets the lowest aligned offset that's free on all its members, and is refused only if there is none.
 3. A node outside my team gives up no space for my team's block.
 4. No byte of a node is in two blocks at once, and a write to my block changes no other.
 5. Freeing a block gives back exactly its bytes, and only once.
@@ -13,12 +13,21 @@
 7. Steering never costs me a private block: I get one whenever my node has room for it.
 8. A Team or a Block from a heap with another id never reads, writes, takes or frees anything in mine.
 9. A call that fails changes nothing that I can see, then or later.
+10. After a resize, each member's copy still holds its own bytes up to the smaller size, and no other block has moved or changed.
+11. My block is resized at one offset on every member, or else nothing that I can see has changed: it's still live, where it was, with all its bytes.
 
 ## Other rules
 - A block has at least one byte. A region may have none.
 - A team needs at least one member, and listing a node twice is refused. Two teams may have the same members, and a team is never removed.
 - Regions may differ in size. A member whose region ends too soon counts as being in the way.
+- A small team, whose searches must never stall, is one of up to seven nodes.
 - A refusal names the fewest members without which the rest would fit. If several sets are that small, it names the one at the lowest offset.
 - Steering counts a byte as shareable if it's free on every member of one of the node's teams of two or more.
 - If no member has room anywhere, a refusal names them all, at offset 0. A private block's refusal names its node, at offset 0.
 - Bytes that were never written read as zero. Freeing doesn't clear a block, so a new one holds whatever was last written there.
+- A resized block keeps its owner and its first alignment. The old block is dead, even if nothing else changed.
+- A resized block stays at its offset if it fits there, counting its own bytes as free. Otherwise it's placed or refused as a new block would be if the old one had just been freed.
+- A block that must not move, and doesn't fit, is refused at its own offset, with just the nodes that lack room there. That goes for a private block too.
+- A move changes only the bytes that the block keeps, at their new place. So the added part holds what was there before, and the old place isn't cleared.
+- A move is quick for a small block, and for a huge one with little written in it. The unwritten parts take no memory.
+- A resize with both an unknown block and a bad size is refused as an unknown block.
