@@ -1,7 +1,10 @@
 // The bytes of every node. A page takes memory only once it's written, so that a simulation can
 // have many more bytes than the machine that it runs on. The other pages read as zeros.
 
+import ./pages { PageSet }
+
 const page_size = 2048
+const blank_page = [u8(0); page_size]
 const cache_line_size = 64
 
 // Past this many bytes, the processor sees where a copy is going without being told.
@@ -13,7 +16,12 @@ const group_size = 16
 
 // `table` is a hash table, whose size is a power of two, and which is at most half full. The
 // written pages are all in `frames`, which the system can then map with huge pages.
-pub type Regions { table: List<Entry> = [Entry {}], entry_count: Size = 0, frames: List<u8> = [] }
+pub type Regions {
+  table: List<Entry> = [Entry {}],
+  entry_count: Size = 0,
+  frames: List<u8> = [],
+  written: PageSet = PageSet(),  // The pages that have frames.
+}
   claim is_hash_table(@table)
 
   // Each page's frame is inside `frames`, and no two pages have the same one.
@@ -69,6 +77,42 @@ pub inline fn Regions.get(self, node: Size, offset: Size, edit into: [u8]) {
 
     done += piece.size
   }
+}
+
+// Copies a node's bytes to another offset, where they may overlap the originals.
+//
+// It halves the bytes until each part is blank at both ends or is bound for one page. So its time
+// depends on how many pages are written there, and hardly on the size.
+pub fn Regions.move(edit self, node: Size, from: Size, to: Size, size: Size) {
+  require size > 0
+
+  if size > page_size and @is_blank(node, from, size) and @is_blank(node, to, size) { return }
+  (first, last) = (to / page_size, (to + size - 1) / page_size)
+  if first == last { return @move_to_page(node, from, to, size) }
+
+  // The half that leads goes first, so that nothing is overwritten before it's read.
+  half = (first + last + 1) / 2 * page_size - to
+  if to < from {
+    @move(node, from, to, half)
+    @move(node, from + half, to + half, size - half)
+  } else {
+    @move(node, from + half, to + half, size - half)
+    @move(node, from, to, half)
+  }
+}
+
+fn Regions.move_to_page(edit self, node: Size, from: Size, to: Size, size: Size) {
+  var buffer = blank_page
+  @get(node, from, edit buffer[..size])
+
+  // A page's bytes usually land in two. If zeros took a frame, each move would add to the pages.
+  if buffer == blank_page and @frame_of(node, to / page_size) is none { return }
+  @put(node, to, buffer[..size])
+}
+
+// Whether none of these bytes is in a page that has been written.
+fn Regions.is_blank(edit self, node: Size, offset: Size, size: Size) -> Bool {
+  not @written.has_any(node, offset / page_size, (offset + size - 1) / page_size)
 }
 
 // Returns where a page's bytes start in `frames`, if it has been written.
@@ -143,6 +187,7 @@ fn Regions.add_frame(edit self, node: Size, page: Size) -> Size {
     }
   }
 
+  @written.add(node, page)
   @frames.size - page_size
 }
 

@@ -41,3 +41,43 @@ test "only the pages that are written take memory" {
   regions.put(0, (1 << 50) - 1, "ab")
   expect regions.frames.size == 2 * page_size
 }
+
+// Returns a number up to `most`, which is often at the edge of a page.
+fn near_edges(edit rng: random.Rng, most: Int) -> Int {
+  edge = rng.below(most / page_size + 1) * page_size + rng.below(3) - 1
+  if rng.chance(0.5) and 0 <= edge <= most { edge } else { rng.below(most + 1) }
+}
+
+test "a move agrees with a plain list, however its ends overlap" (seed: u16) {
+  region_size = 12 * page_size
+  var rng = random.new(seed), regions = Regions(), seen = List.filled(region_size, u8(255))
+  var plain = List.filled(nodes.size, List.filled(region_size, u8(0)))
+  for _ in 0..20 {
+    writer = rng.below(nodes.size)
+    bytes = rng.bytes(rng.below(1 << rng.below(14)))
+    offset = near_edges(edit rng, region_size - bytes.size)
+    regions.put(nodes[writer], offset, bytes)
+    plain[writer][offset..offset + bytes.size].copy_from(bytes)
+
+    mover = rng.below(nodes.size)
+    size = 1 + near_edges(edit rng, region_size - 1)
+    from = near_edges(edit rng, region_size - size)
+    to = near_edges(edit rng, region_size - size)
+    regions.move(nodes[mover], from, to, size)
+    plain[mover].copy_items(from, to, size)
+
+    for reader, expected in plain {
+      regions.get(nodes[reader], 0, edit seen)
+      expect seen == expected
+    }
+  }
+}
+
+test "each move of a huge stretch takes only the page that its one byte lands in" {
+  var regions = Regions(), seen = [u8(0); 1]
+  step = (1 << 50) + 1000
+  regions.put(0, 1 << 49, "x")
+  for n in 0..20 { regions.move(0, n * step, (n + 1) * step, 1 << 50) }
+  regions.get(0, 20 * step + (1 << 49), edit seen)
+  expect seen == ['x'] and regions.frames.size == 21 * page_size
+}
