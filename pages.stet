@@ -12,6 +12,11 @@ pub fn PageSet.new() -> PageSet { PageSet {} }
 
 pub fn PageSet.add(edit self, node: Size, page: Size) { @unsorted.push((node, page)) }
 
+pub fn PageSet.remove(edit self, node: Size, page: Size) {
+  @sort_in()
+  _ = @in_order.remove((node, page))
+}
+
 // Whether it has one of the node's pages from `first` to `last`.
 pub fn PageSet.has_any(edit self, node: Size, first: Size, last: Size) -> Bool {
   @sort_in()

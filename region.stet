@@ -21,6 +21,7 @@ pub type Regions {
   entry_count: Size = 0,
   frames: List<u8> = [],
   written: PageSet = PageSet(),  // The pages that have frames.
+  spare_frames: List<u32> = [],  // The frames that no page has.
 }
   claim is_hash_table(@table)
 
@@ -105,8 +106,12 @@ fn Regions.move_to_page(edit self, node: Size, from: Size, to: Size, size: Size)
   var buffer = blank_page
   @get(node, from, edit buffer[..size])
 
-  // A page's bytes usually land in two. If zeros took a frame, each move would add to the pages.
-  if buffer == blank_page and @frame_of(node, to / page_size) is none { return }
+  // Zeros take no frame, or else a block would have more pages to copy after each move.
+  if buffer == blank_page {
+    if @frame_of(node, to / page_size) is none { return }
+    if size == page_size { return @drop_frame(node, to / page_size) }
+  }
+
   @put(node, to, buffer[..size])
 }
 
@@ -163,6 +168,7 @@ fn Regions.add_frame(edit self, node: Size, page: Size) -> Size {
     every byte: Size { @byte_at(other, byte) == (old self).byte_at(other, byte) }
   }
 
+  number = @unused_frame()
   if 2 * (@entry_count + 1) > @table.size { @table = doubled(@table) }
   spec before = @table
   group = node / group_size
@@ -173,14 +179,13 @@ fn Regions.add_frame(edit self, node: Size, page: Size) -> Size {
     @entry_count += 1
   }
 
-  @frames.grow_by(page_size, 0)
-  entry.frames[node % group_size] = u32(@frames.size / page_size)
+  entry.frames[node % group_size] = number
   proof entry_was_set(@table, before, at, group, page)
   prove every other: Size {
     every other_page: Size {
       number_of(@table, other, other_page)
         == if other == node and other_page == page {
-          @frames.size / page_size
+          Int(number)
         } else {
           number_of(old @table, other, other_page)
         }
@@ -188,7 +193,25 @@ fn Regions.add_frame(edit self, node: Size, page: Size) -> Size {
   }
 
   @written.add(node, page)
-  @frames.size - page_size
+  (Int(number) - 1) * page_size
+}
+
+// Returns the number of a frame of zeros that no page has.
+inline fn Regions.unused_frame(edit self) -> u32 {
+  number = @spare_frames.pop() else {
+    @frames.grow_by(page_size, 0)
+    return u32(@frames.size / page_size)
+  }
+
+  @frames[(Int(number) - 1) * page_size..Int(number) * page_size].fill(0)
+  number
+}
+
+// Takes away a page's frame, so that it reads as zeros.
+fn Regions.drop_frame(edit self, node: Size, page: Size) {
+  at = position_in(@table, node / group_size, page)
+  @spare_frames.push(replace(edit @table[at].frames[node % group_size], 0))
+  @written.remove(node, page)
 }
 
 // Returns a table of twice the size, with the same entries.

@@ -81,3 +81,18 @@ test "each move of a huge stretch takes only the page that its one byte lands in
   regions.get(0, 20 * step + (1 << 49), edit seen)
   expect seen == ['x'] and regions.frames.size == 21 * page_size
 }
+
+test "pages that a move has cleared are blank again, and their frames are cleared for reuse" {
+  var regions = Regions(), seen = List.filled(page_size, u8(255))
+  regions.put(0, 0, List.filled(4 * page_size, u8(255)))
+  regions.move(0, 1 << 40, 0, 4 * page_size)
+  expect regions.is_blank(0, 0, 4 * page_size)
+
+  for page in 0..4 {
+    regions.put(1, page * page_size, "x")
+    regions.get(1, page * page_size, edit seen)
+    expect seen[0] == 'x' and seen[1..] == blank_page[1..]
+  }
+
+  expect regions.frames.size == 4 * page_size
+}
