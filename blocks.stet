@@ -5,6 +5,7 @@ part of symheap
 type Blocks {
   heap_id: Int,
   slots: List<Slot> = [],
+  alignments: List<Size> = [],  // For each slot. Only `resize` reads them, so they're kept apart.
   vacant_slots: List<Size> = [],
   next_serial: Int = 0,
 }
@@ -34,18 +35,22 @@ inline fn Blocks.has(self, block: Block) -> Bool {
     and @slots[block.slot] == Slot.of(block)
 }
 
-fn Blocks.add(edit self, owner: Owner, offset: Size, size: Size) -> Block {
-  proved require size > 0 and (owner is not :team(team) or team.heap_id == @heap_id)
-  claim result.owner == owner and result.offset == offset and result.size == size
+fn Blocks.add(edit self, owner: Owner, offset: Size, request: Request) -> Block {
+  proved require owner is not :team(team) or team.heap_id == @heap_id
+  claim result.owner == owner and result.offset == offset and result.size == request.size
   claim result.serial == old @next_serial
     and @next_serial > result.serial
     and not (old self).has(result)
   claim every other: Block { @has(other) == (other == result or (old self).has(other)) }
 
   slot = @vacant_slots.pop() else @slots.size
-  if slot == @slots.size { @slots.push(Slot {}) }
-  block = Block { offset, size, owner, slot, serial: @next_serial, heap_id: @heap_id }
-  @slots[slot] = Slot.of(block)
+  if slot == @slots.size {
+    @slots.push(Slot {})
+    @alignments.push(0)
+  }
+
+  block = Block { offset, size: request.size, owner, slot, serial: @next_serial, heap_id: @heap_id }
+  (@slots[slot], @alignments[slot]) = (Slot.of(block), request.alignment)
   @next_serial += 1
   block
 }

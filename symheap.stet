@@ -5,7 +5,7 @@
 
 pub module
 
-part blocks, proofs/symheap
+part blocks, resizing, proofs/symheap
 
 import ./region { Regions }
 import ./space/blockers
@@ -240,7 +240,7 @@ pub fn SymmetricHeap.allocate(
 
   @ledger.charge(effort.pool_lookups)
   @ledger.take_for_team(index, request.at(offset))
-  block = @blocks.add(:team(team), offset, request.size)
+  block = @blocks.add(:team(team), offset, request)
   proof block_was_added(@ledger, @blocks, old @ledger, old @blocks, block)
   proof guides.nothing_was_freed(@guides, @ledger, old @ledger)
   block
@@ -295,7 +295,7 @@ pub fn SymmetricHeap.allocate_private(
   if effort.was_misled { @ledger.trim([owner], request) }
   @ledger.charge(effort.pool_lookups)
   @ledger.take_for_node(owner, request.at(offset))
-  block = @blocks.add(:node(owner), offset, request.size)
+  block = @blocks.add(:node(owner), offset, request)
   proof block_was_added(@ledger, @blocks, old @ledger, old @blocks, block)
   proof guides.nothing_was_freed(@guides, @ledger, old @ledger)
   block
@@ -322,21 +322,18 @@ pub fn SymmetricHeap.free(edit self, block: Block) fails Misuse {
   if not @is_live(block) { fail :unknown_block }
   proof live_block_is_in_bounds(@ledger, block)
   @blocks.remove(block)
-  match block.owner {
-    :team(team) => {
-      @ledger.free_for_team(team.index, block.span())
-      nodes = @ledger.teams.members[team.index]
-      proof guides.span_was_freed(@guides, @ledger, old @ledger, nodes, block.span())
-      @guides.reopen(@ledger, nodes, block.span())
-    }
-    :node(node) => {
-      @ledger.free_for_node(node, block.span())
-      proof guides.span_was_freed(@guides, @ledger, old @ledger, [node], block.span())
-      @guides.reopen(@ledger, [node], block.span())
-    }
-  }
-
+  free_span(edit @ledger, edit @guides, block.owner, block.span())
   proof block_was_removed(@ledger, @blocks, old @ledger, old @blocks, block)
+}
+
+// Returns a block of another size in place of this one, with the same owner, alignment and offset.
+// The old block is then dead.
+pub fn SymmetricHeap.resize(edit self, block: Block, size: Int) -> Block fails NoRoom | Misuse {
+  if not @is_live(block) { fail Misuse.unknown_block }
+  request = checked_request(size, @blocks.alignments[block.slot])
+  in_the_way = @blockers_in_place(block, request.size)
+  if in_the_way.is_empty() { return @resize_in_place(block, request) }
+  fail NoRoom { blockers: in_the_way, offset: block.offset }
 }
 
 // Writes into one node's copy of a block, starting `at` bytes into the block.
@@ -438,6 +435,23 @@ fn SymmetricHeap.charge_refusal(
   if effort.was_misled { @ledger.trim(nodes, request) }
   proof nothing_was_moved(@ledger, old @ledger, @blocks)
   proof guides.nothing_was_freed(@guides, @ledger, old @ledger)
+}
+
+// Gives back some or all of a block's bytes, on each of its owner's nodes.
+inline fn free_span(edit ledger: Ledger, edit team_guides: Guides, owner: Owner, span: Span) {
+  match owner {
+    :team(team) => {
+      ledger.free_for_team(team.index, span)
+      nodes = ledger.teams.members[team.index]
+      proof guides.span_was_freed(team_guides, ledger, old ledger, nodes, span)
+      team_guides.reopen(ledger, nodes, span)
+    }
+    :node(node) => {
+      ledger.free_for_node(node, span)
+      proof guides.span_was_freed(team_guides, ledger, old ledger, [node], span)
+      team_guides.reopen(ledger, [node], span)
+    }
+  }
 }
 
 // Returns where a transfer starts in the node's region, if it stays inside a block that's there.

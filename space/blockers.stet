@@ -68,6 +68,12 @@ pub fn nearest_fit(
   NearestFit { offset, blockers: blockers_at(ledger, members, search.shares, request, offset) }
 }
 
+// Returns the members that don't have all of the span free.
+pub fn blockers_of(ledger: Ledger, members: [Size], span: Span) -> List<Size> {
+  request = Request { size: span.size(), alignment: 1 }
+  blockers_at(ledger, members, shares_of(ledger, members), request, span.start)
+}
+
 // Returns the members that have no room at this offset.
 fn blockers_at(
   ledger: Ledger,

@@ -267,6 +267,11 @@ pub fn Ledger.lowest_fit(self, team: Size, request: Request, edit effort: Effort
   @lowest_fit_in(span.everywhere, team, request, edit effort)
 }
 
+// Whether the team has a pool, whose common holes show that the span is free on every member.
+pub fn Ledger.pool_has_room(self, team: Size, span: Span) -> Bool {
+  @pool_of_team[team] is some(pool) and @commons[pool].is_free(span)
+}
+
 // Returns the lowest of these offsets where the block fits on every member, by asking their lists.
 pub fn Ledger.lowest_fit_in(
   self,
