@@ -63,3 +63,9 @@ inline fn Blocks.remove(edit self, block: Block) {
   @slots[block.slot] = Slot {}
   @vacant_slots.push(block.slot)
 }
+
+// Undoes the `remove` of this block, which has to have been the latest change.
+fn Blocks.restore(edit self, block: Block) {
+  _ = @vacant_slots.pop()
+  @slots[block.slot] = Slot.of(block)
+}

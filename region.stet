@@ -80,11 +80,14 @@ pub inline fn Regions.get(self, node: Size, offset: Size, edit into: [u8]) {
   }
 }
 
-// Copies a node's bytes to another offset, where they may overlap the originals.
-//
-// It halves the bytes until each part is blank at both ends or is bound for one page. So its time
+// Copies each of these nodes' bytes to another offset, where they may overlap the originals.
+pub fn Regions.move_all(edit self, nodes: [Size], from: Size, to: Size, size: Size) {
+  for node in nodes { @move(node, from, to, size) }
+}
+
+// This halves the bytes until each part is blank at both ends or is bound for one page. So its time
 // depends on how many pages are written there, and hardly on the size.
-pub fn Regions.move(edit self, node: Size, from: Size, to: Size, size: Size) {
+fn Regions.move(edit self, node: Size, from: Size, to: Size, size: Size) {
   require size > 0
 
   if size > page_size and @is_blank(node, from, size) and @is_blank(node, to, size) { return }

@@ -24,6 +24,19 @@ fn SymmetricHeap.resize_in_place(edit self, block: Block, request: Request) -> B
   @blocks.add(block.owner, block.offset, request)
 }
 
+// Frees the block and allocates a new one. If that's refused, the old one is put back as it was.
+fn SymmetricHeap.reallocate(edit self, block: Block, request: Request) -> Block {
+  @free(block)
+  match block.owner {
+    :team(team) => @allocate(team, request.size, request.alignment)
+    :node(node) => @allocate_private(node, request.size, request.alignment)
+  } catch NoRoom(refusal) {
+    take_span(edit @ledger, block.owner, block.span())
+    @blocks.restore(block)
+    fail refusal
+  }
+}
+
 fn take_span(edit ledger: Ledger, owner: Owner, span: Span) {
   match owner {
     :team(team) => ledger.take_for_team(team.index, span)

@@ -57,8 +57,8 @@ pub type SymmetricHeap {
     every block: Block { @was_freed(block) or not (old self).was_freed(block) }
   }
 
-  // Only `put` changes what a node holds, and only `add_team` changes the teams.
-  claim every pub method except [put] { identical(@regions, old @regions) }
+  // Only `put` and `resize` change what a node holds, and only `add_team` changes the teams.
+  claim every pub method except [put, resize] { identical(@regions, old @regions) }
   claim every pub method except [add_team] { @ledger.teams.members == old @ledger.teams.members }
   claim every pub method {
     @region_sizes == old @region_sizes
@@ -85,7 +85,8 @@ pub Team is Equal
 pub Block is Equal
 
 // There's no room for a block. `blockers` are the fewest members without which the rest would fit,
-// in ascending order, and `offset` is the lowest place where that many are in the way.
+// in ascending order, and `offset` is the lowest place where that many are in the way. For a block
+// that must not move, they're its own offset and the nodes that lack room there.
 pub data NoRoom { blockers: List<Size>, offset: Size }
 
 pub NoRoom is Shown {
@@ -326,14 +327,22 @@ pub fn SymmetricHeap.free(edit self, block: Block) fails Misuse {
   proof block_was_removed(@ledger, @blocks, old @ledger, old @blocks, block)
 }
 
-// Returns a block of another size in place of this one, with the same owner, alignment and offset.
-// The old block is then dead.
-pub fn SymmetricHeap.resize(edit self, block: Block, size: Int) -> Block fails NoRoom | Misuse {
+// Returns a block of another size in place of this one, which is then dead. It has the same owner
+// and alignment, and each node's copy keeps its bytes up to the smaller size.
+//
+// It stays at its offset if it fits there. Otherwise, if it may move, it's placed or refused as a
+// new block would be if the old one had just been freed.
+pub fn SymmetricHeap.resize(edit self, block: Block, size: Int, may_move: Bool = true) -> Block
+    fails NoRoom | Misuse {
   if not @is_live(block) { fail Misuse.unknown_block }
   request = checked_request(size, @blocks.alignments[block.slot])
   in_the_way = @blockers_in_place(block, request.size)
   if in_the_way.is_empty() { return @resize_in_place(block, request) }
-  fail NoRoom { blockers: in_the_way, offset: block.offset }
+  if not may_move { fail NoRoom { blockers: in_the_way, offset: block.offset } }
+
+  moved = @reallocate(block, request)
+  @regions.move_all(@list_nodes(block.owner), block.offset, moved.offset, block.size)
+  moved
 }
 
 // Writes into one node's copy of a block, starting `at` bytes into the block.
@@ -382,7 +391,7 @@ pub fn SymmetricHeap.get(self, block: Block, node: Int, at: Int, edit into: [u8]
 
 // Whether the block is from a heap with this one's id, and hasn't been freed.
 pub fn SymmetricHeap.is_live(self, block: Block) -> Bool {
-  // So `free`, `put` and `get` refuse a block with another id.
+  // So `free`, `resize`, `put` and `get` refuse a block with another id.
   claim if result { block.heap_id == @blocks.heap_id }
 
   @blocks.has(block)

@@ -4,6 +4,14 @@ import symheap { Block, Misuse, NoRoom, Span, SymmetricHeap }
 
 fn hole(start: Size, end: Size) -> Span { Span { start, end } }
 
+fn bytes_in(heap: SymmetricHeap, block: Block, node: Int) -> List<u8> {
+  var bytes = List.filled(block.size, u8(7))
+  heap.get(block, node, 0, edit bytes)
+  bytes
+}
+
+fn counting(size: Size, modulus: Int) -> List<u8> { List.filled_by(size, at => u8(at % modulus)) }
+
 test "a block that fits where it is stays there, and the old one is dead" {
   var heap = SymmetricHeap([4096, 4096, 4096]), four = [u8(0); 4]
   team = heap.add_team([0, 1])
@@ -43,6 +51,113 @@ test "a block can grow to the end of the largest region, and no further" {
   team = heap.add_team(List.filled_by(count, node => node))
   _ = heap.allocate(team, 8)
   block = heap.allocate(team, 8)
-  expect heap.resize(block, 1 << 56) fails NoRoom { blockers: heap.members(team), offset: 8 }
+  blockers = copy heap.members(team)
+  expect heap.resize(block, 1 << 56, may_move: false) fails NoRoom { blockers, offset: 8 }
+  expect heap.resize(block, 1 << 56) fails NoRoom { blockers, offset: 0 }
   expect heap.resize(block, (1 << 56) - 8).offset == 8 and heap.holes(1).is_empty()
+}
+
+test "a block that doesn't fit moves down over its own bytes, and keeps its alignment" {
+  var heap = SymmetricHeap([4096, 4096, 4096])
+  team = heap.add_team([0, 1])
+  _ = heap.allocate(team, 100)
+  below = heap.allocate(team, 400)
+  block = heap.allocate(team, 1000, 64)
+  above = heap.allocate(heap.add_team([1, 2]), 2000)
+  expect (below.offset, block.offset, above.offset) == (104, 512, 1512)
+  heap.free(below)
+  heap.put(block, 0, 0, counting(1000, 251))
+  heap.put(block, 1, 0, counting(1000, 241))
+
+  expect heap.resize(block, 1300, may_move: false) fails NoRoom { blockers: [1], offset: 512 }
+  same = heap.resize(block, 1000)
+  moved = heap.resize(same, 1300)
+  expect same.offset == 512 and moved.offset == 128 and not heap.is_live(same)
+  expect bytes_in(heap, moved, 0)[..1000] == counting(1000, 251)
+  expect bytes_in(heap, moved, 1)[..1000] == counting(1000, 241)
+  expect heap.holes(1) == [hole(100, 128), hole(1428, 1512), hole(3512, 4096)]
+}
+
+test "a refused block is still live, where it was, with all its bytes" {
+  var heap = SymmetricHeap([4096, 4096, 4096])
+  block = heap.allocate(heap.add_team([0, 1, 2]), 1000)
+  expect heap.allocate(heap.add_team([0]), 8).offset == 1000
+  for node in 1..=2 { expect heap.allocate_private(node, 2000).offset == 2096 }
+  for node in 0..3 { heap.put(block, node, 0, counting(1000, 200 + node)) }
+
+  before = heap
+  match each(0..3) {
+    0 => expect heap.resize(block, 2000) fails NoRoom { blockers: [0], offset: 0 }
+    1 => expect heap.resize(block, 2200) fails NoRoom { blockers: [1, 2], offset: 1008 }
+    else => expect heap.resize(block, 2200, may_move: false) fails NoRoom {
+      blockers: [0, 1, 2],
+      offset: 0,
+    }
+  }
+
+  for node in 0..3 {
+    expect heap.holes(node) == before.holes(node)
+    expect bytes_in(heap, block, node) == counting(1000, 200 + node)
+  }
+
+  var twin = copy before
+  moved = heap.resize(block, 1088)
+  expect moved.offset == 1008 and moved == twin.resize(block, 1088)
+  expect heap.holes(0) == [hole(0, 1000), hole(2096, 4096)]
+}
+
+test "a private block stays if it can, and otherwise takes the highest place" {
+  var heap = SymmetricHeap([4096, 4096])
+  _ = heap.allocate(heap.add_team([0, 1]), 1000)
+  var block = heap.allocate_private(1, 800, 64)
+  heap.put(block, 1, 0, "rain")
+  for size in [400, 832] {
+    block = heap.resize(block, size)
+    expect block.offset == 3264 and heap.holes(0) == [hole(1000, 4096)]
+  }
+
+  expect heap.resize(block, 833, may_move: false) fails NoRoom { blockers: [1], offset: 3264 }
+  block = heap.resize(block, 2000)
+  expect block.offset == 2048 and heap.holes(0) == [hole(1000, 4096)]
+  expect heap.resize(block, 3073) fails NoRoom { blockers: [1], offset: 0 }
+  block = heap.resize(block, 3072)
+  expect block.offset == 1024 and block.owner == :node(1)
+  expect bytes_in(heap, block, 1).starts_with("rain") and heap.holes(0) == [hole(1000, 4096)]
+}
+
+test "a private block that moves is steered if the heap steers" {
+  (max_detours, expected) = each((0, 3896), (8, 1800))
+  var heap = SymmetricHeap([4096, 4096, 4096], max_detours)
+  teams = [heap.add_team([0, 1]), heap.add_team([0, 1, 2]), heap.add_team([1, 2])]
+  own = heap.allocate_private(2, 100)
+  expect own.offset == 3992 and heap.allocate(teams[0], 2000).offset == 0
+  expect heap.resize(own, 200).offset == expected
+}
+
+test "unwritten bytes are zero after a move, and the added part holds what was there" {
+  var heap = SymmetricHeap([1 << 20, 1 << 20])
+  team = heap.add_team([0, 1])
+  block = heap.allocate(team, 10_000)
+  _ = heap.allocate(team, 8)
+  filled = heap.allocate(team, 30_000)
+  for node in 0..2 { heap.put(filled, node, 0, List.filled(30_000, u8(255))) }
+  heap.free(filled)
+  heap.put(block, 0, 5000, "rain")
+
+  moved = heap.resize(block, 20_000)
+  var expected = List.filled(10_000, u8(0)) + List.filled(10_000, u8(255))
+  expect moved.offset == 10_008 and bytes_in(heap, moved, 1) == expected
+  expected[5000..5004].copy_from("rain")
+  expect bytes_in(heap, moved, 0) == expected
+}
+
+test "a move leaves the bytes at the old place as they were" {
+  var heap = SymmetricHeap([64])
+  team = heap.add_team([0])
+  block = heap.allocate(team, 4)
+  _ = heap.allocate(team, 8)
+  heap.put(block, 0, 0, "rain")
+  expect heap.resize(block, 16).offset == 16
+  successor = heap.allocate(team, 4)
+  expect successor.offset == 0 and bytes_in(heap, successor, 0) == "rain".bytes
 }
