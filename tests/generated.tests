@@ -11,6 +11,7 @@ type Trial {
   unit: Int,  // Most sizes are a small multiple of this.
   teams: List<Team> = [],
   live: List<Block> = [],
+  alignments: List<Int> = [],  // For each live block.
   puts: List<Transfer> = [],
 }
 
@@ -53,8 +54,9 @@ fn Trial.nodes_of(self, owner: symheap.Owner) -> List<Int> {
   }
 }
 
-fn Trial.keep(edit self, block: Block) -> Int {
+fn Trial.keep(edit self, alignment: Int, block: Block) -> Int {
   @live.push(block)
+  @alignments.push(alignment)
   block.offset
 }
 
@@ -69,7 +71,7 @@ fn Trial.allocate(edit self, owner: symheap.Owner, size: Int) {
     Answer.refused(refusal)
   }
 
-  answer = Answer.placed(@keep(match owner {
+  answer = Answer.placed(@keep(alignment, match owner {
     :team(team) => @heap.allocate(team, size, alignment)
     :node(node) => @heap.allocate_private(node, size, alignment)
   })) catch NoRoom(refusal) {
@@ -77,6 +79,37 @@ fn Trial.allocate(edit self, owner: symheap.Owner, size: Int) {
   }
 
   expect answer == expected
+}
+
+fn Trial.resize(edit self) {
+  if @live.is_empty() { return }
+  pick = @rng.below(@live.size)
+  (block, may_move) = (@live[pick], @rng.chance(0.75))
+  size = if @rng.chance(0.5) { @any_size() } else { block.size + @rng.below(2 * @unit) }
+  expected = Answer.placed(
+    @plain.resize(
+      @nodes_of(block.owner),
+      block.owner is :node(_),
+      block.span(),
+      size,
+      @alignments[pick],
+      may_move,
+    )
+  ) catch NoRoom(refusal) {
+    Answer.refused(refusal)
+  }
+
+  resized = @heap.resize(block, size, may_move) catch NoRoom(refusal) {
+    expect expected == :refused(refusal) and @heap.is_live(block)
+    return
+  }
+
+  expect expected == :placed(resized.offset) and not @heap.is_live(block)
+  expect resized.size == size and resized.owner == block.owner
+  @live[pick] = resized
+  for edit put in @puts {
+    if put.block == block and put.at + put.size <= size { put.block = resized }
+  }
 }
 
 // This picks any node, so it also tries those that the block isn't on.
@@ -112,12 +145,15 @@ fn Trial.expect_bytes(edit self) {
 
 fn Trial.step(edit self) {
   @put()
+  if @rng.chance(0.3) { @resize() }
   match @rng.below(40) {
     0 => @add_team()
     1..=14 => @allocate(:team(@teams[@rng.below(@teams.size)]), @any_size())
     15..=28 => @allocate(:node(@rng.below(@plain.holes.size)), @any_size())
     else => if not @live.is_empty() {
-      block = @live.swap_remove(@rng.below(@live.size))
+      pick = @rng.below(@live.size)
+      block = @live.swap_remove(pick)
+      _ = @alignments.swap_remove(pick)
       @heap.free(block)
       @plain.free(@nodes_of(block.owner), block.span())
     }

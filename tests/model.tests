@@ -1,4 +1,5 @@
-// Runs the package beside a model that's written from SPEC.md, with a flag for each byte.
+// Runs the package beside a model that's written from SPEC.md and NOTES.md, with a flag for each
+// byte.
 
 import symheap { Block, NoRoom, Span, SymmetricHeap, Team }
 
@@ -13,9 +14,13 @@ type Shift = Int where 0 <= it <= 4
 // A team is given by a bit for each member.
 type Members = Int where 0 < it < 1 << node_count
 
-type Step = allocate(Members, BlockSize, Shift) | private(Node, BlockSize, Shift) | free(u8)
+type Step =
+  | allocate(Members, BlockSize, Shift)
+  | private(Node, BlockSize, Shift)
+  | free(u8)
+  | resize(u8, BlockSize, Bool)
 
-type Model { is_used: List<List<Bool>> }
+type Model { is_used: List<List<Bool>>, bytes: List<List<u8>> }
 
 fn Model.has_room(self, node: Int, offset: Int, size: Int) -> Bool {
   offset + size <= @is_used[node].size and not @is_used[node][offset..offset + size].has(true)
@@ -29,6 +34,18 @@ fn Model.is_stranded(self, teams: [List<Int>], node: Int, offset: Int, size: Int
   every byte in offset..offset + size {
     not teams.any(team => team.size > 1 and team.has(node) and @blockers(team, byte, 1).is_empty())
   }
+}
+
+// Returns the lowest of the offsets where the fewest nodes are in the way.
+fn Model.team_offset(self, nodes: [Int], size: Int, alignment: Int) -> Int {
+  multiples(alignment).min_by(at => (@blockers(nodes, at, size).size, at))
+    else panic("0 is a multiple")
+}
+
+fn Model.private_offset(self, teams: [List<Int>], node: Int, size: Int, alignment: Int) -> Int? {
+  offsets = multiples(alignment).filter(at => @has_room(node, at, size))
+  highest = try offsets.last()
+  offsets.last_where(at => @is_stranded(teams, node, at, size)) else highest
 }
 
 fn Model.mark(edit self, nodes: [Int], block: Block, is_used: Bool) {
@@ -55,7 +72,7 @@ fn multiples(alignment: Int) -> List<Int> {
   List.filled_by(largest_region / alignment, n => n * alignment)
 }
 
-type Issued { block: Block, nodes: List<Int>, is_live: Bool = true }
+type Issued { block: Block, nodes: List<Int>, alignment: Int, is_live: Bool = true }
 
 type Trial {
   heap: SymmetricHeap,
@@ -66,8 +83,7 @@ type Trial {
 
 fn Trial.allocate(edit self, nodes: List<Int>, size: Int, alignment: Int) {
   if not @teams.has(nodes) { @teams[nodes] = @heap.add_team(nodes) }
-  offset = multiples(alignment).min_by(at => (@model.blockers(nodes, at, size).size, at))
-    else panic("0 is a multiple")
+  offset = @model.team_offset(nodes, size, alignment)
   blockers = @model.blockers(nodes, offset, size)
   if not blockers.is_empty() {
     _ = @heap.allocate(@teams[nodes], size, alignment) catch NoRoom(refusal) {
@@ -80,30 +96,72 @@ fn Trial.allocate(edit self, nodes: List<Int>, size: Int, alignment: Int) {
 
   block = @heap.allocate(@teams[nodes], size, alignment)
   expect block.offset == offset and block.size == size and block.owner == :team(@teams[nodes])
-  @keep(block, nodes)
+  @keep(block, nodes, alignment)
 }
 
 fn Trial.allocate_private(edit self, node: Node, size: Int, alignment: Int) {
-  offsets = multiples(alignment).filter(at => @model.has_room(node, at, size))
-  highest = offsets.last() else {
+  offset = @model.private_offset(@teams.keys(), node, size, alignment) else {
     expect @heap.allocate_private(node, size, alignment) fails NoRoom { .. }
     return
   }
 
-  stranded = offsets.last_where(at => @model.is_stranded(@teams.keys(), node, at, size))
   block = @heap.allocate_private(node, size, alignment)
-  expect block.offset == (stranded else highest) and block.size == size
+  expect block.offset == offset and block.size == size
   expect block.owner == :node(node)
-  @keep(block, [node])
+  @keep(block, [node], alignment)
 }
 
-fn Trial.keep(edit self, block: Block, nodes: List<Int>) {
-  @model.mark(nodes, block, true)
-  for node in nodes {
-    @heap.put(block, node, 0, stamp(@issued.size, node, block.size))
+// This picks any block that was ever issued, so it also tries those that are dead.
+fn Trial.resize(edit self, pick: Int, size: Int, may_move: Bool) {
+  if @issued.is_empty() { return }
+  Issued { block, nodes, alignment, is_live } = @issued[pick % @issued.size]
+  if not is_live {
+    expect @heap.resize(block, size, may_move) fails symheap.Misuse.unknown_block
+    return
   }
 
-  @issued.push(Issued { block, nodes })
+  var freed = copy @model
+  freed.mark(nodes, block, false)
+  offset = if not may_move or freed.blockers(nodes, block.offset, size).is_empty() {
+    block.offset
+  } else if block.owner is :node(node) {
+    freed.private_offset(@teams.keys(), node, size, alignment) else 0
+  } else {
+    freed.team_offset(nodes, size, alignment)
+  }
+
+  blockers = freed.blockers(nodes, offset, size).map(node => Size(node))
+  if not blockers.is_empty() {
+    expect @heap.resize(block, size, may_move) fails NoRoom { blockers, offset }
+    return
+  }
+
+  resized = @heap.resize(block, size, may_move)
+  expect resized.offset == offset and resized.size == size and resized.owner == block.owner
+  for node in nodes {
+    for at in 0..min(size, block.size) {
+      freed.bytes[node][offset + at] = @model.bytes[node][block.offset + at]
+    }
+  }
+
+  @model = freed
+  @issued[pick % @issued.size].is_live = false
+  @keep(resized, nodes, alignment)
+}
+
+// Checks what a new block holds, and then stamps it.
+fn Trial.keep(edit self, block: Block, nodes: List<Int>, alignment: Int) {
+  @model.mark(nodes, block, true)
+  for node in nodes {
+    var seen = List.filled(block.size, u8(0))
+    @heap.get(block, node, 0, edit seen)
+    edit held = @model.bytes[node][block.offset..block.offset + block.size]
+    expect seen == held
+    held.copy_from(stamp(@issued.size, node, block.size))
+    @heap.put(block, node, 0, held)
+  }
+
+  @issued.push(Issued { block, nodes, alignment })
 }
 
 // Each copy of each block is filled with its own bytes, which nothing else should disturb.
@@ -143,7 +201,10 @@ test "the heap agrees with a flag for each byte" (
   region_sizes = sizes.map(size => Size(size))
   var trial = Trial {
     heap: SymmetricHeap(region_sizes, max_detours: Size.largest()),
-    model: Model { is_used: sizes.map(size => List.filled(size, false)) },
+    model: Model {
+      is_used: sizes.map(size => List.filled(size, false)),
+      bytes: sizes.map(size => List.filled(size, u8(0))),
+    },
   }
 
   for step in steps {
@@ -154,6 +215,7 @@ test "the heap agrees with a flag for each byte" (
       }
       :private(node, size, shift) => trial.allocate_private(node, size, 1 << shift)
       :free(pick) => trial.free(pick)
+      :resize(pick, size, may_move) => trial.resize(pick, size, may_move)
     }
 
     for node in 0..node_count { expect trial.heap.holes(node) == trial.model.holes(node) }

@@ -114,6 +114,38 @@ pub fn PlainHeap.free(edit self, nodes: [Int], span: Span) {
   }
 }
 
+// Returns the resized block's offset. A private block has one node, and `is_private`.
+pub fn PlainHeap.resize(
+  edit self,
+  nodes: [Int],
+  is_private: Bool,
+  span: Span,
+  size: Int,
+  alignment: Int,
+  may_move: Bool,
+) -> Int {
+  var freed = copy self
+  freed.free(nodes, span)
+  blockers = nodes.filter(node => freed.hole_with(node, span.start, size) is none)
+  offset = if blockers.is_empty() {
+    for node in nodes { freed.use(node, span.start, size) }
+    span.start
+  } else if not may_move {
+    fail NoRoom { blockers: blockers.map(node => Size(node)), offset: span.start }
+  } else if is_private {
+    freed.allocate_private(nodes[0], size, alignment)
+  } else {
+    freed.allocate(nodes, size, alignment)
+  }
+
+  @holes = freed.holes
+  kept = min(size, span.size())
+  own = @written.filter(((node, at), _) => nodes.has(node) and 0 <= at - span.start < kept)
+  @written.retain(((node, at), _) => not (nodes.has(node) and 0 <= at - offset < kept))
+  for (node, at), byte in own { @written[(node, at - span.start + offset)] = byte }
+  offset
+}
+
 pub fn PlainHeap.put(edit self, node: Int, offset: Int, bytes: [u8]) {
   for at, byte in bytes { @written[(node, offset + at)] = byte }
 }
