@@ -1,0 +1,104 @@
+// Resizes huge blocks and many small ones. Each timed part has to take under 2 s.
+
+import symheap { Block, SymmetricHeap }
+
+const time_limit = 2s
+
+fn ensure(holds: Bool, rule: Str) {
+  if not holds { panic("broken: {rule}") }
+}
+
+fn first_nodes(count: Size) -> List<Int> { List.filled_by(count, node => node) }
+
+fn holds_number(heap: SymmetricHeap, block: Block, node: Int, at: Int, number: Int) -> Bool {
+  var seen = [u8(0); 8]
+  heap.get(block, node, at, edit seen)
+  seen == u64(number).le_bytes()
+}
+
+fn huge_block() {
+  var heap = SymmetricHeap(List.filled(1024, Size(1 << 42)))
+  world = heap.add_team(first_nodes(1024))
+  block = heap.allocate(world, 1 << 40)
+  _ = heap.allocate(world, 100)
+  ends = [0, block.size - 8]
+  for node in 0..1024 {
+    for at in ends { heap.put(block, node, at, u64(node).le_bytes()) }
+  }
+
+  deadline = Clock.monotonic() + time_limit
+  moved = heap.resize(block, 1 << 41)
+  ensure(Clock.monotonic() < deadline, "a huge block with little in it moves quickly")
+  ensure(moved.offset == (1 << 40) + 104, "a block moves to the lowest offset")
+  for node in 0..1024 {
+    ensure(ends.all(at => holds_number(heap, moved, node, at, node)), "each copy keeps its bytes")
+  }
+}
+
+fn small_blocks() {
+  var heap = SymmetricHeap([1 << 30, 1 << 30])
+  team = heap.add_team([0, 1])
+  var blocks = List.filled_by(100_000, _ => heap.allocate(team, 64))
+  for n, block in blocks {
+    for node in 0..2 { heap.put(block, node, 0, u64(n).le_bytes()) }
+  }
+
+  deadline = Clock.monotonic() + time_limit
+  for edit block in blocks {
+    block = heap.resize(block, 128)
+    ensure(Clock.monotonic() < deadline, "a small block in a busy heap moves quickly")
+  }
+
+  for n, block in blocks {
+    expected = 128 * (n / 2) + if n % 2 == 0 { 6_400_000 } else { 0 }
+    ensure(block.offset == expected, "a block moves to the lowest offset")
+    ensure([0, 1].all(node => holds_number(heap, block, node, 0, n)), "each copy keeps its bytes")
+  }
+}
+
+// A private block at the top moves down each time that it grows. This one lands on a freed block's
+// pages, beside those of a live block and of another node, and none of those should slow it again.
+fn huge_block_in_a_busy_heap() {
+  var heap = SymmetricHeap([1 << 42, 1 << 42])
+  team = heap.add_team([0, 1])
+  var block = heap.allocate_private(0, 1 << 41)
+  heap.put(block, 0, 0, u64(7).le_bytes())
+  (live, freed) = (heap.allocate(team, 1 << 40), heap.allocate(team, 1 << 40))
+  for n in 0..30_000 {
+    heap.put(live, 0, n << 20, "rain")
+    for node in 0..2 { heap.put(freed, node, n << 20, "snow") }
+  }
+
+  heap.free(freed)
+
+  deadline = Clock.monotonic() + time_limit
+  block = heap.resize(block, (3 << 40) - (1 << 30))
+  for _ in 0..10_000 {
+    block = heap.resize(block, block.size + 1000)
+    ensure(Clock.monotonic() < deadline, "pages that aren't a block's own don't slow its moves")
+  }
+
+  ensure(holds_number(heap, block, 0, 0, 7), "a block keeps its bytes")
+}
+
+// A large team's block grows beside many blocks of a team on other nodes.
+fn growing_in_place() {
+  var heap = SymmetricHeap(List.filled(16, Size(1 << 30)))
+  teams = [0, 8].map(first => heap.add_team(List.filled_by(8, at => first + at)))
+  _ = heap.add_team(first_nodes(16))
+  for _ in 0..100_000 { _ = heap.allocate(teams[0], 8, 64) }
+  var block = heap.allocate(teams[1], 6_400_000)
+
+  deadline = Clock.monotonic() + time_limit
+  for _ in 0..100_000 {
+    block = heap.resize(block, block.size + 8, may_move: false)
+    ensure(Clock.monotonic() < deadline, "a block that stays pays only for the difference")
+  }
+}
+
+fn main() {
+  huge_block()
+  small_blocks()
+  huge_block_in_a_busy_heap()
+  growing_in_place()
+}
