@@ -4,7 +4,6 @@
 import ./pages { PageSet }
 
 const page_size = 2048
-const blank_page = [u8(0); page_size]
 const cache_line_size = 64
 
 // Past this many bytes, the processor sees where a copy is going without being told.
@@ -36,6 +35,10 @@ pub type Regions {
 type Entry { page: Int = no_page, group: Size = 0, frames: [u32; group_size] = [0; group_size] }
 
 const no_page = -1
+
+type Page = [u8; page_size]
+
+const blank_page: Page = [0; page_size]
 
 pub fn Regions.new() -> Regions {
   claim every node: Size {
@@ -81,41 +84,43 @@ pub inline fn Regions.get(self, node: Size, offset: Size, edit into: [u8]) {
 }
 
 // Copies each of these nodes' bytes to another offset, where they may overlap the originals.
-pub fn Regions.move_all(edit self, nodes: [Size], from: Size, to: Size, size: Size) {
-  for node in nodes { @move(node, from, to, size) }
-}
-
-// This halves the bytes until each part is blank at both ends or is bound for one page. So its time
-// depends on how many pages are written there, and hardly on the size.
-fn Regions.move(edit self, node: Size, from: Size, to: Size, size: Size) {
+pub fn Regions.move(edit self, nodes: [Size], from: Size, to: Size, size: Size) {
   require size > 0
 
+  var buffer = blank_page
+  for node in nodes { @move_on(node, from, to, size, edit buffer) }
+}
+
+// This halves the bytes until each part is blank at both offsets, or is bound for one page. So its
+// time depends on how many pages are written there, and hardly on the size.
+fn Regions.move_on(edit self, node: Size, from: Size, to: Size, size: Size, edit buffer: Page) {
   if size > page_size and @is_blank(node, from, size) and @is_blank(node, to, size) { return }
   (first, last) = (to / page_size, (to + size - 1) / page_size)
-  if first == last { return @move_to_page(node, from, to, size) }
+  if first == last {
+    @get(node, from, edit buffer[..size])
+    return @put_sparingly(node, to, buffer[..size])
+  }
 
   // The half that leads goes first, so that nothing is overwritten before it's read.
   half = (first + last + 1) / 2 * page_size - to
   if to < from {
-    @move(node, from, to, half)
-    @move(node, from + half, to + half, size - half)
+    @move_on(node, from, to, half, edit buffer)
+    @move_on(node, from + half, to + half, size - half, edit buffer)
   } else {
-    @move(node, from + half, to + half, size - half)
-    @move(node, from, to, half)
+    @move_on(node, from + half, to + half, size - half, edit buffer)
+    @move_on(node, from, to, half, edit buffer)
   }
 }
 
-fn Regions.move_to_page(edit self, node: Size, from: Size, to: Size, size: Size) {
-  var buffer = blank_page
-  @get(node, from, edit buffer[..size])
-
-  // Zeros take no frame, or else a block would have more pages to copy after each move.
-  if buffer == blank_page {
-    if @frame_of(node, to / page_size) is none { return }
-    if size == page_size { return @drop_frame(node, to / page_size) }
+// Writes within one page. Zeros take no frame, or else a block would have more pages to copy after
+// each move.
+fn Regions.put_sparingly(edit self, node: Size, offset: Size, bytes: [u8]) {
+  if bytes == blank_page[..bytes.size] {
+    if @frame_of(node, offset / page_size) is none { return }
+    if bytes.size == page_size { return @drop_frame(node, offset / page_size) }
   }
 
-  @put(node, to, buffer[..size])
+  @put(node, offset, bytes)
 }
 
 // Whether none of these bytes is in a page that has been written.

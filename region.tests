@@ -63,7 +63,7 @@ test "a move agrees with a plain list, however its ends overlap" (seed: u16) {
     size = 1 + near_edges(edit rng, region_size - 1)
     from = near_edges(edit rng, region_size - size)
     to = near_edges(edit rng, region_size - size)
-    regions.move(nodes[mover], from, to, size)
+    regions.move([nodes[mover]], from, to, size)
     plain[mover].copy_items(from, to, size)
 
     for reader, expected in plain {
@@ -77,7 +77,7 @@ test "each move of a huge stretch takes only the page that its one byte lands in
   var regions = Regions(), seen = [u8(0); 1]
   step = (1 << 50) + 1000
   regions.put(0, 1 << 49, "x")
-  for n in 0..20 { regions.move(0, n * step, (n + 1) * step, 1 << 50) }
+  for n in 0..20 { regions.move([0], n * step, (n + 1) * step, 1 << 50) }
   regions.get(0, 20 * step + (1 << 49), edit seen)
   expect seen == ['x'] and regions.frames.size == 21 * page_size
 }
@@ -85,7 +85,7 @@ test "each move of a huge stretch takes only the page that its one byte lands in
 test "pages that a move has cleared are blank again, and their frames are cleared for reuse" {
   var regions = Regions(), seen = List.filled(page_size, u8(255))
   regions.put(0, 0, List.filled(4 * page_size, u8(255)))
-  regions.move(0, 1 << 40, 0, 4 * page_size)
+  regions.move([0], 1 << 40, 0, 4 * page_size)
   expect regions.is_blank(0, 0, 4 * page_size)
 
   for page in 0..4 {

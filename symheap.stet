@@ -341,7 +341,7 @@ pub fn SymmetricHeap.resize(edit self, block: Block, size: Int, may_move: Bool =
   if not may_move { fail NoRoom { blockers: in_the_way, offset: block.offset } }
 
   moved = @reallocate(block, request)
-  @regions.move_all(@list_nodes(block.owner), block.offset, moved.offset, block.size)
+  @regions.move(@list_nodes(block.owner), block.offset, moved.offset, block.size)
   moved
 }
 
