@@ -10,6 +10,7 @@ type Blocks {
   next_serial: Int = 0,
 }
   claim every slot in @slots { slot.size == 0 or slot.serial < @next_serial }
+  claim @alignments.size == @slots.size
   claim every at in 0..@vacant_slots.size {
     @vacant_slots[at] < @slots.size
       and @slots[@vacant_slots[at]].size == 0
@@ -42,6 +43,7 @@ fn Blocks.add(edit self, owner: Owner, offset: Size, request: Request) -> Block 
     and @next_serial > result.serial
     and not (old self).has(result)
   claim every other: Block { @has(other) == (other == result or (old self).has(other)) }
+  claim @alignment_of(result) == request.alignment and @keeps_alignments(old self)
 
   slot = @vacant_slots.pop() else @slots.size
   if slot == @slots.size {
@@ -59,13 +61,37 @@ inline fn Blocks.remove(edit self, block: Block) {
   proved require @has(block)
   claim block.serial < @next_serial == old @next_serial
   claim every other: Block { @has(other) == (other != block and (old self).has(other)) }
+  claim @is_without(old self, block)
 
   @slots[block.slot] = Slot {}
   @vacant_slots.push(block.slot)
 }
 
 // Undoes the `remove` of this block, which has to have been the latest change.
-fn Blocks.restore(edit self, block: Block) {
+fn Blocks.restore(edit self, block: Block, before: ProofOnly<Blocks>) {
+  proved require before.has(block) and @is_without(before, block)
+  claim identical(self, before)
+
   _ = @vacant_slots.pop()
   @slots[block.slot] = Slot.of(block)
+}
+
+// The rest is only for claims.
+
+// The alignment that a live block was first allocated with.
+spec fn Blocks.alignment_of(self, block: Block) -> Size { @alignments.get(block.slot) else 0 }
+
+spec fn Blocks.keeps_alignments(self, before: Blocks) -> Bool {
+  every block: Block {
+    if @has(block) and before.has(block) { @alignment_of(block) == before.alignment_of(block) }
+  }
+}
+
+// Whether all that has happened is that this block was removed.
+spec fn Blocks.is_without(self, before: Blocks, block: Block) -> Bool {
+  (@heap_id, @next_serial) == (before.heap_id, before.next_serial)
+    and @alignments == before.alignments
+    and block.slot < before.slots.size
+    and @slots == before.slots.with_item_at(block.slot, Slot {})
+    and @vacant_slots == before.vacant_slots + [block.slot]
 }

@@ -2,6 +2,7 @@
 // have many more bytes than the machine that it runs on. The other pages read as zeros.
 
 import ./pages { PageSet }
+import ./space/teams { is_ascending }
 
 const page_size = 2048
 const cache_line_size = 64
@@ -30,6 +31,20 @@ pub type Regions {
   }
 
   claim has_separate_frames(@table)
+
+  // A search of `written` misses no page that has a frame.
+  claim every node: Size {
+    every page: Size {
+      number_of(@table, node, page) == 0 or @written.has((node, page))
+    }
+  }
+
+  // Each spare frame is inside `frames`, is listed once, and is no page's.
+  claim every at, number in @spare_frames {
+    0 < Int(number) * page_size <= @frames.size
+      and is_unused(@table, number)
+      and every before in 0..at { @spare_frames[before] != number }
+  }
 
 // One page of a group of nodes. Frames are numbered from 1, and 0 means that a node has none.
 type Entry { page: Int = no_page, group: Size = 0, frames: [u32; group_size] = [0; group_size] }
@@ -85,15 +100,24 @@ pub inline fn Regions.get(self, node: Size, offset: Size, edit into: [u8]) {
 
 // Copies each of these nodes' bytes to another offset, where they may overlap the originals.
 pub fn Regions.move(edit self, nodes: [Size], from: Size, to: Size, size: Size) {
-  require size > 0
+  proved require size > 0 and max(from, to) + size <= Size.largest() and is_ascending(nodes)
+  claim @is_moved(old self, nodes, from, to, size)
 
   var buffer = blank_page
-  for node in nodes { @move_on(node, from, to, size, edit buffer) }
+  for at, node in nodes {
+    invariant @is_moved(old self, nodes[..at], from, to, size)
+
+    @move_on(node, from, to, size, edit buffer)
+  }
 }
 
 // This halves the bytes until each part is blank at both offsets, or is bound for one page. So its
 // time depends on how many pages are written there, and hardly on the size.
+// allow(may-not-terminate): each call has half as many pages, so there are at most 46 levels.
 fn Regions.move_on(edit self, node: Size, from: Size, to: Size, size: Size, edit buffer: Page) {
+  proved require size > 0 and max(from, to) + size <= Size.largest()
+  claim @is_moved(old self, [node], from, to, size)
+
   if size > page_size and @is_blank(node, from, size) and @is_blank(node, to, size) { return }
   (first, last) = (to / page_size, (to + size - 1) / page_size)
   if first == last {
@@ -115,6 +139,9 @@ fn Regions.move_on(edit self, node: Size, from: Size, to: Size, size: Size, edit
 // Writes within one page. Zeros take no frame, or else a block would have more pages to copy after
 // each move.
 fn Regions.put_sparingly(edit self, node: Size, offset: Size, bytes: [u8]) {
+  proved require offset % page_size + bytes.size <= page_size
+  claim @is_written(old self, node, offset, bytes)
+
   if bytes == blank_page[..bytes.size] {
     if @frame_of(node, offset / page_size) is none { return }
     if bytes.size == page_size { return @drop_frame(node, offset / page_size) }
@@ -125,6 +152,11 @@ fn Regions.put_sparingly(edit self, node: Size, offset: Size, bytes: [u8]) {
 
 // Whether none of these bytes is in a page that has been written.
 fn Regions.is_blank(edit self, node: Size, offset: Size, size: Size) -> Bool {
+  claim identical(self, Regions { ..old self, written: @written })
+  claim if result {
+    every byte in offset..offset + size { @byte_at(node, byte) == 0 }
+  }
+
   not @written.has_any(node, offset / page_size, (offset + size - 1) / page_size)
 }
 
@@ -206,6 +238,15 @@ fn Regions.add_frame(edit self, node: Size, page: Size) -> Size {
 
 // Returns the number of a frame of zeros that no page has.
 inline fn Regions.unused_frame(edit self) -> u32 {
+  claim identical(self, Regions { ..old self, frames: @frames, spare_frames: @spare_frames })
+  claim 0 < Int(result) * page_size <= @frames.size
+    and is_unused(@table, result)
+    and not @spare_frames.has(result)
+  claim every at in (Int(result) - 1) * page_size..Int(result) * page_size { @frames[at] == 0 }
+  claim every node: Size {
+    every byte: Size { @byte_at(node, byte) == (old self).byte_at(node, byte) }
+  }
+
   number = @spare_frames.pop() else {
     @frames.grow_by(page_size, 0)
     return u32(@frames.size / page_size)
@@ -217,8 +258,32 @@ inline fn Regions.unused_frame(edit self) -> u32 {
 
 // Takes away a page's frame, so that it reads as zeros.
 fn Regions.drop_frame(edit self, node: Size, page: Size) {
+  proved require number_of(@table, node, page) > 0
+  claim every other: Size {
+    every byte: Size {
+      @byte_at(other, byte)
+        == if other == node and byte / page_size == page {
+          0
+        } else {
+          (old self).byte_at(other, byte)
+        }
+    }
+  }
+
   at = position_in(@table, node / group_size, page)
   @spare_frames.push(replace(edit @table[at].frames[node % group_size], 0))
+  proof entry_was_set(@table, old @table, at, node / group_size, page)
+  prove every other: Size {
+    every other_page: Size {
+      number_of(@table, other, other_page)
+        == if other == node and other_page == page {
+          0
+        } else {
+          number_of(old @table, other, other_page)
+        }
+    }
+  }
+
   @written.remove(node, page)
 }
 
@@ -273,6 +338,32 @@ pub spec fn Regions.is_written(self, before: Regions, node: Int, offset: Int, by
           before.byte_at(other, byte)
         }
     }
+  }
+}
+
+// Whether each of these nodes now has at `to` the bytes that it had at `from`, and nothing else has
+// changed.
+pub spec fn Regions.is_moved(
+  self,
+  before: Regions,
+  nodes: [Size],
+  from: Int,
+  to: Int,
+  size: Int,
+) -> Bool {
+  every node: Size {
+    every byte: Size {
+      @byte_at(node, byte) == before.byte_at(
+        node,
+        if nodes.has(node) and to <= byte < to + size { byte - to + from } else { byte },
+      )
+    }
+  }
+}
+
+spec fn is_unused(table: [Entry], number: Int) -> Bool {
+  every node: Size {
+    every page: Size { number_of(table, node, page) != number }
   }
 }
 

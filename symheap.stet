@@ -52,6 +52,10 @@ pub type SymmetricHeap {
   claim @ledger.is_valid() and @guides.are_true_to(@ledger)
   claim every block: Block { not @blocks.has(block) or is_recorded(@ledger, block) }
 
+  // A live block keeps its alignment, and its offset is a multiple of that.
+  claim every pub method { @blocks.keeps_alignments(old @blocks) }
+  claim every block: Block { not @blocks.has(block) or is_aligned(@blocks, block) }
+
   // A block that has been freed stays dead, whatever takes its place.
   claim every pub method {
     every block: Block { @was_freed(block) or not (old self).was_freed(block) }
@@ -209,6 +213,8 @@ pub fn SymmetricHeap.allocate(
     result.size == size and result.offset % alignment == 0 and result.owner == :team(team)
   }
 
+  claim if succeeds { @blocks.alignment_of(result) == alignment }
+
   // Every member had the block's bytes free and gives up that span, and no other node gives up any.
   claim if succeeds { @has_taken(old self, result) }
 
@@ -265,6 +271,8 @@ pub fn SymmetricHeap.allocate_private(
       and owner == node
   }
 
+  claim if succeeds { @blocks.alignment_of(result) == alignment }
+
   // The node had the block's bytes free and gives up that span, and no other node gives up any.
   claim if succeeds { @has_taken(old self, result) }
 
@@ -310,6 +318,8 @@ pub fn SymmetricHeap.free(edit self, block: Block) fails Misuse {
     other == block or @is_live(other) == (old self).is_live(other)
   }
 
+  claim if succeeds { @blocks.is_without(old @blocks, block) }
+
   // Each node that had the block gets back just its bytes, and no other node gets any.
   claim if succeeds {
     every node: Size {
@@ -334,7 +344,66 @@ pub fn SymmetricHeap.free(edit self, block: Block) fails Misuse {
 // new block would be if the old one had just been freed.
 pub fn SymmetricHeap.resize(edit self, block: Block, size: Int, may_move: Bool = true) -> Block
     fails NoRoom | Misuse {
+  spec before = old self
+  spec nodes = nodes_of(before.ledger, block.owner)
+  spec kept = min(size, block.size)
+  claim if fails Misuse(_) { identical(self, before) }
+  claim if fails { @is_only_rearranged(before) }
+  claim (fails Misuse(_)) == not (before.is_live(block) and 1 <= size <= 1 << 56)
+  claim if succeeds { result.size == size and @has_replaced(before, block, result) }
+
+  // It stays if it fits where it is, which it does if it's no larger.
+  claim if before.is_live(block) and 1 <= size <= 1 << 56 {
+    if size <= block.size or before.could_all_hold(block, block.offset, size) {
+      succeeds and result.offset == block.offset
+    }
+  }
+
+  // If it must not move, it doesn't, and a refusal names just the nodes that lack room there.
+  claim if succeeds and not may_move { result.offset == block.offset }
+  claim if fails NoRoom(refusal) and not may_move {
+    refusal.offset == block.offset and before.names_blockers(refusal, block, size)
+  }
+
+  // Otherwise it's refused only if it fits nowhere, and it moves to where a new block would go.
+  claim if may_move and before.is_live(block) and 1 <= size <= 1 << 56 {
+    every offset: Size {
+      if before.could_all_hold(block, offset, size) {
+        succeeds and (result.offset == block.offset or before.is_no_worse(result, offset))
+      }
+    }
+  }
+
+  claim if fails NoRoom(refusal) and may_move {
+    before.names_blockers(refusal, block, size) and (block.owner is :team(_) or refusal.offset == 0)
+  }
+
+  // Just the bytes that it keeps are copied, on just its own nodes.
+  claim if succeeds {
+    @regions.is_moved(before.regions, nodes, block.offset, result.offset, kept)
+  }
+
+  // Each copy still holds its own bytes, and so does every other block.
+  claim if succeeds {
+    every node in nodes {
+      every at in 0..kept {
+        @byte_at(node, result.offset + at) == before.byte_at(node, block.offset + at)
+      }
+    }
+  }
+
+  claim every other: Block {
+    if other != block and before.is_live(other) {
+      @is_live(other) and every node: Size {
+        every byte: Size {
+          not @is_in(other, node, byte) or @byte_at(node, byte) == before.byte_at(node, byte)
+        }
+      }
+    }
+  }
+
   if not @is_live(block) { fail Misuse.unknown_block }
+  proof live_block_is_in_bounds(@ledger, block)
   request = checked_request(size, @blocks.alignments[block.slot])
   in_the_way = @blockers_in_place(block, request.size)
   if in_the_way.is_empty() { return @resize_in_place(block, request) }
@@ -448,6 +517,12 @@ fn SymmetricHeap.charge_refusal(
 
 // Gives back some or all of a block's bytes, on each of its owner's nodes.
 inline fn free_span(edit ledger: Ledger, edit team_guides: Guides, owner: Owner, span: Span) {
+  proved require ledger.is_valid() and team_guides.are_true_to(ledger) and is_known(ledger, owner)
+  proved require span.start < span.end <= ledger.largest_region
+    and has_span(ledger, owner, span.start, span.end)
+  claim ledger.is_valid() and team_guides.are_true_to(ledger) and ledger.has_same_teams(old ledger)
+  claim ledger.has_freed(old ledger, nodes_of(old ledger, owner), span)
+
   match owner {
     :team(team) => {
       ledger.free_for_team(team.index, span)
@@ -578,6 +653,59 @@ spec fn SymmetricHeap.has_taken(self, before: SymmetricHeap, block: Block) -> Bo
         }
       }
     }
+}
+
+// Whether the block could have this offset and size on the node, counting its own bytes as free.
+spec fn SymmetricHeap.could_hold(self, block: Block, node: Int, offset: Int, size: Int) -> Bool {
+  alignment = @blocks.alignment_of(block)
+  alignment > 0
+    and offset % alignment == 0
+    and every byte in offset..offset + size { @is_free(node, byte) or @is_in(block, node, byte) }
+}
+
+spec fn SymmetricHeap.could_all_hold(self, block: Block, offset: Int, size: Int) -> Bool {
+  every node in nodes_of(@ledger, block.owner) { @could_hold(block, node, offset, size) }
+}
+
+// Whether the refusal names exactly the nodes that couldn't hold the resized block at its offset.
+spec fn SymmetricHeap.names_blockers(self, refusal: NoRoom, block: Block, size: Int) -> Bool {
+  not refusal.blockers.is_empty()
+    and refusal.blockers == nodes_of(@ledger, block.owner)
+      .filter(node => not @could_hold(block, node, refusal.offset, size))
+}
+
+// A team's block goes as low as it can, and a private block that isn't steered goes as high.
+spec fn SymmetricHeap.is_no_worse(self, block: Block, other_offset: Int) -> Bool {
+  match block.owner {
+    :team(_) => block.offset <= other_offset
+    :node(_) => @max_detours > 0 or block.offset >= other_offset
+  }
+}
+
+// Whether one block is dead and the other is new, with the same owner and alignment. The new one's
+// bytes were free or the dead one's, whose other bytes are now free, and no others change hands.
+spec fn SymmetricHeap.has_replaced(self, before: SymmetricHeap, dead: Block, block: Block) -> Bool {
+  block.owner == dead.owner
+    and @blocks.alignment_of(block) == before.blocks.alignment_of(dead)
+    and not before.is_live(block)
+    and @was_freed(dead)
+    and (every other: Block {
+      @is_live(other) == (other == block or (other != dead and before.is_live(other)))
+    })
+    and every node: Size {
+      every byte: Size {
+        was_available = before.is_free(node, byte) or before.is_in(dead, node, byte)
+        if @is_in(block, node, byte) {
+          was_available and not @is_free(node, byte)
+        } else {
+          @is_free(node, byte) == was_available
+        }
+      }
+    }
+}
+
+spec fn is_aligned(blocks: Blocks, block: Block) -> Bool {
+  blocks.alignment_of(block).is_power_of_two() and block.offset % blocks.alignment_of(block) == 0
 }
 
 spec fn nodes_of(ledger: Ledger, owner: Owner) -> [Size] {

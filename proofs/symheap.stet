@@ -4,16 +4,23 @@ part of symheap
 
 // Whether the ledger has the block's bytes in the lists where `free` will look for them.
 spec fn is_recorded(ledger: Ledger, block: Block) -> Bool {
-  match block.owner {
+  has_span(ledger, block.owner, block.offset, block.offset + block.size)
+}
+
+spec fn has_span(ledger: Ledger, owner: Owner, start: Int, end: Int) -> Bool {
+  match owner {
     :team(team) => team.index < ledger.teams.members.size
       and every node in ledger.teams.members[team.index] {
-        every byte in block.offset..block.offset + block.size {
-          ledger.has_for(team.index, node, byte)
-        }
+        every byte in start..end { ledger.has_for(team.index, node, byte) }
       }
-    :node(node) => every byte in block.offset..block.offset + block.size {
-      ledger.has_own(node, byte)
-    }
+    :node(node) => every byte in start..end { ledger.has_own(node, byte) }
+  }
+}
+
+spec fn is_known(ledger: Ledger, owner: Owner) -> Bool {
+  match owner {
+    :team(team) => team.index < ledger.teams.members.size
+    :node(node) => node < ledger.node_count()
   }
 }
 
@@ -107,5 +114,53 @@ proof fn block_was_removed(
 
   prove every other: Block {
     not blocks.has(other) or not overlap(old_ledger, block, other)
+  }
+}
+
+// What the heap claims of every call, for a step that isn't one.
+spec fn SymmetricHeap.keeps_the_rest(self, before: SymmetricHeap) -> Bool {
+  identical(@regions, before.regions)
+    and @ledger.teams.members == before.ledger.teams.members
+    and @region_sizes == before.region_sizes
+    and @max_detours == before.max_detours
+    and @blocks.heap_id == before.blocks.heap_id
+    and @blocks.keeps_alignments(before.blocks)
+    and every block: Block { @was_freed(block) or not before.was_freed(block) }
+}
+
+proof fn block_was_resized(
+  ledger: Ledger,
+  blocks: Blocks,
+  old_ledger: Ledger,
+  old_blocks: Blocks,
+  block: Block,
+  resized: Block,
+) {
+  require agree(old_ledger, old_blocks), old_blocks.has(block), is_recorded(ledger, resized)
+  require ledger.teams.members == old_ledger.teams.members
+  require every other: Block {
+    blocks.has(other) == (other == resized or (other != block and old_blocks.has(other)))
+  }
+
+  require every node: Size {
+    every byte: Size {
+      is_in(ledger, block, node, byte)
+        or (ledger.keeps_record(old_ledger, node, byte)
+          and not (is_in(ledger, resized, node, byte)
+            and is_used(old_ledger, old_blocks, node, byte)))
+    }
+  }
+
+  claim agree(ledger, blocks)
+  claim every node: Size {
+    every byte: Size {
+      is_used(ledger, blocks, node, byte)
+        == (is_in(ledger, resized, node, byte)
+          or (is_used(old_ledger, old_blocks, node, byte) and not is_in(ledger, block, node, byte)))
+    }
+  }
+
+  prove every other: Block {
+    other == block or not old_blocks.has(other) or not overlap(old_ledger, block, other)
   }
 }

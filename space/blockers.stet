@@ -70,6 +70,10 @@ pub fn nearest_fit(
 
 // Returns the members that don't have all of the span free.
 pub fn blockers_of(ledger: Ledger, members: [Size], span: Span) -> List<Size> {
+  proved require ledger.is_valid() and ledger.are_nodes(members) and span.start < span.end
+  spec whole = Request { size: span.size(), alignment: 1 }
+  claim result == members.filter(node => not ledger.has_room(node, whole, span.start))
+
   request = Request { size: span.size(), alignment: 1 }
   blockers_at(ledger, members, shares_of(ledger, members), request, span.start)
 }

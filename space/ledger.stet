@@ -269,6 +269,11 @@ pub fn Ledger.lowest_fit(self, team: Size, request: Request, edit effort: Effort
 
 // Whether the team has a pool, whose common holes show that the span is free on every member.
 pub fn Ledger.pool_has_room(self, team: Size, span: Span) -> Bool {
+  proved require @is_valid() and team < @teams.members.size and span.start < span.end
+  claim if result {
+    every byte in span.start..span.end { @is_free_on_all(@teams.members[team], byte) }
+  }
+
   @pool_of_team[team] is some(pool) and @commons[pool].is_free(span)
 }
 
