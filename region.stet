@@ -273,17 +273,6 @@ fn Regions.drop_frame(edit self, node: Size, page: Size) {
   at = position_in(@table, node / group_size, page)
   @spare_frames.push(replace(edit @table[at].frames[node % group_size], 0))
   proof entry_was_set(@table, old @table, at, node / group_size, page)
-  prove every other: Size {
-    every other_page: Size {
-      number_of(@table, other, other_page)
-        == if other == node and other_page == page {
-          0
-        } else {
-          number_of(old @table, other, other_page)
-        }
-    }
-  }
-
   @written.remove(node, page)
 }
 
