@@ -71,6 +71,22 @@ test "refusals that cost a heap its pools change no later answer" {
   for node in 0..16 { expect heap.holes(node) == twin.holes(node) }
 }
 
+test "a block is put back even if its refused resize costs the heap its pools" {
+  var heap = SymmetricHeap(List.filled(16, Size(8 + 16_000)))
+  teams = [16, 8].map(count => heap.add_team(List.filled_by(count, node => node)))
+  block = heap.allocate(teams[each(0, 1)], 8)
+
+  // Each pool has holes of the size that's asked for, so a refusal has to step through them all.
+  for n in 0..1000 { _ = heap.allocate(teams[n % 2], 16) }
+  before = heap
+  while heap.ledger.pool_count() > 0 { expect heap.resize(block, 16) fails NoRoom { .. } }
+
+  expect heap.blocks == before.blocks
+  for node in 0..16 { expect heap.holes(node) == before.holes(node) }
+  heap.free(block)
+  expect heap.holes(0) == [block.span()]
+}
+
 test "clearing the place that a refusal names lets the block in" {
   var heap = SymmetricHeap([64, 64, 64])
   team = heap.add_team([0, 1, 2])
