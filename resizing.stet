@@ -60,7 +60,6 @@ fn SymmetricHeap.reallocate(edit self, block: Block, request: Request) -> Block 
 
   proof live_block_is_in_bounds(@ledger, block)
   @free(block)
-  spec freed = self
   prove every node in nodes_of(@ledger, block.owner) {
     every offset: Size {
       @has_room(node, offset, request.size, request.alignment)
