@@ -22,7 +22,8 @@ fn main() {
     Console.print("{refusal}")  // no room: node 1 is in the way at offset 1000
   }
 
-  heap.free(rain)
+  storm = heap.resize(rain, 2000)  // Still at 1024, and still holds "drizzle". `rain` is now dead.
+  heap.free(storm)
 }
 ```
 demo/main.stet is a longer example, which draws the regions. Build it with `stet build demo/main.stet -o tmp/demo`, and run tmp/demo.
@@ -33,15 +34,26 @@ demo/main.stet is a longer example, which draws the regions. Build it with `stet
 | `add_team(nodes)`, `members(team)` | Adds a team at any time, and lists its nodes. |
 | `allocate(team, size, alignment = 8)` | Takes the lowest aligned offset that's free on every member. An alignment is a power of two. |
 | `allocate_private(node, size, alignment = 8)` | Takes space on one node, out of its teams' way. |
+| `resize(block, size, may_move = true)` | Returns a block of another size in place of this one, with its bytes. See below. |
 | `free(block)`, `is_live(block)` | Gives a block back, and says whether it's still allocated. |
 | `put(block, node, at, bytes)`, `get(block, node, at, edit into)` | Writes or reads one node's copy, from `at` bytes into the block. |
 | `holes(node)` | Lists a node's free stretches. |
 
 A Block has an `offset`, a `size` and an `owner`.
 
-**If you have several heaps, give each its own `id`,** which can be any Int. A heap refuses a Team or a Block from a heap with another id, as `:unknown_team` or `:unknown_block`, and `is_live` says false. **Heaps with the same id aren't told apart,** and that includes copies, and heaps that were left with the default of 0. If two of those have had like calls, one's Team or Block is taken for the other's, so `free` or `put` can act on the wrong block.
+**If you have several heaps, give each its own `id`,** which can be any Int. A heap refuses a Team or a Block from a heap with another id, as `:unknown_team` or `:unknown_block`, and `is_live` says false. **Heaps with the same id aren't told apart,** and that includes copies, and heaps that were left with the default of 0. If two of those have had like calls, one's Team or Block is taken for the other's, so `free`, `resize` or `put` can act on the wrong block.
 
 A call that fails changes nothing that you can see, then or later. `NoRoom` has the `blockers`, which are the fewest members without which the rest would fit, and the `offset` where the rest would. `Misuse` is for a wrong argument, such as a block that was already freed.
+
+## Resizing
+`resize` takes a team's block or a private one, and returns a block with the same owner and the alignment that it was first allocated with. **The old Block is then dead,** even if nothing changed, so use the one that's returned. Its own bytes count as free while it's placed, so you don't need room for both.
+1. If it fits at its offset on all its nodes, it stays there. So shrinking always succeeds, and frees the bytes that are cut off.
+2. Otherwise it goes where a new block would if the old one had just been freed, which may overlap the old place.
+3. If there's no such place, it gets that new block's `NoRoom`, and the old block is still live, with all its bytes.
+
+**If others already hold its offset, pass `may_move: false`.** A block that doesn't fit where it is then gets a `NoRoom` with its own offset, and the nodes that lack room there.
+
+Each node's copy keeps its own bytes up to the smaller size, and those that were never written still read as zero. No other byte changes. So the added part holds whatever was there before, and the pages that a block leaves behind keep their bytes and their memory.
 
 ## Where private blocks go
 Teams fill from the bottom, and private blocks from the top. By default a private block takes the highest place that's free, which leaves the most for teams to share once they free their blocks.
@@ -60,6 +72,7 @@ Teams fill from the bottom, and private blocks from the top. By default a privat
 - **A team of up to seven nodes gets a *guide* once one of its searches has been long.** That's a list of the places that could still be common to its members. Searches strike out what they find in use, and `free` puts it back, so later searches skip the holes that never line up. A guide that goes unused is dropped.
 - **Each list is a B+ tree** that knows the best size and alignment in each subtree, and is searched with vector instructions. It's quickest in regions under 4 GiB.
 - **A list that has many holes which are too short once aligned gets a second tree for that alignment,** with each hole trimmed to its first aligned offset. One search tries those holes, and later ones skip them. The list keeps that tree and edits it too, so a load that mixes a dozen such alignments is about ten times slower than one with a single alignment.
+- **A block that's resized where it is takes or frees only the difference.** One that moves costs a `free`, an allocation, and on each of its nodes a copy of the pages that are written at either place. Pages that would hold only zeros take no memory. A move of 2 KiB or more may first have to sort the numbers of the heap's newly written pages, which takes less time than writing them did.
 - **If the pools cost more than they save, the heap gives them up,** and those teams then run at about the speed that they had before tuning. That happens if a few nodes are in very many large teams, if private blocks' searches keep stepping between large teams' blocks, or if calls keep being refused on a node that large teams have filled. No answer changes.
 - **Pools never come back, and what they saved earlier keeps them for only a few tenths of a second.** So a load like that makes large teams slower for the rest of the heap's life, even after a long good run. The call that gives them up copies each large team's blocks to all its members, which can take seconds and much memory.
 
@@ -68,7 +81,7 @@ These times are on one core of a shared Xeon with AVX-512, and vary by a fifth f
 | Case | Now | Before tuning |
 |-|-|-|
 | bench/weather: 1,024 nodes, 100,000 blocks, 3 million replacements and 20 million transfers | 9 s | 87 s |
-| Its peak memory, of which some 140 MB is the bytes that it puts | 165 MB | 225 MB |
+| Its peak memory, of which some 140 MB is the bytes that it puts | 170 MB | 225 MB |
 | bench/speed: a block for 32 of 1,024 nodes, with 10,000 blocks live, or 100,000 | 0.8 us, or 1.3 us | 9 us, or 18 us |
 | The same for all 1,024 nodes | 6 us, or 17 us | 0.4 ms, or 1 ms |
 | The same for a private block | 0.6 us, or 0.8 us | 2.9 us, or 3.4 us |
@@ -76,6 +89,8 @@ These times are on one core of a shared Xeon with AVX-512, and vary by a fifth f
 | Skipping a million holes a node that are too short, misaligned, or under another member's block | 1 us | 1.3 us |
 | A pair passing a million holes a node that are each big enough but never line up | About 0.1 s once, and then 1 us | 38 ms each time |
 | The same, and then naming the blockers | 230 ms the first time, and less after that | 180 ms |
+| timed/resizes.stet: moving 2^40 bytes on each of 1,024 nodes, with two pages written on each | 10 ms, in 13 MB | |
+| The same: moving a pair's block of 64 bytes, among 100,000 | 1 us | |
 | bench/unusual: making a heap of three nodes, and ten calls on it | 3.5 us | 2 us |
 
 ### Loads that are slow
@@ -84,7 +99,7 @@ In these, a call's time grows with the number of blocks, nodes or teams, so the 
 | Load | Example |
 |-|-|
 | A refusal names the blockers among many holes that never line up. | 0.1 to 0.2 s for each, with a million holes a node |
-| A block that spans many such holes on two members keeps being replaced on a third. Its team passes them again after each `free`. | 1 ms each time, for a block that spans 40,000 holes |
+| A block that spans many such holes on two members keeps being replaced on a third. Its team passes them again after each `free`, or each resize that tries to move it. | 1 ms each time, for a block that spans 40,000 holes |
 | Hundreds of small teams share the same few nodes, whose holes never line up. Each team has to follow the others' blocks. | 60,000 blocks by turns take 0.2 s for 90 teams. For 900 they take 3 s, and then 1 ms to replace each |
 | Teams of eight or more have no pools, and their holes never line up. Every search passes them all again. | 20,000 blocks for three such teams by turns: 4 s |
 | A long private block is steered, and two teammates' holes beside it never line up. | 0.7 ms for each, with 40,000 holes |
@@ -102,11 +117,15 @@ These hold for any regions and teams, after any series of calls, for the tuned c
 - **A private block is aligned, and is refused only if its node has no room for it,** whatever `max_detours` is. With 0, it takes the highest place.
 - **`free` gives back exactly the block's bytes, on just the nodes that had it.** It accepts exactly the live blocks and ends no other. A freed block stays dead when its place is reused.
 - **A refusal names exactly the members that have no room at its offset.** There's at least one, and any others would fit there. That it's the best offset is only tested, so the proof alone would allow one where every member is in the way.
-- **`put` changes just the bytes that it's given, on that node.** So it changes no other node, and no other block. No other call changes any bytes. `get` returns what was last put there, or else zeros. Both accept exactly the ranges that are inside a live block on that node.
+- **`resize` swaps a live block for one of the size that was asked for, with the same owner and alignment.** The old one is dead, and every other block stays live where it was. On each of its nodes the new one's bytes were free or the old one's, the rest of the old one's are freed, and no others change hands.
+- **A resized block stays if it fits where it is, as it always does when it shrinks, and never moves if it must not.** If it may move, it's refused only if it fits nowhere, counting its own bytes as free. A team's then takes the lowest such offset, and a private one the highest if `max_detours` is 0.
+- **After a resize, each copy holds its own bytes up to the smaller size, and no other byte of any node has changed.**
+- **A refused resize names exactly the nodes that have no room at its offset,** counting the block's own bytes as free. That's the block's own offset if it must not move, and otherwise 0 for a private block.
+- **`put` changes just the bytes that it's given, on that node.** So it changes no other node, and no other block. No other call but `resize` changes any bytes. `get` returns what was last put there, or else zeros. Both accept exactly the ranges that are inside a live block on that node.
 - **A Team or a Block from a heap with another id is refused** as a `Misuse` by every call that takes one, and is never live. So it reads, writes, takes and frees nothing.
 - **A team has exactly the nodes that it was given,** and keeps them.
 
-They rest on `Ledger.is_valid`, in space/proofs/ledger.stet, which a new heap is proved to have and every call to keep. It covers the pools' common holes and sets, the floors and the ceilings. The heap also claims that each guide has all its team's common holes. Each free list's type claims that its tree is sound, which covers the summaries' ends, sizes and alignments, and that its trimmed trees have every aligned place that's free and no byte that isn't.
+They rest on `Ledger.is_valid`, in space/proofs/ledger.stet, which a new heap is proved to have and every call to keep. It covers the pools' common holes and sets, the floors and the ceilings. The heap also claims that each guide has all its team's common holes, and the regions claim that a move's search misses no written page. Each free list's type claims that its tree is sound, which covers the summaries' ends, sizes and alignments, and that its trimmed trees have every aligned place that's free and no byte that isn't.
 
 ### Where the proofs stop
 - **They're about calls that return.** It isn't proved that a call never panics, or that it ends. Indexes and sums that aren't proved safe are checked at run time, and so is every span that a tree is asked to remove or add. Writing more than 8 TiB panics.
@@ -117,8 +136,10 @@ They rest on `Ledger.is_valid`, in space/proofs/ledger.stet, which a new heap is
 - That a team's refusal names the *fewest* members, at the lowest such offset.
 - Which of its node's free places a steered private block gets.
 - That those two answers don't depend on how the records are arranged, and so aren't changed by an earlier refusal.
+- That a resize which has to move gets the same two answers as a new block would.
+- That a move is quick, and takes no memory for what's unwritten.
 - Which kind of `Misuse` a wrong call gets.
 - That calls end without a panic, that the trees stay balanced, and that the floors and ceilings are exact.
 - That pools which cost more than they save are given up, and that guides and trimmed trees are made when they're needed.
 
-The tests compare each part, and the whole heap, with a plain version that looks at every byte. They compare larger heaps' offsets, refusals, holes and bytes with one that has a plain list of holes for each node, on up to 200 nodes and with more large teams than there are pools. test/weather.stet checks the weather model's answers against those of the untuned package, and test/large.stet runs 65,536 nodes in one team, and half a million blocks. test/many_teams.stet times adding teams around a few busy nodes, and timed/pools_pay.stet times loads with and without pools. timed/stalls.stet times four loads that once stalled, and timed/small_teams.stet and timed/aligned_holes.stet draw more like them. The shell scripts in test/ run those four as optimized builds.
+The tests compare each part, and the whole heap, with a plain version that looks at every byte. They compare larger heaps' offsets, refusals, holes and bytes with one that has a plain list of holes for each node, on up to 200 nodes and with more large teams than there are pools. test/weather.stet checks the weather model's answers against those of the untuned package, and test/large.stet runs 65,536 nodes in one team, and half a million blocks. test/many_teams.stet times adding teams around a few busy nodes, and timed/pools_pay.stet times loads with and without pools. timed/stalls.stet times four loads that once stalled, and timed/small_teams.stet and timed/aligned_holes.stet draw more like them. timed/resizes.stet times resizes of huge blocks and of many small ones. The shell scripts in test/ run those five as optimized builds.
