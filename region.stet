@@ -100,7 +100,8 @@ pub inline fn Regions.get(self, node: Size, offset: Size, edit into: [u8]) {
 
 // Copies each of these nodes' bytes to another offset, where they may overlap the originals.
 pub fn Regions.move(edit self, nodes: [Size], from: Size, to: Size, size: Size) {
-  proved require size > 0 and max(from, to) + size <= Size.largest() and is_ascending(nodes)
+  require size > 0 and max(from, to) + size <= Size.largest()
+  proved require is_ascending(nodes)
   claim @is_moved(old self, nodes, from, to, size)
 
   var buffer = blank_page

@@ -410,9 +410,6 @@ pub fn SymmetricHeap.resize(edit self, block: Block, size: Int, may_move: Bool =
   if not may_move { fail NoRoom { blockers: in_the_way, offset: block.offset } }
 
   moved = @reallocate(block, request)
-
-  // Both places are inside the regions. The prover takes a long search to see that by itself.
-  proof live_block_is_in_bounds(@ledger, moved)
   @regions.move(@list_nodes(block.owner), block.offset, moved.offset, block.size)
   moved
 }
