@@ -1,7 +1,7 @@
 # Notes
 
 ## Open questions
-None.
+- **What should a hand-over do if a joining member has no room at the block's offset?** The ticket doesn't say. That member may have another block there, or its region may end too soon. Handing the block over anyway would break rule 4, and moving it would break rule 12. So for now it's refused with a `NoRoom`, and nothing changes.
 
 ## Rules that must always hold
 1. My team's block is at the same offset on every member, or else no member has changed.
@@ -15,6 +15,8 @@ None.
 9. A call that fails changes nothing that I can see, then or later.
 10. After a resize, each member's copy still holds its own bytes up to the smaller size, and no other block has moved or changed.
 11. My block is resized at one offset on every member, or else nothing that I can see has changed: it's still live, where it was, with all its bytes.
+12. A block that has been handed over is at the offset that it had, and no byte of any node has changed.
+13. A node that leaves in a hand-over gets back exactly the block's bytes.
 
 ## Other rules
 - A block has at least one byte. A region may have none.
@@ -31,3 +33,7 @@ None.
 - A move changes only the bytes that the block keeps, at their new place. So the added part holds what was there before, and the old place isn't cleared.
 - A move is quick for a small block, and for a huge one with little written in it. The unwritten parts take no memory.
 - A resize with both an unknown block and a bad size is refused as an unknown block.
+- A live block, a team's or a private one, can be handed to any team, and keeps its size and alignment. The old block is dead, even if the team is the same.
+- After a hand-over, a member that had the block keeps its copy. A joining member's copy holds whatever was last written there.
+- A hand-over is refused at the block's own offset, with just the joining members that lack room there, even if the block would fit somewhere else.
+- A hand-over with both an unknown block and an unknown team is refused as an unknown block.
