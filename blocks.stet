@@ -5,7 +5,7 @@ part of symheap
 type Blocks {
   heap_id: Int,
   slots: List<Slot> = [],
-  alignments: List<Size> = [],  // For each slot. Only `resize` reads them, so they're kept apart.
+  alignments: List<Size> = [],  // For each slot. Few calls read them, so they're kept apart.
   vacant_slots: List<Size> = [],
   next_serial: Int = 0,
 }

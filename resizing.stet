@@ -86,19 +86,6 @@ fn SymmetricHeap.reallocate(edit self, block: Block, request: Request) -> Block 
   }
 }
 
-fn take_span(edit ledger: Ledger, owner: Owner, span: Span) {
-  spec nodes = nodes_of(old ledger, owner)
-  proved require ledger.is_valid() and is_known(ledger, owner)
-  proved require every byte in span.start..span.end { ledger.is_free_on_all(nodes, byte) }
-  claim ledger.is_valid() and ledger.has_same_teams(old ledger)
-  claim ledger.has_taken(old ledger, nodes, span) and has_span(ledger, owner, span.start, span.end)
-
-  match owner {
-    :team(team) => ledger.take_for_team(team.index, span)
-    :node(node) => ledger.take_for_node(node, span)
-  }
-}
-
 fn SymmetricHeap.list_nodes(self, owner: Owner) -> List<Size> {
   claim result == nodes_of(@ledger, owner)
 

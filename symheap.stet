@@ -90,7 +90,8 @@ pub Block is Equal
 
 // There's no room for a block. `blockers` are the fewest members without which the rest would fit,
 // in ascending order, and `offset` is the lowest place where that many are in the way. For a block
-// that must not move, they're its own offset and the nodes that lack room there.
+// that must not move, or is being handed over, they're its own offset and the nodes that lack room
+// there.
 pub data NoRoom { blockers: List<Size>, offset: Size }
 
 pub NoRoom is Shown {
@@ -414,6 +415,27 @@ pub fn SymmetricHeap.resize(edit self, block: Block, size: Int, may_move: Bool =
   moved
 }
 
+// Returns a block of the team's in place of this one, which is then dead. It has the same offset,
+// size and alignment. No byte is copied or cleared, so a member that didn't have the block gets
+// whatever was last written there.
+//
+// It's refused if such a member has no room at that offset.
+pub fn SymmetricHeap.hand_over(edit self, block: Block, team: Team) -> Block fails NoRoom | Misuse {
+  if not @is_live(block) { fail Misuse.unknown_block }
+  request = Request { size: block.size, alignment: @blocks.alignments[block.slot] }
+  if block.owner != :team(team) {
+    in_the_way = @blockers_to_joining(block, @known_team(team))
+    if not in_the_way.is_empty() { fail NoRoom { blockers: in_the_way, offset: block.offset } }
+
+    // The two owners may record their blocks in different lists, even on a node that they share.
+    free_span(edit @ledger, edit @guides, block.owner, block.span())
+    take_span(edit @ledger, :team(team), block.span())
+  }
+
+  @blocks.remove(block)
+  @blocks.add(:team(team), block.offset, request)
+}
+
 // Writes into one node's copy of a block, starting `at` bytes into the block.
 pub fn SymmetricHeap.put(edit self, block: Block, node: Int, at: Int, bytes: [u8]) fails Misuse {
   claim if fails { identical(self, old self) }
@@ -460,7 +482,7 @@ pub fn SymmetricHeap.get(self, block: Block, node: Int, at: Int, edit into: [u8]
 
 // Whether the block is from a heap with this one's id, and hasn't been freed.
 pub fn SymmetricHeap.is_live(self, block: Block) -> Bool {
-  // So `free`, `resize`, `put` and `get` refuse a block with another id.
+  // So `free`, `resize`, `hand_over`, `put` and `get` refuse a block with another id.
   claim if result { block.heap_id == @blocks.heap_id }
 
   @blocks.has(block)
@@ -515,6 +537,13 @@ fn SymmetricHeap.charge_refusal(
   proof guides.nothing_was_freed(@guides, @ledger, old @ledger)
 }
 
+// Returns the team's members that neither have the block nor have room for it at its offset.
+fn SymmetricHeap.blockers_to_joining(self, block: Block, team: Size) -> List<Size> {
+  joining = @ledger.teams.members[team].filter(node => not @is_owner(block.owner, node))
+  if joining.is_empty() { return [] }
+  blockers.blockers_of(@ledger, joining, block.span())
+}
+
 // Gives back some or all of a block's bytes, on each of its owner's nodes.
 inline fn free_span(edit ledger: Ledger, edit team_guides: Guides, owner: Owner, span: Span) {
   proved require ledger.is_valid() and team_guides.are_true_to(ledger) and is_known(ledger, owner)
@@ -535,6 +564,19 @@ inline fn free_span(edit ledger: Ledger, edit team_guides: Guides, owner: Owner,
       proof guides.span_was_freed(team_guides, ledger, old ledger, [node], span)
       team_guides.reopen(ledger, [node], span)
     }
+  }
+}
+
+fn take_span(edit ledger: Ledger, owner: Owner, span: Span) {
+  spec nodes = nodes_of(old ledger, owner)
+  proved require ledger.is_valid() and is_known(ledger, owner)
+  proved require every byte in span.start..span.end { ledger.is_free_on_all(nodes, byte) }
+  claim ledger.is_valid() and ledger.has_same_teams(old ledger)
+  claim ledger.has_taken(old ledger, nodes, span) and has_span(ledger, owner, span.start, span.end)
+
+  match owner {
+    :team(team) => ledger.take_for_team(team.index, span)
+    :node(node) => ledger.take_for_node(node, span)
   }
 }
 
