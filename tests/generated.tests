@@ -112,6 +112,28 @@ fn Trial.resize(edit self) {
   }
 }
 
+fn Trial.hand_over(edit self) {
+  if @live.is_empty() { return }
+  pick = @rng.below(@live.size)
+  (block, team) = (@live[pick], @teams[@rng.below(@teams.size)])
+  (nodes, members) = (@nodes_of(block.owner), @nodes_of(:team(team)))
+  expected = Answer.placed(@plain.hand_over(nodes, members, block.span())) catch NoRoom(refusal) {
+    Answer.refused(refusal)
+  }
+
+  handed = @heap.hand_over(block, team) catch NoRoom(refusal) {
+    expect expected == :refused(refusal) and @heap.is_live(block)
+    return
+  }
+
+  expect expected == :placed(handed.offset) and not @heap.is_live(block)
+  expect handed.size == block.size and handed.owner == :team(team)
+  @live[pick] = handed
+  for edit put in @puts {
+    if put.block == block and members.has(put.node) { put.block = handed }
+  }
+}
+
 // This picks any node, so it also tries those that the block isn't on.
 fn Trial.put(edit self) {
   block = @rng.choice(@live) else return
@@ -146,6 +168,7 @@ fn Trial.expect_bytes(edit self) {
 fn Trial.step(edit self) {
   @put()
   if @rng.chance(0.3) { @resize() }
+  if @rng.chance(0.3) { @hand_over() }
   match @rng.below(40) {
     0 => @add_team()
     1..=14 => @allocate(:team(@teams[@rng.below(@teams.size)]), @any_size())

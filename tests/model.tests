@@ -19,6 +19,7 @@ type Step =
   | private(Node, BlockSize, Shift)
   | free(u8)
   | resize(u8, BlockSize, Bool)
+  | hand_over(u8, Members)
 
 type Model { is_used: List<List<Bool>>, bytes: List<List<u8>> }
 
@@ -70,6 +71,10 @@ fn Model.holes(self, node: Int) -> List<Span> {
 
 fn multiples(alignment: Int) -> List<Int> {
   List.filled_by(largest_region / alignment, n => n * alignment)
+}
+
+fn nodes_in(members: Members) -> List<Int> {
+  List.filled_by(node_count, node => node).filter(node => ((members >> node) & 1) == 1)
 }
 
 type Issued { block: Block, nodes: List<Int>, alignment: Int, is_live: Bool = true }
@@ -149,6 +154,31 @@ fn Trial.resize(edit self, pick: Int, size: Int, may_move: Bool) {
   @keep(resized, nodes, alignment)
 }
 
+// This picks any block that was ever issued, so it also tries those that are dead.
+fn Trial.hand_over(edit self, pick: Int, members: List<Int>) {
+  if @issued.is_empty() { return }
+  if not @teams.has(members) { @teams[members] = @heap.add_team(members) }
+  team = @teams[members]
+  Issued { block, nodes, alignment, is_live } = @issued[pick % @issued.size]
+  if not is_live {
+    expect @heap.hand_over(block, team) fails symheap.Misuse.unknown_block
+    return
+  }
+
+  joining = members.filter(node => not nodes.has(node))
+  blockers = @model.blockers(joining, block.offset, block.size).map(node => Size(node))
+  if not blockers.is_empty() {
+    expect @heap.hand_over(block, team) fails NoRoom { blockers, offset: block.offset }
+    return
+  }
+
+  handed = @heap.hand_over(block, team)
+  expect handed.span() == block.span() and handed.owner == :team(team)
+  @model.mark(nodes.filter(node => not members.has(node)), block, false)
+  @issued[pick % @issued.size].is_live = false
+  @keep(handed, members, alignment)
+}
+
 // Checks what a new block holds, and then stamps it.
 fn Trial.keep(edit self, block: Block, nodes: List<Int>, alignment: Int) {
   @model.mark(nodes, block, true)
@@ -209,13 +239,11 @@ test "the heap agrees with a flag for each byte" (
 
   for step in steps {
     match step {
-      :allocate(bits, size, shift) => {
-        nodes = List.filled_by(node_count, node => node).filter(node => ((bits >> node) & 1) == 1)
-        trial.allocate(nodes, size, 1 << shift)
-      }
+      :allocate(members, size, shift) => trial.allocate(nodes_in(members), size, 1 << shift)
       :private(node, size, shift) => trial.allocate_private(node, size, 1 << shift)
       :free(pick) => trial.free(pick)
       :resize(pick, size, may_move) => trial.resize(pick, size, may_move)
+      :hand_over(pick, members) => trial.hand_over(pick, nodes_in(members))
     }
 
     for node in 0..node_count { expect trial.heap.holes(node) == trial.model.holes(node) }

@@ -146,6 +146,19 @@ pub fn PlainHeap.resize(
   offset
 }
 
+// Returns the block's offset. The members have to be in ascending order.
+pub fn PlainHeap.hand_over(edit self, nodes: [Int], members: [Int], span: Span) -> Int {
+  joining = members.filter(node => not nodes.has(node))
+  blockers = joining.filter(node => @hole_with(node, span.start, span.size()) is none)
+  if not blockers.is_empty() {
+    fail NoRoom { blockers: blockers.map(node => Size(node)), offset: span.start }
+  }
+
+  for node in joining { @use(node, span.start, span.size()) }
+  @free(nodes.filter(node => not members.has(node)), span)
+  span.start
+}
+
 pub fn PlainHeap.put(edit self, node: Int, offset: Int, bytes: [u8]) {
   for at, byte in bytes { @written[(node, offset + at)] = byte }
 }
