@@ -1,0 +1,68 @@
+// Hands over a huge block, and many small ones. Each timed part has to take under 2 s.
+
+import symheap { Span, SymmetricHeap }
+
+const time_limit = 2s
+
+fn ensure(holds: Bool, rule: Str) {
+  if not holds { panic("broken: {rule}") }
+}
+
+fn nodes_from(first: Int, count: Size) -> List<Int> { List.filled_by(count, at => first + at) }
+
+// The second team starts `shift` nodes after the first.
+fn huge_teams(shift: Size) {
+  var heap = SymmetricHeap(List.filled(65_536 + shift, Size(1 << 56)))
+  teams = [0, shift].map(first => heap.add_team(nodes_from(first, 65_536)))
+  var block = heap.allocate(teams[0], 1 << 56)
+  for n in 0..10_000 { heap.put(block, 0, n << 40, "rain") }
+
+  deadline = Clock.monotonic() + time_limit
+  for n in 1..=200 {
+    block = heap.hand_over(block, teams[n % 2])
+    ensure(Clock.monotonic() < deadline, "a huge block is handed between huge teams quickly")
+  }
+
+  var seen = [u8(0); 4]
+  heap.get(block, 0, 9999 << 40, edit seen)
+  ensure(seen == "rain".bytes, "a node that leaves and comes back still has its bytes")
+  ensure(heap.holes(65_536) == [block.span()], "a node that leaves gets the block's bytes back")
+}
+
+fn many_blocks(team_size: Size) {
+  var heap = SymmetricHeap(List.filled(1024, Size(1 << 30)))
+  _ = heap.add_team(nodes_from(0, 1024))
+  teams = List.filled_by(21, first => heap.add_team(nodes_from(first, team_size)))
+  var blocks = List.filled_by(10_000, _ => heap.allocate(teams[0], 1000))
+
+  deadline = Clock.monotonic() + time_limit
+  for team in teams[1..] {
+    for edit block in blocks {
+      block = heap.hand_over(block, team)
+      ensure(Clock.monotonic() < deadline, "a block among many is handed over quickly")
+    }
+  }
+
+  for n, block in blocks { ensure(block.offset == 1000 * n, "a block keeps its offset") }
+  ensure(heap.holes(19) == [Span { start: 0, end: 1 << 30 }], "a node that has left is all free")
+}
+
+// This leaves a large team's blocks between a node's own, where each private search has to look.
+fn every_other_private_block() {
+  var heap = SymmetricHeap(List.filled(8, Size(1 << 30)))
+  team = heap.add_team(nodes_from(0, 8))
+
+  deadline = Clock.monotonic() + time_limit
+  for n in 1..=200_000 {
+    block = heap.allocate_private(0, 64)
+    ensure(block.offset == (1 << 30) - 64 * n, "a private block takes the highest place")
+    if n % 2 == 0 { _ = heap.hand_over(block, team) }
+    ensure(Clock.monotonic() < deadline, "blocks that were handed over don't stall private ones")
+  }
+}
+
+fn main() {
+  for shift in [1, 65_536] { huge_teams(shift) }
+  for team_size in [2, 9] { many_blocks(team_size) }
+  every_other_private_block()
+}
