@@ -34,7 +34,7 @@ fn SymmetricHeap.resize_in_place(edit self, block: Block, request: Request) -> B
 
   @blocks.remove(block)
   resized = @blocks.add(block.owner, block.offset, request)
-  proof block_was_resized(@ledger, @blocks, old @ledger, old @blocks, block, resized)
+  proof block_was_superseded(@ledger, @blocks, old @ledger, old @blocks, block, resized)
   resized
 }
 

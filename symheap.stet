@@ -421,7 +421,51 @@ pub fn SymmetricHeap.resize(edit self, block: Block, size: Int, may_move: Bool =
 //
 // It's refused if such a member has no room at that offset.
 pub fn SymmetricHeap.hand_over(edit self, block: Block, team: Team) -> Block fails NoRoom | Misuse {
+  spec before = old self
+  claim if fails { identical(self, before) }
+  claim (fails Misuse(_)) == not (before.is_live(block) and @has_team(team))
+  claim if fails Misuse(misuse) {
+    misuse == if before.is_live(block) { :unknown_team } else { :unknown_block }
+  }
+
+  claim if succeeds {
+    result.offset == block.offset and result.size == block.size and result.owner == :team(team)
+  }
+
+  claim if succeeds { @has_superseded(before, block, result) }
+
+  // A refusal names just the members that lack room at the block's offset, and there has to be one.
+  claim if fails NoRoom(refusal) {
+    refusal.offset == block.offset
+      and not refusal.blockers.is_empty()
+      and refusal.blockers == @nodes_of(team)
+        .filter(node => not before.could_hold(block, node, block.offset, block.size))
+  }
+
+  // A node that leaves gets back exactly the block's bytes.
+  claim if succeeds {
+    every node in nodes_of(@ledger, block.owner) {
+      @is_member(team, node) or every byte: Size {
+        @is_free(node, byte) == (before.is_free(node, byte) or block.span().has(byte))
+      }
+    }
+  }
+
+  // No byte of any node changes, and no other block loses one to this block.
+  claim every node: Size {
+    every byte: Size { @byte_at(node, byte) == before.byte_at(node, byte) }
+  }
+
+  claim if succeeds {
+    every other: Block {
+      if other != block and before.is_live(other) {
+        @is_live(other) and not overlap(@ledger, result, other)
+      }
+    }
+  }
+
   if not @is_live(block) { fail Misuse.unknown_block }
+  proof live_block_is_in_bounds(@ledger, block)
   request = Request { size: block.size, alignment: @blocks.alignments[block.slot] }
   if block.owner != :team(team) {
     in_the_way = @blockers_to_joining(block, @known_team(team))
@@ -429,11 +473,15 @@ pub fn SymmetricHeap.hand_over(edit self, block: Block, team: Team) -> Block fai
 
     // The two owners may record their blocks in different lists, even on a node that they share.
     free_span(edit @ledger, edit @guides, block.owner, block.span())
+    spec freed = @ledger
     take_span(edit @ledger, :team(team), block.span())
+    proof guides.nothing_was_freed(@guides, @ledger, freed)
   }
 
   @blocks.remove(block)
-  @blocks.add(:team(team), block.offset, request)
+  handed = @blocks.add(:team(team), block.offset, request)
+  proof block_was_superseded(@ledger, @blocks, old @ledger, old @blocks, block, handed)
+  handed
 }
 
 // Writes into one node's copy of a block, starting `at` bytes into the block.
@@ -539,8 +587,27 @@ fn SymmetricHeap.charge_refusal(
 
 // Returns the team's members that neither have the block nor have room for it at its offset.
 fn SymmetricHeap.blockers_to_joining(self, block: Block, team: Size) -> List<Size> {
-  joining = @ledger.teams.members[team].filter(node => not @is_owner(block.owner, node))
+  proved require @is_live(block) and team < @ledger.teams.members.size
+  claim result == @ledger.teams.members[team].filter(
+    node => not @could_hold(block, node, block.offset, block.size)
+  )
+
+  members = @ledger.teams.members[team]
+  joining = members.filter(node => not @is_owner(block.owner, node))
   if joining.is_empty() { return [] }
+  spec whole = Request { size: block.size, alignment: 1 }
+  prove every node in members {
+    @could_hold(block, node, block.offset, block.size)
+      == (nodes_of(@ledger, block.owner).has(node) or @ledger.has_room(node, whole, block.offset))
+  }
+
+  proof filter_twice(
+    members,
+    node => not @is_owner(block.owner, node),
+    node => not @ledger.has_room(node, whole, block.offset),
+    node => not @could_hold(block, node, block.offset, block.size),
+  )
+
   blockers.blockers_of(@ledger, joining, block.span())
 }
 
@@ -724,11 +791,20 @@ spec fn SymmetricHeap.is_no_worse(self, block: Block, other_offset: Int) -> Bool
   }
 }
 
-// Whether one block is dead and the other is new, with the same owner and alignment. The new one's
-// bytes were free or the dead one's, whose other bytes are now free, and no others change hands.
+// Whether one block has superseded the other, and has the same owner.
 spec fn SymmetricHeap.has_replaced(self, before: SymmetricHeap, dead: Block, block: Block) -> Bool {
-  block.owner == dead.owner
-    and @blocks.alignment_of(block) == before.blocks.alignment_of(dead)
+  block.owner == dead.owner and @has_superseded(before, dead, block)
+}
+
+// Whether one block is dead and the other is new, with the same alignment. The new one's bytes were
+// free or the dead one's, whose other bytes are now free, and no others change hands.
+spec fn SymmetricHeap.has_superseded(
+  self,
+  before: SymmetricHeap,
+  dead: Block,
+  block: Block,
+) -> Bool {
+  @blocks.alignment_of(block) == before.blocks.alignment_of(dead)
     and not before.is_live(block)
     and @was_freed(dead)
     and (every other: Block {

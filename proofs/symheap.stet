@@ -128,25 +128,25 @@ spec fn SymmetricHeap.keeps_the_rest(self, before: SymmetricHeap) -> Bool {
     and every block: Block { @was_freed(block) or not before.was_freed(block) }
 }
 
-proof fn block_was_resized(
+proof fn block_was_superseded(
   ledger: Ledger,
   blocks: Blocks,
   old_ledger: Ledger,
   old_blocks: Blocks,
   block: Block,
-  resized: Block,
+  successor: Block,
 ) {
-  require agree(old_ledger, old_blocks), old_blocks.has(block), is_recorded(ledger, resized)
+  require agree(old_ledger, old_blocks), old_blocks.has(block), is_recorded(ledger, successor)
   require ledger.teams.members == old_ledger.teams.members
   require every other: Block {
-    blocks.has(other) == (other == resized or (other != block and old_blocks.has(other)))
+    blocks.has(other) == (other == successor or (other != block and old_blocks.has(other)))
   }
 
   require every node: Size {
     every byte: Size {
       is_in(ledger, block, node, byte)
         or (ledger.keeps_record(old_ledger, node, byte)
-          and not (is_in(ledger, resized, node, byte)
+          and not (is_in(ledger, successor, node, byte)
             and is_used(old_ledger, old_blocks, node, byte)))
     }
   }
@@ -155,7 +155,7 @@ proof fn block_was_resized(
   claim every node: Size {
     every byte: Size {
       is_used(ledger, blocks, node, byte)
-        == (is_in(ledger, resized, node, byte)
+        == (is_in(ledger, successor, node, byte)
           or (is_used(old_ledger, old_blocks, node, byte) and not is_in(ledger, block, node, byte)))
     }
   }
@@ -163,4 +163,17 @@ proof fn block_was_resized(
   prove every other: Block {
     other == block or not old_blocks.has(other) or not overlap(old_ledger, block, other)
   }
+}
+
+// Two filters in a row keep the nodes that pass both.
+proof fn filter_twice(
+  nodes: [Size],
+  first: fn(Size) -> Bool,
+  second: fn(Size) -> Bool,
+  both: fn(Size) -> Bool,
+) {
+  require every node in nodes { both(node) == (first(node) and second(node)) }
+  claim nodes.filter(first).filter(second) == nodes.filter(both)
+
+  if not nodes.is_empty() { filter_twice(nodes[..nodes.size - 1], first, second, both) }
 }
