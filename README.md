@@ -23,7 +23,8 @@ fn main() {
   }
 
   storm = heap.resize(rain, 2000)  // Still at 1024, and still holds "drizzle". `rain` is now dead.
-  heap.free(storm)
+  drifted = heap.hand_over(storm, west)  // Still at 1024, now on nodes 0 and 1. `storm` is dead.
+  heap.free(drifted)
 }
 ```
 demo/main.stet is a longer example, which draws the regions. Build it with `stet build demo/main.stet -o tmp/demo`, and run tmp/demo.
@@ -35,13 +36,14 @@ demo/main.stet is a longer example, which draws the regions. Build it with `stet
 | `allocate(team, size, alignment = 8)` | Takes the lowest aligned offset that's free on every member. An alignment is a power of two. |
 | `allocate_private(node, size, alignment = 8)` | Takes space on one node, out of its teams' way. |
 | `resize(block, size, may_move = true)` | Returns a block of another size in place of this one, with its bytes. See below. |
+| `hand_over(block, team)` | Returns a block of that team's in place of this one, at the same offset. See below. |
 | `free(block)`, `is_live(block)` | Gives a block back, and says whether it's still allocated. |
 | `put(block, node, at, bytes)`, `get(block, node, at, edit into)` | Writes or reads one node's copy, from `at` bytes into the block. |
 | `holes(node)` | Lists a node's free stretches. |
 
 A Block has an `offset`, a `size` and an `owner`.
 
-**If you have several heaps, give each its own `id`,** which can be any Int. A heap refuses a Team or a Block from a heap with another id, as `:unknown_team` or `:unknown_block`, and `is_live` says false. **Heaps with the same id aren't told apart,** and that includes copies, and heaps that were left with the default of 0. If two of those have had like calls, one's Team or Block is taken for the other's, so `free`, `resize` or `put` can act on the wrong block.
+**If you have several heaps, give each its own `id`,** which can be any Int. A heap refuses a Team or a Block from a heap with another id, as `:unknown_team` or `:unknown_block`, and `is_live` says false. **Heaps with the same id aren't told apart,** and that includes copies, and heaps that were left with the default of 0. If two of those have had like calls, one's Team or Block is taken for the other's, so `free`, `resize`, `hand_over` or `put` can act on the wrong block.
 
 A call that fails changes nothing that you can see, then or later. `NoRoom` has the `blockers`, which are the fewest members without which the rest would fit, and the `offset` where the rest would. `Misuse` is for a wrong argument, such as a block that was already freed.
 
@@ -54,6 +56,16 @@ A call that fails changes nothing that you can see, then or later. `NoRoom` has 
 **If others already hold its offset, pass `may_move: false`.** A block that doesn't fit where it is then gets a `NoRoom` with its own offset, and the nodes that lack room there.
 
 Each node's copy keeps its own bytes up to the smaller size, and those that were never written still read as zero. No other byte changes. So the added part holds whatever was there before, and the pages that a block leaves behind keep their bytes and their memory.
+
+## Handing a block to another team
+`hand_over` takes a team's block or a private one, and returns a block with that team as its owner, and the same offset, size and alignment. It keeps its offset even if a lower place is free. **The old Block is then dead,** even if the team is the same, so use the one that's returned. It's like any other of that team's blocks.
+- A node that had the block and is in the team keeps its copy.
+- A node that had it and isn't in the team gets that space back.
+- A member that didn't have it now has a copy at that offset, which holds whatever was last written there.
+
+Nothing is copied or cleared, and the old and new owners needn't share a node.
+
+**Each joining member needs room at that offset.** If one has another block there, or its region ends too soon, the call gets a `NoRoom` with the block's own offset and the members that lack room. The block is then still live, with its old owner.
 
 ## Where private blocks go
 Teams fill from the bottom, and private blocks from the top. By default a private block takes the highest place that's free, which leaves the most for teams to share once they free their blocks.
@@ -73,6 +85,7 @@ Teams fill from the bottom, and private blocks from the top. By default a privat
 - **Each list is a B+ tree** that knows the best size and alignment in each subtree, and is searched with vector instructions. It's quickest in regions under 4 GiB.
 - **A list that has many holes which are too short once aligned gets a second tree for that alignment,** with each hole trimmed to its first aligned offset. One search tries those holes, and later ones skip them. The list keeps that tree and edits it too, so a load that mixes a dozen such alignments is about ten times slower than one with a single alignment.
 - **A block that's resized where it is takes or frees only the difference.** One that moves costs a `free`, an allocation, and on each of its nodes a copy of the pages that are written at either place. Pages that would hold only zeros take no memory. A move of 2 KiB or more may first have to sort the numbers of the heap's newly written pages, which takes less time than writing them did.
+- **A hand-over costs about a `free` and an allocation,** with a look at each joining member in place of the search. A private block that's handed to a large team leaves a pool's block near the top of the region. While that's live, its members' private calls have to look at the pools too, which made them up to 1.7 times slower with 256 pools.
 - **If the pools cost more than they save, the heap gives them up,** and those teams then run at about the speed that they had before tuning. That happens if a few nodes are in very many large teams, if private blocks' searches keep stepping between large teams' blocks, or if calls keep being refused on a node that large teams have filled. No answer changes.
 - **Pools never come back, and what they saved earlier keeps them for only a few tenths of a second.** So a load like that makes large teams slower for the rest of the heap's life, even after a long good run. The call that gives them up copies each large team's blocks to all its members, which can take seconds and much memory.
 
@@ -121,6 +134,9 @@ These hold for any regions and teams, after any series of calls, for the tuned c
 - **A resized block stays if it fits where it is, as it always does when it shrinks, and never moves if it must not.** If it may move, it's refused only if it fits nowhere, counting its own bytes as free. A team's then takes the lowest such offset, and a private one the highest if `max_detours` is 0.
 - **After a resize, each copy holds its own bytes up to the smaller size, and no other byte of any node has changed.**
 - **A refused resize names exactly the nodes that have no room at its offset,** counting the block's own bytes as free. That's the block's own offset if it must not move, and otherwise 0 for a private block.
+- **`hand_over` swaps a live block for one of the team's, with the same offset, size and alignment.** The old one is dead, and every other block stays live where it was, and shares no byte with the new one. No byte of any node changes.
+- **A node that leaves in a hand-over gets back exactly the block's bytes.** One that joins had those bytes free and gives up just those, and no other node's free space changes.
+- **A live block's hand-over to one of the heap's teams is refused exactly if a joining member lacks room at its offset.** The refusal has that offset and names just those members. A block that isn't live in this heap is refused as `:unknown_block`, and otherwise a team that isn't this heap's as `:unknown_team`. A refused hand-over changes nothing at all.
 - **`put` changes just the bytes that it's given, on that node.** So it changes no other node, and no other block. No other call but `resize` changes any bytes. `get` returns what was last put there, or else zeros. Both accept exactly the ranges that are inside a live block on that node.
 - **A Team or a Block from a heap with another id is refused** as a `Misuse` by every call that takes one, and is never live. So it reads, writes, takes and frees nothing.
 - **A team has exactly the nodes that it was given,** and keeps them.
@@ -138,8 +154,9 @@ They rest on `Ledger.is_valid`, in space/proofs/ledger.stet, which a new heap is
 - That those two answers don't depend on how the records are arranged, and so aren't changed by an earlier refusal.
 - That a resize which has to move gets the same two answers as a new block would.
 - That a move is quick, and takes no memory for what's unwritten.
-- Which kind of `Misuse` a wrong call gets.
-- That calls end without a panic, that the trees stay balanced, and that the floors and ceilings are exact.
+- That a hand-over is quick, however large the block is.
+- Which kind of `Misuse` a wrong call gets, other than a hand-over.
+- That calls, including hand-overs, end without a panic, that the trees stay balanced, and that the floors and ceilings are exact.
 - That pools which cost more than they save are given up, and that guides and trimmed trees are made when they're needed.
 
-The tests compare each part, and the whole heap, with a plain version that looks at every byte. They compare larger heaps' offsets, refusals, holes and bytes with one that has a plain list of holes for each node, on up to 200 nodes and with more large teams than there are pools. test/weather.stet checks the weather model's answers against those of the untuned package, and test/large.stet runs 65,536 nodes in one team, and half a million blocks. test/many_teams.stet times adding teams around a few busy nodes, and timed/pools_pay.stet times loads with and without pools. timed/stalls.stet times four loads that once stalled, and timed/small_teams.stet and timed/aligned_holes.stet draw more like them. timed/resizes.stet times resizes of huge blocks and of many small ones. The shell scripts in test/ run those five as optimized builds.
+The tests compare each part, and the whole heap, with a plain version that looks at every byte. They compare larger heaps' offsets, refusals, holes and bytes with one that has a plain list of holes for each node, on up to 200 nodes and with more large teams than there are pools. test/weather.stet checks the weather model's answers against those of the untuned package, and test/large.stet runs 65,536 nodes in one team, and half a million blocks. test/many_teams.stet times adding teams around a few busy nodes, and timed/pools_pay.stet times loads with and without pools. timed/stalls.stet times four loads that once stalled, and timed/small_teams.stet and timed/aligned_holes.stet draw more like them. timed/resizes.stet times resizes of huge blocks and of many small ones, and timed/hand_overs.stet does the same for hand-overs. The shell scripts in test/ run those six as optimized builds.
