@@ -123,40 +123,53 @@ In these, a call's time grows with the number of blocks, nodes or teams, so the 
 
 ## What's proved
 These hold for any regions and teams, after any series of calls, for the tuned code that ships. The claims are in symheap.stet.
-- **A team gets the lowest aligned offset that's free on all its members,** with the size that it asked for. A well-formed request is refused only if there's no such offset.
-- **Every member had those bytes free and gives them up, and no other node gives up any.** The same goes for a private block and its one node.
-- **A call that fails leaves the holes, the live blocks, the teams and the bytes as they were.** A `NoRoom` may rearrange the heap's records of them, and a `Misuse` changes nothing at all. A call is a `Misuse` exactly when one of its arguments is wrong.
-- **No byte of a node is in two blocks.** Each byte of a region is either free or in a live block, so no space is lost, and no block passes its region's end. `holes` lists exactly the free bytes, in order, with no two holes touching.
-- **A private block is aligned, and is refused only if its node has no room for it,** whatever `max_detours` is. With 0, it takes the highest place.
-- **`free` gives back exactly the block's bytes, on just the nodes that had it.** It accepts exactly the live blocks and ends no other. A freed block stays dead when its place is reused.
-- **A refusal names exactly the members that have no room at its offset.** There's at least one, and any others would fit there. That it's the best offset is only tested, so the proof alone would allow one where every member is in the way.
-- **`resize` swaps a live block for one of the size that was asked for, with the same owner and alignment.** The old one is dead, and every other block stays live where it was. On each of its nodes the new one's bytes were free or the old one's, the rest of the old one's are freed, and no others change hands.
-- **A resized block stays if it fits where it is, as it always does when it shrinks, and never moves if it must not.** If it may move, it's refused only if it fits nowhere, counting its own bytes as free. A team's then takes the lowest such offset, and a private one the highest if `max_detours` is 0.
-- **After a resize, each copy holds its own bytes up to the smaller size, and no other byte of any node has changed.**
-- **A refused resize names exactly the nodes that have no room at its offset,** counting the block's own bytes as free. That's the block's own offset if it must not move, and otherwise 0 for a private block.
-- **`hand_over` swaps a live block for one of the team's, with the same offset, size and alignment.** The old one is dead, and every other block stays live where it was, and shares no byte with the new one. No byte of any node changes.
-- **A node that leaves in a hand-over gets back exactly the block's bytes.** One that joins had those bytes free and gives up just those, and no other node's free space changes.
-- **A live block's hand-over to one of the heap's teams is refused exactly if a joining member lacks room at its offset.** The refusal has that offset and names just those members. A block that isn't live in this heap is refused as `:unknown_block`, and otherwise a team that isn't this heap's as `:unknown_team`. A refused hand-over changes nothing at all.
-- **`put` changes just the bytes that it's given, on that node.** So it changes no other node, and no other block. No other call but `resize` changes any bytes. `get` returns what was last put there, or else zeros. Both accept exactly the ranges that are inside a live block on that node.
-- **A Team or a Block from a heap with another id is refused** as a `Misuse` by every call that takes one, and is never live. So it reads, writes, takes and frees nothing.
-- **A team has exactly the nodes that it was given,** and keeps them.
 
-They rest on `Ledger.is_valid`, in space/proofs/ledger.stet, which a new heap is proved to have and every call to keep. It covers the pools' common holes and sets, the floors and the ceilings. The heap also claims that each guide has all its team's common holes, and the regions claim that a move's search misses no written page. Each free list's type claims that its tree is sound, which covers the summaries' ends, sizes and alignments, and that its trimmed trees have every aligned place that's free and no byte that isn't.
+**Allocating and freeing**
+- **A team has exactly the nodes that it was given,** and keeps them.
+- **A team gets the lowest aligned offset that's free on all its members,** with the size that it asked for. It gets a `NoRoom` only if there's no such offset.
+- **A private block is aligned, and gets a `NoRoom` only if its node has no room for it,** whatever `max_detours` is. With 0, it takes the highest place.
+- **A new block's bytes were free on each of its nodes.** Those nodes give up just those bytes, and no other node gives up any.
+- **No byte of a node is in two blocks.** Each byte of a region is either free or in a live block, so no space is lost, and no block passes its region's end. `holes` lists exactly the free bytes, in order, with no two holes touching.
+- **`free` gives back exactly the block's bytes, on just the nodes that had it.** It accepts exactly the live blocks, and leaves the others live. A freed block stays dead when its place is reused.
+
+**Reading and writing**
+- **`put` changes just the bytes that it's given, on that node.** So it changes no other node, and no other block. Only `put` and `resize` change any bytes.
+- **`get` returns what a `put` or a `resize` last wrote at that place on that node,** even if that was for an earlier block. Bytes that were never written read as zero.
+- **Both accept exactly the ranges that are inside a live block on that node.**
+
+**Resizing**
+- **`resize` swaps a live block for one of the size that was asked for, with the same owner and alignment.** The old one is dead, and every other block stays live where it was. The new one takes only bytes that were free or the old one's, and the rest of the old one's are freed. No other free space changes.
+- **A block stays if it fits where it is,** as it always does when it shrinks. With `may_move: false`, it never moves.
+- **A block that may move is refused only if it fits nowhere,** counting its own bytes as free. When a team's block moves, it takes the lowest offset where it fits. A private one takes the highest, if `max_detours` is 0.
+- **After a resize, each copy holds its own bytes up to the smaller size, and no other byte of any node has changed.**
+
+**Handing over**
+- **`hand_over` swaps a live block for one of the team's, with the same offset, size and alignment.** The old one is dead, and every other block stays live where it was. No byte of any node changes.
+- **A node that leaves gets back exactly the block's bytes.** One that joins had those bytes free and gives up just those, and no other node's free space changes.
+- **It gets a `NoRoom` exactly if a joining member lacks room at the block's offset.** A block that isn't live in this heap is refused as `:unknown_block`, and otherwise a team that isn't this heap's as `:unknown_team`.
+
+**Calls that fail**
+- **A call that fails leaves the holes, the live blocks, the teams and the bytes as they were.** A `Misuse` or a refused hand-over changes nothing at all. Any other `NoRoom` may rearrange the heap's private records, which can change the speed of later calls.
+- **A `NoRoom` names exactly the nodes that have no room at its offset.** There's at least one, and the others would fit there. In a resize or a hand-over, the block's own bytes count as free.
+- **For a hand-over, or a resize with `may_move: false`, that offset is the block's own.** Otherwise it's 0 for a private block, and for a team's it's only tested (see below).
+- **A call is a `Misuse` exactly when one of its arguments is wrong.**
+- **A Team or a Block from a heap with another id is a `Misuse`** in every call that could use it, and `is_live` says false. So it reads, writes, takes and frees nothing.
+
+The records that make the heap quick (its trees, pools and guides) are proved never to hide a free place, or to give out one that's in use. To read those proofs, start at `Ledger.is_valid`, in space/proofs/ledger.stet.
 
 ### Where the proofs stop
-- **They're about calls that return.** It isn't proved that a call never panics, or that it ends. Indexes and sums that aren't proved safe are checked at run time, and so is every span that a tree is asked to remove or add. Writing more than 8 TiB panics.
-- **They say nothing of time or memory.** A tree that's out of balance, or a floor that's too low, would still give the right answers.
+- **They're about calls that return.** It isn't proved that a call never panics, or that it ends. Indexes and sums that aren't proved safe are checked at run time. Writing more than 8 TiB panics.
+- **They say nothing of time or memory.** Those are tested only on some loads, and REVIEWS.md has resizes and hand-overs that take many seconds or gigabytes.
 - **They don't tell apart heaps that have the same id.**
 
 ## What's only tested
-- That a team's refusal names the *fewest* members, at the lowest such offset.
-- Which of its node's free places a steered private block gets.
-- That those two answers don't depend on how the records are arranged, and so aren't changed by an earlier refusal.
+- That a team's `NoRoom` names the *fewest* members, at the lowest such offset. The proof alone would allow an offset where every member is in the way.
+- Which of its node's free places a private block gets, if `max_detours` isn't 0.
+- That those two answers aren't changed by an earlier refusal, or by anything else that rearranges the heap's records.
 - That a resize which has to move gets the same two answers as a new block would.
-- That a move is quick, and takes no memory for what's unwritten.
-- That a hand-over is quick, however large the block is.
 - Which kind of `Misuse` a wrong call gets, other than a hand-over.
-- That calls, including hand-overs, end without a panic, that the trees stay balanced, and that the floors and ceilings are exact.
-- That pools which cost more than they save are given up, and that guides and trimmed trees are made when they're needed.
+- That calls end without a panic.
+- That a move is quick and takes no memory for what's unwritten, and that a hand-over is quick however large the block is. REVIEWS.md has a load that breaks each.
+- That the heap's records keep it quick: the trees stay balanced, the bounds that let a search skip a list are exact, guides and trimmed trees are made when they're needed, and pools that cost more than they save are given up. REVIEWS.md has a load where they aren't given up.
 
 The tests compare each part, and the whole heap, with a plain version that looks at every byte. They compare larger heaps' offsets, refusals, holes and bytes with one that has a plain list of holes for each node, on up to 200 nodes and with more large teams than there are pools. test/weather.stet checks the weather model's answers against those of the untuned package, and test/large.stet runs 65,536 nodes in one team, and half a million blocks. test/many_teams.stet times adding teams around a few busy nodes, and timed/pools_pay.stet times loads with and without pools. timed/stalls.stet times four loads that once stalled, and timed/small_teams.stet and timed/aligned_holes.stet draw more like them. timed/resizes.stet times resizes of huge blocks and of many small ones, and timed/hand_overs.stet does the same for hand-overs. The shell scripts in test/ run those six as optimized builds.
