@@ -69,6 +69,42 @@ fn one_array(node_count: Size, blocks: Blocks) {
   run.fill(world, blocks, blocks.count, blocks.count)
 }
 
+// A private block follows a storm across a grid, and is handed to a new team at each step.
+fn storm(grid_side: Size, blocks: Blocks, storm_side: Size) {
+  var run = Run(grid_side * grid_side)
+  world = run.heap.add_team(nodes_from(0, grid_side * grid_side))
+  run.fill(world, blocks, 0, blocks.count)
+  var block = run.heap.allocate_private(0, 1 << 20)
+  places = grid_side - storm_side + 1
+  for step in 0..2000 {
+    corner = step / places % places * grid_side + step % places
+    square =
+      nodes_from(0, storm_side).flat_map(row => nodes_from(corner + row * grid_side, storm_side))
+    block = run.heap.hand_over(block, run.heap.add_team(square))
+    ensure(block.offset == 1_072_693_248, "a block keeps its offset")
+    run.check_time()
+  }
+
+  run.fill(world, blocks, blocks.count, 10_000)
+}
+
+// A long block drifts over the lower half of the nodes, while the upper half has many blocks.
+fn beside_the_ocean(node_count: Size, blocks: Blocks, storm_size: Size) {
+  var run = Run(node_count)
+  _ = run.heap.add_team(nodes_from(0, node_count))
+  ocean = run.heap.add_team(nodes_from(node_count / 2, node_count / 2))
+  storms = List.filled_by(101, first => run.heap.add_team(nodes_from(first, storm_size)))
+  run.fill(ocean, blocks, 0, blocks.count)
+  var block = run.heap.allocate(storms[0], 1 << 27)
+  for team in storms[1..] {
+    block = run.heap.hand_over(block, team)
+    ensure(block.offset == 0, "a block keeps its offset")
+    run.check_time()
+  }
+
+  run.fill(ocean, blocks, blocks.count, 10_000)
+}
+
 // Returns 1 if the load ran out of time, and otherwise 0.
 fn count_slow(name: Str, load: fn() fails OutOfTime | symheap.NoRoom | symheap.Misuse) -> Int {
   load() catch OutOfTime(_) {
@@ -85,6 +121,8 @@ fn reported_loads() -> Int {
     + count_slow("with no padding", () => work_arrays(1024, Blocks { ..padded, size: 1000 }, 75))
     + count_slow("one array", () => one_array(1024, padded))
     + count_slow("8,192 nodes", () => work_arrays(8192, Blocks { ..padded, count: 10_000 }, 1))
+    + count_slow("a storm", () => storm(32, padded, 8))
+    + count_slow("beside the ocean", () => beside_the_ocean(4096, padded, 9))
 }
 
 fn main() -> u8 {
