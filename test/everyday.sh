@@ -1,5 +1,6 @@
 #!/bin/sh
 # The limits in timed/ are for optimized code, and a .stet script here would run several times slower.
 set -e
-stet build timed/everyday.stet -o tmp/everyday
-tmp/everyday
+loads="everyday bystanders"
+for load in $loads; do stet build "timed/$load.stet" -o "tmp/$load"; done
+for load in $loads; do "tmp/$load"; done
