@@ -28,6 +28,7 @@ fn SymmetricHeap.resize_in_place(edit self, block: Block, request: Request) -> B
   if end < old_end {
     free_span(edit @ledger, edit @guides, block.owner, Span { start: end, end: old_end })
   } else if end > old_end {
+    if block.owner is :team(team) { @ledger.keep_up_with_growth(team.index, end) }
     take_span(edit @ledger, block.owner, Span { start: old_end, end })
     proof guides.nothing_was_freed(@guides, @ledger, old @ledger)
   }

@@ -241,7 +241,8 @@ pub fn SymmetricHeap.allocate(
   index = @known_team(team)
   var effort = Effort {}
   found = @guides.lowest_fit(@ledger, index, request, edit effort)
-  if effort.was_misled { @ledger.trim_for_team(index, request) }
+  @ledger.keep_up(effort)
+  if effort.was_misled { @ledger.trim_for_team(index, request, effort) }
   proof nothing_was_moved(@ledger, old @ledger, @blocks)
   proof guides.nothing_was_freed(@guides, @ledger, old @ledger)
   offset = found else fail @no_room(copy @ledger.teams.members[index], request, edit effort)
@@ -302,6 +303,7 @@ pub fn SymmetricHeap.allocate_private(
     fail NoRoom { blockers: [owner], offset: 0 }
   }
 
+  @ledger.keep_up(effort)
   if effort.was_misled { @ledger.trim([owner], request) }
   @ledger.charge(effort.pool_lookups)
   @ledger.take_for_node(owner, request.at(offset))

@@ -1,10 +1,13 @@
-// Keeps each pool's list of common holes up to date.
+// Keeps each pool's list of common holes up to date, below its horizon.
 //
 // A block is in the way of every team that has one of its nodes, but it seldom changes what they
 // have in common, because some other block is in their way at the same offsets. One look at such a
 // block settles the matter for all the teams that it touches.
 
 part of ledger
+
+// A long span is followed one stretch at a time, and its pools are charged for this many at once.
+const stretches_per_charge = 16
 
 // Whether a block has just been taken or freed.
 type Change = taken | freed
@@ -37,15 +40,17 @@ fn Ledger.follow_pool(edit self, owner: PoolNumber, span: Span, change: Change) 
       }
     }
 
-    @credit -= 1
+    if not @spend(pool, span.start, 1) { continue }
+    known = @known_part(pool, span)
     match change {
-      :taken => @commons[pool].remove(span)
-      :freed => @commons[pool].add(span)
+      :taken => @commons[pool].remove(known)
+      :freed => @commons[pool].add(known)
     }
   }
 
   neighbors = @pools[owner].neighbors
-  (affected, others) = (neighbors.without(inner), @all_pools.without(neighbors))
+  affected = @reaching(neighbors.without(inner), span.start)
+  others = @all_pools.without(neighbors)
   proof only_others_can_block(
     old self,
     @node_count() + owner,
@@ -82,8 +87,9 @@ fn Ledger.follow_node(edit self, node: Size, span: Span, change: Change) {
     @update_all(own, span, change)
   } else {
     others = @all_pools.without(own)
-    proof only_others_can_block(self, node, own, own, others, span, change)
-    @follow(own, others, span, change)
+    affected = @reaching(own, span.start)
+    proof only_others_can_block(self, node, own, affected, others, span, change)
+    @follow(affected, others, span, change)
   }
 
   proof same_truth(self, old self)
@@ -101,7 +107,8 @@ fn Ledger.follow(edit self, affected: PoolSet, others: PoolSet, span: Span, chan
   proved require @is_sound() and @can_follow(affected, others, span, change)
   claim @differs_only_in_commons(old self) and @is_updated(old self, affected, span)
 
-  var at = span.start, running = PoolSet(), runs = List<Run>()
+  if affected.is_empty() { return }
+  var at = span.start, running = PoolSet(), runs = List<Run>(), stretches = 0
   while at < span.end {
     invariant @differs_only_in_commons(old self) and span.start <= at <= span.end
     invariant are_separate(runs)
@@ -160,10 +167,15 @@ fn Ledger.follow(edit self, affected: PoolSet, others: PoolSet, span: Span, chan
     }
 
     at = end
+    stretches += 1
+    if stretches % stretches_per_charge == 0
+        and not @spend_all(affected, at, stretches_per_charge) {
+      break
+    }
   }
 
   spec last = self
-  proof runs_can_end(self, old self, runs, affected, others, span, span.end, change)
+  proof runs_can_end(self, old self, runs, affected, others, span, at, change)
   @end_runs(edit runs, PoolSet(), at, change)
   proof same_truth(last, old self)
 }
@@ -221,18 +233,16 @@ inline fn Ledger.end_runs(edit self, edit runs: [Run], clear: PoolSet, end: Size
 // Returns those of the `affected` pools that none of the `others` is in the way of at the span's
 // start, and an offset in the span up to which that stays the same.
 simd fn Ledger.clear_pools(
-  edit self,
+  self,
   affected: PoolSet,
   others: PoolSet,
   span: Span,
 ) -> (PoolSet, Size) {
   proved require @is_sound() and span.start < span.end <= @largest_region
-  claim identical(self, Ledger { ..old self, credit: @credit })
-    and span.start < result.1 <= span.end
+  claim span.start < result.1 <= span.end
   claim every pool: Int {
     every byte in span.start..result.1 {
-      result.0.contains(pool)
-        == (affected.contains(pool) and not (old self).is_blocked(pool, others, byte))
+      result.0.contains(pool) == (affected.contains(pool) and not @is_blocked(pool, others, byte))
     }
   }
 
@@ -246,7 +256,7 @@ simd fn Ledger.clear_pools(
 
     invariant every p: Int {
       every byte in span.start..used_until {
-        clear.contains(p) or not affected.contains(p) or (old self).is_blocked(p, others, byte)
+        clear.contains(p) or not affected.contains(p) or @is_blocked(p, others, byte)
       }
     }
 
@@ -263,7 +273,6 @@ simd fn Ledger.clear_pools(
 
     pool = @pools[other]
     if @ceilings[other] <= span.start or not clear.meets(pool.neighbors) { continue }
-    @credit -= 1
     hole = @lists[@list_of(other)].hole_after(span.start)
     if hole.start <= span.start {
       free_until = min(free_until, hole.end)
@@ -304,24 +313,25 @@ fn Ledger.update_all(edit self, pools: PoolSet, span: Span, change: Change) {
       }
     }
 
-    if unchanged.has(pool) { continue }
-    @credit -= 1
+    if unchanged.has(pool) or not @spend(pool, span.start, 1) { continue }
     proof common_if_clear(old self, pool, span)
     has_changed = match change {
       :taken => @commons[pool].exclude(span)
-      :freed => @regain(pool, span)
+      :freed => @regain(pool, @known_part(pool, span))
     }
 
     prove has_changed or every byte in span.start..span.end {
       not (old self).common_has(pool, byte) and not (old self).is_common(pool, byte)
     }
 
-    if not has_changed { unchanged = unchanged.union(@pools[pool].outer) }
+    if not has_changed and span.end <= @horizons[pool] {
+      unchanged = unchanged.union(@pools[pool].outer)
+    }
   }
 }
 
 // Adds to a pool's common holes the parts of a span that are free in all its members' lists.
-// Returns whether there were any.
+// Returns false only if there were none.
 simd fn Ledger.regain(edit self, pool: PoolNumber, span: Span) -> Bool {
   proved require @is_sound() and pool < @pools.size and span.end <= @largest_region
   proved require every byte in span.start..span.end { not @common_has(pool, byte) }
@@ -342,7 +352,7 @@ simd fn Ledger.regain(edit self, pool: PoolNumber, span: Span) -> Bool {
   }
 
   members = @teams.members[@pools[pool].team]
-  var common = span, agreed = 0, turn = 0, asked = 0, has_regained = false
+  var common = span, agreed = 0, turn = 0, lookups = 0, has_regained = false
   while common.start < span.end {
     invariant @differs_only_in_commons(old self)
     invariant span.start <= common.start
@@ -369,11 +379,15 @@ simd fn Ledger.regain(edit self, pool: PoolNumber, span: Span) -> Bool {
       not (old self).members_have(pool, byte)
     }
 
-    asked += 1
+    if turn + 1 == members.size {
+      cost = replace(edit lookups, 0) + members.size / floors_per_lookup
+      if not @spend(pool, common.start, cost) { return true }
+    }
+
     node = members[turn]
     turn = if turn + 1 == members.size { 0 } else { turn + 1 }
     if @floors[node] < common.end {
-      @credit -= 1
+      lookups += 1
       hole = @lists[node].hole_after(common.start)
       if hole.start > common.start { (common, agreed) = (Span { ..span, start: hole.start }, 0) }
       common.end = min(common.end, hole.end)
@@ -387,6 +401,6 @@ simd fn Ledger.regain(edit self, pool: PoolNumber, span: Span) -> Bool {
     }
   }
 
-  @credit -= asked / floors_per_lookup
+  @allowances[pool] -= lookups + turn / floors_per_lookup
   has_regained
 }

@@ -16,9 +16,6 @@ const max_credit = 1 << 22
 // What a call earns for each node's list that it would have had to search or edit.
 const credit_per_node = 4
 
-// About this many nodes' floors can be read in the time of one lookup.
-const floors_per_lookup = 8
-
 // Judging a refusal means listing two nodes' holes, so it's done once for this many lookups.
 const lookups_per_audit = 1 << 18
 
@@ -109,6 +106,8 @@ fn Ledger.dissolve_pools(edit self) {
   @lists.truncate(@node_count())
   @pools.clear()
   @commons.clear()
+  @horizons.clear()
+  @allowances.clear()
   @pool_floors.clear()
   @ceilings.clear()
   @pool_of_team.fill(none)

@@ -4,7 +4,7 @@
 // other block is recorded in the list of each node that has it. So a byte is free on a node if it's
 // free in the node's list and in the pools of all its teams.
 
-part common, fallback, proofs/ledger, proofs/common
+part common, horizon, fallback, proofs/ledger, proofs/common
 
 import ./effort { Effort }
 import ./free_list { FreeList }
@@ -22,11 +22,13 @@ pub type Ledger {
   pub readonly pools_of_node: List<PoolSet>,
   pool_of_team: List<PoolNumber?> = [],
   pools: List<Pool> = [],
-  commons: List<FreeList> = [],  // For each pool, what's free on all its members.
+  commons: List<FreeList> = [],  // For each pool, what's free on all its members,
+  horizons: List<Size> = [],     // how far up that's listed,
+  allowances: List<Int> = [],    // and how much more work it's worth to keep it so.
   all_pools: PoolSet = PoolSet(),
   pub readonly largest_region: Size,
   pub readonly floors: List<Size>,  // For each node, how far its list is free from offset 0.
-  pool_floors: List<Size> = [],     // For each pool, the lowest of its members' floors.
+  pool_floors: List<Size> = [],     // For each pool, its lowest floor, if that's below its horizon.
   ceilings: List<Size> = [],        // For each pool, where its highest block ends.
   pools_ceiling: Size = 0,          // The highest of the pools' ceilings.
   credit: Int = opening_credit,
@@ -94,7 +96,9 @@ fn Ledger.add_pool(edit self, pool: PoolNumber, team: Size, members: [Size]) {
     }
   }
 
-  @commons.push(@common_list(members))
+  @commons.push(FreeList.full(@largest_region))
+  @horizons.push(0)
+  @allowances.push(opening_allowance)
   @pool_floors.push(@lowest_floor(members))
   @ceilings.push(0)
   @lists.push(FreeList(@largest_region))
@@ -127,29 +131,6 @@ fn Ledger.add_pool(edit self, pool: PoolNumber, team: Size, members: [Size]) {
   }
 
   prove @is_laid_out()
-  prove every byte: Size {
-    @is_common(pool, byte) == (old self).is_free_on_all(members, byte)
-  }
-}
-
-// Returns a list of what's free on all these nodes.
-fn Ledger.common_list(self, nodes: [Size]) -> FreeList {
-  proved require @is_valid() and @are_nodes(nodes)
-  claim result.limit() >= @largest_region
-  claim every byte: Size { result.has(byte) == @is_free_on_all(nodes, byte) }
-
-  var common = FreeList.full(@largest_region)
-  lists = @lists_for(nodes)
-  proof lists_say_what_is_free(self, nodes, lists)
-  holes = intersection.common_holes(@lists, lists)
-  for at, hole in holes {
-    invariant every byte: Size { common.has(byte) == covers(holes[..at], byte) }
-
-    prove covers(holes, hole.end - 1)
-    common.add(hole)
-  }
-
-  common
 }
 
 // Puts the members in a new pool, and returns how many of them each pool has.
@@ -255,16 +236,18 @@ pub fn Ledger.lowest_fit(self, team: Size, request: Request, edit effort: Effort
     if @has_room_on_all(members, request, other) { result is some(offset) and offset <= other }
   }
 
-  if @pool_of_team[team] is some(pool) {
-    prove every byte: Size { @commons[pool].has(byte) == @is_free_on_all(members, byte) }
-    prove every offset: Size {
-      @commons[pool].has_room(request, offset) == @has_room_on_all(members, request, offset)
-    }
-
-    return @commons[pool].lowest_fit(request, 0, edit effort.was_misled)
+  pool = @pool_of_team[team] else return @lowest_fit_in(span.everywhere, team, request, edit effort)
+  horizon = @horizons[pool]
+  var found = @commons[pool].lowest_fit(request, 0, edit effort.was_misled)
+  if found is none and horizon < @largest_region {
+    // The block may start below the horizon, so long as it ends above it.
+    start = max(horizon - request.size, 0) & ~(request.alignment - 1)
+    found = @lowest_fit_in(Span { start, end: @largest_region }, team, request, edit effort)
   }
 
-  @lowest_fit_in(span.everywhere, team, request, edit effort)
+  effort.wanted.add(pool)
+  effort.reach = if found is some(offset) { offset + request.size } else { @largest_region }
+  found
 }
 
 // Whether the team has a pool, whose common holes show that the span is free on every member.
@@ -274,7 +257,7 @@ pub fn Ledger.pool_has_room(self, team: Size, span: Span) -> Bool {
     every byte in span.start..span.end { @is_free_on_all(@teams.members[team], byte) }
   }
 
-  @pool_of_team[team] is some(pool) and @commons[pool].is_free(span)
+  @pool_of_team[team] is some(pool) and span.end <= @horizons[pool] and @commons[pool].is_free(span)
 }
 
 // Returns the lowest of these offsets where the block fits on every member, by asking their lists.
@@ -311,7 +294,10 @@ pub fn Ledger.lowest_fit_in(
   found = intersection.lowest_agreed(@lists, edit offers, request, offsets)
   for offer in offers {
     effort.lookups += offer.lookups
-    if offer.list >= @node_count() { effort.pool_lookups += offer.lookups }
+    if offer.list >= @node_count() and @pool_of_team[team] is none {
+      effort.pool_lookups += offer.lookups
+    }
+
     if offer.was_misled { effort.was_misled = true }
   }
 
@@ -361,11 +347,15 @@ pub fn Ledger.highest_fit(
   }
 }
 
-// Returns the team's lowest common hole that has a byte of `place`.
-pub fn Ledger.common_hole_in(self, team: Size, place: Span, edit effort: Effort) -> Span? {
+// Returns the start of the team's lowest common hole that has a byte of `place`.
+pub fn Ledger.common_hole_start(self, team: Size, place: Span, edit effort: Effort) -> Size? {
   if @pool_of_team[team] is some(pool) {
-    hole = @commons[pool].hole_after(place.start)
-    return if hole.start < place.end { hole } else { none }
+    effort.wanted.add(pool)
+    effort.reach = max(effort.reach, place.end)
+    if place.end <= @horizons[pool] {
+      hole = @commons[pool].hole_after(place.start)
+      return if hole.start < place.end { hole.start } else { none }
+    }
   }
 
   var offers = @lists_for(@teams.members[team]).map(list => intersection.Offer(list))
@@ -374,12 +364,14 @@ pub fn Ledger.common_hole_in(self, team: Size, place: Span, edit effort: Effort)
   // The first look at each pool is free. Steering asks many times for each block, and charging for
   // those looks would lose a grid its pools as soon as its neighbors were paired.
   for offer in offers {
-    if offer.list >= @node_count() and offer.lookups > 1 {
+    if @pool_of_team[team] is not none {
+      effort.lookups += offer.lookups
+    } else if offer.list >= @node_count() and offer.lookups > 1 {
       effort.pool_lookups += offer.lookups - 1
     }
   }
 
-  found
+  found?.start
 }
 
 // Trims the lists that record these nodes' blocks, so that they don't mislead a search again.
@@ -393,14 +385,14 @@ pub fn Ledger.trim(edit self, nodes: [Size], request: Request) {
   proof same_holes_mean_the_same(self, old self)
 }
 
-// Trims the lists that `lowest_fit` reads for this team.
-pub fn Ledger.trim_for_team(edit self, team: Size, request: Request) {
+// Trims the lists that `lowest_fit` read for this team.
+pub fn Ledger.trim_for_team(edit self, team: Size, request: Request, effort: Effort) {
   proved require @is_valid()
   claim @is_valid() and @has_same_teams(old self)
   claim @has_same_free_bytes(old self) and @keeps_records(old self)
 
-  pool = @pool_of_team[team] else return @trim(copy @teams.members[team], request)
-  @commons[pool].trim(request)
+  if effort.lookups > 0 or @pool_of_team[team] is none { @trim(copy @teams.members[team], request) }
+  if @pool_of_team[team] is some(pool) { @commons[pool].trim(request) }
 }
 
 pub fn Ledger.holes(self, node: Size) -> List<Span> {
@@ -528,7 +520,7 @@ fn Ledger.move_floor(edit self, node: Size, floor: Size) {
     ..old self,
     floors: @floors,
     pool_floors: @pool_floors,
-    credit: @credit,
+    allowances: @allowances,
   })
 
   claim @floors == (old @floors).with_item_at(node, floor)
@@ -547,10 +539,10 @@ fn Ledger.move_floor(edit self, node: Size, floor: Size) {
 
     if floor < @pool_floors[pool] {
       @pool_floors[pool] = floor
-    } else if before == @pool_floors[pool] {
+    } else if before == @pool_floors[pool] and before < @horizons[pool] {
       members = @teams.members[@pools[pool].team]
       @pool_floors[pool] = @lowest_floor(members)
-      @credit -= members.size / floors_per_lookup
+      @allowances[pool] -= members.size / floors_per_lookup
     }
   }
 }

@@ -10,7 +10,9 @@ fn run_of_nodes(first: Int, count: Int) -> List<Size> {
 fn Ledger.allocate(edit self, team: Size, size: Size) -> Span? {
   request = Request { size, alignment: 1 }
   var effort = Effort {}
-  place = request.at(try @lowest_fit(team, request, edit effort))
+  found = @lowest_fit(team, request, edit effort)
+  @keep_up(effort)
+  place = request.at(try found)
   @charge(effort.pool_lookups)
   @take_for_team(team, place)
   place
@@ -24,8 +26,13 @@ fn Ledger.expect_exact(self) {
 
   for number, pool in @pools {
     members = @teams.members[pool.team]
-    expect @commons[number].holes() == intersection.common_holes(@lists, @lists_for(members))
-    expect @pool_floors[number] == members.map(node => @floors[node]).min()
+    known = Span { start: 0, end: @horizons[number] }
+    expect @commons[number].holes()
+      == intersection.common_holes(@lists, @lists_for(members))
+        .filter(hole => hole.start < known.end)
+        .map(hole => hole.overlap(known))
+    expect min(@pool_floors[number], known.end)
+      == members.map(node => min(@floors[node], known.end)).min()
     holes = @lists[@list_of(number)].holes()
     expect @ceilings[number]
       == (holes.first_where(hole => hole.end == @largest_region)?.start else @largest_region)
@@ -48,6 +55,11 @@ fn churn(edit ledger: Ledger, edit live: List<(Size, Span)>, edit rng: random.Rn
       if ledger.allocate(team, 1 + rng.below(30)) is some(place) { live.push((team, place)) }
     }
 
+    // Some pool will soon run out, perhaps partway through a change.
+    if step % 5 == 0 and ledger.pool_count() > 0 {
+      ledger.allowances[rng.below(ledger.pool_count())] = rng.below(20)
+    }
+
     if step % 50 == 49 { ledger.expect_exact() }
   }
 }
@@ -66,6 +78,42 @@ test "common holes stay exact, and giving up the pools changes no node's holes" 
     ledger.expect_exact()
     expect ledger.all_holes() == before
   }
+}
+
+// The ocean's blocks leave a hole each, which the team of all the nodes has in common too.
+fn padded_ocean(block_count: Size) -> Ledger {
+  var ledger = Ledger(List.filled(32, Size(16 * block_count)))
+  for (first, count) in [(0, 32), (16, 16), (0, 8)] {
+    _ = ledger.add_team(run_of_nodes(first, count))
+  }
+
+  for n in 0..block_count {
+    ledger.take_for_team(1, Span { start: 8 * n, end: 8 * n + 4 })
+  }
+
+  ledger
+}
+
+test "a team lists few of the others' holes until it has searched many times" {
+  var ledger = padded_ocean(1000)
+  _ = ledger.add_team(run_of_nodes(8, 16))
+  expect ledger.commons.all(common => common.holes().is_empty())
+  expect ledger.allocate(0, 8)?.start == 7996 and ledger.commons[0].holes().size < 100
+  for _ in 0..100 { _ = ledger.allocate(0, 8) }
+  expect 7996 + 808 <= ledger.horizons[0] < ledger.largest_region
+  ledger.expect_exact()
+}
+
+test "a team that has stopped searching stops following a long block, partway through it" {
+  var ledger = padded_ocean(1000)
+  for _ in 0..100 { _ = ledger.allocate(0, 8) }
+  long = Span { start: 0, end: 7996 }
+  ledger.take_for_team(2, long)
+  ledger.allowances[0] = 100
+  ledger.free_for_team(2, long)
+  expect 0 < ledger.horizons[0] < 1000
+  ledger.expect_exact()
+  expect ledger.allocate(0, 8)?.start == 7996 + 800
 }
 
 test "large teams still get blocks once there are no more pools" {
@@ -94,15 +142,14 @@ test "steering isn't charged for one look at a teammate's pool, but is for stepp
   large = ledger.add_team(run_of_nodes(1, min_pooled_members))
   (alone, pair) = (ledger.add_team([1]), ledger.add_team([0, 1]))
   everything = Span { start: 0, end: region_size }
-  expect ledger.common_hole_in(pair, everything, edit effort) == everything
-    and effort.pool_lookups == 0
+  expect ledger.common_hole_start(pair, everything, edit effort) == 0 and effort.pool_lookups == 0
 
   for _ in 0..region_size by 2 {
     _ = ledger.allocate(large, 1)
     _ = ledger.allocate(alone, 1)
   }
 
-  expect ledger.common_hole_in(pair, everything, edit effort) is none
+  expect ledger.common_hole_start(pair, everything, edit effort) is none
   expect effort.pool_lookups == region_size / 2 - 1
 }
 

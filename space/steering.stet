@@ -45,7 +45,7 @@ pub fn private_fit(
 // If one of the node's teams could share a byte of `place`, returns where its common hole starts.
 fn shareable_start(ledger: Ledger, node: Size, place: Span, edit effort: Effort) -> Size? {
   for team in ledger.teams.innermost[node] {
-    if ledger.common_hole_in(team, place, edit effort) is some(hole) { return hole.start }
+    if ledger.common_hole_start(team, place, edit effort) is some(start) { return start }
   }
 
   none
