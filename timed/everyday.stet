@@ -1,5 +1,5 @@
-// Has a large team take many blocks, with everyday calls by others in between. Each whole run has
-// to take under 2 s.
+// Everyday frees and hand-overs, beside a large team's many blocks. Each whole run has to take
+// under 2 s.
 
 import symheap { SymmetricHeap, Team }
 
@@ -105,6 +105,18 @@ fn beside_the_ocean(node_count: Size, blocks: Blocks, storm_size: Size) {
   run.fill(ocean, blocks, blocks.count, 10_000)
 }
 
+// Every second one of a node's first private blocks is handed to the team of all the nodes.
+fn handed_blocks(first_count: Size) {
+  var run = Run(1024)
+  world = run.heap.add_team(nodes_from(0, 1024))
+  for n in 0..first_count + 100_000 {
+    block = run.heap.allocate_private(0, 64)
+    ensure(block.offset == region_size - 64 * (n + 1), "a private block takes the highest place")
+    if n < first_count and n % 2 == 1 { _ = run.heap.hand_over(block, world) }
+    run.check_time()
+  }
+}
+
 // Returns 1 if the load ran out of time, and otherwise 0.
 fn count_slow(name: Str, load: fn() fails OutOfTime | symheap.NoRoom | symheap.Misuse) -> Int {
   load() catch OutOfTime(_) {
@@ -123,6 +135,8 @@ fn reported_loads() -> Int {
     + count_slow("8,192 nodes", () => work_arrays(8192, Blocks { ..padded, count: 10_000 }, 1))
     + count_slow("a storm", () => storm(32, padded, 8))
     + count_slow("beside the ocean", () => beside_the_ocean(4096, padded, 9))
+    + count_slow("4,000 handed blocks", () => handed_blocks(8000))
+    + count_slow("10,000 handed blocks", () => handed_blocks(20_000))
 }
 
 fn main() -> u8 {
