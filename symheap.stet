@@ -298,7 +298,8 @@ pub fn SymmetricHeap.allocate_private(
   owner = @known_node(node)
   @ledger.prefetch(owner)
   var effort = Effort {}
-  offset = steering.private_fit(@ledger, owner, request, @max_detours, edit effort) else {
+  found = steering.private_fit(@ledger, edit @guides, owner, request, @max_detours, edit effort)
+  offset = found else {
     @charge_refusal([owner], [owner], request, effort)
     fail NoRoom { blockers: [owner], offset: 0 }
   }

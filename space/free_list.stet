@@ -198,6 +198,20 @@ pub fn FreeList.first_used(self, place: Span) -> Span? {
   Span { start: hole.end, end: @hole_after(hole.end).start }
 }
 
+// The same, but the stretch goes all the way down to the hole before it.
+pub fn FreeList.whole_used(self, place: Span) -> Span? {
+  claim if place.start < place.end { (result is none) == @has_all(place) }
+  claim if result is some(used) {
+    every byte in used.start..used.end { not @has(byte) }
+  }
+
+  used = try @first_used(place)
+  var was_misled = false
+  last_free = @highest_fit(span.one_byte, used.start, edit was_misled)
+    else return Span { ..used, start: 0 }
+  Span { ..used, start: last_free + 1 }
+}
+
 pub fn FreeList.holes(self) -> List<Span> {
   claim are_apart(result)
   claim every byte: Size { covers(result, byte) == @has(byte) }

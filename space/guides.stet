@@ -1,16 +1,18 @@
-// Saves a small team from passing the same holes in every search.
+// Saves a small team, or a node, from passing the same holes in every search.
 //
 // A team whose search was long gets a guide: a list with all its members' common holes, and perhaps
 // more. A search tries only the guide's places, and strikes out whatever it finds in use there.
 // Freeing a block puts its bytes back in the guides of its nodes' teams, and taking one does
-// nothing to them. No answer depends on which teams have guides.
+// nothing to them. No answer depends on who has a guide.
+//
+// A node gets one for its private blocks, if it has had to step between its own blocks and pools'.
 
 import ./effort { Effort }
 import ./free_list { FreeList }
 import ./intersection { all_have }
 import ./ledger { Ledger, lists_say_what_is_free }
 import ./span { Request, Span }
-import ./teams { is_ascending }
+import ./teams { contains, is_ascending }
 
 // Each step of a guided search asks every member, which would slow a large team that has no pool.
 const max_members = 7
@@ -22,15 +24,17 @@ const lookups_per_guide = 16
 // A guided search that has taken this many steps probably has many more holes ahead of it.
 const short_search = 8
 
-pub type Guides { by_team: Map<Size, Guide> = Map(), teams_by_node: Map<Size, List<Size>> = Map() }
+pub type Guides {
+  by_team: Map<Size, Guide> = Map(),
+  teams_by_node: Map<Size, List<Size>> = Map(),
+  by_node: Map<Size, Guide> = Map(),
+}
 
 // A guide is dropped once it has followed more frees in a row than its longest search took lookups,
 // since it's then cheaper to make it again.
 type Guide { places: FreeList, longest_search: Int = 0, idle_frees: Int = 0 }
 
 pub fn Guides.new() -> Guides { Guides {} }
-
-inline fn Guides.is_empty(self) -> Bool { @by_team.size == 0 }
 
 // Returns the lowest offset where the block fits on every member of the team.
 pub fn Guides.lowest_fit(
@@ -50,7 +54,7 @@ pub fn Guides.lowest_fit(
     }
   }
 
-  if @is_empty() or not @by_team.has(team) {
+  if @by_team.is_empty() or not @by_team.has(team) {
     found = ledger.lowest_fit(team, request, edit effort)
     if not @would_pay(ledger.teams.members[team], effort.lookups) { return found }
     @add(ledger, team)
@@ -183,13 +187,91 @@ fn Guide.strike_ahead(edit self, ledger: Ledger, team: Size, from: Size, edit ef
   _ = @places.exclude(Span { start: ahead.start, end })
 }
 
+// Returns the highest offset where the block fits on the node, and ends at or below `ceiling`.
+pub inline fn Guides.highest_fit(
+  edit self,
+  ledger: Ledger,
+  node: Size,
+  request: Request,
+  ceiling: Size,
+  edit effort: Effort,
+) -> Size? {
+  proved require ledger.is_valid() and @are_true_to(ledger) and node < ledger.node_count()
+  claim @are_true_to(ledger) and ledger.is_highest_fit(result, node, request, ceiling)
+
+  if @by_node.is_empty() or not @by_node.has(node) {
+    before = effort.lookups
+    found = ledger.highest_fit(node, request, ceiling, edit effort)
+    if effort.lookups - before < lookups_per_guide { return found }
+    @by_node[node] = Guide { places: FreeList(ledger.largest_region) }
+  }
+
+  edit guide = @by_node.get(node) else panic("the node has a guide")
+  found = guide.highest_fit(ledger, node, request, ceiling, edit effort)
+  (guide.longest_search, guide.idle_frees) = (max(guide.longest_search, effort.lookups), 0)
+  found
+}
+
+fn Guide.highest_fit(
+  edit self,
+  ledger: Ledger,
+  node: Size,
+  request: Request,
+  ceiling: Size,
+  edit effort: Effort,
+) -> Size? {
+  proved require ledger.is_valid() and node < ledger.node_count() and @is_true_to(ledger, [node])
+  claim @is_true_to(ledger, [node]) and ledger.is_highest_fit(result, node, request, ceiling)
+
+  lists = ledger.lists_for([node])
+  proof lists_say_what_is_free(ledger, [node], lists)
+  unaligned = Request { ..request, alignment: 1 }
+  var end = ceiling
+  loop {
+    var was_misled = false
+    highest = @places.highest_fit(request, end, edit was_misled)
+    if was_misled { @places.trim(request) }
+    place = request.at(try highest)
+    effort.lookups += lists.size
+
+    end = place.end
+    for list in lists {
+      used = ledger.lists[list].whole_used(place) else continue
+      _ = @places.exclude(used)
+      lower = try ledger.lists[list].highest_fit(unaligned, place.end, edit was_misled)
+      end = min(end, lower + request.size)
+    }
+
+    if end == place.end { return place.start }
+  }
+}
+
 // Follows the freeing of a span on these nodes.
-pub fn Guides.reopen(edit self, ledger: Ledger, nodes: [Size], span: Span) {
+pub inline fn Guides.reopen(edit self, ledger: Ledger, nodes: [Size], span: Span) {
   proved require ledger.is_valid() and is_ascending(nodes)
   proved require span.start < span.end <= ledger.largest_region and @lag_behind(ledger, nodes, span)
   claim @are_true_to(ledger)
 
-  if @is_empty() { return }
+  if not @by_team.is_empty() { @reopen_for_teams(ledger, nodes, span) }
+  if not @by_node.is_empty() { @reopen_for_nodes(ledger, nodes, span) }
+}
+
+fn Guides.reopen_for_nodes(edit self, ledger: Ledger, nodes: [Size], span: Span) {
+  // A huge team's block mustn't cost a look at each member, for the sake of a few guides.
+  guided = if @by_node.size < nodes.size {
+    @by_node.keys().filter(node => contains(nodes, [node]))
+  } else {
+    copy nodes
+  }
+
+  for node in guided {
+    edit guide = @by_node.get(node) else continue
+    guide.reopen(ledger, [node], span)
+    if guide.idle_frees > guide.longest_search { _ = @by_node.swap_remove(node) }
+  }
+}
+
+fn Guides.reopen_for_teams(edit self, ledger: Ledger, nodes: [Size], span: Span) {
   teams = @teams_with(ledger, nodes)
   for at, team in teams {
     invariant @lag_behind(ledger, nodes, span)

@@ -52,6 +52,67 @@ test "a guided search gives a plain one's answers, as teams and pools are added"
   trial.expect_listed()
 }
 
+// Returns how many lookups it took, once it has checked the answer against a plain search's.
+fn Trial.allocate_private(edit self, request: Request, ceiling: Size) -> Int {
+  var effort = Effort {}, plain_effort = Effort {}
+  found = @guides.highest_fit(@ledger, 0, request, ceiling, edit effort)
+  expect found == @ledger.highest_fit(0, request, ceiling, edit plain_effort)
+
+  // Team 0 is node 0 alone, so its blocks are recorded as private ones are.
+  if found is some(offset) {
+    @ledger.take_for_team(0, request.at(offset))
+    @live.push((0, request.at(offset)))
+  }
+
+  effort.lookups
+}
+
+fn with_large_teams() -> Trial {
+  var trial = Trial { ledger: Ledger(List.filled(12, region_size)) }
+  for (first, count) in [(0, 1), (0, 12), (0, 8), (4, 8), (0, 2)] {
+    _ = trial.ledger.add_team(List.filled_by(count, at => Size(first + at)))
+  }
+
+  trial
+}
+
+test "a node's guided search gives a plain one's answers" (seed: u32) {
+  var rng = random.new(seed), trial = with_large_teams()
+  for _ in 0..400 {
+    request = Request { size: 1 + rng.below(12), alignment: 1 << rng.below(5) }
+    if rng.chance(0.35) and not trial.live.is_empty() {
+      trial.free(rng.below(trial.live.size))
+    } else if rng.chance(0.5) {
+      _ = trial.allocate(rng.below(5), request)
+    } else {
+      _ = trial.guides.by_node.get_or_insert(0, Guide { places: FreeList(region_size) })
+      _ = trial.allocate_private(request, rng.below(2 * region_size))
+    }
+  }
+}
+
+test "a node steps between its own blocks and a pool's only once, however long they are" {
+  var trial = with_large_teams()
+  for n in 10..region_size / 10 {
+    trial.ledger.take_for_team(n % 2, Span { start: 10 * n, end: 10 * n + 10 })
+  }
+
+  expect trial.allocate_private(span.one_byte, region_size) > 100
+
+  // Its three lists are asked about its latest block, and then about the answer.
+  for _ in 0..10 {
+    expect trial.allocate_private(span.one_byte, region_size) == 6
+  }
+
+  // The guide goes once it has been unused for long enough.
+  for _ in 0..200 {
+    _ = trial.allocate(1, span.one_byte)
+    trial.free(trial.live.size - 1)
+  }
+
+  expect trial.guides.by_node.is_empty()
+}
+
 // Three pairs take a byte each by turns, so that their holes never line up.
 fn three_pairs() -> Trial {
   var trial = Trial { ledger: Ledger(List.filled(3, region_size)) }

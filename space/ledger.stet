@@ -313,12 +313,7 @@ pub fn Ledger.highest_fit(
   edit effort: Effort,
 ) -> Size? {
   proved require @is_valid() and node < @node_count()
-  claim if result is some(offset) { @has_room(node, request, offset) }
-  claim every other: Size {
-    if other + request.size <= ceiling and @has_room(node, request, other) {
-      result is some(offset) and offset >= other
-    }
-  }
+  claim @is_highest_fit(result, node, request, ceiling)
 
   var end = ceiling
   loop {
@@ -338,12 +333,12 @@ pub fn Ledger.highest_fit(
         }
       }
 
-      effort.pool_lookups += 1
       end = (try @lists[@list_of(pool)].highest_fit(request, end, edit effort.was_misled))
         + request.size
     }
 
     if end == proposed + request.size { return proposed }
+    effort.lookups += 1
   }
 }
 

@@ -5,6 +5,7 @@
 // in stranded bytes takes nothing from any team.
 
 import ./effort { Effort }
+import ./guides { Guides }
 import ./ledger { Ledger }
 import ./span { Request, Span }
 
@@ -13,12 +14,14 @@ import ./span { Request, Span }
 // last that teams would want.
 pub fn private_fit(
   ledger: Ledger,
+  edit guides: Guides,
   node: Size,
   request: Request,
   max_detours: Size,
   edit effort: Effort,
 ) -> Size? {
-  proved require ledger.is_valid() and node < ledger.node_count()
+  proved require ledger.is_valid() and guides.are_true_to(ledger) and node < ledger.node_count()
+  claim guides.are_true_to(ledger)
   claim if result is some(offset) { ledger.has_room(node, request, offset) }
   claim result is not none or every offset: Size { not ledger.has_room(node, request, offset) }
   claim if max_detours == 0 and result is some(offset) {
@@ -26,17 +29,17 @@ pub fn private_fit(
   }
 
   prove not ledger.is_free(node, span.everywhere.end)
-  highest = try ledger.highest_fit(node, request, span.everywhere.end, edit effort)
+  highest = try guides.highest_fit(ledger, node, request, span.everywhere.end, edit effort)
   if max_detours == 0 { return highest }
 
   var offset = highest
   for _ in 0..=max_detours {
     // Each detour leads to another place that's free, so whichever one is returned is safe to take.
-    invariant ledger.has_room(node, request, offset)
+    invariant ledger.has_room(node, request, offset) and guides.are_true_to(ledger)
 
     place = request.at(offset)
     ceiling = shareable_start(ledger, node, place, edit effort) else return offset
-    offset = ledger.highest_fit(node, request, ceiling, edit effort) else break
+    offset = guides.highest_fit(ledger, node, request, ceiling, edit effort) else break
   }
 
   highest

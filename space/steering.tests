@@ -3,9 +3,9 @@ import ./plain
 
 // Places a block on node 0, which is in all the teams.
 fn placed(pictures: [Text], teams: [List<Size>], request: Request, max_detours: Size) -> Size? {
-  var ledger = plain.ledger_of(pictures), effort = Effort {}
+  var ledger = plain.ledger_of(pictures), guides = Guides(), effort = Effort {}
   for nodes in teams { _ = ledger.add_team(nodes) }
-  private_fit(ledger, 0, request, max_detours, edit effort)
+  private_fit(ledger, edit guides, 0, request, max_detours, edit effort)
 }
 
 const two_bytes = Request { size: 2, alignment: 1 }

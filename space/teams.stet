@@ -89,7 +89,7 @@ pub fn Teams.has_any(self, team: Size, nodes: [Size]) -> Bool {
 }
 
 // The whole has to be in ascending order.
-fn contains(whole: [Size], part: [Size]) -> Bool {
+pub fn contains(whole: [Size], part: [Size]) -> Bool {
   claim if is_ascending(whole) {
     result or part.size > whole.size or any node in part { not whole.has(node) }
   }

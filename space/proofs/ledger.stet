@@ -27,6 +27,21 @@ pub spec fn Ledger.has_room_on_all(self, nodes: [Size], request: Request, offset
   every node in nodes { @has_room(node, request, offset) }
 }
 
+// Whether the block fits at `found`, and at no higher offset where it ends at or below `ceiling`.
+pub spec fn Ledger.is_highest_fit(
+  self,
+  found: Size?,
+  node: Int,
+  request: Request,
+  ceiling: Int,
+) -> Bool {
+  (found is not some(offset) or @has_room(node, request, offset)) and every other: Size {
+    if other + request.size <= ceiling and @has_room(node, request, other) {
+      found is some(offset) and offset >= other
+    }
+  }
+}
+
 // Whether the node's own list has a byte recorded as in use.
 pub spec fn Ledger.has_own(self, node: Int, byte: Int) -> Bool {
   0 <= node < min(@node_count(), @lists.size)
