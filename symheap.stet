@@ -247,7 +247,7 @@ pub fn SymmetricHeap.allocate(
   proof guides.nothing_was_freed(@guides, @ledger, old @ledger)
   offset = found else fail @no_room(copy @ledger.teams.members[index], request, edit effort)
 
-  @ledger.charge(effort.pool_lookups)
+  @ledger.charge(effort)
   @ledger.take_for_team(index, request.at(offset))
   block = @blocks.add(:team(team), offset, request)
   proof block_was_added(@ledger, @blocks, old @ledger, old @blocks, block)
@@ -306,7 +306,7 @@ pub fn SymmetricHeap.allocate_private(
 
   @ledger.keep_up(effort)
   if effort.was_misled { @ledger.trim([owner], request) }
-  @ledger.charge(effort.pool_lookups)
+  @ledger.charge(effort)
   @ledger.take_for_node(owner, request.at(offset))
   block = @blocks.add(:node(owner), offset, request)
   proof block_was_added(@ledger, @blocks, old @ledger, old @blocks, block)
@@ -582,7 +582,7 @@ fn SymmetricHeap.charge_refusal(
 ) {
   claim @is_only_rearranged(old self)
 
-  @ledger.charge_refusal(nodes, in_the_way, request, effort.pool_lookups)
+  @ledger.charge_refusal(nodes, in_the_way, request, effort)
   if effort.was_misled { @ledger.trim(nodes, request) }
   proof nothing_was_moved(@ledger, old @ledger, @blocks)
   proof guides.nothing_was_freed(@guides, @ledger, old @ledger)

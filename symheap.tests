@@ -51,12 +51,16 @@ fn random_call(edit heap: SymmetricHeap, teams: [Team], edit live: List<Block>, 
   "{block.offset}"
 }
 
+fn has_a_pool(heap: SymmetricHeap) -> Bool {
+  heap.ledger.pool_of_team.any(pool => pool is not none)
+}
+
 test "refusals that cost a heap its pools change no later answer" {
   var heap = SymmetricHeap(List.filled(16, Size(8000)), max_detours: each(0, 8))
   teams = [16, 8, 2].map(count => heap.add_team(List.filled_by(count, node => node)))
   var live = List.filled_by(1000, n => heap.allocate(teams[n % 2], 8))
   var twin = copy heap, twin_live = copy live
-  while heap.ledger.pool_count() > 0 {
+  while has_a_pool(heap) {
     expect heap.allocate(teams[1], 8) fails NoRoom { .. }
     expect heap.allocate(teams[2], 8) fails NoRoom { .. }
     expect heap.allocate_private(0, 8) fails NoRoom { .. }
@@ -67,7 +71,7 @@ test "refusals that cost a heap its pools change no later answer" {
       == random_call(edit twin, teams, edit twin_live, seed)
   }
 
-  expect live == twin_live and twin.ledger.pool_count() == 2
+  expect live == twin_live and twin.ledger.pool_of_team == [0, 1, none]
   for node in 0..16 { expect heap.holes(node) == twin.holes(node) }
 }
 
@@ -79,7 +83,7 @@ test "a block is put back even if its refused resize costs the heap its pools" {
   // Each pool has holes of the size that's asked for, so a refusal has to step through them all.
   for n in 0..1000 { _ = heap.allocate(teams[n % 2], 16) }
   before = heap
-  while heap.ledger.pool_count() > 0 { expect heap.resize(block, 16) fails NoRoom { .. } }
+  while has_a_pool(heap) { expect heap.resize(block, 16) fails NoRoom { .. } }
 
   expect heap.blocks == before.blocks
   for node in 0..16 { expect heap.holes(node) == before.holes(node) }

@@ -58,7 +58,7 @@ pub fn nearest_fit(
     offset = search.try_stretch(offset)
   }
 
-  effort.pool_lookups += search.shares.sum(share => share.offer.lookups)
+  for share in search.shares { ledger.note_steps(share.offer, edit effort) }
   effort.was_misled = effort.was_misled
     or search.was_misled
     or search.shares.any(share => share.offer.was_misled)

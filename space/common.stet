@@ -65,8 +65,7 @@ fn Ledger.follow_pool(edit self, owner: PoolNumber, span: Span, change: Change) 
   @follow(affected, others, span, change)
   proof same_truth(self, before)
   prove @is_valid()
-  @earn(@teams.members[@pools[owner].team].size)
-  @settle()
+  @earn(owner)
 }
 
 // Follows a change to a node's list.
@@ -78,11 +77,7 @@ fn Ledger.follow_node(edit self, node: Size, span: Span, change: Change) {
   claim @has_same_free_bytes(old self) and @keeps_records(old self)
 
   own = @pools_of_node[node]
-  if own.is_empty() {
-    @settle()  // Steering may have been charged for a teammate's pools.
-    return
-  }
-
+  if own.is_empty() { return }
   if change is :taken or span.start >= @pools_ceiling {
     @update_all(own, span, change)
   } else {
@@ -93,10 +88,6 @@ fn Ledger.follow_node(edit self, node: Size, span: Span, change: Change) {
   }
 
   proof same_truth(self, old self)
-  prove @is_valid()
-
-  @earn(1)
-  @settle()
 }
 
 // The pools that have had no other pool's block in their way since `start`.

@@ -1,11 +1,14 @@
 // What a search cost, so that the heap can make later ones cheaper. No answer depends on it.
 
-import ./pool_set { PoolSet }
+import ./pool_set { PoolNumber, PoolSet }
 
 pub data Effort {
   lookups: Int = 0,  // Those that a guide or a pool's common holes might have saved.
-  pool_lookups: Int = 0,
+  steps: List<Steps> = [],
   was_misled: Bool = false,     // Whether it tried many holes that were too short once aligned.
   wanted: PoolSet = PoolSet(),  // The pools whose common holes it wanted.
   reach: Size = 0,              // How far up it wanted them.
 }
+
+// Many lookups in one pool's list, which a search might not have needed if that pool were given up.
+pub data Steps { pool: PoolNumber, lookups: Int }

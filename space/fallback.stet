@@ -1,55 +1,78 @@
-// Gives up the pools if they cost more than they save.
+// Gives up a pool if it costs more than it saves.
 //
-// They can, if a few nodes are in very many large teams, or if small teams' searches keep having to
-// step between a pool's blocks and their own. So the ledger keeps an account, in lookups. Each call
-// earns about what it would have cost with no pools, and is charged for the work that they caused.
-// No answer depends on the account.
+// It can, if small teams' searches or refusals keep having to step between its blocks and others.
+// So each pool has an account, in lookups. It earns about what its own blocks would have cost with
+// no pool, and is charged for the searches that stepped through it. It's given up only once it owes
+// more than copying its blocks to its members would cost. No answer depends on the accounts.
 
 part of ledger
 
-// This is some tens of milliseconds, so that a short bad patch doesn't lose the pools for good.
+// This is some tens of milliseconds, so that a short bad patch doesn't lose a pool for good.
 const opening_credit = 1 << 20
 
-// However much the pools have saved, a later load has to wait for only this much before they go.
+// However much a pool has saved, a later load has to wait for only this much before it owes.
 const max_credit = 1 << 22
 
 // What a call earns for each node's list that it would have had to search or edit.
 const credit_per_node = 4
 
+// A search may look at a pool this many times for free. That takes only a few microseconds, and a
+// small team whose searches are any longer gets a guide.
+const free_lookups = 128
+
 // Judging a refusal means listing two nodes' holes, so it's done once for this many lookups.
 const lookups_per_audit = 1 << 18
 
-fn Ledger.earn(edit self, node_count: Size) {
-  @credit = min(@credit + credit_per_node * node_count, max_credit)
+// `price` is what giving up the pool would have cost, when that was last worked out.
+type Account { credit: Int = opening_credit, price: Int = 0 }
+
+fn Ledger.earn(edit self, pool: PoolNumber) {
+  earned = credit_per_node * @teams.members[@pools[pool].team].size
+  @accounts[pool].credit = min(@accounts[pool].credit + earned, max_credit)
 }
 
-// Charges for the lookups in pools that it took to place a block.
-pub fn Ledger.charge(edit self, lookups: Int) { @credit -= lookups }
+// Notes a search's lookups in a list, if that's a pool's and there were many.
+pub inline fn Ledger.note_steps(self, offer: Offer, edit effort: Effort) {
+  if offer.list >= @node_count() and offer.lookups > free_lookups {
+    effort.steps.push(Steps { pool: offer.list - @node_count(), lookups: offer.lookups })
+  }
+}
 
-// Charges for the lookups in pools that it took to refuse these nodes a block, and name `blockers`.
+// Charges for the steps through pools that it took to place a block.
+pub inline fn Ledger.charge(edit self, effort: Effort) {
+  proved require @is_valid()
+  claim @is_valid() and @has_same_teams(old self)
+  claim @has_same_free_bytes(old self) and @keeps_records(old self)
+
+  for steps in effort.steps { @charge_pool(steps.pool, steps.lookups) }
+}
+
+// Charges for the steps through pools that it took to refuse these nodes a block, and name
+// `blockers`.
 //
-// Many refusals would take far longer with no pools. So now and then one is judged, and if the
+// Many refusals would take far longer with no pools. So now and then one is judged, and if its
 // pools are to blame for it, they're charged for all those since the last.
 pub fn Ledger.charge_refusal(
   edit self,
   nodes: [Size],
   blockers: [Size],
   request: Request,
-  lookups: Int,
+  effort: Effort,
 ) {
   proved require @is_valid()
   claim @is_valid() and @has_same_teams(old self)
   claim @has_same_free_bytes(old self) and @keeps_records(old self)
 
+  lookups = effort.steps.sum(steps => steps.lookups)
   @unaudited += max(lookups - credit_per_node * nodes.size, 0)
   if @unaudited < lookups_per_audit { return }
 
   // With no pools, a search goes through all the nodes' holes, unless the blockers have none.
   is_to_blame = @typical_hole_count(blockers, request) == 0
     or nodes.size * @typical_hole_count(nodes, request) < lookups
-  if is_to_blame { @charge(@unaudited) }
-  @unaudited = 0
-  @settle()
+  owed = replace(edit @unaudited, 0)
+  if not is_to_blame { return }
+  for steps in effort.steps { @charge_pool(steps.pool, owed * steps.lookups / lookups) }
 }
 
 // Returns how many holes have room for the block, on the middle one of these nodes.
@@ -57,62 +80,41 @@ fn Ledger.typical_hole_count(self, nodes: [Size], request: Request) -> Int {
   @holes(nodes[nodes.size / 2]).count(hole => hole.lowest_fit(request, 0) is not none)
 }
 
-inline fn Ledger.settle(edit self) {
+fn Ledger.charge_pool(edit self, pool: PoolNumber, lookups: Int) {
   proved require @is_valid()
   claim @is_valid() and @has_same_teams(old self)
   claim @has_same_free_bytes(old self) and @keeps_records(old self)
 
-  if @credit < 0 { @dissolve_pools() }
+  @accounts[pool].credit -= lookups
+  debt = -@accounts[pool].credit
+  if debt <= @accounts[pool].price { return }
+  price = @lists[@list_of(pool)].holes().size * @teams.members[@pools[pool].team].size
+  @accounts[pool].price = price
+  if debt > price { @give_up(pool) }
 }
 
-// Moves every pool's blocks into its members' lists.
-fn Ledger.dissolve_pools(edit self) {
-  proved require @is_valid()
+// Moves a pool's blocks into its members' lists, where its team's later blocks will go too. The
+// pool is left empty.
+fn Ledger.give_up(edit self, pool: PoolNumber) {
+  proved require @is_valid() and pool < @pools.size
   claim @is_valid() and @has_same_teams(old self)
   claim @has_same_free_bytes(old self) and @keeps_records(old self)
 
-  for number in 0..@pools.size {
-    invariant @differs_only_in_nodes(old self)
-    invariant every node in 0..@node_count() {
-      every byte: Size {
-        @list_has(node, byte)
-          == ((old self).list_has(node, byte) and every pool in 0..number {
-            not @is_in(node, pool) or (old self).pool_has(pool, byte)
-          })
-      }
-    }
-
-    stretches = used_stretches(@lists[@list_of(number)], @largest_region)
-    team = @pools[number].team
-    spec before = self
-    for at in 0..@teams.members[team].size {
-      invariant every node in 0..@node_count() {
-        every byte: Size {
-          @list_has(node, byte)
-            == (before.list_has(node, byte)
-              and not (@teams.members[team][..at].has(node) and covers(stretches, byte)))
-        }
-      }
-
-      member = @teams.members[team][at]
-      remove_all(edit @lists[member], edit @floors[member], stretches)
-    }
+  @lower_horizon(pool, 0)
+  stretches = used_stretches(@lists[@list_of(pool)], @largest_region)
+  team = @pools[pool].team
+  for at in 0..@teams.members[team].size {
+    member = @teams.members[team][at]
+    remove_all(edit @lists[member], edit @floors[member], stretches)
   }
 
-  prove every node in 0..@node_count() {
-    every byte: Size { @list_has(node, byte) == (old self).is_free(node, byte) }
+  @lists[@list_of(pool)] = FreeList(@largest_region)
+  @pool_of_team[team] = none
+  @ceilings[pool] = 0
+  @pools_ceiling = @ceilings.max() else 0
+  for other in 0..@pools.size {
+    @pool_floors[other] = @lowest_floor(@teams.members[@pools[other].team])
   }
-
-  @lists.truncate(@node_count())
-  @pools.clear()
-  @commons.clear()
-  @horizons.clear()
-  @allowances.clear()
-  @pool_floors.clear()
-  @ceilings.clear()
-  @pool_of_team.fill(none)
-  @pools_of_node.fill(PoolSet())
-  (@all_pools, @pools_ceiling, @credit) = (PoolSet(), 0, opening_credit)
 }
 
 // Returns the stretches below `end` that aren't free in the list.

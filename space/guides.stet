@@ -140,7 +140,6 @@ fn Guide.lowest_fit(
     if was_misled { @places.trim(request) }
     offset = try first
     effort.lookups += lists.size
-    effort.pool_lookups += lists.size - ledger.teams.members[team].size
 
     prove every other in from..offset { not ledger.has_room_on_all(members, request, other) } by {
       if ledger.has_room_on_all(members, request, other) { prove @places.has_room(request, other) }

@@ -6,9 +6,9 @@
 
 part common, horizon, fallback, proofs/ledger, proofs/common
 
-import ./effort { Effort }
+import ./effort { Effort, Steps }
 import ./free_list { FreeList }
-import ./intersection { all_have }
+import ./intersection { Offer, all_have }
 import ./pool_set { PoolNumber, PoolSet }
 import ./span { Request, Span, are_apart, covers }
 import ./teams { Teams }
@@ -20,7 +20,7 @@ pub type Ledger {
   pub readonly teams: Teams,
   pub readonly lists: List<FreeList>,  // One for each node, and then one for each pool.
   pub readonly pools_of_node: List<PoolSet>,
-  pool_of_team: List<PoolNumber?> = [],
+  pub readonly pool_of_team: List<PoolNumber?> = [],
   pools: List<Pool> = [],
   commons: List<FreeList> = [],  // For each pool, what's free on all its members,
   horizons: List<Size> = [],     // how far up that's listed,
@@ -31,8 +31,8 @@ pub type Ledger {
   pool_floors: List<Size> = [],     // For each pool, its lowest floor, if that's below its horizon.
   ceilings: List<Size> = [],        // For each pool, where its highest block ends.
   pools_ceiling: Size = 0,          // The highest of the pools' ceilings.
-  credit: Int = opening_credit,
-  unaudited: Int = 0,  // The lookups of the refusals that haven't been judged yet.
+  accounts: List<Account> = [],     // For each pool.
+  unaudited: Int = 0,               // The lookups of the refusals that haven't been judged yet.
 }
 
 // Each of the three sets includes the pool itself.
@@ -101,6 +101,7 @@ fn Ledger.add_pool(edit self, pool: PoolNumber, team: Size, members: [Size]) {
   @allowances.push(opening_allowance)
   @pool_floors.push(@lowest_floor(members))
   @ceilings.push(0)
+  @accounts.push(Account {})
   @lists.push(FreeList(@largest_region))
   @pools.push(Pool { team })
   @pool_of_team[team] = pool
@@ -278,7 +279,7 @@ pub fn Ledger.lowest_fit_in(
 
   lists = @lists_for(@teams.members[team])
   proof lists_say_what_is_free(self, members, lists)
-  var offers = lists.map(list => intersection.Offer(list))
+  var offers = lists.map(list => Offer(list))
   prove every offset: Size {
     intersection.all_offer(offers, @lists, request, offset)
       == @has_room_on_all(members, request, offset)
@@ -294,11 +295,10 @@ pub fn Ledger.lowest_fit_in(
   found = intersection.lowest_agreed(@lists, edit offers, request, offsets)
   for offer in offers {
     effort.lookups += offer.lookups
-    if offer.list >= @node_count() and @pool_of_team[team] is none {
-      effort.pool_lookups += offer.lookups
-    }
-
     if offer.was_misled { effort.was_misled = true }
+
+    // A team with a pool won't take these steps again, since its horizon will rise.
+    if @pool_of_team[team] is none { @note_steps(offer, edit effort) }
   }
 
   found
@@ -353,16 +353,14 @@ pub fn Ledger.common_hole_start(self, team: Size, place: Span, edit effort: Effo
     }
   }
 
-  var offers = @lists_for(@teams.members[team]).map(list => intersection.Offer(list))
+  var offers = @lists_for(@teams.members[team]).map(list => Offer(list))
   found = intersection.common_hole_in(@lists, edit offers, place)
 
-  // The first look at each pool is free. Steering asks many times for each block, and charging for
-  // those looks would lose a grid its pools as soon as its neighbors were paired.
   for offer in offers {
-    if @pool_of_team[team] is not none {
+    if @pool_of_team[team] is none {
+      @note_steps(offer, edit effort)
+    } else {
       effort.lookups += offer.lookups
-    } else if offer.list >= @node_count() and offer.lookups > 1 {
-      effort.pool_lookups += offer.lookups - 1
     }
   }
 
@@ -419,7 +417,7 @@ pub fn Ledger.take_for_team(edit self, team: Size, span: Span) {
         every byte in span.start..span.end { @has_own(node, byte) }
       }
 
-      @remove_from_node(@teams.members[team][at], span)
+      @take_for_node(@teams.members[team][at], span)
     }
 
     return
@@ -472,18 +470,6 @@ pub fn Ledger.free_for_team(edit self, team: Size, span: Span) {
 
 // The span has to be free on the node.
 pub fn Ledger.take_for_node(edit self, node: Size, span: Span) {
-  proved require @is_valid() and node < @node_count()
-  proved require every byte in span.start..span.end { @is_free(node, byte) }
-  claim @is_valid() and @has_same_teams(old self) and @has_taken(old self, [node], span)
-  claim every byte in span.start..span.end { @has_own(node, byte) }
-
-  // With no pools, steering would have asked the members of at least this team. A block that isn't
-  // steered earns as much, so that private blocks don't cost the large teams their pools.
-  if @teams.innermost[node].first() is some(team) { @earn(@teams.members[team].size) }
-  @remove_from_node(node, span)
-}
-
-fn Ledger.remove_from_node(edit self, node: Size, span: Span) {
   proved require @is_valid() and node < @node_count()
   proved require every byte in span.start..span.end { @is_free(node, byte) }
   claim @is_valid() and @has_same_teams(old self) and @has_taken(old self, [node], span)

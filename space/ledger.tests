@@ -13,7 +13,7 @@ fn Ledger.allocate(edit self, team: Size, size: Size) -> Span? {
   found = @lowest_fit(team, request, edit effort)
   @keep_up(effort)
   place = request.at(try found)
-  @charge(effort.pool_lookups)
+  @charge(effort)
   @take_for_team(team, place)
   place
 }
@@ -64,7 +64,7 @@ fn churn(edit ledger: Ledger, edit live: List<(Size, Span)>, edit rng: random.Rn
   }
 }
 
-test "common holes stay exact, and giving up the pools changes no node's holes" (seed: u32) {
+test "common holes stay exact, and giving up a pool changes no node's holes" (seed: u32) {
   var rng = random.new(seed), live = List<(Size, Span)>()
   var ledger = Ledger(List.filled_by(40, _ => Size(region_size - rng.below(50))))
   for _ in 0..2 {
@@ -74,7 +74,10 @@ test "common holes stay exact, and giving up the pools changes no node's holes" 
 
     churn(edit ledger, edit live, edit rng)
     before = ledger.all_holes()
-    ledger.dissolve_pools()
+    for pool in 0..ledger.pool_count() {
+      if rng.chance(0.5) { ledger.give_up(pool) }
+    }
+
     ledger.expect_exact()
     expect ledger.all_holes() == before
   }
@@ -124,17 +127,26 @@ test "large teams still get blocks once there are no more pools" {
   expect ledger.pool_count() == max_pools and live.any(((team, _)) => team >= max_pools)
 }
 
-test "the pools are given up if a small team keeps having to step between their blocks" {
+test "a pool is given up if a small team keeps having to step between its blocks, and no other is" {
   var ledger = Ledger(List.filled(min_pooled_members, region_size))
   everyone = ledger.add_team(run_of_nodes(0, min_pooled_members))
   pair = ledger.add_team([0, 1])
-  ledger.credit = 0
+  _ = ledger.add_team(run_of_nodes(0, min_pooled_members))
+  for edit account in ledger.accounts { account.credit = 0 }
   for at in 0..region_size by 2 {
     expect ledger.allocate(everyone, 1)?.start == at and ledger.allocate(pair, 1)?.start == at + 1
-    if at == 20 { expect ledger.pool_count() == 1 }
+    if at == 20 { expect ledger.pool_of_team == [0, none, 1] }
   }
 
-  expect ledger.pool_count() == 0
+  expect ledger.pool_of_team == [none, none, 1]
+}
+
+test "a pool is kept until it owes more than copying its blocks would cost" {
+  var ledger = padded_ocean(1000)
+  ledger.charge_pool(1, ledger.accounts[1].credit + 16 * 1000)
+  expect ledger.pool_of_team == [0, 1, 2]
+  ledger.charge_pool(1, 1)
+  expect ledger.pool_of_team == [0, none, 2]
 }
 
 test "steering isn't charged for one look at a teammate's pool, but is for stepping through it" {
@@ -142,7 +154,7 @@ test "steering isn't charged for one look at a teammate's pool, but is for stepp
   large = ledger.add_team(run_of_nodes(1, min_pooled_members))
   (alone, pair) = (ledger.add_team([1]), ledger.add_team([0, 1]))
   everything = Span { start: 0, end: region_size }
-  expect ledger.common_hole_start(pair, everything, edit effort) == 0 and effort.pool_lookups == 0
+  expect ledger.common_hole_start(pair, everything, edit effort) == 0 and effort.steps.is_empty()
 
   for _ in 0..region_size by 2 {
     _ = ledger.allocate(large, 1)
@@ -150,7 +162,7 @@ test "steering isn't charged for one look at a teammate's pool, but is for stepp
   }
 
   expect ledger.common_hole_start(pair, everything, edit effort) is none
-  expect effort.pool_lookups == region_size / 2 - 1
+  expect effort.steps == [Steps { pool: 0, lookups: region_size / 2 }]
 }
 
 // Two large teams fill the first eight nodes by turns, and one's blocks are on eight more.
@@ -158,13 +170,14 @@ fn filled_by_turns() -> Ledger {
   var ledger = Ledger(List.filled(16, region_size))
   teams = [ledger.add_team(run_of_nodes(0, 16)), ledger.add_team(run_of_nodes(0, 8))]
   for at in 0..region_size { _ = ledger.allocate(teams[at % 2], 1) }
-  ledger.credit = 0
+  for edit account in ledger.accounts { account.credit = 0 }
   ledger
 }
 
 fn Ledger.refuse_often(edit self) {
+  effort = Effort { steps: List.filled_by(2, pool => Steps { pool, lookups: region_size / 2 }) }
   for _ in 0..lookups_per_audit / 100 {
-    @charge_refusal(run_of_nodes(0, 16), run_of_nodes(0, 8), span.one_byte, region_size)
+    @charge_refusal(run_of_nodes(0, 16), run_of_nodes(0, 8), span.one_byte, effort)
   }
 }
 
@@ -172,12 +185,12 @@ test "the pools are given up if refusals keep stepping through a full node's blo
   var ledger = filled_by_turns()
   before = ledger.all_holes()
   ledger.refuse_often()
-  expect ledger.pool_count() == 0 and ledger.all_holes() == before
+  expect ledger.pool_of_team == [none, none] and ledger.all_holes() == before
 }
 
 test "the pools are kept if those refusals would go through every member's holes without them" {
   var ledger = filled_by_turns()
   ledger.free_for_team(1, Span { start: 1, end: 2 })
   ledger.refuse_often()
-  expect ledger.pool_count() == 2
+  expect ledger.pool_of_team == [0, 1]
 }

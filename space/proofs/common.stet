@@ -4,7 +4,12 @@
 part of ledger
 
 spec fn Ledger.differs_only_in_commons(self, before: Ledger) -> Bool {
-  identical(self, Ledger { ..before, commons: @commons, credit: @credit })
+  identical(self, Ledger {
+    ..before,
+    commons: @commons,
+    horizons: @horizons,
+    allowances: @allowances,
+  })
     and @commons.size == before.commons.size
     and every common in @commons { common.limit() >= @largest_region }
 }
@@ -299,7 +304,7 @@ spec fn Ledger.has_changed(self, before: Ledger, list: Int, span: Span, change: 
     pool_floors: @pool_floors,
     ceilings: @ceilings,
     pools_ceiling: @pools_ceiling,
-    credit: @credit,
+    allowances: @allowances,
   })
     and @lists.size == before.lists.size
     and @floors.size == before.floors.size
