@@ -21,6 +21,10 @@ const max_members = 7
 // a member has already. So no node has many more guides to keep up than its searches can pay for.
 const lookups_per_guide = 16
 
+// A node gets a guide if pools turn down this many of its places in one search. A few dozen are
+// common in a crowded heap, where a guide would cost more to keep up than it saves.
+const long_private_search = 64
+
 // A guided search that has taken this many steps probably has many more holes ahead of it.
 const short_search = 8
 
@@ -201,7 +205,7 @@ pub inline fn Guides.highest_fit(
   if @by_node.is_empty() or not @by_node.has(node) {
     before = effort.lookups
     found = ledger.highest_fit(node, request, ceiling, edit effort)
-    if effort.lookups - before < lookups_per_guide { return found }
+    if effort.lookups - before < long_private_search { return found }
     @by_node[node] = Guide { places: FreeList(ledger.largest_region) }
   }
 

@@ -93,8 +93,8 @@ test "a node's guided search gives a plain one's answers" (seed: u32) {
 
 test "a node steps between its own blocks and a pool's only once, however long they are" {
   var trial = with_large_teams()
-  for n in 10..region_size / 10 {
-    trial.ledger.take_for_team(n % 2, Span { start: 10 * n, end: 10 * n + 10 })
+  for n in 20..region_size / 3 {
+    trial.ledger.take_for_team(n % 2, Span { start: 3 * n, end: 3 * n + 3 })
   }
 
   expect trial.allocate_private(span.one_byte, region_size) > 100
@@ -105,7 +105,7 @@ test "a node steps between its own blocks and a pool's only once, however long t
   }
 
   // The guide goes once it has been unused for long enough.
-  for _ in 0..200 {
+  for _ in 0..1000 {
     _ = trial.allocate(1, span.one_byte)
     trial.free(trial.live.size - 1)
   }

@@ -81,12 +81,12 @@ fn narrow(
 
 // Returns those of the pools whose horizons are above this offset.
 inline fn Ledger.reaching(self, pools: PoolSet, offset: Size) -> PoolSet {
-  var found = PoolSet()
+  var short = PoolSet()
   for pool in pools.iter() {
-    if offset < @horizons[pool] { found.add(pool) }
+    if @horizons[pool] <= offset { short.add(pool) }
   }
 
-  found
+  pools.without(short)
 }
 
 // Charges a pool for following a change up to `at`, and returns whether it has to follow it
