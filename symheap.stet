@@ -474,11 +474,7 @@ pub fn SymmetricHeap.hand_over(edit self, block: Block, team: Team) -> Block fai
     in_the_way = @blockers_to_joining(block, @known_team(team))
     if not in_the_way.is_empty() { fail NoRoom { blockers: in_the_way, offset: block.offset } }
 
-    // The two owners may record their blocks in different lists, even on a node that they share.
-    free_span(edit @ledger, edit @guides, block.owner, block.span())
-    spec freed = @ledger
-    take_span(edit @ledger, :team(team), block.span())
-    proof guides.nothing_was_freed(@guides, @ledger, freed)
+    pass_span(edit @ledger, edit @guides, block.owner, team, block.span())
   }
 
   @blocks.remove(block)
@@ -647,6 +643,22 @@ fn take_span(edit ledger: Ledger, owner: Owner, span: Span) {
   match owner {
     :team(team) => ledger.take_for_team(team.index, span)
     :node(node) => ledger.take_for_node(node, span)
+  }
+}
+
+// The two owners may record their blocks in different lists, even on a node that they share.
+fn pass_span(edit ledger: Ledger, edit team_guides: Guides, owner: Owner, team: Team, span: Span) {
+  match owner {
+    :team(from) => {
+      ledger.hand_over(from.index, team.index, span)
+      team_guides.reopen(ledger, ledger.teams.members[from.index], span)
+    }
+    :node(_) => {
+      free_span(edit ledger, edit team_guides, owner, span)
+      spec freed = ledger
+      ledger.take_for_team(team.index, span)
+      proof guides.nothing_was_freed(team_guides, ledger, freed)
+    }
   }
 }
 

@@ -112,9 +112,7 @@ fn Ledger.give_up(edit self, pool: PoolNumber) {
   @pool_of_team[team] = none
   @ceilings[pool] = 0
   @pools_ceiling = @ceilings.max() else 0
-  for other in 0..@pools.size {
-    @pool_floors[other] = @lowest_floor(@teams.members[@pools[other].team])
-  }
+  for other in 0..@pools.size { @find_floor(other) }
 }
 
 // Returns the stretches below `end` that aren't free in the list.

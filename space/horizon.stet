@@ -46,16 +46,15 @@ fn Ledger.keep_up_with(edit self, pool: PoolNumber, reach: Size, lookups: Int) {
 
 // Raises a horizon toward `goal`, but past no more than `most_stretches` that one list has in use.
 fn Ledger.survey(edit self, pool: PoolNumber, goal: Size, most_stretches: Int) {
-  members = @teams.members[@pools[pool].team]
   var ahead = Span { start: @horizons[pool], end: goal }, lookups = 0
   @commons[pool].include(ahead)
-  for list in @lists_for(members) {
+  for list in @lists_for(@teams.members[@pools[pool].team]) {
     ahead.end = narrow(edit @commons[pool], @lists[list], ahead, most_stretches, edit lookups)
   }
 
   _ = @commons[pool].exclude(Span { start: ahead.end, end: goal })
   @horizons[pool] = ahead.end
-  @pool_floors[pool] = @lowest_floor(members)
+  @find_floor(pool)
   @allowances[pool] += lookups
 }
 

@@ -184,6 +184,10 @@ fn Ledger.lowest_floor(self, nodes: [Size]) -> Size {
   lowest
 }
 
+fn Ledger.find_floor(edit self, pool: PoolNumber) {
+  @pool_floors[pool] = @lowest_floor(@teams.members[@pools[pool].team])
+}
+
 // Starts to load a node's list into the cache, if there is such a node.
 pub inline fn Ledger.prefetch(self, node: Size) {
   if @lists.get(node) is some(list) { list.prefetch() }
@@ -199,14 +203,13 @@ pub fn Ledger.has_member(self, team: Size, node: Size) -> Bool {
   @pools_of_node[node].has(pool)
 }
 
-// Returns the positions of all the lists that record these nodes' blocks.
-pub fn Ledger.lists_for(self, nodes: [Size]) -> List<Size> {
-  claim every list: Size {
-    result.has(list)
-      == (nodes.has(list) or any node in nodes { @is_in(node, list - @node_count()) })
+// Returns the pools that have one of these nodes.
+inline fn Ledger.pools_of(self, nodes: [Size]) -> PoolSet {
+  claim every pool: Int {
+    result.contains(pool) == any node in nodes { @is_in(node, pool) }
   }
 
-  var pools = PoolSet(), found = List<Size>()
+  var pools = PoolSet()
   for at, node in nodes {
     invariant every pool: Int {
       pools.contains(pool) == any done in nodes[..at] { @is_in(done, pool) }
@@ -215,6 +218,18 @@ pub fn Ledger.lists_for(self, nodes: [Size]) -> List<Size> {
     pools = pools.union(@pools_of_node[node])
   }
 
+  pools
+}
+
+// Returns the positions of all the lists that record these nodes' blocks.
+pub fn Ledger.lists_for(self, nodes: [Size]) -> List<Size> {
+  claim every list: Size {
+    result.has(list)
+      == (nodes.has(list) or any node in nodes { @is_in(node, list - @node_count()) })
+  }
+
+  pools = @pools_of(nodes)
+  var found = List<Size>()
   for pool in pools.iter() {
     invariant every p: Int { pools.contains(p) or not _rest.contains(p) }
     invariant every list: Size {
@@ -466,6 +481,27 @@ pub fn Ledger.free_for_team(edit self, team: Size, span: Span) {
   proof pool_list_changed(self, old self, pool, span, :freed)
   prove @has_freed(old self, members, span)
   @follow_pool(pool, span, :freed)
+}
+
+// Passes a span that one team has taken to another, on whose other members it has to be free.
+pub fn Ledger.hand_over(edit self, from: Size, to: Size, span: Span) {
+  // A pool that meets both teams has none of the span in common, before or after. Its horizon is
+  // lowered for the moment, or it would regain every hole in the span only to lose them all again.
+  spared = @reaching(@pools_meeting(from).intersection(@pools_meeting(to)), span.start)
+  horizons = copy @horizons
+  for pool in spared.iter() { @horizons[pool] = 0 }
+  @free_for_team(from, span)
+  @take_for_team(to, span)
+  for pool in spared.iter() {
+    @horizons[pool] = horizons[pool]
+    if @pool_floors[pool] == span.start { @find_floor(pool) }
+  }
+}
+
+// Returns the pools that have one of the team's members.
+fn Ledger.pools_meeting(self, team: Size) -> PoolSet {
+  if @pool_of_team[team] is some(pool) { return @pools[pool].neighbors }
+  @pools_of(@teams.members[team])
 }
 
 // The span has to be free on the node.

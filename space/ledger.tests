@@ -55,6 +55,16 @@ fn churn(edit ledger: Ledger, edit live: List<(Size, Span)>, edit rng: random.Rn
       if ledger.allocate(team, 1 + rng.below(30)) is some(place) { live.push((team, place)) }
     }
 
+    if rng.chance(0.3) and not live.is_empty() {
+      at = rng.below(live.size)
+      ((from, place), to) = (live[at], rng.below(ledger.teams.members.size))
+      joining = ledger.teams.members[to].filter(node => not ledger.has_member(from, node))
+      if ledger.lists_for(joining).all(list => ledger.lists[list].is_free(place)) {
+        ledger.hand_over(from, to, place)
+        live[at] = (to, place)
+      }
+    }
+
     // Some pool will soon run out, perhaps partway through a change.
     if step % 5 == 0 and ledger.pool_count() > 0 {
       ledger.allowances[rng.below(ledger.pool_count())] = rng.below(20)
@@ -117,6 +127,17 @@ test "a team that has stopped searching stops following a long block, partway th
   expect 0 < ledger.horizons[0] < 1000
   ledger.expect_exact()
   expect ledger.allocate(0, 8)?.start == 7996 + 800
+}
+
+test "a hand-over costs nothing to a team that meets both owners" {
+  var ledger = padded_ocean(1000)
+  for _ in 0..100 { _ = ledger.allocate(0, 8) }
+  long = Span { start: 0, end: 7996 }
+  ledger.take_for_team(2, long)
+  before = (ledger.horizons[0], ledger.allowances[0])
+  ledger.hand_over(2, ledger.add_team([7, 8]), long)
+  expect (ledger.horizons[0], ledger.allowances[0]) == before
+  ledger.expect_exact()
 }
 
 test "large teams still get blocks once there are no more pools" {
