@@ -1,7 +1,6 @@
-// Everyday frees and hand-overs, beside a large team's many blocks. Each whole run has to take
-// under 2 s.
+// Everyday frees, hand-overs and growth. Each whole run has to take under 2 s.
 
-import symheap { SymmetricHeap, Team }
+import symheap { Block, Span, SymmetricHeap, Team }
 
 const time_limit = 2s
 const region_size: Size = 1 << 30
@@ -117,6 +116,29 @@ fn handed_blocks(first_count: Size) {
   }
 }
 
+fn four_bytes(heap: SymmetricHeap, block: Block, at: Int) -> [u8; 4] {
+  var seen = [u8(7); 4]
+  heap.get(block, 0, at, edit seen)
+  seen
+}
+
+// A private block with four bytes written keeps doubling.
+fn doubling() {
+  var run = Run { ..Run(0), heap: SymmetricHeap([1 << 42]) }
+  var block = run.heap.allocate_private(0, 4096)
+  run.heap.put(block, 0, 0, "rain")
+  for _ in 0..28 {
+    block = run.heap.resize(block, 2 * block.size)
+    run.check_time()
+  }
+
+  ensure(block.span() == Span { start: 3 << 40, end: 4 << 40 }, "a block takes the highest place")
+  ensure(four_bytes(run.heap, block, 0) == "rain".bytes, "a block keeps its bytes")
+  for at in [4096, 8192, (1 << 40) - 4096] {
+    ensure(four_bytes(run.heap, block, at) == [0, 0, 0, 0], "a move leaves zeros behind")
+  }
+}
+
 // Returns 1 if the load ran out of time, and otherwise 0.
 fn count_slow(name: Str, load: fn() fails OutOfTime | symheap.NoRoom | symheap.Misuse) -> Int {
   load() catch OutOfTime(_) {
@@ -137,6 +159,7 @@ fn reported_loads() -> Int {
     + count_slow("beside the ocean", () => beside_the_ocean(4096, padded, 9))
     + count_slow("4,000 handed blocks", () => handed_blocks(8000))
     + count_slow("10,000 handed blocks", () => handed_blocks(20_000))
+    + count_slow("doubling", () => doubling())
 }
 
 fn main() -> u8 {
