@@ -26,12 +26,13 @@
 - A refusal names the fewest members without which the rest would fit. If several sets are that small, it names the one at the lowest offset.
 - Steering counts a byte as shareable if it's free on every member of one of the node's teams of two or more.
 - If no member has room anywhere, a refusal names them all, at offset 0. A private block's refusal names its node, at offset 0.
-- Bytes that were never written read as zero. Freeing doesn't clear a block, so a new one holds whatever was last written there.
+- Bytes that were never written read as zero. Freeing doesn't clear a block, so a new one holds whatever was last written or left there.
 - A resized block keeps its owner and its first alignment. The old block is dead, even if nothing else changed.
 - A resized block stays at its offset if it fits there, counting its own bytes as free. Otherwise it's placed or refused as a new block would be if the old one had just been freed.
 - A block that must not move, and doesn't fit, is refused at its own offset, with just the nodes that lack room there. That goes for a private block too.
-- A move changes only the bytes that the block keeps, at their new place. So the added part holds what was there before, and the old place isn't cleared.
-- A move is quick for a small block, and for a huge one with little written in it. The unwritten parts take no memory.
+- A move leaves zeros behind. On each of the block's nodes, every byte of the old place that the kept bytes don't land on then reads as zero, even in the added part. The rest of the added part holds what was there before, and no other byte changes.
+- A resize that stays in place, a refusal, a free and a hand-over clear nothing.
+- A move is quick for a small block, and for a huge one with little written in it. The unwritten parts take no memory, and nor do the pages that it leaves all zero.
 - A resize with both an unknown block and a bad size is refused as an unknown block.
 - A live block, a team's or a private one, can be handed to any team, and keeps its size and alignment. The old block is dead, even if the team is the same.
 - After a hand-over, a member that had the block keeps its copy. A joining member's copy holds whatever was last written there.

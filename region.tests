@@ -64,7 +64,9 @@ test "a move agrees with a plain list, however its ends overlap" (seed: u16) {
     from = near_edges(edit rng, region_size - size)
     to = near_edges(edit rng, region_size - size)
     regions.move([nodes[mover]], from, to, size)
-    plain[mover].copy_items(from, to, size)
+    moved = copy plain[mover][from..from + size]
+    plain[mover][from..from + size].fill(0)
+    plain[mover][to..to + size].copy_from(moved)
 
     for reader, expected in plain {
       regions.get(nodes[reader], 0, edit seen)
@@ -73,13 +75,43 @@ test "a move agrees with a plain list, however its ends overlap" (seed: u16) {
   }
 }
 
+// Half of the moves are of all that's written, and the rest leave some of it behind.
+test "however bytes are moved, only the pages that hold them keep memory" (seed: u16) {
+  var rng = random.new(seed), regions = Regions()
+  size = 1 << rng.below(41)
+  var start = 1 << 50, held = List.filled_by(1 + rng.below(8), _ => start + rng.below(size))
+  most = held.size
+  for offset in held { regions.put(0, offset, "x") }
+  for _ in 0..60 {
+    shift = (1 + rng.below(1 << rng.below(42))) * [-1, 1][rng.below(2)]
+    moved = if rng.chance(0.5) { size } else { 1 + rng.below(size) }
+    regions.move([0], start, start + shift, moved)
+    held = held.filter_map(offset => {
+      if 0 <= offset - start < moved { return offset + shift }
+      if 0 <= offset - (start + shift) < moved { none } else { offset }
+    })
+
+    start += shift
+    in_use = regions.frames.size / page_size - regions.spare_frames.size
+    expect in_use == Set.of(held.map(offset => offset / page_size)).size
+    expect regions.frames.size <= 2 * most * page_size and regions.table.size <= 16 * most
+  }
+}
+
+test "a full stretch that moves never has two copies in memory" {
+  var regions = Regions()
+  regions.put(0, 0, List.filled(20 * page_size, u8(255)))
+  regions.move([0], 0, each(1000, 19 * page_size, 1 << 30), 20 * page_size)
+  expect regions.frames.size <= 21 * page_size
+}
+
 test "each move of a huge stretch takes only the page that its one byte lands in" {
   var regions = Regions(), seen = [u8(0); 1]
   step = (1 << 50) + 1000
   regions.put(0, 1 << 49, "x")
   for n in 0..20 { regions.move([0], n * step, (n + 1) * step, 1 << 50) }
   regions.get(0, 20 * step + (1 << 49), edit seen)
-  expect seen == ['x'] and regions.frames.size == 21 * page_size
+  expect seen == ['x'] and regions.frames.size == page_size
 }
 
 test "pages that a move has cleared are blank again, and their frames are cleared for reuse" {

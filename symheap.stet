@@ -382,9 +382,21 @@ pub fn SymmetricHeap.resize(edit self, block: Block, size: Int, may_move: Bool =
     before.names_blockers(refusal, block, size) and (block.owner is :team(_) or refusal.offset == 0)
   }
 
-  // Just the bytes that it keeps are copied, on just its own nodes.
+  // On just its own nodes, the bytes that it keeps are copied, and a move leaves zeros in the rest
+  // of the old place. No other byte changes.
   claim if succeeds {
-    @regions.is_moved(before.regions, nodes, block.offset, result.offset, kept)
+    every node: Size {
+      every byte: Size {
+        @byte_at(node, byte)
+          == if nodes.has(node) and result.offset <= byte < result.offset + kept {
+            before.byte_at(node, byte - result.offset + block.offset)
+          } else if result.offset != block.offset and before.is_in(block, node, byte) {
+            0
+          } else {
+            before.byte_at(node, byte)
+          }
+      }
+    }
   }
 
   // Each copy still holds its own bytes, and so does every other block.

@@ -144,6 +144,10 @@ fn Trial.resize(edit self, pick: Int, size: Int, may_move: Bool) {
   resized = @heap.resize(block, size, may_move)
   expect resized.offset == offset and resized.size == size and resized.owner == block.owner
   for node in nodes {
+    if offset != block.offset {
+      freed.bytes[node][block.offset..block.offset + block.size].fill(0)
+    }
+
     for at in 0..min(size, block.size) {
       freed.bytes[node][offset + at] = @model.bytes[node][block.offset + at]
     }

@@ -142,6 +142,10 @@ pub fn PlainHeap.resize(
   kept = min(size, span.size())
   own = @written.filter(((node, at), _) => nodes.has(node) and 0 <= at - span.start < kept)
   @written.retain(((node, at), _) => not (nodes.has(node) and 0 <= at - offset < kept))
+  if offset != span.start {
+    @written.retain(((node, at), _) => not (nodes.has(node) and span.start <= at < span.end))
+  }
+
   for (node, at), byte in own { @written[(node, at - span.start + offset)] = byte }
   offset
 }

@@ -151,7 +151,7 @@ test "unwritten bytes are zero after a move, and the added part holds what was t
   expect bytes_in(heap, moved, 0) == expected
 }
 
-test "a move leaves the bytes at the old place as they were" {
+test "a move leaves zeros at the old place" {
   var heap = SymmetricHeap([64])
   team = heap.add_team([0])
   block = heap.allocate(team, 4)
@@ -159,5 +159,59 @@ test "a move leaves the bytes at the old place as they were" {
   heap.put(block, 0, 0, "rain")
   expect heap.resize(block, 16).offset == 16
   successor = heap.allocate(team, 4)
-  expect successor.offset == 0 and bytes_in(heap, successor, 0) == "rain".bytes
+  expect successor.offset == 0 and bytes_in(heap, successor, 0) == [0, 0, 0, 0]
+}
+
+// Each run is a count and a byte.
+fn runs_of(runs: [(Int, Int)]) -> List<u8> {
+  runs.flat_map(((count, byte)) => List.filled(count, u8(byte)))
+}
+
+test "a move clears the old place even in the added part, and on no other node" {
+  var heap = SymmetricHeap([4096, 4096])
+  team = heap.add_team([0, 1])
+  first = heap.allocate(team, 4096)
+  for node in 0..2 { heap.put(first, node, 0, runs_of([(4096, 255)])) }
+  heap.free(first)
+  block = heap.allocate_private(1, 800, 64)
+  heap.put(block, 1, 0, runs_of([(800, 7)]))
+  expect block.offset == 3264
+
+  var twin = copy heap
+  nudged = twin.resize(block, 833)
+  expect nudged.offset == 3200 and bytes_in(twin, nudged, 1) == runs_of([(800, 7), (33, 0)])
+
+  moved = heap.resize(block, 2000)
+  expect moved.offset == 2048
+  expect bytes_in(heap, moved, 1) == runs_of([(800, 7), (416, 255), (784, 0)])
+  heap.free(moved)
+  whole = heap.allocate(team, 4096)
+  expect bytes_in(heap, whole, 0) == runs_of([(4096, 255)])
+  expect bytes_in(heap, whole, 1)
+    == runs_of([(2048, 255), (800, 7), (416, 255), (800, 0), (32, 255)])
+}
+
+test "a resize that stays or is refused clears nothing, and one that moves clears every copy" {
+  var heap = SymmetricHeap([4096, 4096])
+  team = heap.add_team([0, 1])
+  var block = heap.allocate(team, 1000)
+  expect block.offset == 0 and heap.allocate(team, 8).offset == 1000
+  copies = [runs_of([(1000, 7)]), runs_of([(1000, 9)])]
+  for node, bytes in copies { heap.put(block, node, 0, bytes) }
+  for size in [500, 1000] {
+    block = heap.resize(block, size)
+    expect block.offset == 0
+  }
+
+  expect heap.resize(block, 4000) fails NoRoom { .. }
+  expect heap.resize(block, 2000, may_move: false) fails NoRoom { .. }
+  for node, bytes in copies { expect bytes_in(heap, block, node) == bytes }
+
+  moved = heap.resize(block, 2000)
+  successor = heap.allocate(team, 1000)
+  expect moved.offset == 1008 and successor.offset == 0
+  for node, bytes in copies {
+    expect bytes_in(heap, moved, node)[..1000] == bytes
+    expect bytes_in(heap, successor, node) == runs_of([(1000, 0)])
+  }
 }
