@@ -2,6 +2,7 @@
 // have many more bytes than the machine that it runs on. The other pages read as zeros.
 
 import ./pages { PageSet }
+import ./space/span { Span }
 import ./space/teams { is_ascending }
 
 const page_size = 2048
@@ -51,6 +52,8 @@ type Entry { page: Int = no_page, group: Size = 0, frames: [u32; group_size] = [
 
 const no_page = -1
 
+fn Entry.has_frames(self) -> Bool { @frames.any(number => number != 0) }
+
 type Page = [u8; page_size]
 
 const blank_page: Page = [0; page_size]
@@ -98,57 +101,89 @@ pub inline fn Regions.get(self, node: Size, offset: Size, edit into: [u8]) {
   }
 }
 
-// Copies each of these nodes' bytes to another offset, where they may overlap the originals.
+// Moves each of these nodes' bytes to another offset, where they may overlap the originals, and
+// leaves zeros behind.
 pub fn Regions.move(edit self, nodes: [Size], from: Size, to: Size, size: Size) {
   require size > 0 and max(from, to) + size <= Size.largest()
   proved require is_ascending(nodes)
-  claim @is_moved(old self, nodes, from, to, size)
+  spec source = Span { start: from, end: from + size }
+  claim @is_moved(old self, nodes, from, to, size, source)
+
+  vacated = if to < from {
+    Span { start: max(from, to + size), end: from + size }
+  } else {
+    Span { start: from, end: min(from + size, to) }
+  }
 
   var buffer = blank_page
   for at, node in nodes {
-    invariant @is_moved(old self, nodes[..at], from, to, size)
+    invariant @is_moved(old self, nodes[..at], from, to, size, source)
 
-    @move_on(node, from, to, size, edit buffer)
+    @move_on(node, from, to, size, vacated, edit buffer)
   }
 }
 
 // This halves the bytes until each part is blank at both offsets, or is bound for one page. So its
-// time depends on how many pages are written there, and hardly on the size.
+// time depends on how many pages are written there, and hardly on the size. Each part is cleared as
+// it goes, so that the next can have its frames.
 // allow(may-not-terminate): each call has half as many pages, so there are at most 46 levels.
-fn Regions.move_on(edit self, node: Size, from: Size, to: Size, size: Size, edit buffer: Page) {
+fn Regions.move_on(
+  edit self,
+  node: Size,
+  from: Size,
+  to: Size,
+  size: Size,
+  vacated: Span,
+  edit buffer: Page,
+) {
   proved require size > 0 and max(from, to) + size <= Size.largest()
-  claim @is_moved(old self, [node], from, to, size)
+  claim @is_moved(old self, [node], from, to, size, vacated)
 
   if size > page_size and @is_blank(node, from, size) and @is_blank(node, to, size) { return }
   (first, last) = (to / page_size, (to + size - 1) / page_size)
   if first == last {
     @get(node, from, edit buffer[..size])
+    @clear(node, max(from, vacated.start), min(from + size, vacated.end))
     return @put_sparingly(node, to, buffer[..size])
   }
 
   // The half that leads goes first, so that nothing is overwritten before it's read.
   half = (first + last + 1) / 2 * page_size - to
   if to < from {
-    @move_on(node, from, to, half, edit buffer)
-    @move_on(node, from + half, to + half, size - half, edit buffer)
+    @move_on(node, from, to, half, vacated, edit buffer)
+    @move_on(node, from + half, to + half, size - half, vacated, edit buffer)
   } else {
-    @move_on(node, from + half, to + half, size - half, edit buffer)
-    @move_on(node, from, to, half, edit buffer)
+    @move_on(node, from + half, to + half, size - half, vacated, edit buffer)
+    @move_on(node, from, to, half, vacated, edit buffer)
   }
 }
 
-// Writes within one page. Zeros take no frame, or else a block would have more pages to copy after
-// each move.
+// Writes zeros from `start` up to `end`, a page at a time.
+fn Regions.clear(edit self, node: Size, start: Size, end: Size) {
+  claim @is_cleared(old self, node, start, end)
+
+  var at = start
+  while at < end {
+    invariant start <= at <= max(start, end) and @is_cleared(old self, node, start, at)
+
+    piece = piece_at(at, end - at)
+    @put_sparingly(node, at, blank_page[..piece.size])
+    at += piece.size
+  }
+}
+
+// Writes within one page. A page that's left all zero keeps no frame, or else a block would have
+// more pages to copy after each move.
 fn Regions.put_sparingly(edit self, node: Size, offset: Size, bytes: [u8]) {
   proved require offset % page_size + bytes.size <= page_size
   claim @is_written(old self, node, offset, bytes)
 
-  if bytes == blank_page[..bytes.size] {
-    if @frame_of(node, offset / page_size) is none { return }
-    if bytes.size == page_size { return @drop_frame(node, offset / page_size) }
-  }
-
-  @put(node, offset, bytes)
+  if bytes != blank_page[..bytes.size] { return @put(node, offset, bytes) }
+  page = offset / page_size
+  frame = @frame_of(node, page) else return
+  start = frame + offset % page_size
+  @frames[start..start + bytes.size].fill(0)
+  if @frames[frame..frame + page_size] == blank_page[..] { @drop_frame(node, page) }
 }
 
 // Whether none of these bytes is in a page that has been written.
@@ -210,7 +245,11 @@ fn Regions.add_frame(edit self, node: Size, page: Size) -> Size {
   }
 
   number = @unused_frame()
-  if 2 * (@entry_count + 1) > @table.size { @table = doubled(@table) }
+  if 2 * (@entry_count + 1) > @table.size {
+    @entry_count = @table.count(entry => entry.has_frames())
+    @table = rebuilt(@table, is_larger: 4 * (@entry_count + 1) > @table.size)
+  }
+
   spec before = @table
   group = node / group_size
   at = position_in(@table, group, page)
@@ -277,8 +316,8 @@ fn Regions.drop_frame(edit self, node: Size, page: Size) {
   @written.remove(node, page)
 }
 
-// Returns a table of twice the size, with the same entries.
-fn doubled(table: [Entry]) -> List<Entry> {
+// Returns a table of the same size or twice that, without the entries whose frames have all gone.
+fn rebuilt(table: [Entry], is_larger: Bool) -> List<Entry> {
   proved require is_hash_table(table)
   claim is_hash_table(result)
   claim every node: Size {
@@ -287,14 +326,14 @@ fn doubled(table: [Entry]) -> List<Entry> {
     }
   }
 
-  var larger = List.filled(2 * table.size, Entry {})
+  var fresh = List.filled(if is_larger { 2 * table.size } else { table.size }, Entry {})
   for entry in table {
-    if entry.page == no_page { continue }
-    at = position_in(larger, entry.group, entry.page)
-    larger[at] = entry
+    if not entry.has_frames() { continue }
+    at = position_in(fresh, entry.group, entry.page)
+    fresh[at] = entry
   }
 
-  larger
+  fresh
 }
 
 // The part of a transfer that's in one page.
@@ -331,8 +370,18 @@ pub spec fn Regions.is_written(self, before: Regions, node: Int, offset: Int, by
   }
 }
 
-// Whether each of these nodes now has at `to` the bytes that it had at `from`, and nothing else has
-// changed.
+// Whether the node now has zeros from `start` up to `end`, and nothing else has changed.
+spec fn Regions.is_cleared(self, before: Regions, node: Int, start: Int, end: Int) -> Bool {
+  every other: Size {
+    every byte: Size {
+      @byte_at(other, byte)
+        == if other == node and start <= byte < end { 0 } else { before.byte_at(other, byte) }
+    }
+  }
+}
+
+// Whether each of these nodes now has at `to` the bytes that it had at `from`, and zeros in the
+// rest of their old place that's in `cleared`, and nothing else has changed.
 pub spec fn Regions.is_moved(
   self,
   before: Regions,
@@ -340,13 +389,18 @@ pub spec fn Regions.is_moved(
   from: Int,
   to: Int,
   size: Int,
+  cleared: Span,
 ) -> Bool {
   every node: Size {
     every byte: Size {
-      @byte_at(node, byte) == before.byte_at(
-        node,
-        if nodes.has(node) and to <= byte < to + size { byte - to + from } else { byte },
-      )
+      @byte_at(node, byte)
+        == if nodes.has(node) and to <= byte < to + size {
+          before.byte_at(node, byte - to + from)
+        } else if nodes.has(node) and from <= byte < from + size and cleared.has(byte) {
+          0
+        } else {
+          before.byte_at(node, byte)
+        }
     }
   }
 }

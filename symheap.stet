@@ -345,7 +345,8 @@ pub fn SymmetricHeap.free(edit self, block: Block) fails Misuse {
 // and alignment, and each node's copy keeps its bytes up to the smaller size.
 //
 // It stays at its offset if it fits there. Otherwise, if it may move, it's placed or refused as a
-// new block would be if the old one had just been freed.
+// new block would be if the old one had just been freed. A move leaves zeros in the old place,
+// apart from where the kept bytes land.
 pub fn SymmetricHeap.resize(edit self, block: Block, size: Int, may_move: Bool = true) -> Block
     fails NoRoom | Misuse {
   spec before = old self
