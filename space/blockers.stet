@@ -59,6 +59,7 @@ pub fn nearest_fit(
   }
 
   for share in search.shares { ledger.note_steps(share.offer, edit effort) }
+  effort.lookups += search.reached.sum(member => member.offer.lookups)
   effort.was_misled = effort.was_misled
     or search.was_misled
     or search.shares.any(share => share.offer.was_misled)

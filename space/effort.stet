@@ -3,7 +3,7 @@
 import ./pool_set { PoolNumber, PoolSet }
 
 pub data Effort {
-  lookups: Int = 0,  // Those that a guide or a pool's common holes might have saved.
+  lookups: Int = 0,  // Those that better records might have saved.
   steps: List<Steps> = [],
   was_misled: Bool = false,     // Whether it tried many holes that were too short once aligned.
   wanted: PoolSet = PoolSet(),  // The pools whose common holes it wanted.

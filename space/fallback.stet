@@ -4,6 +4,9 @@
 // So each pool has an account, in lookups. It earns about what its own blocks would have cost with
 // no pool, and is charged for the searches that stepped through it. It's given up only once it owes
 // more than copying its blocks to its members would cost. No answer depends on the accounts.
+//
+// A pool is also a loss if it's crowded, with far more neighbors to keep up than it has members.
+// That's everyone's fault, so the crowded pools are all charged together.
 
 part of ledger
 
@@ -16,6 +19,9 @@ const max_credit = 1 << 22
 // What a call earns for each node's list that it would have had to search or edit.
 const credit_per_node = 4
 
+// What it costs for each pool that has to follow it.
+const cost_per_neighbor = 2
+
 // A search may look at a pool this many times for free. That takes only a few microseconds, and a
 // small team whose searches are any longer gets a guide.
 const free_lookups = 128
@@ -27,8 +33,9 @@ const lookups_per_audit = 1 << 18
 type Account { credit: Int = opening_credit, price: Int = 0 }
 
 fn Ledger.earn(edit self, pool: PoolNumber) {
-  earned = credit_per_node * @teams.members[@pools[pool].team].size
+  earned = credit_per_node * @member_count(pool)
   @accounts[pool].credit = min(@accounts[pool].credit + earned, max_credit)
+  @crowding = max(@crowding + cost_per_neighbor * @pools[pool].neighbors.count() - earned, 0)
 }
 
 // Notes a search's lookups in a list, if that's a pool's and there were many.
@@ -38,13 +45,26 @@ pub inline fn Ledger.note_steps(self, offer: Offer, edit effort: Effort) {
   }
 }
 
-// Charges for the steps through pools that it took to place a block.
+// Charges for the steps through pools that it took to place a block, and for any crowding.
 pub inline fn Ledger.charge(edit self, effort: Effort) {
   proved require @is_valid()
   claim @is_valid() and @has_same_teams(old self)
   claim @has_same_free_bytes(old self) and @keeps_records(old self)
 
   for steps in effort.steps { @charge_pool(steps.pool, steps.lookups) }
+  if @crowding > opening_credit { @charge_crowded_pools() }
+}
+
+fn Ledger.charge_crowded_pools(edit self) {
+  proved require @is_valid()
+  claim @is_valid() and @has_same_teams(old self)
+  claim @has_same_free_bytes(old self) and @keeps_records(old self)
+
+  // This takes in those that only just pay, since they'd have to follow the others' blocks node by
+  // node. They're picked first, as each one that goes leaves the rest less crowded.
+  crowded = @all_pools.iter().filter(pool => @pools[pool].neighbors.count() > @member_count(pool))
+  owed = replace(edit @crowding, 0)
+  for pool in crowded { @charge_pool(pool, max_credit + owed) }
 }
 
 // Charges for the steps through pools that it took to refuse these nodes a block, and name
@@ -64,7 +84,8 @@ pub fn Ledger.charge_refusal(
   claim @has_same_free_bytes(old self) and @keeps_records(old self)
 
   lookups = effort.steps.sum(steps => steps.lookups)
-  @unaudited += max(lookups - credit_per_node * nodes.size, 0)
+  if lookups <= credit_per_node * nodes.size { return }
+  @unaudited += lookups + effort.lookups
   if @unaudited < lookups_per_audit { return }
 
   // With no pools, a search goes through all the nodes' holes, unless the blockers have none.
@@ -88,13 +109,13 @@ fn Ledger.charge_pool(edit self, pool: PoolNumber, lookups: Int) {
   @accounts[pool].credit -= lookups
   debt = -@accounts[pool].credit
   if debt <= @accounts[pool].price { return }
-  price = @lists[@list_of(pool)].holes().size * @teams.members[@pools[pool].team].size
+  price = @lists[@list_of(pool)].holes().size * @member_count(pool)
   @accounts[pool].price = price
   if debt > price { @give_up(pool) }
 }
 
 // Moves a pool's blocks into its members' lists, where its team's later blocks will go too. The
-// pool is left empty.
+// pool keeps its number, but has no blocks and no nodes.
 fn Ledger.give_up(edit self, pool: PoolNumber) {
   proved require @is_valid() and pool < @pools.size
   claim @is_valid() and @has_same_teams(old self)
@@ -103,16 +124,26 @@ fn Ledger.give_up(edit self, pool: PoolNumber) {
   @lower_horizon(pool, 0)
   stretches = used_stretches(@lists[@list_of(pool)], @largest_region)
   team = @pools[pool].team
+  var gone = PoolSet()
+  gone.add(pool)
   for at in 0..@teams.members[team].size {
     member = @teams.members[team][at]
     remove_all(edit @lists[member], edit @floors[member], stretches)
+    @pools_of_node[member] = @pools_of_node[member].without(gone)
   }
 
+  for edit other in @pools {
+    other.neighbors = other.neighbors.without(gone)
+    (other.inner, other.outer) = (other.inner.without(gone), other.outer.without(gone))
+  }
+
+  @pools[pool] = Pool { team }
+  @all_pools = @all_pools.without(gone)
   @lists[@list_of(pool)] = FreeList(@largest_region)
   @pool_of_team[team] = none
   @ceilings[pool] = 0
   @pools_ceiling = @ceilings.max() else 0
-  for other in 0..@pools.size { @find_floor(other) }
+  for other in @all_pools.iter() { @find_floor(other) }
 }
 
 // Returns the stretches below `end` that aren't free in the list.

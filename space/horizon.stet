@@ -19,7 +19,9 @@ const floors_per_lookup = 8
 
 // Credits the pools whose common holes a search wanted, and raises the horizons that it passed.
 pub inline fn Ledger.keep_up(edit self, effort: Effort) {
-  for pool in effort.wanted.iter() { @keep_up_with(pool, effort.reach, effort.lookups) }
+  for pool in effort.wanted.intersection(@all_pools).iter() {
+    @keep_up_with(pool, effort.reach, effort.lookups)
+  }
 }
 
 // The same, for a block that has grown where it is, up to `end`.
@@ -28,7 +30,7 @@ pub fn Ledger.keep_up_with_growth(edit self, team: Size, end: Size) {
 }
 
 fn Ledger.keep_up_with(edit self, pool: PoolNumber, reach: Size, lookups: Int) {
-  member_count = @teams.members[@pools[pool].team].size
+  member_count = @member_count(pool)
   edit allowance = @allowances[pool]
   allowance = max(allowance, min(allowance + credit_per_node * member_count, max_savings))
 

@@ -22,17 +22,18 @@ pub type Ledger {
   pub readonly pools_of_node: List<PoolSet>,
   pub readonly pool_of_team: List<PoolNumber?> = [],
   pools: List<Pool> = [],
-  commons: List<FreeList> = [],  // For each pool, what's free on all its members,
-  horizons: List<Size> = [],     // how far up that's listed,
-  allowances: List<Int> = [],    // and how much more work it's worth to keep it so.
-  all_pools: PoolSet = PoolSet(),
+  commons: List<FreeList> = [],    // For each pool, what's free on all its members,
+  horizons: List<Size> = [],       // how far up that's listed,
+  allowances: List<Int> = [],      // and how much more work it's worth to keep it so.
+  all_pools: PoolSet = PoolSet(),  // Those that haven't been given up.
   pub readonly largest_region: Size,
   pub readonly floors: List<Size>,  // For each node, how far its list is free from offset 0.
-  pool_floors: List<Size> = [],     // For each pool, its lowest floor, if that's below its horizon.
-  ceilings: List<Size> = [],        // For each pool, where its highest block ends.
-  pools_ceiling: Size = 0,          // The highest of the pools' ceilings.
-  accounts: List<Account> = [],     // For each pool.
-  unaudited: Int = 0,               // The lookups of the refusals that haven't been judged yet.
+  pool_floors: List<Size> = [],  // For each pool, its lowest floor, if that's below its horizon.
+  ceilings: List<Size> = [],  // For each pool, where its highest block ends.
+  pools_ceiling: Size = 0,  // The highest of the pools' ceilings.
+  accounts: List<Account> = [],  // For each pool.
+  crowding: Int = 0,  // What crowded pools have lately cost, beyond what the others saved.
+  unaudited: Int = 0,  // The lookups of the refusals that haven't been judged yet.
 }
 
 // Each of the three sets includes the pool itself.
@@ -63,6 +64,10 @@ pub fn Ledger.new(region_sizes: [Size]) -> Ledger {
 pub fn Ledger.node_count(self) -> Size { @pools_of_node.size }
 
 pub fn Ledger.pool_count(self) -> Size { @pools.size }
+
+inline fn Ledger.member_count(self, pool: PoolNumber) -> Size {
+  @teams.members[@pools[pool].team].size
+}
 
 // Returns where a pool's list is in `lists`.
 pub fn Ledger.list_of(self, pool: PoolNumber) -> Size { @node_count() + pool }

@@ -24,8 +24,8 @@ fn Ledger.expect_exact(self) {
     expect floor == (@lists[node].holes().first_where(hole => hole.start == 0)?.end else 0)
   }
 
-  for number, pool in @pools {
-    members = @teams.members[pool.team]
+  for number in @all_pools.iter() {
+    members = @teams.members[@pools[number].team]
     known = Span { start: 0, end: @horizons[number] }
     expect @commons[number].holes()
       == intersection.common_holes(@lists, @lists_for(members))
@@ -168,6 +168,18 @@ test "a pool is kept until it owes more than copying its blocks would cost" {
   expect ledger.pool_of_team == [0, 1, 2]
   ledger.charge_pool(1, 1)
   expect ledger.pool_of_team == [0, none, 2]
+}
+
+test "pools are given up if a few nodes are in very many, but not that of a far larger team" {
+  var ledger = Ledger(List.filled(300, region_size))
+  for count in [300] + List.filled(200, 8) { _ = ledger.add_team(run_of_nodes(0, count)) }
+  for n in 0..5000 {
+    ledger.free_for_team(1 + n % 200, ledger.allocate(1 + n % 200, 8) else panic("there's room"))
+    if n == 1000 { expect ledger.all_pools.count() == 201 }
+  }
+
+  expect ledger.all_pools.iter().list() == [0] and ledger.lists_for([0]) == [300, 0]
+  ledger.expect_exact()
 }
 
 test "steering isn't charged for one look at a teammate's pool, but is for stepping through it" {

@@ -61,6 +61,8 @@ pub inline fn PoolSet.is_empty(self) -> Bool {
   bits == 0
 }
 
+pub inline fn PoolSet.count(self) -> Int { @words.sum(word => word.count_ones()) }
+
 pub inline fn PoolSet.meets(self, other: PoolSet) -> Bool {
   claim result or every pool: Int { not (@contains(pool) and other.contains(pool)) }
 
