@@ -183,7 +183,10 @@ fn Regions.put_sparingly(edit self, node: Size, offset: Size, bytes: [u8]) {
   frame = @frame_of(node, page) else return
   start = frame + offset % page_size
   @frames[start..start + bytes.size].fill(0)
-  if @frames[frame..frame + page_size] == blank_page[..] { @drop_frame(node, page) }
+  prove @is_written(old self, node, offset, bytes)
+  if @frames[frame..frame + page_size] != blank_page[..] { return }
+  prove every byte: Size { byte / page_size != page or @byte_at(node, byte) == 0 }
+  @drop_frame(node, page)
 }
 
 // Whether none of these bytes is in a page that has been written.

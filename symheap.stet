@@ -661,9 +661,24 @@ fn take_span(edit ledger: Ledger, owner: Owner, span: Span) {
 
 // The two owners may record their blocks in different lists, even on a node that they share.
 fn pass_span(edit ledger: Ledger, edit team_guides: Guides, owner: Owner, team: Team, span: Span) {
+  spec givers = nodes_of(old ledger, owner)
+  spec takers = nodes_of(old ledger, :team(team))
+  proved require ledger.is_valid() and team_guides.are_true_to(ledger)
+  proved require is_known(ledger, owner) and is_known(ledger, :team(team))
+  proved require span.start < span.end <= ledger.largest_region
+    and has_span(ledger, owner, span.start, span.end)
+  proved require every node in takers {
+    givers.has(node) or every byte in span.start..span.end { ledger.is_free(node, byte) }
+  }
+
+  claim ledger.is_valid() and team_guides.are_true_to(ledger) and ledger.has_same_teams(old ledger)
+  claim ledger.has_passed(old ledger, givers, takers, span)
+    and has_span(ledger, :team(team), span.start, span.end)
+
   match owner {
     :team(from) => {
       ledger.hand_over(from.index, team.index, span)
+      proof guides.span_was_freed(team_guides, ledger, old ledger, givers, span)
       team_guides.reopen(ledger, ledger.teams.members[from.index], span)
     }
     :node(_) => {

@@ -22,20 +22,25 @@ fn Ledger.follow_pool(edit self, owner: PoolNumber, span: Span, change: Change) 
     }
   }
 
-  claim @is_valid() and @has_same_teams(old self)
+  claim @is_valid() and @has_same_teams(old self) and @has_same_pools(old self)
   claim @has_same_free_bytes(old self) and @keeps_records(old self)
 
   // Nothing else can be at these offsets on the owner's nodes.
   inner = @pools[owner].inner
   proof inner_pools_follow(self, owner, span, change)
   for pool in inner.iter() {
-    invariant every p: Int { inner.contains(p) or not _rest.contains(p) }
+    invariant @differs_only_in_commons(old self)
+      and every p: Int { inner.contains(p) or not _rest.contains(p) }
     invariant every p in 0..@pools.size {
       every byte: Size {
-        @common_has(p, byte) == (old self).updated(
+        @shows(
           p,
           byte,
-          inner.contains(p) and not _rest.contains(p) and span.has(byte),
+          (old self).updated(
+            p,
+            byte,
+            inner.contains(p) and not _rest.contains(p) and span.has(byte),
+          ),
         )
       }
     }
@@ -73,7 +78,7 @@ fn Ledger.follow_node(edit self, node: Size, span: Span, change: Change) {
   proved require @is_sound() and node < @node_count() and span.start < span.end
   proved require @lags_behind(node, @pools_of_node[node], span, change)
   proved require every byte in span.start..span.end { @is_free_but_for(node, node, byte) }
-  claim @is_valid() and @has_same_teams(old self)
+  claim @is_valid() and @has_same_teams(old self) and @has_same_pools(old self)
   claim @has_same_free_bytes(old self) and @keeps_records(old self)
 
   own = @pools_of_node[node]
@@ -107,10 +112,16 @@ fn Ledger.follow(edit self, affected: PoolSet, others: PoolSet, span: Span, chan
     invariant every run in runs { (old self).is_clear(run, affected, others, span.start, at) }
     invariant every pool in 0..@pools.size {
       every byte: Size {
-        @common_has(pool, byte) == (old self).updated(
+        @shows(
           pool,
           byte,
-          affected.contains(pool) and span.start <= byte < at and not is_running(runs, pool, byte),
+          (old self).updated(
+            pool,
+            byte,
+            affected.contains(pool)
+              and span.start <= byte < at
+              and not is_running(runs, pool, byte),
+          ),
         )
       }
     }
@@ -188,10 +199,14 @@ inline fn Ledger.end_runs(edit self, edit runs: [Run], clear: PoolSet, end: Size
 
   claim every pool in 0..@pools.size {
     every byte: Size {
-      @common_has(pool, byte) == (old self).updated(
+      @shows(
         pool,
         byte,
-        byte < end and not clear.contains(pool) and is_running(old runs, pool, byte),
+        (old self).updated(
+          pool,
+          byte,
+          byte < end and not clear.contains(pool) and is_running(old runs, pool, byte),
+        ),
       )
     }
   }
@@ -199,10 +214,14 @@ inline fn Ledger.end_runs(edit self, edit runs: [Run], clear: PoolSet, end: Size
   for at in 0..runs.size {
     invariant every pool in 0..@pools.size {
       every byte: Size {
-        @common_has(pool, byte) == (old self).updated(
+        @shows(
           pool,
           byte,
-          byte < end and not clear.contains(pool) and is_running((old runs)[..at], pool, byte),
+          (old self).updated(
+            pool,
+            byte,
+            byte < end and not clear.contains(pool) and is_running((old runs)[..at], pool, byte),
+          ),
         )
       }
     }
@@ -212,7 +231,7 @@ inline fn Ledger.end_runs(edit self, edit runs: [Run], clear: PoolSet, end: Size
 
     prove every pool in 0..@pools.size {
       every byte: Size {
-        not run.pools.contains(pool) or @common_has(pool, byte) == (old self).common_has(pool, byte)
+        not run.pools.contains(pool) or @shows(pool, byte, (old self).common_has(pool, byte))
       }
     }
 
@@ -288,10 +307,14 @@ fn Ledger.update_all(edit self, pools: PoolSet, span: Span, change: Change) {
       and every p: Int { pools.contains(p) or not _rest.contains(p) }
     invariant every p in 0..@pools.size {
       every byte: Size {
-        @common_has(p, byte) == (old self).updated(
+        @shows(
           p,
           byte,
-          pools.contains(p) and not _rest.contains(p) and span.has(byte),
+          (old self).updated(
+            p,
+            byte,
+            pools.contains(p) and not _rest.contains(p) and span.has(byte),
+          ),
         )
       }
     }
@@ -311,11 +334,11 @@ fn Ledger.update_all(edit self, pools: PoolSet, span: Span, change: Change) {
       :freed => @regain(pool, @known_part(pool, span))
     }
 
-    prove has_changed or every byte in span.start..span.end {
-      not (old self).common_has(pool, byte) and not (old self).is_common(pool, byte)
-    }
-
     if not has_changed and span.end <= @horizons[pool] {
+      prove every byte in span.start..span.end {
+        not (old self).common_has(pool, byte) and not (old self).is_common(pool, byte)
+      }
+
       unchanged = unchanged.union(@pools[pool].outer)
     }
   }
@@ -324,14 +347,18 @@ fn Ledger.update_all(edit self, pools: PoolSet, span: Span, change: Change) {
 // Adds to a pool's common holes the parts of a span that are free in all its members' lists.
 // Returns false only if there were none.
 simd fn Ledger.regain(edit self, pool: PoolNumber, span: Span) -> Bool {
-  proved require @is_sound() and pool < @pools.size and span.end <= @largest_region
+  proved require @is_sound() and @all_pools.contains(pool)
+  proved require span.end <= min(@largest_region, @horizons[pool])
   proved require every byte in span.start..span.end { not @common_has(pool, byte) }
   claim @differs_only_in_commons(old self)
   claim every p in 0..@pools.size {
     every byte: Size {
-      @common_has(p, byte)
-        == ((old self).common_has(p, byte)
-          or (p == pool and span.has(byte) and (old self).members_have(pool, byte)))
+      @shows(
+        p,
+        byte,
+        (old self).common_has(p, byte)
+          or (p == pool and span.has(byte) and (old self).members_have(pool, byte)),
+      )
     }
   }
 
@@ -345,7 +372,7 @@ simd fn Ledger.regain(edit self, pool: PoolNumber, span: Span) -> Bool {
   members = @teams.members[@pools[pool].team]
   var common = span, agreed = 0, turn = 0, lookups = 0, has_regained = false
   while common.start < span.end {
-    invariant @differs_only_in_commons(old self)
+    invariant @differs_only_in_commons(old self) and span.end <= @horizons[pool]
     invariant span.start <= common.start
       and common.end <= span.end
       and (common.start < common.end or common.start >= span.end)
@@ -357,12 +384,15 @@ simd fn Ledger.regain(edit self, pool: PoolNumber, span: Span) -> Bool {
 
     invariant every p in 0..@pools.size {
       every byte: Size {
-        @common_has(p, byte)
-          == ((old self).common_has(p, byte)
+        @shows(
+          p,
+          byte,
+          (old self).common_has(p, byte)
             or (p == pool
               and span.has(byte)
               and byte < common.start
-              and (old self).members_have(pool, byte)))
+              and (old self).members_have(pool, byte)),
+        )
       }
     }
 

@@ -106,6 +106,7 @@ fn Ledger.charge_pool(edit self, pool: PoolNumber, lookups: Int) {
   claim @is_valid() and @has_same_teams(old self)
   claim @has_same_free_bytes(old self) and @keeps_records(old self)
 
+  if not @all_pools.has(pool) { return }
   @accounts[pool].credit -= lookups
   debt = -@accounts[pool].credit
   if debt <= @accounts[pool].price { return }
@@ -117,33 +118,63 @@ fn Ledger.charge_pool(edit self, pool: PoolNumber, lookups: Int) {
 // Moves a pool's blocks into its members' lists, where its team's later blocks will go too. The
 // pool keeps its number, but has no blocks and no nodes.
 fn Ledger.give_up(edit self, pool: PoolNumber) {
-  proved require @is_valid() and pool < @pools.size
+  proved require @is_valid() and @all_pools.contains(pool)
   claim @is_valid() and @has_same_teams(old self)
   claim @has_same_free_bytes(old self) and @keeps_records(old self)
 
-  @lower_horizon(pool, 0)
+  if @horizons[pool] > 0 { @lower_horizon(pool, 0) }
+  proof same_truth(self, old self)
+  spec before = self
   stretches = used_stretches(@lists[@list_of(pool)], @largest_region)
   team = @pools[pool].team
   var gone = PoolSet()
   gone.add(pool)
   for at in 0..@teams.members[team].size {
+    invariant @differs_only_in_nodes(before)
+    invariant every node in 0..@node_count() {
+      is_done = @teams.members[team][..at].has(node)
+      (every p: Int {
+        @is_in(node, p) == (before.is_in(node, p) and not (is_done and p == pool))
+      })
+        and every byte: Size {
+          @list_has(node, byte)
+            == (before.list_has(node, byte) and not (is_done and covers(stretches, byte)))
+        }
+    }
+
     member = @teams.members[team][at]
     remove_all(edit @lists[member], edit @floors[member], stretches)
     @pools_of_node[member] = @pools_of_node[member].without(gone)
   }
 
-  for edit other in @pools {
-    other.neighbors = other.neighbors.without(gone)
-    (other.inner, other.outer) = (other.inner.without(gone), other.outer.without(gone))
-  }
-
+  @pools = @pools.map(other => other.without(gone))
   @pools[pool] = Pool { team }
   @all_pools = @all_pools.without(gone)
   @lists[@list_of(pool)] = FreeList(@largest_region)
   @pool_of_team[team] = none
   @ceilings[pool] = 0
   @pools_ceiling = @ceilings.max() else 0
-  for other in @all_pools.iter() { @find_floor(other) }
+  prove @is_laid_out()
+  spec emptied = self
+  for other in 0..@pools.size {
+    invariant @is_resurveyed(emptied) and @pool_floors.size == @pools.size
+    invariant every p in 0..other {
+      every node in 0..@floors.size { not @is_in(node, p) or @pool_floors[p] <= @floors[node] }
+    }
+
+    @find_floor(other)
+  }
+
+  proof pool_was_given_up(self, before, pool)
+}
+
+fn Pool.without(self, gone: PoolSet) -> Pool {
+  Pool {
+    team: @team,
+    neighbors: @neighbors.without(gone),
+    inner: @inner.without(gone),
+    outer: @outer.without(gone),
+  }
 }
 
 // Returns the stretches below `end` that aren't free in the list.

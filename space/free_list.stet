@@ -189,7 +189,9 @@ pub fn FreeList.is_free(self, span: Span) -> Bool {
 pub fn FreeList.first_used(self, place: Span) -> Span? {
   claim if place.start < place.end { (result is none) == @has_all(place) }
   claim if result is some(used) {
-    every byte in used.start..used.end { not @has(byte) }
+    place.start <= used.start <= used.end
+      and (every byte in place.start..used.start { @has(byte) })
+      and every byte in used.start..used.end { not @has(byte) }
   }
 
   hole = @hole_after(place.start)

@@ -231,16 +231,42 @@ fn Guide.highest_fit(
   unaligned = Request { ..request, alignment: 1 }
   var end = ceiling
   loop {
+    invariant @is_true_to(ledger, [node])
+    invariant every other: Size {
+      not (end < other + request.size <= ceiling and ledger.has_room(node, request, other))
+    }
+
     var was_misled = false
     highest = @places.highest_fit(request, end, edit was_misled)
     if was_misled { @places.trim(request) }
     place = request.at(try highest)
     effort.lookups += lists.size
 
+    prove every other: Size {
+      not (place.end < other + request.size <= end and ledger.has_room(node, request, other))
+    } by {
+      if ledger.has_room(node, request, other) { prove @places.has_room(request, other) }
+    }
+
     end = place.end
-    for list in lists {
+    for at, list in lists {
+      // No list moves the search past a place where the node has room.
+      invariant every other: Size {
+        not (end < other + request.size <= ceiling and ledger.has_room(node, request, other))
+      }
+
+      invariant @is_true_to(ledger, [node]) and end <= place.end
+      invariant end < place.end or every done in lists[..at] { ledger.lists[done].has_all(place) }
+
       used = ledger.lists[list].whole_used(place) else continue
       _ = @places.exclude(used)
+      prove every other: Size {
+        if ledger.has_room(node, request, other) {
+          (every byte in other..other + request.size { all_have(ledger.lists, lists, byte) })
+            and ledger.lists[list].has_room(unaligned, other)
+        }
+      }
+
       lower = try ledger.lists[list].highest_fit(unaligned, place.end, edit was_misled)
       end = min(end, lower + request.size)
     }
@@ -251,7 +277,7 @@ fn Guide.highest_fit(
 
 // Follows the freeing of a span on these nodes.
 pub inline fn Guides.reopen(edit self, ledger: Ledger, nodes: [Size], span: Span) {
-  proved require ledger.is_valid() and is_ascending(nodes)
+  proved require ledger.is_valid() and is_ascending(nodes) and ledger.are_nodes(nodes)
   proved require span.start < span.end <= ledger.largest_region and @lag_behind(ledger, nodes, span)
   claim @are_true_to(ledger)
 
@@ -260,6 +286,11 @@ pub inline fn Guides.reopen(edit self, ledger: Ledger, nodes: [Size], span: Span
 }
 
 fn Guides.reopen_for_nodes(edit self, ledger: Ledger, nodes: [Size], span: Span) {
+  proved require ledger.is_valid() and is_ascending(nodes) and ledger.are_nodes(nodes)
+  proved require span.start < span.end <= ledger.largest_region
+    and @lag_for_nodes(ledger, nodes, span)
+  claim @are_true_for_nodes(ledger) and identical(self, Guides { ..old self, by_node: @by_node })
+
   // A huge team's block mustn't cost a look at each member, for the sake of a few guides.
   guided = if @by_node.size < nodes.size {
     @by_node.keys().filter(node => contains(nodes, [node]))
@@ -267,7 +298,9 @@ fn Guides.reopen_for_nodes(edit self, ledger: Ledger, nodes: [Size], span: Span)
     copy nodes
   }
 
-  for node in guided {
+  for at, node in guided {
+    invariant @lag_for_nodes(ledger, guided[at..], span)
+
     edit guide = @by_node.get(node) else continue
     guide.reopen(ledger, [node], span)
     if guide.idle_frees > guide.longest_search { _ = @by_node.swap_remove(node) }
@@ -275,9 +308,14 @@ fn Guides.reopen_for_nodes(edit self, ledger: Ledger, nodes: [Size], span: Span)
 }
 
 fn Guides.reopen_for_teams(edit self, ledger: Ledger, nodes: [Size], span: Span) {
+  proved require ledger.is_valid() and is_ascending(nodes)
+  proved require span.start < span.end <= ledger.largest_region
+    and @lag_for_teams(ledger, nodes, span)
+  claim @are_true_for_teams(ledger) and identical(@by_node, old @by_node)
+
   teams = @teams_with(ledger, nodes)
   for at, team in teams {
-    invariant @lag_behind(ledger, nodes, span)
+    invariant @lag_for_teams(ledger, nodes, span)
     invariant every other, guide in @by_team {
       teams[at..].has(other) or guide.is_true_to(ledger, ledger.teams.members[other])
     }
@@ -323,18 +361,38 @@ fn Guides.teams_with(self, ledger: Ledger, nodes: [Size]) -> List<Size> {
 
 // The rest is only for proofs.
 
-// Each guide has all its team's common holes, and can be found from each member.
+// Each guide has all that's free for its team or its node, and a team's can be found from each
+// member.
 pub spec fn Guides.are_true_to(self, ledger: Ledger) -> Bool {
+  @are_true_for_teams(ledger) and @are_true_for_nodes(ledger)
+}
+
+spec fn Guides.are_true_for_teams(self, ledger: Ledger) -> Bool {
   @are_listed(ledger)
     and every team, guide in @by_team { guide.is_true_to(ledger, ledger.teams.members[team]) }
 }
 
-// The same, except that the guides of these nodes' teams may lack this span.
+spec fn Guides.are_true_for_nodes(self, ledger: Ledger) -> Bool {
+  every node, guide in @by_node { guide.is_true_to(ledger, [node]) }
+}
+
+// The same, except that the guides of these nodes and their teams may lack this span.
 pub spec fn Guides.lag_behind(self, ledger: Ledger, nodes: [Size], span: Span) -> Bool {
+  @lag_for_teams(ledger, nodes, span) and @lag_for_nodes(ledger, nodes, span)
+}
+
+spec fn Guides.lag_for_teams(self, ledger: Ledger, nodes: [Size], span: Span) -> Bool {
   @are_listed(ledger) and every team, guide in @by_team {
     guide.is_true_but_for(span, ledger, ledger.teams.members[team])
       and (guide.is_true_to(ledger, ledger.teams.members[team])
         or any node in nodes { ledger.is_member(team, node) })
+  }
+}
+
+spec fn Guides.lag_for_nodes(self, ledger: Ledger, nodes: [Size], span: Span) -> Bool {
+  every node, guide in @by_node {
+    guide.is_true_but_for(span, ledger, [node])
+      and (guide.is_true_to(ledger, [node]) or nodes.has(node))
   }
 }
 
@@ -377,6 +435,14 @@ pub proof fn span_was_freed(
   span: Span,
 ) {
   require guides.are_true_to(before), ledger.largest_region == before.largest_region
-  require ledger.teams.members == before.teams.members, ledger.has_freed(before, nodes, span)
+  require ledger.teams.members == before.teams.members
+  require every node: Size {
+    every byte: Size {
+      before.is_free(node, byte)
+        or not ledger.is_free(node, byte)
+        or (nodes.has(node) and span.has(byte))
+    }
+  }
+
   claim guides.lag_behind(ledger, nodes, span)
 }

@@ -19,17 +19,31 @@ const floors_per_lookup = 8
 
 // Credits the pools whose common holes a search wanted, and raises the horizons that it passed.
 pub inline fn Ledger.keep_up(edit self, effort: Effort) {
+  proved require @is_valid()
+  claim @is_valid() and @has_same_teams(old self)
+  claim @has_same_free_bytes(old self) and @keeps_records(old self)
+
   for pool in effort.wanted.intersection(@all_pools).iter() {
+    invariant @is_valid() and @is_resurveyed(old self)
+    invariant every p: Int { @all_pools.contains(p) or not _rest.contains(p) }
+
     @keep_up_with(pool, effort.reach, effort.lookups)
   }
 }
 
 // The same, for a block that has grown where it is, up to `end`.
 pub fn Ledger.keep_up_with_growth(edit self, team: Size, end: Size) {
+  proved require @is_valid()
+  claim @is_valid() and @has_same_teams(old self)
+  claim @has_same_free_bytes(old self) and @keeps_records(old self)
+
   if @pool_of_team[team] is some(pool) { @keep_up_with(pool, end, 0) }
 }
 
 fn Ledger.keep_up_with(edit self, pool: PoolNumber, reach: Size, lookups: Int) {
+  proved require @is_valid() and @all_pools.contains(pool)
+  claim @is_valid() and @is_resurveyed(old self)
+
   member_count = @member_count(pool)
   edit allowance = @allowances[pool]
   allowance = max(allowance, min(allowance + credit_per_node * member_count, max_savings))
@@ -48,14 +62,38 @@ fn Ledger.keep_up_with(edit self, pool: PoolNumber, reach: Size, lookups: Int) {
 
 // Raises a horizon toward `goal`, but past no more than `most_stretches` that one list has in use.
 fn Ledger.survey(edit self, pool: PoolNumber, goal: Size, most_stretches: Int) {
+  proved require @is_valid() and @all_pools.contains(pool)
+  proved require @horizons[pool] < goal <= @largest_region
+  claim @is_valid() and @is_resurveyed(old self)
+
   var ahead = Span { start: @horizons[pool], end: goal }, lookups = 0
   @commons[pool].include(ahead)
-  for list in @lists_for(@teams.members[@pools[pool].team]) {
+  members = @teams.members[@pools[pool].team]
+  lists = @lists_for(members)
+  proof lists_say_what_is_free(old self, members, lists)
+  for at, list in lists {
+    invariant @keeps_all_but_commons(old self) and @horizons == old @horizons
+    invariant ahead.start == @horizons[pool] and ahead.start <= ahead.end <= goal
+    invariant every p in 0..@pools.size { p == pool or identical(@commons[p], old @commons[p]) }
+    invariant every byte in 0..ahead.end {
+      @commons[pool].has(byte)
+        == if byte < ahead.start {
+          (old self).is_common(pool, byte)
+        } else {
+          all_have(@lists, lists[..at], byte)
+        }
+    }
+
     ahead.end = narrow(edit @commons[pool], @lists[list], ahead, most_stretches, edit lookups)
   }
 
   _ = @commons[pool].exclude(Span { start: ahead.end, end: goal })
   @horizons[pool] = ahead.end
+  proof same_truth(self, old self)
+  prove every byte: Size {
+    (old self).is_common(pool, byte) == (old self).is_free_on_all(members, byte)
+  }
+
   @find_floor(pool)
   @allowances[pool] += lookups
 }
@@ -68,13 +106,25 @@ fn narrow(
   most_stretches: Int,
   edit lookups: Int,
 ) -> Size {
+  proved require span.start <= span.end
+  claim common.limit() == (old common).limit() and span.start <= result <= span.end
+  claim every byte in 0..result {
+    common.has(byte) == ((old common).has(byte) and (byte < span.start or list.has(byte)))
+  }
+
   var at = span.start
   for _ in 0..most_stretches {
+    invariant common.limit() == (old common).limit() and span.start <= at <= span.end
+    invariant every byte: Size {
+      common.has(byte)
+        == ((old common).has(byte) and (list.has(byte) or not span.start <= byte < at))
+    }
+
+    if at == span.end { break }
     lookups += 1
     used = list.first_used(Span { ..span, start: at }) else return span.end
-    _ = common.exclude(used)
-    if used.end >= span.end { return span.end }
-    at = used.end
+    at = min(used.end, span.end)
+    _ = common.exclude(Span { ..used, end: at })
   }
 
   at
@@ -82,8 +132,19 @@ fn narrow(
 
 // Returns those of the pools whose horizons are above this offset.
 inline fn Ledger.reaching(self, pools: PoolSet, offset: Size) -> PoolSet {
+  claim every pool: Int {
+    result.contains(pool) == (pools.contains(pool) and @knows(pool, offset))
+  }
+
   var short = PoolSet()
   for pool in pools.iter() {
+    invariant every p: Int {
+      (pools.contains(p) or not _rest.contains(p))
+        and (_rest.contains(p) and not short.contains(p)
+          or not _rest.contains(p)
+            and short.contains(p) == (pools.contains(p) and not @knows(p, offset)))
+    }
+
     if @horizons[pool] <= offset { short.add(pool) }
   }
 
@@ -93,6 +154,9 @@ inline fn Ledger.reaching(self, pools: PoolSet, offset: Size) -> PoolSet {
 // Charges a pool for following a change up to `at`, and returns whether it has to follow it
 // further.
 inline fn Ledger.spend(edit self, pool: PoolNumber, at: Size, lookups: Int) -> Bool {
+  proved require @has_commons()
+  claim @has_only_forgotten(old self) and result == @knows(pool, at)
+
   if @horizons[pool] <= at { return false }
   @allowances[pool] -= lookups
   if @allowances[pool] >= 0 { return true }
@@ -102,8 +166,17 @@ inline fn Ledger.spend(edit self, pool: PoolNumber, at: Size, lookups: Int) -> B
 
 // The same for several pools, of which one may have to follow it further.
 fn Ledger.spend_all(edit self, pools: PoolSet, at: Size, lookups: Int) -> Bool {
+  proved require @has_commons()
+  claim @has_only_forgotten(old self)
+  claim result or every pool: Int { not (pools.contains(pool) and @knows(pool, at)) }
+
   var is_wanted = false
   for pool in pools.iter() {
+    invariant @has_only_forgotten(old self)
+    invariant is_wanted or every p: Int {
+      _rest.contains(p) or not (pools.contains(p) and @knows(p, at))
+    }
+
     if @spend(pool, at, lookups) { is_wanted = true }
   }
 
@@ -111,6 +184,9 @@ fn Ledger.spend_all(edit self, pools: PoolSet, at: Size, lookups: Int) -> Bool {
 }
 
 fn Ledger.lower_horizon(edit self, pool: PoolNumber, horizon: Size) {
+  proved require @has_commons() and pool < @pools.size and horizon < @horizons[pool]
+  claim @has_only_forgotten(old self) and @horizons[pool] == horizon
+
   _ = @commons[pool].exclude(Span { start: horizon, end: @horizons[pool] })
   (@horizons[pool], @allowances[pool]) = (horizon, opening_allowance)
 }

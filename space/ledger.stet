@@ -91,6 +91,7 @@ pub fn Ledger.add_team(edit self, members: [Size]) -> Size {
 fn Ledger.add_pool(edit self, pool: PoolNumber, team: Size, members: [Size]) {
   proved require @is_valid() and pool == @pools.size
   proved require team < @teams.members.size and members == @teams.members[team]
+  proved require @pool_of_team[team] is none
   claim @is_valid() and @node_count() == (old self).node_count() and identical(@teams, old @teams)
   claim @has_same_free_bytes(old self)
   claim every node: Size {
@@ -190,6 +191,13 @@ fn Ledger.lowest_floor(self, nodes: [Size]) -> Size {
 }
 
 fn Ledger.find_floor(edit self, pool: PoolNumber) {
+  proved require @is_laid_out()
+  claim identical(self, Ledger { ..old self, pool_floors: @pool_floors })
+  claim @pool_floors == (old @pool_floors).with_item_at(pool, @pool_floors[pool])
+  claim every node in 0..@floors.size {
+    not @is_in(node, pool) or @pool_floors[pool] <= @floors[node]
+  }
+
   @pool_floors[pool] = @lowest_floor(@teams.members[@pools[pool].team])
 }
 
@@ -259,11 +267,20 @@ pub fn Ledger.lowest_fit(self, team: Size, request: Request, edit effort: Effort
 
   pool = @pool_of_team[team] else return @lowest_fit_in(span.everywhere, team, request, edit effort)
   horizon = @horizons[pool]
-  var found = @commons[pool].lowest_fit(request, 0, edit effort.was_misled)
-  if found is none and horizon < @largest_region {
+  prove every byte in 0..horizon { @commons[pool].has(byte) == @is_free_on_all(members, byte) }
+  prove every offset in 0..=horizon - request.size {
+    @commons[pool].has_room(request, offset) == @has_room_on_all(members, request, offset)
+  }
+
+  listed = @commons[pool].lowest_fit(request, 0, edit effort.was_misled)
+  found = if listed is some(offset) and offset + request.size <= horizon {
+    listed
+  } else if horizon < @largest_region {
     // The block may start below the horizon, so long as it ends above it.
     start = max(horizon - request.size, 0) & ~(request.alignment - 1)
-    found = @lowest_fit_in(Span { start, end: @largest_region }, team, request, edit effort)
+    @lowest_fit_in(Span { start, end: @largest_region }, team, request, edit effort)
+  } else {
+    none
   }
 
   effort.wanted.add(pool)
@@ -423,6 +440,7 @@ pub fn Ledger.take_for_team(edit self, team: Size, span: Span) {
   spec members = old @teams.members[team]
   proved require @is_valid() and team < @teams.members.size
   proved require every byte in span.start..span.end { @is_free_on_all(members, byte) }
+  claim @has_same_pools(old self)
   claim @is_valid() and @has_same_teams(old self) and @has_taken(old self, members, span)
   claim every node in members {
     every byte in span.start..span.end { @has_for(team, node, byte) }
@@ -432,6 +450,7 @@ pub fn Ledger.take_for_team(edit self, team: Size, span: Span) {
     for at in 0..@teams.members[team].size {
       invariant @is_valid()
         and @has_same_teams(old self)
+        and @has_same_pools(old self)
         and @has_taken(old self, members[..at], span)
       invariant @pool_of_team[team] is none and every node in members[..at] {
         every byte in span.start..span.end { @has_own(node, byte) }
@@ -462,12 +481,14 @@ pub fn Ledger.free_for_team(edit self, team: Size, span: Span) {
     every byte in span.start..span.end { @has_for(team, node, byte) }
   }
 
+  claim @has_same_pools(old self)
   claim @is_valid() and @has_same_teams(old self) and @has_freed(old self, members, span)
 
   pool = @pool_of_team[team] else {
     for at in 0..@teams.members[team].size {
       invariant @is_valid()
         and @has_same_teams(old self)
+        and @has_same_pools(old self)
         and @has_freed(old self, members[..at], span)
 
       @free_for_node(@teams.members[team][at], span)
@@ -490,14 +511,51 @@ pub fn Ledger.free_for_team(edit self, team: Size, span: Span) {
 
 // Passes a span that one team has taken to another, on whose other members it has to be free.
 pub fn Ledger.hand_over(edit self, from: Size, to: Size, span: Span) {
+  spec givers = old @teams.members[from]
+  spec takers = old @teams.members[to]
+  proved require @is_valid() and max(from, to) < @teams.members.size and span.start < span.end
+  proved require every node in givers {
+    every byte in span.start..span.end { @has_for(from, node, byte) }
+  }
+
+  proved require every node in takers {
+    givers.has(node) or every byte in span.start..span.end { @is_free(node, byte) }
+  }
+
+  claim @is_valid() and @has_same_teams(old self) and @has_passed(old self, givers, takers, span)
+  claim every node in takers {
+    every byte in span.start..span.end { @has_for(to, node, byte) }
+  }
+
   // A pool that meets both teams has none of the span in common, before or after. Its horizon is
   // lowered for the moment, or it would regain every hole in the span only to lose them all again.
   spared = @reaching(@pools_meeting(from).intersection(@pools_meeting(to)), span.start)
   horizons = copy @horizons
-  for pool in spared.iter() { @horizons[pool] = 0 }
+  for pool in spared.iter() {
+    invariant @horizons.size == horizons.size and every p in 0..horizons.size {
+      (spared.contains(p) or not _rest.contains(p))
+        and @horizons[p]
+          == if spared.contains(p) and not _rest.contains(p) { 0 } else { horizons[p] }
+    }
+
+    @horizons[pool] = 0
+  }
+
+  proof same_truth(self, old self)
   @free_for_team(from, span)
   @take_for_team(to, span)
+  spec passed = self
+  prove @has_passed(old self, givers, takers, span)
+  prove every p in 0..@pools.size {
+    every byte: Size {
+      not spared.contains(p) or passed.is_common(p, byte) == (old self).is_common(p, byte)
+    }
+  }
+
   for pool in spared.iter() {
+    invariant @is_valid() and @is_resurveyed(passed) and identical(@commons, passed.commons)
+    invariant every p: Int { spared.contains(p) or not _rest.contains(p) }
+
     @horizons[pool] = horizons[pool]
     if @pool_floors[pool] == span.start { @find_floor(pool) }
   }
@@ -505,6 +563,11 @@ pub fn Ledger.hand_over(edit self, from: Size, to: Size, span: Span) {
 
 // Returns the pools that have one of the team's members.
 fn Ledger.pools_meeting(self, team: Size) -> PoolSet {
+  proved require @is_valid() and team < @teams.members.size
+  claim every pool: Int {
+    result.contains(pool) == any node in @teams.members[team] { @is_in(node, pool) }
+  }
+
   if @pool_of_team[team] is some(pool) { return @pools[pool].neighbors }
   @pools_of(@teams.members[team])
 }
@@ -513,6 +576,7 @@ fn Ledger.pools_meeting(self, team: Size) -> PoolSet {
 pub fn Ledger.take_for_node(edit self, node: Size, span: Span) {
   proved require @is_valid() and node < @node_count()
   proved require every byte in span.start..span.end { @is_free(node, byte) }
+  claim @has_same_pools(old self)
   claim @is_valid() and @has_same_teams(old self) and @has_taken(old self, [node], span)
   claim every byte in span.start..span.end { @has_own(node, byte) }
 
@@ -526,6 +590,7 @@ pub fn Ledger.take_for_node(edit self, node: Size, span: Span) {
 pub fn Ledger.free_for_node(edit self, node: Size, span: Span) {
   proved require @is_valid() and node < @node_count() and span.start < span.end
   proved require every byte in span.start..span.end { @has_own(node, byte) }
+  claim @has_same_pools(old self)
   claim @is_valid() and @has_same_teams(old self) and @has_freed(old self, [node], span)
 
   prove @has_own(node, span.end - 1)

@@ -84,7 +84,7 @@ test "common holes stay exact, and giving up a pool changes no node's holes" (se
 
     churn(edit ledger, edit live, edit rng)
     before = ledger.all_holes()
-    for pool in 0..ledger.pool_count() {
+    for pool in ledger.all_pools.iter() {
       if rng.chance(0.5) { ledger.give_up(pool) }
     }
 

@@ -3,24 +3,59 @@
 
 part of ledger
 
+// Whether all that differs is the pools' common holes, and horizons that have fallen.
 spec fn Ledger.differs_only_in_commons(self, before: Ledger) -> Bool {
+  @keeps_all_but_commons(before)
+    and @has_same_pools(before)
+    and every pool in 0..@horizons.size { @horizons[pool] <= before.horizons[pool] }
+}
+
+spec fn Ledger.keeps_all_but_commons(self, before: Ledger) -> Bool {
   identical(self, Ledger {
     ..before,
     commons: @commons,
     horizons: @horizons,
     allowances: @allowances,
-  })
-    and @commons.size == before.commons.size
+  }) and @has_commons()
+}
+
+// Whether each pool has a horizon, and a list that could have any common hole.
+spec fn Ledger.has_commons(self) -> Bool {
+  @pools.size == @commons.size == @horizons.size
     and every common in @commons { common.limit() >= @largest_region }
 }
 
 spec fn Ledger.differs_only_in_nodes(self, before: Ledger) -> Bool {
-  identical(self, Ledger { ..before, lists: @lists, floors: @floors })
+  identical(self, Ledger {
+    ..before,
+    lists: @lists,
+    floors: @floors,
+    pools_of_node: @pools_of_node,
+  })
+    and @node_count() == before.node_count()
     and @lists.size == before.lists.size
     and @floors.size == before.floors.size
     and @has_true_floors()
     and (every list in 0..@lists.size { @lists[list].limit() == before.lists[list].limit() })
     and every list in @node_count()..@lists.size { identical(@lists[list], before.lists[list]) }
+}
+
+// Whether all that differs is how much the pools know of their members.
+spec fn Ledger.is_resurveyed(self, before: Ledger) -> Bool {
+  identical(self, Ledger {
+    ..before,
+    commons: @commons,
+    horizons: @horizons,
+    allowances: @allowances,
+    pool_floors: @pool_floors,
+  })
+}
+
+// Whether all that differs is that some horizons have fallen.
+spec fn Ledger.has_only_forgotten(self, before: Ledger) -> Bool {
+  @differs_only_in_commons(before) and every pool in 0..@pools.size {
+    every byte: Size { @shows(pool, byte, before.common_has(pool, byte)) }
+  }
 }
 
 // Whether a pool's common holes should have a byte, if it has been updated or if it hasn't.
@@ -32,7 +67,7 @@ spec fn Ledger.updated(self, pool: Int, byte: Int, is_done: Bool) -> Bool {
 spec fn Ledger.is_updated(self, before: Ledger, pools: PoolSet, span: Span) -> Bool {
   every pool in 0..@pools.size {
     every byte: Size {
-      @common_has(pool, byte) == before.updated(pool, byte, pools.contains(pool) and span.has(byte))
+      @shows(pool, byte, before.updated(pool, byte, pools.contains(pool) and span.has(byte)))
     }
   }
 }
@@ -52,12 +87,15 @@ spec fn Ledger.lags_behind(self, list: Int, affected: PoolSet, span: Span, chang
     and (every byte in span.start..span.end { @list_has(list, byte) == (change is :freed) })
     and every pool in 0..@pools.size {
       every byte: Size {
-        @common_has(pool, byte)
-          == if affected.contains(pool) and span.has(byte) {
+        @shows(
+          pool,
+          byte,
+          if affected.contains(pool) and span.has(byte) {
             change is :taken and @is_common_but_for(list, pool, byte)
           } else {
             @is_common(pool, byte)
-          }
+          },
+        )
       }
     }
 }
@@ -78,7 +116,7 @@ spec fn Ledger.no_pool_blocks(self, pool: Int, byte: Int) -> Bool {
 spec fn Ledger.is_pending(self, pools: PoolSet, pool: Int, byte: Int, change: Change) -> Bool {
   0 <= pool < @pools.size and match change {
     :taken => not @is_common(pool, byte)
-      and (@common_has(pool, byte) or every outer in 0..@pools.size {
+      and (@shows(pool, byte, true) or every outer in 0..@pools.size {
         not (pools.contains(outer)
           and @pools[pool].outer.contains(outer)
           and @common_has(outer, byte))
@@ -90,7 +128,7 @@ spec fn Ledger.is_pending(self, pools: PoolSet, pool: Int, byte: Int, change: Ch
 spec fn Ledger.can_update(self, pools: PoolSet, span: Span, change: Change) -> Bool {
   span.end <= @largest_region and every pool: Int {
     if pools.contains(pool) {
-      pool < @pools.size
+      @all_pools.contains(pool)
         and every byte in span.start..span.end { @is_pending(pools, pool, byte, change) }
     }
   }
@@ -106,7 +144,7 @@ spec fn Ledger.can_follow(
 ) -> Bool {
   span.start <= span.end <= @largest_region and every pool: Int {
     if affected.contains(pool) {
-      pool < @pools.size and every byte in span.start..span.end {
+      @all_pools.contains(pool) and every byte in span.start..span.end {
         if @is_blocked(pool, others, byte) {
           not @common_has(pool, byte) and not @is_common(pool, byte)
         } else {
@@ -157,7 +195,7 @@ spec fn Ledger.is_clear(
 
 // What's truly common doesn't depend on the lists that record it.
 proof fn same_truth(ledger: Ledger, before: Ledger) {
-  require before.is_sound(), ledger.differs_only_in_commons(before)
+  require before.is_sound(), ledger.keeps_all_but_commons(before)
   claim ledger.is_sound()
   claim every pool: Int {
     every byte: Int {
@@ -191,8 +229,7 @@ proof fn runs_can_end(
   require every run in runs { before.is_clear(run, affected, others, span.start, end) }
   require every pool in 0..ledger.pools.size {
     every byte: Size {
-      not is_running(runs, pool, byte)
-        or ledger.common_has(pool, byte) == before.common_has(pool, byte)
+      not is_running(runs, pool, byte) or ledger.shows(pool, byte, before.common_has(pool, byte))
     }
   }
 
@@ -221,13 +258,14 @@ proof fn inner_pools_follow(ledger: Ledger, owner: Size, span: Span, change: Cha
         and ledger.pools[owner].neighbors.contains(pool)
         and every byte in span.start..span.end {
           ledger.is_common(pool, byte) == (change is :freed)
-            and ledger.common_has(pool, byte) == (change is :taken)
+            and ledger.shows(pool, byte, change is :taken)
         }
     }
   }
 
   prove every pool in 0..ledger.pools.size {
     ledger.is_in(ledger.teams.members[ledger.pools[pool].team][0], pool)
+      == ledger.all_pools.contains(pool)
   }
 }
 
@@ -253,7 +291,7 @@ proof fn only_others_can_block(
   require every pool: Int { touched.contains(pool) == ledger.depends_on(pool, list) }
   require every pool: Int { touched.contains(pool) or not affected.contains(pool) }
   require every pool: Int {
-    others.contains(pool) == (0 <= pool < ledger.pools.size and not touched.contains(pool))
+    others.contains(pool) == (ledger.all_pools.contains(pool) and not touched.contains(pool))
   }
 
   require every node in 0..node_count {

@@ -102,6 +102,18 @@ pub spec fn Ledger.has_freed(self, before: Ledger, nodes: [Size], span: Span) ->
   }
 }
 
+// Whether the span has passed from some nodes to others, and no other byte has changed hands.
+pub spec fn Ledger.has_passed(self, before: Ledger, from: [Size], to: [Size], span: Span) -> Bool {
+  every node: Size {
+    every byte: Size {
+      was_given = from.has(node) and span.has(byte)
+      (was_given or @keeps_record(before, node, byte))
+        and @is_free(node, byte)
+          == ((was_given or before.is_free(node, byte)) and not (to.has(node) and span.has(byte)))
+    }
+  }
+}
+
 // A team may have lost its pool, but none has gained one.
 pub spec fn Ledger.has_same_teams(self, before: Ledger) -> Bool {
   identical(@teams, before.teams)
@@ -139,8 +151,18 @@ spec fn Ledger.pool_has(self, pool: Int, byte: Int) -> Bool {
   @list_has(@node_count() + pool, byte)
 }
 
+// Whether the byte is below the pool's horizon. Its list of common holes says nothing of the rest.
+spec fn Ledger.knows(self, pool: Int, byte: Int) -> Bool {
+  0 <= pool < @horizons.size and byte < @horizons[pool]
+}
+
 spec fn Ledger.common_has(self, pool: Int, byte: Int) -> Bool {
-  0 <= pool < @commons.size and @commons[pool].has(byte)
+  @knows(pool, byte) and pool < @commons.size and @commons[pool].has(byte)
+}
+
+// Whether the pool lists the byte as common or not, as given, unless it's past the horizon.
+spec fn Ledger.shows(self, pool: Int, byte: Int, is_common: Bool) -> Bool {
+  @common_has(pool, byte) == (is_common and @knows(pool, byte))
 }
 
 pub spec fn Ledger.is_in(self, node: Int, pool: Int) -> Bool {
@@ -159,22 +181,28 @@ spec fn Ledger.is_common(self, pool: Int, byte: Int) -> Bool {
   every node in 0..@node_count() { not @is_in(node, pool) or @is_free(node, byte) }
 }
 
-// The lists have the right sizes, and each pool has just its team's nodes.
+// The lists have the right sizes, and each pool has just its team's nodes, until it's given up.
 spec fn Ledger.is_laid_out(self) -> Bool {
   @lists.size == @node_count() + @pools.size
     and @floors.size == @node_count()
-    and @pools.size == @commons.size == @pool_floors.size == @ceilings.size
+    and @pools.size == @commons.size == @horizons.size == @pool_floors.size == @ceilings.size
     and @pool_of_team.size == @teams.members.size
-    and (every pool: Int { @all_pools.contains(pool) == (0 <= pool < @pools.size) })
+    and (every pool: Int { not @all_pools.contains(pool) or pool < @pools.size })
     and (every team in 0..@teams.members.size {
       @are_nodes(@teams.members[team])
         and (@pool_of_team[team] is not some(pool)
-          or (pool < @pools.size and @pools[pool].team == team))
+          or (pool < @pools.size and @all_pools.contains(pool) and @pools[pool].team == team))
     })
-    and (every pool in 0..@pools.size { @pools[pool].team < @teams.members.size })
+    and (every pool in 0..@pools.size {
+      @pools[pool].team < @teams.members.size
+        and (not @all_pools.contains(pool) or @pool_of_team[@pools[pool].team] == pool)
+    })
     and every node: Size {
       every pool: Int {
-        @is_in(node, pool) == (0 <= pool < @pools.size and @is_member(@pools[pool].team, node))
+        @is_in(node, pool)
+          == (0 <= pool < @pools.size
+            and @all_pools.contains(pool)
+            and @is_member(@pools[pool].team, node))
       }
     }
 }
@@ -189,7 +217,8 @@ spec fn Ledger.has_true_neighbors(self) -> Bool {
 spec fn Ledger.has_true_nests(self) -> Bool {
   every pool in 0..@pools.size {
     every other: Int {
-      (not @pools[pool].inner.contains(other) or (other < @pools.size and @is_inside(other, pool)))
+      (not @pools[pool].inner.contains(other)
+          or (@all_pools.contains(other) and @is_inside(other, pool)))
         and (not @pools[pool].outer.contains(other)
           or (other < @pools.size and @is_inside(pool, other)))
     }
@@ -249,8 +278,18 @@ spec fn Ledger.has_true_ceilings(self) -> Bool {
 
 spec fn Ledger.has_true_commons(self) -> Bool {
   every pool in 0..@pools.size {
-    every byte: Size { @common_has(pool, byte) == @is_common(pool, byte) }
+    every byte: Size { @shows(pool, byte, @is_common(pool, byte)) }
   }
+}
+
+// Whether the same nodes are in the same pools, and a pool whose horizon was 0 hasn't been touched.
+spec fn Ledger.has_same_pools(self, before: Ledger) -> Bool {
+  identical(@pools_of_node, before.pools_of_node)
+    and @horizons.size == before.horizons.size == @commons.size == before.commons.size
+    and every pool in 0..@horizons.size {
+      before.horizons[pool] > 0
+        or (@horizons[pool] == 0 and identical(@commons[pool], before.commons[pool]))
+    }
 }
 
 // Whether all that differs is how the lists keep their holes.
@@ -303,7 +342,7 @@ pub proof fn room_is_in_each_list(ledger: Ledger, node: Size, request: Request) 
 
 // How many nodes two pools share says whether they meet, and whether one is inside the other.
 proof fn count_shared_nodes(ledger: Ledger, pool: Size, other: Size) {
-  require ledger.is_laid_out(), pool < ledger.pools.size, other < ledger.pools.size
+  require ledger.is_laid_out(), ledger.all_pools.contains(pool), other < ledger.pools.size
 
   spec members = ledger.teams.members[ledger.pools[pool].team]
   spec others = ledger.teams.members[ledger.pools[other].team]
@@ -312,7 +351,92 @@ proof fn count_shared_nodes(ledger: Ledger, pool: Size, other: Size) {
     and ledger.meet(pool, other) == ledger.meet(other, pool)
   claim if count == members.size { ledger.is_inside(pool, other) }
   claim if count == others.size { ledger.is_inside(other, pool) }
+  claim count == 0 or ledger.all_pools.contains(other)
 
   shared = members.filter(node => ledger.is_in(node, other))
   pigeonhole(shared, node => node, others)
+}
+
+// A pool's blocks are as much in the way once they're in its members' lists.
+proof fn pool_was_given_up(ledger: Ledger, before: Ledger, pool: Size) {
+  require before.is_valid(), before.all_pools.contains(pool), before.horizons[pool] == 0
+  require ledger.is_laid_out(), ledger.has_true_floors(), ledger.has_true_pool_floors()
+  require ledger.has_true_ceilings(), ledger.is_in_bounds(), ledger.pools.size == before.pools.size
+  require identical(ledger.teams, before.teams), ledger.node_count() == before.node_count()
+  require identical(ledger.commons, before.commons), ledger.horizons == before.horizons
+  require ledger.largest_region == before.largest_region
+  require ledger.pool_of_team == before.pool_of_team.with_item_at(before.pools[pool].team, none)
+  require every p: Int {
+    ledger.all_pools.contains(p) == (p != pool and before.all_pools.contains(p))
+  }
+
+  require every p in 0..ledger.pools.size {
+    (now, then) = (ledger.pools[p], before.pools[p])
+    now.team == then.team and every q: Int {
+      stays = p != pool and q != pool
+      now.neighbors.contains(q) == (stays and then.neighbors.contains(q))
+        and now.inner.contains(q) == (stays and then.inner.contains(q))
+        and now.outer.contains(q) == (stays and then.outer.contains(q))
+    }
+  }
+
+  require every node in 0..ledger.node_count() {
+    ledger.lists[node].limit() == before.lists[node].limit() and every byte: Size {
+      ledger.list_has(node, byte)
+        == (before.list_has(node, byte)
+          and (before.pool_has(pool, byte) or not before.is_in(node, pool)))
+    }
+  }
+
+  require every p in 0..ledger.pools.size {
+    every byte: Size {
+      ledger.pool_has(p, byte)
+        == if p == pool { byte < ledger.largest_region } else { before.pool_has(p, byte) }
+    }
+  }
+
+  claim ledger.is_valid() and ledger.has_same_free_bytes(before) and ledger.keeps_records(before)
+
+  prove every node: Size {
+    every p: Int {
+      ledger.is_in(node, p) == (p != pool and before.is_in(node, p))
+    }
+  }
+
+  prove ledger.has_same_free_bytes(before)
+  prove ledger.has_true_neighbors()
+  prove ledger.has_true_nests()
+  prove ledger.is_disjoint()
+  prove ledger.has_true_commons()
+  prove every node in 0..ledger.node_count() {
+    every byte in 0..ledger.largest_region {
+      if before.is_in(node, pool) and not before.pool_has(pool, byte) {
+        before.list_has(node, byte) and ledger.has_own(node, byte)
+      }
+    }
+  }
+
+  records_were_moved(ledger, before, pool)
+}
+
+proof fn records_were_moved(ledger: Ledger, before: Ledger, pool: Size) {
+  require before.is_laid_out(), before.is_disjoint(), before.all_pools.contains(pool)
+  require identical(ledger.teams, before.teams), ledger.largest_region == before.largest_region
+  require ledger.pool_of_team == before.pool_of_team.with_item_at(before.pools[pool].team, none)
+  require every node: Size {
+    every byte: Size {
+      is_moved = before.is_in(node, pool)
+        and byte < before.largest_region
+        and not before.pool_has(pool, byte)
+      ledger.has_own(node, byte) or not (before.has_own(node, byte) or is_moved)
+    }
+  }
+
+  require every p in 0..before.pools.size {
+    every byte: Size {
+      p == pool or ledger.pool_has(p, byte) == before.pool_has(p, byte)
+    }
+  }
+
+  claim ledger.keeps_records(before)
 }
