@@ -185,7 +185,6 @@ fn Regions.put_sparingly(edit self, node: Size, offset: Size, bytes: [u8]) {
   @frames[start..start + bytes.size].fill(0)
   prove @is_written(old self, node, offset, bytes)
   if @frames[frame..frame + page_size] != blank_page[..] { return }
-  prove every byte: Size { byte / page_size != page or @byte_at(node, byte) == 0 }
   @drop_frame(node, page)
 }
 

@@ -640,7 +640,6 @@ inline fn free_span(edit ledger: Ledger, edit team_guides: Guides, owner: Owner,
     }
     :node(node) => {
       ledger.free_for_node(node, span)
-      proof guides.span_was_freed(team_guides, ledger, old ledger, [node], span)
       team_guides.reopen(ledger, [node], span)
     }
   }
@@ -683,9 +682,7 @@ fn pass_span(edit ledger: Ledger, edit team_guides: Guides, owner: Owner, team: 
     }
     :node(_) => {
       free_span(edit ledger, edit team_guides, owner, span)
-      spec freed = ledger
       ledger.take_for_team(team.index, span)
-      proof guides.nothing_was_freed(team_guides, ledger, freed)
     }
   }
 }

@@ -19,7 +19,7 @@ const max_credit = 1 << 22
 // What a call earns for each node's list that it would have had to search or edit.
 const credit_per_node = 4
 
-// What it costs for each pool that has to follow it.
+// What a pool's call costs for each neighbor, which has to follow it.
 const cost_per_neighbor = 2
 
 // A search may look at a pool this many times for free. That takes only a few microseconds, and a

@@ -136,6 +136,7 @@ fn Guide.lowest_fit(
   unaligned = Request { ..request, alignment: 1 }
   var from: Size = 0, steps = 0
   loop {
+    // The search has passed no place where they all have room.
     invariant @is_true_to(ledger, members)
     invariant every other in 0..from { not ledger.has_room_on_all(members, request, other) }
 
@@ -244,8 +245,6 @@ fn Guide.highest_fit(
 
     prove every other: Size {
       not (place.end < other + request.size <= end and ledger.has_room(node, request, other))
-    } by {
-      if ledger.has_room(node, request, other) { prove @places.has_room(request, other) }
     }
 
     end = place.end

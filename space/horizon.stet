@@ -24,7 +24,6 @@ pub inline fn Ledger.keep_up(edit self, effort: Effort) {
   claim @has_same_free_bytes(old self) and @keeps_records(old self)
 
   for pool in effort.wanted.intersection(@all_pools).iter() {
-    invariant @is_valid() and @is_resurveyed(old self)
     invariant every p: Int { @all_pools.contains(p) or not _rest.contains(p) }
 
     @keep_up_with(pool, effort.reach, effort.lookups)
@@ -72,8 +71,6 @@ fn Ledger.survey(edit self, pool: PoolNumber, goal: Size, most_stretches: Int) {
   lists = @lists_for(members)
   proof lists_say_what_is_free(old self, members, lists)
   for at, list in lists {
-    invariant @keeps_all_but_commons(old self) and @horizons == old @horizons
-    invariant ahead.start == @horizons[pool] and ahead.start <= ahead.end <= goal
     invariant every p in 0..@pools.size { p == pool or identical(@commons[p], old @commons[p]) }
     invariant every byte in 0..ahead.end {
       @commons[pool].has(byte)
@@ -138,11 +135,9 @@ inline fn Ledger.reaching(self, pools: PoolSet, offset: Size) -> PoolSet {
 
   var short = PoolSet()
   for pool in pools.iter() {
+    invariant every p: Int { pools.contains(p) or not _rest.contains(p) }
     invariant every p: Int {
-      (pools.contains(p) or not _rest.contains(p))
-        and (_rest.contains(p) and not short.contains(p)
-          or not _rest.contains(p)
-            and short.contains(p) == (pools.contains(p) and not @knows(p, offset)))
+      short.contains(p) == (pools.contains(p) and not _rest.contains(p) and not @knows(p, offset))
     }
 
     if @horizons[pool] <= offset { short.add(pool) }
@@ -172,7 +167,6 @@ fn Ledger.spend_all(edit self, pools: PoolSet, at: Size, lookups: Int) -> Bool {
 
   var is_wanted = false
   for pool in pools.iter() {
-    invariant @has_only_forgotten(old self)
     invariant is_wanted or every p: Int {
       _rest.contains(p) or not (pools.contains(p) and @knows(p, at))
     }

@@ -63,6 +63,7 @@ pub fn Ledger.new(region_sizes: [Size]) -> Ledger {
 
 pub fn Ledger.node_count(self) -> Size { @pools_of_node.size }
 
+// This counts those that have been given up.
 pub fn Ledger.pool_count(self) -> Size { @pools.size }
 
 inline fn Ledger.member_count(self, pool: PoolNumber) -> Size {
@@ -223,13 +224,7 @@ inline fn Ledger.pools_of(self, nodes: [Size]) -> PoolSet {
   }
 
   var pools = PoolSet()
-  for at, node in nodes {
-    invariant every pool: Int {
-      pools.contains(pool) == any done in nodes[..at] { @is_in(done, pool) }
-    }
-
-    pools = pools.union(@pools_of_node[node])
-  }
+  for node in nodes { pools = pools.union(@pools_of_node[node]) }
 
   pools
 }
@@ -272,6 +267,7 @@ pub fn Ledger.lowest_fit(self, team: Size, request: Request, edit effort: Effort
     @commons[pool].has_room(request, offset) == @has_room_on_all(members, request, offset)
   }
 
+  // The list says nothing about what's past the horizon, and `hand_over` relies on that.
   listed = @commons[pool].lowest_fit(request, 0, edit effort.was_misled)
   found = if listed is some(offset) and offset + request.size <= horizon {
     listed
@@ -392,7 +388,6 @@ pub fn Ledger.common_hole_start(self, team: Size, place: Span, edit effort: Effo
 
   var offers = @lists_for(@teams.members[team]).map(list => Offer(list))
   found = intersection.common_hole_in(@lists, edit offers, place)
-
   for offer in offers {
     if @pool_of_team[team] is none {
       @note_steps(offer, edit effort)
@@ -466,9 +461,6 @@ pub fn Ledger.take_for_team(edit self, team: Size, span: Span) {
   @ceilings[pool] = max(@ceilings[pool], span.end)
   @pools_ceiling = max(@pools_ceiling, span.end)
   proof pool_list_changed(self, old self, pool, span, :taken)
-  prove every node in members {
-    every byte in span.start..span.end { @has_for(team, node, byte) }
-  }
 
   @follow_pool(pool, span, :taken)
 }
@@ -505,7 +497,6 @@ pub fn Ledger.free_for_team(edit self, team: Size, span: Span) {
   }
 
   proof pool_list_changed(self, old self, pool, span, :freed)
-  prove @has_freed(old self, members, span)
   @follow_pool(pool, span, :freed)
 }
 
@@ -597,7 +588,6 @@ pub fn Ledger.free_for_node(edit self, node: Size, span: Span) {
   @lists[node].add(span)
   if span.start == @floors[node] { @move_floor(node, @lists[node].hole_after(0).end) }
   proof node_list_changed(self, old self, node, span, :freed)
-  prove @has_freed(old self, [node], span)
   @follow_node(node, span, :freed)
 }
 

@@ -415,28 +415,4 @@ proof fn pool_was_given_up(ledger: Ledger, before: Ledger, pool: Size) {
       }
     }
   }
-
-  records_were_moved(ledger, before, pool)
-}
-
-proof fn records_were_moved(ledger: Ledger, before: Ledger, pool: Size) {
-  require before.is_laid_out(), before.is_disjoint(), before.all_pools.contains(pool)
-  require identical(ledger.teams, before.teams), ledger.largest_region == before.largest_region
-  require ledger.pool_of_team == before.pool_of_team.with_item_at(before.pools[pool].team, none)
-  require every node: Size {
-    every byte: Size {
-      is_moved = before.is_in(node, pool)
-        and byte < before.largest_region
-        and not before.pool_has(pool, byte)
-      ledger.has_own(node, byte) or not (before.has_own(node, byte) or is_moved)
-    }
-  }
-
-  require every p in 0..before.pools.size {
-    every byte: Size {
-      p == pool or ledger.pool_has(p, byte) == before.pool_has(p, byte)
-    }
-  }
-
-  claim ledger.keeps_records(before)
 }
