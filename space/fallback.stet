@@ -22,6 +22,9 @@ const credit_per_node = 4
 // What a pool's call costs for each neighbor, which has to follow it.
 const cost_per_neighbor = 2
 
+// Crowded pools are charged once they've lost this much, which takes some tens of milliseconds.
+const max_crowding = 1 << 18
+
 // A search may look at a pool this many times for free. That takes only a few microseconds, and a
 // small team whose searches are any longer gets a guide.
 const free_lookups = 128
@@ -38,6 +41,16 @@ fn Ledger.earn(edit self, pool: PoolNumber) {
   @crowding = max(@crowding + cost_per_neighbor * @pools[pool].neighbors.count() - earned, 0)
 }
 
+// A large team with no pool has its block followed node by node, by each node's pools.
+fn Ledger.note_unpooled(edit self, team: Size, span: Span) {
+  claim identical(self, Ledger { ..old self, crowding: @crowding })
+
+  members = @teams.members[team]
+  if members.size < min_pooled_members { return }
+  following = @reaching(@pools_of_node[members[0]], span.start)
+  @crowding += cost_per_neighbor * members.size * following.count()
+}
+
 // Notes a search's lookups in a list, if that's a pool's and there were many.
 pub inline fn Ledger.note_steps(self, offer: Offer, edit effort: Effort) {
   if offer.list >= @node_count() and offer.lookups > free_lookups {
@@ -52,7 +65,13 @@ pub inline fn Ledger.charge(edit self, effort: Effort) {
   claim @has_same_free_bytes(old self) and @keeps_records(old self)
 
   for steps in effort.steps { @charge_pool(steps.pool, steps.lookups) }
-  if @crowding > opening_credit { @charge_crowded_pools() }
+  if @crowding > max_crowding { @charge_crowded_pools() }
+}
+
+// This takes in a pool that only just pays, since it would have to follow the others' blocks node
+// by node once they had gone. It leaves out a grid's row, which meets about one pool a member.
+fn Ledger.is_crowded(self, pool: PoolNumber) -> Bool {
+  2 * @pools[pool].neighbors.count() > 3 * @member_count(pool)
 }
 
 fn Ledger.charge_crowded_pools(edit self) {
@@ -60,9 +79,8 @@ fn Ledger.charge_crowded_pools(edit self) {
   claim @is_valid() and @has_same_teams(old self)
   claim @has_same_free_bytes(old self) and @keeps_records(old self)
 
-  // This takes in those that only just pay, since they'd have to follow the others' blocks node by
-  // node. They're picked first, as each one that goes leaves the rest less crowded.
-  crowded = @all_pools.iter().filter(pool => @pools[pool].neighbors.count() > @member_count(pool))
+  // They're picked first, as each one that goes leaves the rest less crowded.
+  crowded = @all_pools.iter().filter(pool => @is_crowded(pool))
   owed = replace(edit @crowding, 0)
   for pool in crowded { @charge_pool(pool, max_credit + owed) }
 }

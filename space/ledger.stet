@@ -454,7 +454,7 @@ pub fn Ledger.take_for_team(edit self, team: Size, span: Span) {
       @take_for_node(@teams.members[team][at], span)
     }
 
-    return
+    return @note_unpooled(team, span)
   }
 
   @lists[@list_of(pool)].remove(span)

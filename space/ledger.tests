@@ -173,9 +173,9 @@ test "a pool is kept until it owes more than copying its blocks would cost" {
 test "pools are given up if a few nodes are in very many, but not that of a far larger team" {
   var ledger = Ledger(List.filled(300, region_size))
   for count in [300] + List.filled(200, 8) { _ = ledger.add_team(run_of_nodes(0, count)) }
-  for n in 0..5000 {
+  for n in 0..1000 {
     ledger.free_for_team(1 + n % 200, ledger.allocate(1 + n % 200, 8) else panic("there's room"))
-    if n == 1000 { expect ledger.all_pools.count() == 201 }
+    if n == 200 { expect ledger.all_pools.count() == 201 }
   }
 
   expect ledger.all_pools.iter().list() == [0] and ledger.lists_for([0]) == [300, 0]
