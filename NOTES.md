@@ -1,11 +1,11 @@
 # Notes
 
 ## Open questions
-- **What should a hand-over do if a joining member has no room at the block's offset?** The ticket doesn't say. That member may have another block there, or its region may end too soon. Handing the block over anyway would break rule 4, and moving it would break rule 12. So for now it's refused with a `NoRoom`, and nothing changes.
+None.
 
 ## Rules that must always hold
 1. My team's block is at the same offset on every member, or else no member has changed.
-2. My team's new block gets the lowest aligned offset that's free on all its members, and is refused only if there is none.
+2. However quickly it's found, my team's new block gets the lowest aligned offset that's free on all its members, and is refused only if there is none.
 3. A node outside my team gives up no space for my team's block.
 4. No byte of a node is in two blocks at once, and a write to my block changes no other.
 5. Freeing a block gives back exactly its bytes, and only once.
@@ -23,6 +23,8 @@
 - A team needs at least one member, and listing a node twice is refused. Two teams may have the same members, and a team is never removed.
 - Regions may differ in size. A member whose region ends too soon counts as being in the way.
 - A small team, whose searches must never stall, is one of up to seven nodes.
+- Freeing private blocks, adding teams and handing blocks over don't stall a large team, and handed blocks don't stall a node's private calls. Loads of some 100,000 blocks on a few thousand nodes take under 2 s and 200 MB.
+- A block that leaves padding, such as one of 1,004 bytes, costs about what one of 1,000 does. README.md's slow loads give the exceptions.
 - A refusal names the fewest members without which the rest would fit. If several sets are that small, it names the one at the lowest offset.
 - Steering counts a byte as shareable if it's free on every member of one of the node's teams of two or more.
 - If no member has room anywhere, a refusal names them all, at offset 0. A private block's refusal names its node, at offset 0.
@@ -36,5 +38,5 @@
 - A resize with both an unknown block and a bad size is refused as an unknown block.
 - A live block, a team's or a private one, can be handed to any team, and keeps its size and alignment. The old block is dead, even if the team is the same.
 - After a hand-over, a member that had the block keeps its copy. A joining member's copy holds whatever was last written there.
-- A hand-over is refused at the block's own offset, with just the joining members that lack room there, even if the block would fit somewhere else.
+- A hand-over is refused at the block's own offset, with just the joining members that lack room there, even if the block would fit somewhere else. It changes nothing.
 - A hand-over with both an unknown block and an unknown team is refused as an unknown block.

@@ -45,6 +45,8 @@ A Block has an `offset`, a `size` and an `owner`.
 
 **If you have several heaps, give each its own `id`,** which can be any Int. A heap refuses a Team or a Block from a heap with another id, as `:unknown_team` or `:unknown_block`, and `is_live` says false. **Heaps with the same id aren't told apart,** and that includes copies, and heaps that were left with the default of 0. If two of those have had like calls, one's Team or Block is taken for the other's, so `free`, `resize`, `hand_over` or `put` can act on the wrong block.
 
+**Freeing a block gives no memory back,** since its bytes stay for the next block there. So a long run's memory follows all the places that it has written, and not just the live blocks.
+
 A call that fails changes nothing that you can see, then or later. `NoRoom` has the `blockers`, which are the fewest members without which the rest would fit, and the `offset` where the rest would. `Misuse` is for a wrong argument, such as a block that was already freed.
 
 ## Resizing
@@ -55,7 +57,9 @@ A call that fails changes nothing that you can see, then or later. `NoRoom` has 
 
 **If others already hold its offset, pass `may_move: false`.** A block that doesn't fit where it is then gets a `NoRoom` with its own offset, and the nodes that lack room there.
 
-Each node's copy keeps its own bytes up to the smaller size, and those that were never written still read as zero. No other byte changes. So the added part holds whatever was there before, and the pages that a block leaves behind keep their bytes and their memory.
+Each node's copy keeps its own bytes up to the smaller size, and those that were never written still read as zero. **A move leaves zeros behind:** on each of the block's nodes, every byte of the old place that the kept bytes don't land on then reads as zero, even in the added part. Pages that this leaves all zero give up their memory, which the heap uses for the next pages that are written. No other byte changes, so the rest of the added part holds whatever was there before. A resize that stays in place or is refused clears nothing.
+
+**A private block that grows in small steps is copied each time,** since it takes the highest place and so has no room above it. Appending 4 KiB at a time up to 64 MiB takes over 90 s. Instead, double its size whenever it's full (0.1 s), or allocate the most that it will need, since unwritten bytes take no memory. Or allocate it for a team of just that node, whose blocks go at the bottom and can grow where they are until another is in the way (0.02 s).
 
 ## Handing a block to another team
 `hand_over` takes a team's block or a private one, and returns a block with that team as its owner, and the same offset, size and alignment. It keeps its offset even if a lower place is free. **The old Block is then dead,** even if the team is the same, so use the one that's returned. It's like any other of that team's blocks.
@@ -79,15 +83,16 @@ Teams fill from the bottom, and private blocks from the top. By default a privat
 | At the lowest fit, as a team of one gets | 75%, or 76% | 15%, or 45% |
 
 ## Speed
-- **A large team's block is recorded once.** Each of the first 256 teams of eight or more nodes has a free list of its own, a *pool*, and a second list of the holes that its members have in common. A search reads only that one.
+- **A large team's block is recorded once.** Each of the first 256 teams of eight or more nodes has a free list of its own, a *pool*, and a second list of the holes that its members have in common. A search usually reads only that one.
+- **Common holes are listed only as far up as the team searches.** A search that has to look higher asks every member, and then extends the list. The list is cut back if keeping it costs more than it saves. So a team that takes no blocks pays for nobody else's holes, and private blocks at the top cost it nothing unless the heap steers.
 - **Other blocks are recorded on each of their nodes.** The members of a small team take turns to move a candidate offset up to where they next have room, so a stretch that's hopeless for any one of them is skipped.
-- **A team of up to seven nodes gets a *guide* once one of its searches has been long.** That's a list of the places that could still be common to its members. Searches strike out what they find in use, and `free` puts it back, so later searches skip the holes that never line up. A guide that goes unused is dropped.
+- **A team of up to seven nodes gets a *guide* once one of its searches has been long.** That's a list of the places that could still be common to its members. Searches strike out what they find in use, and `free` puts it back, so later searches skip the holes that never line up. A node gets one too, if a private search has had to step many times between its own blocks and large teams'. A guide that goes unused is dropped.
 - **Each list is a B+ tree** that knows the best size and alignment in each subtree, and is searched with vector instructions. It's quickest in regions under 4 GiB.
 - **A list that has many holes which are too short once aligned gets a second tree for that alignment,** with each hole trimmed to its first aligned offset. One search tries those holes, and later ones skip them. The list keeps that tree and edits it too, so a load that mixes a dozen such alignments is about ten times slower than one with a single alignment.
-- **A block that's resized where it is takes or frees only the difference.** One that moves costs a `free`, an allocation, and on each of its nodes a copy of the pages that are written at either place. Pages that would hold only zeros take no memory. A move of 2 KiB or more may first have to sort the numbers of the heap's newly written pages, which takes less time than writing them did.
-- **A hand-over costs about a `free` and an allocation,** with a look at each joining member in place of the search. A private block that's handed to a large team leaves a pool's block near the top of the region. While that's live, its members' private calls have to look at the pools too, which made them up to 1.7 times slower with 256 pools.
-- **If the pools cost more than they save, the heap gives them up,** and those teams then run at about the speed that they had before tuning. That happens if a few nodes are in very many large teams, if private blocks' searches keep stepping between large teams' blocks, or if calls keep being refused on a node that large teams have filled. No answer changes.
-- **Pools never come back, and what they saved earlier keeps them for only a few tenths of a second.** So a load like that makes large teams slower for the rest of the heap's life, even after a long good run. The call that gives them up copies each large team's blocks to all its members, which can take seconds and much memory.
+- **A block that's resized where it is takes or frees only the difference.** One that moves costs a `free`, an allocation, and on each of its nodes a copy of the pages that are written at either place. It clears the old place as it goes, and pages that it leaves all zero take no memory. A move of 2 KiB or more may first have to sort the numbers of the heap's newly written pages, which takes less time than writing them did.
+- **A hand-over costs about a `free` and an allocation,** with a look at each joining member in place of the search. A large team that meets both owners has nothing to do. A private block that's handed to a large team leaves a pool's block near the top of the region. While that's live, its members' private calls have to look at the pools too, which made them up to 1.7 times slower with 256 pools.
+- **If a pool costs more than it saves, the heap gives it up,** and that team's blocks are then recorded on each of its nodes. That happens if a few nodes are in very many large teams, or if refusals, steering or the searches of teams with no pool keep stepping between that pool's blocks. Other teams keep their pools, and no answer changes.
+- **A pool never comes back, and its place among the 256 isn't reused.** The call that gives one up copies its blocks to all its members, which can take seconds and much memory. So the heap waits until the pool has wasted about as long as that would take.
 
 These times are on one core of a shared Xeon with AVX-512, and vary by a fifth from run to run.
 
@@ -104,6 +109,7 @@ These times are on one core of a shared Xeon with AVX-512, and vary by a fifth f
 | The same, and then naming the blockers | 230 ms the first time, and less after that | 180 ms |
 | timed/resizes.stet: moving 2^40 bytes on each of 1,024 nodes, with two pages written on each | 10 ms, in 13 MB | |
 | The same: moving a pair's block of 64 bytes, among 100,000 | 1 us | |
+| timed/everyday.stet: nine loads of frees, hand-overs and growth, most with 100,000 blocks or more on 1,024 to 8,192 nodes | 0.6 s in all, in 25 MB | |
 | bench/unusual: making a heap of three nodes, and ten calls on it | 3.5 us | 2 us |
 
 ### Loads that are slow
@@ -116,9 +122,15 @@ In these, a call's time grows with the number of blocks, nodes or teams, so the 
 | Hundreds of small teams share the same few nodes, whose holes never line up. Each team has to follow the others' blocks. | 60,000 blocks by turns take 0.2 s for 90 teams. For 900 they take 3 s, and then 1 ms to replace each |
 | Teams of eight or more have no pools, and their holes never line up. Every search passes them all again. | 20,000 blocks for three such teams by turns: 4 s |
 | A long private block is steered, and two teammates' holes beside it never line up. | 0.7 ms for each, with 40,000 holes |
-| The pools are given up, so each block is recorded on every member. | 3,000 refusals on a node that's been filled by 100,000 blocks for eight nodes and all 1,024 by turns: 6 s and 900 MB, nearly all in one call |
-| A private block comes and goes on a node of a huge team. | 50 us each time for 65,536 nodes |
-| Each node of a huge team frees a private block in turn. | 5 s for 65,536 nodes |
+| There are more than 256 large teams, so the later ones have no pools. | The team of all, the rows and the columns of a 256 by 256 grid take 100,000 blocks by turns: 8 s and 200 MB, against 0.15 s with 127 a side |
+| A pool is given up, so each of its blocks is recorded on every member. | 3,000 refusals of a team whose nodes have been filled by 100,000 blocks for eight nodes and all 1,024 by turns: 6 s and 900 MB, nearly all in one call |
+| A large team is refused among many holes that one member has filled, and that member has a high number. | With 50,000 holes on 1,024 nodes, 0.15 s each if it's node 1,023, against 4 ms if it's node 0 |
+| Many large teams keep taking blocks above the holes of a team around them. Each lists those holes once. | A team of all takes 100,000 blocks of 1,004 bytes, and then its rows and columns take as many: 1 s and 140 MB on a 32 by 32 grid, and 5 s and 500 MB with 127 a side |
+| A long block keeps being freed and allocated across another team's many holes, while a team around both keeps taking blocks. | 30 ms each time, across 100,000 holes |
+| A block comes and goes on a node of a huge team, while that team is being searched at the same offsets, as it is in a heap that steers. | 50 us each time for 65,536 nodes |
+| Many blocks are handed to a huge team, which takes a look at each member each time. | 30,000 blocks for 16,384 nodes: 3 s |
+| A private block grows in small steps, so it's copied each time (see Resizing). | 4 KiB at a time up to 64 MiB: 90 s |
+| The same for a sparse block, which takes some 3 us for each written page at each move. | 10,000 small resizes with 1,000 pages written: 30 s, in 4 MB |
 | Every node is in very many teams. | Adding all 523,776 pairs of 1,024 nodes: 19 s |
 
 ## What's proved
@@ -141,7 +153,7 @@ These hold for any regions and teams, after any series of calls, for the tuned c
 - **`resize` swaps a live block for one of the size that was asked for, with the same owner and alignment.** The old one is dead, and every other block stays live where it was. The new one takes only bytes that were free or the old one's, and the rest of the old one's are freed. No other free space changes.
 - **A block stays if it fits where it is,** as it always does when it shrinks. With `may_move: false`, it never moves.
 - **A block that may move is refused only if it fits nowhere,** counting its own bytes as free. When a team's block moves, it takes the lowest offset where it fits. A private one takes the highest, if `max_detours` is 0.
-- **After a resize, each copy holds its own bytes up to the smaller size, and no other byte of any node has changed.**
+- **After a resize, each copy holds its own bytes up to the smaller size. If the block moved, the rest of its old place reads as zero on each of its nodes. No other byte of any node has changed.**
 
 **Handing over**
 - **`hand_over` swaps a live block for one of the team's, with the same offset, size and alignment.** The old one is dead, and every other block stays live where it was. No byte of any node changes.
@@ -159,7 +171,7 @@ The records that make the heap quick (its trees, pools and guides) are proved ne
 
 ### Where the proofs stop
 - **They're about calls that return.** It isn't proved that a call never panics, or that it ends. Indexes and sums that aren't proved safe are checked at run time. Writing more than 8 TiB panics.
-- **They say nothing of time or memory.** Those are tested only on some loads, and REVIEWS.md has resizes and hand-overs that take many seconds or gigabytes.
+- **They say nothing of time or memory.** Those are tested only on some loads, and the slow ones that we know of are listed above.
 - **They don't tell apart heaps that have the same id.**
 
 ## What's only tested
@@ -169,7 +181,7 @@ The records that make the heap quick (its trees, pools and guides) are proved ne
 - That a resize which has to move gets the same two answers as a new block would.
 - Which kind of `Misuse` a wrong call gets, other than a hand-over.
 - That calls end without a panic.
-- That a move is quick and takes no memory for what's unwritten, and that a hand-over is quick however large the block is. REVIEWS.md has a load that breaks each.
-- That the heap's records keep it quick: the trees stay balanced, the bounds that let a search skip a list are exact, guides and trimmed trees are made when they're needed, and pools that cost more than they save are given up. REVIEWS.md has a load where they aren't given up.
+- That a move is quick and takes no memory for what's unwritten, or for the pages that it leaves all zero, and that a hand-over is quick however large the block is.
+- That the heap's records keep it quick: the trees stay balanced, the bounds that let a search skip a list are exact, guides and trimmed trees are made when they're needed, common holes are listed only as far as pays, and just the pools that cost more than they save are given up.
 
-The tests compare each part, and the whole heap, with a plain version that looks at every byte. They compare larger heaps' offsets, refusals, holes and bytes with one that has a plain list of holes for each node, on up to 200 nodes and with more large teams than there are pools. test/weather.stet checks the weather model's answers against those of the untuned package, and test/large.stet runs 65,536 nodes in one team, and half a million blocks. test/many_teams.stet times adding teams around a few busy nodes, and timed/pools_pay.stet times loads with and without pools. timed/stalls.stet times four loads that once stalled, and timed/small_teams.stet and timed/aligned_holes.stet draw more like them. timed/resizes.stet times resizes of huge blocks and of many small ones, and timed/hand_overs.stet does the same for hand-overs. The shell scripts in test/ run those six as optimized builds.
+The tests compare each part, and the whole heap, with a plain version that looks at every byte. They compare larger heaps' offsets, refusals, holes and bytes with one that has a plain list of holes for each node, on up to 200 nodes and with more large teams than there are pools. test/weather.stet checks the weather model's answers against those of the untuned package, and test/large.stet runs 65,536 nodes in one team, and half a million blocks. test/many_teams.stet times adding teams around a few busy nodes, and timed/pools_pay.stet times loads with and without pools. timed/stalls.stet times four loads that once stalled, and timed/small_teams.stet and timed/aligned_holes.stet draw more like them. timed/resizes.stet times resizes of huge blocks and of many small ones, and timed/hand_overs.stet does the same for hand-overs. timed/everyday.stet times frees, hand-overs and growth beside a large team's blocks, and timed/bystanders.stet and timed/private_searches.stet draw more like them. The shell scripts in test/ run those nine as optimized builds.
