@@ -10,9 +10,9 @@ const memory_limit = 200_000_000
 const region_size: Size = 1 << 30
 const block_count = 60_000
 
-type OutOfTime {}
+pub type OutOfTime {}
 
-type Run { heap: SymmetricHeap, teams: List<Team>, deadline: Duration, calls: Int = 0 }
+pub type Run { pub heap: SymmetricHeap, teams: List<Team>, deadline: Duration, calls: Int = 0 }
 
 fn ensure(holds: Bool, rule: Str) {
   if not holds { panic("broken: {rule}") }
@@ -26,10 +26,10 @@ fn usage() -> Usage {
   Usage { time: Duration.from_ms((user + system) / 1000), memory }
 }
 
-fn first_nodes(count: Size) -> List<Int> { List.filled_by(count, node => node) }
+pub fn first_nodes(count: Size) -> List<Int> { List.filled_by(count, node => node) }
 
 // Returns the square that's centered on each node of a grid, which wraps around at its edges.
-fn squares(grid_side: Size, side: Size) -> List<List<Int>> {
+pub fn squares(grid_side: Size, side: Size) -> List<List<Int>> {
   List.filled_by(grid_side * grid_side, center => List.filled_by(side * side, at => {
     row = center / grid_side + at / side - side / 2
     column = center % grid_side + at % side - side / 2
@@ -37,14 +37,14 @@ fn squares(grid_side: Size, side: Size) -> List<List<Int>> {
   }))
 }
 
-fn Run.new(node_count: Size, members: [List<Int>]) -> Run {
+pub fn Run.new(node_count: Size, members: [List<Int>]) -> Run {
   deadline = usage().time + time_limit
   var heap = SymmetricHeap(List.filled(node_count, region_size))
   teams = members.map(nodes => heap.add_team(nodes))
   Run { heap, teams, deadline }
 }
 
-fn Run.allocate(edit self, turn: Int, size: Int) -> Block {
+pub fn Run.allocate(edit self, turn: Int, size: Int) -> Block {
   @calls += 1
   if @calls % 100 == 0 and usage().time > @deadline { fail OutOfTime {} }
   @heap.allocate(@teams[turn % @teams.size], size)
@@ -130,7 +130,7 @@ fn random_teams(seed: Int) {
 }
 
 // Returns 1 if the load ran out of time, and otherwise 0.
-fn count_slow(name: Str, load: fn() fails OutOfTime | symheap.NoRoom | symheap.Misuse) -> Int {
+pub fn count_slow(name: Str, load: fn() fails OutOfTime | symheap.NoRoom | symheap.Misuse) -> Int {
   load() catch OutOfTime(_) {
     Console.print("{name}: out of time")
     return 1
