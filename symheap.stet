@@ -243,6 +243,7 @@ pub fn SymmetricHeap.allocate(
   found = @guides.lowest_fit(@ledger, index, request, edit effort)
   @ledger.keep_up(effort)
   if effort.was_misled { @ledger.trim_for_team(index, request, effort) }
+  @ledger.note_search(index, request, found)
   proof nothing_was_moved(@ledger, old @ledger, @blocks)
   proof guides.nothing_was_freed(@guides, @ledger, old @ledger)
   offset = found else fail @no_room(copy @ledger.teams.members[index], request, edit effort)
@@ -306,6 +307,7 @@ pub fn SymmetricHeap.allocate_private(
 
   @ledger.keep_up(effort)
   if effort.was_misled { @ledger.trim([owner], request) }
+  @ledger.note_private_search(owner)
   @ledger.charge(effort)
   @ledger.take_for_node(owner, request.at(offset))
   block = @blocks.add(:node(owner), offset, request)

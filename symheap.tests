@@ -75,6 +75,25 @@ test "refusals that cost a heap its pools change no later answer" {
   for node in 0..16 { expect heap.holes(node) == twin.holes(node) }
 }
 
+test "refusals that cost a heap its crowded pools change no later answer" {
+  var heap = SymmetricHeap(List.filled(16, Size(8000)), max_detours: each(0, 8))
+  teams = List.filled_by(16, first => heap.add_team(List.filled_by(9, at => (first + at) % 16)))
+  var live = List.filled_by(1000, n => heap.allocate(teams[n % 16], 8))
+  var twin = copy heap, twin_live = copy live
+  while has_a_pool(heap) {
+    expect heap.allocate(teams[0], 8) fails NoRoom { .. }
+    expect heap.resize(live[0], 80) fails NoRoom { .. }
+  }
+
+  for seed in 0..1000 {
+    expect random_call(edit heap, teams, edit live, seed)
+      == random_call(edit twin, teams, edit twin_live, seed)
+  }
+
+  expect live == twin_live and twin.ledger.pool_of_team.all(pool => pool is not none)
+  for node in 0..16 { expect heap.holes(node) == twin.holes(node) }
+}
+
 test "a block is put back even if its refused resize costs the heap its pools" {
   var heap = SymmetricHeap(List.filled(16, Size(8 + 16_000)))
   teams = [16, 8].map(count => heap.add_team(List.filled_by(count, node => node)))

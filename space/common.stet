@@ -46,6 +46,7 @@ fn Ledger.follow_pool(edit self, owner: PoolNumber, span: Span, change: Change) 
     }
 
     if not @spend(pool, span.start, 1) { continue }
+    @upkeep += 1
     known = @known_part(pool, span)
     match change {
       :taken => @commons[pool].remove(known)
@@ -92,6 +93,7 @@ fn Ledger.follow_node(edit self, node: Size, span: Span, change: Change) {
     @follow(affected, others, span, change)
   }
 
+  @upkeep -= credit_per_node
   proof same_truth(self, old self)
 }
 
@@ -104,7 +106,7 @@ fn Ledger.follow(edit self, affected: PoolSet, others: PoolSet, span: Span, chan
   claim @differs_only_in_commons(old self) and @is_updated(old self, affected, span)
 
   if affected.is_empty() { return }
-  var at = span.start, running = PoolSet(), runs = List<Run>(), stretches = 0
+  var at = span.start, running = PoolSet(), runs = List<Run>(), stretches = 0, lookups = 0
   while at < span.end {
     invariant @differs_only_in_commons(old self) and span.start <= at <= span.end
     invariant are_separate(runs)
@@ -127,7 +129,7 @@ fn Ledger.follow(edit self, affected: PoolSet, others: PoolSet, span: Span, chan
     }
 
     proof same_truth(self, old self)
-    (clear, end) = @clear_pools(affected, others, Span { start: at, end: span.end })
+    (clear, end) = @clear_pools(affected, others, Span { start: at, end: span.end }, edit lookups)
     prove every pool: Int {
       every byte in at..end {
         clear.contains(pool)
@@ -180,6 +182,7 @@ fn Ledger.follow(edit self, affected: PoolSet, others: PoolSet, span: Span, chan
   proof runs_can_end(self, old self, runs, affected, others, span, at, change)
   @end_runs(edit runs, PoolSet(), at, change)
   proof same_truth(last, old self)
+  @upkeep += lookups
 }
 
 // Updates each running pool that's no longer `clear`, from the start of its run up to `end`.
@@ -247,6 +250,7 @@ simd fn Ledger.clear_pools(
   affected: PoolSet,
   others: PoolSet,
   span: Span,
+  edit lookups: Int,
 ) -> (PoolSet, Size) {
   proved require @is_sound() and span.start < span.end <= @largest_region
   claim span.start < result.1 <= span.end
@@ -283,6 +287,7 @@ simd fn Ledger.clear_pools(
 
     pool = @pools[other]
     if @ceilings[other] <= span.start or not clear.meets(pool.neighbors) { continue }
+    lookups += 1
     hole = @lists[@list_of(other)].hole_after(span.start)
     if hole.start <= span.start {
       free_until = min(free_until, hole.end)
@@ -328,6 +333,7 @@ fn Ledger.update_all(edit self, pools: PoolSet, span: Span, change: Change) {
     }
 
     if unchanged.has(pool) or not @spend(pool, span.start, 1) { continue }
+    @upkeep += 1
     proof common_if_clear(old self, pool, span)
     has_changed = match change {
       :taken => @commons[pool].exclude(span)
@@ -402,6 +408,7 @@ simd fn Ledger.regain(edit self, pool: PoolNumber, span: Span) -> Bool {
 
     if turn + 1 == members.size {
       cost = replace(edit lookups, 0) + members.size / floors_per_lookup
+      @upkeep += cost
       if not @spend(pool, common.start, cost) { return true }
     }
 
@@ -422,6 +429,8 @@ simd fn Ledger.regain(edit self, pool: PoolNumber, span: Span) -> Bool {
     }
   }
 
-  @allowances[pool] -= lookups + turn / floors_per_lookup
+  cost = lookups + turn / floors_per_lookup
+  @allowances[pool] -= cost
+  @upkeep += cost
   has_regained
 }

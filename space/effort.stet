@@ -3,7 +3,8 @@
 import ./pool_set { PoolNumber, PoolSet }
 
 pub data Effort {
-  lookups: Int = 0,  // Those that better records might have saved.
+  lookups: Int = 0,       // Those that better records might have saved.
+  pool_lookups: Int = 0,  // Those that it wouldn't have made if there were no pools.
   steps: List<Steps> = [],
   was_misled: Bool = false,     // Whether it tried many holes that were too short once aligned.
   wanted: PoolSet = PoolSet(),  // The pools whose common holes it wanted.

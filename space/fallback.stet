@@ -5,8 +5,7 @@
 // no pool, and is charged for the searches that stepped through it. It's given up only once it owes
 // more than copying its blocks to its members would cost. No answer depends on the accounts.
 //
-// A pool is also a loss if it's crowded, with far more neighbors to keep up than it has members.
-// That's everyone's fault, so the crowded pools are all charged together.
+// What's no one pool's fault goes to the upkeep of them all, which crowding.stet judges.
 
 part of ledger
 
@@ -19,14 +18,8 @@ const max_credit = 1 << 22
 // What a call earns for each node's list that it would have had to search or edit.
 const credit_per_node = 4
 
-// What a pool's call costs for each neighbor, which has to follow it.
-const cost_per_neighbor = 2
-
-// Crowded pools are charged once they've lost this much, which takes some tens of milliseconds.
-const max_crowding = 1 << 18
-
-// A search may look at a pool this many times for free. That takes only a few microseconds, and a
-// small team whose searches are any longer gets a guide.
+// A pool isn't to blame if a search looks at it this many times. That takes only a few
+// microseconds, and a small team whose searches are any longer gets a guide.
 const free_lookups = 128
 
 // Judging a refusal means listing two nodes' holes, so it's done once for this many lookups.
@@ -38,51 +31,27 @@ type Account { credit: Int = opening_credit, price: Int = 0 }
 fn Ledger.earn(edit self, pool: PoolNumber) {
   earned = credit_per_node * @member_count(pool)
   @accounts[pool].credit = min(@accounts[pool].credit + earned, max_credit)
-  @crowding = max(@crowding + cost_per_neighbor * @pools[pool].neighbors.count() - earned, 0)
+  @upkeep -= earned
 }
 
-// A large team with no pool has its block followed node by node, by each node's pools.
-fn Ledger.note_unpooled(edit self, team: Size, span: Span) {
-  claim identical(self, Ledger { ..old self, crowding: @crowding })
-
-  members = @teams.members[team]
-  if members.size < min_pooled_members { return }
-  following = @reaching(@pools_of_node[members[0]], span.start)
-  @crowding += cost_per_neighbor * members.size * following.count()
-}
-
-// Notes a search's lookups in a list, if that's a pool's and there were many.
+// Notes a search's lookups in a list, if that's a pool's. The first is free, since steering looks
+// at each pool many times for one block.
 pub inline fn Ledger.note_steps(self, offer: Offer, edit effort: Effort) {
-  if offer.list >= @node_count() and offer.lookups > free_lookups {
+  if offer.list < @node_count() { return }
+  effort.pool_lookups += max(offer.lookups - 1, 0)
+  if offer.lookups > free_lookups {
     effort.steps.push(Steps { pool: offer.list - @node_count(), lookups: offer.lookups })
   }
 }
 
-// Charges for the steps through pools that it took to place a block, and for any crowding.
+// Charges for the steps through pools that it took to place a block.
 pub inline fn Ledger.charge(edit self, effort: Effort) {
   proved require @is_valid()
   claim @is_valid() and @has_same_teams(old self)
   claim @has_same_free_bytes(old self) and @keeps_records(old self)
 
+  @upkeep += effort.pool_lookups
   for steps in effort.steps { @charge_pool(steps.pool, steps.lookups) }
-  if @crowding > max_crowding { @charge_crowded_pools() }
-}
-
-// This takes in a pool that only just pays, since it would have to follow the others' blocks node
-// by node once they had gone. It leaves out a grid's row, which meets about one pool a member.
-fn Ledger.is_crowded(self, pool: PoolNumber) -> Bool {
-  2 * @pools[pool].neighbors.count() > 3 * @member_count(pool)
-}
-
-fn Ledger.charge_crowded_pools(edit self) {
-  proved require @is_valid()
-  claim @is_valid() and @has_same_teams(old self)
-  claim @has_same_free_bytes(old self) and @keeps_records(old self)
-
-  // They're picked first, as each one that goes leaves the rest less crowded.
-  crowded = @all_pools.iter().filter(pool => @is_crowded(pool))
-  owed = replace(edit @crowding, 0)
-  for pool in crowded { @charge_pool(pool, max_credit + owed) }
 }
 
 // Charges for the steps through pools that it took to refuse these nodes a block, and name
@@ -101,6 +70,7 @@ pub fn Ledger.charge_refusal(
   claim @is_valid() and @has_same_teams(old self)
   claim @has_same_free_bytes(old self) and @keeps_records(old self)
 
+  @upkeep += effort.pool_lookups
   lookups = effort.steps.sum(steps => steps.lookups)
   if lookups <= credit_per_node * nodes.size { return }
   @unaudited += lookups + effort.lookups

@@ -4,7 +4,7 @@
 // other block is recorded in the list of each node that has it. So a byte is free on a node if it's
 // free in the node's list and in the pools of all its teams.
 
-part common, horizon, fallback, proofs/ledger, proofs/common
+part common, horizon, fallback, crowding, proofs/ledger, proofs/common
 
 import ./effort { Effort, Steps }
 import ./free_list { FreeList }
@@ -32,7 +32,8 @@ pub type Ledger {
   ceilings: List<Size> = [],  // For each pool, where its highest block ends.
   pools_ceiling: Size = 0,  // The highest of the pools' ceilings.
   accounts: List<Account> = [],  // For each pool.
-  crowding: Int = 0,  // What crowded pools have lately cost, beyond what the others saved.
+  upkeep: Int = 0,  // The lookups that the pools have lately caused, less what calls have earned.
+  crowding: Crowding = Crowding {},
   unaudited: Int = 0,  // The lookups of the refusals that haven't been judged yet.
 }
 
@@ -366,6 +367,7 @@ pub fn Ledger.highest_fit(
         }
       }
 
+      effort.pool_lookups += 1
       end = (try @lists[@list_of(pool)].highest_fit(request, end, edit effort.was_misled))
         + request.size
     }
@@ -454,7 +456,7 @@ pub fn Ledger.take_for_team(edit self, team: Size, span: Span) {
       @take_for_node(@teams.members[team][at], span)
     }
 
-    return @note_unpooled(team, span)
+    return
   }
 
   @lists[@list_of(pool)].remove(span)

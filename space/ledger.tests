@@ -12,6 +12,7 @@ fn Ledger.allocate(edit self, team: Size, size: Size) -> Span? {
   var effort = Effort {}
   found = @lowest_fit(team, request, edit effort)
   @keep_up(effort)
+  @note_search(team, request, found)
   place = request.at(try found)
   @charge(effort)
   @take_for_team(team, place)
@@ -173,7 +174,7 @@ test "a pool is kept until it owes more than copying its blocks would cost" {
 test "pools are given up if a few nodes are in very many, but not that of a far larger team" {
   var ledger = Ledger(List.filled(300, region_size))
   for count in [300] + List.filled(200, 8) { _ = ledger.add_team(run_of_nodes(0, count)) }
-  for n in 0..1000 {
+  for n in 0..5000 {
     ledger.free_for_team(1 + n % 200, ledger.allocate(1 + n % 200, 8) else panic("there's room"))
     if n == 200 { expect ledger.all_pools.count() == 201 }
   }
@@ -182,12 +183,44 @@ test "pools are given up if a few nodes are in very many, but not that of a far 
   ledger.expect_exact()
 }
 
+// Each team of eight meets nearly all the others, so following them costs more than its blocks
+// earn.
+fn crowded_ledger() -> Ledger {
+  var ledger = Ledger(List.filled(24, Size(10_000))), rng = random.new(1)
+  for _ in 0..80 {
+    _ = ledger.add_team(rng.sample(run_of_nodes(0, 24), 8).sorted())
+  }
+
+  ledger
+}
+
+test "crowded pools are kept if searches would pass many holes without them, and otherwise go" {
+  var ledger = crowded_ledger()
+  ledger.crowding.credit = 50_000
+  do_blocks_stay = each(true, false)
+  for n in 0..3000 {
+    place = ledger.allocate(n % 80, 1) else panic("there's room")
+    if not do_blocks_stay { ledger.free_for_team(n % 80, place) }
+  }
+
+  expect ledger.all_pools.count() == if do_blocks_stay { 80 } else { 0 }
+  ledger.expect_exact()
+}
+
+test "crowded pools aren't lost for upkeep that was done before their teams took any blocks" {
+  var ledger = crowded_ledger()
+  ledger.upkeep = 1 << 30
+  for n in 0..1000 { _ = ledger.allocate(n % 80, 1) }
+  expect ledger.all_pools.count() == 80
+}
+
 test "steering isn't charged for one look at a teammate's pool, but is for stepping through it" {
   var ledger = Ledger(List.filled(1 + min_pooled_members, region_size)), effort = Effort {}
   large = ledger.add_team(run_of_nodes(1, min_pooled_members))
   (alone, pair) = (ledger.add_team([1]), ledger.add_team([0, 1]))
   everything = Span { start: 0, end: region_size }
   expect ledger.common_hole_start(pair, everything, edit effort) == 0 and effort.steps.is_empty()
+  expect effort.pool_lookups == 0
 
   for _ in 0..region_size by 2 {
     _ = ledger.allocate(large, 1)

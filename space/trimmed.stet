@@ -10,7 +10,9 @@ type Trimmed { alignment: Size, root: Root } where alignment.is_power_of_two()
 
 // A search that tries a branch's worth of leaves in vain takes a few microseconds. Each trimmed
 // tree slows every edit, so a list that has some already puts up with more.
-inline fn FreeList.max_misses(self) -> Int { row.width * (1 + @trimmed.size) }
+inline fn FreeList.max_misses(self) -> Int { row.width * @tree_count() }
+
+pub inline fn FreeList.tree_count(self) -> Int { 1 + @trimmed.size }
 
 // Returns the tree to search for this block.
 inline fn FreeList.root_for(self, request: Request) -> read Root {

@@ -16,6 +16,7 @@ spec fn Ledger.keeps_all_but_commons(self, before: Ledger) -> Bool {
     commons: @commons,
     horizons: @horizons,
     allowances: @allowances,
+    upkeep: @upkeep,
   }) and @has_commons()
 }
 

@@ -1,0 +1,86 @@
+// Gives up the crowded pools, if together they cost more than they save.
+//
+// A pool is crowded if it has many neighbors for its size, since it has to follow all their blocks.
+// That may still be a bargain. With no pool, each search would pass every hole that doesn't line up
+// with the other members', and there are more of those with each block. So both sides are measured:
+// the upkeep as it's done, and the holes in a sample of the searches. No answer depends on them.
+
+part of ledger
+
+// The crowded pools are judged after this many searches, and then once there are an eighth more.
+// Counting a node's holes takes time for each block, so it mustn't be done at a steady rate.
+const first_sample = 64
+const sample_growth = 8
+
+// A search passes this many of its members' holes in the time that it takes to edit one tree.
+const holes_per_edit = 16
+
+// Upkeep beyond this, for each of the crowded pools' searches, is some other load's fault.
+const max_upkeep_per_search = 8 * pool_set.max_pools
+
+// The crowded pools' joint account, and how many of their searches it does and doesn't cover yet.
+type Crowding { credit: Int = opening_credit, judged: Int = 0, unjudged: Int = 0 }
+
+// This takes in a pool that only just pays, since it would have to follow the others' blocks node
+// by node once they had gone. It leaves out a large grid's row, which meets about one pool a
+// member, and has few on any one node.
+fn Ledger.is_crowded(self, pool: PoolNumber) -> Bool {
+  2 * @pools[pool].neighbors.count() > 3 * @member_count(pool)
+    or 4 * @pools_of_node[@middle_member(pool)].count() > @member_count(pool)
+}
+
+inline fn Ledger.middle_member(self, pool: PoolNumber) -> Size {
+  @teams.members[@pools[pool].team][@member_count(pool) / 2]
+}
+
+// Counts a team's search, and now and then takes it to stand for all those since the last sample.
+pub inline fn Ledger.note_search(edit self, team: Size, request: Request, found: Size?) {
+  proved require @is_valid()
+  claim @is_valid() and @has_same_teams(old self)
+  claim @has_same_free_bytes(old self) and @keeps_records(old self)
+
+  pool = @pool_of_team[team] else return
+  if not @is_crowded(pool) { return }
+  @crowding.unjudged += 1
+  if @crowding.unjudged >= first_sample + @crowding.judged / sample_growth {
+    @judge_crowding(@crowding.unjudged * @cost_without_pool(pool, request, found))
+  }
+}
+
+// With no pools, steering would have asked the members of at least one of the node's teams. A block
+// that isn't steered earns as much, so that private blocks never tip the balance against the pools.
+pub inline fn Ledger.note_private_search(edit self, node: Size) {
+  claim identical(self, Ledger { ..old self, upkeep: @upkeep })
+
+  team = @teams.innermost[node].first() else return
+  @upkeep -= credit_per_node * @teams.members[team].size
+}
+
+// Returns about how many lookups a search would have spent on passing its members' holes.
+fn Ledger.cost_without_pool(self, pool: PoolNumber, request: Request, found: Size?) -> Int {
+  end = found else @largest_region
+  passed = @member_count(pool) * @holes(@middle_member(pool))
+    .count(hole => hole.start < end and hole.lowest_fit(request, 0) is not none)
+
+  // Naming the blockers takes far longer for each hole.
+  if found is none { return passed }
+
+  // A list's edit counts as one lookup, however many trees it has.
+  passed / (holes_per_edit * @commons[pool].tree_count())
+}
+
+fn Ledger.judge_crowding(edit self, saved: Int) {
+  proved require @is_valid()
+  claim @is_valid() and @has_same_teams(old self)
+  claim @has_same_free_bytes(old self) and @keeps_records(old self)
+
+  searches = @crowding.unjudged
+  upkeep = replace(edit @upkeep, 0).clamp(-max_credit, searches * max_upkeep_per_search)
+  credit = @crowding.credit + saved - upkeep
+  @crowding = Crowding { credit, judged: @crowding.judged + searches }
+  if credit >= 0 { return }
+
+  // They're picked first, as each one that goes leaves the rest less crowded.
+  crowded = @all_pools.iter().filter(pool => @is_crowded(pool))
+  for pool in crowded { @charge_pool(pool, max_credit - credit) }
+}
