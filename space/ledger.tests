@@ -207,6 +207,28 @@ test "crowded pools are kept if searches would pass many holes without them, and
   ledger.expect_exact()
 }
 
+test "a team that searches as often as its neighbors keeps its horizon, however many they are" {
+  team_count = each(20, 50, 100, max_pools)
+  var ledger = Ledger(List.filled(24, Size(10_000))), rng = random.new(team_count)
+  for _ in 0..team_count {
+    _ = ledger.add_team(rng.sample(run_of_nodes(0, 24), 8).sorted())
+  }
+
+  for team in 0..team_count {
+    ledger.free_for_team(team, ledger.allocate(team, 1) else panic("there's room"))
+  }
+
+  horizons = copy ledger.horizons
+  for edit allowance in ledger.allowances { allowance = 2 * team_count }
+  for n in 0..3 * team_count {
+    ledger.free_for_team(
+      n % team_count,
+      ledger.allocate(n % team_count, 1) else panic("there's room"),
+    )
+    expect ledger.horizons == horizons
+  }
+}
+
 test "crowded pools aren't lost for upkeep that was done before their teams took any blocks" {
   var ledger = crowded_ledger()
   ledger.upkeep = 1 << 30
