@@ -244,6 +244,7 @@ pub fn SymmetricHeap.allocate(
   @ledger.keep_up(effort)
   if effort.was_misled { @ledger.trim_for_team(index, request, effort) }
   @ledger.note_search(index, request, found)
+  prove @ledger.has_same_free_bytes(old @ledger)
   proof nothing_was_moved(@ledger, old @ledger, @blocks)
   proof guides.nothing_was_freed(@guides, @ledger, old @ledger)
   offset = found else fail @no_room(copy @ledger.teams.members[index], request, edit effort)

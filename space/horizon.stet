@@ -43,9 +43,11 @@ fn Ledger.keep_up_with(edit self, pool: PoolNumber, reach: Size, lookups: Int) {
   proved require @is_valid() and @all_pools.contains(pool)
   claim @is_valid() and @is_resurveyed(old self)
 
+  // With no common holes, the search would have asked each member's list and each neighbor's.
   member_count = @member_count(pool)
+  saved = credit_per_node * (member_count + @pools[pool].neighbors.count())
   edit allowance = @allowances[pool]
-  allowance = max(allowance, min(allowance + credit_per_node * member_count, max_savings))
+  allowance = max(allowance, min(allowance + saved, max_savings))
 
   end = min(reach, @largest_region)
   if end <= @horizons[pool] { return }
