@@ -15,8 +15,9 @@ const sample_growth = 8
 // A search passes this many of its members' holes in the time that it takes to edit one tree.
 const holes_per_edit = 16
 
-// Upkeep beyond this, for each of the crowded pools' searches, is some other load's fault.
-const max_upkeep_per_search = 8 * pool_set.max_pools
+// Upkeep beyond this for each of their searches may be an earlier load's, and isn't charged. So the
+// first sample can't lose the pools by itself.
+const max_upkeep_per_search = opening_credit / (2 * first_sample)
 
 // The crowded pools' joint account, and how many of their searches it does and doesn't cover yet.
 type Crowding { credit: Int = opening_credit, judged: Int = 0, unjudged: Int = 0 }
