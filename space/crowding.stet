@@ -11,6 +11,7 @@ part of ledger
 // Counting a node's holes takes time for each block, so it mustn't be done at a steady rate.
 const first_sample = 64
 const sample_growth = 8
+const sampled_members = 4
 
 // A search passes this many of its members' holes in the time that it takes to edit one tree.
 const holes_per_edit = 16
@@ -26,12 +27,9 @@ type Crowding { credit: Int = opening_credit, judged: Int = 0, unjudged: Int = 0
 // by node once they had gone. It leaves out a large grid's row, which meets about one pool a
 // member, and has few on any one node.
 fn Ledger.is_crowded(self, pool: PoolNumber) -> Bool {
-  2 * @pools[pool].neighbors.count() > 3 * @member_count(pool)
-    or 4 * @pools_of_node[@middle_member(pool)].count() > @member_count(pool)
-}
-
-inline fn Ledger.middle_member(self, pool: PoolNumber) -> Size {
-  @teams.members[@pools[pool].team][@member_count(pool) / 2]
+  members = @teams.members[@pools[pool].team]
+  2 * @pools[pool].neighbors.count() > 3 * members.size
+    or 4 * @pools_of_node[members[members.size / 2]].count() > members.size
 }
 
 // Counts a team's search, and now and then takes it to stand for all those since the last sample.
@@ -59,9 +57,17 @@ pub inline fn Ledger.note_private_search(edit self, node: Size) {
 
 // Returns about how many lookups a search would have spent on passing its members' holes.
 fn Ledger.cost_without_pool(self, pool: PoolNumber, request: Request, found: Size?) -> Int {
+  // Each round of a search passes a hole on every member, so the one with the fewest sets the pace.
+  members = @teams.members[@pools[pool].team]
   end = found else @largest_region
-  passed = @member_count(pool) * @holes(@middle_member(pool))
-    .count(hole => hole.start < end and hole.lowest_fit(request, 0) is not none)
+  var fewest = Int.max_value()
+  for at in 0..members.size by members.size.ceil_div(sampled_members) {
+    holes = @holes(members[at])
+    fewest =
+      min(fewest, holes.count(hole => hole.start < end and hole.lowest_fit(request, 0) is not none))
+  }
+
+  passed = fewest * members.size
 
   // Naming the blockers takes far longer for each hole.
   if found is none { return passed }
