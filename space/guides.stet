@@ -145,6 +145,7 @@ fn Guide.lowest_fit(
     if was_misled { @places.trim(request) }
     offset = try first
     effort.lookups += lists.size
+    effort.pool_lookups += lists.size - ledger.teams.members[team].size
 
     prove every other in from..offset { not ledger.has_room_on_all(members, request, other) } by {
       if ledger.has_room_on_all(members, request, other) { prove @places.has_room(request, other) }
@@ -242,6 +243,7 @@ fn Guide.highest_fit(
     if was_misled { @places.trim(request) }
     place = request.at(try highest)
     effort.lookups += lists.size
+    effort.pool_lookups += lists.size - 1
 
     prove every other: Size {
       not (place.end < other + request.size <= end and ledger.has_room(node, request, other))

@@ -129,6 +129,17 @@ test "a team doesn't pass its members' holes again, even once a block below them
   expect [0, 0, 1, 2].map(team => trial.allocate(team, span.one_byte)) == [2, 6, 6, 12]
 }
 
+test "a guided search counts its looks at pools, for a team or for a node" {
+  var trial = with_large_teams(), effort = Effort {}
+  pair = trial.ledger.add_team([0, 1])
+  trial.guides.add(trial.ledger, pair)
+  trial.guides.by_node[0] = Guide { places: FreeList(region_size) }
+  _ = trial.guides.lowest_fit(trial.ledger, pair, span.one_byte, edit effort)
+  expect effort.pool_lookups == 2
+  _ = trial.guides.highest_fit(trial.ledger, 0, span.one_byte, region_size, edit effort)
+  expect effort.pool_lookups == 4
+}
+
 test "a guide that's no longer used is dropped, and comes back in one search" {
   var trial = three_pairs()
   for _ in 0..region_size {
