@@ -90,4 +90,5 @@ fn Ledger.judge_crowding(edit self, saved: Int) {
   // They're picked first, as each one that goes leaves the rest less crowded.
   crowded = @all_pools.iter().filter(pool => @is_crowded(pool))
   for pool in crowded { @charge_pool(pool, max_credit - credit) }
+  @crowding.credit = opening_credit
 }

@@ -229,6 +229,17 @@ test "a team that searches as often as its neighbors keeps its horizon, however 
   }
 }
 
+test "teams that are added once the crowded pools have gone don't inherit their debt" {
+  var ledger = crowded_ledger()
+  ledger.crowding.credit = -opening_credit
+  for n in 0..first_sample { _ = ledger.allocate(n % 80, 1) }
+  expect ledger.all_pools.is_empty()
+
+  for first in 0..16 { _ = ledger.add_team(run_of_nodes(first, 8)) }
+  for n in 0..1000 { _ = ledger.allocate(80 + n % 16, 1) }
+  expect ledger.all_pools.count() == 16
+}
+
 test "crowded pools aren't lost for upkeep that was done before their teams took any blocks" {
   var ledger = crowded_ledger()
   ledger.upkeep = 1 << 30
