@@ -24,6 +24,7 @@ None.
 - Regions may differ in size. A member whose region ends too soon counts as being in the way.
 - A small team, whose searches must never stall, is one of up to seven nodes.
 - Freeing private blocks, adding teams and handing blocks over don't stall a large team, and handed blocks don't stall a node's private calls. Loads of some 100,000 blocks on a few thousand nodes take under 2 s and 200 MB.
+- Large teams that overlap, such as a stencil's, don't stall each other. With up to 256 of them, loads of some 60,000 blocks take under 2 s and 200 MB, apart from README.md's slow loads.
 - A block that leaves padding, such as one of 1,004 bytes, costs about what one of 1,000 does. README.md's slow loads give the exceptions.
 - A refusal names the fewest members without which the rest would fit. If several sets are that small, it names the one at the lowest offset.
 - Steering counts a byte as shareable if it's free on every member of one of the node's teams of two or more.

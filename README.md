@@ -32,7 +32,7 @@ demo/main.stet is a longer example, which draws the regions. Build it with `stet
 | Call | What it does |
 |-|-|
 | `SymmetricHeap(region_sizes, max_detours = 0, id = 0)` | Makes a node for each size, of up to 2^56 bytes. Only the 2 KiB pages that are written take memory, up to 8 TiB in all. |
-| `add_team(nodes)`, `members(team)` | Adds a team at any time, and lists its nodes. |
+| `add_team(nodes)`, `members(team)` | Adds a team at any time, and lists its nodes. Add the largest teams first (see Speed). |
 | `allocate(team, size, alignment = 8)` | Takes the lowest aligned offset that's free on every member. An alignment is a power of two. |
 | `allocate_private(node, size, alignment = 8)` | Takes space on one node, out of its teams' way. |
 | `resize(block, size, may_move = true)` | Returns a block of another size in place of this one, with its bytes. See below. |
@@ -84,6 +84,8 @@ Teams fill from the bottom, and private blocks from the top. By default a privat
 
 ## Speed
 - **A large team's block is recorded once.** Each of the first 256 teams of eight or more nodes has a free list of its own, a *pool*, and a second list of the holes that its members have in common. A search usually reads only that one.
+- **Add the largest teams first.** A large team that's added after 256 others gets no pool, whatever has become of theirs, and may be slow.
+- **Large teams can overlap, as a stencil's do.** A block then costs an edit for each large team that shares a node with its own, however many blocks there are.
 - **Common holes are listed only as far up as the team searches.** A search that has to look higher asks every member, and then extends the list. The list is cut back if keeping it costs more than it saves. So a team that takes no blocks pays for nobody else's holes, and private blocks at the top cost it nothing unless the heap steers.
 - **Other blocks are recorded on each of their nodes.** The members of a small team take turns to move a candidate offset up to where they next have room, so a stretch that's hopeless for any one of them is skipped.
 - **A team of up to seven nodes gets a *guide* once one of its searches has been long.** That's a list of the places that could still be common to its members. Searches strike out what they find in use, and `free` puts it back, so later searches skip the holes that never line up. A node gets one too, if a private search has had to step many times between its own blocks and large teams'. A guide that goes unused is dropped.
@@ -91,7 +93,8 @@ Teams fill from the bottom, and private blocks from the top. By default a privat
 - **A list that has many holes which are too short once aligned gets a second tree for that alignment,** with each hole trimmed to its first aligned offset. One search tries those holes, and later ones skip them. The list keeps that tree and edits it too, so a load that mixes a dozen such alignments is about ten times slower than one with a single alignment.
 - **A block that's resized where it is takes or frees only the difference.** One that moves costs a `free`, an allocation, and on each of its nodes a copy of the pages that are written at either place. It clears the old place as it goes, and pages that it leaves all zero take no memory. A move of 2 KiB or more may first have to sort the numbers of the heap's newly written pages, which takes less time than writing them did.
 - **A hand-over costs about a `free` and an allocation,** with a look at each joining member in place of the search. A large team that meets both owners has nothing to do. A private block that's handed to a large team leaves a pool's block near the top of the region. While that's live, its members' private calls have to look at the pools too, which made them up to 1.7 times slower with 256 pools.
-- **If a pool costs more than it saves, the heap gives it up,** and that team's blocks are then recorded on each of its nodes. That happens if a few nodes are in very many large teams, or if refusals, steering or the searches of teams with no pool keep stepping between that pool's blocks. Other teams keep their pools, and no answer changes.
+- **If a pool costs more than it saves, the heap gives it up,** and that team's blocks are then recorded on each of its nodes. That happens if refusals, steering or the searches of teams with no pool keep stepping between that pool's blocks. Other teams keep their pools, and no answer changes.
+- **Pools that overlap many others are given up together, but only if their teams' searches have been short.** The heap counts what it costs to keep them up, and samples how many holes those searches would have passed without them. So they usually stay if many blocks do.
 - **A pool never comes back, and its place among the 256 isn't reused.** The call that gives one up copies its blocks to all its members, which can take seconds and much memory. So the heap waits until the pool has wasted about as long as that would take.
 
 These times are on one core of a shared Xeon with AVX-512, and vary by a fifth from run to run.
@@ -110,6 +113,8 @@ These times are on one core of a shared Xeon with AVX-512, and vary by a fifth f
 | timed/resizes.stet: moving 2^40 bytes on each of 1,024 nodes, with two pages written on each | 10 ms, in 13 MB | |
 | The same: moving a pair's block of 64 bytes, among 100,000 | 1 us | |
 | timed/everyday.stet: nine loads of frees, hand-overs and growth, most with 100,000 blocks or more on 1,024 to 8,192 nodes | 0.6 s in all, in 25 MB | |
+| timed/stencils.stet: 60,000 blocks by turns, for 64 teams of 25 on an 8 by 8 grid | 0.2 s | |
+| The same: 50,000 blocks of 1,004 bytes and 10,000 frees, for 100 random teams of 8 to 16 on 32 nodes | 0.7 to 1.2 s, in 80 MB | |
 | bench/unusual: making a heap of three nodes, and ten calls on it | 3.5 us | 2 us |
 
 ### Loads that are slow
@@ -122,6 +127,9 @@ In these, a call's time grows with the number of blocks, nodes or teams, so the 
 | Hundreds of small teams share the same few nodes, whose holes never line up. Each team has to follow the others' blocks. | 60,000 blocks by turns take 0.2 s for 90 teams. For 900 they take 3 s, and then 1 ms to replace each |
 | Teams of eight or more have no pools, and their holes never line up. Every search passes them all again. | 20,000 blocks for three such teams by turns: 4 s |
 | A long private block is steered, and two teammates' holes beside it never line up. | 0.7 ms for each, with 40,000 holes |
+| Large teams that overlap many others lose their pools while their searches are short, and those then grow long. It can happen if they start with few live blocks, or if their blocks' sizes vary. | 100 random teams of 8 to 16 on 32 nodes take and free 20,000 blocks, one at a time, and then take 60,000: over a minute. Without that start, the 60,000 take under 1 s |
+| Each large team overlaps a hundred or more others, and the blocks leave padding or mix sizes and alignments. Each team lists all those holes. | Squares of 9 by 9 on a 16 by 16 grid take 60,000 blocks of 1,004 bytes: 3.5 s and 300 MB. With mixed sizes and four alignments, 7 s and 370 MB |
+| Large teams that overlap are refused thousands of times, or have many small teams or steered private blocks among them. Those calls look at each of their nodes' pools. | 60,000 requests for cubes of 27 on 64 nodes of a few MiB, which soon fill: 10 s |
 | There are more than 256 large teams, so the later ones have no pools. | The team of all, the rows and the columns of a 256 by 256 grid take 100,000 blocks by turns: 8 s and 200 MB, against 0.15 s with 127 a side |
 | A pool is given up, so each of its blocks is recorded on every member. | 3,000 refusals of a team whose nodes have been filled by 100,000 blocks for eight nodes and all 1,024 by turns: 6 s and 900 MB, nearly all in one call |
 | A large team is refused among many holes that one member has filled, and that member has a high number. | With 50,000 holes on 1,024 nodes, 0.15 s each if it's node 1,023, against 4 ms if it's node 0 |
@@ -184,4 +192,4 @@ The records that make the heap quick (its trees, pools and guides) are proved ne
 - That a move is quick and takes no memory for what's unwritten, or for the pages that it leaves all zero, and that a hand-over is quick however large the block is.
 - That the heap's records keep it quick: the trees stay balanced, the bounds that let a search skip a list are exact, guides and trimmed trees are made when they're needed, common holes are listed only as far as pays, and just the pools that cost more than they save are given up.
 
-The tests compare each part, and the whole heap, with a plain version that looks at every byte. They compare larger heaps' offsets, refusals, holes and bytes with one that has a plain list of holes for each node, on up to 200 nodes and with more large teams than there are pools. test/weather.stet checks the weather model's answers against those of the untuned package, and test/large.stet runs 65,536 nodes in one team, and half a million blocks. test/many_teams.stet times adding teams around a few busy nodes, and timed/pools_pay.stet times loads with and without pools. timed/stalls.stet times four loads that once stalled, and timed/small_teams.stet and timed/aligned_holes.stet draw more like them. timed/resizes.stet times resizes of huge blocks and of many small ones, and timed/hand_overs.stet does the same for hand-overs. timed/everyday.stet times frees, hand-overs and growth beside a large team's blocks, and timed/bystanders.stet and timed/private_searches.stet draw more like them. The shell scripts in test/ run those nine as optimized builds.
+The tests compare each part, and the whole heap, with a plain version that looks at every byte. They compare larger heaps' offsets, refusals, holes and bytes with one that has a plain list of holes for each node, on up to 200 nodes and with more large teams than there are pools. test/weather.stet checks the weather model's answers against those of the untuned package, and test/large.stet runs 65,536 nodes in one team, and half a million blocks. test/many_teams.stet times adding teams around a few busy nodes, and timed/pools_pay.stet times loads with and without pools. timed/stalls.stet times four loads that once stalled, and timed/small_teams.stet and timed/aligned_holes.stet draw more like them. timed/resizes.stet times resizes of huge blocks and of many small ones, and timed/hand_overs.stet does the same for hand-overs. timed/everyday.stet times frees, hand-overs and growth beside a large team's blocks, and timed/bystanders.stet and timed/private_searches.stet draw more like them. timed/stencils.stet times large teams that overlap, and checks their offsets and peak memory, and timed/overlapping_teams.stet draws 60 more like them. The shell scripts in test/ run those eleven as optimized builds.
