@@ -138,3 +138,19 @@ test "a block that fills the largest regions can be handed over" {
   expect heap.hand_over(block, heap.add_team(nodes_from(1, count))).size == 1 << 56
   expect heap.holes(0) == [hole(0, 1 << 56)] and heap.holes(count).is_empty()
 }
+
+test "a handed block that moves leaves zeros on its new team's nodes, and not on one that left" {
+  var heap = SymmetricHeap([4096, 4096, 4096])
+  (west, east) = (heap.add_team([0, 1]), heap.add_team([1, 2]))
+  block = heap.allocate(west, 100)
+  for node in 0..2 { heap.put(block, node, 0, "rain") }
+  handed = heap.hand_over(block, east)
+  expect block.offset == 0 and heap.allocate(east, 8).offset == 104
+
+  moved = heap.resize(handed, 200)
+  expect moved.offset == 112
+  expect starts_with(heap, moved, 1, "rain") and starts_with(heap, moved, 2, [0, 0, 0, 0])
+  successor = heap.allocate(west, 100)
+  expect successor.offset == 0
+  expect starts_with(heap, successor, 1, [0, 0, 0, 0]) and starts_with(heap, successor, 0, "rain")
+}

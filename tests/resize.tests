@@ -215,3 +215,19 @@ test "a resize that stays or is refused clears nothing, and one that moves clear
     expect bytes_in(heap, successor, node) == runs_of([(1000, 0)])
   }
 }
+
+test "the bytes that a block gives up stay for the next one, which it can then grow up to" {
+  var heap = SymmetricHeap([4096, 4096, 4096])
+  team = heap.add_team([0, 1])
+  block = heap.allocate(team, 1000)
+  heap.put(block, 1, 504, "snow")
+  shrunk = heap.resize(block, 500)
+  next = heap.allocate(team, 8)
+  expect (block.offset, shrunk.offset, next.offset) == (0, 0, 504)
+  expect bytes_in(heap, next, 1).starts_with("snow")
+    and bytes_in(heap, next, 0)[..4] == [0, 0, 0, 0]
+
+  // symheap.tests has how this refusal reads.
+  expect heap.resize(shrunk, 505, may_move: false) fails NoRoom { blockers: [0, 1], offset: 0 }
+  expect heap.resize(shrunk, 504, may_move: false).offset == 0
+}
