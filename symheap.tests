@@ -1,6 +1,5 @@
 import random
-
-fn hole(start: Size, end: Size) -> Span { Span { start, end } }
+import /support/helpers { bytes_in, hole, nodes_from }
 
 // A heap has no `==`, since one of its fields is only for proofs. This compares all the others.
 fn is_same(a: SymmetricHeap, b: SymmetricHeap) -> Bool {
@@ -57,7 +56,7 @@ fn has_a_pool(heap: SymmetricHeap) -> Bool {
 
 test "refusals that cost a heap its pools change no later answer" {
   var heap = SymmetricHeap(List.filled(16, Size(8000)), max_detours: each(0, 8))
-  teams = [16, 8, 2].map(count => heap.add_team(List.filled_by(count, node => node)))
+  teams = [16, 8, 2].map(count => heap.add_team(nodes_from(0, count)))
   var live = List.filled_by(1000, n => heap.allocate(teams[n % 2], 8))
   var twin = copy heap, twin_live = copy live
   while has_a_pool(heap) {
@@ -96,7 +95,7 @@ test "refusals that cost a heap its crowded pools change no later answer" {
 
 test "a block is put back even if its refused resize costs the heap its pools" {
   var heap = SymmetricHeap(List.filled(16, Size(8 + 16_000)))
-  teams = [16, 8].map(count => heap.add_team(List.filled_by(count, node => node)))
+  teams = [16, 8].map(count => heap.add_team(nodes_from(0, count)))
   block = heap.allocate(teams[each(0, 1)], 8)
 
   // Each pool has holes of the size that's asked for, so a refusal has to step through them all.
@@ -122,7 +121,7 @@ test "clearing the place that a refusal names lets the block in" {
 
 test "a refusal names members past the 64th, and not those 64 places before them" {
   var heap = SymmetricHeap(List.filled(140, Size(8)))
-  world = heap.add_team(List.filled_by(140, node => node))
+  world = heap.add_team(nodes_from(0, 140))
   _ = heap.allocate(heap.add_team([3, 70, 71, 72, 73, 74, 75, 139]), 8)
   expect heap.allocate(world, 8) fails NoRoom {
     blockers: [3, 70, 71, 72, 73, 74, 75, 139],
@@ -232,19 +231,13 @@ test "the largest regions can be used to their last byte" {
   expect heap.holes(0).is_empty()
 }
 
-fn text_in(heap: SymmetricHeap, block: Block, node: Int) -> Text {
-  var bytes = List.filled(block.size, u8(0))
-  heap.get(block, node, 0, edit bytes)
-  bytes.utf8_lossy()
-}
-
 test "each member has its own copy of a block" {
   var heap = SymmetricHeap([64, 64, 64])
   block = heap.allocate(heap.add_team([0, 2]), 4)
   heap.put(block, 0, 0, "rain")
   heap.put(block, 2, 0, "snow")
   heap.put(block, 2, 1, "l")
-  expect text_in(heap, block, 0) == "rain" and text_in(heap, block, 2) == "slow"
+  expect bytes_in(heap, block, 0) == "rain".bytes and bytes_in(heap, block, 2) == "slow".bytes
 }
 
 test "a transfer has to stay inside a block that's on that node" {
@@ -279,7 +272,9 @@ test "a large team's block can't be reached on a node outside the team" {
   var two = [u8(7); 2]
   expect heap.put(block, 8, 0, "ab") fails :not_on_node(8)
   expect heap.get(block, 8, 0, edit two) fails :not_on_node(8)
-  expect two == [7, 7] and text_in(heap, own, 8) == "mine" and text_in(heap, block, 7) == "ours"
+  expect two == [7, 7]
+    and bytes_in(heap, own, 8) == "mine".bytes
+    and bytes_in(heap, block, 7) == "ours".bytes
 }
 
 test "a heap refuses the teams and blocks of one with another id, though they had like calls" {
@@ -297,7 +292,7 @@ test "a heap refuses the teams and blocks of one with another id, though they ha
   expect b.free(x) fails :unknown_block
   expect b.allocate(a_team, 8) fails Misuse.unknown_team
   expect b.members(a_team) fails :unknown_team
-  expect b.is_live(y) and text_in(b, y, 2).starts_with("rain") and four == [7; 4]
+  expect b.is_live(y) and bytes_in(b, y, 2).starts_with("rain") and four == [7; 4]
   expect b.holes(2) == [hole(1000, 4096)] and a.is_live(x)
 
   :team(owner) = x.owner else panic("x is a team's")

@@ -1,8 +1,9 @@
 import random
+import /support/helpers { nodes_from }
 import ./plain
 
 fn nearest(pictures: [Text], size: Size) -> NearestFit {
-  members = List.filled_by(pictures.size, node => Size(node))
+  members = nodes_from(0, pictures.size)
   var effort = Effort {}
   nearest_fit(plain.ledger_of(pictures), members, Request { size, alignment: 1 }, edit effort)
 }
@@ -21,7 +22,7 @@ test "a tie goes to the lowest offset" {
 }
 
 fn expect_plain_answer(pictures: [Text], edit rng: random.Rng) {
-  members = List.filled_by(pictures.size, node => Size(node)).filter(_ => rng.chance(0.9))
+  members = nodes_from(0, pictures.size).filter(_ => rng.chance(0.9))
   request = Request { size: 1 + rng.below(12), alignment: 1 << rng.below(4) }
   var expected = NearestFit { offset: 0, blockers: members }
   for offset in 0..(pictures.map(picture => picture.size).max() else 0) by request.alignment {
@@ -45,7 +46,7 @@ test "it agrees with counting the blockers at every offset" (seed: u32) {
 test "trimmed holes change no refusal" (seed: u16) {
   var rng = random.new(seed), effort = Effort {}
   pictures = plain.long_pictures(edit rng, 5000)
-  members = List.filled_by(pictures.size, node => Size(node))
+  members = nodes_from(0, pictures.size)
   request = Request { size: 2 + rng.below(5), alignment: 2 << rng.below(4) }
   ledger = plain.ledger_of(pictures)
   var trimmed = copy ledger

@@ -1,4 +1,5 @@
 import random
+import /support/helpers { nodes_from }
 
 const region_size: Size = 600
 
@@ -34,7 +35,7 @@ fn Trial.expect_listed(self) {
 test "a guided search gives a plain one's answers, as teams and pools are added" (seed: u32) {
   var rng = random.new(seed)
   var trial = Trial { ledger: Ledger(List.filled_by(10, _ => Size(region_size - rng.below(50)))) }
-  nodes = List.filled_by(10, node => Size(node))
+  nodes = nodes_from(0, 10)
   for step in 0..400 {
     if step % 50 == 0 {
       _ = trial.ledger.add_team(rng.sample(nodes, 1 + rng.below(10)).sorted())
@@ -70,7 +71,7 @@ fn Trial.allocate_private(edit self, request: Request, ceiling: Size) -> Int {
 fn with_large_teams() -> Trial {
   var trial = Trial { ledger: Ledger(List.filled(12, region_size)) }
   for (first, count) in [(0, 1), (0, 12), (0, 8), (4, 8), (0, 2)] {
-    _ = trial.ledger.add_team(List.filled_by(count, at => Size(first + at)))
+    _ = trial.ledger.add_team(nodes_from(first, count))
   }
 
   trial

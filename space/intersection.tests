@@ -1,4 +1,5 @@
 import random
+import /support/helpers { nodes_from }
 import ./plain
 
 fn common_fit(lists: [FreeList], members: [Size], request: Request, bounds: Span) -> Size? {
@@ -8,7 +9,7 @@ fn common_fit(lists: [FreeList], members: [Size], request: Request, bounds: Span
 
 fn fit(pictures: [Str], size: Size, alignment: Size) -> Size? {
   lists = pictures.map(picture => plain.list_of(picture))
-  members = List.filled_by(lists.size, node => Size(node))
+  members = nodes_from(0, lists.size)
   common_fit(lists, members, Request { size, alignment }, Span { start: 0, end: 99 })
 }
 
@@ -26,7 +27,7 @@ test "it agrees with trying every offset in turn" (seed: u32) {
   for _ in 0..20 {
     pictures = plain.random_pictures(edit rng)
     lists = pictures.map(picture => plain.list_of(picture))
-    members = List.filled_by(lists.size, node => Size(node)).filter(_ => rng.chance(0.8))
+    members = nodes_from(0, lists.size).filter(_ => rng.chance(0.8))
     size = 1 + rng.below(5)
     alignment = 1 << rng.below(4)
     bounds = Span { start: rng.below(20), end: 20 + rng.below(plain.longest_picture) }
@@ -44,7 +45,7 @@ test "it finds every common fit in turn, across many leaves" (seed: u32) {
   var rng = random.new(seed)
   pictures = plain.long_pictures(edit rng, 1200)
   lists = pictures.map(picture => plain.list_of(picture))
-  members = List.filled_by(lists.size, node => Size(node))
+  members = nodes_from(0, lists.size)
   request = Request { size: 1 + rng.below(3), alignment: 1 << rng.below(3) }
   var bounds = Span { start: 0, end: 1300 }
   for offset in 0..bounds.end by request.alignment {

@@ -1,11 +1,8 @@
 import random
+import /support/helpers { nodes_from }
 import ./pool_set { max_pools }
 
 const region_size: Size = 400
-
-fn run_of_nodes(first: Int, count: Int) -> List<Size> {
-  List.filled_by(count, at => Size(first + at))
-}
 
 fn Ledger.allocate(edit self, team: Size, size: Size) -> Span? {
   request = Request { size, alignment: 1 }
@@ -80,7 +77,7 @@ test "common holes stay exact, and giving up a pool changes no node's holes" (se
   var ledger = Ledger(List.filled_by(40, _ => Size(region_size - rng.below(50))))
   for _ in 0..2 {
     for _ in 0..8 {
-      _ = ledger.add_team(run_of_nodes(rng.below(25), 1 + rng.below(16)))
+      _ = ledger.add_team(nodes_from(rng.below(25), 1 + rng.below(16)))
     }
 
     churn(edit ledger, edit live, edit rng)
@@ -98,7 +95,7 @@ test "common holes stay exact, and giving up a pool changes no node's holes" (se
 fn padded_ocean(block_count: Size) -> Ledger {
   var ledger = Ledger(List.filled(32, Size(16 * block_count)))
   for (first, count) in [(0, 32), (16, 16), (0, 8)] {
-    _ = ledger.add_team(run_of_nodes(first, count))
+    _ = ledger.add_team(nodes_from(first, count))
   }
 
   for n in 0..block_count {
@@ -110,7 +107,7 @@ fn padded_ocean(block_count: Size) -> Ledger {
 
 test "a team lists few of the others' holes until it has searched many times" {
   var ledger = padded_ocean(1000)
-  _ = ledger.add_team(run_of_nodes(8, 16))
+  _ = ledger.add_team(nodes_from(8, 16))
   expect ledger.commons.all(common => common.holes().is_empty())
   expect ledger.allocate(0, 8)?.start == 7996 and ledger.commons[0].holes().size < 100
   for _ in 0..100 { _ = ledger.allocate(0, 8) }
@@ -144,16 +141,16 @@ test "a hand-over costs nothing to a team that meets both owners" {
 test "large teams still get blocks once there are no more pools" {
   var rng = random.new(1), live = List<(Size, Span)>()
   var ledger = Ledger(List.filled(400, region_size))
-  for first in 0..max_pools + 100 { _ = ledger.add_team(run_of_nodes(first, min_pooled_members)) }
+  for first in 0..max_pools + 100 { _ = ledger.add_team(nodes_from(first, min_pooled_members)) }
   churn(edit ledger, edit live, edit rng)
   expect ledger.pool_count() == max_pools and live.any(((team, _)) => team >= max_pools)
 }
 
 test "a pool is given up if a small team keeps having to step between its blocks, and no other is" {
   var ledger = Ledger(List.filled(min_pooled_members, region_size))
-  everyone = ledger.add_team(run_of_nodes(0, min_pooled_members))
+  everyone = ledger.add_team(nodes_from(0, min_pooled_members))
   pair = ledger.add_team([0, 1])
-  _ = ledger.add_team(run_of_nodes(0, min_pooled_members))
+  _ = ledger.add_team(nodes_from(0, min_pooled_members))
   for edit account in ledger.accounts { account.credit = 0 }
   for at in 0..region_size by 2 {
     expect ledger.allocate(everyone, 1)?.start == at and ledger.allocate(pair, 1)?.start == at + 1
@@ -173,7 +170,7 @@ test "a pool is kept until it owes more than copying its blocks would cost" {
 
 test "pools are given up if a few nodes are in very many, but not that of a far larger team" {
   var ledger = Ledger(List.filled(300, region_size))
-  for count in [300] + List.filled(200, 8) { _ = ledger.add_team(run_of_nodes(0, count)) }
+  for count in [300] + List.filled(200, 8) { _ = ledger.add_team(nodes_from(0, count)) }
   for n in 0..5000 {
     ledger.free_for_team(1 + n % 200, ledger.allocate(1 + n % 200, 8) else panic("there's room"))
     if n == 200 { expect ledger.all_pools.count() == 201 }
@@ -188,7 +185,7 @@ test "pools are given up if a few nodes are in very many, but not that of a far 
 fn crowded_ledger() -> Ledger {
   var ledger = Ledger(List.filled(24, Size(10_000))), rng = random.new(1)
   for _ in 0..80 {
-    _ = ledger.add_team(rng.sample(run_of_nodes(0, 24), 8).sorted())
+    _ = ledger.add_team(rng.sample(nodes_from(0, 24), 8).sorted())
   }
 
   ledger
@@ -211,7 +208,7 @@ test "a team that searches as often as its neighbors keeps its horizon, however 
   team_count = each(20, 50, 100, max_pools)
   var ledger = Ledger(List.filled(24, Size(10_000))), rng = random.new(team_count)
   for _ in 0..team_count {
-    _ = ledger.add_team(rng.sample(run_of_nodes(0, 24), 8).sorted())
+    _ = ledger.add_team(rng.sample(nodes_from(0, 24), 8).sorted())
   }
 
   for team in 0..team_count {
@@ -235,7 +232,7 @@ test "teams that are added once the crowded pools have gone don't inherit their 
   for n in 0..first_sample { _ = ledger.allocate(n % 80, 1) }
   expect ledger.all_pools.is_empty()
 
-  for first in 0..16 { _ = ledger.add_team(run_of_nodes(first, 8)) }
+  for first in 0..16 { _ = ledger.add_team(nodes_from(first, 8)) }
   for n in 0..1000 { _ = ledger.allocate(80 + n % 16, 1) }
   expect ledger.all_pools.count() == 16
 }
@@ -249,7 +246,7 @@ test "crowded pools aren't lost for upkeep that was done before their teams took
 
 test "steering isn't charged for one look at a teammate's pool, but is for stepping through it" {
   var ledger = Ledger(List.filled(1 + min_pooled_members, region_size)), effort = Effort {}
-  large = ledger.add_team(run_of_nodes(1, min_pooled_members))
+  large = ledger.add_team(nodes_from(1, min_pooled_members))
   (alone, pair) = (ledger.add_team([1]), ledger.add_team([0, 1]))
   everything = Span { start: 0, end: region_size }
   expect ledger.common_hole_start(pair, everything, edit effort) == 0 and effort.steps.is_empty()
@@ -267,7 +264,7 @@ test "steering isn't charged for one look at a teammate's pool, but is for stepp
 // Two large teams fill the first eight nodes by turns, and one's blocks are on eight more.
 fn filled_by_turns() -> Ledger {
   var ledger = Ledger(List.filled(16, region_size))
-  teams = [ledger.add_team(run_of_nodes(0, 16)), ledger.add_team(run_of_nodes(0, 8))]
+  teams = [ledger.add_team(nodes_from(0, 16)), ledger.add_team(nodes_from(0, 8))]
   for at in 0..region_size { _ = ledger.allocate(teams[at % 2], 1) }
   for edit account in ledger.accounts { account.credit = 0 }
   ledger
@@ -276,7 +273,7 @@ fn filled_by_turns() -> Ledger {
 fn Ledger.refuse_often(edit self) {
   effort = Effort { steps: List.filled_by(2, pool => Steps { pool, lookups: region_size / 2 }) }
   for _ in 0..lookups_per_audit / 100 {
-    @charge_refusal(run_of_nodes(0, 16), run_of_nodes(0, 8), span.one_byte, effort)
+    @charge_refusal(nodes_from(0, 16), nodes_from(0, 8), span.one_byte, effort)
   }
 }
 

@@ -1,4 +1,5 @@
 import random
+import /support/helpers { nodes_from }
 import ./plain
 
 // Places a block on node 0, which is in all the teams.
@@ -32,7 +33,7 @@ test "it agrees with trying every offset from the top" (seed: u32) {
   var rng = random.new(seed)
   for _ in 0..20 {
     pictures = plain.random_pictures(edit rng)
-    nodes = List.filled_by(pictures.size, node => Size(node))
+    nodes = nodes_from(0, pictures.size)
     teams = List.filled_by(rng.below(4), _ => nodes.filter(node => node == 0 or rng.chance(0.6)))
     request = Request { size: 1 + rng.below(4), alignment: 1 << rng.below(3) }
     var highest: Size? = none, highest_stranded: Size? = none

@@ -1,4 +1,5 @@
 import random
+import /support/helpers { nodes_from }
 
 test "a node's innermost teams are those that contain no other, apart from teams of one" {
   var teams = Teams(4)
@@ -19,9 +20,8 @@ test "they agree with comparing every two teams, even on nodes that are in most"
   var rng = random.new(seed), teams = Teams(24)
   for _ in 0..60 {
     quiet_chance = rng.float() * rng.float() * rng.float()
-    nodes = List
-      .filled_by(24, node => Size(node))
-      .filter(node => rng.chance(if node % 11 == 1 { 0.7 } else { quiet_chance }))
+    nodes =
+      nodes_from(0, 24).filter(node => rng.chance(if node % 11 == 1 { 0.7 } else { quiet_chance }))
     if not nodes.is_empty() { _ = teams.add(nodes) }
   }
 

@@ -2,10 +2,7 @@
 
 import random
 import symheap { Block, NoRoom, Span, SymmetricHeap }
-
-fn ensure(holds: Bool, rule: Str) {
-  if not holds { panic("broken: {rule}") }
-}
+import /support/helpers { ensure, nodes_from }
 
 // Each block leaves a hole that's long enough for the next, but misaligned. A search that tried
 // those one by one would look at 10^11 of them in all.
@@ -21,7 +18,7 @@ fn padded_blocks() {
 // other would take 10^11 steps in all.
 fn alternating_blocks() {
   var heap = SymmetricHeap(List.filled(16, Size(1 << 30)))
-  teams = [heap.add_team(List.filled_by(16, node => node)), heap.add_team([0, 1])]
+  teams = [heap.add_team(nodes_from(0, 16)), heap.add_team([0, 1])]
   for n in 0..500_000 {
     ensure(heap.allocate(teams[n % 2], 64).offset == n * 64, "a block takes the lowest offset")
   }
@@ -31,8 +28,8 @@ fn alternating_blocks() {
 fn huge_team() {
   count = 65_536
   var heap = SymmetricHeap(List.filled(count, Size(16)), max_detours: 8)
-  world = heap.add_team(List.filled_by(count, node => node))
-  _ = heap.allocate(heap.add_team(List.filled_by(count - 2, node => node + 2)), 8)
+  world = heap.add_team(nodes_from(0, count))
+  _ = heap.allocate(heap.add_team(nodes_from(2, count - 2)), 8)
   _ = heap.allocate_private(0, 16)
   _ = heap.allocate_private(1, 8)
   _ = heap.allocate(world, 8) catch NoRoom(refusal) {
@@ -60,7 +57,7 @@ fn paired_with_all() {
 fn pair_in_huge_team() {
   count = 65_536
   var heap = SymmetricHeap(List.filled(count, Size(64)))
-  _ = heap.add_team(List.filled_by(count, node => node))
+  _ = heap.add_team(nodes_from(0, count))
   pair = heap.add_team([0, 1])
   deadline = Clock.monotonic() + 10s
   for _ in 0..1_000_000 {
@@ -74,7 +71,7 @@ fn pair_in_huge_team() {
 fn private_beside_full_node() {
   block_count = 200_000
   var heap = SymmetricHeap(List.filled(16, Size(block_count * 64)), max_detours: 8)
-  teams = [0, 7].map(first => heap.add_team(List.filled_by(8, at => first + at)))
+  teams = [0, 7].map(first => heap.add_team(nodes_from(first, 8)))
   _ = heap.add_team([7, 15])
   for n in 0..block_count { _ = heap.allocate(teams[n % 2], 64) }
 
@@ -113,7 +110,7 @@ fn busy_grid() {
   node_count = side * side
   region_size = 1 << 22
   var heap = SymmetricHeap(List.filled(node_count, Size(region_size)), max_detours: 8)
-  rows = List.filled_by(side, row => heap.add_team(List.filled_by(side, at => row * side + at)))
+  rows = List.filled_by(side, row => heap.add_team(nodes_from(row * side, side)))
   columns =
     List.filled_by(side, column => heap.add_team(List.filled_by(side, at => at * side + column)))
   teams = rows + columns

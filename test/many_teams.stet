@@ -3,14 +3,15 @@
 
 import random
 import symheap { SymmetricHeap }
+import /support/helpers { nodes_from }
 
 const node_count = 65_536
 
 // Each layout takes a fraction of a second. Comparing every two of its teams takes minutes.
 const time_limit = 10s
 
-fn drawn_teams(edit rng: random.Rng) -> List<List<Int>> {
-  var nodes = List.filled_by(node_count, node => node), teams = List<List<Int>>()
+fn drawn_teams(edit rng: random.Rng) -> List<List<Size>> {
+  var nodes = nodes_from(0, node_count), teams = List<List<Size>>()
   rng.shuffle(edit nodes)
   busy = nodes.split_off(node_count - 1 - rng.below(4))
   longest_run = 1 << rng.below(4)

@@ -2,6 +2,7 @@
 
 import random
 import symheap { Block, Misuse, NoRoom, SymmetricHeap, Team }
+import /support/helpers { nodes_from }
 import ./plain_heap { PlainHeap }
 
 type Trial {
@@ -211,7 +212,7 @@ test "the same holds with more large teams than pools" (seed: u32) {
   var trial = Trial(seed, 100, 200)
   for _ in 0..300 {
     first = trial.rng.below(trial.plain.holes.size - 10)
-    trial.add_team_of(List.filled_by(8 + trial.rng.below(3), at => first + at))
+    trial.add_team_of(nodes_from(first, 8 + trial.rng.below(3)))
   }
 
   trial.run(100)

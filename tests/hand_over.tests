@@ -1,16 +1,7 @@
 // Hands blocks to other teams, in heaps whose answers were worked out by hand.
 
 import symheap { Block, Misuse, NoRoom, Span, SymmetricHeap }
-
-fn hole(start: Size, end: Size) -> Span { Span { start, end } }
-
-fn nodes_from(first: Int, count: Size) -> List<Int> { List.filled_by(count, at => first + at) }
-
-fn starts_with(heap: SymmetricHeap, block: Block, node: Int, bytes: [u8]) -> Bool {
-  var seen = List.filled(bytes.size, u8(7))
-  heap.get(block, node, 0, edit seen)
-  seen == bytes
-}
+import /support/helpers { bytes_in, hole, nodes_from }
 
 fn all_holes(heap: SymmetricHeap, node_count: Size) -> List<List<Span>> {
   List.filled_by(node_count, node => heap.holes(node))
@@ -26,8 +17,9 @@ test "a block keeps its offset as one node leaves and another joins, and can be 
 
   second = heap.hand_over(first, east)
   expect second.offset == 1000 and second.size == 500 and second.owner == :team(east)
-  expect starts_with(heap, second, 1, "rain") and starts_with(heap, second, 2, "snow")
-  expect starts_with(heap, second, 3, List.filled(500, u8(0)))
+  expect bytes_in(heap, second, 1).starts_with("rain")
+    and bytes_in(heap, second, 2).starts_with("snow")
+  expect bytes_in(heap, second, 3).starts_with(List.filled(500, u8(0)))
   expect heap.get(second, 0, 0, edit four) fails :not_on_node(0)
   expect heap.holes(0) == [hole(1000, 4096)] and heap.holes(3) == [hole(0, 1000), hole(1500, 4096)]
 
@@ -55,7 +47,7 @@ test "a private block becomes a team's, and keeps its alignment" {
   expect own.offset == 3264 and handed.offset == 3264
   expect heap.holes(0) == [hole(100, 3264), hole(4064, 4096)]
   moved = heap.resize(handed, 2000)
-  expect moved.offset == 128 and starts_with(heap, moved, 1, "rain")
+  expect moved.offset == 128 and bytes_in(heap, moved, 1).starts_with("rain")
 }
 
 test "nothing is copied or cleared, and the teams needn't share a node" {
@@ -68,9 +60,9 @@ test "nothing is copied or cleared, and the teams needn't share a node" {
   heap.put(block, 0, 0, "rain")
 
   handed = heap.hand_over(block, east)
-  expect handed.offset == 0 and starts_with(heap, handed, 8, "hail")
+  expect handed.offset == 0 and bytes_in(heap, handed, 8).starts_with("hail")
   whole = heap.allocate(west, 4096)
-  expect whole.offset == 0 and starts_with(heap, whole, 0, "rain")
+  expect whole.offset == 0 and bytes_in(heap, whole, 0).starts_with("rain")
   expect heap.allocate(east, 8).offset == 104
 }
 
@@ -114,7 +106,7 @@ test "a hand-over names the joining members that have no room, and changes nothi
   holes = all_holes(heap, 9)
   team = heap.add_team(nodes_from(1, each(6, 8)))
   expect heap.hand_over(block, team) fails NoRoom { blockers: [2, 3, 4], offset: 1000 }
-  expect all_holes(heap, 9) == holes and starts_with(heap, block, 1, "rain")
+  expect all_holes(heap, 9) == holes and bytes_in(heap, block, 1).starts_with("rain")
   expect heap.hand_over(block, heap.add_team([1, 5, 6])).offset == 1000
 }
 
@@ -149,8 +141,10 @@ test "a handed block that moves leaves zeros on its new team's nodes, and not on
 
   moved = heap.resize(handed, 200)
   expect moved.offset == 112
-  expect starts_with(heap, moved, 1, "rain") and starts_with(heap, moved, 2, [0, 0, 0, 0])
+  expect bytes_in(heap, moved, 1).starts_with("rain")
+    and bytes_in(heap, moved, 2).starts_with([0, 0, 0, 0])
   successor = heap.allocate(west, 100)
   expect successor.offset == 0
-  expect starts_with(heap, successor, 1, [0, 0, 0, 0]) and starts_with(heap, successor, 0, "rain")
+  expect bytes_in(heap, successor, 1).starts_with([0, 0, 0, 0])
+    and bytes_in(heap, successor, 0).starts_with("rain")
 }

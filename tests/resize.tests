@@ -1,14 +1,7 @@
 // Resizes blocks in small heaps whose answers were worked out by hand.
 
 import symheap { Block, Misuse, NoRoom, Span, SymmetricHeap }
-
-fn hole(start: Size, end: Size) -> Span { Span { start, end } }
-
-fn bytes_in(heap: SymmetricHeap, block: Block, node: Int) -> List<u8> {
-  var bytes = List.filled(block.size, u8(7))
-  heap.get(block, node, 0, edit bytes)
-  bytes
-}
+import /support/helpers { bytes_in, hole, nodes_from }
 
 fn counting(size: Size, modulus: Int) -> List<u8> { List.filled_by(size, at => u8(at % modulus)) }
 
@@ -48,7 +41,7 @@ test "a resize refuses a bad size, and a block from a heap with another id" {
 test "a block can grow to the end of the largest region, and no further" {
   count = each(2, 8)
   var heap = SymmetricHeap(List.filled(count, Size(1 << 56)))
-  team = heap.add_team(List.filled_by(count, node => node))
+  team = heap.add_team(nodes_from(0, count))
   _ = heap.allocate(team, 8)
   block = heap.allocate(team, 8)
   blockers = copy heap.members(team)

@@ -4,6 +4,7 @@
 
 import random
 import symheap { Block, NoRoom, SymmetricHeap, Team }
+import /support/helpers { nodes_from }
 
 const hole_count = 100_000
 const refusal_count = 30_000
@@ -35,7 +36,7 @@ fn Load.request(self, edit heap: SymmetricHeap, team: Team) -> Block {
 // Returns whether the load was done in time.
 fn Load.run(self) -> Bool {
   var heap = SymmetricHeap(List.filled(@asker.node_count, Size(2 * hole_count * @hole_size)))
-  team = heap.add_team(List.filled_by(@asker.node_count, node => node))
+  team = heap.add_team(nodes_from(0, @asker.node_count))
   blocks = List.filled_by(2 * hole_count, _ => heap.allocate(team, @hole_size, 1))
   for n in 0..blocks.size by 2 { heap.free(blocks[n]) }
 

@@ -4,6 +4,7 @@
 
 import random
 import symheap { Block, NoRoom, SymmetricHeap, Team }
+import /support/helpers { nodes_from }
 
 const region_size: Size = 1 << 30
 const round_count = 100
@@ -35,8 +36,6 @@ fn drawn_load(activity: Activity, world_blocks: Int, edit rng: random.Rng) -> Lo
     world_blocks,
   }
 }
-
-fn nodes_from(first: Int, count: Size) -> List<Int> { List.filled_by(count, at => first + at) }
 
 type Run { load: Load, heap: SymmetricHeap, pair: Team, storm: Block, islands: List<Team> }
 

@@ -1,6 +1,7 @@
 // Everyday frees, hand-overs and growth. Each whole run has to take under 2 s.
 
 import symheap { Block, Span, SymmetricHeap, Team }
+import /support/helpers { bytes_in, ensure, nodes_from }
 
 const time_limit = 2s
 const region_size: Size = 1 << 30
@@ -11,12 +12,6 @@ type OutOfTime {}
 type Blocks { count: Int, size: Int, alignment: Int = 8 }
 
 type Run { heap: SymmetricHeap, deadline: MonotonicTime }
-
-fn ensure(holds: Bool, rule: Str) {
-  if not holds { panic("broken: {rule}") }
-}
-
-fn nodes_from(first: Int, count: Size) -> List<Int> { List.filled_by(count, at => first + at) }
 
 fn Run.new(node_count: Size) -> Run {
   deadline = Clock.monotonic() + time_limit
@@ -116,12 +111,6 @@ fn handed_blocks(first_count: Size) {
   }
 }
 
-fn four_bytes(heap: SymmetricHeap, block: Block, at: Int) -> [u8; 4] {
-  var seen = [u8(7); 4]
-  heap.get(block, 0, at, edit seen)
-  seen
-}
-
 // A private block with four bytes written keeps doubling.
 fn doubling() {
   var run = Run { ..Run(0), heap: SymmetricHeap([1 << 42]) }
@@ -133,9 +122,9 @@ fn doubling() {
   }
 
   ensure(block.span() == Span { start: 3 << 40, end: 4 << 40 }, "a block takes the highest place")
-  ensure(four_bytes(run.heap, block, 0) == "rain".bytes, "a block keeps its bytes")
+  ensure(bytes_in(run.heap, block, 0, size: 4) == "rain".bytes, "a block keeps its bytes")
   for at in [4096, 8192, (1 << 40) - 4096] {
-    ensure(four_bytes(run.heap, block, at) == [0, 0, 0, 0], "a move leaves zeros behind")
+    ensure(bytes_in(run.heap, block, 0, at, 4) == [0, 0, 0, 0], "a move leaves zeros behind")
   }
 }
 

@@ -1,14 +1,9 @@
 // Hands over a huge block, and many small ones. Each timed part has to take under 2 s.
 
 import symheap { Span, SymmetricHeap }
+import /support/helpers { bytes_in, ensure, nodes_from }
 
 const time_limit = 2s
-
-fn ensure(holds: Bool, rule: Str) {
-  if not holds { panic("broken: {rule}") }
-}
-
-fn nodes_from(first: Int, count: Size) -> List<Int> { List.filled_by(count, at => first + at) }
 
 // The second team starts `shift` nodes after the first.
 fn huge_teams(shift: Size) {
@@ -23,8 +18,7 @@ fn huge_teams(shift: Size) {
     ensure(Clock.monotonic() < deadline, "a huge block is handed between huge teams quickly")
   }
 
-  var seen = [u8(0); 4]
-  heap.get(block, 0, 9999 << 40, edit seen)
+  seen = bytes_in(heap, block, 0, 9999 << 40, 4)
   ensure(seen == "rain".bytes, "a node that leaves and comes back still has its bytes")
   ensure(heap.holes(65_536) == [block.span()], "a node that leaves gets the block's bytes back")
 }

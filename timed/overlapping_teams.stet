@@ -3,7 +3,8 @@
 
 import random
 import symheap { Block }
-import ./stencils { Run, count_slow, first_nodes, squares }
+import /support/helpers { nodes_from }
+import ./stencils { Run, count_slow, squares }
 
 const block_count = 60_000
 const loads_per_layout = 15
@@ -17,7 +18,7 @@ type Sequel = more_blocks | replacements | next_phase
 
 type Load {
   node_count: Size,
-  members: List<List<Int>>,
+  members: List<List<Size>>,
   sizes: Sizes,
   size: Int,
   order: Order,
@@ -25,12 +26,12 @@ type Load {
   sequel: Sequel,
 }
 
-fn drawn_subsets(node_count: Size, team_count: Size, edit rng: random.Rng) -> List<List<Int>> {
-  List.filled_by(team_count, _ => rng.sample(first_nodes(node_count), 8 + rng.below(9)))
+fn drawn_subsets(node_count: Size, team_count: Size, edit rng: random.Rng) -> List<List<Size>> {
+  List.filled_by(team_count, _ => rng.sample(nodes_from(0, node_count), 8 + rng.below(9)))
 }
 
 // Returns how many nodes there are, and each team's members.
-fn Layout.drawn(self, edit rng: random.Rng) -> (Size, List<List<Int>>) {
+fn Layout.drawn(self, edit rng: random.Rng) -> (Size, List<List<Size>>) {
   match self {
     :grid => {
       side = 3 + rng.below(3)
@@ -39,7 +40,10 @@ fn Layout.drawn(self, edit rng: random.Rng) -> (Size, List<List<Int>>) {
     }
     :ring => {
       (count, width) = (32 + rng.below(160), 8 + rng.below(16))
-      (count, first_nodes(count).map(first => first_nodes(width).map(at => (first + at) % count)))
+      (
+        count,
+        nodes_from(0, count).map(first => nodes_from(0, width).map(at => (first + at) % count)),
+      )
     }
     :scattered => {
       count = 64 << rng.below(4)
@@ -56,7 +60,7 @@ fn drawn_load(layout: Layout, edit rng: random.Rng) -> Load {
   (node_count, members) = layout.drawn(edit rng)
   Load {
     node_count,
-    members: if rng.chance(0.25) { members + [first_nodes(node_count)] } else { members },
+    members: if rng.chance(0.25) { members + [nodes_from(0, node_count)] } else { members },
     sizes: Sizes.all[rng.below(Sizes.all.size)],
     size: 4 * (1 + rng.below(500)),
     order: Order.all[rng.below(Order.all.size)],

@@ -3,6 +3,7 @@
 
 import symheap { NoRoom, SymmetricHeap }
 import /space/pool_set { max_pools }
+import /support/helpers { nodes_from }
 
 const block_size = 64
 const block_count = 20_000
@@ -36,7 +37,7 @@ type Past = used_up | new | well_paid
 
 // The past happens on spare nodes, which the load doesn't use.
 fn heap_for(layout: Layout, past: Past) -> SymmetricHeap {
-  spare_nodes = List.filled_by(4096, at => 1 + layout.team_size + at)
+  spare_nodes = nodes_from(1 + layout.team_size, 4096)
   sizes = List.filled(1 + layout.team_size + spare_nodes.size, Size(region_size))
   var heap = SymmetricHeap(sizes, max_detours: 8)
   match past {
@@ -54,7 +55,7 @@ fn heap_for(layout: Layout, past: Past) -> SymmetricHeap {
 // Sets up a load, and then returns how many requests there were time for, up to `most`.
 fn run(load: Load, past: Past, most: Int, time_limit: Duration) -> Int {
   var heap = heap_for(load.layout, past)
-  members = List.filled_by(load.layout.team_size, at => 1 + at)
+  members = nodes_from(1, load.layout.team_size)
   large = List.filled_by(max(2, load.layout.turns), _ => heap.add_team(members))
   (inside, straddling) = (heap.add_team([1, 2]), heap.add_team([0, 1]))
   if load.layout.turns > 0 {

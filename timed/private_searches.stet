@@ -3,6 +3,7 @@
 
 import random
 import symheap { Block, NoRoom, SymmetricHeap }
+import /support/helpers { nodes_from, refusal_of }
 
 const call_count = 100_000
 
@@ -46,10 +47,7 @@ fn Load.run(self, edit rng: random.Rng) -> Bool {
   stride = @size.round_up(@alignment)
   room = @block_count + if @calls is :ask_when_full { 0 } else { call_count }
   var heap = SymmetricHeap(List.filled(@node_count, Size(room * stride)), @max_detours)
-  teams = List.filled_by(
-    @team_count,
-    team => heap.add_team(List.filled_by(@node_count - team, node => node)),
-  )
+  teams = List.filled_by(@team_count, team => heap.add_team(nodes_from(0, @node_count - team)))
 
   var kept = List<Block>()
   for n in 0..@block_count {
@@ -72,7 +70,7 @@ fn Load.run(self, edit rng: random.Rng) -> Bool {
         block = @request(edit heap)
         heap.free(@request(edit heap))
       }
-      :ask_when_full => if is_placed(() => @request(edit heap)) {
+      :ask_when_full => if refusal_of(() => @request(edit heap)) is none {
         panic("a block was placed where there's no room")
       }
     }
@@ -80,11 +78,6 @@ fn Load.run(self, edit rng: random.Rng) -> Bool {
     if Clock.monotonic() > deadline { return false }
   }
 
-  true
-}
-
-fn is_placed(request: fn() -> Block fails NoRoom | symheap.Misuse) -> Bool {
-  _ = request() catch NoRoom(_) { return false }
   true
 }
 

@@ -1,24 +1,13 @@
 // Resizes huge blocks and many small ones. Each timed part has to take under 2 s.
 
 import symheap { Block, SymmetricHeap }
+import /support/helpers { bytes_in, ensure, nodes_from }
 
 const time_limit = 2s
 
-fn ensure(holds: Bool, rule: Str) {
-  if not holds { panic("broken: {rule}") }
-}
-
-fn first_nodes(count: Size) -> List<Int> { List.filled_by(count, node => node) }
-
-fn holds_number(heap: SymmetricHeap, block: Block, node: Int, at: Int, number: Int) -> Bool {
-  var seen = [u8(0); 8]
-  heap.get(block, node, at, edit seen)
-  seen == u64(number).le_bytes()
-}
-
 fn huge_block() {
   var heap = SymmetricHeap(List.filled(1024, Size(1 << 42)))
-  world = heap.add_team(first_nodes(1024))
+  world = heap.add_team(nodes_from(0, 1024))
   block = heap.allocate(world, 1 << 40)
   _ = heap.allocate(world, 100)
   ends = [0, block.size - 8]
@@ -31,7 +20,10 @@ fn huge_block() {
   ensure(Clock.monotonic() < deadline, "a huge block with little in it moves quickly")
   ensure(moved.offset == (1 << 40) + 104, "a block moves to the lowest offset")
   for node in 0..1024 {
-    ensure(ends.all(at => holds_number(heap, moved, node, at, node)), "each copy keeps its bytes")
+    ensure(
+      ends.all(at => bytes_in(heap, moved, node, at, 8) == u64(node).le_bytes()),
+      "each copy keeps its bytes",
+    )
   }
 }
 
@@ -52,7 +44,10 @@ fn small_blocks() {
   for n, block in blocks {
     expected = 128 * (n / 2) + if n % 2 == 0 { 6_400_000 } else { 0 }
     ensure(block.offset == expected, "a block moves to the lowest offset")
-    ensure([0, 1].all(node => holds_number(heap, block, node, 0, n)), "each copy keeps its bytes")
+    ensure(
+      [0, 1].all(node => bytes_in(heap, block, node, 0, 8) == u64(n).le_bytes()),
+      "each copy keeps its bytes",
+    )
   }
 }
 
@@ -78,14 +73,14 @@ fn huge_block_in_a_busy_heap() {
     ensure(Clock.monotonic() < deadline, "pages that aren't a block's own don't slow its moves")
   }
 
-  ensure(holds_number(heap, block, 0, 0, 7), "a block keeps its bytes")
+  ensure(bytes_in(heap, block, 0, 0, 8) == u64(7).le_bytes(), "a block keeps its bytes")
 }
 
 // A large team's block grows beside many blocks of a team on other nodes.
 fn growing_in_place() {
   var heap = SymmetricHeap(List.filled(16, Size(1 << 30)))
-  teams = [0, 8].map(first => heap.add_team(List.filled_by(8, at => first + at)))
-  _ = heap.add_team(first_nodes(16))
+  teams = [0, 8].map(first => heap.add_team(nodes_from(first, 8)))
+  _ = heap.add_team(nodes_from(0, 16))
   for _ in 0..100_000 { _ = heap.allocate(teams[0], 8, 64) }
   var block = heap.allocate(teams[1], 6_400_000)
 

@@ -3,6 +3,7 @@
 
 import random
 import symheap { Block, SymmetricHeap, Team }
+import /support/helpers { nodes_from }
 
 const block_count = 60_000
 const replacement_count = 20_000
@@ -34,9 +35,7 @@ fn Run.new(load: Load, seed: Int) -> Run {
     teams.push(heap.add_team(List.filled_by(load.layout.team_size, at => (first + at) % count)))
   }
 
-  if load.layout.has_world {
-    teams.push(heap.add_team(List.filled_by(count, node => node)))
-  }
+  if load.layout.has_world { teams.push(heap.add_team(nodes_from(0, count))) }
 
   Run { load, heap, teams, rng: random.new(seed) }
 }

@@ -1,14 +1,9 @@
 // Loads that once took from 20 s to over a minute. Each timed part has to take under 2 s.
 
 import symheap { NoRoom, SymmetricHeap }
+import /support/helpers { bytes_in, ensure, nodes_from, refusal_of }
 
 const time_limit = 2s
-
-fn ensure(holds: Bool, rule: Str) {
-  if not holds { panic("broken: {rule}") }
-}
-
-fn first_nodes(count: Size) -> List<Int> { List.filled_by(count, node => node) }
 
 fn holes_that_never_line_up() {
   var heap = SymmetricHeap(List.filled(3, Size(1 << 30)))
@@ -51,18 +46,13 @@ fn holes_too_short_once_aligned() {
   )
 }
 
-fn refusal_of(request: fn() -> symheap.Block fails NoRoom | symheap.Misuse) -> NoRoom? {
-  _ = request() catch NoRoom(refusal) { return refusal }
-  none
-}
-
 fn refusals_on_a_full_node() {
   var heap = SymmetricHeap(List.filled(16, Size(6_400_000)))
-  large = [heap.add_team(first_nodes(16)), heap.add_team(first_nodes(8))]
+  large = [heap.add_team(nodes_from(0, 16)), heap.add_team(nodes_from(0, 8))]
   pair = heap.add_team([0, 1])
   blocks = List.filled_by(200_000, n => heap.allocate(large[n % 2], 32))
   for n, block in blocks { heap.put(block, n % 8, 0, u64(n).le_bytes()) }
-  holes = first_nodes(16).map(node => heap.holes(node))
+  holes = nodes_from(0, 16).map(node => heap.holes(node))
 
   deadline = Clock.monotonic() + time_limit
   for _ in 0..1000 {
@@ -81,18 +71,17 @@ fn refusals_on_a_full_node() {
     ensure(Clock.monotonic() < deadline, "refusals on a full node are quick")
   }
 
-  ensure(first_nodes(16).map(node => heap.holes(node)) == holes, "a refusal changes no hole")
-  var seen = [u8(0); 8]
+  ensure(nodes_from(0, 16).map(node => heap.holes(node)) == holes, "a refusal changes no hole")
   for n, block in blocks {
-    heap.get(block, n % 8, 0, edit seen)
+    seen = bytes_in(heap, block, n % 8, size: 8)
     ensure(heap.is_live(block) and seen == u64(n).le_bytes(), "a refusal changes no block")
   }
 }
 
 fn after_a_good_run() {
   var heap = SymmetricHeap(List.filled(1024, Size(1 << 30)))
-  world = heap.add_team(first_nodes(1024))
-  teams = [heap.add_team(first_nodes(8)), heap.add_team([0, 1])]
+  world = heap.add_team(nodes_from(0, 1024))
+  teams = [heap.add_team(nodes_from(0, 8)), heap.add_team([0, 1])]
   for _ in 0..1_000_000 { heap.free(heap.allocate(world, 64)) }
 
   deadline = Clock.monotonic() + time_limit

@@ -4,6 +4,7 @@
 import random
 import symheap { Block, SymmetricHeap, Team }
 import unix { Process }
+import /support/helpers { ensure, nodes_from }
 
 const time_limit = 2s
 const memory_limit = 200_000_000
@@ -14,10 +15,6 @@ pub type OutOfTime {}
 
 pub type Run { pub heap: SymmetricHeap, teams: List<Team>, deadline: Duration, calls: Int = 0 }
 
-fn ensure(holds: Bool, rule: Str) {
-  if not holds { panic("broken: {rule}") }
-}
-
 // The CPU time so far, which doesn't count waiting for other scripts, and the peak memory.
 type Usage { time: Duration, memory: Int }
 
@@ -26,10 +23,8 @@ fn usage() -> Usage {
   Usage { time: Duration.from_ms((user + system) / 1000), memory }
 }
 
-pub fn first_nodes(count: Size) -> List<Int> { List.filled_by(count, node => node) }
-
 // Returns the square that's centered on each node of a grid, which wraps around at its edges.
-pub fn squares(grid_side: Size, side: Size) -> List<List<Int>> {
+pub fn squares(grid_side: Size, side: Size) -> List<List<Size>> {
   List.filled_by(grid_side * grid_side, center => List.filled_by(side * side, at => {
     row = center / grid_side + at / side - side / 2
     column = center % grid_side + at % side - side / 2
@@ -37,7 +32,7 @@ pub fn squares(grid_side: Size, side: Size) -> List<List<Int>> {
   }))
 }
 
-pub fn Run.new(node_count: Size, members: [List<Int>]) -> Run {
+pub fn Run.new(node_count: Size, members: [List<Size>]) -> Run {
   deadline = usage().time + time_limit
   var heap = SymmetricHeap(List.filled(node_count, region_size))
   teams = members.map(nodes => heap.add_team(nodes))
@@ -80,7 +75,7 @@ fn spread_out(grid_side: Size, side: Size, size: Int, first: [Int], last: Int) {
 }
 
 fn with_a_team_of_all() {
-  var run = Run(25, squares(5, 3) + [first_nodes(25)])
+  var run = Run(25, squares(5, 3) + [nodes_from(0, 25)])
   for n, block in run.by_turns(1004) {
     ensure(block.offset == 1008 * n, "a block takes the lowest offset")
   }
@@ -102,7 +97,7 @@ type Call { nodes: u32, offset: Int, is_free: Bool = false }
 
 fn random_teams(seed: Int) {
   var rng = random.new(seed), live = List<(Block, u32)>(), calls = List<Call>()
-  members = List.filled_by(100, _ => rng.sample(first_nodes(32), 8 + rng.below(9)))
+  members = List.filled_by(100, _ => rng.sample(nodes_from(0, 32), 8 + rng.below(9)))
   var run = Run(32, members)
   for n in 0..50_000 {
     if n >= 40_000 {
