@@ -3,6 +3,7 @@
 import random
 import symheap { Block, NoRoom, Span, SymmetricHeap }
 import /support/helpers { ensure, nodes_from }
+import /support/timing { Deadline, Report }
 
 // Each block leaves a hole that's long enough for the next, but misaligned. A search that tried
 // those one by one would look at 10^11 of them in all.
@@ -45,10 +46,10 @@ fn huge_team() {
 fn paired_with_all() {
   count = 65_536
   var heap = SymmetricHeap(List.filled(count, Size(16)))
-  deadline = Clock.monotonic() + 10s
+  var deadline = Deadline(10s)
   for node in 1..count {
     _ = heap.add_team([0, node])
-    ensure(Clock.monotonic() < deadline, "a node's earlier teams don't slow the adding of another")
+    deadline.check()
   }
 }
 
@@ -59,10 +60,10 @@ fn pair_in_huge_team() {
   var heap = SymmetricHeap(List.filled(count, Size(64)))
   _ = heap.add_team(nodes_from(0, count))
   pair = heap.add_team([0, 1])
-  deadline = Clock.monotonic() + 10s
+  var deadline = Deadline(10s)
   for _ in 0..1_000_000 {
     heap.free(heap.allocate(pair, 64))
-    ensure(Clock.monotonic() < deadline, "a large team doesn't keep slowing a pair")
+    deadline.check()
   }
 }
 
@@ -75,10 +76,10 @@ fn private_beside_full_node() {
   _ = heap.add_team([7, 15])
   for n in 0..block_count { _ = heap.allocate(teams[n % 2], 64) }
 
-  deadline = Clock.monotonic() + 10s
+  var deadline = Deadline(10s)
   for _ in 0..100_000 {
     heap.free(heap.allocate_private(15, block_count * 32))
-    ensure(Clock.monotonic() < deadline, "a teammate's blocks don't keep slowing a private one")
+    deadline.check()
   }
 }
 
@@ -146,12 +147,14 @@ fn busy_grid() {
   }
 }
 
-fn main() {
+fn main() -> u8 {
+  var report = Report()
   padded_blocks()
   alternating_blocks()
   huge_team()
-  paired_with_all()
-  pair_in_huge_team()
-  private_beside_full_node()
+  report.run("adding a node's many pairs", () => paired_with_all())
+  report.run("a pair inside a huge team", () => pair_in_huge_team())
+  report.run("a private block beside a full node", () => private_beside_full_node())
   busy_grid()
+  report.exit_code()
 }

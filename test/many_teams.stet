@@ -4,6 +4,7 @@
 import random
 import symheap { SymmetricHeap }
 import /support/helpers { nodes_from }
+import /support/timing { Deadline, Report }
 
 const node_count = 65_536
 
@@ -33,16 +34,18 @@ fn drawn_teams(edit rng: random.Rng) -> List<List<Size>> {
   teams
 }
 
-fn main() {
-  for seed in 0..12 {
-    var rng = random.new(seed), heap = SymmetricHeap(List.filled(node_count, Size(16)))
-    teams = drawn_teams(edit rng)
-    deadline = Clock.monotonic() + time_limit
-    for added, team in teams {
-      _ = heap.add_team(team)
-      if Clock.monotonic() > deadline {
-        panic("layout {seed} ran out of time after {added} of {teams.size} teams")
-      }
-    }
+fn add_teams(seed: Int) {
+  var rng = random.new(seed), heap = SymmetricHeap(List.filled(node_count, Size(16)))
+  teams = drawn_teams(edit rng)
+  var deadline = Deadline(time_limit)
+  for team in teams {
+    _ = heap.add_team(team)
+    deadline.check()
   }
+}
+
+fn main() -> u8 {
+  var report = Report()
+  for seed in 0..12 { report.run("layout {seed}", () => add_teams(seed)) }
+  report.exit_code()
 }

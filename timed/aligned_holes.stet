@@ -3,8 +3,9 @@
 // each time.
 
 import random
-import symheap { Block, NoRoom, SymmetricHeap, Team }
-import /support/helpers { nodes_from }
+import symheap { Block, SymmetricHeap, Team }
+import /support/helpers { ensure, nodes_from, refusal_of }
+import /support/timing { Deadline, Report }
 
 const hole_count = 100_000
 const refusal_count = 30_000
@@ -33,8 +34,7 @@ fn Load.request(self, edit heap: SymmetricHeap, team: Team) -> Block {
   heap.allocate(team, @size, @alignment)
 }
 
-// Returns whether the load was done in time.
-fn Load.run(self) -> Bool {
+fn Load.run(self) {
   var heap = SymmetricHeap(List.filled(@asker.node_count, Size(2 * hole_count * @hole_size)))
   team = heap.add_team(nodes_from(0, @asker.node_count))
   blocks = List.filled_by(2 * hole_count, _ => heap.allocate(team, @hole_size, 1))
@@ -47,31 +47,26 @@ fn Load.run(self) -> Bool {
   })
 
   if @asker is :private { places.reverse() }
-  deadline = Clock.monotonic() + time_limit
+  var deadline = Deadline(time_limit)
   for offset in places {
-    if @request(edit heap, team).offset != offset { panic("a block isn't in the first place") }
-    if Clock.monotonic() > deadline { return false }
+    ensure(@request(edit heap, team).offset == offset, "a block takes the first place")
+    deadline.check()
   }
 
   for _ in 0..refusal_count {
-    if Clock.monotonic() > deadline { return false }
-    _ = @request(edit heap, team) catch NoRoom(_) { continue }
-    panic("a block was placed where there's no room")
+    deadline.check()
+    ensure(refusal_of(() => @request(edit heap, team)) is not none, "there's no more room")
   }
-
-  true
 }
 
 fn main() -> u8 {
-  var rng = random.new(1), slow_loads = 0
+  var rng = random.new(1), report = Report()
   for asker in Asker.all {
     for _ in 0..5 {
       load = drawn_load(asker, edit rng)
-      if load.run() { continue }
-      Console.print("{asker.name}, {load.size} bytes aligned to {load.alignment}: out of time")
-      slow_loads += 1
+      report.run("{asker.name}, {load.size} bytes aligned to {load.alignment}", () => load.run())
     }
   }
 
-  if slow_loads > 0 { 1 } else { 0 }
+  report.exit_code()
 }

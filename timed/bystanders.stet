@@ -3,8 +3,9 @@
 // the nodes takes a block, nobody should be stalled.
 
 import random
-import symheap { Block, NoRoom, SymmetricHeap, Team }
-import /support/helpers { nodes_from }
+import symheap { Block, SymmetricHeap, Team }
+import /support/helpers { ensure, nodes_from, refusal_of }
+import /support/timing { Deadline, Report }
 
 const region_size: Size = 1 << 30
 const round_count = 100
@@ -71,15 +72,13 @@ fn Run.act(edit self, round: Int) {
     :new_teams => for first in round..round + 20 { @move_storm(first) }
     :long_hand_overs => @move_storm(round)
     :refusals => for _ in 0..20 {
-      _ = @heap.allocate(@islands[0], 32) catch NoRoom(_) { continue }
-      panic("a block was placed where there's no room")
+      ensure(refusal_of(() => @heap.allocate(@islands[0], 32)) is not none, "there's no more room")
     }
   }
 }
 
-// Returns whether the load was done in time.
-fn Load.run(self) -> Bool {
-  deadline = Clock.monotonic() + time_limit
+fn Load.run(self) {
+  var deadline = Deadline(time_limit)
   var run = Run(self)
   world = run.heap.add_team(nodes_from(0, @land_size + @ocean_size))
   ocean = run.heap.add_team(nodes_from(@land_size, @ocean_size))
@@ -88,23 +87,20 @@ fn Load.run(self) -> Bool {
     run.act(round)
     run.take_blocks(ocean, 100)
     run.take_blocks(world, @world_blocks)
-    if Clock.monotonic() > deadline { return false }
+    deadline.check()
   }
-
-  true
 }
 
 fn main() -> u8 {
-  var rng = random.new(1), slow_loads = 0
+  var rng = random.new(1), report = Report()
   for activity in Activity.all {
     for world_blocks in [0, 0, 1, 1, 100, 100] {
       load = drawn_load(activity, world_blocks, edit rng)
-      if load.run() { continue }
+      nodes = "{load.land_size} + {load.ocean_size} nodes"
       blocks = "{load.block_size} by {load.alignment}, {world_blocks} a round for all"
-      Console.print("{activity.name}, {load.land_size} + {load.ocean_size} nodes, {blocks}")
-      slow_loads += 1
+      report.run("{activity.name}, {nodes}, {blocks}", () => load.run())
     }
   }
 
-  if slow_loads > 0 { 1 } else { 0 }
+  report.exit_code()
 }

@@ -2,24 +2,19 @@
 
 import symheap { Block, Span, SymmetricHeap, Team }
 import /support/helpers { bytes_in, ensure, nodes_from }
+import /support/timing { Deadline, Report }
 
 const time_limit = 2s
 const region_size: Size = 1 << 30
 
-type OutOfTime {}
-
 // A team takes `count` of these blocks before the other calls, and more after them.
 type Blocks { count: Int, size: Int, alignment: Int = 8 }
 
-type Run { heap: SymmetricHeap, deadline: MonotonicTime }
+type Run { heap: SymmetricHeap, deadline: Deadline }
 
 fn Run.new(node_count: Size) -> Run {
-  deadline = Clock.monotonic() + time_limit
+  deadline = Deadline(time_limit)
   Run { heap: SymmetricHeap(List.filled(node_count, region_size)), deadline }
-}
-
-fn Run.check_time(self) {
-  if Clock.monotonic() > @deadline { fail OutOfTime {} }
 }
 
 // Takes the team's blocks from number `first` on, which have to follow one another from offset 0.
@@ -27,7 +22,7 @@ fn Run.fill(edit self, team: Team, blocks: Blocks, first: Int, count: Int) {
   for n in first..first + count {
     offset = @heap.allocate(team, blocks.size, blocks.alignment).offset
     ensure(offset == n * blocks.size.round_up(blocks.alignment), "a block takes the lowest offset")
-    @check_time()
+    @deadline.check()
   }
 }
 
@@ -43,7 +38,7 @@ fn work_arrays(node_count: Size, blocks: Blocks, arrays_per_node: Size) {
 
   for array in work {
     run.heap.free(array)
-    run.check_time()
+    run.deadline.check()
   }
 
   run.fill(world, blocks, blocks.count, blocks.count)
@@ -57,7 +52,7 @@ fn one_array(node_count: Size, blocks: Blocks) {
   _ = run.heap.add_team([0, 1])
   for _ in 0..100_000 {
     run.heap.free(run.heap.allocate_private(0, 4096))
-    run.check_time()
+    run.deadline.check()
   }
 
   run.fill(world, blocks, blocks.count, blocks.count)
@@ -76,7 +71,7 @@ fn storm(grid_side: Size, blocks: Blocks, storm_side: Size) {
       nodes_from(0, storm_side).flat_map(row => nodes_from(corner + row * grid_side, storm_side))
     block = run.heap.hand_over(block, run.heap.add_team(square))
     ensure(block.offset == 1_072_693_248, "a block keeps its offset")
-    run.check_time()
+    run.deadline.check()
   }
 
   run.fill(world, blocks, blocks.count, 10_000)
@@ -93,7 +88,7 @@ fn beside_the_ocean(node_count: Size, blocks: Blocks, storm_size: Size) {
   for team in storms[1..] {
     block = run.heap.hand_over(block, team)
     ensure(block.offset == 0, "a block keeps its offset")
-    run.check_time()
+    run.deadline.check()
   }
 
   run.fill(ocean, blocks, blocks.count, 10_000)
@@ -107,7 +102,7 @@ fn handed_blocks(first_count: Size) {
     block = run.heap.allocate_private(0, 64)
     ensure(block.offset == region_size - 64 * (n + 1), "a private block takes the highest place")
     if n < first_count and n % 2 == 1 { _ = run.heap.hand_over(block, world) }
-    run.check_time()
+    run.deadline.check()
   }
 }
 
@@ -118,7 +113,7 @@ fn doubling() {
   run.heap.put(block, 0, 0, "rain")
   for _ in 0..28 {
     block = run.heap.resize(block, 2 * block.size)
-    run.check_time()
+    run.deadline.check()
   }
 
   ensure(block.span() == Span { start: 3 << 40, end: 4 << 40 }, "a block takes the highest place")
@@ -128,29 +123,17 @@ fn doubling() {
   }
 }
 
-// Returns 1 if the load ran out of time, and otherwise 0.
-fn count_slow(name: Str, load: fn() fails OutOfTime | symheap.NoRoom | symheap.Misuse) -> Int {
-  load() catch OutOfTime(_) {
-    Console.print("{name}: out of time")
-    return 1
-  }
-
-  0
-}
-
-fn reported_loads() -> Int {
-  padded = Blocks { count: 100_000, size: 1004 }
-  count_slow("75 arrays a node", () => work_arrays(1024, padded, 75))
-    + count_slow("with no padding", () => work_arrays(1024, Blocks { ..padded, size: 1000 }, 75))
-    + count_slow("one array", () => one_array(1024, padded))
-    + count_slow("8,192 nodes", () => work_arrays(8192, Blocks { ..padded, count: 10_000 }, 1))
-    + count_slow("a storm", () => storm(32, padded, 8))
-    + count_slow("beside the ocean", () => beside_the_ocean(4096, padded, 9))
-    + count_slow("4,000 handed blocks", () => handed_blocks(8000))
-    + count_slow("10,000 handed blocks", () => handed_blocks(20_000))
-    + count_slow("doubling", () => doubling())
-}
-
 fn main() -> u8 {
-  if reported_loads() > 0 { 1 } else { 0 }
+  var report = Report()
+  padded = Blocks { count: 100_000, size: 1004 }
+  report.run("75 arrays a node", () => work_arrays(1024, padded, 75))
+  report.run("with no padding", () => work_arrays(1024, Blocks { ..padded, size: 1000 }, 75))
+  report.run("one array", () => one_array(1024, padded))
+  report.run("8,192 nodes", () => work_arrays(8192, Blocks { ..padded, count: 10_000 }, 1))
+  report.run("a storm", () => storm(32, padded, 8))
+  report.run("beside the ocean", () => beside_the_ocean(4096, padded, 9))
+  report.run("4,000 handed blocks", () => handed_blocks(8000))
+  report.run("10,000 handed blocks", () => handed_blocks(20_000))
+  report.run("doubling", () => doubling())
+  report.exit_code()
 }

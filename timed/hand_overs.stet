@@ -2,6 +2,7 @@
 
 import symheap { Span, SymmetricHeap }
 import /support/helpers { bytes_in, ensure, nodes_from }
+import /support/timing { Deadline, Report }
 
 const time_limit = 2s
 
@@ -12,10 +13,10 @@ fn huge_teams(shift: Size) {
   var block = heap.allocate(teams[0], 1 << 56)
   for n in 0..10_000 { heap.put(block, 0, n << 40, "rain") }
 
-  deadline = Clock.monotonic() + time_limit
+  var deadline = Deadline(time_limit)
   for n in 1..=200 {
     block = heap.hand_over(block, teams[n % 2])
-    ensure(Clock.monotonic() < deadline, "a huge block is handed between huge teams quickly")
+    deadline.check()
   }
 
   seen = bytes_in(heap, block, 0, 9999 << 40, 4)
@@ -29,11 +30,11 @@ fn many_blocks(team_size: Size) {
   teams = List.filled_by(21, first => heap.add_team(nodes_from(first, team_size)))
   var blocks = List.filled_by(10_000, _ => heap.allocate(teams[0], 1000))
 
-  deadline = Clock.monotonic() + time_limit
+  var deadline = Deadline(time_limit)
   for team in teams[1..] {
     for edit block in blocks {
       block = heap.hand_over(block, team)
-      ensure(Clock.monotonic() < deadline, "a block among many is handed over quickly")
+      deadline.check()
     }
   }
 
@@ -46,17 +47,25 @@ fn every_other_private_block() {
   var heap = SymmetricHeap(List.filled(8, Size(1 << 30)))
   team = heap.add_team(nodes_from(0, 8))
 
-  deadline = Clock.monotonic() + time_limit
+  var deadline = Deadline(time_limit)
   for n in 1..=200_000 {
     block = heap.allocate_private(0, 64)
     ensure(block.offset == (1 << 30) - 64 * n, "a private block takes the highest place")
     if n % 2 == 0 { _ = heap.hand_over(block, team) }
-    ensure(Clock.monotonic() < deadline, "blocks that were handed over don't stall private ones")
+    deadline.check()
   }
 }
 
-fn main() {
-  for shift in [1, 65_536] { huge_teams(shift) }
-  for team_size in [2, 9] { many_blocks(team_size) }
-  every_other_private_block()
+fn main() -> u8 {
+  var report = Report()
+  for shift in [1, 65_536] {
+    report.run("a huge block, between huge teams {shift} apart", () => huge_teams(shift))
+  }
+
+  for team_size in [2, 9] {
+    report.run("many blocks, between teams of {team_size}", () => many_blocks(team_size))
+  }
+
+  report.run("private blocks between handed ones", () => every_other_private_block())
+  report.exit_code()
 }

@@ -4,7 +4,8 @@
 import random
 import symheap { Block }
 import /support/helpers { nodes_from }
-import ./stencils { Run, count_slow, squares }
+import /support/overlapping { Run, check_peak_memory, squares }
+import /support/timing { Report }
 
 const block_count = 60_000
 const loads_per_layout = 15
@@ -110,13 +111,14 @@ fn Load.name(self) -> Text {
 }
 
 fn main() -> u8 {
-  var rng = random.new(1), slow_loads = 0
+  var rng = random.new(1), report = Report()
   for layout in Layout.all {
     for seed in 0..loads_per_layout {
       load = drawn_load(layout, edit rng)
-      slow_loads += count_slow("{layout.name}, {load.name()}", () => load.run(seed))
+      report.run("{layout.name}, {load.name()}", () => load.run(seed))
     }
   }
 
-  if slow_loads > 0 { 1 } else { 0 }
+  check_peak_memory()
+  report.exit_code()
 }

@@ -4,6 +4,7 @@
 import symheap { NoRoom, SymmetricHeap }
 import /space/pool_set { max_pools }
 import /support/helpers { nodes_from }
+import /support/timing { Deadline, OutOfTime, Report }
 
 const block_size = 64
 const block_count = 20_000
@@ -66,9 +67,9 @@ fn run(load: Load, past: Past, most: Int, time_limit: Duration) -> Int {
     }
   }
 
-  deadline = Clock.monotonic() + time_limit
+  var deadline = Deadline(time_limit)
   for done in 0..most {
-    if Clock.monotonic() > deadline { return done }
+    if deadline.has_passed() { return done }
     heap.free(match load.actor {
       :inside_node => heap.allocate_private(1, load.size)
       :outside_node => heap.allocate_private(0, load.size)
@@ -82,22 +83,21 @@ fn run(load: Load, past: Past, most: Int, time_limit: Duration) -> Int {
 }
 
 fn main() -> u8 {
-  var slow_loads = 0
+  var report = Report()
   for layout in Layout.all {
     for actor in Actor.all {
       for size in [block_size, 2 * block_size, region_size] {
         load = Load { layout, actor, size }
         count = run(load, :used_up, Int.max_value(), sample_time)
+        time_limit = sample_time * allowed_factor + allowed_extra
         for past in [Past.new, Past.well_paid] {
-          done = run(load, past, count, sample_time * allowed_factor + allowed_extra)
-          if done == count { continue }
-          name = "{past.name}, {layout.name}, {actor.name}, {size} bytes"
-          Console.print("{name}: only {done} of {count} in time")
-          slow_loads += 1
+          report.run("{past.name}, {layout.name}, {actor.name}, {count} of {size} bytes", () => {
+            if run(load, past, count, time_limit) < count { fail OutOfTime {} }
+          })
         }
       }
     }
   }
 
-  if slow_loads > 0 { 1 } else { 0 }
+  report.exit_code()
 }

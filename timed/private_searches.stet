@@ -3,7 +3,8 @@
 
 import random
 import symheap { Block, NoRoom, SymmetricHeap }
-import /support/helpers { nodes_from, refusal_of }
+import /support/helpers { ensure, nodes_from, refusal_of }
+import /support/timing { Deadline, Report }
 
 const call_count = 100_000
 
@@ -41,9 +42,8 @@ fn Load.request(self, edit heap: SymmetricHeap) -> Block {
   heap.allocate_private(0, @size, @alignment)
 }
 
-// Returns whether the load was done in time.
-fn Load.run(self, edit rng: random.Rng) -> Bool {
-  deadline = Clock.monotonic() + time_limit
+fn Load.run(self, edit rng: random.Rng) {
+  var deadline = Deadline(time_limit)
   stride = @size.round_up(@alignment)
   room = @block_count + if @calls is :ask_when_full { 0 } else { call_count }
   var heap = SymmetricHeap(List.filled(@node_count, Size(room * stride)), @max_detours)
@@ -61,37 +61,34 @@ fn Load.run(self, edit rng: random.Rng) -> Bool {
 
   for n in 0..call_count {
     match @calls {
-      :take_more => if @request(edit heap).offset != (call_count - 1 - n) * stride {
-        panic("a block isn't in the highest place")
-      }
+      :take_more => ensure(
+        @request(edit heap).offset == (call_count - 1 - n) * stride,
+        "a block takes the highest place",
+      )
       :replace => {
         edit block = kept[rng.below(kept.size)]
         heap.free(block)
         block = @request(edit heap)
         heap.free(@request(edit heap))
       }
-      :ask_when_full => if refusal_of(() => @request(edit heap)) is none {
-        panic("a block was placed where there's no room")
-      }
+      :ask_when_full =>
+        ensure(refusal_of(() => @request(edit heap)) is not none, "there's no more room")
     }
 
-    if Clock.monotonic() > deadline { return false }
+    deadline.check()
   }
-
-  true
 }
 
 fn main() -> u8 {
-  var rng = random.new(1), slow_loads = 0
+  var rng = random.new(1), report = Report()
   for calls in Calls.all {
     for _ in 0..8 {
       load = drawn_load(calls, edit rng)
-      if load.run(edit rng) { continue }
       teams = "{load.team_count} teams of {load.node_count}"
-      Console.print("{calls.name}, {teams}, {load.block_count} blocks, {load.max_detours} detours")
-      slow_loads += 1
+      blocks = "{load.block_count} blocks, {load.max_detours} detours"
+      report.run("{calls.name}, {teams}, {blocks}", () => load.run(edit rng))
     }
   }
 
-  if slow_loads > 0 { 1 } else { 0 }
+  report.exit_code()
 }

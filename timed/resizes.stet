@@ -2,6 +2,7 @@
 
 import symheap { Block, SymmetricHeap }
 import /support/helpers { bytes_in, ensure, nodes_from }
+import /support/timing { Deadline, Report }
 
 const time_limit = 2s
 
@@ -15,9 +16,9 @@ fn huge_block() {
     for at in ends { heap.put(block, node, at, u64(node).le_bytes()) }
   }
 
-  deadline = Clock.monotonic() + time_limit
+  var deadline = Deadline(time_limit)
   moved = heap.resize(block, 1 << 41)
-  ensure(Clock.monotonic() < deadline, "a huge block with little in it moves quickly")
+  deadline.check()
   ensure(moved.offset == (1 << 40) + 104, "a block moves to the lowest offset")
   for node in 0..1024 {
     ensure(
@@ -35,10 +36,10 @@ fn small_blocks() {
     for node in 0..2 { heap.put(block, node, 0, u64(n).le_bytes()) }
   }
 
-  deadline = Clock.monotonic() + time_limit
+  var deadline = Deadline(time_limit)
   for edit block in blocks {
     block = heap.resize(block, 128)
-    ensure(Clock.monotonic() < deadline, "a small block in a busy heap moves quickly")
+    deadline.check()
   }
 
   for n, block in blocks {
@@ -66,11 +67,11 @@ fn huge_block_in_a_busy_heap() {
 
   heap.free(freed)
 
-  deadline = Clock.monotonic() + time_limit
+  var deadline = Deadline(time_limit)
   block = heap.resize(block, (3 << 40) - (1 << 30))
   for _ in 0..10_000 {
     block = heap.resize(block, block.size + 1000)
-    ensure(Clock.monotonic() < deadline, "pages that aren't a block's own don't slow its moves")
+    deadline.check()
   }
 
   ensure(bytes_in(heap, block, 0, 0, 8) == u64(7).le_bytes(), "a block keeps its bytes")
@@ -84,16 +85,18 @@ fn growing_in_place() {
   for _ in 0..100_000 { _ = heap.allocate(teams[0], 8, 64) }
   var block = heap.allocate(teams[1], 6_400_000)
 
-  deadline = Clock.monotonic() + time_limit
+  var deadline = Deadline(time_limit)
   for _ in 0..100_000 {
     block = heap.resize(block, block.size + 8, may_move: false)
-    ensure(Clock.monotonic() < deadline, "a block that stays pays only for the difference")
+    deadline.check()
   }
 }
 
-fn main() {
-  huge_block()
-  small_blocks()
-  huge_block_in_a_busy_heap()
-  growing_in_place()
+fn main() -> u8 {
+  var report = Report()
+  report.run("moving a huge block with little in it", () => huge_block())
+  report.run("moving small blocks in a busy heap", () => small_blocks())
+  report.run("moving a huge block beside others' pages", () => huge_block_in_a_busy_heap())
+  report.run("growing in place beside many blocks", () => growing_in_place())
+  report.exit_code()
 }

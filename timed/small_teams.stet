@@ -4,6 +4,7 @@
 import random
 import symheap { Block, SymmetricHeap, Team }
 import /support/helpers { nodes_from }
+import /support/timing { Deadline, Report }
 
 const block_count = 60_000
 const replacement_count = 20_000
@@ -52,13 +53,12 @@ fn Run.allocate(edit self, n: Int) -> Block {
   @heap.allocate(@teams[turn], size, alignment)
 }
 
-// Returns whether the load was done in time.
-fn Run.finish(edit self) -> Bool {
-  deadline = Clock.monotonic() + time_limit
+fn Run.finish(edit self) {
+  var deadline = Deadline(time_limit)
   var blocks = List<Block>()
   for n in 0..block_count {
     blocks.push(@allocate(n))
-    if Clock.monotonic() > deadline { return false }
+    deadline.check()
   }
 
   for first in 0..replacement_count by @load.batch_size {
@@ -68,27 +68,22 @@ fn Run.finish(edit self) -> Bool {
 
     // A new block can't go where one was just freed, so its search has the furthest to go.
     @heap.free(@allocate(first))
-    if Clock.monotonic() > deadline { return false }
+    deadline.check()
   }
-
-  true
 }
 
 fn main() -> u8 {
-  var rng = random.new(1), slow_loads = 0
+  var rng = random.new(1), report = Report()
   for layout in Layout.all {
     for shapes in Shapes.all {
       for batch_size in [1, 500] {
         (size, alignment) = (1 + rng.below(16 << rng.below(8)), 1 << rng.below(9))
         var run = Run(Load { layout, shapes, batch_size, size, alignment }, rng.below(1000))
-        if run.finish() { continue }
-        Console.print(
-          "{layout.name}, {shapes.name}, {size} by {alignment}, batches of {batch_size}"
-        )
-        slow_loads += 1
+        blocks = "{shapes.name}, {size} by {alignment}, batches of {batch_size}"
+        report.run("{layout.name}, {blocks}", () => run.finish())
       }
     }
   }
 
-  if slow_loads > 0 { 1 } else { 0 }
+  report.exit_code()
 }

@@ -2,6 +2,7 @@
 
 import symheap { NoRoom, SymmetricHeap }
 import /support/helpers { bytes_in, ensure, nodes_from, refusal_of }
+import /support/timing { Deadline, Report }
 
 const time_limit = 2s
 
@@ -9,9 +10,9 @@ fn holes_that_never_line_up() {
   var heap = SymmetricHeap(List.filled(3, Size(1 << 30)))
   teams = [heap.add_team([0, 1]), heap.add_team([1, 2]), heap.add_team([0, 2])]
 
-  deadline = Clock.monotonic() + time_limit
+  var deadline = Deadline(time_limit)
   var blocks = List.filled_by(60_000, n => {
-    ensure(Clock.monotonic() < deadline, "holes that never line up aren't passed again")
+    deadline.check()
     heap.allocate(teams[n % 3], 64)
   })
 
@@ -24,7 +25,7 @@ fn holes_that_never_line_up() {
     heap.free(blocks[n])
     blocks[n] = heap.allocate(teams[n % 3], 64)
     ensure(blocks[n].offset == 64 * n, "a block takes the offset that was just freed")
-    ensure(Clock.monotonic() < deadline, "nor are they passed again as blocks are replaced")
+    deadline.check()
   }
 }
 
@@ -34,9 +35,9 @@ fn holes_too_short_once_aligned() {
   blocks = List.filled_by(200_000, _ => heap.allocate(team, 5000))
   for n in 0..blocks.size by 2 { heap.free(blocks[n]) }
 
-  deadline = Clock.monotonic() + time_limit
+  var deadline = Deadline(time_limit)
   offsets = List.filled_by(200_000, _ => {
-    ensure(Clock.monotonic() < deadline, "holes that are too short once aligned are skipped")
+    deadline.check()
     heap.allocate(team, 4096, 4096).offset
   })
 
@@ -54,7 +55,7 @@ fn refusals_on_a_full_node() {
   for n, block in blocks { heap.put(block, n % 8, 0, u64(n).le_bytes()) }
   holes = nodes_from(0, 16).map(node => heap.holes(node))
 
-  deadline = Clock.monotonic() + time_limit
+  var deadline = Deadline(time_limit)
   for _ in 0..1000 {
     refusals = [
       refusal_of(() => heap.allocate_private(0, 32)),
@@ -68,7 +69,7 @@ fn refusals_on_a_full_node() {
       refusals[2] == NoRoom { blockers: [0, 1, 2, 3, 4, 5, 6, 7], offset: 32 },
       "the fewest members are named",
     )
-    ensure(Clock.monotonic() < deadline, "refusals on a full node are quick")
+    deadline.check()
   }
 
   ensure(nodes_from(0, 16).map(node => heap.holes(node)) == holes, "a refusal changes no hole")
@@ -84,16 +85,18 @@ fn after_a_good_run() {
   teams = [heap.add_team(nodes_from(0, 8)), heap.add_team([0, 1])]
   for _ in 0..1_000_000 { heap.free(heap.allocate(world, 64)) }
 
-  deadline = Clock.monotonic() + time_limit
+  var deadline = Deadline(time_limit)
   for n in 0..100_000 {
     ensure(heap.allocate(teams[n % 2], 64).offset == 64 * n, "a block takes the lowest offset")
-    ensure(Clock.monotonic() < deadline, "a long good run doesn't stall a later load")
+    deadline.check()
   }
 }
 
-fn main() {
-  holes_that_never_line_up()
-  holes_too_short_once_aligned()
-  refusals_on_a_full_node()
-  after_a_good_run()
+fn main() -> u8 {
+  var report = Report()
+  report.run("holes that never line up", () => holes_that_never_line_up())
+  report.run("holes that are too short once aligned", () => holes_too_short_once_aligned())
+  report.run("refusals on a full node", () => refusals_on_a_full_node())
+  report.run("after a long good run", () => after_a_good_run())
+  report.exit_code()
 }
