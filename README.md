@@ -112,7 +112,7 @@ These times are on one core of a shared Xeon with AVX-512, and vary by a fifth f
 | The same, and then naming the blockers | 230 ms the first time, and less after that | 180 ms |
 | timed/resizes.stet: moving 2^40 bytes on each of 1,024 nodes, with two pages written on each | 10 ms, in 13 MB | |
 | The same: moving a pair's block of 64 bytes, among 100,000 | 1 us | |
-| timed/everyday.stet: nine loads of frees, hand-overs and growth, most with 100,000 blocks or more on 1,024 to 8,192 nodes | 0.6 s in all, in 25 MB | |
+| timed/: nine loads of frees, hand-overs and growth, most with 100,000 blocks or more on 1,024 to 8,192 nodes | 0.6 s in all, in 25 MB | |
 | timed/stencils.stet: 60,000 blocks by turns, for 64 teams of 25 on an 8 by 8 grid | 0.2 s | |
 | The same: 50,000 blocks of 1,004 bytes and 10,000 frees, for 100 random teams of 8 to 16 on 32 nodes | 0.7 to 1.2 s, in 80 MB | |
 | bench/unusual: making a heap of three nodes, and ten calls on it | 3.5 us | 2 us |
@@ -192,4 +192,4 @@ The records that make the heap quick (its trees, pools and guides) are proved ne
 - That a move is quick and takes no memory for what's unwritten, or for the pages that it leaves all zero, and that a hand-over is quick however large the block is.
 - That the heap's records keep it quick: the trees stay balanced, the bounds that let a search skip a list are exact, guides and trimmed trees are made when they're needed, common holes are listed only as far as pays, and just the pools that cost more than they save are given up.
 
-The tests compare each part, and the whole heap, with a plain version that looks at every byte. They compare larger heaps' offsets, refusals, holes and bytes with one that has a plain list of holes for each node, on up to 200 nodes and with more large teams than there are pools. test/weather.stet checks the weather model's answers against those of the untuned package, and test/large.stet runs 65,536 nodes in one team, and half a million blocks. test/many_teams.stet times adding teams around a few busy nodes, and timed/pools_pay.stet times loads with and without pools. timed/stalls.stet times four loads that once stalled, and timed/small_teams.stet and timed/aligned_holes.stet draw more like them. timed/resizes.stet times resizes of huge blocks and of many small ones, and timed/hand_overs.stet does the same for hand-overs. timed/everyday.stet times frees, hand-overs and growth beside a large team's blocks, and timed/bystanders.stet and timed/private_searches.stet draw more like them. timed/stencils.stet times large teams that overlap, and checks their offsets and peak memory, and timed/overlapping_teams.stet draws 60 more like them. The shell scripts in test/ run those eleven as optimized builds.
+The tests compare each part, and the whole heap, with a plain version that looks at every byte. They compare larger heaps' offsets, refusals, holes and bytes with one that has a plain list of holes for each node, on up to 200 nodes and with more large teams than there are pools.

@@ -59,8 +59,28 @@ fn Load.run(self) {
   }
 }
 
+// One such load that isn't drawn, whose pages go on past the holes.
+fn pages_among_holes() {
+  var heap = SymmetricHeap([1 << 32, 1 << 32])
+  team = heap.add_team([0, 1])
+  blocks = List.filled_by(200_000, _ => heap.allocate(team, 5000))
+  for n in 0..blocks.size by 2 { heap.free(blocks[n]) }
+
+  var deadline = Deadline(time_limit)
+  offsets = List.filled_by(200_000, _ => {
+    deadline.check()
+    heap.allocate(team, 4096, 4096).offset
+  })
+
+  ensure(
+    offsets[..5] == [0, 20_480, 90_112, 110_592, 180_224] and offsets.last() == 1_727_995_904,
+    "a page takes the lowest offset",
+  )
+}
+
 fn main() -> u8 {
   var rng = random.new(1), report = Report()
+  report.run("pages among holes of 5,000 bytes", () => pages_among_holes())
   for asker in Asker.all {
     for _ in 0..5 {
       load = drawn_load(asker, edit rng)

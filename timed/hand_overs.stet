@@ -56,6 +56,19 @@ fn every_other_private_block() {
   }
 }
 
+// Every second one of a node's first private blocks is handed to the team of all the nodes.
+fn first_private_blocks(first_count: Size) {
+  var deadline = Deadline(time_limit)
+  var heap = SymmetricHeap(List.filled(1024, Size(1 << 30)))
+  world = heap.add_team(nodes_from(0, 1024))
+  for n in 0..first_count + 100_000 {
+    block = heap.allocate_private(0, 64)
+    ensure(block.offset == (1 << 30) - 64 * (n + 1), "a private block takes the highest place")
+    if n < first_count and n % 2 == 1 { _ = heap.hand_over(block, world) }
+    deadline.check()
+  }
+}
+
 fn main() -> u8 {
   var report = Report()
   for shift in [1, 65_536] {
@@ -67,5 +80,9 @@ fn main() -> u8 {
   }
 
   report.run("private blocks between handed ones", () => every_other_private_block())
+  for count in [8000, 20_000] {
+    report.run("private blocks below {count / 2} handed ones", () => first_private_blocks(count))
+  }
+
   report.exit_code()
 }

@@ -3,7 +3,7 @@
 
 import symheap { NoRoom, SymmetricHeap }
 import /space/pool_set { max_pools }
-import /support/helpers { nodes_from }
+import /support/helpers { bytes_in, ensure, nodes_from, refusal_of }
 import /support/timing { Deadline, OutOfTime, Report }
 
 const block_size = 64
@@ -82,8 +82,57 @@ fn run(load: Load, past: Past, most: Int, time_limit: Duration) -> Int {
   most
 }
 
+// Two large teams fill eight nodes by turns, so each refusal would step through both their pools.
+fn refusals_on_a_full_node() {
+  var heap = SymmetricHeap(List.filled(16, Size(6_400_000)))
+  large = [heap.add_team(nodes_from(0, 16)), heap.add_team(nodes_from(0, 8))]
+  pair = heap.add_team([0, 1])
+  blocks = List.filled_by(200_000, n => heap.allocate(large[n % 2], 32))
+  for n, block in blocks { heap.put(block, n % 8, 0, u64(n).le_bytes()) }
+  holes = nodes_from(0, 16).map(node => heap.holes(node))
+
+  var deadline = Deadline(2s)
+  for _ in 0..1000 {
+    refusals = [
+      refusal_of(() => heap.allocate_private(0, 32)),
+      refusal_of(() => heap.allocate(pair, 32)),
+      refusal_of(() => heap.allocate(large[0], 32)),
+    ]
+
+    ensure(refusals[0] == NoRoom { blockers: [0], offset: 0 }, "a full node is named")
+    ensure(refusals[1] == NoRoom { blockers: [0, 1], offset: 0 }, "a full pair is named")
+    ensure(
+      refusals[2] == NoRoom { blockers: [0, 1, 2, 3, 4, 5, 6, 7], offset: 32 },
+      "the fewest members are named",
+    )
+    deadline.check()
+  }
+
+  ensure(nodes_from(0, 16).map(node => heap.holes(node)) == holes, "a refusal changes no hole")
+  for n, block in blocks {
+    seen = bytes_in(heap, block, n % 8, size: 8)
+    ensure(heap.is_live(block) and seen == u64(n).le_bytes(), "a refusal changes no block")
+  }
+}
+
+// What one pool has saved mustn't pay for a pair to keep stepping through another.
+fn after_a_good_run() {
+  var heap = SymmetricHeap(List.filled(1024, Size(1 << 30)))
+  world = heap.add_team(nodes_from(0, 1024))
+  teams = [heap.add_team(nodes_from(0, 8)), heap.add_team([0, 1])]
+  for _ in 0..1_000_000 { heap.free(heap.allocate(world, 64)) }
+
+  var deadline = Deadline(2s)
+  for n in 0..100_000 {
+    ensure(heap.allocate(teams[n % 2], 64).offset == 64 * n, "a block takes the lowest offset")
+    deadline.check()
+  }
+}
+
 fn main() -> u8 {
   var report = Report()
+  report.run("refusals on a full node", () => refusals_on_a_full_node())
+  report.run("after a long good run", () => after_a_good_run())
   for layout in Layout.all {
     for actor in Actor.all {
       for size in [block_size, 2 * block_size, region_size] {

@@ -1,6 +1,6 @@
 // Resizes huge blocks and many small ones. Each timed part has to take under 2 s.
 
-import symheap { Block, SymmetricHeap }
+import symheap { Span, SymmetricHeap }
 import /support/helpers { bytes_in, ensure, nodes_from }
 import /support/timing { Deadline, Report }
 
@@ -92,11 +92,30 @@ fn growing_in_place() {
   }
 }
 
+// A private block with four bytes written keeps doubling.
+fn doubling() {
+  var deadline = Deadline(time_limit)
+  var heap = SymmetricHeap([1 << 42])
+  var block = heap.allocate_private(0, 4096)
+  heap.put(block, 0, 0, "rain")
+  for _ in 0..28 {
+    block = heap.resize(block, 2 * block.size)
+    deadline.check()
+  }
+
+  ensure(block.span() == Span { start: 3 << 40, end: 4 << 40 }, "a block takes the highest place")
+  ensure(bytes_in(heap, block, 0, size: 4) == "rain".bytes, "a block keeps its bytes")
+  for at in [4096, 8192, (1 << 40) - 4096] {
+    ensure(bytes_in(heap, block, 0, at, 4) == [0, 0, 0, 0], "a move leaves zeros behind")
+  }
+}
+
 fn main() -> u8 {
   var report = Report()
   report.run("moving a huge block with little in it", () => huge_block())
   report.run("moving small blocks in a busy heap", () => small_blocks())
   report.run("moving a huge block beside others' pages", () => huge_block_in_a_busy_heap())
   report.run("growing in place beside many blocks", () => growing_in_place())
+  report.run("doubling a private block", () => doubling())
   report.exit_code()
 }

@@ -3,7 +3,7 @@
 
 import random
 import symheap { Block, SymmetricHeap, Team }
-import /support/helpers { nodes_from }
+import /support/helpers { ensure, nodes_from }
 import /support/timing { Deadline, Report }
 
 const block_count = 60_000
@@ -72,8 +72,33 @@ fn Run.finish(edit self) {
   }
 }
 
+// The simplest such load, whose offsets are known.
+fn three_pairs_by_turns() {
+  var heap = SymmetricHeap(List.filled(3, Size(1 << 30)))
+  teams = [heap.add_team([0, 1]), heap.add_team([1, 2]), heap.add_team([0, 2])]
+
+  var deadline = Deadline(2s)
+  var blocks = List.filled_by(60_000, n => {
+    deadline.check()
+    heap.allocate(teams[n % 3], 64)
+  })
+
+  for n, block in blocks {
+    ensure(block.offset == 64 * n, "a block takes the lowest offset")
+  }
+
+  for k in 0..20_000 {
+    n = 7919 * k % blocks.size
+    heap.free(blocks[n])
+    blocks[n] = heap.allocate(teams[n % 3], 64)
+    ensure(blocks[n].offset == 64 * n, "a block takes the offset that was just freed")
+    deadline.check()
+  }
+}
+
 fn main() -> u8 {
   var rng = random.new(1), report = Report()
+  report.run("three pairs by turns", () => three_pairs_by_turns())
   for layout in Layout.all {
     for shapes in Shapes.all {
       for batch_size in [1, 500] {

@@ -1,7 +1,9 @@
-// Everyday frees, hand-overs and growth. Each whole run has to take under 2 s.
+// A large team takes many blocks, before and after other calls free or hand over theirs. Those
+// mustn't stall it, and each whole run has to take under 2 s. bystanders.stet draws more such
+// loads.
 
-import symheap { Block, Span, SymmetricHeap, Team }
-import /support/helpers { bytes_in, ensure, nodes_from }
+import symheap { SymmetricHeap, Team }
+import /support/helpers { ensure, nodes_from }
 import /support/timing { Deadline, Report }
 
 const time_limit = 2s
@@ -94,35 +96,6 @@ fn beside_the_ocean(node_count: Size, blocks: Blocks, storm_size: Size) {
   run.fill(ocean, blocks, blocks.count, 10_000)
 }
 
-// Every second one of a node's first private blocks is handed to the team of all the nodes.
-fn handed_blocks(first_count: Size) {
-  var run = Run(1024)
-  world = run.heap.add_team(nodes_from(0, 1024))
-  for n in 0..first_count + 100_000 {
-    block = run.heap.allocate_private(0, 64)
-    ensure(block.offset == region_size - 64 * (n + 1), "a private block takes the highest place")
-    if n < first_count and n % 2 == 1 { _ = run.heap.hand_over(block, world) }
-    run.deadline.check()
-  }
-}
-
-// A private block with four bytes written keeps doubling.
-fn doubling() {
-  var run = Run { ..Run(0), heap: SymmetricHeap([1 << 42]) }
-  var block = run.heap.allocate_private(0, 4096)
-  run.heap.put(block, 0, 0, "rain")
-  for _ in 0..28 {
-    block = run.heap.resize(block, 2 * block.size)
-    run.deadline.check()
-  }
-
-  ensure(block.span() == Span { start: 3 << 40, end: 4 << 40 }, "a block takes the highest place")
-  ensure(bytes_in(run.heap, block, 0, size: 4) == "rain".bytes, "a block keeps its bytes")
-  for at in [4096, 8192, (1 << 40) - 4096] {
-    ensure(bytes_in(run.heap, block, 0, at, 4) == [0, 0, 0, 0], "a move leaves zeros behind")
-  }
-}
-
 fn main() -> u8 {
   var report = Report()
   padded = Blocks { count: 100_000, size: 1004 }
@@ -132,8 +105,5 @@ fn main() -> u8 {
   report.run("8,192 nodes", () => work_arrays(8192, Blocks { ..padded, count: 10_000 }, 1))
   report.run("a storm", () => storm(32, padded, 8))
   report.run("beside the ocean", () => beside_the_ocean(4096, padded, 9))
-  report.run("4,000 handed blocks", () => handed_blocks(8000))
-  report.run("10,000 handed blocks", () => handed_blocks(20_000))
-  report.run("doubling", () => doubling())
   report.exit_code()
 }

@@ -1,5 +1,0 @@
-#!/bin/sh
-# The limits in timed/ are for optimized code, and a .stet script here would run several times slower.
-set -e
-stet build timed/hand_overs.stet -o tmp/hand_overs
-tmp/hand_overs

@@ -1,5 +1,0 @@
-#!/bin/sh
-# The limits in timed/ are for optimized code, and a .stet script here would run several times slower.
-set -e
-stet build timed/resizes.stet -o tmp/resizes
-tmp/resizes
