@@ -22,8 +22,7 @@ fn Ledger.follow_pool(edit self, owner: PoolNumber, span: Span, change: Change) 
     }
   }
 
-  claim @is_valid() and @has_same_teams(old self) and @has_same_pools(old self)
-  claim @has_same_free_bytes(old self) and @keeps_records(old self)
+  claim @is_only_rearranged(old self) and @has_same_pools(old self)
 
   // Nothing else can be at these offsets on the owner's nodes.
   inner = @pools[owner].inner
@@ -79,8 +78,7 @@ fn Ledger.follow_node(edit self, node: Size, span: Span, change: Change) {
   proved require @is_sound() and node < @node_count() and span.start < span.end
   proved require @lags_behind(node, @pools_of_node[node], span, change)
   proved require every byte in span.start..span.end { @is_free_but_for(node, node, byte) }
-  claim @is_valid() and @has_same_teams(old self) and @has_same_pools(old self)
-  claim @has_same_free_bytes(old self) and @keeps_records(old self)
+  claim @is_only_rearranged(old self) and @has_same_pools(old self)
 
   own = @pools_of_node[node]
   if own.is_empty() { return }

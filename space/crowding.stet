@@ -35,8 +35,7 @@ fn Ledger.is_crowded(self, pool: PoolNumber) -> Bool {
 // Counts a team's search, and now and then takes it to stand for all those since the last sample.
 pub inline fn Ledger.note_search(edit self, team: Size, request: Request, found: Size?) {
   proved require @is_valid()
-  claim @is_valid() and @has_same_teams(old self)
-  claim @has_same_free_bytes(old self) and @keeps_records(old self)
+  claim @is_only_rearranged(old self)
 
   pool = @pool_of_team[team] else return
   if not @is_crowded(pool) { return }
@@ -78,8 +77,7 @@ fn Ledger.cost_without_pool(self, pool: PoolNumber, request: Request, found: Siz
 
 fn Ledger.judge_crowding(edit self, saved: Int) {
   proved require @is_valid()
-  claim @is_valid() and @has_same_teams(old self)
-  claim @has_same_free_bytes(old self) and @keeps_records(old self)
+  claim @is_only_rearranged(old self)
 
   searches = @crowding.unjudged
   upkeep = replace(edit @upkeep, 0).clamp(-max_credit, searches * max_upkeep_per_search)

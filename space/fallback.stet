@@ -47,8 +47,7 @@ pub inline fn Ledger.note_steps(self, offer: Offer, edit effort: Effort) {
 // Charges for the steps through pools that it took to place a block.
 pub inline fn Ledger.charge(edit self, effort: Effort) {
   proved require @is_valid()
-  claim @is_valid() and @has_same_teams(old self)
-  claim @has_same_free_bytes(old self) and @keeps_records(old self)
+  claim @is_only_rearranged(old self)
 
   @upkeep += effort.pool_lookups
   for steps in effort.steps { @charge_pool(steps.pool, steps.lookups) }
@@ -67,8 +66,7 @@ pub fn Ledger.charge_refusal(
   effort: Effort,
 ) {
   proved require @is_valid()
-  claim @is_valid() and @has_same_teams(old self)
-  claim @has_same_free_bytes(old self) and @keeps_records(old self)
+  claim @is_only_rearranged(old self)
 
   @upkeep += effort.pool_lookups
   lookups = effort.steps.sum(steps => steps.lookups)
@@ -91,8 +89,7 @@ fn Ledger.typical_hole_count(self, nodes: [Size], request: Request) -> Int {
 
 fn Ledger.charge_pool(edit self, pool: PoolNumber, lookups: Int) {
   proved require @is_valid()
-  claim @is_valid() and @has_same_teams(old self)
-  claim @has_same_free_bytes(old self) and @keeps_records(old self)
+  claim @is_only_rearranged(old self)
 
   if not @all_pools.has(pool) { return }
   @accounts[pool].credit -= lookups
@@ -107,8 +104,7 @@ fn Ledger.charge_pool(edit self, pool: PoolNumber, lookups: Int) {
 // pool keeps its number, but has no blocks and no nodes.
 fn Ledger.give_up(edit self, pool: PoolNumber) {
   proved require @is_valid() and @all_pools.contains(pool)
-  claim @is_valid() and @has_same_teams(old self)
-  claim @has_same_free_bytes(old self) and @keeps_records(old self)
+  claim @is_only_rearranged(old self)
 
   if @horizons[pool] > 0 { @lower_horizon(pool, 0) }
   proof same_truth(self, old self)

@@ -20,8 +20,7 @@ const floors_per_lookup = 8
 // Credits the pools whose common holes a search wanted, and raises the horizons that it passed.
 pub inline fn Ledger.keep_up(edit self, effort: Effort) {
   proved require @is_valid()
-  claim @is_valid() and @has_same_teams(old self)
-  claim @has_same_free_bytes(old self) and @keeps_records(old self)
+  claim @is_only_rearranged(old self)
 
   for pool in effort.wanted.intersection(@all_pools).iter() {
     invariant every p: Int { @all_pools.contains(p) or not _rest.contains(p) }
@@ -33,8 +32,7 @@ pub inline fn Ledger.keep_up(edit self, effort: Effort) {
 // The same, for a block that has grown where it is, up to `end`.
 pub fn Ledger.keep_up_with_growth(edit self, team: Size, end: Size) {
   proved require @is_valid()
-  claim @is_valid() and @has_same_teams(old self)
-  claim @has_same_free_bytes(old self) and @keeps_records(old self)
+  claim @is_only_rearranged(old self)
 
   if @pool_of_team[team] is some(pool) { @keep_up_with(pool, end, 0) }
 }

@@ -404,8 +404,7 @@ pub fn Ledger.common_hole_start(self, team: Size, place: Span, edit effort: Effo
 // Trims the lists that record these nodes' blocks, so that they don't mislead a search again.
 pub fn Ledger.trim(edit self, nodes: [Size], request: Request) {
   proved require @is_valid()
-  claim @is_valid() and @has_same_teams(old self)
-  claim @has_same_free_bytes(old self) and @keeps_records(old self)
+  claim @is_only_rearranged(old self)
 
   for list in @lists_for(nodes) { @lists[list].trim(request) }
 
@@ -415,8 +414,7 @@ pub fn Ledger.trim(edit self, nodes: [Size], request: Request) {
 // Trims the lists that `lowest_fit` read for this team.
 pub fn Ledger.trim_for_team(edit self, team: Size, request: Request, effort: Effort) {
   proved require @is_valid()
-  claim @is_valid() and @has_same_teams(old self)
-  claim @has_same_free_bytes(old self) and @keeps_records(old self)
+  claim @is_only_rearranged(old self)
 
   if effort.lookups > 0 or @pool_of_team[team] is none { @trim(copy @teams.members[team], request) }
   if @pool_of_team[team] is some(pool) { @commons[pool].trim(request) }

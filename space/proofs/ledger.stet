@@ -79,6 +79,15 @@ pub spec fn Ledger.has_same_free_bytes(self, before: Ledger) -> Bool {
   }
 }
 
+// Whether the ledger is valid, and all that differs is how it keeps the same teams' and the same
+// blocks' records. That can change the speed of later calls, but not their answers.
+pub spec fn Ledger.is_only_rearranged(self, before: Ledger) -> Bool {
+  @is_valid()
+    and @has_same_teams(before)
+    and @has_same_free_bytes(before)
+    and @keeps_records(before)
+}
+
 // Whether just these nodes have given up just this span, and no earlier block has lost a byte.
 pub spec fn Ledger.has_taken(self, before: Ledger, nodes: [Size], span: Span) -> Bool {
   @keeps_records(before) and every node: Size {
