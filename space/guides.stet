@@ -66,7 +66,7 @@ pub fn Guides.lowest_fit(
 
   edit guide = @by_team.get(team) else panic("the team has a guide")
   found = guide.lowest_fit(ledger, team, request, edit effort)
-  (guide.longest_search, guide.idle_frees) = (max(guide.longest_search, effort.lookups), 0)
+  (guide.longest_search, guide.idle_frees) = (max(guide.longest_search, effort.avoidable()), 0)
   found
 }
 
@@ -205,15 +205,15 @@ pub inline fn Guides.highest_fit(
   claim @are_true_to(ledger) and ledger.is_highest_fit(result, node, request, ceiling)
 
   if @by_node.is_empty() or not @by_node.has(node) {
-    before = effort.lookups
+    before = effort.rejected_places
     found = ledger.highest_fit(node, request, ceiling, edit effort)
-    if effort.lookups - before < long_private_search { return found }
+    if effort.rejected_places - before < long_private_search { return found }
     @by_node[node] = Guide { places: FreeList(ledger.largest_region) }
   }
 
   edit guide = @by_node.get(node) else panic("the node has a guide")
   found = guide.highest_fit(ledger, node, request, ceiling, edit effort)
-  (guide.longest_search, guide.idle_frees) = (max(guide.longest_search, effort.lookups), 0)
+  (guide.longest_search, guide.idle_frees) = (max(guide.longest_search, effort.avoidable()), 0)
   found
 }
 

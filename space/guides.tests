@@ -15,7 +15,7 @@ fn Trial.allocate(edit self, team: Size, request: Request) -> Int {
     @live.push((team, request.at(offset)))
   }
 
-  effort.lookups
+  effort.avoidable()
 }
 
 fn Trial.free(edit self, at: Size) {
@@ -65,7 +65,7 @@ fn Trial.allocate_private(edit self, request: Request, ceiling: Size) -> Int {
     @live.push((0, request.at(offset)))
   }
 
-  effort.lookups
+  effort.avoidable()
 }
 
 fn with_large_teams() -> Trial {

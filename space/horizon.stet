@@ -25,7 +25,7 @@ pub inline fn Ledger.keep_up(edit self, effort: Effort) {
   for pool in effort.wanted.intersection(@all_pools).iter() {
     invariant every p: Int { @all_pools.contains(p) or not _rest.contains(p) }
 
-    @keep_up_with(pool, effort.reach, effort.lookups)
+    @keep_up_with(pool, effort.reach, effort.avoidable())
   }
 }
 

@@ -373,7 +373,7 @@ pub fn Ledger.highest_fit(
     }
 
     if end == proposed + request.size { return proposed }
-    effort.lookups += 1
+    effort.rejected_places += 1
   }
 }
 
