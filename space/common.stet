@@ -45,7 +45,7 @@ fn Ledger.follow_pool(edit self, owner: PoolNumber, span: Span, change: Change) 
     }
 
     if not @spend(pool, span.start, 1) { continue }
-    @upkeep += 1
+    @joint_account.add_upkeep(1)
     known = @known_part(pool, span)
     match change {
       :taken => @commons[pool].remove(known)
@@ -91,7 +91,7 @@ fn Ledger.follow_node(edit self, node: Size, span: Span, change: Change) {
     @follow(affected, others, span, change)
   }
 
-  @upkeep -= credit_per_node
+  @joint_account.offset_upkeep(saved_per_list)
   proof same_truth(self, old self)
 }
 
@@ -180,7 +180,7 @@ fn Ledger.follow(edit self, affected: PoolSet, others: PoolSet, span: Span, chan
   proof runs_can_end(self, old self, runs, affected, others, span, at, change)
   @end_runs(edit runs, PoolSet(), at, change)
   proof same_truth(last, old self)
-  @upkeep += lookups
+  @joint_account.add_upkeep(lookups)
 }
 
 // Updates each running pool that's no longer `clear`, from the start of its run up to `end`.
@@ -331,7 +331,7 @@ fn Ledger.update_all(edit self, pools: PoolSet, span: Span, change: Change) {
     }
 
     if unchanged.has(pool) or not @spend(pool, span.start, 1) { continue }
-    @upkeep += 1
+    @joint_account.add_upkeep(1)
     proof common_if_clear(old self, pool, span)
     has_changed = match change {
       :taken => @commons[pool].exclude(span)
@@ -406,7 +406,7 @@ simd fn Ledger.regain(edit self, pool: PoolNumber, span: Span) -> Bool {
 
     if turn + 1 == members.size {
       cost = replace(edit lookups, 0) + members.size / floors_per_lookup
-      @upkeep += cost
+      @joint_account.add_upkeep(cost)
       if not @spend(pool, common.start, cost) { return true }
     }
 
@@ -428,7 +428,7 @@ simd fn Ledger.regain(edit self, pool: PoolNumber, span: Span) -> Bool {
   }
 
   cost = lookups + turn / floors_per_lookup
-  @allowances[pool] -= cost
-  @upkeep += cost
+  @allowances[pool].spend(cost)
+  @joint_account.add_upkeep(cost)
   has_regained
 }

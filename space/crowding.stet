@@ -2,26 +2,17 @@
 //
 // A pool is crowded if it has many neighbors for its size, since it has to follow all their blocks.
 // That may still be a bargain. With no pool, each search would pass every hole that doesn't line up
-// with the other members', and there are more of those with each block. So both sides are measured:
-// the upkeep as it's done, and the holes in a sample of the searches. No answer depends on them.
+// with the other members', and there are more of those with each block. So their joint account
+// (budgets.stet) measures both sides: the upkeep as it's done, and the holes in a sample of the
+// searches.
 
 part of ledger
 
-// The crowded pools are judged after this many searches, and then once there are an eighth more.
-// Counting a node's holes takes time for each block, so it mustn't be done at a steady rate.
-const first_sample = 64
-const sample_growth = 8
+// The holes are counted on about this many of a team's members.
 const sampled_members = 4
 
 // A search passes this many of its members' holes in the time that it takes to edit one tree.
 const holes_per_edit = 16
-
-// Upkeep beyond this for each of their searches may be an earlier load's, and isn't charged. So the
-// first sample can't lose the pools by itself.
-const max_upkeep_per_search = opening_credit / (2 * first_sample)
-
-// The crowded pools' joint account, and how many of their searches it does and doesn't cover yet.
-type Crowding { credit: Int = opening_credit, judged: Int = 0, unjudged: Int = 0 }
 
 // This takes in a pool that only just pays, since it would have to follow the others' blocks node
 // by node once they had gone. It leaves out a large grid's row, which meets about one pool a
@@ -38,20 +29,18 @@ pub inline fn Ledger.note_search(edit self, team: Size, request: Request, found:
   claim @is_only_rearranged(old self)
 
   pool = @pool_of_team[team] else return
-  if not @is_crowded(pool) { return }
-  @crowding.unjudged += 1
-  if @crowding.unjudged >= first_sample + @crowding.judged / sample_growth {
-    @judge_crowding(@crowding.unjudged * @cost_without_pool(pool, request, found))
+  if @is_crowded(pool) and @joint_account.count_search() {
+    @judge_crowding(@cost_without_pool(pool, request, found))
   }
 }
 
 // With no pools, steering would have asked the members of at least one of the node's teams. A block
 // that isn't steered earns as much, so that private blocks never tip the balance against the pools.
 pub inline fn Ledger.note_private_search(edit self, node: Size) {
-  claim identical(self, Ledger { ..old self, upkeep: @upkeep })
+  claim identical(self, Ledger { ..old self, joint_account: @joint_account })
 
   team = @teams.innermost[node].first() else return
-  @upkeep -= credit_per_node * @teams.members[team].size
+  @joint_account.offset_upkeep(saved_per_list * @teams.members[team].size)
 }
 
 // Returns about how many lookups a search would have spent on passing its members' holes.
@@ -75,18 +64,13 @@ fn Ledger.cost_without_pool(self, pool: PoolNumber, request: Request, found: Siz
   passed / (holes_per_edit * @commons[pool].tree_count())
 }
 
-fn Ledger.judge_crowding(edit self, saved: Int) {
+fn Ledger.judge_crowding(edit self, saved_per_search: Int) {
   proved require @is_valid()
   claim @is_only_rearranged(old self)
 
-  searches = @crowding.unjudged
-  upkeep = replace(edit @upkeep, 0).clamp(-max_credit, searches * max_upkeep_per_search)
-  credit = @crowding.credit + saved - upkeep
-  @crowding = Crowding { credit, judged: @crowding.judged + searches }
-  if credit >= 0 { return }
+  charge = @joint_account.settle(saved_per_search) else return
 
   // They're picked first, as each one that goes leaves the rest less crowded.
   crowded = @all_pools.iter().filter(pool => @is_crowded(pool))
-  for pool in crowded { @charge_pool(pool, max_credit - credit) }
-  @crowding.credit = opening_credit
+  for pool in crowded { @charge_pool(pool, charge) }
 }

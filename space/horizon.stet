@@ -2,17 +2,11 @@
 //
 // They're listed only below the pool's horizon, and a change above it costs the pool nothing. The
 // horizon starts at 0, and rises when a search has to look past it. It falls when following the
-// changes below it has cost more than the list has saved. So a team that isn't searching pays for
-// no other's blocks, and one that fills from the bottom pays for no private block at the top. No
-// answer depends on where a horizon is.
+// changes below it has used up the pool's allowance (budgets.stet). So a team that isn't searching
+// pays for no other's blocks, and one that fills from the bottom pays for no private block at the
+// top. No answer depends on where a horizon is.
 
 part of ledger
-
-// Allowances are in lookups. A pool gets this one when it's new, and when its horizon has fallen.
-const opening_allowance = 1 << 12
-
-// However much its list has saved, a pool that's no longer searched follows changes for this long.
-const max_savings = 1 << 20
 
 // About this many nodes' floors can be read in the time of one lookup.
 const floors_per_lookup = 8
@@ -43,9 +37,7 @@ fn Ledger.keep_up_with(edit self, pool: PoolNumber, reach: Size, lookups: Int) {
 
   // With no common holes, the search would have asked each member's list and each neighbor's.
   member_count = @member_count(pool)
-  saved = credit_per_node * (member_count + @pools[pool].neighbors.count())
-  edit allowance = @allowances[pool]
-  allowance = max(allowance, min(allowance + saved, max_savings))
+  @allowances[pool].earn(saved_per_list * (member_count + @pools[pool].neighbors.count()))
 
   end = min(reach, @largest_region)
   if end <= @horizons[pool] { return }
@@ -54,9 +46,7 @@ fn Ledger.keep_up_with(edit self, pool: PoolNumber, reach: Size, lookups: Int) {
   // It passes about as many holes as the search made lookups, so the two cost about the same.
   goal = end + min(end, (@largest_region - end) / 2)
   @survey(pool, goal, max(lookups, member_count))
-
-  // What the list cost to make is what it's worth to keep, with no limit.
-  @allowances[pool] += lookups
+  @allowances[pool].invest(lookups)
 }
 
 // Raises a horizon toward `goal`, but past no more than `most_stretches` that one list has in use.
@@ -92,7 +82,7 @@ fn Ledger.survey(edit self, pool: PoolNumber, goal: Size, most_stretches: Int) {
   }
 
   @find_floor(pool)
-  @allowances[pool] += lookups
+  @allowances[pool].invest(lookups)
 }
 
 // Takes out of `common` the list's first few used stretches in the span. Returns how far it got.
@@ -153,8 +143,8 @@ inline fn Ledger.spend(edit self, pool: PoolNumber, at: Size, lookups: Int) -> B
   claim @has_only_forgotten(old self) and result == @knows(pool, at)
 
   if @horizons[pool] <= at { return false }
-  @allowances[pool] -= lookups
-  if @allowances[pool] >= 0 { return true }
+  @allowances[pool].spend(lookups)
+  if not @allowances[pool].has_run_out() { return true }
   @lower_horizon(pool, at)
   false
 }
@@ -182,7 +172,7 @@ fn Ledger.lower_horizon(edit self, pool: PoolNumber, horizon: Size) {
   claim @has_only_forgotten(old self) and @horizons[pool] == horizon
 
   _ = @commons[pool].exclude(Span { start: horizon, end: @horizons[pool] })
-  (@horizons[pool], @allowances[pool]) = (horizon, opening_allowance)
+  (@horizons[pool], @allowances[pool]) = (horizon, Allowance())
 }
 
 // Returns the part of a span that's below the pool's horizon.

@@ -4,8 +4,9 @@
 // other block is recorded in the list of each node that has it. So a byte is free on a node if it's
 // free in the node's list and in the pools of all its teams.
 
-part common, horizon, fallback, crowding, proofs/ledger, proofs/common
+part common, horizon, accounts, crowding, proofs/ledger, proofs/common
 
+import ./budgets { Account, Allowance, JointAccount, saved_per_list }
 import ./effort { Effort, Steps }
 import ./free_list { FreeList }
 import ./intersection { Offer, all_have }
@@ -22,18 +23,17 @@ pub type Ledger {
   pub readonly pools_of_node: List<PoolSet>,
   pub readonly pool_of_team: List<PoolNumber?> = [],
   pools: List<Pool> = [],
-  commons: List<FreeList> = [],    // For each pool, what's free on all its members,
-  horizons: List<Size> = [],       // how far up that's listed,
-  allowances: List<Int> = [],      // and how much more work it's worth to keep it so.
-  all_pools: PoolSet = PoolSet(),  // Those that haven't been given up.
+  commons: List<FreeList> = [],      // For each pool, what's free on all its members,
+  horizons: List<Size> = [],         // how far up that's listed,
+  allowances: List<Allowance> = [],  // and how much more work it's worth to keep it so.
+  all_pools: PoolSet = PoolSet(),    // Those that haven't been given up.
   pub readonly largest_region: Size,
   pub readonly floors: List<Size>,  // For each node, how far its list is free from offset 0.
-  pool_floors: List<Size> = [],  // For each pool, its lowest floor, if that's below its horizon.
-  ceilings: List<Size> = [],  // For each pool, where its highest block ends.
-  pools_ceiling: Size = 0,  // The highest of the pools' ceilings.
-  accounts: List<Account> = [],  // For each pool.
-  upkeep: Int = 0,  // The lookups that the pools have lately caused, less what calls have earned.
-  crowding: Crowding = Crowding {},
+  pool_floors: List<Size> = [],     // For each pool, its lowest floor, if that's below its horizon.
+  ceilings: List<Size> = [],        // For each pool, where its highest block ends.
+  pools_ceiling: Size = 0,          // The highest of the pools' ceilings.
+  accounts: List<Account> = [],     // For each pool.
+  joint_account: JointAccount = JointAccount(),
   unaudited: Int = 0,  // The lookups of the refusals that haven't been judged yet.
 }
 
@@ -106,10 +106,10 @@ fn Ledger.add_pool(edit self, pool: PoolNumber, team: Size, members: [Size]) {
 
   @commons.push(FreeList.full(@largest_region))
   @horizons.push(0)
-  @allowances.push(opening_allowance)
+  @allowances.push(Allowance())
   @pool_floors.push(@lowest_floor(members))
   @ceilings.push(0)
-  @accounts.push(Account {})
+  @accounts.push(Account())
   @lists.push(FreeList(@largest_region))
   @pools.push(Pool { team })
   @pool_of_team[team] = pool
@@ -619,7 +619,7 @@ fn Ledger.move_floor(edit self, node: Size, floor: Size) {
     } else if before == @pool_floors[pool] and before < @horizons[pool] {
       members = @teams.members[@pools[pool].team]
       @pool_floors[pool] = @lowest_floor(members)
-      @allowances[pool] -= members.size / floors_per_lookup
+      @allowances[pool].spend(members.size / floors_per_lookup)
     }
   }
 }

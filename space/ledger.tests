@@ -1,5 +1,6 @@
 import random
 import /support/helpers { nodes_from }
+import ./budgets { first_sample, opening_credit }
 import ./pool_set { max_pools }
 
 const region_size: Size = 400
@@ -65,7 +66,7 @@ fn churn(edit ledger: Ledger, edit live: List<(Size, Span)>, edit rng: random.Rn
 
     // Some pool will soon run out, perhaps partway through a change.
     if step % 5 == 0 and ledger.pool_count() > 0 {
-      ledger.allowances[rng.below(ledger.pool_count())] = rng.below(20)
+      ledger.allowances[rng.below(ledger.pool_count())] = Allowance(rng.below(20))
     }
 
     if step % 50 == 49 { ledger.expect_exact() }
@@ -120,7 +121,7 @@ test "a team that has stopped searching stops following a long block, partway th
   for _ in 0..100 { _ = ledger.allocate(0, 8) }
   long = Span { start: 0, end: 7996 }
   ledger.take_for_team(2, long)
-  ledger.allowances[0] = 100
+  ledger.allowances[0] = Allowance(100)
   ledger.free_for_team(2, long)
   expect 0 < ledger.horizons[0] < 1000
   ledger.expect_exact()
@@ -151,7 +152,7 @@ test "a pool is given up if a small team keeps having to step between its blocks
   everyone = ledger.add_team(nodes_from(0, min_pooled_members))
   pair = ledger.add_team([0, 1])
   _ = ledger.add_team(nodes_from(0, min_pooled_members))
-  for edit account in ledger.accounts { account.credit = 0 }
+  for edit account in ledger.accounts { account = Account(credit: 0) }
   for at in 0..region_size by 2 {
     expect ledger.allocate(everyone, 1)?.start == at and ledger.allocate(pair, 1)?.start == at + 1
     if at == 20 { expect ledger.pool_of_team == [0, none, 1] }
@@ -193,7 +194,7 @@ fn crowded_ledger() -> Ledger {
 
 test "crowded pools are kept if searches would pass many holes without them, and otherwise go" {
   var ledger = crowded_ledger()
-  ledger.crowding.credit = 50_000
+  ledger.joint_account = JointAccount(credit: 50_000)
   do_blocks_stay = each(true, false)
   for n in 0..3000 {
     place = ledger.allocate(n % 80, 1) else panic("there's room")
@@ -216,7 +217,7 @@ test "a team that searches as often as its neighbors keeps its horizon, however 
   }
 
   horizons = copy ledger.horizons
-  for edit allowance in ledger.allowances { allowance = 2 * team_count }
+  for edit allowance in ledger.allowances { allowance = Allowance(2 * team_count) }
   for n in 0..3 * team_count {
     ledger.free_for_team(
       n % team_count,
@@ -228,7 +229,7 @@ test "a team that searches as often as its neighbors keeps its horizon, however 
 
 test "teams that are added once the crowded pools have gone don't inherit their debt" {
   var ledger = crowded_ledger()
-  ledger.crowding.credit = -opening_credit
+  ledger.joint_account = JointAccount(credit: -opening_credit)
   for n in 0..first_sample { _ = ledger.allocate(n % 80, 1) }
   expect ledger.all_pools.is_empty()
 
@@ -239,7 +240,7 @@ test "teams that are added once the crowded pools have gone don't inherit their 
 
 test "crowded pools aren't lost for upkeep that was done before their teams took any blocks" {
   var ledger = crowded_ledger()
-  ledger.upkeep = 1 << 30
+  ledger.joint_account.add_upkeep(1 << 30)
   for n in 0..1000 { _ = ledger.allocate(n % 80, 1) }
   expect ledger.all_pools.count() == 80
 }
@@ -266,7 +267,7 @@ fn filled_by_turns() -> Ledger {
   var ledger = Ledger(List.filled(16, region_size))
   teams = [ledger.add_team(nodes_from(0, 16)), ledger.add_team(nodes_from(0, 8))]
   for at in 0..region_size { _ = ledger.allocate(teams[at % 2], 1) }
-  for edit account in ledger.accounts { account.credit = 0 }
+  for edit account in ledger.accounts { account = Account(credit: 0) }
   ledger
 }
 

@@ -16,7 +16,7 @@ spec fn Ledger.keeps_all_but_commons(self, before: Ledger) -> Bool {
     commons: @commons,
     horizons: @horizons,
     allowances: @allowances,
-    upkeep: @upkeep,
+    joint_account: @joint_account,
   }) and @has_commons()
 }
 

@@ -1,22 +1,11 @@
-// Gives up a pool if it costs more than it saves.
+// Keeps each pool's account (budgets.stet), and gives up a pool that costs more than it saves.
 //
 // It can, if small teams' searches or refusals keep having to step between its blocks and others.
-// So each pool has an account, in lookups. It earns about what its own blocks would have cost with
-// no pool, and is charged for the searches that stepped through it. It's given up only once it owes
-// more than copying its blocks to its members would cost. No answer depends on the accounts.
-//
-// What's no one pool's fault goes to the upkeep of them all, which crowding.stet judges.
+// A pool earns about what its own blocks would have cost with no pool, and is charged for the
+// searches that stepped through it. It's given up only once it owes more than copying its blocks to
+// its members would cost.
 
 part of ledger
-
-// This is some tens of milliseconds, so that a short bad patch doesn't lose a pool for good.
-const opening_credit = 1 << 20
-
-// However much a pool has saved, a later load has to wait for only this much before it owes.
-const max_credit = 1 << 22
-
-// What a call earns for each node's list that it would have had to search or edit.
-const credit_per_node = 4
 
 // A pool isn't to blame if a search looks at it this many times. That takes only a few
 // microseconds, and a small team whose searches are any longer gets a guide.
@@ -25,13 +14,11 @@ const free_lookups = 128
 // Judging a refusal means listing two nodes' holes, so it's done once for this many lookups.
 const lookups_per_audit = 1 << 18
 
-// `price` is what giving up the pool would have cost, when that was last worked out.
-type Account { credit: Int = opening_credit, price: Int = 0 }
-
+// Credits a pool for a block that was taken or freed with no edit to its members' lists.
 fn Ledger.earn(edit self, pool: PoolNumber) {
-  earned = credit_per_node * @member_count(pool)
-  @accounts[pool].credit = min(@accounts[pool].credit + earned, max_credit)
-  @upkeep -= earned
+  earned = saved_per_list * @member_count(pool)
+  @accounts[pool].earn(earned)
+  @joint_account.offset_upkeep(earned)
 }
 
 // Notes a search's lookups in a list, if that's a pool's. The first is free, since steering looks
@@ -49,7 +36,7 @@ pub inline fn Ledger.charge(edit self, effort: Effort) {
   proved require @is_valid()
   claim @is_only_rearranged(old self)
 
-  @upkeep += effort.pool_lookups
+  @joint_account.add_upkeep(effort.pool_lookups)
   for steps in effort.steps { @charge_pool(steps.pool, steps.lookups) }
 }
 
@@ -68,9 +55,9 @@ pub fn Ledger.charge_refusal(
   proved require @is_valid()
   claim @is_only_rearranged(old self)
 
-  @upkeep += effort.pool_lookups
+  @joint_account.add_upkeep(effort.pool_lookups)
   lookups = effort.steps.sum(steps => steps.lookups)
-  if lookups <= credit_per_node * nodes.size { return }
+  if lookups <= saved_per_list * nodes.size { return }
   @unaudited += lookups + effort.lookups
   if @unaudited < lookups_per_audit { return }
 
@@ -92,12 +79,13 @@ fn Ledger.charge_pool(edit self, pool: PoolNumber, lookups: Int) {
   claim @is_only_rearranged(old self)
 
   if not @all_pools.has(pool) { return }
-  @accounts[pool].credit -= lookups
-  debt = -@accounts[pool].credit
-  if debt <= @accounts[pool].price { return }
+  @accounts[pool].charge(lookups)
+
+  // The price is slow to work out, so that's done only once the debt has passed the last one.
+  if not @accounts[pool].owes_more_than_price() { return }
   price = @lists[@list_of(pool)].holes().size * @member_count(pool)
-  @accounts[pool].price = price
-  if debt > price { @give_up(pool) }
+  @accounts[pool].set_price(price)
+  if @accounts[pool].owes_more_than_price() { @give_up(pool) }
 }
 
 // Moves a pool's blocks into its members' lists, where its team's later blocks will go too. The
