@@ -17,7 +17,7 @@ const lookups_per_audit = 1 << 18
 // Credits a pool for a block that was taken or freed with no edit to its members' lists.
 fn Ledger.earn(edit self, pool: PoolNumber) {
   earned = saved_per_list * @member_count(pool)
-  @accounts[pool].earn(earned)
+  @pools[pool].account.earn(earned)
   @joint_account.offset_upkeep(earned)
 }
 
@@ -78,23 +78,23 @@ fn Ledger.charge_pool(edit self, pool: PoolNumber, lookups: Int) {
   proved require @is_valid()
   claim @is_only_rearranged(old self)
 
-  if not @all_pools.has(pool) { return }
-  @accounts[pool].charge(lookups)
+  if not @active_pools.has(pool) { return }
+  @pools[pool].account.charge(lookups)
 
   // The price is slow to work out, so that's done only once the debt has passed the last one.
-  if not @accounts[pool].owes_more_than_price() { return }
+  if not @pools[pool].account.owes_more_than_price() { return }
   price = @lists[@list_of(pool)].holes().size * @member_count(pool)
-  @accounts[pool].set_price(price)
-  if @accounts[pool].owes_more_than_price() { @give_up(pool) }
+  @pools[pool].account.set_price(price)
+  if @pools[pool].account.owes_more_than_price() { @give_up(pool) }
 }
 
 // Moves a pool's blocks into its members' lists, where its team's later blocks will go too. The
 // pool keeps its number, but has no blocks and no nodes.
 fn Ledger.give_up(edit self, pool: PoolNumber) {
-  proved require @is_valid() and @all_pools.contains(pool)
+  proved require @is_valid() and @active_pools.contains(pool)
   claim @is_only_rearranged(old self)
 
-  if @horizons[pool] > 0 { @lower_horizon(pool, 0) }
+  if @pools[pool].horizon > 0 { @lower_horizon(pool, 0) }
   proof same_truth(self, old self)
   spec before = self
   stretches = used_stretches(@lists[@list_of(pool)], @largest_region)
@@ -119,9 +119,10 @@ fn Ledger.give_up(edit self, pool: PoolNumber) {
     @pools_of_node[member] = @pools_of_node[member].without(gone)
   }
 
-  @pools = @pools.map(other => other.without(gone))
-  @pools[pool] = Pool { team }
-  @all_pools = @all_pools.without(gone)
+  for edit other in @pools { other.forget(gone) }
+  edit retired = @pools[pool]
+  (retired.neighbors, retired.inner, retired.outer) = (PoolSet(), PoolSet(), PoolSet())
+  @active_pools = @active_pools.without(gone)
   @lists[@list_of(pool)] = FreeList(@largest_region)
   @pool_of_team[team] = none
   @ceilings[pool] = 0
@@ -129,9 +130,9 @@ fn Ledger.give_up(edit self, pool: PoolNumber) {
   prove @is_laid_out()
   spec emptied = self
   for other in 0..@pools.size {
-    invariant @is_resurveyed(emptied) and @pool_floors.size == @pools.size
+    invariant @is_resurveyed(emptied)
     invariant every p in 0..other {
-      every node in 0..@floors.size { not @is_in(node, p) or @pool_floors[p] <= @floors[node] }
+      every node in 0..@floors.size { not @is_in(node, p) or @pools[p].floor <= @floors[node] }
     }
 
     @find_floor(other)
@@ -140,13 +141,18 @@ fn Ledger.give_up(edit self, pool: PoolNumber) {
   proof pool_was_given_up(self, before, pool)
 }
 
-fn Pool.without(self, gone: PoolSet) -> Pool {
-  Pool {
-    team: @team,
-    neighbors: @neighbors.without(gone),
-    inner: @inner.without(gone),
-    outer: @outer.without(gone),
+fn Pool.forget(edit self, gone: PoolSet) {
+  claim identical(self, Pool { ..old self, neighbors: @neighbors, inner: @inner, outer: @outer })
+  claim every pool: Int {
+    stays = not gone.contains(pool)
+    @neighbors.contains(pool) == (stays and (old @neighbors).contains(pool))
+      and @inner.contains(pool) == (stays and (old @inner).contains(pool))
+      and @outer.contains(pool) == (stays and (old @outer).contains(pool))
   }
+
+  @neighbors = @neighbors.without(gone)
+  @inner = @inner.without(gone)
+  @outer = @outer.without(gone)
 }
 
 // Returns the stretches below `end` that aren't free in the list.

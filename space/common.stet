@@ -48,14 +48,14 @@ fn Ledger.follow_pool(edit self, owner: PoolNumber, span: Span, change: Change) 
     @joint_account.add_upkeep(1)
     known = @known_part(pool, span)
     match change {
-      :taken => @commons[pool].remove(known)
-      :freed => @commons[pool].add(known)
+      :taken => @pools[pool].common.remove(known)
+      :freed => @pools[pool].common.add(known)
     }
   }
 
   neighbors = @pools[owner].neighbors
   affected = @reaching(neighbors.without(inner), span.start)
-  others = @all_pools.without(neighbors)
+  others = @active_pools.without(neighbors)
   proof only_others_can_block(
     old self,
     @node_count() + owner,
@@ -85,7 +85,7 @@ fn Ledger.follow_node(edit self, node: Size, span: Span, change: Change) {
   if change is :taken or span.start >= @pools_ceiling {
     @update_all(own, span, change)
   } else {
-    others = @all_pools.without(own)
+    others = @active_pools.without(own)
     affected = @reaching(own, span.start)
     proof only_others_can_block(self, node, own, affected, others, span, change)
     @follow(affected, others, span, change)
@@ -334,11 +334,11 @@ fn Ledger.update_all(edit self, pools: PoolSet, span: Span, change: Change) {
     @joint_account.add_upkeep(1)
     proof common_if_clear(old self, pool, span)
     has_changed = match change {
-      :taken => @commons[pool].exclude(span)
+      :taken => @pools[pool].common.exclude(span)
       :freed => @regain(pool, @known_part(pool, span))
     }
 
-    if not has_changed and span.end <= @horizons[pool] {
+    if not has_changed and span.end <= @pools[pool].horizon {
       prove every byte in span.start..span.end {
         not (old self).common_has(pool, byte) and not (old self).is_common(pool, byte)
       }
@@ -351,8 +351,8 @@ fn Ledger.update_all(edit self, pools: PoolSet, span: Span, change: Change) {
 // Adds to a pool's common holes the parts of a span that are free in all its members' lists.
 // Returns false only if there were none.
 simd fn Ledger.regain(edit self, pool: PoolNumber, span: Span) -> Bool {
-  proved require @is_sound() and @all_pools.contains(pool)
-  proved require span.end <= min(@largest_region, @horizons[pool])
+  proved require @is_sound() and @active_pools.contains(pool)
+  proved require span.end <= min(@largest_region, @pools[pool].horizon)
   proved require every byte in span.start..span.end { not @common_has(pool, byte) }
   claim @differs_only_in_commons(old self)
   claim every p in 0..@pools.size {
@@ -368,15 +368,15 @@ simd fn Ledger.regain(edit self, pool: PoolNumber, span: Span) -> Bool {
 
   claim result or every byte in span.start..span.end { not (old self).members_have(pool, byte) }
 
-  if span.end <= @pool_floors[pool] {
-    @commons[pool].add(span)
+  if span.end <= @pools[pool].floor {
+    @pools[pool].common.add(span)
     return true
   }
 
   members = @teams.members[@pools[pool].team]
   var common = span, agreed = 0, turn = 0, lookups = 0, has_regained = false
   while common.start < span.end {
-    invariant @differs_only_in_commons(old self) and span.end <= @horizons[pool]
+    invariant @differs_only_in_commons(old self) and span.end <= @pools[pool].horizon
     invariant span.start <= common.start
       and common.end <= span.end
       and (common.start < common.end or common.start >= span.end)
@@ -422,13 +422,13 @@ simd fn Ledger.regain(edit self, pool: PoolNumber, span: Span) -> Bool {
     agreed += 1
     if agreed == members.size {
       prove every byte in common.start..common.end { (old self).members_have(pool, byte) }
-      @commons[pool].add(common)
+      @pools[pool].common.add(common)
       (common, agreed, has_regained) = (Span { ..span, start: common.end }, 0, true)
     }
   }
 
   cost = lookups + turn / floors_per_lookup
-  @allowances[pool].spend(cost)
+  @pools[pool].allowance.spend(cost)
   @joint_account.add_upkeep(cost)
   has_regained
 }

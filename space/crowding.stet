@@ -61,7 +61,7 @@ fn Ledger.cost_without_pool(self, pool: PoolNumber, request: Request, found: Siz
   if found is none { return passed }
 
   // A list's edit counts as one lookup, however many trees it has.
-  passed / (holes_per_edit * @commons[pool].tree_count())
+  passed / (holes_per_edit * @pools[pool].common.tree_count())
 }
 
 fn Ledger.judge_crowding(edit self, saved_per_search: Int) {
@@ -71,6 +71,6 @@ fn Ledger.judge_crowding(edit self, saved_per_search: Int) {
   charge = @joint_account.settle(saved_per_search) else return
 
   // They're picked first, as each one that goes leaves the rest less crowded.
-  crowded = @all_pools.iter().filter(pool => @is_crowded(pool))
+  crowded = @active_pools.iter().filter(pool => @is_crowded(pool))
   for pool in crowded { @charge_pool(pool, charge) }
 }

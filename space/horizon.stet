@@ -16,8 +16,8 @@ pub inline fn Ledger.keep_up(edit self, effort: Effort) {
   proved require @is_valid()
   claim @is_only_rearranged(old self)
 
-  for pool in effort.wanted.intersection(@all_pools).iter() {
-    invariant every p: Int { @all_pools.contains(p) or not _rest.contains(p) }
+  for pool in effort.wanted.intersection(@active_pools).iter() {
+    invariant every p: Int { @active_pools.contains(p) or not _rest.contains(p) }
 
     @keep_up_with(pool, effort.reach, effort.avoidable())
   }
@@ -32,38 +32,41 @@ pub fn Ledger.keep_up_with_growth(edit self, team: Size, end: Size) {
 }
 
 fn Ledger.keep_up_with(edit self, pool: PoolNumber, reach: Size, lookups: Int) {
-  proved require @is_valid() and @all_pools.contains(pool)
+  proved require @is_valid() and @active_pools.contains(pool)
   claim @is_valid() and @is_resurveyed(old self)
 
   // With no common holes, the search would have asked each member's list and each neighbor's.
   member_count = @member_count(pool)
-  @allowances[pool].earn(saved_per_list * (member_count + @pools[pool].neighbors.count()))
+  @pools[pool].allowance.earn(saved_per_list * (member_count + @pools[pool].neighbors.count()))
 
   end = min(reach, @largest_region)
-  if end <= @horizons[pool] { return }
+  if end <= @pools[pool].horizon { return }
 
   // The horizon doubles at first, and then stays well short of the top, where private blocks are.
   // It passes about as many holes as the search made lookups, so the two cost about the same.
   goal = end + min(end, (@largest_region - end) / 2)
   @survey(pool, goal, max(lookups, member_count))
-  @allowances[pool].invest(lookups)
+  @pools[pool].allowance.invest(lookups)
 }
 
 // Raises a horizon toward `goal`, but past no more than `most_stretches` that one list has in use.
 fn Ledger.survey(edit self, pool: PoolNumber, goal: Size, most_stretches: Int) {
-  proved require @is_valid() and @all_pools.contains(pool)
-  proved require @horizons[pool] < goal <= @largest_region
+  proved require @is_valid() and @active_pools.contains(pool)
+  proved require @pools[pool].horizon < goal <= @largest_region
   claim @is_valid() and @is_resurveyed(old self)
 
-  var ahead = Span { start: @horizons[pool], end: goal }, lookups = 0
-  @commons[pool].include(ahead)
+  var ahead = Span { start: @pools[pool].horizon, end: goal }, lookups = 0
+  @pools[pool].common.include(ahead)
   members = @teams.members[@pools[pool].team]
   lists = @lists_for(members)
   proof lists_say_what_is_free(old self, members, lists)
   for at, list in lists {
-    invariant every p in 0..@pools.size { p == pool or identical(@commons[p], old @commons[p]) }
+    invariant every p in 0..@pools.size {
+      p == pool or identical(@pools[p].common, old @pools[p].common)
+    }
+
     invariant every byte in 0..ahead.end {
-      @commons[pool].has(byte)
+      @pools[pool].common.has(byte)
         == if byte < ahead.start {
           (old self).is_common(pool, byte)
         } else {
@@ -71,18 +74,18 @@ fn Ledger.survey(edit self, pool: PoolNumber, goal: Size, most_stretches: Int) {
         }
     }
 
-    ahead.end = narrow(edit @commons[pool], @lists[list], ahead, most_stretches, edit lookups)
+    ahead.end = narrow(edit @pools[pool].common, @lists[list], ahead, most_stretches, edit lookups)
   }
 
-  _ = @commons[pool].exclude(Span { start: ahead.end, end: goal })
-  @horizons[pool] = ahead.end
+  _ = @pools[pool].common.exclude(Span { start: ahead.end, end: goal })
+  @pools[pool].horizon = ahead.end
   proof same_truth(self, old self)
   prove every byte: Size {
     (old self).is_common(pool, byte) == (old self).is_free_on_all(members, byte)
   }
 
   @find_floor(pool)
-  @allowances[pool].invest(lookups)
+  @pools[pool].allowance.invest(lookups)
 }
 
 // Takes out of `common` the list's first few used stretches in the span. Returns how far it got.
@@ -130,7 +133,7 @@ inline fn Ledger.reaching(self, pools: PoolSet, offset: Size) -> PoolSet {
       short.contains(p) == (pools.contains(p) and not _rest.contains(p) and not @knows(p, offset))
     }
 
-    if @horizons[pool] <= offset { short.add(pool) }
+    if @pools[pool].horizon <= offset { short.add(pool) }
   }
 
   pools.without(short)
@@ -142,9 +145,9 @@ inline fn Ledger.spend(edit self, pool: PoolNumber, at: Size, lookups: Int) -> B
   proved require @has_commons()
   claim @has_only_forgotten(old self) and result == @knows(pool, at)
 
-  if @horizons[pool] <= at { return false }
-  @allowances[pool].spend(lookups)
-  if not @allowances[pool].has_run_out() { return true }
+  if @pools[pool].horizon <= at { return false }
+  @pools[pool].allowance.spend(lookups)
+  if not @pools[pool].allowance.has_run_out() { return true }
   @lower_horizon(pool, at)
   false
 }
@@ -168,14 +171,14 @@ fn Ledger.spend_all(edit self, pools: PoolSet, at: Size, lookups: Int) -> Bool {
 }
 
 fn Ledger.lower_horizon(edit self, pool: PoolNumber, horizon: Size) {
-  proved require @has_commons() and pool < @pools.size and horizon < @horizons[pool]
-  claim @has_only_forgotten(old self) and @horizons[pool] == horizon
+  proved require @has_commons() and pool < @pools.size and horizon < @pools[pool].horizon
+  claim @has_only_forgotten(old self) and @pools[pool].horizon == horizon
 
-  _ = @commons[pool].exclude(Span { start: horizon, end: @horizons[pool] })
-  (@horizons[pool], @allowances[pool]) = (horizon, Allowance())
+  _ = @pools[pool].common.exclude(Span { start: horizon, end: @pools[pool].horizon })
+  (@pools[pool].horizon, @pools[pool].allowance) = (horizon, Allowance())
 }
 
 // Returns the part of a span that's below the pool's horizon.
 inline fn Ledger.known_part(self, pool: PoolNumber, span: Span) -> Span {
-  Span { ..span, end: min(span.end, @horizons[pool]) }
+  Span { ..span, end: min(span.end, @pools[pool].horizon) }
 }

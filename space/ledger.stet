@@ -19,30 +19,42 @@ const min_pooled_members = 8
 
 pub type Ledger {
   pub readonly teams: Teams,
-  pub readonly lists: List<FreeList>,  // One for each node, and then one for each pool.
+  pub readonly largest_region: Size,
+
+  // One for each node, and then one for each pool. They're together because a search treats both
+  // kinds alike, and names each by its position here.
+  pub readonly lists: List<FreeList>,
+  pub readonly floors: List<Size>,  // For each node, how far its list is free from offset 0.
+
+  pools: List<Pool> = [],             // A pool that has been given up keeps its place here.
+  active_pools: PoolSet = PoolSet(),  // Those that haven't been.
   pub readonly pools_of_node: List<PoolSet>,
   pub readonly pool_of_team: List<PoolNumber?> = [],
-  pools: List<Pool> = [],
-  commons: List<FreeList> = [],      // For each pool, what's free on all its members,
-  horizons: List<Size> = [],         // how far up that's listed,
-  allowances: List<Allowance> = [],  // and how much more work it's worth to keep it so.
-  all_pools: PoolSet = PoolSet(),    // Those that haven't been given up.
-  pub readonly largest_region: Size,
-  pub readonly floors: List<Size>,  // For each node, how far its list is free from offset 0.
-  pool_floors: List<Size> = [],     // For each pool, its lowest floor, if that's below its horizon.
-  ceilings: List<Size> = [],        // For each pool, where its highest block ends.
-  pools_ceiling: Size = 0,          // The highest of the pools' ceilings.
-  accounts: List<Account> = [],     // For each pool.
+
+  // Where each pool's highest block ends. These aren't in Pool because a `free` often has to find
+  // the highest of them, which made it a third slower with 256 pools when they were that far apart.
+  ceilings: List<Size> = [],
+  pools_ceiling: Size = 0,  // The highest of those.
+
   joint_account: JointAccount = JointAccount(),
-  unaudited: Int = 0,  // The lookups of the refusals that haven't been judged yet.
+  unaudited: Int = 0,  // The lookups of the refusals that haven't been judged yet (accounts.stet).
 }
 
-// Each of the three sets includes the pool itself.
+// A large team's records, apart from its entries in the ledger's `lists` and `ceilings`.
 type Pool {
   team: Size,
+
+  // Each of these three sets includes the pool itself.
   neighbors: PoolSet = PoolSet(),  // The pools that share a node with it.
   inner: PoolSet = PoolSet(),      // Those that have no other nodes.
   outer: PoolSet = PoolSet(),      // Those that have all its nodes.
+
+  common: FreeList,  // What's free on all its members, below the horizon (common.stet).
+  horizon: Size = 0,
+  floor: Size,  // The lowest of its members' floors, if that's below the horizon.
+
+  allowance: Allowance = Allowance(),
+  account: Account = Account(),
 }
 
 pub fn Ledger.new(region_sizes: [Size]) -> Ledger {
@@ -104,16 +116,11 @@ fn Ledger.add_pool(edit self, pool: PoolNumber, team: Size, members: [Size]) {
     }
   }
 
-  @commons.push(FreeList.full(@largest_region))
-  @horizons.push(0)
-  @allowances.push(Allowance())
-  @pool_floors.push(@lowest_floor(members))
-  @ceilings.push(0)
-  @accounts.push(Account())
   @lists.push(FreeList(@largest_region))
-  @pools.push(Pool { team })
+  @pools.push(Pool { team, common: FreeList.full(@largest_region), floor: @lowest_floor(members) })
+  @ceilings.push(0)
   @pool_of_team[team] = pool
-  @all_pools.add(pool)
+  @active_pools.add(pool)
   shared_nodes = @enroll(pool, members)
   prove @is_laid_out()
   prove every node in 0..@node_count() {
@@ -194,13 +201,17 @@ fn Ledger.lowest_floor(self, nodes: [Size]) -> Size {
 
 fn Ledger.find_floor(edit self, pool: PoolNumber) {
   proved require @is_laid_out()
-  claim identical(self, Ledger { ..old self, pool_floors: @pool_floors })
-  claim @pool_floors == (old @pool_floors).with_item_at(pool, @pool_floors[pool])
+  claim identical(self, Ledger { ..old self, pools: @pools })
+  claim identical(@pools, (old @pools).with_item_at(pool, Pool {
+    ..(old @pools)[pool],
+    floor: @pools[pool].floor,
+  }))
+
   claim every node in 0..@floors.size {
-    not @is_in(node, pool) or @pool_floors[pool] <= @floors[node]
+    not @is_in(node, pool) or @pools[pool].floor <= @floors[node]
   }
 
-  @pool_floors[pool] = @lowest_floor(@teams.members[@pools[pool].team])
+  @pools[pool].floor = @lowest_floor(@teams.members[@pools[pool].team])
 }
 
 // Starts to load a node's list into the cache, if there is such a node.
@@ -262,14 +273,17 @@ pub fn Ledger.lowest_fit(self, team: Size, request: Request, edit effort: Effort
   }
 
   pool = @pool_of_team[team] else return @lowest_fit_in(span.everywhere, team, request, edit effort)
-  horizon = @horizons[pool]
-  prove every byte in 0..horizon { @commons[pool].has(byte) == @is_free_on_all(members, byte) }
+  horizon = @pools[pool].horizon
+  prove every byte in 0..horizon {
+    @pools[pool].common.has(byte) == @is_free_on_all(members, byte)
+  }
+
   prove every offset in 0..=horizon - request.size {
-    @commons[pool].has_room(request, offset) == @has_room_on_all(members, request, offset)
+    @pools[pool].common.has_room(request, offset) == @has_room_on_all(members, request, offset)
   }
 
   // The list says nothing about what's past the horizon, and `hand_over` relies on that.
-  listed = @commons[pool].lowest_fit(request, 0, edit effort.was_misled)
+  listed = @pools[pool].common.lowest_fit(request, 0, edit effort.was_misled)
   found = if listed is some(offset) and offset + request.size <= horizon {
     listed
   } else if horizon < @largest_region {
@@ -292,7 +306,9 @@ pub fn Ledger.pool_has_room(self, team: Size, span: Span) -> Bool {
     every byte in span.start..span.end { @is_free_on_all(@teams.members[team], byte) }
   }
 
-  @pool_of_team[team] is some(pool) and span.end <= @horizons[pool] and @commons[pool].is_free(span)
+  @pool_of_team[team] is some(pool)
+    and span.end <= @pools[pool].horizon
+    and @pools[pool].common.is_free(span)
 }
 
 // Returns the lowest of these offsets where the block fits on every member, by asking their lists.
@@ -382,8 +398,8 @@ pub fn Ledger.common_hole_start(self, team: Size, place: Span, edit effort: Effo
   if @pool_of_team[team] is some(pool) {
     effort.wanted.add(pool)
     effort.reach = max(effort.reach, place.end)
-    if place.end <= @horizons[pool] {
-      hole = @commons[pool].hole_after(place.start)
+    if place.end <= @pools[pool].horizon {
+      hole = @pools[pool].common.hole_after(place.start)
       return if hole.start < place.end { hole.start } else { none }
     }
   }
@@ -417,7 +433,7 @@ pub fn Ledger.trim_for_team(edit self, team: Size, request: Request, effort: Eff
   claim @is_only_rearranged(old self)
 
   if effort.lookups > 0 or @pool_of_team[team] is none { @trim(copy @teams.members[team], request) }
-  if @pool_of_team[team] is some(pool) { @commons[pool].trim(request) }
+  if @pool_of_team[team] is some(pool) { @pools[pool].common.trim(request) }
 }
 
 pub fn Ledger.holes(self, node: Size) -> List<Span> {
@@ -521,15 +537,15 @@ pub fn Ledger.hand_over(edit self, from: Size, to: Size, span: Span) {
   // A pool that meets both teams has none of the span in common, before or after. Its horizon is
   // lowered for the moment, or it would regain every hole in the span only to lose them all again.
   spared = @reaching(@pools_meeting(from).intersection(@pools_meeting(to)), span.start)
-  horizons = copy @horizons
+  horizons = @pools.map(pool => pool.horizon)
   for pool in spared.iter() {
-    invariant @horizons.size == horizons.size and every p in 0..horizons.size {
+    invariant @pools.size == horizons.size and every p in 0..@pools.size {
       (spared.contains(p) or not _rest.contains(p))
-        and @horizons[p]
+        and @pools[p].horizon
           == if spared.contains(p) and not _rest.contains(p) { 0 } else { horizons[p] }
     }
 
-    @horizons[pool] = 0
+    @pools[pool].horizon = 0
   }
 
   proof same_truth(self, old self)
@@ -544,11 +560,11 @@ pub fn Ledger.hand_over(edit self, from: Size, to: Size, span: Span) {
   }
 
   for pool in spared.iter() {
-    invariant @is_valid() and @is_resurveyed(passed) and identical(@commons, passed.commons)
+    invariant @is_valid() and @is_resurveyed(passed)
     invariant every p: Int { spared.contains(p) or not _rest.contains(p) }
 
-    @horizons[pool] = horizons[pool]
-    if @pool_floors[pool] == span.start { @find_floor(pool) }
+    @pools[pool].horizon = horizons[pool]
+    if @pools[pool].floor == span.start { @find_floor(pool) }
   }
 }
 
@@ -593,15 +609,9 @@ pub fn Ledger.free_for_node(edit self, node: Size, span: Span) {
 
 fn Ledger.move_floor(edit self, node: Size, floor: Size) {
   proved require @is_laid_out() and @has_true_pool_floors()
-  claim identical(self, Ledger {
-    ..old self,
-    floors: @floors,
-    pool_floors: @pool_floors,
-    allowances: @allowances,
-  })
-
+  claim identical(self, Ledger { ..old self, floors: @floors, pools: @pools })
   claim @floors == (old @floors).with_item_at(node, floor)
-    and @pool_floors.size == old @pool_floors.size
+    and @pools_differ_only_in_floors(old self)
   claim @has_true_pool_floors()
 
   before = replace(edit @floors[node], floor)
@@ -610,16 +620,16 @@ fn Ledger.move_floor(edit self, node: Size, floor: Size) {
       every other in 0..@floors.size {
         not @is_in(other, p)
           or (other == node and _rest.contains(p))
-          or @pool_floors[p] <= @floors[other]
+          or @pools[p].floor <= @floors[other]
       }
     }
 
-    if floor < @pool_floors[pool] {
-      @pool_floors[pool] = floor
-    } else if before == @pool_floors[pool] and before < @horizons[pool] {
+    if floor < @pools[pool].floor {
+      @pools[pool].floor = floor
+    } else if before == @pools[pool].floor and before < @pools[pool].horizon {
       members = @teams.members[@pools[pool].team]
-      @pool_floors[pool] = @lowest_floor(members)
-      @allowances[pool].spend(members.size / floors_per_lookup)
+      @pools[pool].floor = @lowest_floor(members)
+      @pools[pool].allowance.spend(members.size / floors_per_lookup)
     }
   }
 }

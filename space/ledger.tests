@@ -23,14 +23,14 @@ fn Ledger.expect_exact(self) {
     expect floor == (@lists[node].holes().first_where(hole => hole.start == 0)?.end else 0)
   }
 
-  for number in @all_pools.iter() {
+  for number in @active_pools.iter() {
     members = @teams.members[@pools[number].team]
-    known = Span { start: 0, end: @horizons[number] }
-    expect @commons[number].holes()
+    known = Span { start: 0, end: @pools[number].horizon }
+    expect @pools[number].common.holes()
       == intersection.common_holes(@lists, @lists_for(members))
         .filter(hole => hole.start < known.end)
         .map(hole => hole.overlap(known))
-    expect min(@pool_floors[number], known.end)
+    expect min(@pools[number].floor, known.end)
       == members.map(node => min(@floors[node], known.end)).min()
     holes = @lists[@list_of(number)].holes()
     expect @ceilings[number]
@@ -66,7 +66,7 @@ fn churn(edit ledger: Ledger, edit live: List<(Size, Span)>, edit rng: random.Rn
 
     // Some pool will soon run out, perhaps partway through a change.
     if step % 5 == 0 and ledger.pool_count() > 0 {
-      ledger.allowances[rng.below(ledger.pool_count())] = Allowance(rng.below(20))
+      ledger.pools[rng.below(ledger.pool_count())].allowance = Allowance(rng.below(20))
     }
 
     if step % 50 == 49 { ledger.expect_exact() }
@@ -83,7 +83,7 @@ test "common holes stay exact, and giving up a pool changes no node's holes" (se
 
     churn(edit ledger, edit live, edit rng)
     before = ledger.all_holes()
-    for pool in ledger.all_pools.iter() {
+    for pool in ledger.active_pools.iter() {
       if rng.chance(0.5) { ledger.give_up(pool) }
     }
 
@@ -109,10 +109,10 @@ fn padded_ocean(block_count: Size) -> Ledger {
 test "a team lists few of the others' holes until it has searched many times" {
   var ledger = padded_ocean(1000)
   _ = ledger.add_team(nodes_from(8, 16))
-  expect ledger.commons.all(common => common.holes().is_empty())
-  expect ledger.allocate(0, 8)?.start == 7996 and ledger.commons[0].holes().size < 100
+  expect ledger.pools.all(pool => pool.common.holes().is_empty())
+  expect ledger.allocate(0, 8)?.start == 7996 and ledger.pools[0].common.holes().size < 100
   for _ in 0..100 { _ = ledger.allocate(0, 8) }
-  expect 7996 + 808 <= ledger.horizons[0] < ledger.largest_region
+  expect 7996 + 808 <= ledger.pools[0].horizon < ledger.largest_region
   ledger.expect_exact()
 }
 
@@ -121,9 +121,9 @@ test "a team that has stopped searching stops following a long block, partway th
   for _ in 0..100 { _ = ledger.allocate(0, 8) }
   long = Span { start: 0, end: 7996 }
   ledger.take_for_team(2, long)
-  ledger.allowances[0] = Allowance(100)
+  ledger.pools[0].allowance = Allowance(100)
   ledger.free_for_team(2, long)
-  expect 0 < ledger.horizons[0] < 1000
+  expect 0 < ledger.pools[0].horizon < 1000
   ledger.expect_exact()
   expect ledger.allocate(0, 8)?.start == 7996 + 800
 }
@@ -133,9 +133,9 @@ test "a hand-over costs nothing to a team that meets both owners" {
   for _ in 0..100 { _ = ledger.allocate(0, 8) }
   long = Span { start: 0, end: 7996 }
   ledger.take_for_team(2, long)
-  before = (ledger.horizons[0], ledger.allowances[0])
+  before = (ledger.pools[0].horizon, ledger.pools[0].allowance)
   ledger.hand_over(2, ledger.add_team([7, 8]), long)
-  expect (ledger.horizons[0], ledger.allowances[0]) == before
+  expect (ledger.pools[0].horizon, ledger.pools[0].allowance) == before
   ledger.expect_exact()
 }
 
@@ -152,7 +152,7 @@ test "a pool is given up if a small team keeps having to step between its blocks
   everyone = ledger.add_team(nodes_from(0, min_pooled_members))
   pair = ledger.add_team([0, 1])
   _ = ledger.add_team(nodes_from(0, min_pooled_members))
-  for edit account in ledger.accounts { account = Account(credit: 0) }
+  for edit pool in ledger.pools { pool.account = Account(credit: 0) }
   for at in 0..region_size by 2 {
     expect ledger.allocate(everyone, 1)?.start == at and ledger.allocate(pair, 1)?.start == at + 1
     if at == 20 { expect ledger.pool_of_team == [0, none, 1] }
@@ -163,7 +163,7 @@ test "a pool is given up if a small team keeps having to step between its blocks
 
 test "a pool is kept until it owes more than copying its blocks would cost" {
   var ledger = padded_ocean(1000)
-  ledger.charge_pool(1, ledger.accounts[1].credit + 16 * 1000)
+  ledger.charge_pool(1, ledger.pools[1].account.credit + 16 * 1000)
   expect ledger.pool_of_team == [0, 1, 2]
   ledger.charge_pool(1, 1)
   expect ledger.pool_of_team == [0, none, 2]
@@ -174,10 +174,10 @@ test "pools are given up if a few nodes are in very many, but not that of a far 
   for count in [300] + List.filled(200, 8) { _ = ledger.add_team(nodes_from(0, count)) }
   for n in 0..5000 {
     ledger.free_for_team(1 + n % 200, ledger.allocate(1 + n % 200, 8) else panic("there's room"))
-    if n == 200 { expect ledger.all_pools.count() == 201 }
+    if n == 200 { expect ledger.active_pools.count() == 201 }
   }
 
-  expect ledger.all_pools.iter().list() == [0] and ledger.lists_for([0]) == [300, 0]
+  expect ledger.active_pools.iter().list() == [0] and ledger.lists_for([0]) == [300, 0]
   ledger.expect_exact()
 }
 
@@ -201,7 +201,7 @@ test "crowded pools are kept if searches would pass many holes without them, and
     if not do_blocks_stay { ledger.free_for_team(n % 80, place) }
   }
 
-  expect ledger.all_pools.count() == if do_blocks_stay { 80 } else { 0 }
+  expect ledger.active_pools.count() == if do_blocks_stay { 80 } else { 0 }
   ledger.expect_exact()
 }
 
@@ -216,14 +216,14 @@ test "a team that searches as often as its neighbors keeps its horizon, however 
     ledger.free_for_team(team, ledger.allocate(team, 1) else panic("there's room"))
   }
 
-  horizons = copy ledger.horizons
-  for edit allowance in ledger.allowances { allowance = Allowance(2 * team_count) }
+  horizons = ledger.pools.map(pool => pool.horizon)
+  for edit pool in ledger.pools { pool.allowance = Allowance(2 * team_count) }
   for n in 0..3 * team_count {
     ledger.free_for_team(
       n % team_count,
       ledger.allocate(n % team_count, 1) else panic("there's room"),
     )
-    expect ledger.horizons == horizons
+    expect ledger.pools.map(pool => pool.horizon) == horizons
   }
 }
 
@@ -231,18 +231,18 @@ test "teams that are added once the crowded pools have gone don't inherit their 
   var ledger = crowded_ledger()
   ledger.joint_account = JointAccount(credit: -opening_credit)
   for n in 0..first_sample { _ = ledger.allocate(n % 80, 1) }
-  expect ledger.all_pools.is_empty()
+  expect ledger.active_pools.is_empty()
 
   for first in 0..16 { _ = ledger.add_team(nodes_from(first, 8)) }
   for n in 0..1000 { _ = ledger.allocate(80 + n % 16, 1) }
-  expect ledger.all_pools.count() == 16
+  expect ledger.active_pools.count() == 16
 }
 
 test "crowded pools aren't lost for upkeep that was done before their teams took any blocks" {
   var ledger = crowded_ledger()
   ledger.joint_account.add_upkeep(1 << 30)
   for n in 0..1000 { _ = ledger.allocate(n % 80, 1) }
-  expect ledger.all_pools.count() == 80
+  expect ledger.active_pools.count() == 80
 }
 
 test "steering isn't charged for one look at a teammate's pool, but is for stepping through it" {
@@ -267,7 +267,7 @@ fn filled_by_turns() -> Ledger {
   var ledger = Ledger(List.filled(16, region_size))
   teams = [ledger.add_team(nodes_from(0, 16)), ledger.add_team(nodes_from(0, 8))]
   for at in 0..region_size { _ = ledger.allocate(teams[at % 2], 1) }
-  for edit account in ledger.accounts { account = Account(credit: 0) }
+  for edit pool in ledger.pools { pool.account = Account(credit: 0) }
   ledger
 }
 

@@ -7,23 +7,38 @@ part of ledger
 spec fn Ledger.differs_only_in_commons(self, before: Ledger) -> Bool {
   @keeps_all_but_commons(before)
     and @has_same_pools(before)
-    and every pool in 0..@horizons.size { @horizons[pool] <= before.horizons[pool] }
+    and every pool in 0..@pools.size { @pools[pool].horizon <= before.pools[pool].horizon }
 }
 
 spec fn Ledger.keeps_all_but_commons(self, before: Ledger) -> Bool {
-  identical(self, Ledger {
-    ..before,
-    commons: @commons,
-    horizons: @horizons,
-    allowances: @allowances,
-    joint_account: @joint_account,
-  }) and @has_commons()
+  identical(self, Ledger { ..before, pools: @pools, joint_account: @joint_account })
+    and @pools.size == before.pools.size
+    and (every at, pool in @pools {
+      pool.has_same_place(before.pools[at]) and pool.floor == before.pools[at].floor
+    })
+    and @has_commons()
 }
 
-// Whether each pool has a horizon, and a list that could have any common hole.
+// Whether the pool has the same team, and lies in the same way among the others.
+spec fn Pool.has_same_place(self, before: Pool) -> Bool {
+  @team == before.team
+    and @neighbors == before.neighbors
+    and @inner == before.inner
+    and @outer == before.outer
+}
+
+// Whether all that differs in the pools is their floors and budgets.
+spec fn Ledger.pools_differ_only_in_floors(self, before: Ledger) -> Bool {
+  @pools.size == before.pools.size and every at, pool in @pools {
+    pool.has_same_place(before.pools[at])
+      and identical(pool.common, before.pools[at].common)
+      and pool.horizon == before.pools[at].horizon
+  }
+}
+
+// Whether each pool has a list that could have any common hole.
 spec fn Ledger.has_commons(self) -> Bool {
-  @pools.size == @commons.size == @horizons.size
-    and every common in @commons { common.limit() >= @largest_region }
+  every pool in @pools { pool.common.limit() >= @largest_region }
 }
 
 spec fn Ledger.differs_only_in_nodes(self, before: Ledger) -> Bool {
@@ -43,13 +58,9 @@ spec fn Ledger.differs_only_in_nodes(self, before: Ledger) -> Bool {
 
 // Whether all that differs is how much the pools know of their members.
 spec fn Ledger.is_resurveyed(self, before: Ledger) -> Bool {
-  identical(self, Ledger {
-    ..before,
-    commons: @commons,
-    horizons: @horizons,
-    allowances: @allowances,
-    pool_floors: @pool_floors,
-  })
+  identical(self, Ledger { ..before, pools: @pools })
+    and @pools.size == before.pools.size
+    and every at, pool in @pools { pool.has_same_place(before.pools[at]) }
 }
 
 // Whether all that differs is that some horizons have fallen.
@@ -129,7 +140,7 @@ spec fn Ledger.is_pending(self, pools: PoolSet, pool: Int, byte: Int, change: Ch
 spec fn Ledger.can_update(self, pools: PoolSet, span: Span, change: Change) -> Bool {
   span.end <= @largest_region and every pool: Int {
     if pools.contains(pool) {
-      @all_pools.contains(pool)
+      @active_pools.contains(pool)
         and every byte in span.start..span.end { @is_pending(pools, pool, byte, change) }
     }
   }
@@ -145,7 +156,7 @@ spec fn Ledger.can_follow(
 ) -> Bool {
   span.start <= span.end <= @largest_region and every pool: Int {
     if affected.contains(pool) {
-      @all_pools.contains(pool) and every byte in span.start..span.end {
+      @active_pools.contains(pool) and every byte in span.start..span.end {
         if @is_blocked(pool, others, byte) {
           not @common_has(pool, byte) and not @is_common(pool, byte)
         } else {
@@ -266,7 +277,7 @@ proof fn inner_pools_follow(ledger: Ledger, owner: Size, span: Span, change: Cha
 
   prove every pool in 0..ledger.pools.size {
     ledger.is_in(ledger.teams.members[ledger.pools[pool].team][0], pool)
-      == ledger.all_pools.contains(pool)
+      == ledger.active_pools.contains(pool)
   }
 }
 
@@ -292,7 +303,7 @@ proof fn only_others_can_block(
   require every pool: Int { touched.contains(pool) == ledger.depends_on(pool, list) }
   require every pool: Int { touched.contains(pool) or not affected.contains(pool) }
   require every pool: Int {
-    others.contains(pool) == (ledger.all_pools.contains(pool) and not touched.contains(pool))
+    others.contains(pool) == (ledger.active_pools.contains(pool) and not touched.contains(pool))
   }
 
   require every node in 0..node_count {
@@ -340,15 +351,14 @@ spec fn Ledger.has_changed(self, before: Ledger, list: Int, span: Span, change: 
     ..before,
     lists: @lists,
     floors: @floors,
-    pool_floors: @pool_floors,
+    pools: @pools,
     ceilings: @ceilings,
     pools_ceiling: @pools_ceiling,
-    allowances: @allowances,
   })
     and @lists.size == before.lists.size
     and @floors.size == before.floors.size
-    and @pool_floors.size == before.pool_floors.size
     and @ceilings.size == before.ceilings.size
+    and @pools_differ_only_in_floors(before)
     and span.start < span.end <= @largest_region
     and (every at in 0..@lists.size { @lists[at].limit() == before.lists[at].limit() })
     and (every byte in span.start..span.end { before.list_has(list, byte) == (change is :taken) })
@@ -368,8 +378,7 @@ proof fn node_list_changed(ledger: Ledger, before: Ledger, node: Size, span: Spa
   require before.is_valid(),
     node < before.node_count(),
     ledger.has_changed(before, node, span, change)
-  require ledger.has_true_floors(), ledger.has_true_pool_floors()
-  require ledger.ceilings == before.ceilings, ledger.pools_ceiling == before.pools_ceiling
+  require ledger.has_true_floors(), ledger.has_true_pool_floors(), ledger.has_true_ceilings()
   require change is :freed or every byte in span.start..span.end { before.is_free(node, byte) }
   claim every byte in span.start..span.end { ledger.is_free_but_for(node, node, byte) }
   claim ledger.is_sound() and ledger.lags_behind(node, ledger.pools_of_node[node], span, change)
@@ -385,9 +394,7 @@ proof fn pool_list_changed(ledger: Ledger, before: Ledger, pool: Size, span: Spa
   require before.is_valid(),
     pool < before.pools.size,
     ledger.has_changed(before, list, span, change)
-  require ledger.has_true_ceilings(),
-    ledger.floors == before.floors,
-    ledger.pool_floors == before.pool_floors
+  require ledger.has_true_ceilings(), ledger.floors == before.floors, ledger.has_true_pool_floors()
   require change is :freed or every byte in span.start..span.end { before.is_common(pool, byte) }
 
   claim every node in 0..ledger.node_count() {

@@ -162,11 +162,11 @@ spec fn Ledger.pool_has(self, pool: Int, byte: Int) -> Bool {
 
 // Whether the byte is below the pool's horizon. Its list of common holes says nothing of the rest.
 spec fn Ledger.knows(self, pool: Int, byte: Int) -> Bool {
-  0 <= pool < @horizons.size and byte < @horizons[pool]
+  0 <= pool < @pools.size and byte < @pools[pool].horizon
 }
 
 spec fn Ledger.common_has(self, pool: Int, byte: Int) -> Bool {
-  @knows(pool, byte) and pool < @commons.size and @commons[pool].has(byte)
+  @knows(pool, byte) and @pools[pool].common.has(byte)
 }
 
 // Whether the pool lists the byte as common or not, as given, unless it's past the horizon.
@@ -194,23 +194,23 @@ spec fn Ledger.is_common(self, pool: Int, byte: Int) -> Bool {
 spec fn Ledger.is_laid_out(self) -> Bool {
   @lists.size == @node_count() + @pools.size
     and @floors.size == @node_count()
-    and @pools.size == @commons.size == @horizons.size == @pool_floors.size == @ceilings.size
+    and @ceilings.size == @pools.size
     and @pool_of_team.size == @teams.members.size
-    and (every pool: Int { not @all_pools.contains(pool) or pool < @pools.size })
+    and (every pool: Int { not @active_pools.contains(pool) or pool < @pools.size })
     and (every team in 0..@teams.members.size {
       @are_nodes(@teams.members[team])
         and (@pool_of_team[team] is not some(pool)
-          or (pool < @pools.size and @all_pools.contains(pool) and @pools[pool].team == team))
+          or (pool < @pools.size and @active_pools.contains(pool) and @pools[pool].team == team))
     })
     and (every pool in 0..@pools.size {
       @pools[pool].team < @teams.members.size
-        and (not @all_pools.contains(pool) or @pool_of_team[@pools[pool].team] == pool)
+        and (not @active_pools.contains(pool) or @pool_of_team[@pools[pool].team] == pool)
     })
     and every node: Size {
       every pool: Int {
         @is_in(node, pool)
           == (0 <= pool < @pools.size
-            and @all_pools.contains(pool)
+            and @active_pools.contains(pool)
             and @is_member(@pools[pool].team, node))
       }
     }
@@ -227,7 +227,7 @@ spec fn Ledger.has_true_nests(self) -> Bool {
   every pool in 0..@pools.size {
     every other: Int {
       (not @pools[pool].inner.contains(other)
-          or (@all_pools.contains(other) and @is_inside(other, pool)))
+          or (@active_pools.contains(other) and @is_inside(other, pool)))
         and (not @pools[pool].outer.contains(other)
           or (other < @pools.size and @is_inside(pool, other)))
     }
@@ -240,7 +240,7 @@ spec fn Ledger.is_in_bounds(self) -> Bool {
     every byte: Size { byte < @largest_region or not @list_has(list, byte) }
   })
     and (every list in @node_count()..@lists.size { @lists[list].limit() >= @largest_region })
-    and every common in @commons { common.limit() >= @largest_region }
+    and every pool in @pools { pool.common.limit() >= @largest_region }
 }
 
 // What a pool has taken is free in the other lists of each of its nodes.
@@ -271,15 +271,15 @@ pub spec fn Ledger.has_true_floors(self) -> Bool {
 }
 
 spec fn Ledger.has_true_pool_floors(self) -> Bool {
-  every pool in 0..@pool_floors.size {
+  every pool in 0..@pools.size {
     every node in 0..@floors.size {
-      not @is_in(node, pool) or @pool_floors[pool] <= @floors[node]
+      not @is_in(node, pool) or @pools[pool].floor <= @floors[node]
     }
   }
 }
 
 spec fn Ledger.has_true_ceilings(self) -> Bool {
-  every pool in 0..@ceilings.size {
+  every pool in 0..@pools.size {
     @ceilings[pool] <= @pools_ceiling
       and every byte in @ceilings[pool]..@largest_region { @pool_has(pool, byte) }
   }
@@ -294,18 +294,18 @@ spec fn Ledger.has_true_commons(self) -> Bool {
 // Whether the same nodes are in the same pools, and a pool whose horizon was 0 hasn't been touched.
 spec fn Ledger.has_same_pools(self, before: Ledger) -> Bool {
   identical(@pools_of_node, before.pools_of_node)
-    and @horizons.size == before.horizons.size == @commons.size == before.commons.size
-    and every pool in 0..@horizons.size {
-      before.horizons[pool] > 0
-        or (@horizons[pool] == 0 and identical(@commons[pool], before.commons[pool]))
+    and @pools.size == before.pools.size
+    and every pool in 0..@pools.size {
+      before.pools[pool].horizon > 0
+        or (@pools[pool].horizon == 0 and identical(@pools[pool].common, before.pools[pool].common))
     }
 }
 
 // Whether all that differs is how the lists keep their holes.
 spec fn Ledger.has_same_holes(self, before: Ledger) -> Bool {
-  identical(self, Ledger { ..before, lists: @lists, commons: @commons })
+  identical(self, Ledger { ..before, lists: @lists, pools: @pools })
     and are_alike(@lists, before.lists)
-    and are_alike(@commons, before.commons)
+    and identical(@pools, before.pools)
 }
 
 spec fn are_alike(lists: [FreeList], others: [FreeList]) -> Bool {
@@ -351,7 +351,7 @@ pub proof fn room_is_in_each_list(ledger: Ledger, node: Size, request: Request) 
 
 // How many nodes two pools share says whether they meet, and whether one is inside the other.
 proof fn count_shared_nodes(ledger: Ledger, pool: Size, other: Size) {
-  require ledger.is_laid_out(), ledger.all_pools.contains(pool), other < ledger.pools.size
+  require ledger.is_laid_out(), ledger.active_pools.contains(pool), other < ledger.pools.size
 
   spec members = ledger.teams.members[ledger.pools[pool].team]
   spec others = ledger.teams.members[ledger.pools[other].team]
@@ -360,7 +360,7 @@ proof fn count_shared_nodes(ledger: Ledger, pool: Size, other: Size) {
     and ledger.meet(pool, other) == ledger.meet(other, pool)
   claim if count == members.size { ledger.is_inside(pool, other) }
   claim if count == others.size { ledger.is_inside(other, pool) }
-  claim count == 0 or ledger.all_pools.contains(other)
+  claim count == 0 or ledger.active_pools.contains(other)
 
   shared = members.filter(node => ledger.is_in(node, other))
   pigeonhole(shared, node => node, others)
@@ -368,25 +368,27 @@ proof fn count_shared_nodes(ledger: Ledger, pool: Size, other: Size) {
 
 // A pool's blocks are as much in the way once they're in its members' lists.
 proof fn pool_was_given_up(ledger: Ledger, before: Ledger, pool: Size) {
-  require before.is_valid(), before.all_pools.contains(pool), before.horizons[pool] == 0
+  require before.is_valid(), before.active_pools.contains(pool), before.pools[pool].horizon == 0
   require ledger.is_laid_out(), ledger.has_true_floors(), ledger.has_true_pool_floors()
   require ledger.has_true_ceilings(), ledger.is_in_bounds(), ledger.pools.size == before.pools.size
   require identical(ledger.teams, before.teams), ledger.node_count() == before.node_count()
-  require identical(ledger.commons, before.commons), ledger.horizons == before.horizons
   require ledger.largest_region == before.largest_region
   require ledger.pool_of_team == before.pool_of_team.with_item_at(before.pools[pool].team, none)
   require every p: Int {
-    ledger.all_pools.contains(p) == (p != pool and before.all_pools.contains(p))
+    ledger.active_pools.contains(p) == (p != pool and before.active_pools.contains(p))
   }
 
   require every p in 0..ledger.pools.size {
     (now, then) = (ledger.pools[p], before.pools[p])
-    now.team == then.team and every q: Int {
-      stays = p != pool and q != pool
-      now.neighbors.contains(q) == (stays and then.neighbors.contains(q))
-        and now.inner.contains(q) == (stays and then.inner.contains(q))
-        and now.outer.contains(q) == (stays and then.outer.contains(q))
-    }
+    now.team == then.team
+      and identical(now.common, then.common)
+      and now.horizon == then.horizon
+      and every q: Int {
+        stays = p != pool and q != pool
+        now.neighbors.contains(q) == (stays and then.neighbors.contains(q))
+          and now.inner.contains(q) == (stays and then.inner.contains(q))
+          and now.outer.contains(q) == (stays and then.outer.contains(q))
+      }
   }
 
   require every node in 0..ledger.node_count() {
