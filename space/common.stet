@@ -13,20 +13,20 @@ const stretches_per_charge = 16
 type Change = taken | freed
 
 // Follows a change to a pool's own list.
-fn Ledger.follow_pool(edit self, owner: PoolNumber, span: Span, change: Change) {
+fn Ledger.follow_pool(edit self, owner: PoolNumber, span: Span, change: Change, spared: PoolSet) {
   proved require @is_sound() and owner < @pools.size and span.start < span.end
-  proved require @lags_behind(@node_count() + owner, @pools[owner].neighbors, span, change)
+  proved require @lags_behind(@node_count() + owner, @pools[owner].neighbors, span, change, spared)
   proved require every node in 0..@node_count() {
     every byte in span.start..span.end {
       not @is_in(node, owner) or @is_free_but_for(@node_count() + owner, node, byte)
     }
   }
 
-  claim @is_only_rearranged(old self) and @has_same_pools(old self)
+  claim @has_followed(old self, spared)
 
   // Nothing else can be at these offsets on the owner's nodes.
-  inner = @pools[owner].inner
-  proof inner_pools_follow(self, owner, span, change)
+  inner = @pools[owner].inner.without(spared)
+  proof inner_pools_follow(self, owner, span, change, spared)
   for pool in inner.iter() {
     invariant @differs_only_in_commons(old self)
       and every p: Int { inner.contains(p) or not _rest.contains(p) }
@@ -54,7 +54,7 @@ fn Ledger.follow_pool(edit self, owner: PoolNumber, span: Span, change: Change) 
   }
 
   neighbors = @pools[owner].neighbors
-  affected = @reaching(neighbors.without(inner), span.start)
+  affected = @reaching(neighbors.without(inner).without(spared), span.start)
   others = @active_pools.without(neighbors)
   proof only_others_can_block(
     old self,
@@ -64,30 +64,31 @@ fn Ledger.follow_pool(edit self, owner: PoolNumber, span: Span, change: Change) 
     others,
     span,
     change,
+    spared,
   )
   spec before = self
   proof same_truth(self, old self)
   @follow(affected, others, span, change)
   proof same_truth(self, before)
-  prove @is_valid()
+  prove @is_valid_but_for(spared)
   @earn(owner)
 }
 
 // Follows a change to a node's list.
-fn Ledger.follow_node(edit self, node: Size, span: Span, change: Change) {
+fn Ledger.follow_node(edit self, node: Size, span: Span, change: Change, spared: PoolSet) {
   proved require @is_sound() and node < @node_count() and span.start < span.end
-  proved require @lags_behind(node, @pools_of_node[node], span, change)
+  proved require @lags_behind(node, @pools_of_node[node], span, change, spared)
   proved require every byte in span.start..span.end { @is_free_but_for(node, node, byte) }
-  claim @is_only_rearranged(old self) and @has_same_pools(old self)
+  claim @has_followed(old self, spared)
 
   own = @pools_of_node[node]
   if own.is_empty() { return }
   if change is :taken or span.start >= @pools_ceiling {
-    @update_all(own, span, change)
+    @update_all(own.without(spared), span, change)
   } else {
     others = @active_pools.without(own)
-    affected = @reaching(own, span.start)
-    proof only_others_can_block(self, node, own, affected, others, span, change)
+    affected = @reaching(own.without(spared), span.start)
+    proof only_others_can_block(self, node, own, affected, others, span, change, spared)
     @follow(affected, others, span, change)
   }
 

@@ -56,17 +56,21 @@ fn Ledger.survey(edit self, pool: PoolNumber, goal: Size, most_stretches: Int) {
   claim @is_valid() and @is_resurveyed(old self)
 
   var ahead = Span { start: @pools[pool].horizon, end: goal }, lookups = 0
-  @pools[pool].common.include(ahead)
   members = @teams.members[@pools[pool].team]
+  prove every node: Size { (old self).is_in(node, pool) == members.has(node) }
+  prove every byte: Size {
+    (old self).is_common(pool, byte) == (old self).is_free_on_all(members, byte)
+  }
+
   lists = @lists_for(members)
   proof lists_say_what_is_free(old self, members, lists)
+  edit common = @pools[pool].common
+  common.include(ahead)
   for at, list in lists {
-    invariant every p in 0..@pools.size {
-      p == pool or identical(@pools[p].common, old @pools[p].common)
-    }
-
+    invariant common.limit() >= @largest_region and ahead.start <= ahead.end <= goal
+    invariant every byte: Size { byte < goal or not common.has(byte) }
     invariant every byte in 0..ahead.end {
-      @pools[pool].common.has(byte)
+      common.has(byte)
         == if byte < ahead.start {
           (old self).is_common(pool, byte)
         } else {
@@ -74,16 +78,12 @@ fn Ledger.survey(edit self, pool: PoolNumber, goal: Size, most_stretches: Int) {
         }
     }
 
-    ahead.end = narrow(edit @pools[pool].common, @lists[list], ahead, most_stretches, edit lookups)
+    ahead.end = narrow(edit common, @lists[list], ahead, most_stretches, edit lookups)
   }
 
-  _ = @pools[pool].common.exclude(Span { start: ahead.end, end: goal })
+  _ = common.exclude(Span { start: ahead.end, end: goal })
   @pools[pool].horizon = ahead.end
   proof same_truth(self, old self)
-  prove every byte: Size {
-    (old self).is_common(pool, byte) == (old self).is_free_on_all(members, byte)
-  }
-
   @find_floor(pool)
   @pools[pool].allowance.invest(lookups)
 }
@@ -98,6 +98,7 @@ fn narrow(
 ) -> Size {
   proved require span.start <= span.end
   claim common.limit() == (old common).limit() and span.start <= result <= span.end
+  claim every byte: Size { (old common).has(byte) or not common.has(byte) }
   claim every byte in 0..result {
     common.has(byte) == ((old common).has(byte) and (byte < span.start or list.has(byte)))
   }

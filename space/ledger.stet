@@ -282,9 +282,8 @@ pub fn Ledger.lowest_fit(self, team: Size, request: Request, edit effort: Effort
     @pools[pool].common.has_room(request, offset) == @has_room_on_all(members, request, offset)
   }
 
-  // The list says nothing about what's past the horizon, and `hand_over` relies on that.
   listed = @pools[pool].common.lowest_fit(request, 0, edit effort.was_misled)
-  found = if listed is some(offset) and offset + request.size <= horizon {
+  found = if listed is not none {
     listed
   } else if horizon < @largest_region {
     // The block may start below the horizon, so long as it ends above it.
@@ -447,27 +446,32 @@ pub fn Ledger.holes(self, node: Size) -> List<Span> {
 }
 
 // The span has to be free on every member.
-pub fn Ledger.take_for_team(edit self, team: Size, span: Span) {
+//
+// Here and below, the `spared` pools' common holes don't follow the change. Only `hand_over` spares
+// any, and its second change makes theirs right again.
+pub fn Ledger.take_for_team(edit self, team: Size, span: Span, spared: PoolSet = PoolSet()) {
   spec members = old @teams.members[team]
-  proved require @is_valid() and team < @teams.members.size
+  proved require @is_valid_but_for(spared) and team < @teams.members.size
   proved require every byte in span.start..span.end { @is_free_on_all(members, byte) }
-  claim @has_same_pools(old self)
-  claim @is_valid() and @has_same_teams(old self) and @has_taken(old self, members, span)
+  claim @has_spared(old self, spared)
+  claim @is_valid_but_for(spared)
+    and @has_same_teams(old self)
+    and @has_taken(old self, members, span)
   claim every node in members {
     every byte in span.start..span.end { @has_for(team, node, byte) }
   }
 
   pool = @pool_of_team[team] else {
     for at in 0..@teams.members[team].size {
-      invariant @is_valid()
+      invariant @is_valid_but_for(spared)
         and @has_same_teams(old self)
-        and @has_same_pools(old self)
+        and @has_spared(old self, spared)
         and @has_taken(old self, members[..at], span)
       invariant @pool_of_team[team] is none and every node in members[..at] {
         every byte in span.start..span.end { @has_own(node, byte) }
       }
 
-      @take_for_node(@teams.members[team][at], span)
+      @take_for_node(@teams.members[team][at], span, spared)
     }
 
     return
@@ -476,30 +480,32 @@ pub fn Ledger.take_for_team(edit self, team: Size, span: Span) {
   @lists[@list_of(pool)].remove(span)
   @ceilings[pool] = max(@ceilings[pool], span.end)
   @pools_ceiling = max(@pools_ceiling, span.end)
-  proof pool_list_changed(self, old self, pool, span, :taken)
+  proof pool_list_changed(self, old self, pool, span, :taken, spared)
 
-  @follow_pool(pool, span, :taken)
+  @follow_pool(pool, span, :taken, spared)
 }
 
 // The team has to have taken the span.
-pub fn Ledger.free_for_team(edit self, team: Size, span: Span) {
+pub fn Ledger.free_for_team(edit self, team: Size, span: Span, spared: PoolSet = PoolSet()) {
   spec members = old @teams.members[team]
-  proved require @is_valid() and team < @teams.members.size and span.start < span.end
+  proved require @is_valid_but_for(spared) and team < @teams.members.size and span.start < span.end
   proved require every node in members {
     every byte in span.start..span.end { @has_for(team, node, byte) }
   }
 
-  claim @has_same_pools(old self)
-  claim @is_valid() and @has_same_teams(old self) and @has_freed(old self, members, span)
+  claim @has_spared(old self, spared)
+  claim @is_valid_but_for(spared)
+    and @has_same_teams(old self)
+    and @has_freed(old self, members, span)
 
   pool = @pool_of_team[team] else {
     for at in 0..@teams.members[team].size {
-      invariant @is_valid()
+      invariant @is_valid_but_for(spared)
         and @has_same_teams(old self)
-        and @has_same_pools(old self)
+        and @has_spared(old self, spared)
         and @has_freed(old self, members[..at], span)
 
-      @free_for_node(@teams.members[team][at], span)
+      @free_for_node(@teams.members[team][at], span, spared)
     }
 
     return
@@ -512,8 +518,8 @@ pub fn Ledger.free_for_team(edit self, team: Size, span: Span) {
     if span.end == @pools_ceiling { @pools_ceiling = @ceilings.max() else 0 }
   }
 
-  proof pool_list_changed(self, old self, pool, span, :freed)
-  @follow_pool(pool, span, :freed)
+  proof pool_list_changed(self, old self, pool, span, :freed, spared)
+  @follow_pool(pool, span, :freed, spared)
 }
 
 // Passes a span that one team has taken to another, on whose other members it has to be free.
@@ -534,23 +540,11 @@ pub fn Ledger.hand_over(edit self, from: Size, to: Size, span: Span) {
     every byte in span.start..span.end { @has_for(to, node, byte) }
   }
 
-  // A pool that meets both teams has none of the span in common, before or after. Its horizon is
-  // lowered for the moment, or it would regain every hole in the span only to lose them all again.
+  // A pool that meets both teams has none of the span in common, before or after. So it's spared
+  // both changes, or it would regain every hole in the span only to lose them all again.
   spared = @reaching(@pools_meeting(from).intersection(@pools_meeting(to)), span.start)
-  horizons = @pools.map(pool => pool.horizon)
-  for pool in spared.iter() {
-    invariant @pools.size == horizons.size and every p in 0..@pools.size {
-      (spared.contains(p) or not _rest.contains(p))
-        and @pools[p].horizon
-          == if spared.contains(p) and not _rest.contains(p) { 0 } else { horizons[p] }
-    }
-
-    @pools[pool].horizon = 0
-  }
-
-  proof same_truth(self, old self)
-  @free_for_team(from, span)
-  @take_for_team(to, span)
+  @free_for_team(from, span, spared)
+  @take_for_team(to, span, spared)
   spec passed = self
   prove @has_passed(old self, givers, takers, span)
   prove every p in 0..@pools.size {
@@ -561,9 +555,7 @@ pub fn Ledger.hand_over(edit self, from: Size, to: Size, span: Span) {
 
   for pool in spared.iter() {
     invariant @is_valid() and @is_resurveyed(passed)
-    invariant every p: Int { spared.contains(p) or not _rest.contains(p) }
 
-    @pools[pool].horizon = horizons[pool]
     if @pools[pool].floor == span.start { @find_floor(pool) }
   }
 }
@@ -580,34 +572,39 @@ fn Ledger.pools_meeting(self, team: Size) -> PoolSet {
 }
 
 // The span has to be free on the node.
-pub fn Ledger.take_for_node(edit self, node: Size, span: Span) {
-  proved require @is_valid() and node < @node_count()
+pub fn Ledger.take_for_node(edit self, node: Size, span: Span, spared: PoolSet = PoolSet()) {
+  proved require @is_valid_but_for(spared) and node < @node_count()
   proved require every byte in span.start..span.end { @is_free(node, byte) }
-  claim @has_same_pools(old self)
-  claim @is_valid() and @has_same_teams(old self) and @has_taken(old self, [node], span)
+  claim @has_spared(old self, spared)
+  claim @is_valid_but_for(spared)
+    and @has_same_teams(old self)
+    and @has_taken(old self, [node], span)
   claim every byte in span.start..span.end { @has_own(node, byte) }
 
   @lists[node].remove(span)
-  if span.start < @floors[node] { @move_floor(node, span.start) }
-  proof node_list_changed(self, old self, node, span, :taken)
-  @follow_node(node, span, :taken)
+  if span.start < @floors[node] { @move_floor(node, span.start, spared) }
+  proof node_list_changed(self, old self, node, span, :taken, spared)
+  @follow_node(node, span, :taken, spared)
 }
 
 // The node has to have taken the span.
-pub fn Ledger.free_for_node(edit self, node: Size, span: Span) {
-  proved require @is_valid() and node < @node_count() and span.start < span.end
+pub fn Ledger.free_for_node(edit self, node: Size, span: Span, spared: PoolSet = PoolSet()) {
+  proved require @is_valid_but_for(spared) and node < @node_count() and span.start < span.end
   proved require every byte in span.start..span.end { @has_own(node, byte) }
-  claim @has_same_pools(old self)
-  claim @is_valid() and @has_same_teams(old self) and @has_freed(old self, [node], span)
+  claim @has_spared(old self, spared)
+  claim @is_valid_but_for(spared)
+    and @has_same_teams(old self)
+    and @has_freed(old self, [node], span)
 
   prove @has_own(node, span.end - 1)
   @lists[node].add(span)
-  if span.start == @floors[node] { @move_floor(node, @lists[node].hole_after(0).end) }
-  proof node_list_changed(self, old self, node, span, :freed)
-  @follow_node(node, span, :freed)
+  if span.start == @floors[node] { @move_floor(node, @lists[node].hole_after(0).end, spared) }
+  proof node_list_changed(self, old self, node, span, :freed, spared)
+  @follow_node(node, span, :freed, spared)
 }
 
-fn Ledger.move_floor(edit self, node: Size, floor: Size) {
+// A spared pool's floor may be left too low.
+fn Ledger.move_floor(edit self, node: Size, floor: Size, spared: PoolSet) {
   proved require @is_laid_out() and @has_true_pool_floors()
   claim identical(self, Ledger { ..old self, floors: @floors, pools: @pools })
   claim @floors == (old @floors).with_item_at(node, floor)
@@ -626,7 +623,9 @@ fn Ledger.move_floor(edit self, node: Size, floor: Size) {
 
     if floor < @pools[pool].floor {
       @pools[pool].floor = floor
-    } else if before == @pools[pool].floor and before < @pools[pool].horizon {
+    } else if before == @pools[pool].floor
+        and before < @pools[pool].horizon
+        and not spared.has(pool) {
       members = @teams.members[@pools[pool].team]
       @pools[pool].floor = @lowest_floor(members)
       @pools[pool].allowance.spend(members.size / floors_per_lookup)

@@ -6,7 +6,6 @@ part of ledger
 // Whether all that differs is the pools' common holes, and horizons that have fallen.
 spec fn Ledger.differs_only_in_commons(self, before: Ledger) -> Bool {
   @keeps_all_but_commons(before)
-    and @has_same_pools(before)
     and every pool in 0..@pools.size { @pools[pool].horizon <= before.pools[pool].horizon }
 }
 
@@ -36,9 +35,21 @@ spec fn Ledger.pools_differ_only_in_floors(self, before: Ledger) -> Bool {
   }
 }
 
-// Whether each pool has a list that could have any common hole.
+// Whether each pool has a list that could have any common hole, and has none past its horizon.
 spec fn Ledger.has_commons(self) -> Bool {
-  every pool in @pools { pool.common.limit() >= @largest_region }
+  every pool in @pools {
+    pool.common.limit() >= @largest_region
+      and every byte: Size { byte < pool.horizon or not pool.common.has(byte) }
+  }
+}
+
+// Whether all but the spared pools have caught up with a change, and no block's record has changed.
+spec fn Ledger.has_followed(self, before: Ledger, spared: PoolSet) -> Bool {
+  @is_valid_but_for(spared)
+    and @has_spared(before, spared)
+    and @has_same_teams(before)
+    and @has_same_free_bytes(before)
+    and @keeps_records(before)
 }
 
 spec fn Ledger.differs_only_in_nodes(self, before: Ledger) -> Bool {
@@ -94,11 +105,19 @@ spec fn Ledger.is_common_but_for(self, list: Int, pool: Int, byte: Int) -> Bool 
 }
 
 // Whether the common holes are right, but for a change to one list, which these pools depend on.
-spec fn Ledger.lags_behind(self, list: Int, affected: PoolSet, span: Span, change: Change) -> Bool {
+// It says nothing of the spared ones.
+spec fn Ledger.lags_behind(
+  self,
+  list: Int,
+  affected: PoolSet,
+  span: Span,
+  change: Change,
+  spared: PoolSet,
+) -> Bool {
   span.end <= @largest_region
     and (every byte in span.start..span.end { @list_has(list, byte) == (change is :freed) })
     and every pool in 0..@pools.size {
-      every byte: Size {
+      spared.contains(pool) or every byte: Size {
         @shows(
           pool,
           byte,
@@ -253,11 +272,17 @@ proof fn runs_can_end(
   same_truth(ledger, before)
 }
 
-proof fn inner_pools_follow(ledger: Ledger, owner: Size, span: Span, change: Change) {
+proof fn inner_pools_follow(
+  ledger: Ledger,
+  owner: Size,
+  span: Span,
+  change: Change,
+  spared: PoolSet,
+) {
   spec list = ledger.node_count() + owner
 
   require ledger.is_sound(), owner < ledger.pools.size
-  require ledger.lags_behind(list, ledger.pools[owner].neighbors, span, change)
+  require ledger.lags_behind(list, ledger.pools[owner].neighbors, span, change, spared)
   require every node in 0..ledger.node_count() {
     every byte in span.start..span.end {
       not ledger.is_in(node, owner) or ledger.is_free_but_for(list, node, byte)
@@ -265,7 +290,7 @@ proof fn inner_pools_follow(ledger: Ledger, owner: Size, span: Span, change: Cha
   }
 
   claim every pool: Int {
-    if ledger.pools[owner].inner.contains(pool) {
+    if ledger.pools[owner].inner.contains(pool) and not spared.contains(pool) {
       pool < ledger.pools.size
         and ledger.pools[owner].neighbors.contains(pool)
         and every byte in span.start..span.end {
@@ -295,13 +320,17 @@ proof fn only_others_can_block(
   others: PoolSet,
   span: Span,
   change: Change,
+  spared: PoolSet,
 ) {
   spec node_count = ledger.node_count()
 
   require ledger.is_sound(), 0 <= list < ledger.lists.size, span.start <= span.end
-  require ledger.lags_behind(list, touched, span, change)
+  require ledger.lags_behind(list, touched, span, change, spared)
   require every pool: Int { touched.contains(pool) == ledger.depends_on(pool, list) }
-  require every pool: Int { touched.contains(pool) or not affected.contains(pool) }
+  require every pool: Int {
+    (touched.contains(pool) and not spared.contains(pool)) or not affected.contains(pool)
+  }
+
   require every pool: Int {
     others.contains(pool) == (ledger.active_pools.contains(pool) and not touched.contains(pool))
   }
@@ -374,24 +403,39 @@ spec fn Ledger.has_changed(self, before: Ledger, list: Int, span: Span, change: 
     }
 }
 
-proof fn node_list_changed(ledger: Ledger, before: Ledger, node: Size, span: Span, change: Change) {
-  require before.is_valid(),
+proof fn node_list_changed(
+  ledger: Ledger,
+  before: Ledger,
+  node: Size,
+  span: Span,
+  change: Change,
+  spared: PoolSet,
+) {
+  require before.is_valid_but_for(spared),
     node < before.node_count(),
     ledger.has_changed(before, node, span, change)
   require ledger.has_true_floors(), ledger.has_true_pool_floors(), ledger.has_true_ceilings()
   require change is :freed or every byte in span.start..span.end { before.is_free(node, byte) }
   claim every byte in span.start..span.end { ledger.is_free_but_for(node, node, byte) }
-  claim ledger.is_sound() and ledger.lags_behind(node, ledger.pools_of_node[node], span, change)
+  claim ledger.is_sound()
+    and ledger.lags_behind(node, ledger.pools_of_node[node], span, change, spared)
 
   prove ledger.is_disjoint()
 
-  commons_lag(ledger, before, node, ledger.pools_of_node[node], span, change)
+  commons_lag(ledger, before, node, ledger.pools_of_node[node], span, change, spared)
 }
 
-proof fn pool_list_changed(ledger: Ledger, before: Ledger, pool: Size, span: Span, change: Change) {
+proof fn pool_list_changed(
+  ledger: Ledger,
+  before: Ledger,
+  pool: Size,
+  span: Span,
+  change: Change,
+  spared: PoolSet,
+) {
   spec list = before.node_count() + pool
 
-  require before.is_valid(),
+  require before.is_valid_but_for(spared),
     pool < before.pools.size,
     ledger.has_changed(before, list, span, change)
   require ledger.has_true_ceilings(), ledger.floors == before.floors, ledger.has_true_pool_floors()
@@ -403,7 +447,8 @@ proof fn pool_list_changed(ledger: Ledger, before: Ledger, pool: Size, span: Spa
     }
   }
 
-  claim ledger.is_sound() and ledger.lags_behind(list, ledger.pools[pool].neighbors, span, change)
+  claim ledger.is_sound()
+    and ledger.lags_behind(list, ledger.pools[pool].neighbors, span, change, spared)
 
   prove every node in 0..ledger.node_count() {
     every byte in span.start..span.end {
@@ -412,7 +457,7 @@ proof fn pool_list_changed(ledger: Ledger, before: Ledger, pool: Size, span: Spa
   }
 
   prove ledger.is_disjoint()
-  commons_lag(ledger, before, list, ledger.pools[pool].neighbors, span, change)
+  commons_lag(ledger, before, list, ledger.pools[pool].neighbors, span, change, spared)
 }
 
 proof fn commons_lag(
@@ -422,11 +467,12 @@ proof fn commons_lag(
   touched: PoolSet,
   span: Span,
   change: Change,
+  spared: PoolSet,
 ) {
-  require before.is_laid_out(), before.has_true_commons(), 0 <= list < before.lists.size
+  require before.is_valid_but_for(spared), 0 <= list < before.lists.size
   require ledger.has_changed(before, list, span, change)
   require every pool: Int { touched.contains(pool) == before.depends_on(pool, list) }
-  claim ledger.lags_behind(list, touched, span, change)
+  claim ledger.lags_behind(list, touched, span, change, spared)
 
   prove every pool in 0..ledger.pools.size {
     every byte: Size {

@@ -160,7 +160,7 @@ spec fn Ledger.pool_has(self, pool: Int, byte: Int) -> Bool {
   @list_has(@node_count() + pool, byte)
 }
 
-// Whether the byte is below the pool's horizon. Its list of common holes says nothing of the rest.
+// Whether the byte is below the pool's horizon. Its list of common holes has none of the rest.
 spec fn Ledger.knows(self, pool: Int, byte: Int) -> Bool {
   0 <= pool < @pools.size and byte < @pools[pool].horizon
 }
@@ -240,7 +240,7 @@ spec fn Ledger.is_in_bounds(self) -> Bool {
     every byte: Size { byte < @largest_region or not @list_has(list, byte) }
   })
     and (every list in @node_count()..@lists.size { @lists[list].limit() >= @largest_region })
-    and every pool in @pools { pool.common.limit() >= @largest_region }
+    and @has_commons()
 }
 
 // What a pool has taken is free in the other lists of each of its nodes.
@@ -291,13 +291,21 @@ spec fn Ledger.has_true_commons(self) -> Bool {
   }
 }
 
-// Whether the same nodes are in the same pools, and a pool whose horizon was 0 hasn't been touched.
-spec fn Ledger.has_same_pools(self, before: Ledger) -> Bool {
+// The same as `is_valid`, but for the spared pools' common holes.
+pub spec fn Ledger.is_valid_but_for(self, spared: PoolSet) -> Bool {
+  @is_sound() and every pool in 0..@pools.size {
+    spared.contains(pool) or every byte: Size { @shows(pool, byte, @is_common(pool, byte)) }
+  }
+}
+
+// Whether the same nodes are in the same pools, and the spared ones list what they did before.
+spec fn Ledger.has_spared(self, before: Ledger, spared: PoolSet) -> Bool {
   identical(@pools_of_node, before.pools_of_node)
     and @pools.size == before.pools.size
     and every pool in 0..@pools.size {
-      before.pools[pool].horizon > 0
-        or (@pools[pool].horizon == 0 and identical(@pools[pool].common, before.pools[pool].common))
+      not spared.contains(pool)
+        or (@pools[pool].horizon <= before.pools[pool].horizon
+          and every byte: Size { @shows(pool, byte, before.common_has(pool, byte)) })
     }
 }
 
