@@ -2,10 +2,14 @@
 // overlap and their members also allocate privately.
 //
 // Nodes are numbered from 0. A call that fails changes nothing that a caller can see.
+//
+// This file has the calls and their promises. Their steps are in heap/, and heap/terms.stet defines
+// the words that the claims use.
 
 pub module
 
-part blocks, resizing, proofs/symheap
+part heap/allocating, heap/resizing, heap/handing_over
+part heap/arguments, heap/blocks, heap/owners, heap/terms, proofs/symheap
 
 import ./region { Regions }
 import ./space/blockers
@@ -562,336 +566,3 @@ pub fn SymmetricHeap.holes(self, node: Int) -> List<Span> fails Misuse {
 }
 
 pub fn Block.span(self) -> Span { Span { start: @offset, end: @offset + @size } }
-
-fn SymmetricHeap.no_room(
-  edit self,
-  members: [Size],
-  request: Request,
-  edit effort: Effort,
-) -> NoRoom {
-  proved require @ledger.are_nodes(members)
-  claim @is_only_rearranged(old self) and result.offset % request.alignment == 0
-  claim result.blockers
-    == members.filter(node => not @has_room(node, result.offset, request.size, request.alignment))
-
-  nearest = blockers.nearest_fit(@ledger, members, request, edit effort)
-  @charge_refusal(members, nearest.blockers, request, effort)
-  prove every node: Size {
-    @has_room(node, nearest.offset, request.size, request.alignment)
-      == (old @ledger).has_room(node, request, nearest.offset)
-  }
-
-  NoRoom { blockers: nearest.blockers, offset: nearest.offset }
-}
-
-// Rearranges the ledger, if that would make such a refusal quicker.
-fn SymmetricHeap.charge_refusal(
-  edit self,
-  nodes: [Size],
-  in_the_way: [Size],
-  request: Request,
-  effort: Effort,
-) {
-  claim @is_only_rearranged(old self)
-
-  @ledger.charge_refusal(nodes, in_the_way, request, effort)
-  if effort.was_misled { @ledger.trim(nodes, request) }
-  proof nothing_was_moved(@ledger, old @ledger, @blocks)
-  proof guides.nothing_was_freed(@guides, @ledger, old @ledger)
-}
-
-// Returns the team's members that neither have the block nor have room for it at its offset.
-fn SymmetricHeap.blockers_to_joining(self, block: Block, team: Size) -> List<Size> {
-  proved require @is_live(block) and team < @ledger.teams.members.size
-  claim result == @ledger.teams.members[team].filter(
-    node => not @could_hold(block, node, block.offset, block.size)
-  )
-
-  members = @ledger.teams.members[team]
-  joining = members.filter(node => not @is_owner(block.owner, node))
-  if joining.is_empty() { return [] }
-  spec whole = Request { size: block.size, alignment: 1 }
-  prove every node in members {
-    @could_hold(block, node, block.offset, block.size)
-      == (nodes_of(@ledger, block.owner).has(node) or @ledger.has_room(node, whole, block.offset))
-  }
-
-  proof filter_twice(
-    members,
-    node => not @is_owner(block.owner, node),
-    node => not @ledger.has_room(node, whole, block.offset),
-    node => not @could_hold(block, node, block.offset, block.size),
-  )
-
-  blockers.blockers_of(@ledger, joining, block.span())
-}
-
-// Gives back some or all of a block's bytes, on each of its owner's nodes.
-inline fn free_span(edit ledger: Ledger, edit team_guides: Guides, owner: Owner, span: Span) {
-  proved require ledger.is_valid() and team_guides.are_true_to(ledger) and is_known(ledger, owner)
-  proved require span.start < span.end <= ledger.largest_region
-    and has_span(ledger, owner, span.start, span.end)
-  claim ledger.is_valid() and team_guides.are_true_to(ledger) and ledger.has_same_teams(old ledger)
-  claim ledger.has_freed(old ledger, nodes_of(old ledger, owner), span)
-
-  match owner {
-    :team(team) => {
-      ledger.free_for_team(team.index, span)
-      nodes = ledger.teams.members[team.index]
-      proof guides.span_was_freed(team_guides, ledger, old ledger, nodes, span)
-      team_guides.reopen(ledger, nodes, span)
-    }
-    :node(node) => {
-      ledger.free_for_node(node, span)
-      team_guides.reopen(ledger, [node], span)
-    }
-  }
-}
-
-fn take_span(edit ledger: Ledger, owner: Owner, span: Span) {
-  spec nodes = nodes_of(old ledger, owner)
-  proved require ledger.is_valid() and is_known(ledger, owner)
-  proved require every byte in span.start..span.end { ledger.is_free_on_all(nodes, byte) }
-  claim ledger.is_valid() and ledger.has_same_teams(old ledger)
-  claim ledger.has_taken(old ledger, nodes, span) and has_span(ledger, owner, span.start, span.end)
-
-  match owner {
-    :team(team) => ledger.take_for_team(team.index, span)
-    :node(node) => ledger.take_for_node(node, span)
-  }
-}
-
-// The two owners may record their blocks in different lists, even on a node that they share.
-fn pass_span(edit ledger: Ledger, edit team_guides: Guides, owner: Owner, team: Team, span: Span) {
-  spec givers = nodes_of(old ledger, owner)
-  spec takers = nodes_of(old ledger, :team(team))
-  proved require ledger.is_valid() and team_guides.are_true_to(ledger)
-  proved require is_known(ledger, owner) and is_known(ledger, :team(team))
-  proved require span.start < span.end <= ledger.largest_region
-    and has_span(ledger, owner, span.start, span.end)
-  proved require every node in takers {
-    givers.has(node) or every byte in span.start..span.end { ledger.is_free(node, byte) }
-  }
-
-  claim ledger.is_valid() and team_guides.are_true_to(ledger) and ledger.has_same_teams(old ledger)
-  claim ledger.has_passed(old ledger, givers, takers, span)
-    and has_span(ledger, :team(team), span.start, span.end)
-
-  match owner {
-    :team(from) => {
-      ledger.hand_over(from.index, team.index, span)
-      proof guides.span_was_freed(team_guides, ledger, old ledger, givers, span)
-      team_guides.reopen(ledger, ledger.teams.members[from.index], span)
-    }
-    :node(_) => {
-      free_span(edit ledger, edit team_guides, owner, span)
-      ledger.take_for_team(team.index, span)
-    }
-  }
-}
-
-// Returns where a transfer starts in the node's region, if it stays inside a block that's there.
-inline fn SymmetricHeap.checked_offset(self, block: Block, node: Int, at: Int, size: Size) -> Size {
-  claim succeeds == @can_reach(block, node, at, size)
-  claim if succeeds { result == block.offset + at }
-
-  if not @is_live(block) { fail Misuse.unknown_block }
-  if not @is_owner(block.owner, @known_node(node)) { fail Misuse.not_on_node(node) }
-  if not 0 <= at <= block.size - size { fail Misuse.outside_block }
-  block.offset + at
-}
-
-fn SymmetricHeap.is_owner(self, owner: Owner, node: Size) -> Bool {
-  claim result == nodes_of(@ledger, owner).has(node)
-
-  match owner {
-    :team(team) => @ledger.has_member(team.index, node)
-    :node(only) => only == node
-  }
-}
-
-fn SymmetricHeap.known_node(self, node: Int) -> Size {
-  if not 0 <= node < @ledger.node_count() { fail Misuse.unknown_node(node) }
-  node
-}
-
-fn SymmetricHeap.known_team(self, team: Team) -> Size {
-  if team.heap_id != @blocks.heap_id or team.index >= @ledger.teams.members.size {
-    fail Misuse.unknown_team
-  }
-
-  team.index
-}
-
-fn checked_request(size: Int, alignment: Int) -> Request {
-  claim succeeds == is_request(size, alignment)
-  claim if succeeds { result.size == size and result.alignment == alignment }
-
-  if not 1 <= size <= Size.largest() { fail Misuse.bad_size(size) }
-  if alignment > Size.largest() or not alignment.is_power_of_two() {
-    fail Misuse.bad_alignment(alignment)
-  }
-
-  Request { size, alignment }
-}
-
-// The rest is only for claims.
-
-spec fn is_request(size: Int, alignment: Int) -> Bool {
-  1 <= size <= 1 << 56 and 1 <= alignment <= 1 << 56 and alignment.is_power_of_two()
-}
-
-spec fn SymmetricHeap.has_node(self, node: Int) -> Bool { 0 <= node < @region_sizes.size }
-
-spec fn SymmetricHeap.has_team(self, team: Team) -> Bool {
-  team.heap_id == @blocks.heap_id and team.index < @ledger.teams.members.size
-}
-
-spec fn SymmetricHeap.nodes_of(self, team: Team) -> [Size] { nodes_of(@ledger, :team(team)) }
-
-spec fn SymmetricHeap.is_member(self, team: Team, node: Int) -> Bool { @nodes_of(team).has(node) }
-
-// Whether the block covers this byte of this node.
-spec fn SymmetricHeap.is_in(self, block: Block, node: Int, byte: Int) -> Bool {
-  is_in(@ledger, block, node, byte)
-}
-
-// The type's claims say which bytes these are, and `holes` lists them.
-spec fn SymmetricHeap.is_free(self, node: Int, byte: Int) -> Bool { @ledger.is_free(node, byte) }
-
-spec fn SymmetricHeap.has_room(self, node: Int, offset: Int, size: Int, alignment: Int) -> Bool {
-  alignment > 0
-    and offset % alignment == 0
-    and every byte in offset..offset + size { @is_free(node, byte) }
-}
-
-spec fn SymmetricHeap.byte_at(self, node: Int, offset: Int) -> Int {
-  if 0 <= node <= Size.largest() { @regions.byte_at(node, offset) } else { 0 }
-}
-
-// Whether this many bytes, starting `at` bytes into the block, are in a live block on that node.
-spec fn SymmetricHeap.can_reach(self, block: Block, node: Int, at: Int, size: Int) -> Bool {
-  @is_live(block) and is_on(@ledger, block, node) and 0 <= at and at + size <= block.size
-}
-
-spec fn SymmetricHeap.was_freed(self, block: Block) -> Bool {
-  block.serial < @blocks.next_serial and not @is_live(block)
-}
-
-spec fn SymmetricHeap.has_same_space(self, before: SymmetricHeap) -> Bool {
-  identical(@blocks, before.blocks) and @ledger.has_same_free_bytes(before.ledger)
-}
-
-// Whether all that differs is how the same teams' and the same free bytes' records are kept.
-spec fn SymmetricHeap.is_only_rearranged(self, before: SymmetricHeap) -> Bool {
-  @has_same_space(before)
-    and identical(@ledger.teams, before.ledger.teams)
-    and identical(@regions, before.regions)
-    and @region_sizes == before.region_sizes
-    and @max_detours == before.max_detours
-}
-
-// Whether this block is the only one that's new, and its bytes were free and are the only ones that
-// no longer are.
-spec fn SymmetricHeap.has_taken(self, before: SymmetricHeap, block: Block) -> Bool {
-  not before.is_live(block)
-    and (every other: Block { @is_live(other) == (other == block or before.is_live(other)) })
-    and every node: Size {
-      every byte: Size {
-        if @is_in(block, node, byte) {
-          before.is_free(node, byte) and not @is_free(node, byte)
-        } else {
-          @is_free(node, byte) == before.is_free(node, byte)
-        }
-      }
-    }
-}
-
-// Whether the block could have this offset and size on the node, counting its own bytes as free.
-spec fn SymmetricHeap.could_hold(self, block: Block, node: Int, offset: Int, size: Int) -> Bool {
-  alignment = @blocks.alignment_of(block)
-  alignment > 0
-    and offset % alignment == 0
-    and every byte in offset..offset + size { @is_free(node, byte) or @is_in(block, node, byte) }
-}
-
-spec fn SymmetricHeap.could_all_hold(self, block: Block, offset: Int, size: Int) -> Bool {
-  every node in nodes_of(@ledger, block.owner) { @could_hold(block, node, offset, size) }
-}
-
-// Whether the refusal names exactly the nodes that couldn't hold the resized block at its offset.
-spec fn SymmetricHeap.names_blockers(self, refusal: NoRoom, block: Block, size: Int) -> Bool {
-  not refusal.blockers.is_empty()
-    and refusal.blockers == nodes_of(@ledger, block.owner)
-      .filter(node => not @could_hold(block, node, refusal.offset, size))
-}
-
-// A team's block goes as low as it can, and a private block that isn't steered goes as high.
-spec fn SymmetricHeap.is_no_worse(self, block: Block, other_offset: Int) -> Bool {
-  match block.owner {
-    :team(_) => block.offset <= other_offset
-    :node(_) => @max_detours > 0 or block.offset >= other_offset
-  }
-}
-
-// Whether one block has superseded the other, and has the same owner.
-spec fn SymmetricHeap.has_replaced(self, before: SymmetricHeap, dead: Block, block: Block) -> Bool {
-  block.owner == dead.owner and @has_superseded(before, dead, block)
-}
-
-// Whether one block is dead and the other is new, with the same alignment. The new one's bytes were
-// free or the dead one's, whose other bytes are now free, and no others change hands.
-spec fn SymmetricHeap.has_superseded(
-  self,
-  before: SymmetricHeap,
-  dead: Block,
-  block: Block,
-) -> Bool {
-  @blocks.alignment_of(block) == before.blocks.alignment_of(dead)
-    and not before.is_live(block)
-    and @was_freed(dead)
-    and (every other: Block {
-      @is_live(other) == (other == block or (other != dead and before.is_live(other)))
-    })
-    and every node: Size {
-      every byte: Size {
-        was_available = before.is_free(node, byte) or before.is_in(dead, node, byte)
-        if @is_in(block, node, byte) {
-          was_available and not @is_free(node, byte)
-        } else {
-          @is_free(node, byte) == was_available
-        }
-      }
-    }
-}
-
-spec fn is_aligned(blocks: Blocks, block: Block) -> Bool {
-  blocks.alignment_of(block).is_power_of_two() and block.offset % blocks.alignment_of(block) == 0
-}
-
-spec fn nodes_of(ledger: Ledger, owner: Owner) -> [Size] {
-  match owner {
-    :team(team) => ledger.teams.members.get(team.index) else []
-    :node(node) => [node]
-  }
-}
-
-spec fn is_on(ledger: Ledger, block: Block, node: Int) -> Bool {
-  0 <= node <= Size.largest() and nodes_of(ledger, block.owner).has(node)
-}
-
-spec fn is_in(ledger: Ledger, block: Block, node: Int, byte: Int) -> Bool {
-  is_on(ledger, block, node) and block.offset <= byte < block.offset + block.size
-}
-
-spec fn is_used(ledger: Ledger, blocks: Blocks, node: Int, byte: Int) -> Bool {
-  any block: Block { blocks.has(block) and is_in(ledger, block, node, byte) }
-}
-
-spec fn overlap(ledger: Ledger, a: Block, b: Block) -> Bool {
-  any node: Size {
-    any byte: Size {
-      is_in(ledger, a, node, byte) and is_in(ledger, b, node, byte)
-    }
-  }
-}

@@ -86,12 +86,3 @@ fn SymmetricHeap.reallocate(edit self, block: Block, request: Request) -> Block 
     fail refusal
   }
 }
-
-fn SymmetricHeap.list_nodes(self, owner: Owner) -> List<Size> {
-  claim result == nodes_of(@ledger, owner)
-
-  match owner {
-    :team(team) => @ledger.teams.members[team.index]
-    :node(node) => [node]
-  }
-}
