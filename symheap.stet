@@ -15,7 +15,7 @@ import ./region { Regions }
 import ./space/blockers
 import ./space/effort { Effort }
 import ./space/guides { Guides }
-import ./space/ledger { Ledger }
+import ./space/ledger { Ledger, Searcher }
 import ./space/span { Request, are_apart, covers }
 import ./space/steering
 
@@ -242,23 +242,8 @@ pub fn SymmetricHeap.allocate(
   }
 
   request = checked_request(size, alignment)
-  index = @known_team(team)
-  var effort = Effort {}
-  found = @guides.lowest_fit(@ledger, index, request, edit effort)
-  @ledger.keep_up(effort)
-  if effort.was_misled { @ledger.trim_for_team(index, request, effort) }
-  @ledger.note_search(index, request, found)
-  prove @ledger.has_same_free_bytes(old @ledger)
-  proof nothing_was_moved(@ledger, old @ledger, @blocks)
-  proof guides.nothing_was_freed(@guides, @ledger, old @ledger)
-  offset = found else fail @no_room(copy @ledger.teams.members[index], request, edit effort)
-
-  @ledger.charge(effort)
-  @ledger.take_for_team(index, request.at(offset))
-  block = @blocks.add(:team(team), offset, request)
-  proof block_was_added(@ledger, @blocks, old @ledger, old @blocks, block)
-  proof guides.nothing_was_freed(@guides, @ledger, old @ledger)
-  block
+  offset = @place_for_team(@known_team(team), request)
+  @add_block(:team(team), offset, request)
 }
 
 // Allocates a block on one node, out of the way of its teams. It fails for lack of room only if the
@@ -302,23 +287,8 @@ pub fn SymmetricHeap.allocate_private(
 
   request = checked_request(size, alignment)
   owner = @known_node(node)
-  @ledger.prefetch(owner)
-  var effort = Effort {}
-  found = steering.private_fit(@ledger, edit @guides, owner, request, @max_detours, edit effort)
-  offset = found else {
-    @charge_refusal([owner], [owner], request, effort)
-    fail NoRoom { blockers: [owner], offset: 0 }
-  }
-
-  @ledger.keep_up(effort)
-  if effort.was_misled { @ledger.trim([owner], request) }
-  @ledger.note_private_search(owner)
-  @ledger.charge(effort)
-  @ledger.take_for_node(owner, request.at(offset))
-  block = @blocks.add(:node(owner), offset, request)
-  proof block_was_added(@ledger, @blocks, old @ledger, old @blocks, block)
-  proof guides.nothing_was_freed(@guides, @ledger, old @ledger)
-  block
+  offset = @place_for_node(owner, request)
+  @add_block(:node(owner), offset, request)
 }
 
 // Gives a block's bytes back, on every node that has it.

@@ -20,7 +20,8 @@ fn SymmetricHeap.is_owner(self, owner: Owner, node: Size) -> Bool {
   }
 }
 
-fn take_span(edit ledger: Ledger, owner: Owner, span: Span) {
+// Takes a span that's free on each of the owner's nodes.
+inline fn take_span(edit ledger: Ledger, owner: Owner, span: Span) {
   spec nodes = nodes_of(old ledger, owner)
   proved require ledger.is_valid() and is_known(ledger, owner)
   proved require every byte in span.start..span.end { ledger.is_free_on_all(nodes, byte) }

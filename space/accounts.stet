@@ -32,7 +32,7 @@ pub inline fn Ledger.note_steps(self, offer: Offer, edit effort: Effort) {
 }
 
 // Charges for the steps through pools that it took to place a block.
-pub inline fn Ledger.charge(edit self, effort: Effort) {
+inline fn Ledger.charge_placement(edit self, effort: Effort) {
   proved require @is_valid()
   claim @is_only_rearranged(old self)
 
@@ -45,7 +45,7 @@ pub inline fn Ledger.charge(edit self, effort: Effort) {
 //
 // Many refusals would take far longer with no pools. So now and then one is judged, and if its
 // pools are to blame for it, they're charged for all those since the last.
-pub fn Ledger.charge_refusal(
+fn Ledger.charge_refusal(
   edit self,
   nodes: [Size],
   blockers: [Size],

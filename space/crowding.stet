@@ -24,7 +24,7 @@ fn Ledger.is_crowded(self, pool: PoolNumber) -> Bool {
 }
 
 // Counts a team's search, and now and then takes it to stand for all those since the last sample.
-pub inline fn Ledger.note_search(edit self, team: Size, request: Request, found: Size?) {
+inline fn Ledger.note_team_search(edit self, team: Size, request: Request, found: Size?) {
   proved require @is_valid()
   claim @is_only_rearranged(old self)
 
@@ -36,7 +36,7 @@ pub inline fn Ledger.note_search(edit self, team: Size, request: Request, found:
 
 // With no pools, steering would have asked the members of at least one of the node's teams. A block
 // that isn't steered earns as much, so that private blocks never tip the balance against the pools.
-pub inline fn Ledger.note_private_search(edit self, node: Size) {
+inline fn Ledger.note_private_block(edit self, node: Size) {
   claim identical(self, Ledger { ..old self, joint_account: @joint_account })
 
   team = @teams.innermost[node].first() else return

@@ -12,7 +12,7 @@ part of ledger
 const floors_per_lookup = 8
 
 // Credits the pools whose common holes a search wanted, and raises the horizons that it passed.
-pub inline fn Ledger.keep_up(edit self, effort: Effort) {
+inline fn Ledger.keep_up(edit self, effort: Effort) {
   proved require @is_valid()
   claim @is_only_rearranged(old self)
 

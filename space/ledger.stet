@@ -4,7 +4,7 @@
 // other block is recorded in the list of each node that has it. So a byte is free on a node if it's
 // free in the node's list and in the pools of all its teams.
 
-part common, horizon, accounts, crowding, proofs/ledger, proofs/common
+part common, learning, horizon, accounts, crowding, proofs/ledger, proofs/common
 
 import ./budgets { Account, Allowance, JointAccount, saved_per_list }
 import ./effort { Effort, Steps }
@@ -414,25 +414,6 @@ pub fn Ledger.common_hole_start(self, team: Size, place: Span, edit effort: Effo
   }
 
   found?.start
-}
-
-// Trims the lists that record these nodes' blocks, so that they don't mislead a search again.
-pub fn Ledger.trim(edit self, nodes: [Size], request: Request) {
-  proved require @is_valid()
-  claim @is_only_rearranged(old self)
-
-  for list in @lists_for(nodes) { @lists[list].trim(request) }
-
-  proof same_holes_mean_the_same(self, old self)
-}
-
-// Trims the lists that `lowest_fit` read for this team.
-pub fn Ledger.trim_for_team(edit self, team: Size, request: Request, effort: Effort) {
-  proved require @is_valid()
-  claim @is_only_rearranged(old self)
-
-  if effort.lookups > 0 or @pool_of_team[team] is none { @trim(copy @teams.members[team], request) }
-  if @pool_of_team[team] is some(pool) { @pools[pool].common.trim(request) }
 }
 
 pub fn Ledger.holes(self, node: Size) -> List<Span> {

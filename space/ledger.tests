@@ -9,10 +9,8 @@ fn Ledger.allocate(edit self, team: Size, size: Size) -> Span? {
   request = Request { size, alignment: 1 }
   var effort = Effort {}
   found = @lowest_fit(team, request, edit effort)
-  @keep_up(effort)
-  @note_search(team, request, found)
+  @learn_from_search(:team(team), request, found, effort)
   place = request.at(try found)
-  @charge(effort)
   @take_for_team(team, place)
   place
 }
