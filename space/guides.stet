@@ -12,7 +12,7 @@ import ./free_list { FreeList }
 import ./intersection { all_have }
 import ./ledger { Ledger, lists_say_what_is_free }
 import ./span { Request, Span }
-import ./teams { contains, is_ascending }
+import ./teams { has_node, is_ascending }
 
 // Each step of a guided search asks every member, which would slow a large team that has no pool.
 const max_members = 7
@@ -294,7 +294,7 @@ fn Guides.reopen_for_nodes(edit self, ledger: Ledger, nodes: [Size], span: Span)
 
   // A huge team's block mustn't cost a look at each member, for the sake of a few guides.
   guided = if @by_node.size < nodes.size {
-    @by_node.keys().filter(node => contains(nodes, [node]))
+    @by_node.keys().filter(node => has_node(nodes, node))
   } else {
     copy nodes
   }

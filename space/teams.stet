@@ -52,10 +52,10 @@ pub fn Teams.add(edit self, nodes: [Size]) -> Size {
     }
 
     has_inner_team =
-      others.any(other => is_inside.get_or_insert_by(other, () => contains(nodes, @members[other])))
+      others.any(other => is_inside.get_or_insert_by(other, () => has_all(nodes, @members[other])))
     if has_inner_team { continue }
     for other in others {
-      if is_outside.get_or_insert_by(other, () => contains(@members[other], nodes))
+      if is_outside.get_or_insert_by(other, () => has_all(@members[other], nodes))
           and position_in(own, other) is some(at) {
         _ = own.remove(at)
       }
@@ -76,7 +76,7 @@ pub fn Teams.add(edit self, nodes: [Size]) -> Size {
 pub fn Teams.has_member(self, team: Size, node: Size) -> Bool {
   claim result == @members[team].has(node)
 
-  contains(@members[team], [node])
+  has_node(@members[team], node)
 }
 
 // Whether the team has one of these nodes, which have to be in ascending order.
@@ -85,24 +85,20 @@ pub fn Teams.has_any(self, team: Size, nodes: [Size]) -> Bool {
     result == any node in @members[team] { nodes.has(node) }
   }
 
-  @members[team].any(node => contains(nodes, [node]))
+  @members[team].any(node => has_node(nodes, node))
 }
 
-// The whole has to be in ascending order.
-pub fn contains(whole: [Size], part: [Size]) -> Bool {
-  claim if is_ascending(whole) {
-    result or part.size > whole.size or any node in part { not whole.has(node) }
-  }
+pub fn has_node(ascending: [Size], node: Size) -> Bool {
+  claim if is_ascending(ascending) { result == ascending.has(node) }
 
-  claim if result {
-    every node in part { whole.has(node) }
-  }
-
-  part.size <= whole.size
-    and part.all(node => whole.get(whole.partition_point(other => other < node)) == node)
+  position_in(ascending, node) is not none
 }
 
-fn position_in(ascending: [Size], item: Size) -> Size? {
+fn has_all(ascending: [Size], nodes: [Size]) -> Bool {
+  nodes.size <= ascending.size and nodes.all(node => has_node(ascending, node))
+}
+
+inline fn position_in(ascending: [Size], item: Size) -> Size? {
   at = ascending.partition_point(other => other < item)
   if ascending.get(at) == item { at } else { none }
 }
