@@ -24,11 +24,23 @@ fn Trial.free(edit self, at: Size) {
   @guides.reopen(@ledger, @ledger.teams.members[team], place)
 }
 
-// Each node lists just the guided teams that it's in, once each.
+fn Trial.guide_team(edit self, team: Size) {
+  if not @guides.of_teams.has(team) {
+    @guides.of_teams.add(@ledger, team, @ledger.teams.members[team])
+  }
+}
+
+fn Trial.guide_node(edit self, node: Size) {
+  if not @guides.of_nodes.has(node) { @guides.of_nodes.add(@ledger, node, [node]) }
+}
+
+// Each node lists just the guided teams that it's in, and itself if it's guided, once each.
 fn Trial.expect_listed(self) {
   for node in 0..@ledger.node_count() {
-    expected = @guides.by_team.keys().filter(team => @ledger.teams.has_member(team, node))
-    expect (@guides.teams_by_node.get(node)?.sorted() else []) == expected.sorted()
+    expected = @guides.of_teams.by_owner.keys().filter(team => @ledger.teams.has_member(team, node))
+    expect (@guides.of_teams.owners_by_node.get(node)?.sorted() else []) == expected.sorted()
+    expect (@guides.of_nodes.owners_by_node.get(node)?.size else 0)
+      == Int(@guides.of_nodes.has(node))
   }
 }
 
@@ -45,7 +57,7 @@ test "a guided search gives a plain one's answers, as teams and pools are added"
     if rng.chance(0.35) and not trial.live.is_empty() {
       trial.free(rng.below(trial.live.size))
     } else {
-      if not trial.guides.by_team.has(team) { trial.guides.add(trial.ledger, team) }
+      trial.guide_team(team)
       _ = trial.allocate(team, Request { size: 1 + rng.below(12), alignment: 1 << rng.below(5) })
     }
   }
@@ -86,7 +98,7 @@ test "a node's guided search gives a plain one's answers" (seed: u32) {
     } else if rng.chance(0.5) {
       _ = trial.allocate(rng.below(5), request)
     } else {
-      _ = trial.guides.by_node.get_or_insert(0, Guide { places: FreeList(region_size) })
+      trial.guide_node(0)
       _ = trial.allocate_private(request, rng.below(2 * region_size))
     }
   }
@@ -111,7 +123,8 @@ test "a node steps between its own blocks and a pool's only once, however long t
     trial.free(trial.live.size - 1)
   }
 
-  expect trial.guides.by_node.is_empty()
+  expect trial.guides.of_nodes.by_owner.is_empty()
+  trial.expect_listed()
 }
 
 // Three pairs take a byte each by turns, so that their holes never line up.
@@ -133,8 +146,8 @@ test "a team doesn't pass its members' holes again, even once a block below them
 test "a guided search counts its looks at pools, for a team or for a node" {
   var trial = with_large_teams(), effort = Effort {}
   pair = trial.ledger.add_team([0, 1])
-  trial.guides.add(trial.ledger, pair)
-  trial.guides.by_node[0] = Guide { places: FreeList(region_size) }
+  trial.guide_team(pair)
+  trial.guide_node(0)
   _ = trial.guides.lowest_fit(trial.ledger, pair, span.one_byte, edit effort)
   expect effort.pool_lookups == 2
   _ = trial.guides.highest_fit(trial.ledger, 0, span.one_byte, region_size, edit effort)
@@ -148,7 +161,7 @@ test "a guide that's no longer used is dropped, and comes back in one search" {
     trial.free(trial.live.size - 1)
   }
 
-  expect trial.guides.by_team.keys() == [0]
+  expect trial.guides.of_teams.by_owner.keys() == [0]
   trial.expect_listed()
   expect trial.allocate(1, span.one_byte) > 100 and trial.allocate(1, span.one_byte) == 4
 }

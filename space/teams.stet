@@ -79,15 +79,6 @@ pub fn Teams.has_member(self, team: Size, node: Size) -> Bool {
   has_node(@members[team], node)
 }
 
-// Whether the team has one of these nodes, which have to be in ascending order.
-pub fn Teams.has_any(self, team: Size, nodes: [Size]) -> Bool {
-  claim if is_ascending(nodes) {
-    result == any node in @members[team] { nodes.has(node) }
-  }
-
-  @members[team].any(node => has_node(nodes, node))
-}
-
 pub fn has_node(ascending: [Size], node: Size) -> Bool {
   claim if is_ascending(ascending) { result == ascending.has(node) }
 
