@@ -11,7 +11,7 @@ pub module
 part heap/allocating, heap/resizing, heap/handing_over
 part heap/arguments, heap/blocks, heap/owners, heap/terms, proofs/symheap
 
-import ./region { Regions }
+import ./memory/regions { Regions }
 import ./space/blockers
 import ./space/effort { Effort }
 import ./space/guides { Guides }
