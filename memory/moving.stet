@@ -83,22 +83,20 @@ fn Regions.put_sparingly(edit self, node: Size, offset: Size, bytes: [u8]) {
 
   if bytes != blank_page[..bytes.size] { return @put(node, offset, bytes) }
   page = offset / page_size
-  frame = @frame_of(node, page) else return
-  start = frame + offset % page_size
-  @frames[start..start + bytes.size].fill(0)
+  frame = @table.get(node, page) else return
+  @frames.write(frame, offset % page_size, bytes)
   prove @is_written(old self, node, offset, bytes)
-  if @frames[frame..frame + page_size] != blank_page[..] { return }
-  @drop_frame(node, page)
+  if @frames.is_blank(frame) { @drop_frame(node, page, frame) }
 }
 
 // Whether none of these bytes is in a page that has been written.
 fn Regions.is_blank(edit self, node: Size, offset: Size, size: Size) -> Bool {
-  claim identical(self, Regions { ..old self, written: @written })
+  claim identical(@frames, old @frames) and @table.entries == old @table.entries
   claim if result {
     every byte in offset..offset + size { @byte_at(node, byte) == 0 }
   }
 
-  not @written.has_any(node, offset / page_size, (offset + size - 1) / page_size)
+  not @table.has_any(node, offset / page_size, (offset + size - 1) / page_size)
 }
 
 // The rest is only for proofs.

@@ -1,4 +1,5 @@
 import random
+import ./page_table { group_size }
 
 // The first two share their entries in the table.
 const nodes: [Size] = [0, 1, group_size]
@@ -39,7 +40,7 @@ test "scattered pages keep their bytes as the table grows" (seed: u16) {
 test "only the pages that are written take memory" {
   var regions = Regions()
   regions.put(0, (1 << 50) - 1, "ab")
-  expect regions.frames.size == 2 * page_size
+  expect regions.frames.bytes.size == 2 * page_size
 }
 
 // Returns a number up to `most`, which is often at the edge of a page.
@@ -92,9 +93,10 @@ test "however bytes are moved, only the pages that hold them keep memory" (seed:
     })
 
     start += shift
-    in_use = regions.frames.size / page_size - regions.spare_frames.size
+    in_use = regions.frames.bytes.size / page_size - regions.frames.spare.size
     expect in_use == Set.of(held.map(offset => offset / page_size)).size
-    expect regions.frames.size <= 2 * most * page_size and regions.table.size <= 16 * most
+    expect regions.frames.bytes.size <= 2 * most * page_size
+      and regions.table.entries.size <= 16 * most
   }
 }
 
@@ -102,7 +104,7 @@ test "a full stretch that moves never has two copies in memory" {
   var regions = Regions()
   regions.put(0, 0, List.filled(20 * page_size, u8(255)))
   regions.move([0], 0, each(1000, 19 * page_size, 1 << 30), 20 * page_size)
-  expect regions.frames.size <= 21 * page_size
+  expect regions.frames.bytes.size <= 21 * page_size
 }
 
 test "each move of a huge stretch takes only the page that its one byte lands in" {
@@ -111,7 +113,7 @@ test "each move of a huge stretch takes only the page that its one byte lands in
   regions.put(0, 1 << 49, "x")
   for n in 0..20 { regions.move([0], n * step, (n + 1) * step, 1 << 50) }
   regions.get(0, 20 * step + (1 << 49), edit seen)
-  expect seen == ['x'] and regions.frames.size == page_size
+  expect seen == ['x'] and regions.frames.bytes.size == page_size
 }
 
 test "pages that a move has cleared are blank again, and their frames are cleared for reuse" {
@@ -126,5 +128,5 @@ test "pages that a move has cleared are blank again, and their frames are cleare
     expect seen[0] == 'x' and seen[1..] == blank_page[1..]
   }
 
-  expect regions.frames.size == 4 * page_size
+  expect regions.frames.bytes.size == 4 * page_size
 }
