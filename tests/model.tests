@@ -1,5 +1,5 @@
-// Runs the package beside a model that's written from SPEC.md and NOTES.md, with a flag for each
-// byte.
+// Runs the package beside a model that's written from SPEC.md, README.md and NOTES.md, with a
+// flag for each byte.
 
 import symheap { Block, NoRoom, Span, SymmetricHeap, Team }
 
