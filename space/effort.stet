@@ -7,7 +7,7 @@ import ./pool_set { PoolNumber, PoolSet }
 pub data Effort {
   lookups: Int = 0,          // Those that better records might have saved.
   pool_lookups: Int = 0,     // Those that it wouldn't have made if there were no pools.
-  rejected_places: Int = 0,  // Those that a node's own list offered, and one of its pools had used.
+  rejected_places: Int = 0,  // Places that were free in a node's own list, but not in a pool.
   steps: List<Steps> = [],
   was_misled: Bool = false,     // Whether it tried many holes that were too short once aligned.
   wanted: PoolSet = PoolSet(),  // The pools whose common holes it wanted.

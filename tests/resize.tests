@@ -1,7 +1,7 @@
 // Resizes blocks in small heaps whose answers were worked out by hand.
 
 import symheap { Block, Misuse, NoRoom, Span, SymmetricHeap }
-import /support/helpers { bytes_in, hole, nodes_from }
+import /support/helpers { bytes_in, hole, nodes_from, refusal_of }
 
 fn counting(size: Size, modulus: Int) -> List<u8> { List.filled_by(size, at => u8(at % modulus)) }
 
@@ -220,7 +220,7 @@ test "the bytes that a block gives up stay for the next one, which it can then g
   expect bytes_in(heap, next, 1).starts_with("snow")
     and bytes_in(heap, next, 0)[..4] == [0, 0, 0, 0]
 
-  // symheap.tests has how this refusal reads.
-  expect heap.resize(shrunk, 505, may_move: false) fails NoRoom { blockers: [0, 1], offset: 0 }
+  refusal = refusal_of(() => heap.resize(shrunk, 505, may_move: false)) else panic("it's refused")
+  expect "{refusal}" == "no room: nodes 0, 1 are in the way at offset 0"
   expect heap.resize(shrunk, 504, may_move: false).offset == 0
 }
