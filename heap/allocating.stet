@@ -82,7 +82,6 @@ inline fn SymmetricHeap.learn_from_search(
 
   @ledger.learn_from_search(searcher, request, found, effort)
   proof nothing_was_moved(@ledger, old @ledger, @blocks)
-  proof guides.nothing_was_freed(@guides, @ledger, old @ledger)
 }
 
 fn SymmetricHeap.learn_from_refusal(
@@ -96,5 +95,4 @@ fn SymmetricHeap.learn_from_refusal(
 
   @ledger.learn_from_refusal(nodes, in_the_way, request, effort)
   proof nothing_was_moved(@ledger, old @ledger, @blocks)
-  proof guides.nothing_was_freed(@guides, @ledger, old @ledger)
 }

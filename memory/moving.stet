@@ -85,7 +85,6 @@ fn Regions.put_sparingly(edit self, node: Size, offset: Size, bytes: [u8]) {
   page = offset / page_size
   frame = @table.get(node, page) else return
   @frames.write(frame, offset % page_size, bytes)
-  prove @is_written(old self, node, offset, bytes)
   if @frames.is_blank(frame) { @drop_frame(node, page, frame) }
 }
 

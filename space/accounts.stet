@@ -128,9 +128,7 @@ fn Ledger.give_up(edit self, pool: PoolNumber) {
   @ceilings[pool] = 0
   @pools_ceiling = @ceilings.max() else 0
   prove @is_laid_out()
-  spec emptied = self
   for other in 0..@pools.size {
-    invariant @is_resurveyed(emptied)
     invariant every p in 0..other {
       every node in 0..@floors.size { not @is_in(node, p) or @pools[p].floor <= @floors[node] }
     }

@@ -283,6 +283,15 @@ pub fn Ledger.lowest_fit(self, team: Size, request: Request, edit effort: Effort
   }
 
   listed = @pools[pool].common.lowest_fit(request, 0, edit effort.was_misled)
+
+  // The list ends at the horizon, so a place in it is below any that it lacks.
+  prove if listed is some(offset) { offset + request.size <= horizon }
+  prove every other: Size {
+    if @has_room_on_all(members, request, other) {
+      if listed is some(offset) { offset <= other } else { other + request.size > horizon }
+    }
+  }
+
   found = if listed is not none {
     listed
   } else if horizon < @largest_region {
